@@ -1,0 +1,195 @@
+// Exact geometry on a grid of thousandths of the site's unit, which is millimeters for a site in
+// meters. The rules are judged with these functions, so rounding never decides one.
+import vectors
+
+pub const grid_per_unit = 1000
+
+// These ranges keep every product below within an i128.
+pub type Coordinate = Int where -200_000_000_000 <= it <= 200_000_000_000
+pub type Distance = Int where 0 <= it <= 15_000_000
+
+pub data Point { x: Coordinate, y: Coordinate }
+pub data Segment { from: Point, to: Point }
+
+// The search for a layout works in floats, in grid steps, and rounds what it finds to Points.
+pub type Vector = vectors.Vec2<F64>
+
+pub fn Point.vector(self) -> Vector { vectors.vec2(F64(@x), F64(@y)) }
+
+pub fn Point.nearest(place: Vector) -> Point {
+  Point {
+    x: place.x.round().to_int() else panic("a place on the site is finite"),
+    y: place.y.round().to_int() else panic("a place on the site is finite"),
+  }
+}
+
+pub fn left_of(direction: Vector) -> Vector { vectors.vec2(-direction.y, direction.x) }
+
+// Returns the angle in degrees from one direction to another, which is positive for a left turn.
+pub fn turn(before: Vector, after: Vector) -> F64 {
+  before.cross(after).atan2(before.dot(after)).to_degrees()
+}
+
+pub fn Segment.vector(self) -> Vector { @to.vector() - @from.vector() }
+pub fn Segment.direction(self) -> Vector { @vector().normalize_or_zero() }
+pub fn Segment.reversed(self) -> Segment { Segment { from: @to, to: @from } }
+
+pub fn Segment.closest_to(self, place: Vector) -> Vector {
+  along = (place - @from.vector()).dot(@vector()) / @vector().length_squared()
+  @from.vector() + @vector() * along.clamp(0.0, 1.0)
+}
+
+pub fn Segment.dot(self, other: Segment) -> i128 {
+  i128(@to.x - @from.x) * (other.to.x - other.from.x)
+    + i128(@to.y - @from.y) * (other.to.y - other.from.y)
+}
+
+pub fn Segment.cross(self, other: Segment) -> i128 {
+  i128(@to.x - @from.x) * (other.to.y - other.from.y)
+    - i128(@to.y - @from.y) * (other.to.x - other.from.x)
+}
+
+// This is positive for a point on the segment's left, and 0 for one on its line.
+pub fn Segment.side_of(self, point: Point) -> i128 { @cross(Segment { from: @from, to: point }) }
+
+pub fn Segment.length_squared(self) -> i128 { @dot(self) }
+
+// The length is rounded down, so a minimum is never met by rounding.
+pub fn Segment.length(self) -> Int {
+  var length = @vector().length().to_int() else panic("a segment's length is finite")
+  while i128(length) * length > @length_squared() { length -= 1 }
+  length
+}
+
+// Returns true if all of the segment is at least `distance` from the point.
+pub fn Segment.keeps_from(self, point: Point, distance: Distance) -> Bool {
+  limit = i128(distance) * distance
+  from_start = Segment { from: @from, to: point }
+  along = @dot(from_start)
+  if along <= 0 { return from_start.length_squared() >= limit }
+  if along >= @length_squared() {
+    return Segment { from: @to, to: point }.length_squared() >= limit
+  }
+
+  // An offset that's too large to square is farther away than any Distance.
+  offset = @side_of(point).abs()
+  offset > 10_000_000_000_000_000_000 or offset * offset >= limit * @length_squared()
+}
+
+pub fn Segment.has(self, point: Point) -> Bool {
+  @side_of(point) == 0
+    and min(@from.x, @to.x) <= point.x <= max(@from.x, @to.x)
+    and min(@from.y, @to.y) <= point.y <= max(@from.y, @to.y)
+}
+
+// Returns true if each segment passes from one side of the other to its other side.
+pub fn Segment.crosses(self, other: Segment) -> Bool {
+  @side_of(other.from).sign() * @side_of(other.to).sign() < 0
+    and other.side_of(@from).sign() * other.side_of(@to).sign() < 0
+}
+
+pub fn Segment.touches(self, other: Segment) -> Bool {
+  @crosses(other) or @has(other.from) or @has(other.to) or other.has(@from) or other.has(@to)
+}
+
+pub data Bounds { left: Int, bottom: Int, right: Int, top: Int }
+
+pub fn Bounds.of(points: [Point]) -> Bounds {
+  require not points.is_empty()
+
+  var left: Int = points[0].x, bottom: Int = points[0].y
+  var right = left, top = bottom
+  for point in points {
+    left = min(left, point.x)
+    bottom = min(bottom, point.y)
+    right = max(right, point.x)
+    top = max(top, point.y)
+  }
+
+  Bounds { left, bottom, right, top }
+}
+
+pub fn Bounds.is_within(self, distance: Distance, other: Bounds) -> Bool {
+  @left - distance <= other.right
+    and other.left - distance <= @right
+    and @bottom - distance <= other.top
+    and other.bottom - distance <= @top
+}
+
+// A ring is the corners of a polygon in order. Its last edge returns to its first point.
+pub fn edge(ring: [Point], index: Int) -> Segment {
+  Segment { from: ring[index], to: ring[if index + 1 == ring.size { 0 } else { index + 1 }] }
+}
+
+pub fn edges(ring: [Point]) -> List<Segment> { List.filled_by(ring.size, i => edge(ring, i)) }
+
+// Returns twice the area, which is a whole number. It's negative for a clockwise ring.
+pub fn double_area(ring: [Point]) -> i128 {
+  var total = i128(0)
+  for i in 0..ring.size { total += edge(ring, i).side_of(ring[0]) }
+  total
+}
+
+// A point on the ring itself may count as inside or outside.
+pub fn encloses(ring: [Point], point: Point) -> Bool {
+  var is_inside = false
+  for i in 0..ring.size {
+    line = edge(ring, i)
+    rises = line.to.y > point.y
+    if (line.from.y > point.y) != rises and (line.side_of(point) > 0) == rises {
+      is_inside = not is_inside
+    }
+  }
+
+  is_inside
+}
+
+// Returns true if the ring never touches or crosses itself.
+pub fn is_simple(ring: [Point]) -> Bool {
+  if ring.size < 3 { return false }
+
+  // A sweep along the ring's longer axis only compares the edges that overlap on that axis.
+  bounds = Bounds.of(ring)
+  is_wide = bounds.right - bounds.left >= bounds.top - bounds.bottom
+  var spans = List.filled_by(ring.size, index => {
+    Segment { from, to } = edge(ring, index)
+    (a, b) = if is_wide { (from.x, to.x) } else { (from.y, to.y) }
+    Span { index, low: min(a, b), high: max(a, b) }
+  })
+
+  spans.sort_by_int(span => span.low)
+  for position, span in spans {
+    for later in spans[position + 1..] {
+      if later.low > span.high { break }
+      if edges_clash(ring, span.index, later.index) { return false }
+    }
+  }
+
+  true
+}
+
+data Span { index: Int, low: Int, high: Int }
+
+// Edges that follow each other may share their common corner, and no others may share anything.
+fn edges_clash(ring: [Point], i: Int, j: Int) -> Bool {
+  a = edge(ring, i)
+  b = edge(ring, j)
+  are_neighbors = (i - j).abs() == 1 or (i - j).abs() == ring.size - 1
+  if are_neighbors { a.cross(b) == 0 and a.dot(b) <= 0 } else { a.touches(b) }
+}
+
+// Returns true if the ring is simple and counterclockwise, so that its land is on each edge's left.
+pub fn is_outline(ring: [Point]) -> Bool { is_simple(ring) and double_area(ring) > 0 }
+
+// Returns true if the line stays out of a convex, counterclockwise shape, and at least `distance`
+// from it. At a distance of 0 they may touch.
+pub fn is_clear(shape: [Point], line: Segment, distance: Distance) -> Bool {
+  sides = edges(shape)
+  stays_out = sides.any(side => side.side_of(line.from) <= 0 and side.side_of(line.to) <= 0)
+    or shape.all(corner => line.side_of(corner) >= 0)
+    or shape.all(corner => line.side_of(corner) <= 0)
+  stays_out
+    and shape.all(corner => line.keeps_from(corner, distance))
+    and sides.all(side => side.keeps_from(line.from, distance))
+    and sides.all(side => side.keeps_from(line.to, distance))
+}

@@ -1,0 +1,65 @@
+fn ring(pairs: [(Int, Int)]) -> List<Point> { pairs.map(((x, y)) => Point { x, y }) }
+
+fn segment(x1: Int, y1: Int, x2: Int, y2: Int) -> Segment {
+  Segment { from: Point { x: x1, y: y1 }, to: Point { x: x2, y: y2 } }
+}
+
+const square: List<Point> = ring([(0, 0), (10, 0), (10, 10), (0, 10)])
+
+type Small = Int where 0 <= it <= 5
+
+test "an area has the sign of its ring's direction" {
+  expect double_area(square) == 200 and double_area(square.reversed()) == -200
+  expect is_outline(square) and not is_outline(square.reversed())
+}
+
+test "a length is rounded down" {
+  expect segment(0, 0, 3, 4).length() == 5
+  expect segment(0, 0, 7, 7).length() == 9
+}
+
+test "a ring that crosses, touches or doubles back on itself isn't simple" {
+  expect not is_simple(ring([(0, 0), (10, 10), (10, 0), (0, 10)]))
+  expect not is_simple(ring([(0, 0), (10, 0), (10, 10), (5, 0), (0, 10)]))
+  expect not is_simple(ring([(0, 0), (10, 0), (5, 0)]))
+  expect not is_simple(ring([(0, 0), (0, 0), (10, 0), (5, 5)]))
+  expect is_simple(ring([(0, 0), (5, 0), (10, 0), (5, 5)]))
+}
+
+test "the sweep finds what comparing every pair of edges finds" (pairs: List<(Small, Small)>) {
+  points = ring(pairs.first_items(6).map(((x, y)) => (Int(x), Int(y))))
+  var has_clash = points.size < 3
+  for i in 0..points.size {
+    for j in 0..i {
+      if edges_clash(points, i, j) { has_clash = true }
+    }
+  }
+
+  expect is_simple(points) == not has_clash
+}
+
+test "a notch is outside its ring" {
+  notched = ring([(0, 0), (10, 0), (10, 10), (5, 4), (0, 10)])
+  expect encloses(notched, Point { x: 2, y: 4 })
+  expect not encloses(notched, Point { x: 5, y: 8 })
+  expect not encloses(notched, Point { x: -1, y: 4 })
+}
+
+test "a clearance is met exactly, beside an edge and off a corner" {
+  for line in [segment(15, -20, 15, 20), segment(13, 14, 30, 30), segment(5, 30, 5, 15)] {
+    expect is_clear(square, line, 5) and not is_clear(square, line, 6)
+  }
+}
+
+test "with no clearance a line may touch a shape, but not enter it" {
+  expect is_clear(square, segment(10, -5, 10, 20), 0)
+  expect not is_clear(square, segment(-5, -5, 20, 20), 0)
+  expect not is_clear(square, segment(4, 4, 5, 6), 0)
+}
+
+test "the farthest points don't overflow" {
+  far = 200_000_000_000
+  diagonal = segment(-far, -far, far, far)
+  expect diagonal.keeps_from(Point { x: far, y: -far }, 15_000_000)
+  expect not diagonal.keeps_from(Point { x: 20_000_000, y: 0 }, 15_000_000)
+}
