@@ -1,0 +1,166 @@
+// Reads a site file, checks it, and puts its numbers on the grid.
+import json { Json }
+import ./geometry { Point, grid_per_unit }
+import ./site { Block, HouseType, Rules, Setbacks, Site, Strip }
+import ./streets
+
+pub data InvalidSite { message: Text }
+
+type Ordinate = F64 where -1e8 <= it <= 1e8, "must be -100,000,000 to 100,000,000"
+type Span = F64 where 1.0 <= it <= 1e4, "must be 1 to 10,000"
+type Amount = F64 where 0.0 <= it <= 1e4, "must be 0 to 10,000"
+type Area = F64 where 0.0 <= it <= 1e8, "must be 0 to 100,000,000"
+type Cap = Int where it >= 0, "can't be negative"
+type Name = Text where not it.is_blank(), "can't be blank"
+type Pair = (Ordinate, Ordinate)
+
+data SiteFile is Json {
+  rules: RulesEntry,
+  houses: List<HouseEntry>,
+  blocks: List<BlockEntry>,
+  drainage: List<StripEntry> = [],
+}
+
+data RulesEntry {
+  min_area: Area,
+  min_frontage: Span,
+  min_corner_frontage: Span?,
+  setbacks: SetbacksEntry,
+}
+
+data SetbacksEntry {
+  front: Amount,
+  side: Amount,
+  rear: Amount,
+  street_side: Amount?,
+  drainage: Amount = 0.0,
+}
+
+data HouseEntry { name: Name, width: Span, depth: Span, share: Amount, cap: Cap? }
+data BlockEntry { name: Name, outline: List<Pair>, not_street: List<Int> = [] }
+data StripEntry { line: List<Pair>?, width: Amount?, outline: List<Pair>? }
+
+pub fn read_site(source: [u8]) -> Site {
+  file = json.decode_strict<SiteFile>(source) catch e { fail InvalidSite { message: "{e}" } }
+  check_names("house type", file.houses.map(house => copy house.name))
+  check_names("block", file.blocks.map(block => copy block.name))
+
+  rules = read_rules(file.rules)
+  houses = file.houses.map(read_house)
+  if houses.all(house => house.share == 0) {
+    fail InvalidSite { message: "at least one house type needs a share above 0" }
+  }
+
+  // Lots can't line a curve that's tighter than they are deep, so such a curve is a corner.
+  blocks = file.blocks.map(block => read_block(block, rules.least_depth(houses)))
+  var strips = List<Strip>()
+  for index, entry in file.drainage { strips.push(read_strip(index, entry)) }
+
+  Site { rules, houses, blocks, strips }
+}
+
+fn check_names(kind: Str, names: [Text]) {
+  if names.is_empty() {
+    fail InvalidSite { message: "there has to be at least one {kind}" }
+  }
+
+  var seen = Set<Text>()
+  for name in names {
+    if seen.has(name) { fail InvalidSite { message: "two {kind}s are named {name}" } }
+    seen.add(name)
+  }
+}
+
+fn to_grid(units: F64) -> Int {
+  (units * F64(grid_per_unit)).round().to_int() else panic("the number's range was checked")
+}
+
+fn to_points(pairs: [Pair]) -> List<Point> {
+  pairs.map(((x, y)) => Point { x: to_grid(x), y: to_grid(y) })
+}
+
+fn read_rules(entry: RulesEntry) -> Rules {
+  setbacks = Setbacks {
+    front: to_grid(entry.setbacks.front),
+    side: to_grid(entry.setbacks.side),
+    rear: to_grid(entry.setbacks.rear),
+    street_side: to_grid(entry.setbacks.street_side else entry.setbacks.front),
+    drainage: to_grid(entry.setbacks.drainage),
+  }
+
+  // By default, a corner lot gets back the width that its second street's setback takes.
+  min_frontage = to_grid(entry.min_frontage)
+  min_corner_frontage = entry.min_corner_frontage.map(units => to_grid(units))
+    else (min_frontage + max(setbacks.street_side - setbacks.side, 0))
+  if min_corner_frontage < min_frontage {
+    fail InvalidSite { message: "min_corner_frontage is less than min_frontage" }
+  }
+
+  min_area = to_grid(entry.min_area) * grid_per_unit
+  Rules { min_area, min_frontage, min_corner_frontage, setbacks }
+}
+
+fn read_house(entry: HouseEntry) -> HouseType {
+  HouseType {
+    name: entry.name,
+    width: to_grid(entry.width),
+    depth: to_grid(entry.depth),
+    share: to_grid(entry.share),
+    cap: entry.cap.map(cap => Int(cap)),
+  }
+}
+
+fn read_block(entry: BlockEntry, corner_radius: Int) -> Block {
+  if entry.not_street.first_where(index => not (0 <= index < entry.outline.size)) is some(index) {
+    fail InvalidSite { message: "block {entry.name} has no edge {index}" }
+  }
+
+  // A repeated point, such as one that closes the outline, makes an edge with no length.
+  var lines = List<(geometry.Segment, Bool)>()
+  for index, line in geometry.edges(to_points(entry.outline)) {
+    if line.from != line.to { lines.push((line, not entry.not_street.has(index))) }
+  }
+
+  if geometry.double_area(lines.map(((line, _)) => line.from)) < 0 {
+    lines = lines.reversed().map(((line, is_street)) => (line.reversed(), is_street))
+  }
+
+  outline = lines.map(((line, _)) => line.from)
+  check_outline("block {entry.name}", outline)
+  edges = streets.classify(outline, lines.map(((_, is_street)) => is_street), corner_radius)
+  Block { name: entry.name, outline, edges }
+}
+
+fn check_outline(owner: Str, outline: [Point]) {
+  if not geometry.is_simple(outline) {
+    fail InvalidSite {
+      message: "{owner} needs an outline of 3 or more points that doesn't touch or cross itself",
+    }
+  }
+}
+
+fn read_strip(index: Int, entry: StripEntry) -> Strip {
+  owner = "drainage[{index}]"
+  match (entry.line, entry.width, entry.outline) {
+    (some(line), some(width), none) => {
+      var points = to_points(line)
+      points.dedup()
+      if points.size < 2 {
+        fail InvalidSite { message: "{owner} needs 2 or more points" }
+      }
+
+      if to_grid(width) == 0 {
+        fail InvalidSite { message: "{owner} needs a width above 0" }
+      }
+
+      Strip { points, is_outline: false, width: to_grid(width) }
+    }
+    (none, none, some(outline)) => {
+      lines = geometry.edges(to_points(outline)).filter(line => line.from != line.to)
+      points = lines.map(line => line.from)
+      check_outline(owner, points)
+      Strip { points, is_outline: true, width: 0 }
+    }
+    else => fail InvalidSite { message: "{owner} needs either a line and a width, or an outline" }
+  }
+}

@@ -1,0 +1,80 @@
+import ./shapes { at, rectangle }
+
+const sample = """
+  \{
+    "rules": \{
+      "min_area": 300.5,
+      "min_frontage": 10,
+      "setbacks": \{"front": 5, "side": 1.5, "rear": 6}
+    },
+    "houses": [\{"name": "Ash", "width": 7.0004, "depth": 11, "share": 1, "cap": 4}],
+    "blocks": [\{"name": "A", "outline": [[0, 0], [100, 0], [100, 60], [0, 60]]}],
+    "drainage": [\{"line": [[50, 0], [50, 60]], "width": 3}]
+  }
+  """
+
+const outline = "[[0, 0], [100, 0], [100, 60], [0, 60]]"
+
+fn complaint(before: Str, after: Str) -> Text {
+  _ = read_site(sample.replace(before, after)) catch e { return e.message }
+  "accepted"
+}
+
+test "a site is read onto the grid, with its defaults" {
+  given = read_site(sample)
+  expect given.rules == Rules {
+    min_area: 300_500_000,
+    min_frontage: 10_000,
+    min_corner_frontage: 13_500,
+    setbacks: Setbacks { front: 5000, side: 1500, rear: 6000, street_side: 5000, drainage: 0 },
+  }
+
+  expect given.houses
+    == [HouseType { name: "Ash", width: 7000, depth: 11_000, share: 1000, cap: 4 }]
+  expect given.blocks[0].outline == rectangle(100, 60)
+  expect given.strips == [Strip { points: [at(50, 0), at(50, 60)], is_outline: false, width: 3000 }]
+}
+
+test "a clockwise, closed outline keeps its streets where they were" {
+  clockwise = `[[0, 0], [0, 60], [100, 60], [100, 0], [0, 0]], "not_street": [1]`
+  block = read_site(sample.replace(outline, clockwise)).blocks[0]
+  expect block.outline == rectangle(100, 60)
+  expect block.edges.map(edge => edge.street is none) == [false, false, true, false]
+}
+
+test "a number out of range or a misspelled name is refused" {
+  expect complaint("7.0004", "0") == `"houses[0].width": must be 1 to 10,000`
+  expect complaint(`"cap": 4`, `"cap": -1`) == `"houses[0].cap": can't be negative`
+  expect complaint("[100, 0]", "[1e30, 0]").contains("must be -100,000,000 to 100,000,000")
+  expect complaint("[100, 0]", `["NaN", 0]`).contains("blocks[0].outline[1]")
+  expect complaint(`"cap"`, `"cpa"`).contains("cpa")
+}
+
+test "a site that makes no sense is refused" {
+  expect complaint(`"share": 1`, `"share": 0`) == "at least one house type needs a share above 0"
+  expect complaint(`"min_area"`, `"min_corner_frontage": 9, "min_area"`)
+    == "min_corner_frontage is less than min_frontage"
+  expect complaint(outline, outline + `, "not_street": [4]`) == "block A has no edge 4"
+  expect complaint(outline, outline + `}, {"name": "A", "outline": []`) == "two blocks are named A"
+  expect complaint(outline, each("[]", "[[0, 0], [1, 1]]", "[[0, 0], [9, 9], [9, 0], [0, 9]]"))
+    == "block A needs an outline of 3 or more points that doesn't touch or cross itself"
+}
+
+test "a strip is a line with a width, or an outline" {
+  expect complaint(`, "width": 3`, "")
+    == "drainage[0] needs either a line and a width, or an outline"
+  expect complaint(`"width": 3`, `"width": 0`) == "drainage[0] needs a width above 0"
+  expect complaint("[50, 60]", "[50, 0]") == "drainage[0] needs 2 or more points"
+  pond = sample.replace(`"line": [[50, 0], [50, 60]], "width": 3`, `"outline": ` + outline)
+  expect read_site(pond).strips[0].lines().size == 4
+}
+
+test "a damaged file is read or refused, without a panic" (position: u16, new_byte: u8?) {
+  var source = copy sample.bytes
+  index = Int(position) % source.size
+  if new_byte is some(byte) { source[index] = byte } else { source.truncate(index) }
+  _ = read_site(source) catch e {
+    expect not e.message.is_empty()
+    return
+  }
+}

@@ -1,0 +1,53 @@
+// What the developer gives. Lengths are in grid steps, and areas in square grid steps.
+import ./geometry { Distance, Point, Segment }
+import ./streets
+
+// Up to 10,000 units, so that half a strip's width and a setback add up to a Distance.
+pub type Length = Int where 0 <= it <= 10_000_000
+
+pub data Setbacks {
+  front: Length,
+  side: Length,
+  rear: Length,
+  street_side: Length,  // from a street that runs beside the house
+  drainage: Length,
+}
+
+pub data Rules { min_area: Int, min_frontage: Int, min_corner_frontage: Int, setbacks: Setbacks }
+
+pub data HouseType { name: Text, width: Length, depth: Length, share: Length, cap: Int? }
+
+// Land that can't be built on: a line with a width, or all that's inside an outline.
+pub data Strip { points: List<Point>, is_outline: Bool, width: Length }
+
+// The outline is counterclockwise, and `edges` says what lies along each of its edges.
+pub data Block { name: Text, outline: List<Point>, edges: List<streets.Edge> }
+
+pub data Site { rules: Rules, houses: List<HouseType>, blocks: List<Block>, strips: List<Strip> }
+
+// The frontage of the narrowest rectangular lot for this house, away from a corner.
+pub fn Rules.width_for(self, house: HouseType) -> Int {
+  max(@min_frontage, house.width + 2 * @setbacks.side)
+}
+
+// The depth of the shallowest rectangular lot for this house.
+pub fn Rules.depth_for(self, house: HouseType) -> Int {
+  @setbacks.front + house.depth + @setbacks.rear
+}
+
+pub fn Rules.least_depth(self, houses: [HouseType]) -> Int {
+  houses.map(house => @depth_for(house)).min() else panic("a site has a house type")
+}
+
+pub fn Site.total_share(self) -> Int { @houses.sum(house => Int(house.share)) }
+
+pub fn Strip.lines(self) -> List<Segment> {
+  var lines = geometry.edges(@points)
+  if not @is_outline { lines.truncate(lines.size - 1) }
+  lines
+}
+
+// How far a house has to stay from the strip's lines.
+pub fn Strip.clearance(self, setbacks: Setbacks) -> Distance {
+  @width.ceil_div(2) + setbacks.drainage
+}
