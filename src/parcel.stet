@@ -1,0 +1,74 @@
+// A piece of a block, and how it meets the streets.
+import ./geometry { Point, Segment }
+import ./site { Block }
+
+// A corner of a parcel. If the line to the next pin is on the block's outline, `edge` says where.
+pub data Pin { at: Point, edge: Int? }
+
+// The pins go counterclockwise.
+pub data Parcel { pins: List<Pin> }
+
+// An unbroken stretch of a parcel's boundary along one street.
+pub data Frontage { street: Int, lines: List<Segment> }
+
+pub fn Parcel.whole(block: Block) -> Parcel {
+  Parcel { pins: List.filled_by(block.outline.size, i => Pin { at: block.outline[i], edge: i }) }
+}
+
+pub fn Parcel.size(self) -> Int { @pins.size }
+
+// Positions wrap around, here and in `line`, so -1 is the last.
+pub fn Parcel.pin(self, position: Int) -> Pin {
+  @pins[if 0 <= position < @size() { position } else { position.floor_mod(@size()) }]
+}
+
+pub fn Parcel.line(self, position: Int) -> Segment {
+  Segment { from: @pin(position).at, to: @pin(position + 1).at }
+}
+
+pub fn Parcel.ring(self) -> List<Point> { @pins.map(pin => pin.at) }
+pub fn Parcel.double_area(self) -> i128 { geometry.double_area(@ring()) }
+
+pub fn Pin.street(self, block: Block) -> Int? { block.edges[try @edge].street }
+
+pub fn Pin.is_block_corner(self, block: Block) -> Bool {
+  @edge is some(edge) and block.edges[edge].starts_at_corner and block.outline[edge] == @at
+}
+
+// Returns true if the parcel wraps around a corner where two streets meet.
+pub fn Parcel.is_corner(self, block: Block) -> Bool {
+  for i, pin in @pins {
+    if pin.is_block_corner(block) and @pin(i - 1).street(block) is not none { return true }
+  }
+
+  false
+}
+
+pub fn Parcel.frontages(self, block: Block) -> List<Frontage> {
+  begins = List.filled_by(@size(), i => {
+    @pin(i).is_block_corner(block) or @pin(i).street(block) != @pin(i - 1).street(block)
+  })
+
+  first = begins.find(true) else 0
+  var found = List<Frontage>()
+  for i in first..first + @size() {
+    street = @pin(i).street(block) else continue
+    if i == first or begins[i % @size()] { found.push(Frontage { street, lines: [] }) }
+    found[found.size - 1].lines.push(@line(i))
+  }
+
+  found
+}
+
+// Returns the parcel's longest frontage on that street.
+pub fn Parcel.frontage_on(self, block: Block, street: Int) -> Frontage? {
+  on_street = @frontages(block).filter(frontage => frontage.street == street)
+  on_street[try on_street.find_max_by(frontage => frontage.length())]
+}
+
+pub fn Frontage.length(self) -> Int { @lines.sum(line => line.length()) }
+
+// The straight line from one end of the frontage to the other.
+pub fn Frontage.chord(self) -> Segment {
+  Segment { from: @lines[0].from, to: @lines[@lines.size - 1].to }
+}

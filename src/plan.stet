@@ -1,0 +1,30 @@
+// What the program proposes for a site.
+import ./geometry { Point }
+import ./parcel { Parcel }
+
+// `kind` is a position in the site's house types. The corners go counterclockwise, and the front
+// wall is between the first two.
+pub data House { kind: Int, corners: [Point; 4] }
+
+pub data Lot { parcel: Parcel, street: Int, house: House }
+
+pub table Reason | text: Str {
+  no_street    | "no street"
+  no_room      | "no house fits"
+  caps_reached | "caps reached"
+}
+
+pub data Leftover { parcel: Parcel, reason: Reason }
+
+pub data BlockPlan { lots: List<Lot>, leftovers: List<Leftover> }
+
+// The blocks are in the site's order.
+pub data Plan { blocks: List<BlockPlan> }
+
+pub fn BlockPlan.parcels(self) -> List<Parcel> {
+  @lots.map(lot => copy lot.parcel) + @leftovers.map(leftover => copy leftover.parcel)
+}
+
+pub fn BlockPlan.count_of(self, kind: Int) -> Int { @lots.count(lot => lot.house.kind == kind) }
+pub fn Plan.count_of(self, kind: Int) -> Int { @blocks.sum(block => block.count_of(kind)) }
+pub fn Plan.lot_count(self) -> Int { @blocks.sum(block => block.lots.size) }

@@ -1,0 +1,56 @@
+// Sites for the tests, in meters.
+import ./geometry { Point }
+import ./parcel { Parcel, Pin }
+import ./shapes { at, ring }
+import ./site { Block, HouseType, Rules, Setbacks, Site, Strip }
+import ./streets
+
+pub const rules = Rules {
+  min_area: 250_000_000,
+  min_frontage: 10_000,
+  min_corner_frontage: 13_000,
+  setbacks: Setbacks { front: 5000, side: 1000, rear: 6000, street_side: 4000, drainage: 1000 },
+}
+
+pub fn house(name: Str, width: Int, depth: Int, share: Int, cap: Int? = none) -> HouseType {
+  HouseType { name, width: width * 1000, depth: depth * 1000, share: share * 1000, cap }
+}
+
+// This needs a lot of 10 by 21.
+pub fn cottage() -> HouseType { house("Cottage", 8, 10, 1) }
+
+pub fn block(outline: [Point], not_street: [Int] = []) -> Block {
+  is_street = List.filled_by(outline.size, i => not not_street.has(i))
+  Block { name: "A", outline, edges: streets.classify(outline, is_street, 21_000) }
+}
+
+pub fn site_of(outline: [Point], not_street: [Int] = []) -> Site {
+  Site { rules, houses: [cottage()], blocks: [block(outline, not_street)], strips: [] }
+}
+
+pub fn ditch(points: [(Int, Int)], width: Int) -> Strip {
+  Strip { points: ring(points), is_outline: false, width: width * 1000 }
+}
+
+pub fn pond(points: [(Int, Int)]) -> Strip {
+  Strip { points: ring(points), is_outline: true, width: 0 }
+}
+
+// Returns the parcel with these corners, which have to be exactly on the outline or inside it.
+pub fn parcel_in(within: Block, corners: [(Int, Int)]) -> Parcel {
+  outline = geometry.edges(within.outline)
+  pins = geometry.edges(ring(corners)).map(line => Pin {
+    at: line.from,
+    edge: outline.find_where(edge => edge.has(line.from) and edge.has(line.to)),
+  })
+
+  Parcel { pins }
+}
+
+pub fn box_in(within: Block, left: Int, bottom: Int, right: Int, top: Int) -> Parcel {
+  parcel_in(within, [(left, bottom), (right, bottom), (right, top), (left, top)])
+}
+
+pub fn cottage_corners(left: Int, front: Int) -> [Point; 4] {
+  [at(left, front), at(left + 8, front), at(left + 8, front + 10), at(left, front + 10)]
+}

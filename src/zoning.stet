@@ -1,0 +1,118 @@
+// The rules for one lot: its frontage, its area, and where its house may stand.
+import ./geometry { Bounds, Distance, Point, Segment }
+import ./parcel { Frontage, Parcel }
+import ./plan { House, Lot }
+import ./site { Block, HouseType, Rules, Setbacks, Site, Strip }
+
+// A line that a house has to stay `distance` away from.
+pub data Limit { line: Segment, distance: Distance }
+
+pub table Breach {
+  short_frontage
+  too_small
+  wrong_house
+  in_setback
+  on_drainage
+}
+
+// Returns the first rule that the lot breaks.
+pub fn find_breach(given: Site, block: Block, lot: Lot) -> Breach? {
+  frontage = lot.parcel.frontage_on(block, lot.street) else return :short_frontage
+  if frontage.length() < least_frontage(given.rules, block, lot.parcel) { return :short_frontage }
+  if not is_large_enough(given.rules, lot.parcel) { return :too_small }
+
+  kind = given.houses.get(lot.house.kind) else return :wrong_house
+  if not has_footprint(lot.house, kind) or not faces(lot.house, frontage) { return :wrong_house }
+
+  setbacks = given.rules.setbacks
+  if not geometry.encloses(lot.parcel.ring(), center(lot.house))
+      or not keeps_to(lot.house, setback_limits(setbacks, block, lot.parcel, frontage)) {
+    return :in_setback
+  }
+
+  if given.strips.any(strip => intrudes(lot.house, strip, setbacks)) { return :on_drainage }
+  none
+}
+
+pub fn least_frontage(rules: Rules, block: Block, land: Parcel) -> Int {
+  if land.is_corner(block) { rules.min_corner_frontage } else { rules.min_frontage }
+}
+
+pub fn is_large_enough(rules: Rules, land: Parcel) -> Bool {
+  land.double_area() >= 2 * i128(rules.min_area)
+}
+
+// Returns each of a lot's lines with its setback.
+pub fn setback_limits(
+  setbacks: Setbacks,
+  block: Block,
+  land: Parcel,
+  frontage: Frontage,
+) -> List<Limit> {
+  front = frontage.chord()
+  List.filled_by(land.size(), i => {
+    line = land.line(i)
+    street = land.pin(i).street(block)
+    is_behind = is_aligned(line.reversed(), front)
+    Limit {
+      line,
+      distance: setback(setbacks, street == frontage.street, street is not none, is_behind),
+    }
+  })
+}
+
+fn setback(setbacks: Setbacks, is_own_street: Bool, is_street: Bool, is_behind: Bool) -> Distance {
+  match (is_own_street, is_street, is_behind) {
+    (true, _, _) => setbacks.front
+    (false, true, true) => max(setbacks.front, setbacks.rear)
+    (false, true, false) => setbacks.street_side
+    (false, false, true) => setbacks.rear
+    (false, false, false) => setbacks.side
+  }
+}
+
+// Returns true if the two run the same way, to within 45 degrees.
+fn is_aligned(a: Segment, b: Segment) -> Bool { a.cross(b).abs() <= a.dot(b) }
+
+fn faces(house: House, frontage: Frontage) -> Bool {
+  is_aligned(geometry.edge(house.corners, 0), frontage.chord())
+}
+
+// Rounding a house's corners to the grid can change a wall's length by up to 1.42 steps.
+fn has_footprint(house: House, kind: HouseType) -> Bool {
+  width = F64(kind.width)
+  depth = F64(kind.depth)
+  diagonal = width.hypot(depth)
+  spans = [
+    (0, 1, width),
+    (2, 3, width),
+    (1, 2, depth),
+    (3, 0, depth),
+    (0, 2, diagonal),
+    (1, 3, diagonal),
+  ]
+  geometry.double_area(house.corners) > 0 and spans.all(((a, b, length)) => {
+    ((house.corners[a].vector() - house.corners[b].vector()).length() - length).abs() <= 1.5
+  })
+}
+
+fn center(house: House) -> Point {
+  Point.nearest((house.corners[0].vector() + house.corners[2].vector()) / 2)
+}
+
+fn keeps_to(house: House, limits: [Limit]) -> Bool {
+  limits.all(limit => geometry.is_clear(house.corners, limit.line, limit.distance))
+}
+
+// Returns the strip's lines that could matter to a house within these bounds.
+pub fn strip_limits(strip: Strip, setbacks: Setbacks, bounds: Bounds) -> List<Limit> {
+  distance = strip.clearance(setbacks)
+  strip.lines()
+    .filter(line => Bounds.of([line.from, line.to]).is_within(distance, bounds))
+    .map(line => Limit { line, distance })
+}
+
+fn intrudes(house: House, strip: Strip, setbacks: Setbacks) -> Bool {
+  not keeps_to(house, strip_limits(strip, setbacks, Bounds.of(house.corners)))
+    or (strip.is_outline and geometry.encloses(strip.points, center(house)))
+}

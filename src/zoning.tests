@@ -1,0 +1,69 @@
+import ./samples { box_in, cottage_corners, ditch, pond, site_of }
+import ./shapes { at, rectangle }
+
+fn town() -> Site { site_of(rectangle(100, 50)) }
+
+// Judges a lot on the bottom street, with a cottage whose front left corner is at (x, y).
+fn judge(given: Site, left: Int, right: Int, depth: Int, x: Int, y: Int) -> Breach? {
+  land = box_in(given.blocks[0], left, 0, right, depth)
+  house = House { kind: 0, corners: cottage_corners(x, y) }
+  find_breach(given, given.blocks[0], Lot { parcel: land, street: 0, house })
+}
+
+fn judge_house(house: House, street: Int = 0) -> Breach? {
+  given = town()
+  land = box_in(given.blocks[0], 20, 0, 50, 30)
+  find_breach(given, given.blocks[0], Lot { parcel: land, street, house })
+}
+
+test "a lot may meet every minimum exactly" {
+  expect judge(town(), 20, 30, 25, 21, each(5, 9)) is none
+}
+
+test "a lot needs its frontage and its area" {
+  expect judge(town(), 20, 29, 40, 21, 5) == :short_frontage
+  expect judge(town(), 20, 30, 24, 21, 5) == :too_small
+  expect judge_house(House { kind: 0, corners: cottage_corners(25, 5) }, 2) == :short_frontage
+}
+
+test "a house keeps to the front, rear and side setbacks, inside its own lot" {
+  (x, y) = each((21, 4), (21, 10), (20, 5), (22, 5), (60, 5))
+  expect judge(town(), 20, 30, 25, x, y) == :in_setback
+}
+
+test "a corner lot is wider, and its house is set back from both streets" {
+  expect judge(town(), 0, 13, 25, 4, 5) is none
+  expect judge(town(), 0, 12, 25, 3, 5) == :short_frontage
+  expect judge(town(), 0, 13, 25, 3, 5) == :in_setback
+}
+
+test "a lot that ends at other land isn't a corner lot" {
+  expect judge(site_of(rectangle(100, 50), [3]), 0, 10, 25, 1, 5) is none
+}
+
+test "a street behind a lot has the larger of the front and rear setbacks" {
+  var given = town()
+  given.rules.setbacks.rear = 2000
+  expect judge(given, 20, 30, 50, 21, 35) is none
+  expect judge(given, 20, 30, 50, 21, 36) == :in_setback
+}
+
+test "a house has its type's footprint, and faces its street" {
+  shrunk = [at(25, 5), at(32, 5), at(32, 15), at(25, 15)]
+  skewed = [at(25, 5), at(33, 5), at(39, 13), at(31, 13)]
+  sideways = [at(35, 5), at(35, 13), at(25, 13), at(25, 5)]
+  expect judge_house(House { kind: 0, corners: each(shrunk, skewed, sideways) }) == :wrong_house
+  expect judge_house(House { kind: 1, corners: cottage_corners(25, 5) }) == :wrong_house
+}
+
+test "a house stays a setback away from a strip's edge" {
+  expect judge(Site { ..town(), strips: [ditch([(0, 18), (99, 18)], 4)] }, 20, 30, 25, 21, 5)
+    is none
+  strip = each(
+    ditch([(0, 17), (99, 17)], 4),
+    ditch([(25, -50), (25, 90)], 1),
+    pond([(-90, -90), (90, -90), (90, 90), (-90, 90)]),
+    pond([(24, 9), (26, 9), (25, 11)]),
+  )
+  expect judge(Site { ..town(), strips: [strip] }, 20, 30, 25, 21, 5) == :on_drainage
+}
