@@ -1,0 +1,66 @@
+// Judges a finished plan against every rule, whatever made it.
+import ./geometry { Point, Segment }
+import ./parcel { Parcel }
+import ./plan { BlockPlan, Plan }
+import ./site { Block, Site }
+import ./zoning
+
+pub fn is_sound(given: Site, proposed: Plan) -> Bool {
+  if proposed.blocks.size != given.blocks.size { return false }
+  for i, block in given.blocks {
+    if not is_block_sound(given, block, proposed.blocks[i]) { return false }
+  }
+
+  keeps_caps(given, proposed)
+}
+
+fn is_block_sound(given: Site, block: Block, proposed: BlockPlan) -> Bool {
+  covers(block, proposed.parcels())
+    and proposed.lots.all(lot => zoning.find_breach(given, block, lot) is none)
+}
+
+fn keeps_caps(given: Site, proposed: Plan) -> Bool {
+  for kind, house in given.houses {
+    if house.cap is some(cap) and proposed.count_of(kind) > cap { return false }
+  }
+
+  true
+}
+
+// Returns true if the parcels cover the block with no gap and no overlap.
+//
+// Each parcel winds once around its own land and around nothing else. If every line inside the
+// block is walked once each way, those cancel, and the parcels together wind as the lines that
+// remain do. So if those are the block's outline, each spot in it is in exactly one parcel.
+pub fn covers(block: Block, parcels: [Parcel]) -> Bool {
+  var inner = Map<Segment, Int>()
+  var outer = List.filled(block.outline.size, List<Segment>())
+  for land in parcels {
+    if not geometry.is_outline(land.ring()) { return false }
+    for i, pin in land.pins {
+      match pin.edge {
+        none => inner.increment(land.line(i))
+        some(edge) if 0 <= edge < outer.size => outer[edge].push(land.line(i))
+        some(_) => return false
+      }
+    }
+  }
+
+  for edge, pieces in outer {
+    if not make_up(pieces, geometry.edge(block.outline, edge)) { return false }
+  }
+
+  inner.all((line, count) => inner.get(line.reversed()) == count)
+}
+
+// Returns true if the pieces join up from one end of the edge to the other. A point on a slanted
+// edge has to be rounded to the grid, so each joint may be less than one step away from it.
+fn make_up(pieces: [Segment], edge: Segment) -> Bool {
+  var reached: Point = edge.from
+  for piece in pieces.sorted_by(piece => edge.dot(Segment { from: edge.from, to: piece.from })) {
+    if piece.from != reached or edge.keeps_from(piece.to, 1) { return false }
+    reached = piece.to
+  }
+
+  reached == edge.to
+}
