@@ -1,0 +1,154 @@
+// Looks for a place on a lot where a house can stand. `zoning` has the last word on each one.
+import vectors { vec2 }
+import ./geometry { Bounds, Point, Vector }
+import ./parcel { Frontage, Parcel }
+import ./plan { House, Lot }
+import ./site { Block, HouseType, Site }
+import ./zoning { Limit }
+
+// Room for rounding to the grid, in steps, which is only needed where something is slanted.
+const slant_margin = 2.0
+
+// Room for the errors of floats, in steps, so that an exact fit isn't missed.
+const hair = 0.001
+
+// How many evenly spaced distances from the street are tried, besides those that touch a limit.
+const even_tries = 8
+
+// Coordinates in which x runs along a house's front wall, and y runs from front to back.
+data Frame { origin: Vector, along: Vector }
+
+fn Frame.to_local(self, point: Point) -> Vector {
+  offset = point.vector() - @origin
+  vec2(@along.dot(offset), @along.cross(offset))
+}
+
+fn Frame.to_grid(self, x: F64, y: F64) -> Point {
+  Point.nearest(@origin + @along * x + geometry.left_of(@along) * y)
+}
+
+// A Limit in a Frame.
+data Obstacle { from: Vector, to: Vector, radius: F64 }
+
+data Interval { low: F64, high: F64 }
+
+// Returns the land as a lot on that street, with a house of that kind as near the street as it
+// fits.
+pub fn make_lot(given: Site, block: Block, land: Parcel, street: Int, kind: Int) -> Lot? {
+  frontage = try land.frontage_on(block, street)
+  if frontage.length() < zoning.least_frontage(given.rules, block, land) { return none }
+  if not zoning.is_large_enough(given.rules, land) { return none }
+
+  setbacks = given.rules.setbacks
+  ring = land.ring()
+  bounds = Bounds.of(ring)
+  limits = zoning.setback_limits(setbacks, block, land, frontage)
+    + given.strips.flat_map(strip => zoning.strip_limits(strip, setbacks, bounds))
+  house = given.houses[kind]
+  for frame in frames(frontage) {
+    obstacles = limits.map(limit => to_obstacle(frame, limit))
+    for front in front_walls(obstacles, ring.map(point => frame.to_local(point).y), house) {
+      for gap in gaps(obstacles, Interval { low: front, high: front + F64(house.depth) }) {
+        if gap.high - gap.low < F64(house.width) - hair { continue }
+        corners = centered_in(frame, gap, front, house)
+        lot = Lot { parcel: land, street, house: House { kind, corners } }
+        if zoning.find_breach(given, block, lot) is none { return lot }
+      }
+    }
+  }
+
+  none
+}
+
+// A house is square to its frontage as a whole, or to the longest straight piece of it.
+fn frames(frontage: Frontage) -> List<Frame> {
+  chord = frontage.chord()
+  longest = frontage.lines.max_by(line => line.length()) else panic("a frontage has a line")
+  lines = if 2 * longest.length() > frontage.length() { [longest, chord] } else { [chord, longest] }
+  var found = lines
+    .filter(line => line.from != line.to)
+    .map(line => Frame { origin: chord.from.vector(), along: line.direction() })
+  found.dedup()
+  found
+}
+
+fn to_obstacle(frame: Frame, limit: Limit) -> Obstacle {
+  is_square = [frame.along, limit.line.vector()].all(line => line.x == 0.0 or line.y == 0.0)
+  Obstacle {
+    from: frame.to_local(limit.line.from),
+    to: frame.to_local(limit.line.to),
+    radius: F64(limit.distance) + if is_square { 0.0 } else { slant_margin },
+  }
+}
+
+// Returns the values of y to try for the front wall, in order. `extent` has each lot corner's y.
+fn front_walls(obstacles: [Obstacle], extent: [F64], house: HouseType) -> List<F64> {
+  depth = F64(house.depth)
+  first = extent.min() else panic("a lot has corners")
+  last = (extent.max() else panic("a lot has corners")) - depth
+  var walls = List.filled_by(even_tries, i => first + (last - first) * F64(i) / F64(even_tries))
+  for obstacle in obstacles {
+    walls.push(max(obstacle.from.y, obstacle.to.y) + obstacle.radius)
+    walls.push(min(obstacle.from.y, obstacle.to.y) - obstacle.radius - depth)
+  }
+
+  walls.retain(y => first <= y <= last)
+  walls.sort_by(y => y)
+  walls.dedup()
+  walls
+}
+
+// Returns the ranges of x between obstacles, for a house that fills this band of y.
+fn gaps(obstacles: [Obstacle], band: Interval) -> List<Interval> {
+  inside = Interval { low: band.low + hair, high: band.high - hair }
+  var blocked = obstacles.filter_map(obstacle => obstacle.shadow(inside))
+  blocked.sort_by(interval => interval.low)
+
+  var found = List<Interval>()
+  var reached = blocked.first()?.high else return found
+  for interval in blocked {
+    if interval.low > reached { found.push(Interval { low: reached, high: interval.low }) }
+    reached = max(reached, interval.high)
+  }
+
+  found
+}
+
+// Returns the range of x that the obstacle takes up in a band of y. Its shape is convex, so the
+// range ends on one of its round ends or straight sides.
+fn Obstacle.shadow(self, band: Interval) -> Interval? {
+  var low = F64.infinity(), high = -F64.infinity()
+  for end in [@from, @to] {
+    away = max(max(band.low - end.y, end.y - band.high), 0.0)
+    if away > @radius { continue }
+    half = (@radius * @radius - away * away).sqrt()
+    low = min(low, end.x - half)
+    high = max(high, end.x + half)
+  }
+
+  along = @to - @from
+  offset = geometry.left_of(along.normalize_or_zero()) * @radius
+  for start in [@from + offset, @from - offset] {
+    for y in [band.low, band.high] {
+      // This is infinite or NaN for a side that's level, which the round ends have covered.
+      part = (y - start.y) / along.y
+      if not (0.0 <= part <= 1.0) { continue }
+      low = min(low, start.x + along.x * part)
+      high = max(high, start.x + along.x * part)
+    }
+  }
+
+  if low <= high { Interval { low, high } } else { none }
+}
+
+fn centered_in(frame: Frame, gap: Interval, front: F64, house: HouseType) -> [Point; 4] {
+  left = ((gap.low + gap.high - F64(house.width)) / 2.0).round()
+  right = left + F64(house.width)
+  back = front + F64(house.depth)
+  [
+    frame.to_grid(left, front),
+    frame.to_grid(right, front),
+    frame.to_grid(right, back),
+    frame.to_grid(left, back),
+  ]
+}
