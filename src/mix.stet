@@ -1,0 +1,23 @@
+// Counts houses, and says which type the wanted mix needs next.
+import ./site { HouseType }
+
+// How many houses there are of each type, in the site's order.
+pub data Tally { counts: List<Int> }
+
+pub fn Tally.new(houses: [HouseType]) -> Tally { Tally { counts: List.filled(houses.size, 0) } }
+
+pub fn Tally.add(edit self, kind: Int) { @counts[kind] += 1 }
+
+pub fn Tally.total(self) -> Int { @counts.sum() }
+
+// Returns the types that are below their caps, with the one that's most behind its share first.
+pub fn Tally.wanted(self, houses: [HouseType]) -> List<Int> {
+  var open = List<Int>()
+  for kind, house in houses {
+    if house.cap is some(cap) and @counts[kind] >= cap { continue }
+    open.push(kind)
+  }
+
+  // This is Webster's rule for sharing out seats. A share of 0 gives infinity, and so comes last.
+  open.sorted_by(kind => (F64(@counts[kind]) + 0.5) / F64(houses[kind].share))
+}
