@@ -1,4 +1,6 @@
 // Chooses where the lot lines of one row go, and which house each lot is for.
+part spreading
+
 import ./cutting { Cut }
 import ./front { Front }
 import ./mix { Tally }
@@ -71,6 +73,8 @@ pub fn Row.slice(self, take tally: Tally) -> List<Span> {
     }
   }
 
+  @close_gaps(edit spans)
+  @spread(edit spans)
   spans
 }
 

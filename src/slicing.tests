@@ -35,7 +35,7 @@ test "types alternate by share, and one that's too deep gives way" {
 
 test "a lot stretches over a ditch, and the row skips a pond" {
   expect sliced(Site { ..strip_of(24, 25), strips: [ditch([(12, 0), (12, 25)], 4)] })
-    == [(0, 0, 10_000), (0, 10_000, 24_000)]
+    == [(0, 0, 12_000), (0, 12_000, 24_000)]
   expect sliced(Site { ..strip_of(80, 25), strips: [pond([(10, 0), (70, 0), (70, 25), (10, 25)])] })
     == [(0, 0, 10_000), (0, 70_000, 80_000)]
 }
@@ -43,4 +43,21 @@ test "a lot stretches over a ditch, and the row skips a pond" {
 test "a row stops at the caps" {
   expect sliced(Site { ..strip_of(80, 25), houses: [house("Cottage", 8, 10, 1, 1)] })
     == [(0, 0, 10_000)]
+}
+
+test "spare frontage is shared evenly, and corner lots stay wider" {
+  expect sliced(strip_of(36, 25)) == [(0, 0, 12_000), (0, 12_000, 24_000), (0, 24_000, 36_000)]
+  expect sliced(site_of(rectangle(42, 25), [2]))
+    == [(0, 0, 15_000), (0, 15_000, 27_000), (0, 27_000, 42_000)]
+}
+
+test "the lots before a pond share the land up to it" {
+  water = pond([(26, 0), (70, 0), (70, 25), (26, 25)])
+  expect sliced(Site { ..strip_of(26, 25), strips: [water] })
+    == [(0, 0, 13_000), (0, 13_000, 26_000)]
+}
+
+test "sharing doesn't move a house onto a ditch" {
+  lots = sliced(Site { ..strip_of(51, 25), strips: [ditch([(22, 0), (22, 25)], 4)] })
+  expect lots.size == 4 and lots[3].2 == 51_000
 }
