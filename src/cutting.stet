@@ -34,7 +34,7 @@ pub fn spot_near(block: Block, land: Parcel, position: Int, place: Vector) -> Sp
   Spot { position: position.floor_mod(land.size()), at: Point.nearest(exact) }
 }
 
-// Follows a ray from inside the parcel or on its boundary. The direction's length has to be 1.
+// Follows a ray from inside the parcel. The direction's length has to be 1.
 pub fn cast(land: Parcel, origin: Vector, direction: Vector) -> Hit? {
   var nearest: Hit? = none
   for position in 0..land.size() {
@@ -52,11 +52,16 @@ pub fn cast(land: Parcel, origin: Vector, direction: Vector) -> Hit? {
   nearest
 }
 
+// Follows a ray from a place on the boundary, which may have been rounded to just outside it.
+pub fn cast_inward(land: Parcel, origin: Vector, direction: Vector) -> Hit? {
+  hit = try cast(land, origin + direction * snap_distance, direction)
+  Hit { ..hit, distance: hit.distance + snap_distance }
+}
+
 // Returns the straight cut from a spot to the far side of the parcel.
 pub fn cut_across(block: Block, land: Parcel, from: Spot, direction: Vector) -> Cut? {
-  // The ray starts a little way in, since the spot may have been rounded to just outside its line.
-  origin = from.at.vector() + direction * snap_distance
-  hit = try cast(land, origin, direction)
+  origin = from.at.vector()
+  hit = try cast_inward(land, origin, direction)
   Cut { from, to: spot_near(block, land, hit.position, origin + direction * hit.distance) }
 }
 

@@ -31,7 +31,7 @@ pub fn fronts_of(block: Block, land: Parcel) -> List<Front> {
   for i in first..first + size {
     edge = edges[i % size] else continue
     line = land.line(i)
-    turned = max(turned + geometry.turn(land.line(i - 1).vector(), line.vector()), 0.0)
+    turned = max(turned + land.turn_at(i), 0.0)
     if i == first or begins[i % size] or turned > most_turn {
       street = block.edges[edge].street else panic("a usable edge is on a street")
       found.push(Front { street, legs: [], length: 0.0 })
@@ -78,7 +78,7 @@ pub fn Front.cut(self, block: Block, land: Parcel, station: F64, reach: Int) -> 
   place = @place(station)
   for position, pin in land.pins {
     // Pins are rounded to the grid, so the land's line may be a step or so from the leg.
-    if pin.edge == edge and (land.line(position).closest_to(place) - place).length() < 2.0 {
+    if pin.edge == edge and land.line(position).distance_to(place) < 2.0 {
       from = cutting.spot_near(block, land, position, place)
       return cutting.cut_across(block, land, from, @inward(station, reach))
     }
@@ -96,6 +96,6 @@ pub fn Front.ends_in(self, land: Parcel) -> (Int, Int)? {
 }
 
 pub fn Front.distance_to(self, place: Vector) -> F64 {
-  @legs.map(leg => (leg.line.closest_to(place) - place).length()).min()
+  @legs.map(leg => leg.line.distance_to(place)).min()
     else panic("a front has a leg")
 }

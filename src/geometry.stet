@@ -35,9 +35,12 @@ pub fn Segment.direction(self) -> Vector { @vector().normalize_or_zero() }
 pub fn Segment.reversed(self) -> Segment { Segment { from: @to, to: @from } }
 
 pub fn Segment.closest_to(self, place: Vector) -> Vector {
+  if @from == @to { return @from.vector() }
   along = (place - @from.vector()).dot(@vector()) / @vector().length_squared()
   @from.vector() + @vector() * along.clamp(0.0, 1.0)
 }
+
+pub fn Segment.distance_to(self, place: Vector) -> F64 { (@closest_to(place) - place).length() }
 
 pub fn Segment.dot(self, other: Segment) -> i128 {
   i128(@to.x - @from.x) * (other.to.x - other.from.x)

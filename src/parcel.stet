@@ -26,6 +26,11 @@ pub fn Parcel.line(self, position: Int) -> Segment {
   Segment { from: @pin(position).at, to: @pin(position + 1).at }
 }
 
+// Returns how many degrees the boundary turns to the left at a pin.
+pub fn Parcel.turn_at(self, position: Int) -> F64 {
+  geometry.turn(@line(position - 1).vector(), @line(position).vector())
+}
+
 pub fn Parcel.ring(self) -> List<Point> { @pins.map(pin => pin.at) }
 pub fn Parcel.double_area(self) -> i128 { geometry.double_area(@ring()) }
 
