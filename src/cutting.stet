@@ -4,7 +4,8 @@ import ./parcel { Parcel, Pin }
 import ./site { Block }
 
 // A cut that ends this many grid steps from a pin goes to the pin, so that no line is tiny.
-const snap_distance = 10.0
+pub const snap_steps = 10
+const snap_distance = F64(snap_steps)
 
 // A point on the parcel's line at `position`. It may be the line's start, but never its end.
 pub data Spot { position: Int, at: Point }
@@ -104,7 +105,9 @@ pub fn join(a: Parcel, b: Parcel) -> Parcel? {
 fn unshared_pins(land: Parcel, other: Parcel) -> List<Pin>? {
   size = land.size()
   is_shared = List.filled_by(size, i => find_twin(other, land.line(i)) is not none)
-  [start] = List.filled_by(size, i => i).filter(i => is_shared[(i + size - 1) % size] and not is_shared[i])
+  [start] = List
+      .filled_by(size, i => i)
+      .filter(i => is_shared[(i + size - 1) % size] and not is_shared[i])
     else return none
   List.filled_by(is_shared.count(shared => not shared), step => land.pin(start + step))
 }

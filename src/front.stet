@@ -96,6 +96,5 @@ pub fn Front.ends_in(self, land: Parcel) -> (Int, Int)? {
 }
 
 pub fn Front.distance_to(self, place: Vector) -> F64 {
-  @legs.map(leg => leg.line.distance_to(place)).min()
-    else panic("a front has a leg")
+  @legs.map(leg => leg.line.distance_to(place)).min() else panic("a front has a leg")
 }

@@ -9,9 +9,9 @@ pub data House { kind: Int, corners: [Point; 4] }
 pub data Lot { parcel: Parcel, street: Int, house: House }
 
 pub table Reason | text: Str {
-  no_street    | "no street"
-  no_room      | "no house fits"
-  caps_reached | "caps reached"
+  no_street      | "no street"
+  no_room        | "no house fits"
+  caps_reached   | "caps reached"
 }
 
 pub data Leftover { parcel: Parcel, reason: Reason }

@@ -14,7 +14,7 @@ pub type Plat { pub readonly pieces: List<Piece> }
 
 pub fn Plat.new(block: Block) -> Plat { Plat { pieces: [Piece { parcel: Parcel.whole(block) }] } }
 
-pub fn Plat.assign(edit self, index: Int, purpose: Purpose) { @pieces[index].purpose = purpose }
+pub fn Plat.assign(edit self, index: Int, purpose: Purpose?) { @pieces[index].purpose = purpose }
 
 // Returns the index of the piece that has this line on its boundary, walked the other way.
 pub fn Plat.across(self, line: Segment) -> Int {

@@ -7,9 +7,9 @@ import ./site { Block, HouseType, Rules }
 
 // The depths that rows are designed to, in grid steps.
 pub data Depths {
-  least: F64,  // No house fits in a shallower row.
+  least: F64,   // No house fits in a shallower row.
   needed: F64,  // A row gets this much, even if the row behind it then gets less than half.
-  full: F64,  // A row is this deep where there's land to spare.
+  full: F64,    // A row is this deep where there's land to spare.
 }
 
 // A lot on a curve needs a little more depth than a rectangular one.
@@ -48,7 +48,10 @@ pub fn trace(
       continue
     }
 
-    if is_broken { lines.push(RearLine { samples: [], is_at_start: i == 0, is_at_end: false }) }
+    if is_broken {
+      lines.push(RearLine { samples: [], is_at_start: i == 0, is_at_end: false })
+    }
+
     is_broken = false
 
     // Inside a bend, the line would otherwise double back and cross itself.

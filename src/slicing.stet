@@ -11,6 +11,9 @@ import ./siting
 // No lot line is closer than this to a row's end, since it could snap onto that end.
 const least_margin = 100
 
+// The range of stations whose lot lines all snap to the same pin.
+const snap_reach = 2 * cutting.snap_steps
+
 // A lot for a house of this kind, between two stations.
 pub data Span { kind: Int, from: Int, to: Int }
 
@@ -144,7 +147,19 @@ fn Row.narrowest(self, kind: Int, from: Int) -> Span? {
   }
 
   to = boundary(to, too_narrow, at => @fits(Span { kind, from, to: @allowed(at) }))
+  if @is_near_pin(to) {
+    // Lines that snap to the pin are tilted, so bisecting may have missed the one that's square.
+    for earlier in to - snap_reach..to {
+      if @fits(Span { kind, from, to: earlier }) { return Span { kind, from, to: earlier } }
+    }
+  }
+
   Span { kind, from, to: @allowed(to) }
+}
+
+fn Row.is_near_pin(self, station: Int) -> Bool {
+  far_end = (@cut(@land, station) else return false).to.at.vector()
+  @land.pins.any(pin => (pin.at.vector() - far_end).length() <= F64(snap_reach))
 }
 
 // Returns how far along the street a lot could start, and still end where it does.

@@ -1,0 +1,101 @@
+// Divides one block, a row at a time.
+import ./front { Front }
+import ./geometry { Segment }
+import ./mix { Tally }
+import ./plan { Lot }
+import ./plat { Piece, Plat, Purpose }
+import ./rear { Depths }
+import ./rows
+import ./site { Block, Site }
+import ./siting
+import ./slicing { Row }
+
+// `others` counts the houses on the site's other blocks.
+pub fn divide(given: Site, block: Block, others: Tally, depths: Depths) -> Plat {
+  var drawn = Plat(block), tried = Set<Segment>()
+  loop {
+    tally = tally_with(others, drawn)
+    if tally.wanted(given.houses).is_empty() { break }
+    (index, next) = next_front(block, drawn, tried) else break
+    tried.add(next.chord())
+
+    // A row that gets no lots is given back, since another street may have a use for its land.
+    var attempt = copy drawn
+    rows.carve(edit attempt, block, index, next, depths, given.rules.min_frontage)
+    if add_lots(edit attempt, given, block, index, next, tally) > 0 { drawn = attempt }
+  }
+
+  // A later cut may have moved a lot's line by a grid step, so each lot is judged once more.
+  for index in 0..drawn.pieces.size {
+    if lot_of(given, block, drawn.pieces[index]) is none { drawn.assign(index, none) }
+  }
+
+  drawn
+}
+
+pub fn tally_with(take tally: Tally, drawn: Plat) -> Tally {
+  for piece in drawn.pieces {
+    if piece.purpose is some(purpose) { tally.add(purpose.kind) }
+  }
+
+  tally
+}
+
+// Returns the piece as a lot, if it's meant to be one and its house fits.
+pub fn lot_of(given: Site, block: Block, piece: Piece) -> Lot? {
+  purpose = try piece.purpose
+  siting.make_lot(given, block, piece.parcel, purpose.street, purpose.kind)
+}
+
+// Returns the longest front that hasn't been tried, with the index of its piece.
+fn next_front(block: Block, drawn: Plat, tried: Set<Segment>) -> (Int, Front)? {
+  var found = List<(Int, Front)>()
+  for index, piece in drawn.pieces {
+    if piece.purpose is not none { continue }
+    for each_front in front.fronts_of(block, piece.parcel) {
+      if not tried.has(each_front.chord()) { found.push((index, each_front)) }
+    }
+  }
+
+  found[try found.find_max_by(((_, candidate)) => candidate.length)]
+}
+
+// Slices the row at `index` into lots, and returns how many there are.
+fn add_lots(
+  edit drawn: Plat,
+  given: Site,
+  block: Block,
+  index: Int,
+  along: Front,
+  tally: Tally,
+) -> Int {
+  land = copy drawn.pieces[index].parcel
+  row = Row(given, block, land, along) else return 0
+  var added = 0, reached: Int? = none
+  for span in row.slice(tally) {
+    if reached != span.from and not row.is_end(span.from) {
+      _ = cut_off(edit drawn, index, row, span.from)
+    }
+
+    lot = if row.is_end(span.to) {
+      index
+    } else {
+      cut_off(edit drawn, index, row, span.to) else continue
+    }
+
+    reached = span.to
+
+    purpose = Purpose { kind: span.kind, street: along.street }
+    if lot_of(given, block, Piece { parcel: drawn.pieces[lot].parcel, purpose }) is not none {
+      drawn.assign(lot, purpose)
+      added += 1
+    }
+  }
+
+  added
+}
+
+// Cuts off the row's land before a station, and returns its index.
+fn cut_off(edit drawn: Plat, index: Int, row: Row, station: Int) -> Int? {
+  drawn.split(index, try row.cut(drawn.pieces[index].parcel, station))
+}

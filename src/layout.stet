@@ -1,0 +1,87 @@
+// Lays out a whole site.
+import ./audit
+import ./draft
+import ./geometry { Bounds }
+import ./mix { Tally }
+import ./parcel { Parcel }
+import ./plan { BlockPlan, Leftover, Plan, Reason }
+import ./plat { Plat }
+import ./rear { Depths }
+import ./site { Block, Site }
+import ./siting
+
+pub fn subdivide(given: Site) -> Plan {
+  claim audit.is_sound(given, result)
+
+  proposed = propose(given)
+  if not audit.is_sound(given, proposed) { panic("the plan breaks a rule, which is a bug") }
+  proposed
+}
+
+fn propose(given: Site) -> Plan {
+  var tally = Tally(given.houses), drawings = List<Plat>()
+  for block in given.blocks {
+    design = given.houses.max_by(house => house.depth) else panic("a site has a house type")
+    drawn =
+      draft.divide(around(given, block), block, tally, Depths(given.rules, given.houses, design))
+    tally = draft.tally_with(tally, drawn)
+    drawings.push(drawn)
+  }
+
+  Plan {
+    blocks: List.filled_by(drawings.size, i => {
+      finish(around(given, given.blocks[i]), given.blocks[i], drawings[i], tally)
+    }),
+  }
+}
+
+// Returns the site with only this block, and the strips that are near enough to matter to it.
+fn around(given: Site, block: Block) -> Site {
+  bounds = Bounds.of(block.outline)
+  strips = given.strips.filter(strip => {
+    Bounds.of(strip.points).is_within(strip.clearance(given.rules.setbacks), bounds)
+  })
+
+  Site { rules: given.rules, houses: given.houses, blocks: [block], strips }
+}
+
+// Lots are listed a street at a time, counterclockwise around the block.
+fn finish(given: Site, block: Block, drawn: Plat, tally: Tally) -> BlockPlan {
+  var done = BlockPlan { lots: [], leftovers: [] }
+  for piece in drawn.pieces {
+    if piece.purpose is none {
+      reason = why_left(given, block, piece.parcel, tally)
+      done.leftovers.push(Leftover { parcel: piece.parcel, reason })
+    } else {
+      done.lots.push(draft.lot_of(given, block, piece) else panic("every lot has been judged"))
+    }
+  }
+
+  done.lots.sort_by(lot => (lot.street, position_on_outline(block, lot.parcel, lot.street)))
+  done
+}
+
+fn position_on_outline(block: Block, land: Parcel, street: Int) -> (Int, Int) {
+  positions = land.pins.filter_map(pin => {
+    if pin.street(block) != street { return none }
+    edge = try pin.edge
+    (edge, geometry.Segment { from: block.outline[edge], to: pin.at }.length())
+  })
+
+  positions.min() else panic("a lot is on its street")
+}
+
+fn why_left(given: Site, block: Block, land: Parcel, tally: Tally) -> Reason {
+  frontages = land.frontages(block)
+  if frontages.is_empty() { return :no_street }
+
+  wanted = tally.wanted(given.houses)
+  for kind in 0..given.houses.size {
+    if wanted.has(kind) { continue }
+    if frontages.any(on => siting.make_lot(given, block, land, on.street, kind) is not none) {
+      return :caps_reached
+    }
+  }
+
+  :no_room
+}

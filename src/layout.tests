@@ -1,0 +1,40 @@
+import ./samples { block, cottage, house, pond, site_of }
+import ./shapes { at, rectangle }
+
+fn reasons(proposed: Plan) -> List<Reason> {
+  proposed.blocks.flat_map(done => done.leftovers.map(leftover => leftover.reason))
+}
+
+test "a plain block has two full rows, listed in order around it" {
+  proposed = subdivide(site_of(rectangle(106, 50)))
+  lots = proposed.blocks[0].lots
+  expect lots.size == 20 and reasons(proposed).is_empty()
+  expect lots[0].parcel.ring().has(at(0, 0)) and lots[9].parcel.ring().has(at(106, 0))
+  expect lots[10].parcel.ring().has(at(106, 50)) and lots[19].parcel.ring().has(at(0, 50))
+}
+
+test "the middle of a large block is left over" {
+  proposed = subdivide(site_of(rectangle(200, 200)))
+  expect proposed.lot_count() == 2 * 19 + 2 * 14 and reasons(proposed) == [:no_street]
+}
+
+test "a block with no street, or no room, is all left over" {
+  expect reasons(subdivide(site_of(rectangle(100, 50), [0, 1, 2, 3]))) == [:no_street]
+  expect reasons(subdivide(site_of(rectangle(15, 15)))) == [:no_room]
+  flooded = Site {
+    ..site_of(rectangle(50, 50)),
+    strips: [pond([(-9, -9), (99, -9), (99, 99), (-9, 99)])],
+  }
+
+  expect reasons(subdivide(flooded)) == [:no_room]
+}
+
+test "caps count across blocks" {
+  second = block(rectangle(106, 50).map(point => geometry.Point { ..point, y: point.y + 70_000 }))
+  var given = site_of(rectangle(106, 50))
+  given.blocks.push(second)
+  given.houses = [house("Cottage", 8, 10, 1, 23), house("Villa", 12, 10, 1, 0)]
+  proposed = subdivide(given)
+  expect proposed.count_of(0) == 23 and proposed.count_of(1) == 0
+  expect reasons(proposed).size > 0 and reasons(proposed).all(reason => reason == :caps_reached)
+}
