@@ -14,7 +14,7 @@ import ./slicing { Row }
 pub fn divide(given: Site, block: Block, others: Tally, depths: Depths) -> Plat {
   var drawn = Plat(block), tried = Set<Segment>()
   loop {
-    tally = tally_with(others, drawn)
+    tally = tally_with(copy others, drawn)
     if tally.wanted(given.houses).is_empty() { break }
     (index, next) = next_front(block, drawn, tried) else break
     tried.add(next.chord())

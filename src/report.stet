@@ -1,0 +1,185 @@
+// Turns a plan into what the user reads: names, and numbers in the site's own unit.
+import json { Json }
+import unicode
+import ./geometry { Point }
+import ./plan { Lot, Plan, Reason }
+import ./site { Block, Site }
+
+// One unit of a Measure is one grid step.
+type Measure = Decimal(3)
+type Area = Decimal(2)
+type Percent = Decimal(1)
+type Outline = List<(Measure, Measure)>
+
+pub data Report is Json {
+  lots: List<LotEntry>,
+  leftovers: List<LeftoverEntry>,
+  mix: List<MixEntry>,
+  homes: Int,
+  lot_area: Area,
+  leftover_area: Area,
+}
+
+pub data LotEntry is Json {
+  id: Text,
+  block: Text,
+  house: Text,
+  is_corner: Bool,
+  frontage: Measure,
+  area: Area,
+  outline: Outline,
+  footprint: Outline,
+}
+
+pub data LeftoverEntry is Json { block: Text, reason: Reason, area: Area, outline: Outline }
+
+pub data MixEntry is Json {
+  house: Text,
+  count: Int,
+  cap: Int?,
+  wanted_percent: Percent,
+  percent: Percent,
+}
+
+pub fn Report.new(given: Site, proposed: Plan) -> Report {
+  var lots = List<LotEntry>(), leftovers = List<LeftoverEntry>()
+  var in_lots = i128(0), left_over = i128(0)
+  for i, block in given.blocks {
+    for position, lot in proposed.blocks[i].lots {
+      lots.push(lot_entry(given, block, position, lot))
+      in_lots += lot.parcel.double_area()
+    }
+
+    for leftover in proposed.blocks[i].leftovers {
+      land = leftover.parcel
+      leftovers.push(LeftoverEntry {
+        block: block.name,
+        reason: leftover.reason,
+        area: to_area(land.double_area()),
+        outline: to_outline(land.ring()),
+      })
+
+      left_over += land.double_area()
+    }
+  }
+
+  mix = given.houses.map(house => {
+    count = lots.count(lot => lot.house == house.name)
+    MixEntry {
+      house: house.name,
+      count,
+      cap: house.cap,
+      wanted_percent: to_percent(house.share, given.total_share()),
+      percent: to_percent(count, lots.size),
+    }
+  })
+
+  homes = lots.size
+  Report {
+    lots,
+    leftovers,
+    mix,
+    homes,
+    lot_area: to_area(in_lots),
+    leftover_area: to_area(left_over),
+  }
+}
+
+pub fn lot_id(block: Block, position: Int) -> Text { "{block.name}-{position + 1}" }
+
+fn lot_entry(given: Site, block: Block, position: Int, lot: Lot) -> LotEntry {
+  frontage = lot.parcel.frontage_on(block, lot.street) else panic("a lot is on its street")
+  LotEntry {
+    id: lot_id(block, position),
+    block: block.name,
+    house: given.houses[lot.house.kind].name,
+    is_corner: lot.parcel.is_corner(block),
+    frontage: Measure.units(frontage.length()),
+    area: to_area(lot.parcel.double_area()),
+    outline: to_outline(lot.parcel.ring()),
+    footprint: to_outline(lot.house.corners),
+  }
+}
+
+fn to_outline(ring: [Point]) -> Outline {
+  ring.map(point => (Measure.units(point.x), Measure.units(point.y)))
+}
+
+// An area is rounded down, so that a lot never looks larger than it is.
+fn to_area(double_area: i128) -> Area {
+  Area.units(Int(double_area * 100 / (2 * geometry.grid_per_unit * geometry.grid_per_unit)))
+}
+
+fn to_percent(part: Int, whole: Int) -> Percent {
+  if whole == 0 { return 0.0 }
+  Percent.from_ratio(part * 100, whole, :half_up) else panic("a part is at most the whole")
+}
+
+// Each lot, leftover and house type is on a line of its own.
+pub fn Report.json(self) -> Text {
+  members = [
+    "\"lots\": {json_lines(@lots)}",
+    "\"leftovers\": {json_lines(@leftovers)}",
+    "\"mix\": {json_lines(@mix)}",
+    "\"homes\": {@homes}",
+    "\"lot_area\": {@lot_area}",
+    "\"leftover_area\": {@leftover_area}",
+  ]
+  "\{\n  {members.join(",\n  ")}\n}\n"
+}
+
+fn json_lines<T: Json>(items: [T]) -> Text {
+  if items.is_empty() { return "[]" }
+  "[\n    {items.map(item => json.encode(item)).join(",\n    ")}\n  ]"
+}
+
+pub fn Report.text(self) -> Text {
+  lots = section(
+    ["Lot", "House", "Corner", "Frontage", "Area", "Outline"],
+    [:left, :left, :left, :right, :right],
+    @lots.map(lot => lot.cells()),
+  )
+  leftovers = section(
+    ["Leftover in", "Reason", "Area", "Outline"],
+    [:left, :left, :right],
+    @leftovers.map(leftover => leftover.cells()),
+  )
+  mix = section(
+    ["House", "Homes", "Cap", "Achieved", "Wanted"],
+    [:left, :right, :right, :right, :right],
+    @mix.map(entry => entry.cells()),
+  )
+  "{lots}{leftovers}{mix}{@summary()}\n"
+}
+
+fn LotEntry.cells(self) -> List<Text> {
+  corner = if @is_corner { "yes" } else { "" }
+  [@id, @house, corner, "{@frontage}", "{@area}", outline_text(@outline)]
+}
+
+fn LeftoverEntry.cells(self) -> List<Text> {
+  [@block, @reason.text, "{@area}", outline_text(@outline)]
+}
+
+fn MixEntry.cells(self) -> List<Text> {
+  cap = if @cap is some(most) { "{most}" } else { "-" }
+  [@house, "{@count}", cap, "{@percent}%", "{@wanted_percent}%"]
+}
+
+pub fn Report.summary(self) -> Text {
+  "{@homes.with_noun("home", "homes")}. Lots cover {@lot_area}, and {@leftover_area} is left over."
+}
+
+fn section(headings: List<Text>, alignments: [unicode.Align], rows: List<List<Text>>) -> Text {
+  if rows.is_empty() {
+    ""
+  } else {
+    unicode.format_table([copy headings] + rows, alignments) + "\n"
+  }
+}
+
+fn outline_text(outline: Outline) -> Text {
+  outline
+    .map(((x, y)) => "{x.text().without_trailing_zeros()},{y.text().without_trailing_zeros()}")
+    .join(" ")
+}
