@@ -2,6 +2,7 @@
 import cli
 import io
 import system
+import ./drawing
 import ./input
 import ./layout
 import ./report { Report }
@@ -12,7 +13,7 @@ data Options {
   format: Format = :text,  // how to print the plan
 }
 
-type Format = text | json
+type Format = text | json | svg
 
 Options is cli.Cli { site as "SITE", format as "-f --format" }
 
@@ -29,6 +30,7 @@ fn main() -> u8 {
   output = match options.format {
     :text => Report(given, proposed).text()
     :json => Report(given, proposed).json()
+    :svg => drawing.draw(given, proposed)
   }
 
   io.with_stdout(add => add(output)) catch e { return complain(3, "the output is incomplete: {e}") }

@@ -51,6 +51,15 @@ test "the JSON reads back as the report" with scenarios {
   })
 }
 
+test "the picture has each parcel and house, and escapes names" with scenarios {
+  with_tool(() => {
+    picture = run_command("- -f svg", input: lane.replace("Oak", "<Oak>")).stdout
+    expect picture.starts_with("<svg ") and picture.ends_with("</svg>\n")
+    expect picture.count("<polygon") == 3 + 3 + 1 + 1  // lots, houses, the leftover and the block
+    expect picture.contains("&lt;Oak&gt;: 1 (33.3%, wanted 25.0%)")
+  })
+}
+
 test "a site where nothing fits is an answer, and not an error" with scenarios {
   with_tool(() => {
     run = run_command("-", input: lane.replace("25]", "12]"))

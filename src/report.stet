@@ -85,12 +85,10 @@ pub fn Report.new(given: Site, proposed: Plan) -> Report {
   }
 }
 
-pub fn lot_id(block: Block, position: Int) -> Text { "{block.name}-{position + 1}" }
-
 fn lot_entry(given: Site, block: Block, position: Int, lot: Lot) -> LotEntry {
   frontage = lot.parcel.frontage_on(block, lot.street) else panic("a lot is on its street")
   LotEntry {
-    id: lot_id(block, position),
+    id: "{block.name}-{position + 1}",
     block: block.name,
     house: given.houses[lot.house.kind].name,
     is_corner: lot.parcel.is_corner(block),

@@ -1,0 +1,128 @@
+// Draws a plan as an SVG picture, with north up.
+import markup
+import ./geometry { Bounds, Point }
+import ./plan { Lot, Plan }
+import ./report { Report }
+import ./site { Site, Strip }
+
+// Sizes in the picture, in pixels.
+const map_size = 1400.0
+const margin = 30.0
+const legend_line = 26.0
+const least_width = 700.0
+
+const leftover_color = "#b5cfa0"
+
+const colors: List<Text> = [
+  "#e69f00", "#009e73", "#cc79a7", "#d55e00", "#7a68c4", "#b8a900", "#8c613c", "#1b5e7a",
+]
+
+fn color_of(kind: Int) -> Text { colors[kind % colors.size] }
+
+// Maps the site onto the picture. `scale` is in pixels for each grid step.
+data View { bounds: Bounds, scale: F64 }
+
+fn View.x(self, point: Point) -> F64 { margin + F64(point.x - @bounds.left) * @scale }
+fn View.y(self, point: Point) -> F64 { margin + F64(@bounds.top - point.y) * @scale }
+
+fn View.points(self, points: [Point]) -> Text {
+  points.map(point => "{@x(point).to_fixed(2)},{@y(point).to_fixed(2)}").join(" ")
+}
+
+fn View.polygon(self, ring: [Point], fill: Str, stroke: Str, stroke_width: F64) -> Html {
+  "<polygon points='{@points(ring)}' fill='{fill}' stroke='{stroke}' stroke-width='{stroke_width}'/>\n"
+}
+
+fn View.strip(self, strip: Strip) -> Html {
+  points = @points(strip.points)
+  if strip.is_outline {
+    return "<polygon points='{points}' fill='#3d9be0' fill-opacity='0.5'/>\n"
+  }
+
+  width = (F64(strip.width) * @scale).to_fixed(2)
+  """
+    <polyline points='{points}' fill='none' stroke='#3d9be0' stroke-opacity='0.5'
+      stroke-width='{width}' stroke-linecap='round' stroke-linejoin='round'/>
+
+    """
+}
+
+// A house is labeled with its lot's number within the block.
+fn View.house(self, lot: Lot, number: Int) -> Html {
+  corners = lot.house.corners
+  size =
+    0.45 * @scale * F64(min(geometry.edge(corners, 0).length(), geometry.edge(corners, 1).length()))
+  x = (@x(corners[0]) + @x(corners[2])) / 2.0
+  y = (@y(corners[0]) + @y(corners[2])) / 2.0 + size / 3.0
+  """
+    {@polygon(corners, color_of(lot.house.kind), "none", 0.0)}<text x='{x.to_fixed(2)}' y='{y.to_fixed(2)}'
+      font-size='{size.to_fixed(2)}' text-anchor='middle' fill='white'>{number}</text>
+
+    """
+}
+
+fn label(x: F64, y: F64, words: Str) -> Html {
+  "<text x='{x.to_fixed(2)}' y='{y.to_fixed(2)}' font-size='16'>{words}</text>\n"
+}
+
+pub fn draw(given: Site, proposed: Plan) -> Text {
+  bounds = Bounds.of(given.blocks.flat_map(block => copy block.outline))
+  scale = map_size / F64(max(bounds.right - bounds.left, bounds.top - bounds.bottom))
+  view = View { bounds, scale }
+
+  var land = List<Html>(), houses = List<Html>(), names = List<Html>()
+  for i, block in given.blocks {
+    for leftover in proposed.blocks[i].leftovers {
+      land.push(view.polygon(leftover.parcel.ring(), leftover_color, "#555", 0.7))
+    }
+
+    for position, lot in proposed.blocks[i].lots {
+      land.push(view.polygon(lot.parcel.ring(), "#fbf8ee", "#555", 0.7))
+      houses.push(view.house(lot, position + 1))
+    }
+
+    land.push(view.polygon(block.outline, "none", "#222", 1.5))
+    top = block.outline.max_by(point => (point.y, -point.x)) else panic("a block has corners")
+    names.push(label(view.x(top), view.y(top) - 6.0, block.name))
+  }
+
+  strips = given.strips.map(strip => view.strip(strip))
+  map_height = F64(bounds.top - bounds.bottom) * scale + 2.0 * margin
+  key = legend(Report(given, proposed), map_height)
+  width = max(F64(bounds.right - bounds.left) * scale + 2.0 * margin, least_width).ceil()
+  height = (map_height + F64(key.size + 1) * legend_line).ceil()
+  picture: Html = """
+    <svg xmlns='http://www.w3.org/2000/svg' width='{width}' height='{height}'
+      viewBox='0 0 {width} {height}' font-family='sans-serif'>
+    <rect width='{width}' height='{height}' fill='#e2e2e2'/>
+    {land}{strips}{houses}{names}
+    <rect y='{map_height.to_fixed(2)}' width='{width}' height='{height}' fill='white'/>
+    {key}</svg>
+
+    """
+  picture.text()
+}
+
+// Returns the legend's lines, which start at `top`.
+fn legend(summary: Report, top: F64) -> List<Html> {
+  var entries = List<(Text, Text)>()
+  for kind, entry in summary.mix {
+    words = "{entry.house}: {entry.count} ({entry.percent}%, wanted {entry.wanted_percent}%)"
+    entries.push((color_of(kind), words))
+  }
+
+  entries.append([
+    (leftover_color, "Leftover land"),
+    ("#9ccaea", "Drainage"),
+    ("none", summary.summary()),
+  ])
+  List.filled_by(entries.size, i => {
+    (color, words) = entries[i]
+    y = top + F64(i + 1) * legend_line
+    line: Html = """
+      <rect x='{margin}' y='{(y - 14.0).to_fixed(2)}' width='16' height='16' fill='{color}'/>
+      {label(margin + 24.0, y, words)}
+      """
+    line
+  })
+}
