@@ -36,6 +36,10 @@ pub fn Parcel.double_area(self) -> i128 { geometry.double_area(@ring()) }
 
 pub fn Pin.street(self, block: Block) -> Int? { block.edges[try @edge].street }
 
+pub fn Pin.is_rounding(self, block: Block) -> Bool {
+  @edge is some(edge) and block.edges[edge].is_rounding
+}
+
 pub fn Pin.is_block_corner(self, block: Block) -> Bool {
   @edge is some(edge) and block.edges[edge].starts_at_corner and block.outline[edge] == @at
 }

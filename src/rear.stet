@@ -15,6 +15,8 @@ pub data Depths {
 // A lot on a curve needs a little more depth than a rectangular one.
 const curve_allowance = 1.1
 
+const samples_per_lot = 3
+
 pub fn Depths.new(rules: Rules, houses: [HouseType], design: HouseType) -> Depths {
   needed = rules.depth_for(design)
   for_area = rules.min_area / rules.width_for(design)
@@ -38,42 +40,74 @@ pub fn trace(
   depths: Depths,
   lot_width: Int,
 ) -> List<RearLine> {
-  count = (3.0 * front.length / F64(lot_width)).ceil().to_int() else panic("a length is finite")
+  count = (F64(samples_per_lot) * front.length / F64(lot_width)).ceil().to_int()
+    else panic("a length is finite")
   spacing = front.length / F64(count)
 
-  var lines = List<RearLine>(), is_broken = true
-  for i, station in stations(land, front, spacing, count) {
-    sample = sample_at(block, land, front, depths, station, lot_width) else {
-      is_broken = true
-      continue
+  probes = stations(block, land, front, spacing, count)
+    .map(station => sample_at(block, land, front, depths, station, lot_width))
+
+  var lines = List<RearLine>(), position = 0
+  for run in probes.chunks_by(probe => probe is none) {
+    samples = run.filter_map(probe => probe)
+    if not samples.is_empty() {
+      lines.push(RearLine {
+        samples: without_loops(without_spikes(samples), spacing),
+        is_at_start: position == 0,
+        is_at_end: position + run.size == probes.size,
+      })
     }
 
-    if is_broken {
-      lines.push(RearLine { samples: [], is_at_start: i == 0, is_at_end: false })
-    }
-
-    is_broken = false
-
-    // Inside a bend, the line would otherwise double back and cross itself.
-    edit samples = lines[lines.size - 1].samples
-    if samples.last() is some(last) and (sample.at - last.at).cross(sample.inward) < spacing / 5.0 {
-      continue
-    }
-
-    samples.push(sample)
+    position += run.size
   }
 
-  if not is_broken { lines[lines.size - 1].is_at_end = true }
   lines
 }
 
-// The ends are only sampled where the boundary carries on, and doesn't turn in along the sample.
-fn stations(land: Parcel, front: Front, spacing: F64, count: Int) -> List<F64> {
+// An end is only sampled where the row will be closed off by a lot line, and not by a corner.
+fn stations(block: Block, land: Parcel, front: Front, spacing: F64, count: Int) -> List<F64> {
   (first, last) = front.ends_in(land) else panic("the front is on this land")
   var found = List.filled_by(count, i => (F64(i) + 0.5) * spacing)
-  if land.turn_at(first) < 45.0 { found.insert(0, 0.0) }
-  if land.turn_at(last) < 45.0 { found.push(front.length) }
+  if land.turn_at(first) < 45.0 and not land.pin(first - 1).is_rounding(block) {
+    found.insert(0, 0.0)
+  }
+
+  if land.turn_at(last) < 45.0 and not land.pin(last).is_rounding(block) {
+    found.push(front.length)
+  }
+
   found
+}
+
+// Trims each part of the row that's deeper than its surroundings and under two lots wide.
+fn without_spikes(samples: [Sample]) -> List<Sample> {
+  width = 2 * samples_per_lot
+  List.filled_by(samples.size, i => {
+    Sample { at, inward, depth } = samples[i]
+
+    // The sample keeps the depth that's reached all across some window that it's in.
+    var trimmed = 0.0
+    for first in i - width..=i {
+      window = samples[max(first, 0)..min(first + width + 1, samples.size)]
+      trimmed = max(trimmed, window.map(other => other.depth).min() else panic("it has the sample"))
+    }
+
+    Sample { at: at - inward * (depth - trimmed), inward, depth: trimmed }
+  })
+}
+
+// Inside a bend, the line would otherwise double back and cross itself.
+fn without_loops(samples: [Sample], spacing: F64) -> List<Sample> {
+  var kept = List<Sample>()
+  for sample in samples {
+    if kept.last() is some(last) and (sample.at - last.at).cross(sample.inward) < spacing / 5.0 {
+      continue
+    }
+
+    kept.push(sample)
+  }
+
+  kept
 }
 
 // Returns none where the row should take all the land that's behind this station.

@@ -113,8 +113,7 @@ fn end_cut(
   }
 
   // A corner lot keeps the land that's around its corner.
-  is_corner = land.pin(corner).is_block_corner(block)
-    or (land.pin(beyond).edge is some(edge) and block.edges[edge].is_rounding)
+  is_corner = land.pin(corner).is_block_corner(block) or land.pin(beyond).is_rounding(block)
   worth_keeping = depths.full * if is_corner { 2.0 * depths.full } else { F64(lot_width) }
   if F64(cut.left_part(land).double_area()) / 2.0 > worth_keeping { cut } else { none }
 }

@@ -1,5 +1,5 @@
 import ./samples { block }
-import ./shapes { rectangle, ring }
+import ./shapes { arc, at, rectangle, ring }
 
 // Returns the corners of the row that faces the block's first edge.
 fn row_in(outline: [Point], not_street: [Int] = [], needed: F64 = 21_000.0) -> Set<Point> {
@@ -45,4 +45,17 @@ test "a row ends where its street does" {
   depth = each(30, 100)
   outline = ring([(0, 0), (50, 0), (100, 0), (100, depth), (0, depth)])
   expect row_in(outline, [1, 2, 3, 4]) == Set.of(rectangle(50, 30))
+}
+
+test "a rear line stays straight between rounded corners" {
+  outline = [at(8, 0)] + shapes.rounded_rectangle(100, 60, 8).filter(point => point != at(8, 0))
+  behind = row_in(outline).filter(point => point.y > 8000)
+  expect behind == Set.of([at(0, 30), at(100, 30)])
+}
+
+test "a rear line isn't jagged where the streets behind it meet" {
+  curve = arc(at(0, 0), 68, 0, 90)
+  row = row_in(curve + [at(0, 0)])
+  radii = row.filter(point => not curve.has(point)).map(point => point.vector().length())
+  expect (radii.max() else 0.0) - (radii.min() else 0.0) < 5000.0
 }

@@ -50,8 +50,8 @@ pub fn Row.new(given: Site, block: Block, land: Parcel, front: Front) -> Row? {
 fn rounding_length(block: Block, land: Parcel, street: Int, position: Int, way: Int) -> Int {
   var length = 0
   for step in 0..land.size() {
-    edge = block.edges[land.pin(position + way * step).edge else break]
-    if not edge.is_rounding or edge.street != street { break }
+    pin = land.pin(position + way * step)
+    if not pin.is_rounding(block) or pin.street(block) != street { break }
     length += land.line(position + way * step).length()
   }
 
