@@ -112,6 +112,8 @@ pub fn Bounds.of(points: [Point]) -> Bounds {
   Bounds { left, bottom, right, top }
 }
 
+pub fn Segment.bounds(self) -> Bounds { Bounds.of([@from, @to]) }
+
 pub fn Bounds.is_within(self, distance: Distance, other: Bounds) -> Bool {
   @left - distance <= other.right
     and other.left - distance <= @right

@@ -7,8 +7,8 @@ import ./parcel { Parcel }
 import ./plan { BlockPlan, Leftover, Plan, Reason }
 import ./plat { Plat }
 import ./rear { Depths }
+import ./scraps
 import ./site { Block, Site }
-import ./siting
 
 pub fn subdivide(given: Site) -> Plan {
   claim audit.is_sound(given, result)
@@ -26,6 +26,10 @@ fn propose(given: Site) -> Plan {
       draft.divide(around(given, block), block, tally, Depths(given.rules, given.houses, design))
     tally = draft.tally_with(tally, drawn)
     drawings.push(drawn)
+  }
+
+  for i, block in given.blocks {
+    scraps.tidy(edit drawings[i], around(given, block), block, edit tally)
   }
 
   Plan {
@@ -72,16 +76,9 @@ fn position_on_outline(block: Block, land: Parcel, street: Int) -> (Int, Int) {
 }
 
 fn why_left(given: Site, block: Block, land: Parcel, tally: Tally) -> Reason {
-  frontages = land.frontages(block)
-  if frontages.is_empty() { return :no_street }
+  if land.frontages(block).is_empty() { return :no_street }
 
   wanted = tally.wanted(given.houses)
-  for kind in 0..given.houses.size {
-    if wanted.has(kind) { continue }
-    if frontages.any(on => siting.make_lot(given, block, land, on.street, kind) is not none) {
-      return :caps_reached
-    }
-  }
-
-  :no_room
+  capped = List.filled_by(given.houses.size, kind => kind).filter(kind => not wanted.has(kind))
+  if scraps.purpose_for(given, block, land, capped) is none { :no_room } else { :caps_reached }
 }

@@ -17,9 +17,21 @@ pub fn Plat.new(block: Block) -> Plat { Plat { pieces: [Piece { parcel: Parcel.w
 pub fn Plat.assign(edit self, index: Int, purpose: Purpose?) { @pieces[index].purpose = purpose }
 
 // Returns the index of the piece that has this line on its boundary, walked the other way.
-pub fn Plat.across(self, line: Segment) -> Int {
+fn Plat.across(self, line: Segment) -> Int {
   @pieces.find_last_where(piece => cutting.find_twin(piece.parcel, line) is not none)
     else panic("every inner line has a piece on each side")
+}
+
+// Returns each neighbor's index and the length that it shares with this piece, longest first.
+pub fn Plat.neighbors(self, index: Int) -> List<(Int, Int)> {
+  land = @pieces[index].parcel
+  var shared = Map<Int, Int>()
+  for position, pin in land.pins {
+    line = land.line(position)
+    if pin.edge is none { shared.get_or_insert(@across(line), 0) += line.length() }
+  }
+
+  shared.map((other, length) => (other, length)).sorted_by(((_, length)) => -length)
 }
 
 // Cuts a piece in two. The right part keeps the index, and the left part's index is returned. If

@@ -18,12 +18,10 @@ const curve_allowance = 1.1
 const samples_per_lot = 3
 
 pub fn Depths.new(rules: Rules, houses: [HouseType], design: HouseType) -> Depths {
-  needed = rules.depth_for(design)
-  for_area = rules.min_area / rules.width_for(design)
   Depths {
     least: F64(rules.least_depth(houses)),
-    needed: F64(needed),
-    full: F64(max(needed, for_area)) * curve_allowance,
+    needed: F64(rules.depth_for(design)),
+    full: F64(rules.area_for(design) / rules.width_for(design)) * curve_allowance,
   }
 }
 

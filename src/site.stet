@@ -35,6 +35,10 @@ pub fn Rules.depth_for(self, house: HouseType) -> Int {
   @setbacks.front + house.depth + @setbacks.rear
 }
 
+pub fn Rules.area_for(self, house: HouseType) -> Int {
+  max(@min_area, @width_for(house) * @depth_for(house))
+}
+
 pub fn Rules.least_depth(self, houses: [HouseType]) -> Int {
   houses.map(house => @depth_for(house)).min() else panic("a site has a house type")
 }

@@ -42,33 +42,39 @@ pub fn is_large_enough(rules: Rules, land: Parcel) -> Bool {
   land.double_area() >= 2 * i128(rules.min_area)
 }
 
-// Returns each of a lot's lines with its setback.
+// Returns each of a lot's lines with its setback, and each street line that's near the lot. A
+// street's setback holds even if a sliver of other land lies between it and the lot.
 pub fn setback_limits(
   setbacks: Setbacks,
   block: Block,
   land: Parcel,
   frontage: Frontage,
 ) -> List<Limit> {
-  front = frontage.chord()
-  List.filled_by(land.size(), i => {
-    line = land.line(i)
-    street = land.pin(i).street(block)
-    is_behind = is_aligned(line.reversed(), front)
-    Limit {
-      line,
-      distance: setback(setbacks, street == frontage.street, street is not none, is_behind),
-    }
+  var limits = List.filled_by(land.size(), i => {
+    limit_for(setbacks, frontage, land.line(i), land.pin(i).street(block))
   })
+
+  bounds = Bounds.of(land.ring())
+  reach = max(max(setbacks.front, setbacks.rear), setbacks.street_side)
+  for i, edge in block.edges {
+    line = geometry.edge(block.outline, i)
+    if edge.street is not none and line.bounds().is_within(reach, bounds) {
+      limits.push(limit_for(setbacks, frontage, line, edge.street))
+    }
+  }
+
+  limits
 }
 
-fn setback(setbacks: Setbacks, is_own_street: Bool, is_street: Bool, is_behind: Bool) -> Distance {
-  match (is_own_street, is_street, is_behind) {
-    (true, _, _) => setbacks.front
-    (false, true, true) => max(setbacks.front, setbacks.rear)
-    (false, true, false) => setbacks.street_side
-    (false, false, true) => setbacks.rear
-    (false, false, false) => setbacks.side
+fn limit_for(setbacks: Setbacks, frontage: Frontage, line: Segment, street: Int?) -> Limit {
+  is_behind = is_aligned(line.reversed(), frontage.chord())
+  distance = match street {
+    some(own) if own == frontage.street => setbacks.front
+    some(_) => if is_behind { max(setbacks.front, setbacks.rear) } else { setbacks.street_side }
+    none => if is_behind { setbacks.rear } else { setbacks.side }
   }
+
+  Limit { line, distance }
 }
 
 // Returns true if the two run the same way, to within 45 degrees.
@@ -108,7 +114,7 @@ fn keeps_to(house: House, limits: [Limit]) -> Bool {
 pub fn strip_limits(strip: Strip, setbacks: Setbacks, bounds: Bounds) -> List<Limit> {
   distance = strip.clearance(setbacks)
   strip.lines()
-    .filter(line => Bounds.of([line.from, line.to]).is_within(distance, bounds))
+    .filter(line => line.bounds().is_within(distance, bounds))
     .map(line => Limit { line, distance })
 }
 

@@ -37,6 +37,11 @@ test "a corner lot is wider, and its house is set back from both streets" {
   expect judge(town(), 0, 13, 25, 3, 5) == :in_setback
 }
 
+test "a sliver beside a street doesn't excuse a house from that street's setback" {
+  expect judge(town(), 1, 11, 25, 2, 5) == :in_setback
+  expect judge(town(), 3, 13, 25, 4, 5) is none
+}
+
 test "a lot that ends at other land isn't a corner lot" {
   expect judge(site_of(rectangle(100, 50), [3]), 0, 10, 25, 1, 5) is none
 }

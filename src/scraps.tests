@@ -1,0 +1,55 @@
+import ./samples { site_of }
+import ./shapes { at, rectangle, ring }
+
+// Cuts a piece from a place on one of its lines, square to that line.
+fn cut(edit drawn: Plat, block: Block, index: Int, position: Int, x: Int, y: Int) {
+  land = copy drawn.pieces[index].parcel
+  from = cutting.spot_near(block, land, position, at(x, y).vector())
+  inward = geometry.left_of(land.line(position).direction())
+  line = cutting.cut_across(block, land, from, inward) else panic("the cut goes inward")
+  expect drawn.split(index, line) is not none
+}
+
+// Tidies the pieces, and gives the area of each lot and of each leftover, in square units.
+fn tidied(given: Site, take drawn: Plat) -> (List<Int>, List<Int>) {
+  var tally = draft.tally_with(Tally(given.houses), drawn)
+  tidy(edit drawn, given, given.blocks[0], edit tally)
+  expect tally == draft.tally_with(Tally(given.houses), drawn)
+  areas = [false, true].map(is_free => {
+    drawn.pieces
+      .filter(piece => (piece.purpose is none) == is_free)
+      .map(piece => Int(piece.parcel.double_area() / 2_000_000))
+  })
+
+  (areas[0], areas[1])
+}
+
+test "a whole piece becomes a lot, and absorbs the tip beside it" {
+  given = site_of(ring([(0, 0), (50, 0), (20, 30), (0, 30)]), [2, 3])
+  var drawn = Plat(given.blocks[0])
+  cut(edit drawn, given.blocks[0], 0, 0, 30, 0)
+  expect tidied(given, drawn) == ([1050], [])
+}
+
+test "a lot doesn't absorb a thin tail" {
+  given = site_of(ring([(0, 0), (60, 0), (60, 2), (10, 2), (10, 25), (0, 25)]), [1, 2, 3, 4, 5])
+  var drawn = Plat(given.blocks[0])
+  cut(edit drawn, given.blocks[0], 0, 0, 10, 0)
+  expect tidied(given, drawn) == ([250], [100])
+}
+
+test "pieces that are too narrow alone make a lot together, unless the caps are reached" {
+  var given = site_of(rectangle(12, 25), [1, 2, 3])
+  var drawn = Plat(given.blocks[0])
+  cut(edit drawn, given.blocks[0], 0, 0, 6, 0)
+  expect tidied(given, drawn) == ([300], [])
+  given.houses[0].cap = 0
+  expect tidied(given, drawn) == ([], [300])
+}
+
+test "a sliver beside a side street doesn't make room for a house on a narrow corner" {
+  given = site_of(rectangle(11, 25), [1, 2])
+  var drawn = Plat(given.blocks[0])
+  cut(edit drawn, given.blocks[0], 0, 0, 1, 0)
+  expect tidied(given, drawn) == ([], [275])
+}
