@@ -10,18 +10,33 @@ import ./site { Block, Site }
 import ./siting
 import ./slicing { Row }
 
+// One way to go about a block. The streets that get their rows first also get the corners.
+pub data Approach { depths: Depths, is_shortest_first: Bool }
+
+// Returns an approach for each depth of house, deepest first, in each order of streets.
+pub fn approaches(given: Site) -> List<Approach> {
+  var all_depths = List<Depths>()
+  for design in given.houses.sorted_by(house => -house.depth) {
+    all_depths.push_unique(Depths(given.rules, given.houses, design))
+  }
+
+  [false, true].flat_map(is_shortest_first => {
+    all_depths.map(depths => Approach { depths, is_shortest_first })
+  })
+}
+
 // `others` counts the houses on the site's other blocks.
-pub fn divide(given: Site, block: Block, others: Tally, depths: Depths) -> Plat {
+pub fn divide(given: Site, block: Block, others: Tally, approach: Approach) -> Plat {
   var drawn = Plat(block), tried = Set<Segment>()
   loop {
     tally = tally_with(copy others, drawn)
     if tally.wanted(given.houses).is_empty() { break }
-    (index, next) = next_front(block, drawn, tried) else break
+    (index, next) = next_front(block, drawn, tried, approach) else break
     tried.add(next.chord())
 
     // A row that gets no lots is given back, since another street may have a use for its land.
     var attempt = copy drawn
-    rows.carve(edit attempt, block, index, next, depths, given.rules.min_frontage)
+    rows.carve(edit attempt, block, index, next, approach.depths, given.rules.min_frontage)
     if add_lots(edit attempt, given, block, index, next, tally) > 0 { drawn = attempt }
   }
 
@@ -47,8 +62,8 @@ pub fn lot_of(given: Site, block: Block, piece: Piece) -> Lot? {
   siting.make_lot(given, block, piece.parcel, purpose.street, purpose.kind)
 }
 
-// Returns the longest front that hasn't been tried, with the index of its piece.
-fn next_front(block: Block, drawn: Plat, tried: Set<Segment>) -> (Int, Front)? {
+// Returns the next front that hasn't been tried, with the index of its piece.
+fn next_front(block: Block, drawn: Plat, tried: Set<Segment>, approach: Approach) -> (Int, Front)? {
   var found = List<(Int, Front)>()
   for index, piece in drawn.pieces {
     if piece.purpose is not none { continue }
@@ -57,7 +72,12 @@ fn next_front(block: Block, drawn: Plat, tried: Set<Segment>) -> (Int, Front)? {
     }
   }
 
-  found[try found.find_max_by(((_, candidate)) => candidate.length)]
+  sign = if approach.is_shortest_first { 1 } else { -1 }
+  best = try found.find_min_by(((_, candidate)) => {
+    (sign * block.street_length(candidate.street), -candidate.length)
+  })
+
+  found[best]
 }
 
 // Slices the row at `index` into lots, and returns how many there are.

@@ -6,7 +6,6 @@ import ./mix { Tally }
 import ./parcel { Parcel }
 import ./plan { BlockPlan, Leftover, Plan, Reason }
 import ./plat { Plat }
-import ./rear { Depths }
 import ./scraps
 import ./site { Block, Site }
 
@@ -19,23 +18,35 @@ pub fn subdivide(given: Site) -> Plan {
 }
 
 fn propose(given: Site) -> Plan {
-  var tally = Tally(given.houses), drawings = List<Plat>()
-  for block in given.blocks {
-    design = given.houses.max_by(house => house.depth) else panic("a site has a house type")
-    drawn =
-      draft.divide(around(given, block), block, tally, Depths(given.rules, given.houses, design))
-    tally = draft.tally_with(tally, drawn)
-    drawings.push(drawn)
+  surroundings = given.blocks.map(block => around(given, block))
+  var drawings = given.blocks.map(block => Plat(block)), tally = Tally(given.houses)
+
+  // The second round lets the early blocks make up for what the later ones couldn't fit.
+  for _ in 0..min(given.blocks.size, 2) {
+    for i, block in given.blocks {
+      improve(edit drawings[i], surroundings[i], block, edit tally)
+    }
   }
 
   for i, block in given.blocks {
-    scraps.tidy(edit drawings[i], around(given, block), block, edit tally)
+    scraps.tidy(edit drawings[i], surroundings[i], block, edit tally)
   }
 
-  Plan {
-    blocks: List.filled_by(drawings.size, i => {
-      finish(around(given, given.blocks[i]), given.blocks[i], drawings[i], tally)
-    }),
+  blocks =
+    List.filled_by(drawings.size, i => finish(surroundings[i], given.blocks[i], drawings[i], tally))
+  Plan { blocks }
+}
+
+// Tries every approach on a block, and keeps the one that does most for the whole site.
+fn improve(edit drawn: Plat, given: Site, block: Block, edit tally: Tally) {
+  others = tally.without(draft.tally_with(Tally(given.houses), drawn))
+  for approach in draft.approaches(given) {
+    candidate = draft.divide(given, block, others, approach)
+    achieved = draft.tally_with(copy others, candidate)
+    if achieved.score(given.houses) > tally.score(given.houses) {
+      drawn = candidate
+      tally = achieved
+    }
   }
 }
 

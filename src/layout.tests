@@ -38,3 +38,30 @@ test "caps count across blocks" {
   expect proposed.count_of(0) == 23 and proposed.count_of(1) == 0
   expect reasons(proposed).size > 0 and reasons(proposed).all(reason => reason == :caps_reached)
 }
+
+test "a block's ends get rows of their own when that fits more homes" {
+  // Two rows along the long streets would hold 18.
+  expect subdivide(site_of(rectangle(100, 80))).lot_count() >= 22
+}
+
+test "a rare deep house doesn't cost a block its second row" {
+  given = Site {
+    ..site_of(rectangle(106, 50)),
+    houses: [house("Cottage", 8, 10, 19), house("Manor", 8, 30, 1)],
+  }
+
+  expect subdivide(given).count_of(0) >= 19
+}
+
+test "an early block makes up for a type that a later one can't hold" {
+  shallow = rectangle(100, 25).map(point => geometry.Point { ..point, y: point.y + 70_000 })
+  given = Site {
+    rules: samples.rules,
+    houses: [cottage(), house("Manor", 8, 25, 1)],
+    blocks: [block(rectangle(100, 40), [1, 2, 3]), block(shallow, [1, 2, 3])],
+    strips: [],
+  }
+
+  proposed = subdivide(given)
+  expect proposed.count_of(0) == 10 and proposed.count_of(1) == 10
+}

@@ -8,7 +8,23 @@ pub fn Tally.new(houses: [HouseType]) -> Tally { Tally { counts: List.filled(hou
 
 pub fn Tally.add(edit self, kind: Int) { @counts[kind] += 1 }
 
+pub fn Tally.without(self, part: Tally) -> Tally {
+  Tally { counts: List.filled_by(@counts.size, kind => @counts[kind] - part.counts[kind]) }
+}
+
 pub fn Tally.total(self) -> Int { @counts.sum() }
+
+// A higher score is better. It counts first the homes that are within their type's share of the
+// total, and then all homes. The first count is multiplied by the sum of the shares.
+pub fn Tally.score(self, houses: [HouseType]) -> (Int, Int) {
+  shares = houses.sum(house => Int(house.share))
+  var within_mix = 0
+  for kind, house in houses {
+    within_mix += min(@counts[kind] * shares, house.share * @total())
+  }
+
+  (within_mix, @total())
+}
 
 // Returns the types that are below their caps, with the one that's most behind its share first.
 pub fn Tally.wanted(self, houses: [HouseType]) -> List<Int> {

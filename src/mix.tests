@@ -19,3 +19,10 @@ test "the other types take over from one that's at its cap" {
 test "a type with no share is the last resort" {
   expect build([house("A", 8, 9, 0), house("B", 8, 9, 1, 7)], 10) == [3, 7]
 }
+
+test "a few more homes don't make up for a missing type" {
+  houses = [house("A", 8, 9, 1), house("B", 8, 9, 1)]
+  expect Tally { counts: [5, 5] }.score(houses) > Tally { counts: [12, 0] }.score(houses)
+  expect Tally { counts: [6, 5] }.score(houses) > Tally { counts: [5, 5] }.score(houses)
+  expect Tally { counts: [12, 0] }.score(houses) > Tally { counts: [11, 0] }.score(houses)
+}

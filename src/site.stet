@@ -45,6 +45,15 @@ pub fn Rules.least_depth(self, houses: [HouseType]) -> Int {
 
 pub fn Site.total_share(self) -> Int { @houses.sum(house => Int(house.share)) }
 
+pub fn Block.street_length(self, street: Int) -> Int {
+  var length = 0
+  for i, edge in @edges {
+    if edge.street == street { length += geometry.edge(@outline, i).length() }
+  }
+
+  length
+}
+
 pub fn Strip.lines(self) -> List<Segment> {
   var lines = geometry.edges(@points)
   if not @is_outline { lines.truncate(lines.size - 1) }
