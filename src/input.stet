@@ -1,6 +1,7 @@
 // Reads a site file, checks it, and puts its numbers on the grid.
 import json { Json }
-import ./geometry { Point, grid_per_unit }
+import ./borders
+import ./geometry { Bounds, Point, grid_per_unit }
 import ./site { Block, HouseType, Rules, Setbacks, Site, Strip }
 import ./streets
 
@@ -53,6 +54,8 @@ pub fn read_site(source: [u8]) -> Site {
 
   // Lots can't line a curve that's tighter than they are deep, so such a curve is a corner.
   blocks = file.blocks.map(block => read_block(block, rules.least_depth(houses)))
+  check_borders(blocks)
+
   var strips = List<Strip>()
   for index, entry in file.drainage { strips.push(read_strip(index, entry)) }
 
@@ -137,6 +140,29 @@ fn check_outline(owner: Str, outline: [Point]) {
       message: "{owner} needs an outline of 3 or more points that doesn't touch or cross itself",
     }
   }
+}
+
+fn check_borders(blocks: [Block]) {
+  bounds = blocks.map(block => Bounds.of(block.outline))
+  for i, block in blocks {
+    for j, other in blocks {
+      if i == j or not bounds[i].is_within(borders.tolerance, bounds[j]) { continue }
+      if borders.enters(block, other) or borders.enters(other, block) {
+        fail InvalidSite { message: "blocks {block.name} and {other.name} overlap" }
+      }
+
+      if borders.find_false_street(block, other) is some(line) {
+        edge = "between {to_text(line.from)} and {to_text(line.to)}"
+        fail InvalidSite {
+          message: "block {block.name} borders {other.name} {edge}, so list that edge in not_street",
+        }
+      }
+    }
+  }
+}
+
+fn to_text(point: Point) -> Text {
+  "[{F64(point.x) / F64(grid_per_unit)}, {F64(point.y) / F64(grid_per_unit)}]"
 }
 
 fn read_strip(index: Int, entry: StripEntry) -> Strip {

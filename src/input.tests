@@ -60,6 +60,30 @@ test "a site that makes no sense is refused" {
     == "block A needs an outline of 3 or more points that doesn't touch or cross itself"
 }
 
+// Adds a block B beside A, whose right edge isn't on a street.
+fn complaint_with(second: Str) -> Text {
+  complaint(outline, outline + `, "not_street": [1]}, {"name": "B", "outline": ` + second)
+}
+
+test "blocks can't overlap" {
+  second = each(
+    outline,
+    "[[90, 0], [190, 0], [190, 60], [90, 60]]",
+    "[[10, 10], [20, 10], [20, 20]]",
+    "[[-10, -10], [200, -10], [200, 200], [-10, 200]]",
+    "[[10, -500], [20, -500], [20, 70], [10, 70]]",
+  )
+  expect complaint_with(second) == "blocks A and B overlap"
+}
+
+test "blocks may share a border, but it isn't a street" {
+  beside = "[[100, 40], [200, 40], [200, 200], [100, 200]]"
+  expect complaint_with(beside + `, "not_street": [3]`) == "accepted"
+  expect complaint_with(beside)
+    == "block B borders A between [100, 200] and [100, 40], so list that edge in not_street"
+  expect complaint_with("[[100, 60], [200, 60], [200, 200]]") == "accepted"
+}
+
 test "a strip is a line with a width, or an outline" {
   expect complaint(`, "width": 3`, "")
     == "drainage[0] needs either a line and a width, or an outline"

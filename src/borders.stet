@@ -1,0 +1,49 @@
+// Finds mistakes in how two blocks lie beside each other.
+import ./geometry { Point, Segment }
+import ./site { Block }
+
+// Blocks may share a border, which rounding to the grid can push this many steps out of line.
+pub const tolerance = 3
+
+// Returns true if the first block's outline enters the second. Two blocks overlap if either does.
+pub fn enters(block: Block, other: Block) -> Bool {
+  other_lines = geometry.edges(other.outline)
+  geometry.edges(block.outline).any(line => {
+    geometry.encloses(other.outline, beside(line, tolerance))
+      or other_lines.any(other_line => crosses_clearly(line, other_line))
+      or (geometry.encloses(other.outline, line.from)
+        and other_lines.all(other_line => other_line.keeps_from(line.from, tolerance)))
+  })
+}
+
+// Returns an edge that's said to be on a street, but has the other block right outside it.
+pub fn find_false_street(block: Block, other: Block) -> Segment? {
+  other_lines = geometry.edges(other.outline)
+  for i, edge in block.edges {
+    line = geometry.edge(block.outline, i)
+    if edge.street is not none and other_lines.any(other_line => run_together(line, other_line)) {
+      return line
+    }
+  }
+
+  none
+}
+
+// Returns a point that's `distance` to the left of the line's middle.
+fn beside(line: Segment, distance: Int) -> Point {
+  middle = line.from.vector() + line.vector() / 2.0
+  Point.nearest(middle + geometry.left_of(line.direction()) * F64(distance))
+}
+
+fn crosses_clearly(a: Segment, b: Segment) -> Bool {
+  a.crosses(b)
+    and [a.from, a.to].all(end => b.keeps_from(end, tolerance))
+    and [b.from, b.to].all(end => a.keeps_from(end, tolerance))
+}
+
+// Returns true if the lines share a stretch, and don't just meet at a point.
+fn run_together(a: Segment, b: Segment) -> Bool {
+  shared = [a.from, a.to].filter(end => not b.keeps_from(end, tolerance))
+    + [b.from, b.to].filter(end => not a.keeps_from(end, tolerance))
+  shared.any(from => shared.any(to => Segment { from, to }.length() > 2 * tolerance))
+}
