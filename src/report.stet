@@ -6,10 +6,10 @@ import ./plan { Lot, Plan, Reason }
 import ./site { Block, Site }
 
 // One unit of a Measure is one grid step.
-type Measure = Decimal(3)
-type Area = Decimal(2)
-type Percent = Decimal(1)
-type Outline = List<(Measure, Measure)>
+pub type Measure = Decimal(3)
+pub type Area = Decimal(2)
+pub type Percent = Decimal(1)
+pub type Outline = List<(Measure, Measure)>
 
 pub data Report is Json {
   lots: List<LotEntry>,
