@@ -39,6 +39,10 @@ pub fn Rules.area_for(self, house: HouseType) -> Int {
   max(@min_area, @width_for(house) * @depth_for(house))
 }
 
+pub fn Rules.least_width(self, houses: [HouseType]) -> Int {
+  houses.map(house => @width_for(house)).min() else panic("a site has a house type")
+}
+
 pub fn Rules.least_depth(self, houses: [HouseType]) -> Int {
   houses.map(house => @depth_for(house)).min() else panic("a site has a house type")
 }

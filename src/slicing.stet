@@ -71,7 +71,7 @@ pub fn Row.slice(self, take tally: Tally) -> List<Span> {
       from = span.to
       has_skipped = false
     } else {
-      from = @allowed(from + @given.rules.min_frontage / 4)
+      from = @allowed(from + @given.rules.least_width(@given.houses) / 4)
       has_skipped = true
     }
   }

@@ -1,0 +1,23 @@
+#!/bin/sh
+set -eu
+# Lays out a town of 200 slanted blocks, and then one block that's 5 km long.
+
+head='"rules": {"min_area": 250, "min_frontage": 10, "setbacks": {"front": 5, "side": 1, "rear": 6}},
+  "houses": [{"name": "Ash", "width": 8, "depth": 10, "share": 1, "cap": 1000},
+             {"name": "Oak", "width": 12, "depth": 13, "share": 1}]'
+
+blocks=$(awk 'BEGIN {
+  for (i = 0; i < 200; i++) {
+    x = 500000 + i % 10 * 200; y = 4000000 + int(i / 10) * 80
+    printf "%s{\"name\": \"B%d\", \"outline\": [[%d,%d], [%d,%d], [%d,%d], [%d,%d]]}\n",
+      i ? "," : "", i, x, y, x + 180, y + 2, x + 180, y + 60, x, y + 60
+  }
+}')
+echo "{$head, \"blocks\": [$blocks]}" | "$PROGRAM" - --format json > town
+[ "$(grep -c '"id":.*"house":"Ash"' town)" -eq 1000 ]
+[ "$(grep -c '"id":' town)" -ge 5000 ]
+
+long='{"name": "L", "outline": [[0, 0], [5000, 50], [5000, 110], [0, 60]]}'
+echo "{$head, \"blocks\": [$long]}" | "$PROGRAM" - --format json > long
+[ "$(grep -c '"id":' long)" -ge 820 ]
+grep -qF '"leftovers": []' long
