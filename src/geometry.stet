@@ -1,5 +1,7 @@
 // Exact geometry on a grid of thousandths of the site's unit, which is millimeters for a site in
 // meters. The rules are judged with these functions, so rounding never decides one.
+part geometry_proofs
+
 import vectors
 
 pub const grid_per_unit = 1000
@@ -59,6 +61,8 @@ pub fn Segment.length_squared(self) -> i128 { @dot(self) }
 
 // The length is rounded down, so a minimum is never met by rounding.
 pub fn Segment.length(self) -> Int {
+  claim result * result <= @length_squared()
+
   var length = @vector().length().to_int() else panic("a segment's length is finite")
   while i128(length) * length > @length_squared() { length -= 1 }
   length
@@ -66,6 +70,17 @@ pub fn Segment.length(self) -> Int {
 
 // Returns true if all of the segment is at least `distance` from the point.
 pub fn Segment.keeps_from(self, point: Point, distance: Distance) -> Bool {
+  // No place on the segment is nearer, including those between the grid's points.
+  spec px = point.x - @from.x
+  spec py = point.y - @from.y
+  spec dx = @to.x - @from.x
+  spec dy = @to.y - @from.y
+  claim every part: Int, whole: Int {
+    if result and 0 <= part <= whole { is_far(px, py, dx, dy, distance, part, whole) }
+  } by {
+    is_far_everywhere(px, py, dx, dy, distance, part, whole)
+  }
+
   limit = i128(distance) * distance
   from_start = Segment { from: @from, to: point }
   along = @dot(from_start)
@@ -76,6 +91,11 @@ pub fn Segment.keeps_from(self, point: Point, distance: Distance) -> Bool {
 
   // An offset that's too large to square is farther away than any Distance.
   offset = @side_of(point).abs()
+  prove offset * offset == (dx * py - dy * px) * (dx * py - dy * px)
+  prove 0 < norm(dx, dy) <= 320_000_000_000_000_000_000_000
+  proof scale(limit, 225_000_000_000_000, norm(dx, dy))
+  proof scale(10_000_000_000_000_000_000, offset, offset)
+  prove if offset > 10_000_000_000_000_000_000 { offset * offset >= limit * norm(dx, dy) }
   offset > 10_000_000_000_000_000_000 or offset * offset >= limit * @length_squared()
 }
 

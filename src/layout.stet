@@ -8,9 +8,19 @@ import ./plan { BlockPlan, Leftover, Plan, Reason }
 import ./plat { Plat }
 import ./scraps
 import ./site { Block, Site }
+import ./zoning
 
 pub fn subdivide(given: Site) -> Plan {
-  claim audit.is_sound(given, result)
+  // The search is free to guess, since nothing gets past the audit below.
+  claim result.blocks.size == given.blocks.size
+  claim every i, block in given.blocks { audit.covers(block, result.blocks[i].parcels()) }
+  claim every i, block in given.blocks {
+    every lot in result.blocks[i].lots { zoning.find_breach(given, block, lot) is none }
+  }
+
+  claim every kind, house in given.houses {
+    if house.cap is some(cap) { result.count_of(kind) <= cap }
+  }
 
   proposed = propose(given)
   if not audit.is_sound(given, proposed) { panic("the plan breaks a rule, which is a bug") }

@@ -28,6 +28,10 @@ pub fn Tally.score(self, houses: [HouseType]) -> (Int, Int) {
 
 // Returns the types that are below their caps, with the one that's most behind its share first.
 pub fn Tally.wanted(self, houses: [HouseType]) -> List<Int> {
+  claim every kind in result {
+    0 <= kind < houses.size and (if houses[kind].cap is some(cap) { @counts[kind] < cap })
+  }
+
   var open = List<Int>()
   for kind, house in houses {
     if house.cap is some(cap) and @counts[kind] >= cap { continue }

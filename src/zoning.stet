@@ -17,6 +17,15 @@ pub table Breach {
 
 // Returns the first rule that the lot breaks.
 pub fn find_breach(given: Site, block: Block, lot: Lot) -> Breach? {
+  // A lot that passes is on its street for the minimum frontage, and has the minimum area.
+  claim if result is none {
+    lot.parcel.frontage_on(block, lot.street) is some(on_street)
+      and on_street.length() >= given.rules.min_frontage
+      and (if lot.parcel.is_corner(block) { on_street.length() >= given.rules.min_corner_frontage })
+  }
+
+  claim if result is none { lot.parcel.double_area() >= 2 * given.rules.min_area }
+
   frontage = lot.parcel.frontage_on(block, lot.street) else return :short_frontage
   if frontage.length() < least_frontage(given.rules, block, lot.parcel) { return :short_frontage }
   if not is_large_enough(given.rules, lot.parcel) { return :too_small }
