@@ -93,9 +93,7 @@ pub fn Segment.keeps_from(self, point: Point, distance: Distance) -> Bool {
   offset = @side_of(point).abs()
   prove offset * offset == (dx * py - dy * px) * (dx * py - dy * px)
   prove 0 < norm(dx, dy) <= 320_000_000_000_000_000_000_000
-  proof scale(limit, 225_000_000_000_000, norm(dx, dy))
   proof scale(10_000_000_000_000_000_000, offset, offset)
-  prove if offset > 10_000_000_000_000_000_000 { offset * offset >= limit * norm(dx, dy) }
   offset > 10_000_000_000_000_000_000 or offset * offset >= limit * @length_squared()
 }
 

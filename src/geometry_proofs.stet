@@ -31,8 +31,10 @@ proof fn is_far_everywhere(
 
   if not (0 <= part <= whole) { return }
   if along <= 0 and norm(px, py) >= limit {
+    // The start is the nearest place.
     is_far_behind(px, py, dx, dy, distance, part, whole)
   } else if along >= norm(dx, dy) and norm(px - dx, py - dy) >= limit {
+    // This is the same case, seen from the other end.
     is_far_behind(px - dx, py - dy, -dx, -dy, distance, whole - part, whole)
   } else if norm(dx, dy) > 0 and offset * offset >= limit * norm(dx, dy) {
     is_far_beside(px, py, dx, dy, distance, part, whole)
@@ -47,9 +49,6 @@ proof fn is_far_behind(px: Int, py: Int, dx: Int, dy: Int, distance: Int, part: 
     == norm(px, py) * (whole * whole)
       - 2 * (px * dx + py * dy) * (part * whole)
       + norm(dx * part, dy * part)
-
-  scale(distance * distance, norm(px, py), whole * whole)
-  scale(px * dx + py * dy, 0, part * whole)
 }
 
 proof fn is_far_beside(px: Int, py: Int, dx: Int, dy: Int, distance: Int, part: Int, whole: Int) {
