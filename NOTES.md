@@ -13,3 +13,19 @@ SPEC.md is a short brief. These are the readings that most change the answer.
 4. Every lot holds its whole house, clear of every setback and every drainage strip.
 5. There are never more houses of a type than its cap.
 6. The mix that's reported is the mix of the lots that are listed.
+
+## Other rules
+- A corner is where two street edges meet at 135 degrees or less, with one degree allowed for rounding. A clipped corner, or a curve that's tighter than the shallowest lot is deep, is one corner. The edges between two corners are one street.
+- A corner lot is one that wraps around a corner. Its frontage is counted on the street that its house faces.
+- A lot line is a rear line if it's within 45 degrees of facing the lot's frontage, and otherwise a side line. A street behind a lot has the larger of the front and rear setbacks.
+- A street's setback holds for every house on the block, even with other land in between.
+- A house faces its street to within 45 degrees, and stands as near to it as the search finds room for. It's never turned sideways to fit.
+- A strip that's given as a line has round ends.
+- Of two layouts, the better has more homes within their types' shares of the total, and then more homes. So a layout with fewer homes can win.
+- When caps run out, the blocks that are listed first get the houses.
+- There's no maximum lot size. Rows grow deeper rather than leave a strip that's shallower than a row, and a leftover piece that holds a wanted house becomes one lot.
+- Leftover land that's smaller than two of the smallest lots joins a neighboring lot, if they share a sixth of its boundary and the lot stays lawful.
+- A leftover's reason is `no_street` if it touches none, `caps_reached` if only a type at its cap would fit, and otherwise `no_room`.
+- Lots are named by block and number, as in A-1, a street at a time. Areas and frontages are printed rounded down.
+- A site is refused if it has an unknown field, a repeated name, an outline that touches itself, blocks that overlap by more than 0.003, or a street edge that another block runs along.
+- Coordinates go up to 100,000,000 either way, and so does `min_area` from 0. Footprints and frontages are 1 to 10,000, and setbacks, strip widths and shares are 0 to 10,000. These ranges keep the arithmetic exact.
