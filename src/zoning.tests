@@ -1,5 +1,6 @@
-import ./samples { box_in, cottage_corners, ditch, pond, site_of }
-import ./shapes { at, rectangle }
+import arrays
+import ./samples { box_in, cottage_corners, ditch, parcel_in, pond, site_of }
+import ./shapes { at, rectangle, rotated }
 
 fn town() -> Site { site_of(rectangle(100, 50)) }
 
@@ -51,6 +52,38 @@ test "a street behind a lot has the larger of the front and rear setbacks" {
   given.rules.setbacks.rear = 2000
   expect judge(given, 20, 30, 50, 21, 35) is none
   expect judge(given, 20, 30, 50, 21, 36) == :in_setback
+  given.rules.setbacks.rear = 8000
+  expect judge(given, 20, 30, 50, 21, 32) is none
+  expect judge(given, 20, 30, 50, 21, 33) == :in_setback
+}
+
+test "the largest setback reaches across other land" {
+  var given = town()
+  given.rules.setbacks.street_side = 12_000
+  expect judge(given, 10, 21, 25, 12, 5) is none
+  expect judge(given, 10, 21, 25, 11, 5) == :in_setback
+
+  given = site_of(rectangle(100, 32))
+  given.rules.setbacks = Setbacks { ..given.rules.setbacks, front: 11_000, rear: 0 }
+  expect judge(given, 20, 35, 23, 21, 11) is none
+  expect judge(given, 20, 35, 23, 21, 12) == :in_setback
+}
+
+test "a lot line is a rear line up to 45 degrees from facing the frontage" {
+  // The house is about 3 from the slanted line, which is enough for a side and not for a rear.
+  (rise, breach) = each((19, some(Breach.in_setback)), (20, :in_setback), (21, none))
+  given = town()
+  land = parcel_in(given.blocks[0], [(20, 0), (50, 0), (50, 10), (30, 10 + rise), (20, 40)])
+  house = House { kind: 0, corners: cottage_corners(33, 5) }
+  expect find_breach(given, given.blocks[0], Lot { parcel: land, street: 0, house }) == breach
+}
+
+test "a house faces its street to within 45 degrees" {
+  (degrees, breach) = each((44, none), (46, some(Breach.wrong_house)))
+  turned = rotated(cottage_corners(-4, -5), each(degrees, -degrees))
+  corners =
+    arrays.map([0, 1, 2, 3], i => Point { x: turned[i].x + 35_000, y: turned[i].y + 15_000 })
+  expect judge_house(House { kind: 0, corners }) == breach
 }
 
 test "a house has its type's footprint, and faces its street" {
@@ -71,4 +104,10 @@ test "a house stays a setback away from a strip's edge" {
     pond([(24, 9), (26, 9), (25, 11)]),
   )
   expect judge(Site { ..town(), strips: [strip] }, 20, 30, 25, 21, 5) == :on_drainage
+}
+
+test "half a strip's width is rounded up" {
+  (width, breach) = each((4000, none), (4001, some(Breach.on_drainage)))
+  strip = Strip { ..ditch([(0, 18), (99, 18)], 4), width }
+  expect judge(Site { ..town(), strips: [strip] }, 20, 30, 25, 21, 5) == breach
 }
