@@ -17,7 +17,10 @@ SPEC.md is a short brief. These are the readings that most change the answer.
 ## Other rules
 - A corner is where two street edges meet at 135 degrees or less, with one degree allowed for rounding. A clipped corner, or a curve that's tighter than the shallowest lot is deep, is one corner. The edges between two corners are one street.
 - A corner lot is one that wraps around a corner. Its frontage is counted on the street that its house faces.
-- A lot line is a rear line if it's within 45 degrees of facing the lot's frontage, and otherwise a side line. A street behind a lot has the larger of the front and rear setbacks.
+- A lot line is a rear line if it's within 45 degrees of facing the lot's frontage, and otherwise a side line. The frontage's direction is from its one end to its other.
+- A street behind a lot, by the same 45 degrees, has the larger of the front and rear setbacks, even if it's the lot's own street that has looped around. Any other street but the lot's own has the street-side setback.
+- A lot's own street has the front setback. Where it has turned more than 45 degrees from the frontage, it has the street-side setback if that's larger.
+- A lot whose frontage goes all the way around its block has no direction, so all of its street counts as behind it, and its house may face any way.
 - A street's setback holds for every house on the block, even with other land in between.
 - A house faces its street to within 45 degrees, and stands as near to it as the search finds room for. It's never turned sideways to fit.
 - A strip that's given as a line has round ends.

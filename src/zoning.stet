@@ -78,9 +78,12 @@ pub fn setback_limits(
 fn limit_for(setbacks: Setbacks, frontage: Frontage, line: Segment, street: Int?) -> Limit {
   is_behind = is_aligned(line.reversed(), frontage.chord())
   distance = match street {
-    some(own) if own == frontage.street => setbacks.front
-    some(_) => if is_behind { max(setbacks.front, setbacks.rear) } else { setbacks.street_side }
     none => if is_behind { setbacks.rear } else { setbacks.side }
+    some(_) if is_behind => max(setbacks.front, setbacks.rear)
+    some(other) if other != frontage.street => setbacks.street_side
+    some(_) if is_aligned(line, frontage.chord()) => setbacks.front
+    // The lot's own street has curved around to run beside it.
+    some(_) => max(setbacks.front, setbacks.street_side)
   }
 
   Limit { line, distance }

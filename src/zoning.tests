@@ -1,6 +1,6 @@
 import arrays
 import ./samples { box_in, cottage_corners, ditch, parcel_in, pond, site_of }
-import ./shapes { at, rectangle, rotated }
+import ./shapes { arc, at, rectangle, rotated }
 
 fn town() -> Site { site_of(rectangle(100, 50)) }
 
@@ -55,6 +55,27 @@ test "a street behind a lot has the larger of the front and rear setbacks" {
   given.rules.setbacks.rear = 8000
   expect judge(given, 20, 30, 50, 21, 32) is none
   expect judge(given, 20, 30, 50, 21, 33) == :in_setback
+}
+
+test "a street that loops around behind its own lot has the rear setback there" {
+  outline = [at(0, 0)] + arc(at(60, 25), 25, -90, 90) + [at(0, 50)]
+  given = site_of(outline, [outline.size - 1])
+  expect given.blocks[0].edges.all(edge => (edge.street else 0) == 0)
+  expect judge(given, 20, 30, 50, 21, 34) is none
+  expect judge(given, 20, 30, 50, 21, 35) == :in_setback
+}
+
+test "a street that loops around beside its own lot has the street-side setback there" {
+  var given = site_of([at(0, 0)] + arc(at(30, 30), 30, -90, 180))
+  given.rules.setbacks.street_side = 8000
+  expect given.blocks[0].edges.all(edge => edge.street == 0)
+  expect judge(given, 0, 30, 25, 8, 5) is none
+  expect judge(given, 0, 30, 25, 7, 5) == :in_setback
+
+  // It's still the lot's own street, so it never has less than the front setback.
+  given.rules.setbacks.street_side = 2000
+  expect judge(given, 0, 30, 25, 5, 5) is none
+  expect judge(given, 0, 30, 25, 4, 5) == :in_setback
 }
 
 test "the largest setback reaches across other land" {
