@@ -1,79 +1,25 @@
-// Surveys a report as an inspector would, in plain floats and from SPEC.md's words. It shares no
-// geometry with the program, so it can catch a mistake in the audit too.
-import ./geometry { Point }
+// Surveys a report as an inspector would, in plain floats and from the words of SPEC.md and
+// NOTES.md. It shares no geometry with the program, so it can catch a mistake in the audit too.
 import ./report { LotEntry, Report }
-import ./site { Block, Site }
+import ./site { Block, Setbacks, Site }
+import ./tape { Line, Place, area, between, distance, hair, is_inside, is_on, length, lines }
+import ./tape { step, turn, units }
 
-type Place = (F64, F64)
-type Line = (Place, Place)
+fn outline_of(block: Block) -> List<Place> { tape.given_places(block.outline[0], block.outline) }
 
-// A grid step, for what's rounded to the grid, and an allowance for the errors of floats.
-const step = 0.001
-const hair = 0.000_001
-
-fn units(steps: Int) -> F64 { F64(steps) / 1000.0 }
-fn given_places(points: [Point]) -> List<Place> { points.map(p => (units(p.x), units(p.y))) }
-
-fn places(outline: report.Outline) -> List<Place> {
-  outline.map(((x, y)) => (units(x.units), units(y.units)))
-}
-
-fn lines(ring: [Place]) -> List<Line> {
-  List.filled_by(ring.size, i => (ring[i], ring[(i + 1) % ring.size]))
-}
-
-fn length(line: Line) -> F64 { (line.1.0 - line.0.0).hypot(line.1.1 - line.0.1) }
-
-fn between(line: Line, part: F64) -> Place {
-  (line.0.0 + (line.1.0 - line.0.0) * part, line.0.1 + (line.1.1 - line.0.1) * part)
-}
-
-fn distance(place: Place, line: Line) -> F64 {
-  (from, to) = line
-  along = (place.0 - from.0) * (to.0 - from.0) + (place.1 - from.1) * (to.1 - from.1)
-  length((place, between(line, (along / length(line).powi(2)).clamp(0.0, 1.0))))
-}
-
-fn area(ring: [Place]) -> F64 { lines(ring).sum(((a, b)) => (a.0 - b.0) * (a.1 + b.1)) / 2.0 }
-
-fn is_inside(place: Place, ring: [Place]) -> Bool {
-  crossings = lines(ring).count(((a, b)) => {
-    (a.1 > place.1) != (b.1 > place.1)
-      and between((a, b), (place.1 - a.1) / (b.1 - a.1)).0 > place.0
-  })
-
-  crossings % 2 == 1
-}
-
-fn is_on(place: Place, ring: [Place]) -> Bool {
-  lines(ring).any(line => distance(place, line) <= step)
-}
-
-// Walks along the house's walls, and measures to the line from each stop.
-fn keeps(house: [Place], line: Line, clearance: Int) -> Bool {
-  lines(house).all(wall => {
-    List
-        .filled_by(8, i => between(wall, F64(i) / 8.0))
-        .all(stop => distance(stop, line) >= units(clearance) - hair)
-      and [line.0, line.1].all(end => distance(end, wall) >= units(clearance) - hair)
-  })
-}
-
-fn streets_of(block: Block) -> List<Line> {
-  var found = List<Line>()
-  for i, line in lines(given_places(block.outline)) {
-    if block.edges[i].street is not none { found.push(line) }
-  }
-
-  found
+fn places(block: Block, outline: report.Outline) -> List<Place> {
+  tape.places(block.outline[0], outline)
 }
 
 pub fn inspect(given: Site, printed: Report) {
   for block in given.blocks {
     lots = printed.lots.filter(lot => lot.block == block.name)
     leftovers = printed.leftovers.filter(leftover => leftover.block == block.name)
-    parcels = lots.map(lot => places(lot.outline)) + leftovers.map(left => places(left.outline))
-    inspect_cover(given_places(block.outline), parcels)
+    parcels = lots.map(lot => places(block, lot.outline))
+      + leftovers.map(leftover => places(block, leftover.outline))
+    inspect_cover(outline_of(block), parcels)
+    inspect_corners(given, block)
+    inspect_street_numbers(block)
     for lot in lots {
       inspect_land(given, block, lot)
       inspect_house(given, block, lot)
@@ -104,42 +50,195 @@ fn inspect_cover(block: [Place], parcels: [List<Place>]) {
   }
 }
 
-fn inspect_land(given: Site, block: Block, lot: LotEntry) {
-  ring = places(lot.outline)
-  streets = streets_of(block)
-  on_street = lines(ring).filter(((from, to)) => {
-    streets.any(street => distance(from, street) <= step and distance(to, street) <= step)
+// Each bend in the streets that turns far enough has one corner, halfway around, and there are no
+// others. The rest of the survey can then rely on the block's corners.
+fn inspect_corners(given: Site, block: Block) {
+  edges = lines(outline_of(block))
+  size = edges.size
+  turns = List.filled_by(size, i => {
+    before = (i + size - 1) % size
+    is_between_streets = [before, i].all(edge => block.edges[edge].street is not none)
+    if is_between_streets { turn(edges[before], edges[i]) } else { 0.0 }
   })
 
+  shallowest = given.houses.map(house => Int(house.depth)).min() else panic("there are houses")
+  lot_depth = units(given.rules.setbacks.front + shallowest + given.rules.setbacks.rear)
+  is_tight = List.filled_by(size, i => {
+    ends = [turns[i], turns[(i + 1) % size]]
+    radius = (length(edges[i]) / step + hair).floor() * step / (ends.sum() / 2.0).to_radians()
+    ends.all(degrees => 0.0 < degrees < 60.0) and radius < lot_depth
+  })
+
+  // A bend is one point, or several that are joined by tight edges.
+  first = (is_tight.find(false) else 0) + 1
+  var bends = List<List<Int>>()
+  for i in first..first + size {
+    if i == first or not is_tight[(i - 1) % size] { bends.push([]) }
+    bends[bends.size - 1].push(i % size)
+  }
+
+  for bend in bends {
+    total = bend.sum(i => turns[i])
+    corners = bend.filter(i => block.edges[i].starts_at_corner)
+    if total > 200.0 {
+      expect corners == bend.filter(i => turns[i] >= 44.0)
+    } else {
+      expect corners.size == if total >= 44.0 { 1 } else { 0 }
+      for position, i in bend {
+        if not corners.has(i) { continue }
+        before = bend[..position].sum(earlier => turns[earlier])
+        expect before - hair <= total / 2.0 <= before + turns[i] + hair
+      }
+    }
+  }
+}
+
+// Two edges are on one street if you can walk between them without passing a corner or other land.
+fn inspect_street_numbers(block: Block) {
+  size = block.edges.size
+  var run = List<Int>(), runs = List<List<Int>>()
+  first = block.edges.find_where(edge => edge.starts_at_corner or edge.street is none) else 0
+  for i in first..first + size {
+    edge = block.edges[i % size]
+    if edge.starts_at_corner or edge.street is none { runs.push(replace(edit run, [])) }
+    if edge.street is some(number) { run.push_unique(number) }
+  }
+
+  runs.push(run)
+  numbers = runs.flat_map(each_run => copy each_run)
+  expect runs.all(each_run => each_run.size <= 1) and Set.of(numbers).size == numbers.size
+}
+
+// Returns the street that one of a parcel's lines is on.
+fn street_under(block: Block, line: Line) -> Int? {
+  edge = try lines(outline_of(block)).find_where(edge => {
+    distance(line.0, edge) <= step
+      and distance(line.1, edge) <= step
+      and turn(edge, line).abs() < 90.0
+  })
+
+  block.edges[edge].street
+}
+
+fn is_at_corner(block: Block, place: Place) -> Bool {
+  outline_of(block).find(place) is some(i) and block.edges[i].starts_at_corner
+}
+
+// An unbroken stretch of a parcel's lines along one street.
+data Stretch { street: Int, lines: List<Line> }
+
+fn Stretch.length(self) -> F64 { @lines.sum(line => length(line)) }
+fn Stretch.chord(self) -> Line { (@lines[0].0, @lines[@lines.size - 1].1) }
+
+fn Stretch.goes_on_to(self, block: Block, next: Stretch) -> Bool {
+  joint = @chord().1
+  @street == next.street and joint == next.chord().0 and not is_at_corner(block, joint)
+}
+
+fn stretches(block: Block, ring: [Place]) -> List<Stretch> {
+  var found = List<Stretch>()
+  for line in lines(ring) {
+    next = Stretch { street: street_under(block, line) else continue, lines: [line] }
+    if found.last() is some(last) and last.goes_on_to(block, next) {
+      found[found.size - 1].lines.push(line)
+    } else {
+      found.push(next)
+    }
+  }
+
+  // The ring may start in the middle of a stretch.
+  if found.size > 1 and found[found.size - 1].goes_on_to(block, found[0]) {
+    rest = found.remove(0)
+    found[found.size - 1].lines.append(rest.lines)
+  }
+
+  found
+}
+
+fn wraps_a_corner(block: Block, ring: [Place]) -> Bool {
+  found = stretches(block, ring)
+  found.any(before => {
+    joint = before.chord().1
+    is_at_corner(block, joint) and found.any(after => after.chord().0 == joint)
+  })
+}
+
+// The report doesn't name a lot's street, so this returns each stretch that could be its frontage:
+// the longest on its street, of the printed length, with the house facing it.
+fn frontages(block: Block, lot: LotEntry) -> List<Stretch> {
+  found = stretches(block, places(block, lot.outline))
+  front_wall = lines(places(block, lot.footprint))[0]
+  printed = units(lot.frontage.units)
+  found.filter(stretch => {
+    chord = stretch.chord()
+    printed - hair <= stretch.length() < printed + step * F64(stretch.lines.size)
+      and found.all(other => {
+        other.street != stretch.street or other.length() < printed + step * F64(other.lines.size)
+      })
+      and (chord.0 == chord.1 or turn(chord, front_wall).abs() <= 45.0 + hair)
+  })
+}
+
+fn inspect_land(given: Site, block: Block, lot: LotEntry) {
+  ring = places(block, lot.outline)
+  expect lot.is_corner == wraps_a_corner(block, ring)
   least = if lot.is_corner { given.rules.min_corner_frontage } else { given.rules.min_frontage }
-  expect units(least) <= units(lot.frontage.units) <= on_street.sum(length) + hair
+  expect lot.frontage.units >= least and not frontages(block, lot).is_empty()
   expect area(ring) >= F64(given.rules.min_area) / 1e6 - hair
   expect (area(ring) - F64(lot.area.units) / 100.0).abs() <= 0.01 + hair
 }
 
-// zoning.tests says which setback applies to which line. Here each needs at least the smallest.
 fn inspect_house(given: Site, block: Block, lot: LotEntry) {
-  ring = places(lot.outline)
-  house = places(lot.footprint)
+  ring = places(block, lot.outline)
+  house = places(block, lot.footprint)
   kind = given.houses.first_where(kind => kind.name == lot.house) else panic("no such house type")
+  (width, depth) = (units(kind.width), units(kind.depth))
   for i, wall in lines(house) {
-    expect (length(wall) - units(if i % 2 == 0 { kind.width } else { kind.depth })).abs()
-      < 2.0 * step
+    expect (length(wall) - if i % 2 == 0 { width } else { depth }).abs() <= 1.5 * step
+    expect (length((house[i], house[(i + 2) % 4])) - width.hypot(depth)).abs() <= 1.5 * step
   }
 
   expect house.all(corner => is_inside(corner, ring) or is_on(corner, ring))
   expect ring.all(corner => not is_inside(corner, house) or is_on(corner, house))
 
   setbacks = given.rules.setbacks
-  from_street = min(setbacks.front, setbacks.street_side)
-  expect streets_of(block).all(street => keeps(house, street, from_street))
-  expect lines(ring)
-    .all(line => keeps(house, line, min(from_street, min(setbacks.side, setbacks.rear))))
+  var limits = lines(ring).map(line => (line, street_under(block, line)))
+  for i, edge in lines(outline_of(block)) {
+    if block.edges[i].street is not none { limits.push((edge, block.edges[i].street)) }
+  }
+
+  expect frontages(block, lot).any(frontage => {
+    limits.all(((line, street)) => keeps(house, line, setback(setbacks, frontage, line, street)))
+  })
+
   for strip in given.strips {
-    points = given_places(strip.points)
+    points = tape.given_places(block.outline[0], strip.points)
     count = if strip.is_outline { points.size } else { points.size - 1 }
-    expect lines(points)[..count]
-      .all(line => keeps(house, line, strip.width / 2 + setbacks.drainage))
+    clearance = units(strip.width) / 2.0 + units(setbacks.drainage)
+    expect lines(points)[..count].all(line => keeps(house, line, clearance))
     expect not (strip.is_outline and is_inside(between((house[0], house[2]), 0.5), points))
   }
+}
+
+fn keeps(house: [Place], line: Line, clearance: F64) -> Bool {
+  not tape.cuts(house, line) and tape.gap(house, line) >= clearance - hair
+}
+
+fn setback(setbacks: Setbacks, frontage: Stretch, line: Line, street: Int?) -> F64 {
+  chord = frontage.chord()
+  degrees = if chord.0 == chord.1 { 180.0 } else { turn(chord, line).abs() }
+  is_behind = degrees >= 135.0 - hair
+  units(
+    if street is none {
+      if is_behind { setbacks.rear } else { setbacks.side }
+    } else if is_behind {
+      max(setbacks.front, setbacks.rear)
+    } else if street != frontage.street {
+      setbacks.street_side
+    } else if degrees <= 45.0 + hair {
+      setbacks.front
+    } else {
+      max(setbacks.front, setbacks.street_side)
+    }
+  )
 }
