@@ -1,7 +1,7 @@
 // Surveys a report as an inspector would, in plain floats and from the words of SPEC.md and
 // NOTES.md. It shares no geometry with the program, so it can catch a mistake in the audit too.
-import ./report { LotEntry, Report }
-import ./site { Block, Setbacks, Site }
+import ./report { LeftoverEntry, LotEntry, Report }
+import ./site { Block, HouseType, Setbacks, Site }
 import ./tape { Line, Place, area, between, distance, hair, is_inside, is_on, length, lines }
 import ./tape { step, turn, units }
 
@@ -20,18 +20,57 @@ pub fn inspect(given: Site, printed: Report) {
     inspect_cover(outline_of(block), parcels)
     inspect_corners(given, block)
     inspect_street_numbers(block)
-    for lot in lots {
+    for position, lot in lots {
+      expect lot.id == "{block.name}-{position + 1}"
       inspect_land(given, block, lot)
       inspect_house(given, block, lot)
     }
+
+    for leftover in leftovers { inspect_leftover(given, block, printed, leftover) }
   }
 
+  inspect_totals(given, printed)
+  inspect_mix(given, printed)
+}
+
+fn homes_of(printed: Report, kind: HouseType) -> Int {
+  printed.lots.count(lot => lot.house == kind.name)
+}
+
+fn inspect_mix(given: Site, printed: Report) {
   expect printed.homes == printed.lots.size and printed.mix.size == given.houses.size
+  shares = given.houses.sum(house => Int(house.share))
   for kind, house in given.houses {
-    count = printed.lots.count(lot => lot.house == house.name)
-    expect printed.mix[kind].count == count
+    entry = printed.mix[kind]
+    count = homes_of(printed, house)
+    expect entry.house == house.name and entry.count == count and entry.cap == house.cap
+    expect is_percent(entry.percent, count, max(printed.homes, 1))
+    expect is_percent(entry.wanted_percent, house.share, shares)
     if house.cap is some(cap) { expect count <= cap }
   }
+}
+
+fn is_percent(printed: report.Percent, part: Int, whole: Int) -> Bool {
+  -0.5 + hair < F64(printed.units) - 1000.0 * F64(part) / F64(whole) <= 0.5 + hair
+}
+
+fn is_rounded_down(printed: report.Area, measured: F64) -> Bool {
+  -hair <= measured - F64(printed.units) / 100.0 < 0.01 + hair
+}
+
+fn inspect_totals(given: Site, printed: Report) {
+  expect is_rounded_down(
+    printed.lot_area,
+    printed.lots.sum(lot => area(places(block_named(given, lot.block), lot.outline))),
+  )
+  expect is_rounded_down(
+    printed.leftover_area,
+    printed.leftovers.sum(left => area(places(block_named(given, left.block), left.outline))),
+  )
+}
+
+fn block_named(given: Site, name: Str) -> read Block {
+  given.blocks.first_where(block => block.name == name) else panic("no such block")
 }
 
 // The areas add up, and spots just inside each parcel's lines are in the block and in no other.
@@ -185,7 +224,7 @@ fn inspect_land(given: Site, block: Block, lot: LotEntry) {
   least = if lot.is_corner { given.rules.min_corner_frontage } else { given.rules.min_frontage }
   expect lot.frontage.units >= least and not frontages(block, lot).is_empty()
   expect area(ring) >= F64(given.rules.min_area) / 1e6 - hair
-  expect (area(ring) - F64(lot.area.units) / 100.0).abs() <= 0.01 + hair
+  expect is_rounded_down(lot.area, area(ring))
 }
 
 fn inspect_house(given: Site, block: Block, lot: LotEntry) {
@@ -211,13 +250,17 @@ fn inspect_house(given: Site, block: Block, lot: LotEntry) {
     limits.all(((line, street)) => keeps(house, line, setback(setbacks, frontage, line, street)))
   })
 
-  for strip in given.strips {
+  expect is_off_strips(given, block, house, 0.0)
+}
+
+fn is_off_strips(given: Site, block: Block, house: [Place], spare: F64) -> Bool {
+  given.strips.all(strip => {
     points = tape.given_places(block.outline[0], strip.points)
     count = if strip.is_outline { points.size } else { points.size - 1 }
-    clearance = units(strip.width) / 2.0 + units(setbacks.drainage)
-    expect lines(points)[..count].all(line => keeps(house, line, clearance))
-    expect not (strip.is_outline and is_inside(between((house[0], house[2]), 0.5), points))
-  }
+    clearance = units(strip.width) / 2.0 + units(given.rules.setbacks.drainage) + spare
+    lines(points)[..count].all(line => keeps(house, line, clearance))
+      and not (strip.is_outline and is_inside(between((house[0], house[2]), 0.5), points))
+  })
 }
 
 fn keeps(house: [Place], line: Line, clearance: F64) -> Bool {
@@ -241,4 +284,48 @@ fn setback(setbacks: Setbacks, frontage: Stretch, line: Line, street: Int?) -> F
       max(setbacks.front, setbacks.street_side)
     }
   )
+}
+
+// Whether a house fits is a search, so a reason is only questioned where the answer is plain.
+fn inspect_leftover(given: Site, block: Block, printed: Report, leftover: LeftoverEntry) {
+  ring = places(block, leftover.outline)
+  expect is_rounded_down(leftover.area, area(ring))
+  expect (leftover.reason == :no_street) == stretches(block, ring).is_empty()
+
+  capped = given.houses.filter(kind => kind.cap == homes_of(printed, kind))
+  if leftover.reason == :caps_reached {
+    expect capped.any(kind => might_fit(given, block, ring, kind))
+  }
+
+  for kind in given.houses {
+    if plainly_fits(given, block, ring, kind) {
+      expect leftover.reason == :caps_reached and capped.has(kind)
+    }
+  }
+}
+
+fn might_fit(given: Site, block: Block, ring: [Place], kind: HouseType) -> Bool {
+  area(ring) >= F64(max(given.rules.min_area, kind.width * kind.depth)) / 1e6 - hair
+    and stretches(block, ring)
+      .any(stretch => stretch.length() >= units(given.rules.min_frontage) - hair)
+}
+
+// Tries the house opposite the middle of each straight frontage, with the largest setback and a
+// unit to spare on every side.
+fn plainly_fits(given: Site, block: Block, ring: [Place], kind: HouseType) -> Bool {
+  Setbacks { front, side, rear, street_side, .. } = given.rules.setbacks
+  room = units(max(max(front, side), max(rear, street_side))) + 1.0
+  (half, back) = (units(kind.width) / 2.0, room + units(kind.depth))
+  found = stretches(block, ring)
+  area(ring) > F64(given.rules.min_area) / 1e6 + hair and found.any(stretch => {
+    house = [(-half, room), (half, room), (half, back), (-half, back)].map(
+      ((along, inward)) => tape.offset(stretch.chord(), along, inward)
+    )
+    stretch.lines.size == 1
+      and found.count(other => other.street == stretch.street) == 1
+      and stretch.length() > units(given.rules.min_corner_frontage) + step
+      and is_inside(house[0], ring)
+      and lines(ring).all(line => keeps(house, line, room))
+      and is_off_strips(given, block, house, 1.0)
+  })
 }

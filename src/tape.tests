@@ -30,6 +30,13 @@ pub fn between(line: Line, part: F64) -> Place {
   (line.0.0 + (line.1.0 - line.0.0) * part, line.0.1 + (line.1.1 - line.0.1) * part)
 }
 
+// Returns the place that's so far along from the line's middle, and so far to its left.
+pub fn offset(line: Line, along: F64, left: F64) -> Place {
+  (x, y) = between(line, 0.5 + along / length(line))
+  part = left / length(line)
+  (x - (line.1.1 - line.0.1) * part, y + (line.1.0 - line.0.0) * part)
+}
+
 pub fn distance(place: Place, line: Line) -> F64 {
   (from, to) = line
   along = (place.0 - from.0) * (to.0 - from.0) + (place.1 - from.1) * (to.1 - from.1)
