@@ -1,7 +1,7 @@
-import random
 import ./input
 import ./report { Report }
 import ./survey
+import ./towns
 import ./samples { block, cottage, house, pond, site_of }
 import ./shapes { at, rectangle }
 
@@ -80,48 +80,30 @@ test "the example site passes a survey, and comes close to its mix" {
   expect printed.mix.all(entry => (entry.percent - entry.wanted_percent).abs() <= 3.0)
 }
 
-type Shape = star | notched | rounded | crescent
-
-// Draws a site with one block of any shape and angle, and with strips, caps and rules to match.
-fn random_site(shape: Shape, seed: u32) -> Site {
-  var rng = random.new(seed)
-  (width, depth) = (30 + rng.below(60), 30 + rng.below(50))
-  corners = match shape {
-    :star => {
-      count = 5 + rng.below(6)
-      List.filled_by(count, i => shapes.rotated([at(12 + rng.below(45), 0)], i * 360 / count)[0])
-    }
-    :notched => {
-      (x, y) = (1 + rng.below(width - 1), 1 + rng.below(depth - 1))
-      shapes.ring([(0, 0), (width, 0), (width, y), (x, y), (x, depth), (0, depth)])
-    }
-    :rounded => shapes.rounded_rectangle(width, depth, 2 + rng.below(12))
-    :crescent => shapes.arc(at(0, 0), width + 10, 0, 70) + shapes.arc(at(0, 0), width / 3, 70, 0)
-  }
-
-  outline = shapes.rotated(corners, rng.below(2) * rng.below(360))
-  var given = site_of(outline, List.filled_by(rng.below(4), _ => rng.below(outline.size)))
-  given.rules.min_area = rng.below(400) * 1_000_000
-  given.rules.setbacks.side = rng.below(3) * 1000
-  given.rules.setbacks.rear = rng.below(3) * 3000
-  given.houses = [house("Cottage", 8, 10, rng.below(4), rng.below(9)), house("Villa", 12, 13, 1)]
-  for _ in 0..rng.below(3) {
-    (x, y) = (rng.below(80) - 30, rng.below(80) - 30)
-    given.strips.push(
-      if rng.below(2) == 0 {
-        samples.ditch([(x, y), (x + 1 + rng.below(40), y + rng.below(80))], 1 + rng.below(5))
-      } else {
-        pond([(x, y), (x + 25, y + 3), (x + 10, y + 30)])
-      }
-    )
-  }
-
-  given
+test "any site's plan passes a survey" (shape: towns.Shape, seed: u32) {
+  set_time_limit(120s)
+  given = input.read_site(towns.random_file(shape, seed))
+  survey.inspect(given, Report(given, subdivide(given)))
 }
 
-test "any site's plan passes a survey" (shape: Shape, seed: u32) {
-  given = random_site(shape, seed)
-  survey.inspect(given, Report(given, subdivide(given)))
+test "the drawn sites have plenty to survey" {
+  set_time_limit(120s)
+  reports = List.filled_by(21, i => {
+    given = input.read_site(towns.random_file(towns.Shape.all[i % 7], u32(i)))
+    Report(given, subdivide(given))
+  })
+
+  expect reports.sum(printed => printed.homes) >= 150
+  expect reports.sum(printed => printed.lots.count(lot => lot.is_corner)) >= 30
+  expect Reason.all.all(reason => {
+    reports.any(printed => printed.leftovers.any(leftover => leftover.reason == reason))
+  })
+
+  // Some cap is reached by the houses of two blocks together.
+  expect reports.any(printed => printed.mix.any(entry => {
+    blocks = printed.lots.filter(lot => lot.house == entry.house).map(lot => copy lot.block)
+    entry.cap == entry.count and Set.of(blocks).size > 1
+  }))
 }
 
 type Extent = Int where 26 <= it <= 150
