@@ -203,16 +203,3 @@ fn edges_clash(ring: [Point], i: Int, j: Int) -> Bool {
 
 // Returns true if the ring is simple and counterclockwise, so that its land is on each edge's left.
 pub fn is_outline(ring: [Point]) -> Bool { is_simple(ring) and double_area(ring) > 0 }
-
-// Returns true if the line stays out of a convex, counterclockwise shape, and at least `distance`
-// from it. At a distance of 0 they may touch.
-pub fn is_clear(shape: [Point], line: Segment, distance: Distance) -> Bool {
-  sides = edges(shape)
-  stays_out = sides.any(side => side.side_of(line.from) <= 0 and side.side_of(line.to) <= 0)
-    or shape.all(corner => line.side_of(corner) >= 0)
-    or shape.all(corner => line.side_of(corner) <= 0)
-  stays_out
-    and shape.all(corner => line.keeps_from(corner, distance))
-    and sides.all(side => side.keeps_from(line.from, distance))
-    and sides.all(side => side.keeps_from(line.to, distance))
-}

@@ -45,18 +45,6 @@ test "a notch is outside its ring" {
   expect not encloses(notched, Point { x: -1, y: 4 })
 }
 
-test "a clearance is met exactly, beside an edge and off a corner" {
-  for line in [segment(15, -20, 15, 20), segment(13, 14, 30, 30), segment(5, 30, 5, 15)] {
-    expect is_clear(square, line, 5) and not is_clear(square, line, 6)
-  }
-}
-
-test "with no clearance a line may touch a shape, but not enter it" {
-  expect is_clear(square, segment(10, -5, 10, 20), 0)
-  expect not is_clear(square, segment(-5, -5, 20, 20), 0)
-  expect not is_clear(square, segment(4, 4, 5, 6), 0)
-}
-
 test "the farthest points don't overflow" {
   far = 200_000_000_000
   diagonal = segment(-far, -far, far, far)

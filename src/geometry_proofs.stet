@@ -1,4 +1,4 @@
-// Why `Segment.keeps_from`, which measures every setback, can be trusted.
+// Why `Segment.keeps_from`, which measures from a point to a line, can be trusted.
 part of geometry
 
 // Says that the place `part / whole` of the way from the origin to (dx, dy) is at least `distance`

@@ -1,4 +1,5 @@
 // The rules for one lot: its frontage, its area, and where its house may stand.
+import ./footprint
 import ./geometry { Bounds, Distance, Point, Segment }
 import ./parcel { Frontage, Parcel }
 import ./plan { House, Lot }
@@ -119,7 +120,7 @@ fn center(house: House) -> Point {
 }
 
 fn keeps_to(house: House, limits: [Limit]) -> Bool {
-  limits.all(limit => geometry.is_clear(house.corners, limit.line, limit.distance))
+  limits.all(limit => footprint.is_clear(house.corners, limit.line, limit.distance))
 }
 
 // Returns the strip's lines that could matter to a house within these bounds.

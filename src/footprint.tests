@@ -1,0 +1,55 @@
+import arrays
+
+fn segment(x1: Int, y1: Int, x2: Int, y2: Int) -> Segment {
+  Segment { from: Point { x: x1, y: y1 }, to: Point { x: x2, y: y2 } }
+}
+
+fn shape(pairs: [(Int, Int); 4]) -> Corners { arrays.map(pairs, ((x, y)) => Point { x, y }) }
+
+const square: Corners = shape([(0, 0), (10, 0), (10, 10), (0, 10)])
+
+test "a clearance is met exactly, beside an edge and off a corner" {
+  for line in [segment(15, -20, 15, 20), segment(13, 14, 30, 30), segment(5, 30, 5, 15)] {
+    expect is_clear(square, line, 5) and not is_clear(square, line, 6)
+  }
+}
+
+test "with no clearance a line may touch a shape, but not enter it" {
+  expect is_clear(square, segment(10, -5, 10, 20), 0)
+  expect not is_clear(square, segment(-5, -5, 20, 20), 0)
+  expect not is_clear(square, segment(4, 4, 5, 6), 0)
+}
+
+// Measures from each corner to the line, and from each of its ends to each wall.
+fn is_clear_by_measuring(corners: Corners, line: Segment, distance: Distance) -> Bool {
+  walls = geometry.edges(corners)
+  stays_out = walls.any(wall => wall.side_of(line.from) <= 0 and wall.side_of(line.to) <= 0)
+    or corners.all(corner => line.side_of(corner) >= 0)
+    or corners.all(corner => line.side_of(corner) <= 0)
+  stays_out
+    and corners.all(corner => line.keeps_from(corner, distance))
+    and walls.all(wall => wall.keeps_from(line.from, distance))
+    and walls.all(wall => wall.keeps_from(line.to, distance))
+}
+
+test "a line is clear just when measuring says so" {
+  corners = each(shape([(0, 0), (3, 0), (3, 2), (0, 2)]), shape([(1, -1), (3, 0), (2, 3), (-1, 1)]))
+  distance = each(0, 1, 2, 3)
+  points = List.filled_by(100, i => Point { x: i % 10 - 4, y: i / 10 - 4 })
+  for from in points {
+    for to in points {
+      if from == to { continue }
+      line = Segment { from, to }
+      expect is_clear(corners, line, distance) == is_clear_by_measuring(corners, line, distance)
+    }
+  }
+}
+
+test "the longest lines and the largest clearance don't overflow" {
+  far = 200_000_000_000
+  diagonal = segment(-far, -far, far, far)
+  for (x, is_far) in [(far - 10, true), (21_300_000, true), (21_200_000, false)] {
+    corners = arrays.map(square, corner => Point { ..corner, x: corner.x + x })
+    expect is_clear(corners, diagonal, 15_000_000) == is_far
+  }
+}
