@@ -1,15 +1,11 @@
 // Exact geometry of the ground that a house stands on.
 part footprint_proofs
 
-import ./geometry { Distance, Point, Segment }
+import ./geometry { Distance, Place, Point, Segment }
 
 pub type Corners = [Point; 4]
 
-// The claims are about every place, including those between the grid's points. This one is at
-// (x / scale, y / scale).
-spec data Place { x: Int, y: Int, scale: Int }
-
-// Each place in a house is a weighted mean of its corners.
+// The claims are about every place in a house, and each of those is a weighted mean of its corners.
 spec data Weights { a: Int, b: Int, c: Int, d: Int }
 
 spec fn is_mean(w: Weights) -> Bool {
@@ -43,6 +39,45 @@ pub spec fn stays_from(corners: Corners, line: Segment, distance: Int) -> Bool {
       are_apart(place_in(corners, here), place_on(line, there), distance)
     }
   }
+}
+
+// A mean that gives weight to every corner is under the roof, and not on a wall.
+spec fn is_indoors(w: Weights) -> Bool { w.a > 0 and w.b > 0 and w.c > 0 and w.d > 0 }
+
+// Says that every place indoors is inside the ring.
+pub spec fn lies_inside(corners: Corners, ring: [Point]) -> Bool {
+  opaque
+  every w: Weights {
+    if is_indoors(w) { geometry.is_inside(ring, place_in(corners, w)) }
+  }
+}
+
+// Says that no place indoors is inside the ring.
+pub spec fn lies_outside(corners: Corners, ring: [Point]) -> Bool {
+  opaque
+  every w: Weights {
+    if is_indoors(w) { not geometry.is_inside(ring, place_in(corners, w)) }
+  }
+}
+
+// Returns true if the corners go counterclockwise around some ground.
+pub fn has_area(corners: Corners) -> Bool {
+  Segment { from: corners[0], to: corners[2] }.cross(Segment { from: corners[1], to: corners[3] })
+    > 0
+}
+
+// Returns true if the house's center is inside the ring.
+pub fn is_centered_in(corners: Corners, ring: [Point]) -> Bool {
+  // Where the center is, all of the house is, unless one of the ring's edges enters it.
+  claim if has_area(corners) and is_fenced_from_edges(corners, ring) {
+    if result { lies_inside(corners, ring) } else { lies_outside(corners, ring) }
+  } by {
+    all_like_the_center(corners, ring)
+  }
+
+  x = corners[0].x + corners[1].x + corners[2].x + corners[3].x
+  y = corners[0].y + corners[1].y + corners[2].y + corners[3].y
+  geometry.encloses_place(ring, x, y, 4)
 }
 
 // Returns true if the line stays out of a convex, counterclockwise house, and at least `distance`

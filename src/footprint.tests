@@ -53,3 +53,10 @@ test "the longest lines and the largest clearance don't overflow" {
     expect is_clear(corners, diagonal, 15_000_000) == is_far
   }
 }
+
+test "a house's center is placed exactly, even between the grid's points" {
+  tiny = shape([(0, 0), (1, 0), (1, 1), (0, 1)])
+  expect is_centered_in(tiny, tiny)
+  beside = shape([(1, 0), (2, 0), (2, 1), (1, 1)])
+  expect not is_centered_in(tiny, beside) and not is_centered_in(beside, tiny)
+}

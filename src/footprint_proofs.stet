@@ -69,6 +69,10 @@ proof fn reach_of_mean(fence: Fence, corners: Corners, w: Weights) {
     fence.reach(place.x, place.y) <= fence.near * place.scale
   }
 
+  claim if is_indoors(w) and max(max(a, b), max(c, d)) <= fence.near and not (a == b == c == d) {
+    fence.reach(place.x, place.y) < fence.near * place.scale
+  }
+
   claim if min(min(a, b), min(c, d)) >= fence.far {
     fence.reach(place.x, place.y) >= fence.far * place.scale
   }
@@ -116,4 +120,136 @@ proof fn at_least_its_reach(x: Int, y: Int, dx: Int, dy: Int, width: Int, scale:
 
 proof fn square_grows(a: Int, b: Int) {
   claim if 0 <= a <= b { a * a <= b * b }
+}
+
+pub spec fn is_fenced_from_edges(corners: Corners, ring: [Point]) -> Bool {
+  every i in 0..ring.size {
+    is_fenced(
+      corners,
+      Segment { from: ring[i], to: ring[if i + 1 == ring.size { 0 } else { i + 1 }] },
+      0,
+    )
+  }
+}
+
+proof fn all_like_the_center(corners: Corners, ring: [Point]) {
+  spec middle = Weights { a: 1, b: 1, c: 1, d: 1 }
+
+  require has_area(corners), is_fenced_from_edges(corners, ring)
+
+  claim if geometry.is_inside(ring, place_in(corners, middle)) {
+    lies_inside(corners, ring)
+  } else {
+    lies_outside(corners, ring)
+  }
+
+  prove every w: Weights {
+    if is_indoors(w) {
+      geometry.is_inside(ring, place_in(corners, w))
+        == geometry.is_inside(ring, place_in(corners, middle))
+    }
+  } by {
+    same_crossings(corners, ring, w, middle, ring.size)
+  }
+}
+
+// Says that the point is level with the way from p to q, and east of it.
+spec fn is_east_of(p: Place, q: Place, point: Point) -> Bool {
+  opaque
+  geometry.passes_east(geometry.seen_from(p, point), geometry.seen_from(q, point))
+}
+
+// Two rays from indoors, and the way between their starts, mark off a band that runs east. The ring
+// can only enter or leave it across a ray, so once it's back at its start, the rays' counts are
+// both odd or both even.
+proof fn same_crossings(corners: Corners, ring: [Point], v: Weights, w: Weights, edge_count: Int) {
+  spec p = place_in(corners, v)
+  spec q = place_in(corners, w)
+
+  require has_area(corners), is_fenced_from_edges(corners, ring), is_indoors(v), is_indoors(w)
+  require 0 <= edge_count <= ring.size
+  decreases edge_count
+
+  claim (geometry.has_odd_crossings(ring, p, edge_count)
+      == geometry.has_odd_crossings(ring, q, edge_count))
+    == (edge_count == 0
+      or edge_count == ring.size
+      or is_east_of(p, q, ring[0]) == is_east_of(p, q, ring[edge_count]))
+
+  if edge_count == 0 { return }
+  same_crossings(corners, ring, v, w, edge_count - 1)
+  spec line = Segment {
+    from: ring[edge_count - 1],
+    to: ring[if edge_count == ring.size { 0 } else { edge_count }],
+  }
+
+  prove is_fenced(corners, line, 0)
+  prove every fence: Fence {
+    if fence.separates(corners, line, 0) { crosses_evenly(p, q, line) }
+  } by {
+    is_behind_fence(fence, corners, line, v)
+    is_behind_fence(fence, corners, line, w)
+    crosses_beyond_fence(fence, p, q, line)
+  }
+
+  prove crosses_evenly(p, q, line)
+}
+
+// Says that the line crosses just one of the two rays if it has just one end in the band between.
+spec fn crosses_evenly(p: Place, q: Place, line: Segment) -> Bool {
+  (geometry.passes_east(geometry.seen_from(p, line.from), geometry.seen_from(p, line.to))
+      == geometry.passes_east(geometry.seen_from(q, line.from), geometry.seen_from(q, line.to)))
+    == (is_east_of(p, q, line.from) == is_east_of(p, q, line.to))
+}
+
+spec fn Fence.is_ahead(self, way: (Int, Int)) -> Bool { @reach(way.0, way.1) > 0 }
+
+spec fn Fence.sees(self, place: Place, line: Segment) -> Bool {
+  @is_ahead(geometry.seen_from(place, line.from)) and @is_ahead(geometry.seen_from(place, line.to))
+}
+
+proof fn is_behind_fence(fence: Fence, corners: Corners, line: Segment, w: Weights) {
+  require has_area(corners), is_indoors(w), fence.separates(corners, line, 0)
+  claim fence.sees(place_in(corners, w), line)
+
+  spec place = place_in(corners, w)
+  is_not_flat(
+    fence,
+    corners[2].x - corners[0].x,
+    corners[2].y - corners[0].y,
+    corners[3].x - corners[1].x,
+    corners[3].y - corners[1].y,
+  )
+  reach_of_mean(fence, corners, w)
+  prove fence.reach(place.x, place.y) < fence.near * place.scale
+  mul_monotonic(fence.near, fence.reach(line.from.x, line.from.y), place.scale)
+  mul_monotonic(fence.near, fence.reach(line.to.x, line.to.y), place.scale)
+}
+
+// Two diagonals that cross can't both run along a fence.
+proof fn is_not_flat(fence: Fence, ax: Int, ay: Int, bx: Int, by_: Int) {
+  require fence.x != 0 or fence.y != 0, ax * by_ - ay * bx > 0
+  claim fence.reach(ax, ay) != 0 or fence.reach(bx, by_) != 0
+
+  prove fence.x * (ax * by_ - ay * bx) == fence.reach(ax, ay) * by_ - fence.reach(bx, by_) * ay
+  prove fence.y * (ax * by_ - ay * bx) == fence.reach(bx, by_) * ax - fence.reach(ax, ay) * bx
+}
+
+proof fn crosses_beyond_fence(fence: Fence, p: Place, q: Place, line: Segment) {
+  require fence.sees(p, line), fence.sees(q, line)
+  claim crosses_evenly(p, q, line)
+
+  passes_ahead(fence, geometry.seen_from(p, line.from), geometry.seen_from(p, line.to))
+  passes_ahead(fence, geometry.seen_from(q, line.from), geometry.seen_from(q, line.to))
+  passes_ahead(fence, geometry.seen_from(p, line.from), geometry.seen_from(q, line.from))
+  passes_ahead(fence, geometry.seen_from(p, line.to), geometry.seen_from(q, line.to))
+}
+
+// A line that's all ahead of the origin can only pass it on the side that the fence faces.
+proof fn passes_ahead(fence: Fence, from: (Int, Int), to: (Int, Int)) {
+  require fence.is_ahead(from), fence.is_ahead(to)
+  claim geometry.passes_east(from, to) == ((from.1 > 0) != (to.1 > 0) and fence.x > 0)
+
+  prove fence.x * (from.0 * to.1 - from.1 * to.0)
+    == to.1 * fence.reach(from.0, from.1) - from.1 * fence.reach(to.0, to.1)
 }

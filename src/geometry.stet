@@ -153,18 +153,52 @@ pub fn double_area(ring: [Point]) -> i128 {
   total
 }
 
+// A place that may be between the grid's points. It's at (x / scale, y / scale).
+pub spec data Place { x: Int, y: Int, scale: Int }
+
+// Says that a ray from the place, going east, crosses the ring an odd number of times.
+pub spec fn is_inside(ring: [Point], place: Place) -> Bool {
+  has_odd_crossings(ring, place, ring.size)
+}
+
+// Counts only the ring's first edges.
+pub spec fn has_odd_crossings(ring: [Point], place: Place, edge_count: Int) -> Bool {
+  if edge_count <= 0 or edge_count > ring.size { return false }
+  to = ring[if edge_count == ring.size { 0 } else { edge_count }]
+  has_odd_crossings(ring, place, edge_count - 1)
+    != passes_east(seen_from(place, ring[edge_count - 1]), seen_from(place, to))
+}
+
+// The way from a place to a point, multiplied by the place's scale.
+pub spec fn seen_from(place: Place, point: Point) -> (Int, Int) {
+  (point.x * place.scale - place.x, point.y * place.scale - place.y)
+}
+
+// Says that a line has just one end north of the origin, and passes to the origin's east.
+pub spec fn passes_east(from: (Int, Int), to: (Int, Int)) -> Bool {
+  (from.1 > 0) != (to.1 > 0) and (from.0 * to.1 > from.1 * to.0) == (to.1 > 0)
+}
+
 // A point on the ring itself may count as inside or outside.
-pub fn encloses(ring: [Point], point: Point) -> Bool {
-  var is_inside = false
+pub fn encloses(ring: [Point], point: Point) -> Bool { encloses_place(ring, point.x, point.y, 1) }
+
+pub fn encloses_place(ring: [Point], x: Int, y: Int, scale: Int) -> Bool {
+  claim result == is_inside(ring, Place { x, y, scale })
+
+  var is_odd = false
   for i in 0..ring.size {
-    line = edge(ring, i)
-    rises = line.to.y > point.y
-    if (line.from.y > point.y) != rises and (line.side_of(point) > 0) == rises {
-      is_inside = not is_inside
+    invariant is_odd == has_odd_crossings(ring, Place { x, y, scale }, i)
+
+    Segment { from, to } = edge(ring, i)
+    (from_y, to_y) = (from.y * scale - y, to.y * scale - y)
+    rises = to_y > 0
+    if (from_y > 0) != rises
+        and (i128(from.x * scale - x) * to_y > i128(from_y) * (to.x * scale - x)) == rises {
+      is_odd = not is_odd
     }
   }
 
-  is_inside
+  is_odd
 }
 
 // Returns true if the ring never touches or crosses itself.

@@ -35,7 +35,7 @@ pub fn find_breach(given: Site, block: Block, lot: Lot) -> Breach? {
   if not has_footprint(lot.house, kind) or not faces(lot.house, frontage) { return :wrong_house }
 
   setbacks = given.rules.setbacks
-  if not geometry.encloses(lot.parcel.ring(), center(lot.house))
+  if not footprint.is_centered_in(lot.house.corners, lot.parcel.ring())
       or not keeps_to(lot.house, setback_limits(setbacks, block, lot.parcel, frontage)) {
     return :in_setback
   }
@@ -110,13 +110,9 @@ fn has_footprint(house: House, kind: HouseType) -> Bool {
     (0, 2, diagonal),
     (1, 3, diagonal),
   ]
-  geometry.double_area(house.corners) > 0 and spans.all(((a, b, length)) => {
+  footprint.has_area(house.corners) and spans.all(((a, b, length)) => {
     ((house.corners[a].vector() - house.corners[b].vector()).length() - length).abs() <= 1.5
   })
-}
-
-fn center(house: House) -> Point {
-  Point.nearest((house.corners[0].vector() + house.corners[2].vector()) / 2)
 }
 
 fn keeps_to(house: House, limits: [Limit]) -> Bool {
@@ -133,5 +129,5 @@ pub fn strip_limits(strip: Strip, setbacks: Setbacks, bounds: Bounds) -> List<Li
 
 fn intrudes(house: House, strip: Strip, setbacks: Setbacks) -> Bool {
   not keeps_to(house, strip_limits(strip, setbacks, Bounds.of(house.corners)))
-    or (strip.is_outline and geometry.encloses(strip.points, center(house)))
+    or (strip.is_outline and footprint.is_centered_in(house.corners, strip.points))
 }
