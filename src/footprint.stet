@@ -66,6 +66,63 @@ pub fn has_area(corners: Corners) -> Bool {
     > 0
 }
 
+// Says that two points are the square root of `squared` apart, to within 1.5 steps. To keep to
+// whole numbers, it compares both lengths with every number of half steps.
+spec fn is_about(from: Point, to: Point, squared: Int) -> Bool {
+  opaque
+  (dx, dy) = (to.x - from.x, to.y - from.y)
+  (have, want) = (4 * (dx * dx + dy * dy), 4 * squared)
+  every halves: u32 {
+    (if want <= halves * halves { have <= (halves + 3) * (halves + 3) })
+      and (if want >= (halves + 3) * (halves + 3) { have >= halves * halves })
+  }
+}
+
+// Says that the walls and the diagonals are those of a rectangle of this size.
+pub spec fn is_rectangle(corners: Corners, width: Int, depth: Int) -> Bool {
+  is_about(corners[0], corners[1], width * width)
+    and is_about(corners[1], corners[2], depth * depth)
+    and is_about(corners[2], corners[3], width * width)
+    and is_about(corners[3], corners[0], depth * depth)
+    and is_about(corners[0], corners[2], width * width + depth * depth)
+    and is_about(corners[1], corners[3], width * width + depth * depth)
+}
+
+// Rounding a house's corners to the grid can change a wall's length by up to 1.42 steps, so each
+// length may be 1.5 steps out.
+pub fn has_size(corners: Corners, width: Distance, depth: Distance) -> Bool {
+  claim if result { has_area(corners) and is_rectangle(corners, width, depth) }
+
+  (across, back) = (width * width, depth * depth)
+  has_area(corners)
+    and has_length(corners[0], corners[1], across)
+    and has_length(corners[1], corners[2], back)
+    and has_length(corners[2], corners[3], across)
+    and has_length(corners[3], corners[0], back)
+    and has_length(corners[0], corners[2], across + back)
+    and has_length(corners[1], corners[3], across + back)
+}
+
+fn has_length(from: Point, to: Point, squared: Int) -> Bool {
+  claim if result { is_about(from, to, squared) }
+
+  // In half steps, the longer is at most 3 more than the shorter. Squaring that twice gives this.
+  have = 4 * Segment { from, to }.length_squared()
+  want = 4 * i128(squared)
+  excess = (have - want).abs() - 9
+  is_close = excess <= 0 or (excess <= 1_000_000_000 and excess * excess <= 36 * min(have, want))
+  prove every halves: u32 {
+    if is_close {
+      is_within_three(have, want, halves) and is_within_three(want, have, halves)
+    }
+  } by {
+    roots_are_close(have, want, halves)
+    roots_are_close(want, have, halves)
+  }
+
+  is_close
+}
+
 // Returns true if the house's center is inside the ring.
 pub fn is_centered_in(corners: Corners, ring: [Point]) -> Bool {
   // Where the center is, all of the house is, unless one of the ring's edges enters it.

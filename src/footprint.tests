@@ -60,3 +60,26 @@ test "a house's center is placed exactly, even between the grid's points" {
   beside = shape([(1, 0), (2, 0), (2, 1), (1, 1)])
   expect not is_centered_in(tiny, beside) and not is_centered_in(beside, tiny)
 }
+
+test "a length may be 1.5 steps out, and no more" {
+  wanted = each(1000.0, 8000.0.hypot(10_000.0), 10_000_000.0.hypot(10_000_000.0))
+  squared = (wanted * wanted).round().to_int() else panic("it's finite")
+  along = wanted.to_int() else panic("it's finite")
+  for x in along - 4..=along + 4 {
+    for y in 0..200 {
+      is_close = (F64(x).hypot(F64(y)) - wanted).abs() <= 1.5
+      expect has_length(Point { x: 0, y: 0 }, Point { x, y }, squared) == is_close
+    }
+  }
+}
+
+test "a house has its size only if every corner is in place, counterclockwise" {
+  house = shape([(0, 0), (8000, 0), (8000, 10_000), (0, 10_000)])
+  expect has_size(house, 8000, 10_000) and not has_size(house, 10_000, 8000)
+  expect not has_size([house[1], house[0], house[3], house[2]], 8000, 10_000)
+
+  var bent = copy house
+  (corner, (x, y)) = (each(0..4), each((2, 0), (0, -2), (-190_000_000_000, 190_000_000_000)))
+  bent[corner] = Point { x: house[corner].x + x, y: house[corner].y + y }
+  expect not has_size(bent, 8000, 10_000)
+}

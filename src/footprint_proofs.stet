@@ -253,3 +253,17 @@ proof fn passes_ahead(fence: Fence, from: (Int, Int), to: (Int, Int)) {
   prove fence.x * (from.0 * to.1 - from.1 * to.0)
     == to.1 * fence.reach(from.0, from.1) - from.1 * fence.reach(to.0, to.1)
 }
+
+spec fn is_within_three(a: Int, b: Int, root: Int) -> Bool {
+  (if a <= root * root { b <= (root + 3) * (root + 3) })
+    and (if b >= (root + 3) * (root + 3) { a >= root * root })
+}
+
+proof fn roots_are_close(a: Int, b: Int, root: Int) {
+  spec excess = (a - b).abs() - 9
+  claim if root >= 0 and (excess <= 0 or excess * excess <= 36 * min(a, b)) {
+    is_within_three(a, b, root)
+  }
+
+  square_grows(6 * root + 1, excess)
+}

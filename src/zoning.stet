@@ -3,7 +3,7 @@ import ./footprint
 import ./geometry { Bounds, Distance, Point, Segment }
 import ./parcel { Frontage, Parcel }
 import ./plan { House, Lot }
-import ./site { Block, HouseType, Rules, Setbacks, Site, Strip }
+import ./site { Block, Rules, Setbacks, Site, Strip }
 
 // A line that a house has to stay `distance` away from.
 pub data Limit { line: Segment, distance: Distance }
@@ -32,7 +32,10 @@ pub fn find_breach(given: Site, block: Block, lot: Lot) -> Breach? {
   if not is_large_enough(given.rules, lot.parcel) { return :too_small }
 
   kind = given.houses.get(lot.house.kind) else return :wrong_house
-  if not has_footprint(lot.house, kind) or not faces(lot.house, frontage) { return :wrong_house }
+  if not footprint.has_size(lot.house.corners, kind.width, kind.depth)
+      or not faces(lot.house, frontage) {
+    return :wrong_house
+  }
 
   setbacks = given.rules.setbacks
   if not footprint.is_centered_in(lot.house.corners, lot.parcel.ring())
@@ -95,24 +98,6 @@ fn is_aligned(a: Segment, b: Segment) -> Bool { a.cross(b).abs() <= a.dot(b) }
 
 fn faces(house: House, frontage: Frontage) -> Bool {
   is_aligned(geometry.edge(house.corners, 0), frontage.chord())
-}
-
-// Rounding a house's corners to the grid can change a wall's length by up to 1.42 steps.
-fn has_footprint(house: House, kind: HouseType) -> Bool {
-  width = F64(kind.width)
-  depth = F64(kind.depth)
-  diagonal = width.hypot(depth)
-  spans = [
-    (0, 1, width),
-    (2, 3, width),
-    (1, 2, depth),
-    (3, 0, depth),
-    (0, 2, diagonal),
-    (1, 3, diagonal),
-  ]
-  footprint.has_area(house.corners) and spans.all(((a, b, length)) => {
-    ((house.corners[a].vector() - house.corners[b].vector()).length() - length).abs() <= 1.5
-  })
 }
 
 fn keeps_to(house: House, limits: [Limit]) -> Bool {
