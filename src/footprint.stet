@@ -1,7 +1,7 @@
 // Exact geometry of the ground that a house stands on.
 part footprint_proofs
 
-import ./geometry { Distance, Place, Point, Segment }
+import ./geometry { Bounds, Distance, Place, Point, Segment }
 
 pub type Corners = [Point; 4]
 
@@ -141,7 +141,9 @@ pub fn is_centered_in(corners: Corners, ring: [Point]) -> Bool {
 // from it. At a distance of 0 they may touch.
 pub fn is_clear(corners: Corners, line: Segment, distance: Distance) -> Bool {
   claim if result { is_fenced(corners, line, distance) }
-  claim if result { stays_from(corners, line, distance) } by {
+  claim if result {
+    stays_from(corners, line, distance) and is_fenced(corners, line, 0)
+  } by {
     fenced_stays_from(corners, line, distance)
   }
 

@@ -29,14 +29,33 @@ proof fn fence_found(corners: Corners, line: Segment, distance: Int, fence: Fenc
   claim is_fenced(corners, line, distance)
 }
 
+// A line that's far from a house's bounds needs no closer look.
+pub proof fn far_is_fenced(corners: Corners, bounds: Bounds, line: Segment, distance: Int) {
+  require distance >= 0, every corner in corners { bounds.has(corner) }
+  claim if bounds.is_far_from(line, distance) { is_fenced(corners, line, distance) }
+
+  spec east = Fence { x: 1, y: 0, near: bounds.right, far: bounds.right + distance }
+  spec west = Fence { x: -1, y: 0, near: -bounds.left, far: distance - bounds.left }
+  spec north = Fence { x: 0, y: 1, near: bounds.top, far: bounds.top + distance }
+  spec south = Fence { x: 0, y: -1, near: -bounds.bottom, far: distance - bounds.bottom }
+  if east.separates(corners, line, distance) { fence_found(corners, line, distance, east) }
+  if west.separates(corners, line, distance) { fence_found(corners, line, distance, west) }
+  if north.separates(corners, line, distance) { fence_found(corners, line, distance, north) }
+  if south.separates(corners, line, distance) { fence_found(corners, line, distance, south) }
+}
+
 pub proof fn fenced_stays_from(corners: Corners, line: Segment, distance: Int) {
   require is_fenced(corners, line, distance)
   claim stays_from(corners, line, distance)
+  claim is_fenced(corners, line, 0)
 
   prove every fence: Fence {
-    if fence.separates(corners, line, distance) { stays_from(corners, line, distance) }
+    if fence.separates(corners, line, distance) {
+      stays_from(corners, line, distance) and is_fenced(corners, line, 0)
+    }
   } by {
     fence_keeps_apart(corners, line, distance, fence)
+    fence_found(corners, line, 0, fence)
   }
 }
 

@@ -115,8 +115,21 @@ pub fn Segment.touches(self, other: Segment) -> Bool {
 
 pub data Bounds { left: Int, bottom: Int, right: Int, top: Int }
 
+pub spec fn Bounds.has(self, point: Point) -> Bool {
+  @left <= point.x <= @right and @bottom <= point.y <= @top
+}
+
+// Says that both ends of the line are more than `distance` past one side of the bounds.
+pub spec fn Bounds.is_far_from(self, line: Segment, distance: Int) -> Bool {
+  min(line.from.x, line.to.x) > @right + distance
+    or max(line.from.x, line.to.x) < @left - distance
+    or min(line.from.y, line.to.y) > @top + distance
+    or max(line.from.y, line.to.y) < @bottom - distance
+}
+
 pub fn Bounds.of(points: [Point]) -> Bounds {
   require not points.is_empty()
+  claim every point in points { result.has(point) }
 
   var left: Int = points[0].x, bottom: Int = points[0].y
   var right = left, top = bottom

@@ -42,7 +42,8 @@ pub fn make_lot(given: Site, block: Block, land: Parcel, street: Int, kind: Int)
   setbacks = given.rules.setbacks
   ring = land.ring()
   bounds = Bounds.of(ring)
-  limits = zoning.setback_limits(setbacks, block, land, frontage)
+  limits = zoning.lot_limits(setbacks, block, land, frontage)
+    + zoning.street_limits(setbacks, block, frontage, bounds)
     + given.strips.flat_map(strip => zoning.strip_limits(strip, setbacks, bounds))
   house = given.houses[kind]
   for frame in frames(frontage) {

@@ -1,8 +1,11 @@
 // The rules for one lot: its frontage, its area, and where its house may stand.
-import ./footprint
+part zoning_proofs
+
+import ./footprint { Corners, stays_from }
 import ./geometry { Bounds, Distance, Point, Segment }
 import ./parcel { Frontage, Parcel }
 import ./plan { House, Lot }
+import ./rulebook { line_of, street_setback }
 import ./site { Block, Rules, Setbacks, Site, Strip }
 
 // A line that a house has to stay `distance` away from.
@@ -27,6 +30,26 @@ pub fn find_breach(given: Site, block: Block, lot: Lot) -> Breach? {
 
   claim if result is none { lot.parcel.double_area() >= 2 * given.rules.min_area }
 
+  // Its house is its type's size, and is inside the lot.
+  spec house = lot.house.corners
+  claim if result is none {
+    given.houses.get(lot.house.kind) is some(kind)
+      and footprint.is_rectangle(house, kind.width, kind.depth)
+  }
+
+  claim if result is none { footprint.lies_inside(house, lot.parcel.ring()) }
+
+  // The house faces that street, keeps every setback, and is off every strip.
+  claim if result is none and lot.parcel.frontage_on(block, lot.street) is some(on_street) {
+    rulebook.runs_along(Segment { from: house[0], to: house[1] }, on_street)
+      and rulebook.keeps_from_lot_lines(house, given.rules.setbacks, block, lot.parcel, on_street)
+      and rulebook.keeps_from_streets(house, given.rules.setbacks, block, on_street)
+  }
+
+  claim if result is none {
+    every strip in given.strips { rulebook.keeps_off(house, given.rules.setbacks, strip) }
+  }
+
   frontage = lot.parcel.frontage_on(block, lot.street) else return :short_frontage
   if frontage.length() < least_frontage(given.rules, block, lot.parcel) { return :short_frontage }
   if not is_large_enough(given.rules, lot.parcel) { return :too_small }
@@ -38,12 +61,12 @@ pub fn find_breach(given: Site, block: Block, lot: Lot) -> Breach? {
   }
 
   setbacks = given.rules.setbacks
-  if not footprint.is_centered_in(lot.house.corners, lot.parcel.ring())
-      or not keeps_to(lot.house, setback_limits(setbacks, block, lot.parcel, frontage)) {
+  if not is_within_lot(lot.house.corners, setbacks, block, lot.parcel, frontage)
+      or not is_back_from_streets(lot.house.corners, setbacks, block, frontage) {
     return :in_setback
   }
 
-  if given.strips.any(strip => intrudes(lot.house, strip, setbacks)) { return :on_drainage }
+  if given.strips.any(strip => intrudes(lot.house.corners, strip, setbacks)) { return :on_drainage }
   none
 }
 
@@ -55,19 +78,39 @@ pub fn is_large_enough(rules: Rules, land: Parcel) -> Bool {
   land.double_area() >= 2 * i128(rules.min_area)
 }
 
-// Returns each of a lot's lines with its setback, and each street line that's near the lot. A
-// street's setback holds even if a sliver of other land lies between it and the lot.
-pub fn setback_limits(
+// Returns each of a lot's lines with its setback.
+pub fn lot_limits(
   setbacks: Setbacks,
   block: Block,
   land: Parcel,
   frontage: Frontage,
 ) -> List<Limit> {
-  var limits = List.filled_by(land.size(), i => {
+  List.filled_by(land.size(), i => {
     limit_for(setbacks, frontage, land.line(i), land.pin(i).street(block))
   })
+}
 
-  bounds = Bounds.of(land.ring())
+// Returns the street lines that could matter to a house within these bounds. A street's setback
+// holds even if a sliver of other land lies between it and the lot.
+pub fn street_limits(
+  setbacks: Setbacks,
+  block: Block,
+  frontage: Frontage,
+  bounds: Bounds,
+) -> List<Limit> {
+  claim every i, edge in block.edges {
+    if edge.street is not none {
+      i < block.outline.size
+        and is_listed_or_far(
+          result,
+          bounds,
+          line_of(block.outline, i),
+          street_setback(setbacks, frontage, block, i),
+        )
+    }
+  }
+
+  var limits = List<Limit>()
   reach = max(max(setbacks.front, setbacks.rear), setbacks.street_side)
   for i, edge in block.edges {
     line = geometry.edge(block.outline, i)
@@ -80,6 +123,9 @@ pub fn setback_limits(
 }
 
 fn limit_for(setbacks: Setbacks, frontage: Frontage, line: Segment, street: Int?) -> Limit {
+  claim result.line == line
+  claim result.distance == rulebook.setback(setbacks, frontage, line, street)
+
   is_behind = is_aligned(line.reversed(), frontage.chord())
   distance = match street {
     none => if is_behind { setbacks.rear } else { setbacks.side }
@@ -94,25 +140,91 @@ fn limit_for(setbacks: Setbacks, frontage: Frontage, line: Segment, street: Int?
 }
 
 // Returns true if the two run the same way, to within 45 degrees.
-fn is_aligned(a: Segment, b: Segment) -> Bool { a.cross(b).abs() <= a.dot(b) }
+fn is_aligned(a: Segment, b: Segment) -> Bool {
+  claim result == rulebook.is_within_45_degrees(a, b) by {
+    unfold rulebook.is_within_45_degrees(a, b)
+    sine_against_cosine(a.to.x - a.from.x, a.to.y - a.from.y, b.to.x - b.from.x, b.to.y - b.from.y)
+  }
+
+  a.cross(b).abs() <= a.dot(b)
+}
 
 fn faces(house: House, frontage: Frontage) -> Bool {
   is_aligned(geometry.edge(house.corners, 0), frontage.chord())
 }
 
-fn keeps_to(house: House, limits: [Limit]) -> Bool {
-  limits.all(limit => footprint.is_clear(house.corners, limit.line, limit.distance))
+fn keeps_to(house: Corners, limits: [Limit]) -> Bool {
+  limits.all(limit => footprint.is_clear(house, limit.line, limit.distance))
+}
+
+fn is_within_lot(
+  house: Corners,
+  setbacks: Setbacks,
+  block: Block,
+  land: Parcel,
+  frontage: Frontage,
+) -> Bool {
+  claim if result and footprint.has_area(house) { footprint.lies_inside(house, land.ring()) }
+  claim if result {
+    rulebook.keeps_from_lot_lines(house, setbacks, block, land, frontage)
+  }
+
+  footprint.is_centered_in(house, land.ring())
+    and keeps_to(house, lot_limits(setbacks, block, land, frontage))
+}
+
+fn is_back_from_streets(
+  house: Corners,
+  setbacks: Setbacks,
+  block: Block,
+  frontage: Frontage,
+) -> Bool {
+  claim if result {
+    rulebook.keeps_from_streets(house, setbacks, block, frontage)
+  }
+
+  bounds = Bounds.of(house)
+  limits = street_limits(setbacks, block, frontage, bounds)
+  if not keeps_to(house, limits) { return false }
+
+  prove every i, edge in block.edges {
+    if edge.street is not none {
+      stays_from(house, line_of(block.outline, i), street_setback(setbacks, frontage, block, i))
+    }
+  } by {
+    spec distance = street_setback(setbacks, frontage, block, i)
+    listed_or_far_is_kept(house, limits, bounds, line_of(block.outline, i), distance)
+  }
+
+  true
 }
 
 // Returns the strip's lines that could matter to a house within these bounds.
 pub fn strip_limits(strip: Strip, setbacks: Setbacks, bounds: Bounds) -> List<Limit> {
+  claim every i in 0..rulebook.line_count(strip) {
+    is_listed_or_far(result, bounds, line_of(strip.points, i), rulebook.clearance(setbacks, strip))
+  }
+
   distance = strip.clearance(setbacks)
   strip.lines()
     .filter(line => line.bounds().is_within(distance, bounds))
     .map(line => Limit { line, distance })
 }
 
-fn intrudes(house: House, strip: Strip, setbacks: Setbacks) -> Bool {
-  not keeps_to(house, strip_limits(strip, setbacks, Bounds.of(house.corners)))
-    or (strip.is_outline and footprint.is_centered_in(house.corners, strip.points))
+fn intrudes(house: Corners, strip: Strip, setbacks: Setbacks) -> Bool {
+  claim if not result and footprint.has_area(house) { rulebook.keeps_off(house, setbacks, strip) }
+
+  bounds = Bounds.of(house)
+  limits = strip_limits(strip, setbacks, bounds)
+  if not keeps_to(house, limits) { return true }
+
+  spec clearance = rulebook.clearance(setbacks, strip)
+  prove every i in 0..rulebook.line_count(strip) {
+    stays_from(house, line_of(strip.points, i), clearance)
+      and footprint.is_fenced(house, line_of(strip.points, i), 0)
+  } by {
+    listed_or_far_is_kept(house, limits, bounds, line_of(strip.points, i), clearance)
+  }
+
+  strip.is_outline and footprint.is_centered_in(house, strip.points)
 }
