@@ -159,10 +159,26 @@ pub fn edge(ring: [Point], index: Int) -> Segment {
 
 pub fn edges(ring: [Point]) -> List<Segment> { List.filled_by(ring.size, i => edge(ring, i)) }
 
+// The surveyor's formula for twice a ring's area, as far as its first edges.
+pub spec fn shoelace(ring: [Point], edge_count: Int) -> Int {
+  if edge_count <= 0 or edge_count > ring.size { return 0 }
+  (from, to) = (ring[edge_count - 1], ring[if edge_count == ring.size { 0 } else { edge_count }])
+  shoelace(ring, edge_count - 1) + from.x * to.y - to.x * from.y
+}
+
 // Returns twice the area, which is a whole number. It's negative for a clockwise ring.
 pub fn double_area(ring: [Point]) -> i128 {
+  claim result == shoelace(ring, ring.size)
+
   var total = i128(0)
-  for i in 0..ring.size { total += edge(ring, i).side_of(ring[0]) }
+  for i in 0..ring.size {
+    invariant total
+      == shoelace(ring, i)
+        + if i < ring.size { ring[i].x * ring[0].y - ring[0].x * ring[i].y } else { 0 }
+
+    total += edge(ring, i).side_of(ring[0])
+  }
+
   total
 }
 

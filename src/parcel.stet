@@ -1,5 +1,6 @@
 // A piece of a block, and how it meets the streets.
 import ./geometry { Point, Segment }
+import ./rulebook
 import ./site { Block }
 
 // A corner of a parcel. If the line to the next pin is on the block's outline, `edge` says where.
@@ -19,6 +20,9 @@ pub fn Parcel.size(self) -> Int { @pins.size }
 
 // Positions wrap around, here and in `line`, so -1 is the last.
 pub fn Parcel.pin(self, position: Int) -> Pin {
+  claim if position == -1 { result == @pins[@pins.size - 1] }
+  claim if 0 <= position < 2 * @pins.size { result == @pins[rulebook.around(self, position)] }
+
   @pins[if 0 <= position < @size() { position } else { position.floor_mod(@size()) }]
 }
 
@@ -46,6 +50,8 @@ pub fn Pin.is_block_corner(self, block: Block) -> Bool {
 
 // Returns true if the parcel wraps around a corner where two streets meet.
 pub fn Parcel.is_corner(self, block: Block) -> Bool {
+  claim result == rulebook.wraps_a_corner(block, self)
+
   for i, pin in @pins {
     if pin.is_block_corner(block) and @pin(i - 1).street(block) is not none { return true }
   }
@@ -54,6 +60,8 @@ pub fn Parcel.is_corner(self, block: Block) -> Bool {
 }
 
 pub fn Parcel.frontages(self, block: Block) -> List<Frontage> {
+  claim every frontage in result { rulebook.is_unbroken(block, self, frontage) }
+
   begins = List.filled_by(@size(), i => {
     @pin(i).is_block_corner(block) or @pin(i).street(block) != @pin(i - 1).street(block)
   })
@@ -61,9 +69,19 @@ pub fn Parcel.frontages(self, block: Block) -> List<Frontage> {
   first = begins.find(true) else 0
   var found = List<Frontage>()
   for i in first..first + @size() {
+    invariant every frontage in found { rulebook.is_unbroken(block, self, frontage) }
+    invariant if i > first
+        and rulebook.street_at(block, @pins[rulebook.around(self, i - 1)].edge) is not none {
+      found.last() is some(last)
+        and last.lines.size <= i - first
+        and rulebook.is_unbroken_from(block, self, last, i - last.lines.size)
+    }
+
     street = @pin(i).street(block) else continue
     if i == first or begins[i % @size()] { found.push(Frontage { street, lines: [] }) }
     found[found.size - 1].lines.push(@line(i))
+    spec growing = found[found.size - 1]
+    proof rulebook.unbroken_from(block, self, growing, i + 1 - growing.lines.size)
   }
 
   found
@@ -71,6 +89,10 @@ pub fn Parcel.frontages(self, block: Block) -> List<Frontage> {
 
 // Returns the parcel's longest frontage on that street.
 pub fn Parcel.frontage_on(self, block: Block, street: Int) -> Frontage? {
+  claim if result is some(frontage) {
+    frontage.street == street and rulebook.is_unbroken(block, self, frontage)
+  }
+
   on_street = @frontages(block).filter(frontage => frontage.street == street)
   on_street[try on_street.find_max_by(frontage => frontage.length())]
 }

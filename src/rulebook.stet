@@ -1,9 +1,51 @@
-// The rules for where a house may stand, as NOTES.md words them, for claims to use. They don't
-// call the code in `zoning` that they judge, so that one slip can't change both.
+// The rules for a lot and its house, as NOTES.md words them, for claims to use. They don't call
+// the code that they judge, so that one slip can't change both.
 import ./footprint { Corners, stays_from }
 import ./geometry { Point, Segment }
-import ./parcel { Frontage, Parcel }
+import ./parcel { Frontage, Parcel, Pin }
 import ./site { Block, Setbacks, Strip }
+
+// Returns the position that's this far around the lot, for up to two turns.
+pub spec fn around(land: Parcel, position: Int) -> Int {
+  if position < land.pins.size { position } else { position - land.pins.size }
+}
+
+// Says that one of the lot's lines starts at a corner of the block.
+pub spec fn starts_at_corner(block: Block, pin: Pin) -> Bool {
+  edge = pin.edge else return false
+  block.edges.get(edge)?.starts_at_corner == true and block.outline.get(edge) == pin.at
+}
+
+// Says that one of the lot's lines comes along a street to a corner, and the next goes on from it.
+pub spec fn wraps_a_corner(block: Block, land: Parcel) -> Bool {
+  any i, pin in land.pins {
+    starts_at_corner(block, pin)
+      and street_at(block, land.pins[if i == 0 { land.pins.size - 1 } else { i - 1 }].edge)
+        is not none
+  }
+}
+
+// Says that the frontage is some of the lot's lines in a row, each once, all on its one street and
+// with no corner between them.
+pub spec fn is_unbroken(block: Block, land: Parcel, frontage: Frontage) -> Bool {
+  opaque
+  any start in 0..2 * land.pins.size { is_unbroken_from(block, land, frontage, start) }
+}
+
+pub spec fn is_unbroken_from(block: Block, land: Parcel, frontage: Frontage, start: Int) -> Bool {
+  1 <= frontage.lines.size <= land.pins.size
+    and 0 <= start <= 2 * land.pins.size - frontage.lines.size
+    and every k, line in frontage.lines {
+      line == lot_line(land, around(land, start + k))
+        and street_at(block, land.pins[around(land, start + k)].edge) == frontage.street
+        and (k == 0 or not starts_at_corner(block, land.pins[around(land, start + k)]))
+    }
+}
+
+pub proof fn unbroken_from(block: Block, land: Parcel, frontage: Frontage, start: Int) {
+  require is_unbroken_from(block, land, frontage, start)
+  claim is_unbroken(block, land, frontage)
+}
 
 // The cosine of the angle between the two is at least the square root of a half.
 pub spec fn is_within_45_degrees(a: Segment, b: Segment) -> Bool {

@@ -21,14 +21,21 @@ pub table Breach {
 
 // Returns the first rule that the lot breaks.
 pub fn find_breach(given: Site, block: Block, lot: Lot) -> Breach? {
-  // A lot that passes is on its street for the minimum frontage, and has the minimum area.
+  // A lot that passes is on its street for the minimum frontage in one stretch, and has the
+  // minimum area.
   claim if result is none {
     lot.parcel.frontage_on(block, lot.street) is some(on_street)
+      and on_street.street == lot.street
+      and rulebook.is_unbroken(block, lot.parcel, on_street)
       and on_street.length() >= given.rules.min_frontage
-      and (if lot.parcel.is_corner(block) { on_street.length() >= given.rules.min_corner_frontage })
+      and (if rulebook.wraps_a_corner(block, lot.parcel) {
+        on_street.length() >= given.rules.min_corner_frontage
+      })
   }
 
-  claim if result is none { lot.parcel.double_area() >= 2 * given.rules.min_area }
+  claim if result is none {
+    geometry.shoelace(lot.parcel.ring(), lot.parcel.pins.size) >= 2 * given.rules.min_area
+  }
 
   // Its house is its type's size, and is inside the lot.
   spec house = lot.house.corners
