@@ -42,6 +42,8 @@ data BlockEntry { name: Name, outline: List<Pair>, not_street: List<Int> = [] }
 data StripEntry { line: List<Pair>?, width: Amount?, outline: List<Pair>? }
 
 pub fn read_site(source: [u8]) -> Site {
+  claim if succeeds { result.has_distinct_house_names() }
+
   file = json.decode_strict<SiteFile>(source) catch e { fail InvalidSite { message: "{e}" } }
   check_names("house type", file.houses.map(house => copy house.name))
   check_names("block", file.blocks.map(block => copy block.name))
@@ -63,6 +65,12 @@ pub fn read_site(source: [u8]) -> Site {
 }
 
 fn check_names(kind: Str, names: [Text]) {
+  claim if succeeds {
+    every i, name in names {
+      every j in 0..i { names[j] != name }
+    }
+  }
+
   if names.is_empty() {
     fail InvalidSite { message: "there has to be at least one {kind}" }
   }

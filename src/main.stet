@@ -17,6 +17,10 @@ type Format = text | json | svg
 
 Options is cli.Cli { site as "SITE", format as "-f --format" }
 
+// Only a plan that the layout returned for this site, and so has audited, is ever shown.
+claim before Report.new(given, shown) { layout.subdivide(given) returned shown }
+claim before drawing.draw(given, shown) { layout.subdivide(given) returned shown }
+
 fn complain(exit_code: u8, message: Str) -> u8 {
   io.report(exit_code, "lots: {system.unquoted_line(message)}")
 }

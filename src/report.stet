@@ -42,10 +42,37 @@ pub data MixEntry is Json {
 }
 
 pub fn Report.new(given: Site, proposed: Plan) -> Report {
+  // The mix that's reported is the mix of the lots that are listed.
+  claim result.homes == result.lots.size and result.mix.size == given.houses.size
+  claim every kind, house in given.houses {
+    result.mix[kind].house == house.name
+      and result.mix[kind].count == result.lots.count(lot => lot.house == house.name)
+  }
+
+  // That's also the plan's own mix, so a plan within its caps is reported within them.
+  claim if given.has_distinct_house_names() and proposed.blocks.size == given.blocks.size {
+    every kind in 0..given.houses.size { result.mix[kind].count == proposed.count_of(kind) }
+  }
+
   var lots = List<LotEntry>(), leftovers = List<LeftoverEntry>()
   var in_lots = i128(0), left_over = i128(0)
   for i, block in given.blocks {
+    invariant if given.has_distinct_house_names() {
+      every kind, house in given.houses {
+        lots.count(lot => lot.house == house.name)
+          == proposed.blocks[..i].sum(done => done.lots.count(lot => lot.house.kind == kind))
+      }
+    }
+
     for position, lot in proposed.blocks[i].lots {
+      invariant if given.has_distinct_house_names() {
+        every kind, house in given.houses {
+          lots.count(listed => listed.house == house.name)
+            == proposed.blocks[..i].sum(done => done.lots.count(each => each.house.kind == kind))
+              + proposed.blocks[i].lots[..position].count(each => each.house.kind == kind)
+        }
+      }
+
       lots.push(lot_entry(given, block, position, lot))
       in_lots += lot.parcel.double_area()
     }

@@ -48,6 +48,12 @@ pub fn Rules.least_depth(self, houses: [HouseType]) -> Int {
   houses.map(house => @depth_for(house)).min() else panic("a site has a house type")
 }
 
+pub spec fn Site.has_distinct_house_names(self) -> Bool {
+  every i, house in @houses {
+    every j in 0..i { @houses[j].name != house.name }
+  }
+}
+
 pub fn Site.total_share(self) -> Int { @houses.sum(house => Int(house.share)) }
 
 pub fn Block.street_length(self, street: Int) -> Int {
