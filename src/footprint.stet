@@ -117,7 +117,6 @@ fn has_length(from: Point, to: Point, squared: Int) -> Bool {
     }
   } by {
     roots_are_close(have, want, halves)
-    roots_are_close(want, have, halves)
   }
 
   is_close

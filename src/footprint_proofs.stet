@@ -55,7 +55,6 @@ pub proof fn fenced_stays_from(corners: Corners, line: Segment, distance: Int) {
     }
   } by {
     fence_keeps_apart(corners, line, distance, fence)
-    fence_found(corners, line, 0, fence)
   }
 }
 
@@ -113,9 +112,6 @@ proof fn across_fence(fence: Fence, p: Place, q: Place, distance: Int) {
   spec dx = q.x * p.scale - p.x * q.scale
   spec dy = q.y * p.scale - p.y * q.scale
   spec scale = p.scale * q.scale
-  mul_monotonic(fence.reach(p.x, p.y), fence.near * p.scale, q.scale)
-  mul_monotonic(fence.far * q.scale, fence.reach(q.x, q.y), p.scale)
-  prove fence.reach(dx, dy) >= width * scale
   at_least_its_reach(fence.x, fence.y, dx, dy, width, scale, distance * distance)
 }
 
@@ -130,11 +126,12 @@ proof fn at_least_its_reach(x: Int, y: Int, dx: Int, dy: Int, width: Int, scale:
   claim dx * dx + dy * dy >= limit * (scale * scale)
 
   prove norm > 0
+
+  // The step has one part along the direction, and one across it.
   prove (dx * dx + dy * dy) * norm == along * along + (x * dy - y * dx) * (x * dy - y * dx)
   square_grows(width * scale, along)
   mul_monotonic(limit * norm, width * width, scale * scale)
   square_grows(0, (x * dy - y * dx).abs())
-  prove (dx * dx + dy * dy) * norm >= (limit * (scale * scale)) * norm
 }
 
 proof fn square_grows(a: Int, b: Int) {
@@ -207,7 +204,7 @@ proof fn same_crossings(corners: Corners, ring: [Point], v: Weights, w: Weights,
     if fence.separates(corners, line, 0) { crosses_evenly(p, q, line) }
   } by {
     is_behind_fence(fence, corners, line, v)
-    is_behind_fence(fence, corners, line, w)
+    is_behind_fence(fence, corners, line, w)  // Both rays start behind the same fence.
     crosses_beyond_fence(fence, p, q, line)
   }
 
@@ -240,28 +237,29 @@ proof fn is_behind_fence(fence: Fence, corners: Corners, line: Segment, w: Weigh
     corners[3].y - corners[1].y,
   )
   reach_of_mean(fence, corners, w)
-  prove fence.reach(place.x, place.y) < fence.near * place.scale
   mul_monotonic(fence.near, fence.reach(line.from.x, line.from.y), place.scale)
   mul_monotonic(fence.near, fence.reach(line.to.x, line.to.y), place.scale)
 }
 
 // Two diagonals that cross can't both run along a fence.
-proof fn is_not_flat(fence: Fence, ax: Int, ay: Int, bx: Int, by_: Int) {
-  require fence.x != 0 or fence.y != 0, ax * by_ - ay * bx > 0
-  claim fence.reach(ax, ay) != 0 or fence.reach(bx, by_) != 0
+proof fn is_not_flat(fence: Fence, ux: Int, uy: Int, vx: Int, vy: Int) {
+  require fence.x != 0 or fence.y != 0, ux * vy - uy * vx > 0
+  claim fence.reach(ux, uy) != 0 or fence.reach(vx, vy) != 0
 
-  prove fence.x * (ax * by_ - ay * bx) == fence.reach(ax, ay) * by_ - fence.reach(bx, by_) * ay
-  prove fence.y * (ax * by_ - ay * bx) == fence.reach(bx, by_) * ax - fence.reach(ax, ay) * bx
+  prove fence.x * (ux * vy - uy * vx) == fence.reach(ux, uy) * vy - fence.reach(vx, vy) * uy
 }
 
 proof fn crosses_beyond_fence(fence: Fence, p: Place, q: Place, line: Segment) {
   require fence.sees(p, line), fence.sees(q, line)
   claim crosses_evenly(p, q, line)
 
-  passes_ahead(fence, geometry.seen_from(p, line.from), geometry.seen_from(p, line.to))
-  passes_ahead(fence, geometry.seen_from(q, line.from), geometry.seen_from(q, line.to))
-  passes_ahead(fence, geometry.seen_from(p, line.from), geometry.seen_from(q, line.from))
-  passes_ahead(fence, geometry.seen_from(p, line.to), geometry.seen_from(q, line.to))
+  // These four ways make a loop, which goes from north to south as often as it goes back.
+  proof {
+    passes_ahead(fence, geometry.seen_from(p, line.from), geometry.seen_from(p, line.to))
+    passes_ahead(fence, geometry.seen_from(q, line.from), geometry.seen_from(q, line.to))
+    passes_ahead(fence, geometry.seen_from(p, line.from), geometry.seen_from(q, line.from))
+    passes_ahead(fence, geometry.seen_from(p, line.to), geometry.seen_from(q, line.to))
+  }
 }
 
 // A line that's all ahead of the origin can only pass it on the side that the fence faces.

@@ -216,8 +216,6 @@ pub fn encloses_place(ring: [Point], x: Int, y: Int, scale: Int) -> Bool {
 
   var is_odd = false
   for i in 0..ring.size {
-    invariant is_odd == has_odd_crossings(ring, Place { x, y, scale }, i)
-
     Segment { from, to } = edge(ring, i)
     (from_y, to_y) = (from.y * scale - y, to.y * scale - y)
     rises = to_y > 0

@@ -149,7 +149,6 @@ fn limit_for(setbacks: Setbacks, frontage: Frontage, line: Segment, street: Int?
 // Returns true if the two run the same way, to within 45 degrees.
 fn is_aligned(a: Segment, b: Segment) -> Bool {
   claim result == rulebook.is_within_45_degrees(a, b) by {
-    unfold rulebook.is_within_45_degrees(a, b)
     sine_against_cosine(a.to.x - a.from.x, a.to.y - a.from.y, b.to.x - b.from.x, b.to.y - b.from.y)
   }
 

@@ -30,6 +30,7 @@ proof fn sine_against_cosine(ux: Int, uy: Int, vx: Int, vy: Int) {
   spec lengths = (ux * ux + uy * uy) * (vx * vx + vy * vy)
   claim (across.abs() <= along) == (along >= 0 and 2 * (along * along) >= lengths)
 
+  // The squares of a sine and a cosine add up to 1.
   prove lengths == along * along + across * across
   compare_squares(across, along)
 }
