@@ -1,4 +1,5 @@
 import ./shapes { at, rectangle }
+import ./towns
 
 const sample = """
   \{
@@ -33,6 +34,74 @@ test "a site is read onto the grid, with its defaults" {
     == [HouseType { name: "Ash", width: 7000, depth: 11_000, share: 1000, cap: 4 }]
   expect given.blocks[0].outline == rectangle(100, 60)
   expect given.strips == [Strip { points: [at(50, 0), at(50, 60)], is_outline: false, width: 3000 }]
+}
+
+test "the default corner frontage is never below the usual one" {
+  given = read_site(sample.replace(`"rear": 6`, `"rear": 6, "street_side": 1`))
+  expect given.rules.min_corner_frontage == 10_000
+}
+
+test "a number goes to the nearest step" {
+  expect read_site(sample.replace("7.0004", "7.0006")).houses[0].width == 7001
+}
+
+fn is_same(steps: Int, written: F64) -> Bool { (F64(steps) - written * 1000.0).abs() < 0.01 }
+
+fn is_same_point(point: Point, written: Pair) -> Bool {
+  is_same(point.x, written.0) and is_same(point.y, written.1)
+}
+
+// The audit and the survey both start from the Site, so neither can see what the reader loses.
+test "all that a file says is in the site" (shape: towns.Shape, seed: u32) {
+  source = towns.random_file(shape, seed)
+  (file, given) = (json.decode_strict<SiteFile>(source), read_site(source))
+  (rules, setbacks) = (given.rules, given.rules.setbacks)
+  expect rules.min_area % 1000 == 0 and is_same(rules.min_area / 1000, file.rules.min_area)
+  expect is_same(rules.min_frontage, file.rules.min_frontage)
+  if file.rules.min_corner_frontage is some(corner) {
+    expect is_same(rules.min_corner_frontage, corner)
+  }
+
+  SetbacksEntry { front, side, rear, street_side, drainage } = file.rules.setbacks
+  expect is_same(setbacks.front, front) and is_same(setbacks.side, side)
+  expect is_same(setbacks.rear, rear) and is_same(setbacks.drainage, drainage)
+  expect is_same(setbacks.street_side, street_side else front)
+
+  expect given.houses.size == file.houses.size
+  for i, entry in file.houses {
+    house = given.houses[i]
+    expect house.name == entry.name and house.cap == entry.cap and is_same(house.share, entry.share)
+    expect is_same(house.width, entry.width) and is_same(house.depth, entry.depth)
+  }
+
+  expect given.blocks.size == file.blocks.size
+  for i, entry in file.blocks { expect_same_block(given.blocks[i], entry) }
+
+  expect given.strips.size == file.drainage.size
+  for i, entry in file.drainage {
+    strip = given.strips[i]
+    points = entry.outline else (entry.line else [])
+    expect strip.is_outline == (entry.outline is not none) and strip.points.size == points.size
+    expect is_same(strip.width, entry.width else 0.0)
+    for j, pair in points { expect is_same_point(strip.points[j], pair) }
+  }
+}
+
+// Each edge that was written is there, in one direction or the other, and on a street or not.
+fn expect_same_block(block: Block, entry: BlockEntry) {
+  size = entry.outline.size
+  expect block.name == entry.name and block.outline.size == size and block.edges.size == size
+  expect geometry.is_outline(block.outline)
+  for i, from in entry.outline {
+    to = entry.outline[(i + 1) % size]
+    found = geometry.edges(block.outline).find_where(line => {
+      [line, line.reversed()].any(
+        way => is_same_point(way.from, from) and is_same_point(way.to, to)
+      )
+    }) else panic("an edge was lost")
+
+    expect (block.edges[found].street is none) == entry.not_street.has(i)
+  }
 }
 
 test "a clockwise, closed outline keeps its streets where they were" {
@@ -76,6 +145,11 @@ test "blocks can't overlap" {
   expect complaint_with(second) == "blocks A and B overlap"
 }
 
+test "blocks may overlap by rounding, and no more" {
+  expect complaint_with(`[[99.998, 30], [200, 0], [200, 60]]`) == "accepted"
+  expect complaint_with(`[[99.996, 30], [200, 0], [200, 60]]`) == "blocks A and B overlap"
+}
+
 test "blocks may share a border, but it isn't a street" {
   beside = "[[100, 40], [200, 40], [200, 200], [100, 200]]"
   expect complaint_with(beside + `, "not_street": [3]`) == "accepted"
@@ -89,6 +163,10 @@ test "a strip is a line with a width, or an outline" {
     == "drainage[0] needs either a line and a width, or an outline"
   expect complaint(`"width": 3`, `"width": 0`) == "drainage[0] needs a width above 0"
   expect complaint("[50, 60]", "[50, 0]") == "drainage[0] needs 2 or more points"
+  expect complaint(
+    `"line": [[50, 0], [50, 60]], "width": 3`,
+    `"outline": [[0, 0], [9, 9], [9, 0], [0, 9]]`,
+  ) == "drainage[0] needs an outline of 3 or more points that doesn't touch or cross itself"
   pond = sample.replace(`"line": [[50, 0], [50, 60]], "width": 3`, `"outline": ` + outline)
   expect read_site(pond).strips[0].lines().size == 4
 }
