@@ -1,3 +1,5 @@
+import random
+import ./parcel { Pin }
 import ./plan { House, Leftover, Lot }
 import ./samples { block, box_in, cottage_corners, parcel_in, site_of }
 import ./shapes { rectangle }
@@ -36,6 +38,72 @@ test "a line that's said to be on the outline has to be" {
   left.pins[1].at.y = 1
   right.pins[0].at.y = 1
   expect not covers(yard, [left, right])
+}
+
+test "a parcel can't name an edge that the block doesn't have" {
+  edge = each(-1, 4)
+  island = Parcel { pins: box_in(yard, 5, 5, 10, 10).pins.map(pin => Pin { ..pin, edge }) }
+  expect not covers(yard, [Parcel.whole(yard), island])
+}
+
+test "parcels can't share a line that crosses itself" {
+  knot = [(20, 0), (20, 15), (23, 10), (17, 10), (20, 25)]
+  left = parcel_in(yard, [(0, 0)] + knot + [(0, 25)])
+  right = parcel_in(yard, [(40, 0), (40, 25)] + knot.reversed())
+  expect not covers(yard, [left, right])
+}
+
+// Some cells of a block that's 3 by 3.
+data Patch { left: Int, bottom: Int, right: Int, top: Int }
+
+fn Patch.has(self, cell: Int) -> Bool { @left <= cell % 3 < @right and @bottom <= cell / 3 < @top }
+
+// It has a pin at every whole unit, so that neighbors share whole lines.
+fn Patch.parcel(self, within: Block) -> Parcel {
+  (width, depth) = (@right - @left, @top - @bottom)
+  corners = List.filled_by(width, i => (@left + i, @bottom))
+    + List.filled_by(depth, i => (@right, @bottom + i))
+    + List.filled_by(width, i => (@right - i, @top))
+    + List.filled_by(depth, i => (@left, @top - i))
+  parcel_in(within, corners)
+}
+
+// The patch starts at this cell, and grows east and north for as long as chance and `may_take` say.
+fn random_patch(edit rng: random.Rng, cell: Int, may_take: fn(Int) -> Bool) -> Patch {
+  var patch = Patch { left: cell % 3, bottom: cell / 3, right: cell % 3 + 1, top: cell / 3 + 1 }
+  while rng.chance(0.5) {
+    grown = if rng.chance(0.5) {
+      Patch { ..patch, right: min(patch.right + 1, 3) }
+    } else {
+      Patch { ..patch, top: min(patch.top + 1, 3) }
+    }
+
+    if cells.all(other => not grown.has(other) or may_take(other)) { patch = grown }
+  }
+
+  patch
+}
+
+const cells: List<Int> = List.filled_by(9, cell => cell)
+
+test "parcels cover a block just when each cell is in exactly one" (seed: u32) {
+  var rng = random.new(seed), patches = List<Patch>()
+  for cell in cells {
+    if patches.any(patch => patch.has(cell)) { continue }
+    next = random_patch(edit rng, cell, other => not patches.any(patch => patch.has(other)))
+    patches.push(next)
+  }
+
+  // That's a true cover, which may now lose a parcel, gain some, or both.
+  if rng.chance(0.4) { _ = patches.remove(rng.below(patches.size)) }
+  while rng.chance(0.4) {
+    cell = rng.below(9)
+    patches.push(random_patch(edit rng, cell, _ => true))
+  }
+
+  square = block(rectangle(3, 3))
+  expect covers(square, patches.map(patch => patch.parcel(square)))
+    == cells.all(cell => patches.count(patch => patch.has(cell)) == 1)
 }
 
 fn two_cottages(second_at: Int) -> Plan {

@@ -2,7 +2,7 @@ import ./input
 import ./report { Report }
 import ./survey
 import ./towns
-import ./samples { block, cottage, house, pond, site_of }
+import ./samples { block, cottage, ditch, house, pond, site_of }
 import ./shapes { at, rectangle }
 
 const meadow: [u8] = embed "../examples/meadow.json"
@@ -33,6 +33,17 @@ test "a block with no street, or no room, is all left over" {
   }
 
   expect reasons(subdivide(flooded)) == [:no_room]
+}
+
+test "a strip that's outside the block still keeps houses away" {
+  // Its middle is across the street, and its setback reaches 7 into the block.
+  given = Site {
+    ..site_of(rectangle(40, 30), [1, 2, 3]),
+    strips: [ditch([(-9, -2), (50, -2)], 16)],
+  }
+
+  lots = subdivide(given).blocks[0].lots
+  expect lots.size == 4 and lots.all(lot => lot.house.corners[0].y == 7000)
 }
 
 test "caps count across blocks" {

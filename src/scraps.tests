@@ -38,6 +38,21 @@ test "a lot doesn't absorb a thin tail" {
   expect tidied(given, drawn) == ([250], [100])
 }
 
+test "a lot absorbs a scrap that shares a sixth of its boundary" {
+  end = each(20, 21)
+  outline = ring([(0, 0), (end, 0), (end, 5), (10, 5), (10, 25), (0, 25)])
+  var given = site_of(outline, [1, 2, 3, 4, 5])
+  given.rules.setbacks.rear = 1000  // The scrap's back line becomes a rear line beside the house.
+  var drawn = Plat(given.blocks[0])
+  cut(edit drawn, given.blocks[0], 0, 0, 10, 0)
+  (lots, leftovers) = tidied(given, drawn)
+  if end == 20 {
+    expect lots == [300] and leftovers == []
+  } else {
+    expect lots == [250] and leftovers == [55]
+  }
+}
+
 test "pieces that are too narrow alone make a lot together, unless the caps are reached" {
   var given = site_of(rectangle(12, 25), [1, 2, 3])
   var drawn = Plat(given.blocks[0])

@@ -1,3 +1,4 @@
+import vectors
 import ./shapes { arc, at, rectangle, ring, rounded_rectangle }
 
 fn all_streets(outline: [Point]) -> List<Edge> {
@@ -35,4 +36,26 @@ test "a rounded or a clipped corner is one corner" {
 test "a round block has one street and no corner" {
   edges = all_streets(arc(at(0, 0), each(20, 80), 0, 350))
   expect edges.all(edge => edge == Edge { street: 0 })
+}
+
+// A street that turns by this many degrees at each of these points, which are 5 units apart.
+fn corners_in_bend(turns: [F64]) -> Int {
+  var outline = ring([(-200, 0), (0, 0)]), heading = 0.0
+  for i, degrees in turns {
+    heading += degrees.to_radians()
+    way = vectors.vec2(heading.cos(), heading.sin()) * if i + 1 < turns.size { 5e3 } else { 1e5 }
+    outline.push(Point.nearest(outline[outline.size - 1].vector() + way))
+  }
+
+  is_street = List.filled_by(outline.size, i => i + 1 < outline.size)
+  corner_count(classify(outline, is_street, 25_000))
+}
+
+test "a corner turns by 45 degrees, with one allowed for rounding" {
+  expect corners_in_bend([44.1]) == 1 and corners_in_bend([43.9]) == 0
+  expect corners_in_bend([22.1, 22.0]) == 1 and corners_in_bend([21.9, 22.0]) == 0
+}
+
+test "a turn of 60 degrees is a corner of its own" {
+  expect corners_in_bend([59.9, 50.0]) == 1 and corners_in_bend([60.1, 50.0]) == 2
 }

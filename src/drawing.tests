@@ -1,0 +1,33 @@
+import ./layout
+import ./samples { cottage, ditch, house, pond, site_of }
+import ./shapes { rectangle }
+import ./site { HouseType }
+
+// The block is 70 by 35, so a unit is 20 pixels, and the street is at y = 730 in the picture.
+fn picture() -> Text {
+  given = Site {
+    ..site_of(rectangle(70, 35), [1, 2, 3]),
+    houses: [HouseType { ..cottage(), cap: 1 }, house("Villa", 12, 10, 1, 1)],
+    strips: [ditch([(40, 0), (45, 35)], 3), pond([(50, 10), (60, 10), (55, 20)])],
+  }
+
+  draw(given, layout.subdivide(given))
+}
+
+test "each house is drawn where it stands, with north up, in its type's color and with its number" {
+  for (points, color, number) in [
+    ("50.00,630.00 210.00,630.00 210.00,430.00 50.00,430.00", colors[0], 1),
+    ("250.00,630.00 490.00,630.00 490.00,430.00 250.00,430.00", colors[1], 2),
+  ] {
+    drawn = picture()
+    (_, some(rest)) =
+      drawn.cut_text("<polygon points='{points}' fill='{color}'") else panic("no house")
+    expect rest.cut_text("</text>").0.ends_with(">{number}")
+  }
+}
+
+test "each strip is drawn where it lies, at its full width" {
+  expect picture().contains("<polyline points='830.00,730.00 930.00,30.00'")
+  expect picture().contains("stroke-width='60.00' stroke-linecap='round'")
+  expect picture().contains("<polygon points='1030.00,530.00 1230.00,530.00 1130.00,330.00'")
+}
