@@ -56,6 +56,10 @@ test "parcels can't share a line that crosses itself" {
 // Some cells of a block that's 3 by 3.
 data Patch { left: Int, bottom: Int, right: Int, top: Int }
 
+fn Patch.of(cell: Int) -> Patch {
+  Patch { left: cell % 3, bottom: cell / 3, right: cell % 3 + 1, top: cell / 3 + 1 }
+}
+
 fn Patch.has(self, cell: Int) -> Bool { @left <= cell % 3 < @right and @bottom <= cell / 3 < @top }
 
 // It has a pin at every whole unit, so that neighbors share whole lines.
@@ -70,7 +74,7 @@ fn Patch.parcel(self, within: Block) -> Parcel {
 
 // The patch starts at this cell, and grows east and north for as long as chance and `may_take` say.
 fn random_patch(edit rng: random.Rng, cell: Int, may_take: fn(Int) -> Bool) -> Patch {
-  var patch = Patch { left: cell % 3, bottom: cell / 3, right: cell % 3 + 1, top: cell / 3 + 1 }
+  var patch = Patch.of(cell)
   while rng.chance(0.5) {
     grown = if rng.chance(0.5) {
       Patch { ..patch, right: min(patch.right + 1, 3) }
@@ -85,6 +89,12 @@ fn random_patch(edit rng: random.Rng, cell: Int, may_take: fn(Int) -> Bool) -> P
 }
 
 const cells: List<Int> = List.filled_by(9, cell => cell)
+
+test "a parcel that's there twice is found, even if it's away from the outline" {
+  square = block(rectangle(3, 3))
+  parcels = cells.map(cell => Patch.of(cell).parcel(square))
+  expect covers(square, parcels) and not covers(square, parcels + [copy parcels[4]])
+}
 
 test "parcels cover a block just when each cell is in exactly one" (seed: u32) {
   var rng = random.new(seed), patches = List<Patch>()
