@@ -35,7 +35,12 @@ pub fn Parcel.turn_at(self, position: Int) -> F64 {
   geometry.turn(@line(position - 1).vector(), @line(position).vector())
 }
 
-pub fn Parcel.ring(self) -> List<Point> { @pins.map(pin => pin.at) }
+pub fn Parcel.ring(self) -> List<Point> {
+  claim result.size == @pins.size and every i, pin in @pins { result[i] == pin.at }
+
+  @pins.map(pin => pin.at)
+}
+
 pub fn Parcel.double_area(self) -> i128 { geometry.double_area(@ring()) }
 
 pub fn Pin.street(self, block: Block) -> Int? { block.edges[try @edge].street }
@@ -97,7 +102,12 @@ pub fn Parcel.frontage_on(self, block: Block, street: Int) -> Frontage? {
   on_street[try on_street.find_max_by(frontage => frontage.length())]
 }
 
-pub fn Frontage.length(self) -> Int { @lines.sum(line => line.length()) }
+pub fn Frontage.length(self) -> Int {
+  // The claims on `find_breach` measure with this, so it mustn't count more than the lines.
+  claim result <= @lines.sum(line => line.length())
+
+  @lines.sum(line => line.length())
+}
 
 // The straight line from one end of the frontage to the other.
 pub fn Frontage.chord(self) -> Segment {
