@@ -53,6 +53,7 @@ test "caps count across blocks" {
   given.houses = [house("Cottage", 8, 10, 1, 23), house("Villa", 12, 10, 1, 0)]
   proposed = subdivide(given)
   expect proposed.count_of(0) == 23 and proposed.count_of(1) == 0
+  expect proposed.blocks.map(done => done.lots.size) == [20, 3]
   expect reasons(proposed).size > 0 and reasons(proposed).all(reason => reason == :caps_reached)
 }
 
