@@ -5,6 +5,7 @@ SPEC.md is a short brief. These are the readings that most change the answer.
 - **Does a drainage strip count toward a lot's area?** Taken as yes. A strip is an easement: lots may cover it, and houses may not.
 - **Is the mix a limit or a goal?** Taken as a goal. Only caps are limits, so land that the wanted type doesn't fit gets another type.
 - **Where is frontage measured?** Along the street line, in one unbroken stretch of one street. Some codes measure at the setback line, which allows narrower lots on a cul-de-sac.
+- **What setback does a lot's own street have where it loops around the lot?** Taken as the larger of the front setback and the one that another street would have there. Using the front setback all the way around can fit more homes.
 
 ## Rules that must always hold
 1. Lots and marked leftover land cover each block, with no gaps and no overlaps.

@@ -57,15 +57,27 @@ This is a search for a good layout, so a better one may exist. It takes under a 
 **Checked on every run,** by src/audit.stet and src/zoning.stet:
 - Lots and leftovers cover each block, with no gap or overlap. A lot's corner on a slanted edge is rounded, and may be less than 0.001 off that edge.
 - Every lot has its frontage and its area.
-- Every house is its type's size, to within 0.0015, and is inside its lot and clear of setbacks and strips.
+- Every house is its type's size, faces its street, and is inside its lot and clear of setbacks and strips.
 - No type is over its cap.
 
 If a check ever fails, the program stops with exit code 101 and prints no plan.
 
-**Proved:**
-- The layout only returns plans that have passed those checks.
-- A lot that passes has a measured frontage and area of at least the minimums, and no edge is measured as longer than it is.
-- When the distance test behind the setbacks passes a point and a line, all of that line is far enough from the point.
-- The search is never offered a type whose count has reached its cap.
+**Proved:** the search itself isn't. The proofs say that the checks can't be skipped, and what passing them means. src/rulebook.stet words the rules for them, apart from the code.
+- The tables, the JSON and the picture are only made from a plan that has passed the checks.
+- A lot that passes has at least the minimum area. Its frontage is one unbroken run of its lines on one street, and is at least the minimum, or the corner minimum if the lot wraps around a corner. No line is measured as longer than it is.
+- Its house has its type's walls to within 0.0015 and diagonals to within 0.002, and faces that frontage to within 45 degrees.
+- Every place under the roof is inside the lot, and outside every strip that's given as an outline.
+- No place in the house is nearer than its setback to any place on a lot line, on a street of its block, or on a strip. Which setback applies to which line is as NOTES.md says.
+- The mix counts the lots that are listed, and those counts are the plan's own, so none is over its cap. The search is never offered a type whose count has reached its cap.
 
-**Only tested:** the rest of the checks' geometry, including which setback applies to which line; finding corners; reading the site; that the search ends with a plan that passes, and how good that plan is; and that the printed numbers and mix match the plan. Plans for generated sites are measured again by src/survey.tests, which shares no geometry with the program.
+**Where the proofs stop.** They start from the site as it was read, with its corners and streets already found, and take a lot's word for which of its lines are on which street. The coverage check tests that word, and that no outline crosses itself. They don't say that a lawful lot passes, and don't follow the plan's coordinates into the output.
+
+**Only tested:**
+- That the coverage check is right. It's compared with a count of cells on small blocks.
+- Reading the site, which is compared with generated files field by field, and refusing a bad one.
+- Finding a block's corners and streets.
+- That the search ends with a plan that passes, and how good that plan is.
+- The printed coordinates, areas and percentages, and the picture.
+- A leftover's reason. `no_street` is tested exactly, and the other two only where it's plain whether a house fits.
+
+src/survey.tests measures plans again by all of NOTES.md's rules that must always hold, and shares no geometry with the program. Its sites come from src/towns.tests, and have up to three blocks, with curves, cul-de-sacs and loop roads, varied rules and caps, and coordinates up to the limit.
