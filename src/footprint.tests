@@ -1,10 +1,11 @@
-import arrays
-
 fn segment(x1: Int, y1: Int, x2: Int, y2: Int) -> Segment {
   Segment { from: Point { x: x1, y: y1 }, to: Point { x: x2, y: y2 } }
 }
 
-fn shape(pairs: [(Int, Int); 4]) -> Corners { arrays.map(pairs, ((x, y)) => Point { x, y }) }
+fn shape(pairs: [(Int, Int); 4]) -> Corners {
+  points = pairs.map(((x, y)) => Point { x, y })
+  [points[0], points[1], points[2], points[3]]
+}
 
 const square: Corners = shape([(0, 0), (10, 0), (10, 10), (0, 10)])
 
@@ -49,7 +50,7 @@ test "the longest lines and the largest clearance don't overflow" {
   far = 200_000_000_000
   diagonal = segment(-far, -far, far, far)
   for (x, is_far) in [(far - 10, true), (21_300_000, true), (21_200_000, false)] {
-    corners = arrays.map(square, corner => Point { ..corner, x: corner.x + x })
+    corners = shape([(x, 0), (x + 10, 0), (x + 10, 10), (x, 10)])
     expect is_clear(corners, diagonal, 15_000_000) == is_far
   }
 }

@@ -1,4 +1,3 @@
-import arrays
 import ./samples { box_in, cottage_corners, ditch, parcel_in, pond, site_of }
 import ./shapes { arc, at, rectangle, rotated }
 
@@ -102,8 +101,8 @@ test "a lot line is a rear line up to 45 degrees from facing the frontage" {
 test "a house faces its street to within 45 degrees" {
   (degrees, breach) = each((44, none), (46, some(Breach.wrong_house)))
   turned = rotated(cottage_corners(-4, -5), each(degrees, -degrees))
-  corners =
-    arrays.map([0, 1, 2, 3], i => Point { x: turned[i].x + 35_000, y: turned[i].y + 15_000 })
+  moved = turned.map(corner => Point { x: corner.x + 35_000, y: corner.y + 15_000 })
+  corners = [moved[0], moved[1], moved[2], moved[3]]
   expect judge_house(House { kind: 0, corners }) == breach
 }
 
