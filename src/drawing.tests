@@ -31,3 +31,8 @@ test "each strip is drawn where it lies, at its full width" {
   expect picture().contains("stroke-width='60.00' stroke-linecap='round'")
   expect picture().contains("<polygon points='1030.00,530.00 1230.00,530.00 1130.00,330.00'")
 }
+
+test "a name can't make the picture unreadable as XML" {
+  given = Site { ..site_of(rectangle(70, 35)), houses: [house("Ash\u{b}Oak", 8, 10, 1)] }
+  expect draw(given, layout.subdivide(given)).contains(">Ash\u{fffd}Oak: ")
+}
