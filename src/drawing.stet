@@ -100,7 +100,7 @@ pub fn draw(given: Site, proposed: Plan) -> Text {
     {key}</svg>
 
     """
-  picture.text()
+  picture.xml()
 }
 
 // Returns the legend's lines, which start at `top`.
