@@ -145,6 +145,13 @@ test "blocks can't overlap" {
   expect complaint_with(second) == "blocks A and B overlap"
 }
 
+test "blocks overlap even if their outlines only cross at each other's points" {
+  across = "[[-200, 0], [60, 0], [260, 0], [260, 60], [0, 60], [-200, 60]]"
+  upright = "[[0, 260], [0, 0], [0, -200], [60, -200], [60, 60], [60, 260]]"
+  expect complaint(outline, across + `}, {"name": "B", "outline": ` + upright)
+    == "blocks A and B overlap"
+}
+
 test "blocks may overlap by rounding, and no more" {
   expect complaint_with(`[[99.998, 30], [200, 0], [200, 60]]`) == "accepted"
   expect complaint_with(`[[99.996, 30], [200, 0], [200, 60]]`) == "blocks A and B overlap"
