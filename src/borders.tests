@@ -1,0 +1,44 @@
+import ./geometry { Bounds }
+import ./samples { block }
+import ./shapes { at, rotated }
+
+// The lines of a small grid, whose middle cell is far from the middle of most edges.
+const stops = [0, 40, 50, 90]
+
+// Returns every rectangle on the grid, as positions in `stops`.
+fn boxes() -> List<Bounds> {
+  ranges = [(0, 1), (0, 2), (0, 3), (1, 2), (1, 3), (2, 3)]
+  ranges.flat_map(((left, right)) => {
+    ranges.map(((bottom, top)) => Bounds { left, bottom, right, top })
+  })
+}
+
+// Besides its corners, the outline has each grid point along it whose bit is set in `extra`.
+fn drawn(box: Bounds, extra: u16, degrees: Int) -> Block {
+  Bounds { left, bottom, right, top } = box
+  around = List.filled_by(right - left, i => (left + i, bottom))
+    + List.filled_by(top - bottom, i => (right, bottom + i))
+    + List.filled_by(right - left, i => (right - i, top))
+    + List.filled_by(top - bottom, i => (left, top - i))
+  kept = around.filter(((x, y)) => {
+    ([left, right].has(x) and [bottom, top].has(y)) or (extra >> (4 * y + x)) & 1 == 1
+  })
+
+  block(rotated(kept.map(((x, y)) => at(stops[x], stops[y])), degrees))
+}
+
+test "rectangles overlap just when they share land, whatever points they're drawn with" (
+  extra: u16,
+  degrees: u8,
+) {
+  // Each grid point is in the one outline or the other.
+  all_boxes = boxes()
+  seconds = all_boxes.map(box => drawn(box, ~extra, degrees))
+  for a in all_boxes {
+    first = drawn(a, extra, degrees)
+    for i, b in all_boxes {
+      share_land = a.left < b.right and b.left < a.right and a.bottom < b.top and b.bottom < a.top
+      expect (enters(first, seconds[i]) or enters(seconds[i], first)) == share_land
+    }
+  }
+}
