@@ -31,5 +31,5 @@ SPEC.md is a short brief. These are the readings that most change the answer.
 - Leftover land that's smaller than two of the smallest lots joins a neighboring lot, if they share a sixth of its boundary and the lot stays lawful.
 - A leftover's reason is `no_street` if it touches none, `caps_reached` if only a type at its cap would fit, and otherwise `no_room`.
 - Lots are named by block and number, as in A-1, a street at a time. Areas and frontages are printed rounded down.
-- A site is refused if it has an unknown field, a repeated name, an outline that touches itself, blocks that overlap by more than 0.003, or a street edge that another block runs along.
+- A site is refused if it has an unknown field, a repeated name, an outline that touches itself, blocks that overlap, or a street edge that another block runs along. An overlap of less than 0.003 is taken as rounding, and a wedge that's twice as wide may be.
 - Coordinates go up to 100,000,000 either way, and so does `min_area` from 0. Footprints and frontages are 1 to 10,000, and setbacks, strip widths and shares are 0 to 10,000. These ranges keep the arithmetic exact.

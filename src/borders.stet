@@ -10,9 +10,25 @@ pub fn enters(block: Block, other: Block) -> Bool {
   other_lines = geometry.edges(other.outline)
   geometry.edges(block.outline).any(line => {
     geometry.encloses(other.outline, beside(line, tolerance))
+      or enters_at_a_point(block, line, other)
       or other_lines.any(other_line => crosses_clearly(line, other_line))
       or (geometry.encloses(other.outline, line.from)
         and other_lines.all(other_line => other_line.keeps_from(line.from, tolerance)))
+  })
+}
+
+// A line can pass in and out through the other block's own points, and cross none of its edges. So
+// this looks for land that's in both blocks, beside each stretch between two such points.
+fn enters_at_a_point(block: Block, line: Segment, other: Block) -> Bool {
+  on_line = other.outline.filter(point => not line.keeps_from(point, tolerance))
+  stops = ([line.from, line.to] + on_line)
+    .map(point => Point.nearest(line.closest_to(point.vector())))
+    .sorted_by(point => line.dot(Segment { from: line.from, to: point }))
+  geometry.edges(stops)[..stops.size - 1].any(stretch => {
+    place = beside(stretch, tolerance)
+    stretch.length() > 2 * tolerance
+      and geometry.encloses(other.outline, place)
+      and geometry.encloses(block.outline, place)
   })
 }
 
