@@ -19,6 +19,13 @@ test "a plain block has two full rows, listed in order around it" {
   expect lots[10].parcel.ring().has(at(106, 50)) and lots[19].parcel.ring().has(at(0, 50))
 }
 
+test "extra points along a rounded corner don't cost a block its corner lots" {
+  outline = shapes.in_pieces(shapes.rounded_rectangle(106, 50, 8), 2)
+  given = site_of(outline)
+  lots = subdivide(given).blocks[0].lots
+  expect lots.count(lot => lot.parcel.is_corner(given.blocks[0])) == 4 and lots.size == 18
+}
+
 test "the middle of a large block is left over" {
   proposed = subdivide(site_of(rectangle(200, 200)))
   expect proposed.lot_count() == 2 * 19 + 2 * 14 and reasons(proposed) == [:no_street]

@@ -26,6 +26,13 @@ pub fn rounded_rectangle(width: Int, depth: Int, radius: Int) -> List<Point> {
     + arc(at(radius, radius), radius, 180, 270)
 }
 
+// Returns the same outline, with each edge in this many pieces.
+pub fn in_pieces(outline: [Point], count: Int) -> List<Point> {
+  geometry.edges(outline).flat_map(line => List.filled_by(count, i => {
+    Point.nearest(line.from.vector() + line.vector() * (F64(i) / F64(count)))
+  }))
+}
+
 pub fn rotated(points: [Point], degrees: Int) -> List<Point> {
   angle = F64(degrees).to_radians()
   along = vectors.vec2(angle.cos(), angle.sin())
