@@ -59,3 +59,53 @@ test "a corner turns by 45 degrees, with one allowed for rounding" {
 test "a turn of 60 degrees is a corner of its own" {
   expect corners_in_bend([59.9, 50.0]) == 1 and corners_in_bend([60.1, 50.0]) == 2
 }
+
+// How a drawing program might write a shape: a quarter turn is some steps, each step is in pieces,
+// and coordinates have two or three decimal places. The outline starts anywhere.
+data Style { steps: Steps, pieces: Pieces, has_two_places: Bool, degrees: u8, start: u16 }
+type Steps = Int where 1 <= it <= 200
+type Pieces = Int where 1 <= it <= 4
+
+fn Style.quarter(self, center: Point, radius: Int, quarter: Int) -> List<Point> {
+  List.filled_by(@steps + 1, step => {
+    angle = (90.0 * (F64(quarter) + F64(step) / F64(@steps))).to_radians()
+    Point.nearest(center.vector() + vectors.vec2(angle.cos(), angle.sin()) * F64(radius * 1000))
+  })
+}
+
+fn Style.write(self, shape: [Point]) -> List<Point> {
+  grid = if @has_two_places { 10 } else { 1 }
+  points = shapes.rotated(shapes.in_pieces(shape, @pieces), @degrees).map(point => {
+    coarse = Point.nearest(point.vector() / F64(grid))
+    Point { x: coarse.x * grid, y: coarse.y * grid }
+  })
+
+  first = @start % points.size
+  lines = geometry.edges(points[first..] + points[..first])
+  lines.filter(line => line.from != line.to).map(line => line.from)
+}
+
+type TightRadius = Int where 1 <= it <= 10
+
+test "a tight curve is one corner, however it's drawn" (radius: TightRadius, style: Style) {
+  (x, y) = (50 - radius, 30 - radius)
+  centers = ring([(x, y), (-x, y), (-x, -y), (x, -y)])
+  outline = style.write([0, 1, 2, 3].flat_map(i => style.quarter(centers[i], radius, i)))
+  edges = all_streets(outline)
+  expect corner_count(edges) == 4
+  for center in shapes.rotated(centers, style.degrees) {
+    expect List.filled_by(outline.size, i => i).any(i => {
+      edges[i].starts_at_corner
+        and (outline[i].vector() - center.vector()).length() < F64(radius * 1000 + 20)
+    })
+  }
+}
+
+type WideRadius = Int where 50 <= it <= 500
+
+test "a wide curve is no corner, however it's drawn" (radius: WideRadius, style: Style) {
+  // With fewer than three steps to a quarter turn, each point is a corner of its own.
+  smooth = Style { ..style, steps: max(style.steps, 3) }
+  outline = smooth.write(smooth.quarter(at(0, 0), radius, 0) + [at(0, 0)])
+  expect corner_count(all_streets(outline)) == 3
+}
