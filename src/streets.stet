@@ -1,5 +1,5 @@
 // Finds the corners of a block, and so which of its edges lie along the same street.
-import ./geometry { Point }
+import ./geometry { Point, Segment }
 
 // Streets that meet at 135 degrees or less make a corner. The spare degree allows for rounding.
 const corner_turn = 44.0
@@ -9,6 +9,10 @@ const sharp_turn = 60.0
 
 // A curve that goes on for longer than this is a round block, and not a rounded corner.
 const longest_rounding = 200.0
+
+// How many steps from a straight line a point may be and still be on it. The last allows for
+// coordinates that were written to two decimal places.
+const straightness = [2.0, 4.0, 8.0, 15.0]
 
 // What lies along one edge of a block's outline.
 pub data Edge {
@@ -21,6 +25,56 @@ pub data Edge {
 pub fn classify(outline: [Point], is_street: [Bool], radius: Int) -> List<Edge> {
   require is_street.size == outline.size
 
+  bends = find_bends(outline, is_street)
+  sides = classify_sides(bends.map(i => outline[i]), bends.map(i => is_street[i]), radius)
+  List.filled_by(outline.size, i => {
+    // The edges before the first bend are the end of the last side.
+    side = (bends.partition_point(bend => bend <= i) - 1).floor_mod(bends.size)
+    Edge { ..sides[side], starts_at_corner: sides[side].starts_at_corner and bends[side] == i }
+  })
+}
+
+// Returns the positions of the points where the outline really bends, or a street ends. At any
+// other point the turn is only rounding, and may even go the wrong way in the middle of a curve.
+fn find_bends(outline: [Point], is_street: [Bool]) -> List<Int> {
+  var bends = List.filled_by(outline.size, i => i)
+
+  // The straightest go first, and every other one at a time, so that a curve stays evenly spaced.
+  for tolerance in straightness {
+    loop {
+      count = bends.size
+      var position = 0
+      while position < bends.size and bends.size > 3 {
+        before = bends[(position + bends.size - 1) % bends.size]
+        after = bends[(position + 1) % bends.size]
+        if is_street[before] == is_street[bends[position]]
+            and is_straight(outline, before, after, tolerance) {
+          _ = bends.remove(position)
+        }
+
+        position += 1
+      }
+
+      if bends.size == count { break }
+    }
+  }
+
+  bends
+}
+
+fn is_straight(outline: [Point], from: Int, to: Int, tolerance: F64) -> Bool {
+  chord = Segment { from: outline[from], to: outline[to] }
+  for step in 1..(to - from).floor_mod(outline.size) {
+    if chord.distance_to(outline[(from + step) % outline.size].vector()) > tolerance {
+      return false
+    }
+  }
+
+  true
+}
+
+// This outline has only the bends.
+fn classify_sides(outline: [Point], is_street: [Bool], radius: Int) -> List<Edge> {
   size = outline.size
   lines = geometry.edges(outline)
   turns = List.filled_by(size, i => {

@@ -92,11 +92,17 @@ fn inspect_cover(block: [Place], parcels: [List<Place>]) {
 // Each bend in the streets that turns far enough has one corner, halfway around, and there are no
 // others. The rest of the survey can then rely on the block's corners.
 fn inspect_corners(given: Site, block: Block) {
-  edges = lines(outline_of(block))
+  outline = outline_of(block)
+  points = List.filled_by(outline.size, i => i).filter(i => not is_mid_line(block, outline, i))
+  marks = points.map(i => block.edges[i])
+  expect marks.count(edge => edge.starts_at_corner)
+    == block.edges.count(edge => edge.starts_at_corner)
+
+  edges = lines(points.map(i => outline[i]))
   size = edges.size
   turns = List.filled_by(size, i => {
     before = (i + size - 1) % size
-    is_between_streets = [before, i].all(edge => block.edges[edge].street is not none)
+    is_between_streets = [before, i].all(edge => marks[edge].street is not none)
     if is_between_streets { turn(edges[before], edges[i]) } else { 0.0 }
   })
 
@@ -118,7 +124,7 @@ fn inspect_corners(given: Site, block: Block) {
 
   for bend in bends {
     total = bend.sum(i => turns[i])
-    corners = bend.filter(i => block.edges[i].starts_at_corner)
+    corners = bend.filter(i => marks[i].starts_at_corner)
     if total > 200.0 {
       expect corners == bend.filter(i => turns[i] >= 44.0)
     } else {
@@ -130,6 +136,13 @@ fn inspect_corners(given: Site, block: Block) {
       }
     }
   }
+}
+
+// Only one such point in a row is allowed for. Finely drawn curves are tested in streets.tests.
+fn is_mid_line(block: Block, outline: [Place], i: Int) -> Bool {
+  (before, after) = ((i + outline.size - 1) % outline.size, (i + 1) % outline.size)
+  (block.edges[before].street is none) == (block.edges[i].street is none)
+    and distance(outline[i], (outline[before], outline[after])) <= 0.015
 }
 
 // Two edges are on one street if you can walk between them without passing a corner or other land.
