@@ -53,6 +53,21 @@ test "a strip that's outside the block still keeps houses away" {
   expect lots.size == 4 and lots.all(lot => lot.house.corners[0].y == 7000)
 }
 
+test "a ditch along the street makes the row deeper" {
+  // The ditch may end part of the way along.
+  given = Site {
+    ..site_of(rectangle(200, 100), [1, 2, 3]),
+    strips: [ditch([(0, 0), (each(200, 150), 0)], 24)],
+  }
+
+  expect subdivide(given).lot_count() == 20
+}
+
+test "a slanted block that's too tight for two rows gets one" {
+  // Two rows take all of its depth, which leaves nothing for rounding.
+  expect subdivide(site_of(shapes.rotated(rectangle(207, 42), 17))).lot_count() >= 20
+}
+
 test "caps count across blocks" {
   second = block(rectangle(106, 50).map(point => geometry.Point { ..point, y: point.y + 70_000 }))
   var given = site_of(rectangle(106, 50))
