@@ -1,5 +1,6 @@
 import ./input
 import ./report { Report }
+import ./site { Strip }
 import ./survey
 import ./towns
 import ./samples { block, cottage, ditch, house, pond, site_of }
@@ -150,4 +151,23 @@ test "a plain block holds as many lots as arithmetic says, at any angle" (
   outline = shapes.rotated(rectangle(width / 10 * 10 + 7, 51), degrees)
   proposed = subdivide(site_of(outline))
   expect proposed.lot_count() >= 2 * (width / 10) and reasons(proposed).is_empty()
+}
+
+type DitchReach = Int where 1 <= it <= 30
+type SpareDepth = Int where 1 <= it <= 100
+
+test "where a row of houses fits between the ditches, the block has that many" (
+  reach: DitchReach,
+  spare: SpareDepth,
+  degrees: u8,
+) {
+  // Both long streets have a ditch, and a house has to stay a unit from its edge.
+  depth = max(2 * (reach + 1) + 10, 25) + spare
+  strips = [0, depth].map(y => {
+    straight = ditch([(0, y), (107, y)], 2 * reach)
+    Strip { ..straight, points: shapes.rotated(straight.points, degrees) }
+  })
+
+  given = Site { ..site_of(shapes.rotated(rectangle(107, depth), degrees), [1, 3]), strips }
+  expect subdivide(given).lot_count() >= 10
 }
