@@ -29,6 +29,8 @@ SPEC.md is a short brief. These are the readings that most change the answer.
 - Of two layouts, the better has more homes within their types' shares of the total, and then more homes. So a layout with fewer homes can win.
 - When caps run out, the blocks that are listed first get the houses.
 - There's no maximum lot size. Rows grow deeper rather than leave a strip that's shallower than a row, and a leftover piece that holds a wanted house becomes one lot.
+- Where lots would take up less than half of a row, as behind a roadside ditch, the row is also tried at up to three times its usual depth.
+- On a slant, rounding needs about 0.01 to spare. So a slanted block that's exactly two lots deep gets one row.
 - Leftover land that's smaller than two of the smallest lots joins a neighboring lot, if they share a sixth of its boundary and the lot stays lawful.
 - A leftover's reason is `no_street` if it touches none, `caps_reached` if only a type at its cap would fit, and otherwise `no_room`.
 - Lots are named by block and number, as in A-1, a street at a time. Areas and frontages are printed rounded down.

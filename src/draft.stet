@@ -2,16 +2,21 @@
 import ./front { Front }
 import ./geometry { Segment }
 import ./mix { Tally }
+import ./parcel { Parcel }
 import ./plan { Lot }
 import ./plat { Piece, Plat, Purpose }
 import ./rear { Depths }
 import ./rows
 import ./site { Block, Site }
 import ./siting
-import ./slicing { Row }
+import ./slicing { Row, Span }
 
-// One way to go about a block. The streets that get their rows first also get the corners.
-pub data Approach { depths: Depths, is_shortest_first: Bool }
+// One way to go about a block. The streets that get their rows first also get the corners. A row is
+// tried at each of the depths in turn, until lots take up half of its front.
+pub data Approach { depths: List<Depths>, is_shortest_first: Bool }
+
+// How many times its usual depth a row may be, as when a strip along the street pushes houses back.
+const deepenings = [1.0, 1.25, 1.5, 2.0, 3.0]
 
 // Returns an approach for each depth of house, deepest first, in each order of streets.
 pub fn approaches(given: Site) -> List<Approach> {
@@ -20,9 +25,18 @@ pub fn approaches(given: Site) -> List<Approach> {
     all_depths.push_unique(Depths(given.rules, given.houses, design))
   }
 
-  [false, true].flat_map(is_shortest_first => {
-    all_depths.map(depths => Approach { depths, is_shortest_first })
-  })
+  // A deeper row can take land that another street would use better, so it's tried both ways.
+  var found = List<Approach>()
+  for factors in [deepenings[..1], deepenings[..]] {
+    for is_shortest_first in [false, true] {
+      for usual in all_depths {
+        depths = factors.map(factor => usual.times(factor))
+        found.push(Approach { depths, is_shortest_first })
+      }
+    }
+  }
+
+  found
 }
 
 // `others` counts the houses on the site's other blocks.
@@ -33,11 +47,7 @@ pub fn divide(given: Site, block: Block, others: Tally, approach: Approach) -> P
     if tally.wanted(given.houses).is_empty() { break }
     (index, next) = next_front(block, drawn, tried, approach) else break
     tried.add(next.chord())
-
-    // A row that gets no lots is given back, since another street may have a use for its land.
-    var attempt = copy drawn
-    rows.carve(edit attempt, block, index, next, approach.depths, given.rules.min_frontage)
-    if add_lots(edit attempt, given, block, index, next, tally) > 0 { drawn = attempt }
+    drawn = with_row(drawn, given, block, index, next, approach.depths, tally) else continue
   }
 
   // A later cut may have moved a lot's line by a grid step, so each lot is judged once more.
@@ -80,7 +90,37 @@ fn next_front(block: Block, drawn: Plat, tried: Set<Segment>, approach: Approach
   found[best]
 }
 
-// Slices the row at `index` into lots, and returns how many there are.
+// Returns the plat with a row of lots along this front, or none if the row gets no lots, since
+// another street may have a use for its land.
+fn with_row(
+  drawn: Plat,
+  given: Site,
+  block: Block,
+  index: Int,
+  along: Front,
+  all_depths: [Depths],
+  tally: Tally,
+) -> Plat? {
+  var best: Plat? = none, most_lots = 0, tried = List<Parcel>()
+  for depths in all_depths {
+    var attempt = copy drawn
+    rows.carve(edit attempt, block, index, along, depths, given.rules.min_frontage)
+    if tried.has(attempt.pieces[index].parcel) { continue }
+    tried.push(attempt.pieces[index].parcel)
+
+    lots = add_lots(edit attempt, given, block, index, along, tally)
+    if lots.size > most_lots {
+      best = attempt
+      most_lots = lots.size
+    }
+
+    if F64(lots.sum(span => span.to - span.from)) >= along.length / 2.0 { break }
+  }
+
+  best
+}
+
+// Slices the row at `index` into lots, and returns their spans.
 fn add_lots(
   edit drawn: Plat,
   given: Site,
@@ -88,10 +128,10 @@ fn add_lots(
   index: Int,
   along: Front,
   tally: Tally,
-) -> Int {
+) -> List<Span> {
   land = copy drawn.pieces[index].parcel
-  row = Row(given, block, land, along) else return 0
-  var added = 0, reached: Int? = none
+  row = Row(given, block, land, along) else return []
+  var added = List<Span>(), reached: Int? = none
   for span in row.slice(tally) {
     if reached != span.from and not row.is_end(span.from) {
       _ = cut_off(edit drawn, index, row, span.from)
@@ -108,7 +148,7 @@ fn add_lots(
     purpose = Purpose { kind: span.kind, street: along.street }
     if lot_of(given, block, Piece { parcel: drawn.pieces[lot].parcel, purpose }) is not none {
       drawn.assign(lot, purpose)
-      added += 1
+      added.push(span)
     }
   }
 

@@ -25,6 +25,10 @@ pub fn Depths.new(rules: Rules, houses: [HouseType], design: HouseType) -> Depth
   }
 }
 
+pub fn Depths.times(self, factor: F64) -> Depths {
+  Depths { ..self, needed: @needed * factor, full: @full * factor }
+}
+
 // A point on a rear line, `depth` from the street in the direction `inward`.
 pub data Sample { at: Vector, inward: Vector, depth: F64 }
 
