@@ -62,6 +62,14 @@ test "pieces that are too narrow alone make a lot together, unless the caps are 
   expect tidied(given, drawn) == ([], [300])
 }
 
+test "a lot that's made of joined pieces absorbs a scrap too" {
+  given = site_of(rectangle(12, 30), [1, 2, 3])
+  var drawn = Plat(given.blocks[0])
+  cut(edit drawn, given.blocks[0], 0, 1, 12, 25)
+  cut(edit drawn, given.blocks[0], 1, 1, 6, 0)
+  expect drawn.pieces.size == 3 and tidied(given, drawn) == ([360], [])
+}
+
 test "a sliver beside a side street doesn't make room for a house on a narrow corner" {
   given = site_of(rectangle(11, 25), [1, 2])
   var drawn = Plat(given.blocks[0])
