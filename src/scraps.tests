@@ -1,3 +1,4 @@
+import random
 import ./samples { site_of }
 import ./shapes { at, rectangle, ring }
 
@@ -75,4 +76,31 @@ test "a sliver beside a side street doesn't make room for a house on a narrow co
   var drawn = Plat(given.blocks[0])
   cut(edit drawn, given.blocks[0], 0, 0, 1, 0)
   expect tidied(given, drawn) == ([], [275])
+}
+
+// Cuts the block at random, square to its sides.
+fn shattered(block: Block, edit rng: random.Rng) -> Plat {
+  var drawn = Plat(block)
+  for _ in 0..rng.between(2, 9) {
+    index = rng.below(drawn.pieces.size)
+    land = copy drawn.pieces[index].parcel
+    position = rng.below(land.size())
+    line = land.line(position)
+    from =
+      cutting.spot_near(block, land, position, line.from.vector() + line.vector() * rng.float())
+    across = cutting.cut_across(block, land, from, geometry.left_of(line.direction())) else continue
+    _ = drawn.split(index, across)
+  }
+
+  drawn
+}
+
+test "however a block was cut, tidying leaves nothing more to tidy" (seed: u32) {
+  var rng = random.new(seed)
+  given = site_of(rectangle(rng.between(10, 30), rng.between(25, 45)), [1, 2, 3])
+  var drawn = shattered(given.blocks[0], edit rng), tally = Tally(given.houses)
+  tidy(edit drawn, given, given.blocks[0], edit tally)
+  once = copy drawn.pieces
+  tidy(edit drawn, given, given.blocks[0], edit tally)
+  expect drawn.pieces == once
 }
