@@ -107,6 +107,16 @@ test "an early block makes up for a type that a later one can't hold" {
   expect proposed.count_of(0) == 10 and proposed.count_of(1) == 10
 }
 
+test "a type with no share isn't put on a lot that holds a wanted one" {
+  given = Site {
+    ..site_of(shapes.ring([(0, 0), (23, 0), (13, 24), (0, 24)])),
+    houses: [cottage(), house("Hut", 6, 6, 0)],
+  }
+
+  proposed = subdivide(given)
+  expect proposed.count_of(0) == 1 and proposed.count_of(1) == 0
+}
+
 test "the example site passes a survey, and comes close to its mix" {
   given = input.read_site(meadow)
   printed = Report(given, subdivide(given))

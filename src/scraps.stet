@@ -10,10 +10,14 @@ import ./siting
 
 // `tally` counts the houses on the whole site, and gains any that are added.
 pub fn tidy(edit drawn: Plat, given: Site, block: Block, edit tally: Tally) {
-  add_odd_lots(edit drawn, given, block, edit tally)
-  while absorb_a_scrap(edit drawn, given, block) {}
-  while join_two_leftovers(edit drawn, block) {}
-  add_odd_lots(edit drawn, given, block, edit tally)
+  // Each step can make work for the others.
+  loop {
+    piece_count = drawn.pieces.size
+    add_odd_lots(edit drawn, given, block, edit tally)
+    while absorb_a_scrap(edit drawn, given, block) {}
+    while join_two_leftovers(edit drawn, block) {}
+    if drawn.pieces.size == piece_count { return }
+  }
 }
 
 // A piece that's the wrong shape for a row may still hold one house.
