@@ -131,6 +131,27 @@ test "any site's plan passes a survey" (shape: towns.Shape, seed: u32) {
   survey.inspect(given, Report(given, subdivide(given)))
 }
 
+test "no land is left to a last resort if it holds a house that's more wanted" (
+  shape: towns.Shape,
+  seed: u32,
+  hut_cap: u8?,
+) {
+  set_time_limit(120s)
+  var given = input.read_site(towns.random_file(shape, seed))
+  given.houses.push(house("Hut", 4, 5, 0, hut_cap.map(cap => Int(cap % 4))))
+  proposed = subdivide(given)
+  for kind, design in given.houses {
+    if design.cap == proposed.count_of(kind) { continue }
+    for i, done in proposed.blocks {
+      unwanted =
+        done.lots.filter(lot => design.share > 0 and given.houses[lot.house.kind].share == 0)
+      for land in BlockPlan { lots: unwanted, leftovers: done.leftovers }.parcels() {
+        expect scraps.purpose_for(given, given.blocks[i], land, [kind]) is none
+      }
+    }
+  }
+}
+
 test "the drawn sites have plenty to survey" {
   set_time_limit(120s)
   reports = List.filled_by(21, i => {
