@@ -40,7 +40,7 @@ Use one unit throughout, such as meters or feet. Numbers are rounded to 0.001 of
 | `street_side` | The setback from a street beside the house. By default it's `front`. |
 | `setbacks.drainage` | The setback from a strip's edge. By default it's 0. |
 | `width`, `depth` | A house's footprint. Its width faces the street. |
-| `share` | A type's part of the wanted mix, in any scale. A type with 0 is only used where no other can be. |
+| `share` | A type's part of the wanted mix, in any scale. A type with 0 only goes on a lot that can't have a wanted one. |
 | `cap` | The most houses of the type on the whole site. By default there's no cap. |
 | `outline` | A block's corners, in either direction. Give a curve as short edges. |
 | `not_street` | The edges that aren't on a street. Edge 0 goes from the first point to the second. By default every edge is on one. |

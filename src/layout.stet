@@ -38,8 +38,14 @@ fn propose(given: Site) -> Plan {
     }
   }
 
-  for i, block in given.blocks {
-    scraps.tidy(edit drawings[i], surroundings[i], block, edit tally)
+  // A house that one block gives up may be what an earlier block's leftover was waiting for.
+  loop {
+    before = copy tally
+    for i, block in given.blocks {
+      scraps.tidy(edit drawings[i], surroundings[i], block, edit tally)
+    }
+
+    if tally == before { break }
   }
 
   blocks =

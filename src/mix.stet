@@ -7,6 +7,7 @@ pub data Tally { counts: List<Int> }
 pub fn Tally.new(houses: [HouseType]) -> Tally { Tally { counts: List.filled(houses.size, 0) } }
 
 pub fn Tally.add(edit self, kind: Int) { @counts[kind] += 1 }
+pub fn Tally.remove(edit self, kind: Int) { @counts[kind] -= 1 }
 
 pub fn Tally.without(self, part: Tally) -> Tally {
   Tally { counts: List.filled_by(@counts.size, kind => @counts[kind] - part.counts[kind]) }

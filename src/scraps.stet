@@ -8,15 +8,16 @@ import ./plat { Piece, Plat, Purpose }
 import ./site { Block, Site }
 import ./siting
 
-// `tally` counts the houses on the whole site, and gains any that are added.
+// `tally` counts the houses on the whole site, and is kept up to date.
 pub fn tidy(edit drawn: Plat, given: Site, block: Block, edit tally: Tally) {
   // Each step can make work for the others.
   loop {
-    piece_count = drawn.pieces.size
+    before = (drawn.pieces.size, copy tally)
     add_odd_lots(edit drawn, given, block, edit tally)
     while absorb_a_scrap(edit drawn, given, block) {}
     while join_two_leftovers(edit drawn, block) {}
-    if drawn.pieces.size == piece_count { return }
+    replace_last_resorts(edit drawn, given, block, edit tally)
+    if (drawn.pieces.size, copy tally) == before { return }
   }
 }
 
@@ -28,6 +29,19 @@ fn add_odd_lots(edit drawn: Plat, given: Site, block: Block, edit tally: Tally) 
       else continue
     drawn.assign(index, purpose)
     tally.add(purpose.kind)
+  }
+}
+
+// A type with no share gives way if its lot has since grown enough for a type that has one.
+fn replace_last_resorts(edit drawn: Plat, given: Site, block: Block, edit tally: Tally) {
+  for index in 0..drawn.pieces.size {
+    current = drawn.pieces[index].purpose else continue
+    if given.houses[current.kind].share > 0 { continue }
+    kinds = tally.wanted(given.houses).filter(kind => given.houses[kind].share > 0)
+    better = purpose_for(given, block, drawn.pieces[index].parcel, kinds) else continue
+    tally.remove(current.kind)
+    tally.add(better.kind)
+    drawn.assign(index, better)
   }
 }
 
