@@ -80,6 +80,22 @@ test "caps count across blocks" {
   expect reasons(proposed).size > 0 and reasons(proposed).all(reason => reason == :caps_reached)
 }
 
+// Adds a plain block, far from the others, that has room for 20 cottages.
+fn with_later_block(given: Site) -> Site {
+  start = given.blocks[0].outline[0]
+  outline = rectangle(106, 50).map(point => {
+    geometry.Point { x: start.x + point.x, y: start.y + point.y - 500_000 }
+  })
+
+  Site { ..given, blocks: given.blocks + [Block { ..block(outline), name: "Later" }] }
+}
+
+test "the first block's odd lot comes before a later block's rows" {
+  var given = site_of(shapes.ring([(0, 0), (64, 0), (46, 40), (8, 48)]))
+  given.houses[0].cap = 5
+  expect subdivide(with_later_block(given)).blocks.map(done => done.lots.size) == [5, 0]
+}
+
 test "a block's ends get rows of their own when that fits more homes" {
   // Two rows along the long streets would hold 18.
   expect subdivide(site_of(rectangle(100, 80))).lot_count() >= 22
