@@ -168,6 +168,18 @@ test "no land is left to a last resort if it holds a house that's more wanted" (
   }
 }
 
+test "with one type of house, a later block never costs the first a home" (
+  shape: towns.Shape,
+  seed: u32,
+) {
+  set_time_limit(120s)
+  var alone = input.read_site(towns.random_file(shape, seed))
+  alone.blocks.truncate(1)
+  alone.houses.truncate(1)
+  alone.houses[0].cap = subdivide(alone).lot_count()
+  expect subdivide(with_later_block(alone)).blocks[0].lots.size >= subdivide(alone).lot_count()
+}
+
 test "the drawn sites have plenty to survey" {
   set_time_limit(120s)
   reports = List.filled_by(21, i => {
