@@ -27,7 +27,7 @@ SPEC.md is a short brief. These are the readings that most change the answer.
 - A house faces its street to within 45 degrees, and stands as near to it as the search finds room for. It's never turned sideways to fit.
 - A strip that's given as a line has round ends.
 - Of two layouts, the better has more homes within their types' shares of the total, and then more homes. So a layout with fewer homes can win.
-- When caps run out, the blocks that are listed first get the houses.
+- When caps run out, the blocks that are listed first get the houses. A block only gives up a capped type if that makes the whole site's layout better.
 - There's no maximum lot size. Rows grow deeper rather than leave a strip that's shallower than a row, and a leftover piece that holds a wanted house becomes one lot.
 - Where lots would take up less than half of a row, as behind a roadside ditch, the row is also tried at up to three times its usual depth.
 - On a slant, rounding needs about 0.01 to spare. So a slanted block that's exactly two lots deep gets one row.

@@ -38,7 +38,7 @@ fn propose(given: Site) -> Plan {
     }
   }
 
-  // A house that one block gives up may be what an earlier block's leftover was waiting for.
+  // A house that one block has given up may fit on another's land.
   loop {
     before = copy tally
     for i, block in given.blocks {
@@ -57,8 +57,9 @@ fn propose(given: Site) -> Plan {
 fn improve(edit drawn: Plat, given: Site, block: Block, edit tally: Tally) {
   others = tally.without(draft.tally_with(Tally(given.houses), drawn))
   for approach in draft.approaches(given) {
-    candidate = draft.divide(given, block, others, approach)
-    achieved = draft.tally_with(copy others, candidate)
+    var candidate = draft.divide(given, block, others, approach)
+    var achieved = draft.tally_with(copy others, candidate)
+    scraps.tidy(edit candidate, given, block, edit achieved)
     if achieved.score(given.houses) > tally.score(given.houses) {
       drawn = candidate
       tally = achieved
