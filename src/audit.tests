@@ -23,6 +23,11 @@ test "a gap or an overlap is found, even if they cancel out" {
   expect not covers(yard, [Parcel.whole(yard), box_in(yard, 50, 5, 60, 10)])
 }
 
+test "the pieces of an edge have to reach its end" {
+  line = geometry.edge(yard.outline, 0)
+  expect make_up([line], line) and not make_up([Segment { ..line, to: shapes.at(39, 0) }], line)
+}
+
 test "a gap in the middle of the block is found" {
   left = parcel_in(yard, [(0, 0), (20, 0), (19, 12), (20, 25), (0, 25)])
   expect not covers(yard, [left, slice(20, 40)])

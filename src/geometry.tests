@@ -23,6 +23,7 @@ test "a ring that crosses, touches or doubles back on itself isn't simple" {
   expect not is_simple(ring([(0, 0), (10, 0), (10, 10), (5, 0), (0, 10)]))
   expect not is_simple(ring([(0, 0), (10, 0), (5, 0)]))
   expect not is_simple(ring([(0, 0), (0, 0), (10, 0), (5, 5)]))
+  expect not is_simple(ring([(5, 5), (5, 5), (5, 5)]))
   expect is_simple(ring([(0, 0), (5, 0), (10, 0), (5, 5)]))
 }
 

@@ -155,6 +155,11 @@ test "blocks overlap even if their outlines only cross at each other's points" {
 test "blocks may overlap by rounding, and no more" {
   expect complaint_with(`[[99.998, 30], [200, 0], [200, 60]]`) == "accepted"
   expect complaint_with(`[[99.996, 30], [200, 0], [200, 60]]`) == "blocks A and B overlap"
+
+  // A bulge crosses no edge, and is only deep enough at its tip.
+  bulge = `[[99.996, 15], [100, 10], [200, 10], [200, 50], [100, 50]], "not_street": [0, 4]`
+  expect complaint_with(bulge) == "blocks A and B overlap"
+  expect complaint_with(bulge.replace("99.996", "99.998")) == "accepted"
 }
 
 test "blocks may share a border, but it isn't a street" {
