@@ -61,7 +61,7 @@ pub fn Segment.length_squared(self) -> i128 { @dot(self) }
 
 // The length is rounded down, so a minimum is never met by rounding.
 pub fn Segment.length(self) -> Int {
-  claim result * result <= @length_squared()
+  claim result * result <= norm(@to.x - @from.x, @to.y - @from.y)
 
   var length = @vector().length().to_int() else panic("a segment's length is finite")
   while i128(length) * length > @length_squared() { length -= 1 }

@@ -22,6 +22,11 @@ pub data BlockPlan { lots: List<Lot>, leftovers: List<Leftover> }
 pub data Plan { blocks: List<BlockPlan> }
 
 pub fn BlockPlan.parcels(self) -> List<Parcel> {
+  // The coverage check judges this list, so it has to be just the land that's shown.
+  claim result.size == @lots.size + @leftovers.size
+  claim every i, lot in @lots { result[i] == lot.parcel }
+  claim every i, leftover in @leftovers { result[@lots.size + i] == leftover.parcel }
+
   @lots.map(lot => copy lot.parcel) + @leftovers.map(leftover => copy leftover.parcel)
 }
 
