@@ -6,6 +6,8 @@ SPEC.md is a short brief. These are the readings that most change the answer.
 - **Is the mix a limit or a goal?** Taken as a goal. Only caps are limits, so land that the wanted type doesn't fit gets another type.
 - **Where is frontage measured?** Along the street line, in one unbroken stretch of one street. Some codes measure at the setback line, which allows narrower lots on a cul-de-sac.
 - **What setback does a lot's own street have where it loops around the lot?** Taken as the larger of the front setback and the one that another street would have there. Using the front setback all the way around can fit more homes.
+- **How many homes is the mix worth?** Taken as any number: the layout with more homes within their shares wins. On one block that chose 13 homes of two types over 28 of one. The alternative is to put the count first, or to limit how many homes the mix may cost.
+- **Does a lot with no line facing its frontage have a rear setback?** Taken as no, so a wedge that comes to a point has only side lines. Many codes draw a rear line across the point, which would need deeper wedges.
 
 ## Rules that must always hold
 1. Lots and marked leftover land cover each block, with no gaps and no overlaps.
@@ -31,8 +33,9 @@ SPEC.md is a short brief. These are the readings that most change the answer.
 - There's no maximum lot size. Rows grow deeper rather than leave a strip that's shallower than a row, and a leftover piece that holds a wanted house becomes one lot.
 - Where lots would take up less than half of a row, as behind a roadside ditch, the row is also tried at up to three times its usual depth.
 - On a slant, rounding needs about 0.01 to spare. So a slanted block that's exactly two lots deep gets one row.
+- A lot's house is chosen before the lot is given spare land. Only a type with no share is changed afterward.
 - Leftover land that's smaller than two of the smallest lots joins a neighboring lot, if they share a sixth of its boundary and the lot stays lawful.
-- A leftover's reason is `no_street` if it touches none, `caps_reached` if only a type at its cap would fit, and otherwise `no_room`.
+- A leftover's reason is `no_street` if it touches none, `caps_reached` if only a type at its cap would fit, and otherwise `no_room`. The piece is tried as one whole lot, with a house square to its frontage, so on a curve a part of a `no_room` piece may still hold a house.
 - Lots are named by block and number, as in A-1, a street at a time. Areas and frontages are printed rounded down.
 - A site is refused if it has an unknown field, a repeated name, an outline that touches itself, blocks that overlap, or a street edge that another block runs along. An overlap of less than 0.003 is taken as rounding, and a wedge that's twice as wide may be.
 - Coordinates go up to 100,000,000 either way, and so does `min_area` from 0. Footprints and frontages are 1 to 10,000, and setbacks, strip widths and shares are 0 to 10,000. These ranges keep the arithmetic exact.

@@ -7,7 +7,7 @@ Draws house lot lines along planned streets. Give it block outlines, drainage st
     tmp/main examples/meadow.json --format json              # adds each house's corners
     tmp/main examples/meadow.json --format svg > tmp/plan.svg
 
-`-` reads the site from standard input. The exit code is 0 for a plan, even one with no homes, 1 for a mistake in the site, 2 for a wrong option or a file that can't be read, and 3 if output was lost.
+`-` reads the site from standard input. The exit code is 0 for a plan, even one with no homes, 1 for a mistake in the site, 2 for a wrong option or a file that can't be read, 3 if output was lost, and 141 if the pipe that it prints to was closed.
 
 ## The site file
 
@@ -50,7 +50,7 @@ Use one unit throughout, such as meters or feet. Numbers are rounded to 0.001 of
 
 Each street gets a row of lots, reaching back to the middle of the block. Each lot goes to the type that's most behind its share and fits, and is only as wide as that house needs. Spare frontage is then shared along the row, and scraps are added to their neighbors. Several row depths and street orders are tried for each block.
 
-This is a search for a good layout, so a better one may exist. It takes under a second for 1,000 homes on straight streets, and longer on finely drawn curves.
+This is a search for a good layout, so a better one may exist. It's weakest on round blocks and inside loop roads, where a long stretch of street sometimes becomes one lot, so look over the areas. It takes under a second for 1,000 homes on straight streets, and longer on finely drawn curves.
 
 ## What's proved, checked and tested
 
@@ -68,16 +68,17 @@ If a check ever fails, the program stops with exit code 101 and prints no plan.
 - Its house has its type's walls to within 0.0015 and diagonals to within 0.002, and faces that frontage to within 45 degrees.
 - Every place under the roof is inside the lot, and outside every strip that's given as an outline.
 - No place in the house is nearer than its setback to any place on a lot line, on a street of its block, or on a strip. Which setback applies to which line is as NOTES.md says.
-- The mix counts the lots that are listed, and those counts are the plan's own, so none is over its cap. The search is never offered a type whose count has reached its cap.
+- The mix counts the lots that are listed, and those counts are the plan's own, so none is over its cap.
 
-**Where the proofs stop.** They start from the site as it was read, with its corners and streets already found, and take a lot's word for which of its lines are on which street. The coverage check tests that word, and that no outline crosses itself. They don't say that a lawful lot passes, and don't follow the plan's coordinates into the output.
+**Where the proofs stop.** They start from the site as it was read, with its corners and streets already found, and take a lot's word for which of its lines are on which street. The coverage check tests that word, and that no outline crosses itself. It looks at one block at a time, so only the reader keeps blocks from overlapping. They don't say that a lawful lot passes, and don't follow the plan's coordinates into the output.
 
 **Only tested:**
 - That the coverage check is right. It's compared with a count of cells on small blocks.
-- Reading the site, which is compared with generated files field by field, and refusing a bad one.
-- Finding a block's corners and streets.
+- Reading the site, which is compared with generated files field by field, and refusing a bad one. Finding overlaps is compared with arithmetic on rectangles.
+- Finding a block's corners and streets, on curves that are drawn coarsely, finely and with extra points.
 - That the search ends with a plan that passes, and how good that plan is.
+- That a type with no share is a last resort, and that the first blocks get the capped houses.
 - The printed coordinates, areas and percentages, and the picture.
-- A leftover's reason. `no_street` is tested exactly, and the other two only where it's plain whether a house fits.
+- A leftover's reason. `no_street` is tested exactly, and the other two where it's plain whether a house fits, and against the program's own search for a place.
 
 src/survey.tests measures plans again by all of NOTES.md's rules that must always hold, and shares no geometry with the program. Its sites come from src/towns.tests, and have up to three blocks, with curves, cul-de-sacs and loop roads, varied rules and caps, and coordinates up to the limit.
