@@ -1,13 +1,7 @@
 # Notes
 
 ## Open questions
-SPEC.md is a short brief. These are the readings that most change the answer.
-- **Does a drainage strip count toward a lot's area?** Taken as yes. A strip is an easement: lots may cover it, and houses may not.
-- **Is the mix a limit or a goal?** Taken as a goal. Only caps are limits, so land that the wanted type doesn't fit gets another type.
-- **Where is frontage measured?** Along the street line, in one unbroken stretch of one street. Some codes measure at the setback line, which allows narrower lots on a cul-de-sac.
-- **What setback does a lot's own street have where it loops around the lot?** Taken as the larger of the front setback and the one that another street would have there. Using the front setback all the way around can fit more homes.
-- **How many homes is the mix worth?** Taken as any number: the layout with more homes within their shares wins. On one block that chose 13 homes of two types over 28 of one. The alternative is to put the count first, or to limit how many homes the mix may cost.
-- **Does a lot with no line facing its frontage have a rear setback?** Taken as no, so a wedge that comes to a point has only side lines. Many codes draw a rear line across the point, which would need deeper wedges.
+None.
 
 ## Rules that must always hold
 1. Lots and marked leftover land cover each block, with no gaps and no overlaps.
@@ -20,19 +14,21 @@ SPEC.md is a short brief. These are the readings that most change the answer.
 ## Other rules
 - A corner is where two street edges meet at 135 degrees or less, with one degree allowed for rounding. A clipped corner, or a curve that's tighter than the shallowest lot is deep, is one corner, halfway around, unless it turns by more than 200 degrees. A turn of 60 degrees at one point is never part of a curve. The edges between two corners are one street.
 - Corners are found without the points that are within 0.015 of a straight line, so extra points and rounding don't hide one. A curve whose radius is near the shallowest lot's depth may be a corner or not, by how its points are spaced.
+- Frontage is measured at the street line, in one unbroken stretch of one street.
 - A corner lot is one that wraps around a corner. Its frontage is counted on the street that its house faces.
-- A lot line is a rear line if it's within 45 degrees of facing the lot's frontage, and otherwise a side line. The frontage's direction is from its one end to its other.
+- A lot line is a rear line if it's within 45 degrees of facing the lot's frontage, and otherwise a side line. The frontage's direction is from its one end to its other. A wedge that comes to a point has only side lines, and so no rear setback.
 - A street behind a lot, by the same 45 degrees, has the larger of the front and rear setbacks, even if it's the lot's own street that has looped around. Any other street but the lot's own has the street-side setback.
 - A lot's own street has the front setback. Where it has turned more than 45 degrees from the frontage, it has the street-side setback if that's larger.
 - A lot whose frontage goes all the way around its block has no direction, so all of its street counts as behind it, and its house may face any way.
 - A street's setback holds for every house on the block, even with other land in between.
 - A house faces its street to within 45 degrees, and stands as near to it as the search finds room for. It's never turned sideways to fit.
+- A strip counts toward a lot's area. Lots may cover it, and houses may not.
 - A strip that's given as a line has round ends.
-- Of two layouts, the better has more homes within their types' shares of the total, and then more homes. So a layout with fewer homes can win.
+- The mix is a goal, and only caps are limits, so land that the wanted type doesn't fit gets another type.
+- Of two layouts, the better has more homes within their types' shares of the total, and then more homes. So the mix outranks the count, without limit.
 - When caps run out, the blocks that are listed first get the houses. A block only gives up a capped type if that makes the whole site's layout better.
 - There's no maximum lot size. Rows grow deeper rather than leave a strip that's shallower than a row, and a leftover piece that holds a wanted house becomes one lot.
 - Where lots would take up less than half of a row, as behind a roadside ditch, the row is also tried at up to three times its usual depth.
-- On a slant, rounding needs about 0.01 to spare. So a slanted block that's exactly two lots deep gets one row.
 - A lot's house is chosen before the lot is given spare land. Only a type with no share is changed afterward.
 - Leftover land that's smaller than two of the smallest lots joins a neighboring lot, if they share a sixth of its boundary and the lot stays lawful.
 - A leftover's reason is `no_street` if it touches none, `caps_reached` if only a type at its cap would fit, and otherwise `no_room`. The piece is tried as one whole lot, with a house square to its frontage, so on a curve a part of a `no_room` piece may still hold a house.

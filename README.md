@@ -52,6 +52,10 @@ Each street gets a row of lots, reaching back to the middle of the block. Each l
 
 This is a search for a good layout, so a better one may exist. It's weakest on round blocks and inside loop roads, where a long stretch of street sometimes becomes one lot, so look over the areas. It takes under a second for 1,000 homes on straight streets, and longer on finely drawn curves.
 
+Two things can cost more homes than you'd expect:
+- **The mix comes before the count,** however many homes that costs. To see how many one type would get, give the other types a share of 0.
+- **A slanted block needs about 0.01 of spare depth for two rows,** because corners are rounded to 0.001. With lots that need a depth of 100, a block of 620 by 200 gets 20 homes when it's square to the axes, and 13 when it's turned 17 degrees.
+
 ## What's proved, checked and tested
 
 **Checked on every run,** by src/audit.stet and src/zoning.stet:
