@@ -137,7 +137,7 @@ test "the example site passes a survey, and comes close to its mix" {
   given = input.read_site(meadow)
   printed = Report(given, subdivide(given))
   survey.inspect(given, printed)
-  expect printed.homes >= 140
+  expect printed.homes >= 143
   expect printed.mix.all(entry => (entry.percent - entry.wanted_percent).abs() <= 3.0)
 }
 

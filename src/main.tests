@@ -86,3 +86,70 @@ test "a reader that goes away ends the tool with 141" with scenarios {
     expect process.wait_for_exit(1m) == 141
   })
 }
+
+const cottage_rules = """
+  "rules": \{"min_area": 280, "min_frontage": 10, "setbacks": \{"front": 5, "side": 1, "rear": 6}},
+  "houses": [\{"name": "Cottage", "width": 8, "depth": 10, "share": 1}]
+  """
+
+// `fields` is all of the site's file but its one block.
+fn run_on_block(fields: Str, outline: Str, not_street: [Int]) -> CommandResult {
+  block = "\{\"name\": \"A\", \"outline\": {outline}, \"not_street\": {not_street}}"
+  run_command("-", input: "\{{fields}, \"blocks\": [{block}]}")
+}
+
+test "a strip counts toward a lot's area" with scenarios {
+  fields = cottage_rules + `, "drainage": [{"outline": [[0, 20], [10, 20], [10, 28], [0, 28]]}]`
+  outline = "[[0, 0], [10, 0], [10, 28], [0, 28]]"
+  expected = """
+    Lot  House    Corner  Frontage    Area  Outline
+    A-1  Cottage            10.000  280.00  0,0 10,0 10,28 0,28
+
+    House    Homes  Cap  Achieved  Wanted
+    Cottage      1    -    100.0%  100.0%
+
+    1 home. Lots cover 280.00, and 0.00 is left over.
+
+    """
+  with_tool(() => {
+    expect run_on_block(fields, outline, [1, 2, 3]) == CommandResult { stdout: expected }
+  })
+}
+
+test "frontage is measured at the street line" with scenarios {
+  outline = "[[0, 0], [9, 0], [19, 30], [-10, 30]]"
+  expected = """
+    Leftover in  Reason           Area  Outline
+    A            no house fits  570.00  0,0 9,0 19,30 -10,30
+
+    House    Homes  Cap  Achieved  Wanted
+    Cottage      0    -      0.0%  100.0%
+
+    0 homes. Lots cover 0.00, and 570.00 is left over.
+
+    """
+  with_tool(() => {
+    expect run_on_block(cottage_rules, outline, [1, 2, 3]) == CommandResult { stdout: expected }
+  })
+}
+
+test "a wedge has no rear setback" with scenarios {
+  fields = """
+    "rules": \{"min_area": 0, "min_frontage": 10, "setbacks": \{"front": 2, "side": 1, "rear": 20}},
+    "houses": [\{"name": "Cottage", "width": 8, "depth": 10, "share": 1}]
+    """
+  outline = "[[0, 0], [20, 0], [10, 26]]"
+  expected = """
+    Lot  House    Corner  Frontage    Area  Outline
+    A-1  Cottage            20.000  260.00  0,0 20,0 10,26
+
+    House    Homes  Cap  Achieved  Wanted
+    Cottage      1    -    100.0%  100.0%
+
+    1 home. Lots cover 260.00, and 0.00 is left over.
+
+    """
+  with_tool(() => {
+    expect run_on_block(fields, outline, [1, 2]) == CommandResult { stdout: expected }
+  })
+}
