@@ -153,3 +153,57 @@ test "a wedge has no rear setback" with scenarios {
     expect run_on_block(fields, outline, [1, 2]) == CommandResult { stdout: expected }
   })
 }
+
+test "land that only holds a house behind a neck is left over" with scenarios {
+  outline = "[[0, 0], [12, 0], [12, 4], [2.499, 4], [2.499, 8], [12, 8], [12, 32], [0, 32]]"
+  expected = """
+    Leftover in  Reason           Area  Outline
+    A            no house fits  345.99  0,0 12,0 12,4 2.499,4 2.499,8 12,8 12,32 0,32
+
+    House    Homes  Cap  Achieved  Wanted
+    Cottage      0    -      0.0%  100.0%
+
+    0 homes. Lots cover 0.00, and 345.99 is left over.
+
+    """
+  with_tool(() => {
+    expect run_on_block(cottage_rules, outline, [1, 2, 3, 4, 5, 6, 7])
+      == CommandResult { stdout: expected }
+  })
+}
+
+test "a neck may be exactly a quarter of the minimum frontage" with scenarios {
+  outline = "[[0, 0], [12, 0], [12, 4], [2.5, 4], [2.5, 8], [12, 8], [12, 32], [0, 32]]"
+  expected = """
+    Lot  House    Corner  Frontage    Area  Outline
+    A-1  Cottage            12.000  346.00  0,0 12,0 12,4 2.5,4 2.5,8 12,8 12,32 0,32
+
+    House    Homes  Cap  Achieved  Wanted
+    Cottage      1    -    100.0%  100.0%
+
+    1 home. Lots cover 346.00, and 0.00 is left over.
+
+    """
+  with_tool(() => {
+    expect run_on_block(cottage_rules, outline, [1, 2, 3, 4, 5, 6, 7])
+      == CommandResult { stdout: expected }
+  })
+}
+
+test "a neck may be behind the house" with scenarios {
+  outline = "[[0, 0], [12, 0], [12, 22], [1, 22], [1, 24], [12, 24], [12, 27], [0, 27]]"
+  expected = """
+    Lot  House    Corner  Frontage    Area  Outline
+    A-1  Cottage            12.000  302.00  0,0 12,0 12,22 1,22 1,24 12,24 12,27 0,27
+
+    House    Homes  Cap  Achieved  Wanted
+    Cottage      1    -    100.0%  100.0%
+
+    1 home. Lots cover 302.00, and 0.00 is left over.
+
+    """
+  with_tool(() => {
+    expect run_on_block(cottage_rules, outline, [1, 2, 3, 4, 5, 6, 7])
+      == CommandResult { stdout: expected }
+  })
+}
