@@ -141,6 +141,11 @@ test "the example site passes a survey, and comes close to its mix" {
   expect printed.mix.all(entry => (entry.percent - entry.wanted_percent).abs() <= 3.0)
 }
 
+test "every house inside a loop road can be reached from its frontage" {
+  given = samples.loop_road(120, 18)
+  survey.inspect(given, Report(given, subdivide(given)))
+}
+
 test "any site's plan passes a survey" (shape: towns.Shape, seed: u32) {
   set_time_limit(120s)
   given = input.read_site(towns.random_file(shape, seed))
@@ -182,8 +187,8 @@ test "with one type of house, a later block never costs the first a home" (
 
 test "the drawn sites have plenty to survey" {
   set_time_limit(120s)
-  reports = List.filled_by(21, i => {
-    given = input.read_site(towns.random_file(towns.Shape.all[i % 7], u32(i)))
+  reports = List.filled_by(3 * towns.Shape.all.size, i => {
+    given = input.read_site(towns.random_file(towns.Shape.all[i % towns.Shape.all.size], u32(i)))
     Report(given, subdivide(given))
   })
 

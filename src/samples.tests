@@ -1,4 +1,4 @@
-// Sites for the tests, in meters.
+// Sites for the tests, in meters unless they say otherwise.
 import ./geometry { Point }
 import ./parcel { Parcel, Pin }
 import ./shapes { at, ring }
@@ -19,13 +19,41 @@ pub fn house(name: Str, width: Int, depth: Int, share: Int, cap: Int? = none) ->
 // This needs a lot of 10 by 21.
 pub fn cottage() -> HouseType { house("Cottage", 8, 10, 1) }
 
-pub fn block(outline: [Point], not_street: [Int] = []) -> Block {
+pub fn block(outline: [Point], not_street: [Int] = [], lot_depth: Int = 21_000) -> Block {
   is_street = List.filled_by(outline.size, i => not not_street.has(i))
-  Block { name: "A", outline, edges: streets.classify(outline, is_street, 21_000) }
+  Block { name: "A", outline, edges: streets.classify(outline, is_street, lot_depth) }
 }
 
 pub fn site_of(outline: [Point], not_street: [Int] = []) -> Site {
   Site { rules, houses: [cottage()], blocks: [block(outline, not_street)], strips: [] }
+}
+
+// A site in feet, whose one type of house needs a lot of 50 by 100, and an area of 6,000.
+pub fn suburb(outline: [Point], not_street: [Int] = []) -> Site {
+  Site {
+    rules: Rules {
+      min_area: 6_000_000_000,
+      min_frontage: 50_000,
+      min_corner_frontage: 60_000,
+      setbacks: Setbacks {
+        front: 25_000,
+        side: 5000,
+        rear: 20_000,
+        street_side: 15_000,
+        drainage: 0,
+      },
+    },
+    houses: [house("Forty", 40, 55, 1)],
+    blocks: [block(outline, not_street, 100_000)],
+    strips: [],
+  }
+}
+
+// The suburb inside a loop road, whose closing edge isn't a street.
+pub fn loop_road(radius: Int, steps: Int, length: Int = 600, degrees: Int = 0) -> Site {
+  outline =
+    [at(-length, -radius)] + shapes.stepped_arc(radius, -90, 90, steps) + [at(-length, radius)]
+  suburb(shapes.rotated(outline, degrees), [outline.size - 1])
 }
 
 pub fn ditch(points: [(Int, Int)], width: Int) -> Strip {

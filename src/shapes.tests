@@ -19,6 +19,15 @@ pub fn arc(center: Point, radius: Int, from: Int, to: Int) -> List<Point> {
   })
 }
 
+// Returns an arc about the origin in equal steps, with its points rounded to 0.01.
+pub fn stepped_arc(radius: Int, from: Int, to: Int, steps: Int) -> List<Point> {
+  List.filled_by(steps + 1, step => {
+    angle = (F64(from) + F64((to - from) * step) / F64(steps)).to_radians()
+    hundredths = Point.nearest(vectors.vec2(angle.cos(), angle.sin()) * F64(radius * 100))
+    Point { x: hundredths.x * 10, y: hundredths.y * 10 }
+  })
+}
+
 pub fn rounded_rectangle(width: Int, depth: Int, radius: Int) -> List<Point> {
   arc(at(width - radius, radius), radius, -90, 0)
     + arc(at(width - radius, depth - radius), radius, 0, 90)

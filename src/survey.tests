@@ -1,5 +1,6 @@
 // Surveys a report as an inspector would, in plain floats and from the words of SPEC.md and
 // NOTES.md. It shares no geometry with the program, so it can catch a mistake in the audit too.
+import ./gauge
 import ./report { LeftoverEntry, LotEntry, Report }
 import ./site { Block, HouseType, Setbacks, Site }
 import ./tape { Line, Place, area, between, distance, hair, is_inside, is_on, length, lines }
@@ -261,9 +262,15 @@ fn inspect_house(given: Site, block: Block, lot: LotEntry) {
 
   expect frontages(block, lot).any(frontage => {
     limits.all(((line, street)) => keeps(house, line, setback(setbacks, frontage, line, street)))
+      and is_reachable(given, ring, frontage, house)
   })
 
   expect is_off_strips(given, block, house, 0.0)
+}
+
+fn is_reachable(given: Site, ring: [Place], frontage: Stretch, house: [Place]) -> Bool {
+  width = units(given.rules.min_frontage) / 4.0
+  gauge.find_neck(ring, gauge.fence_of(ring, frontage.lines), house, width, width / 4.0) is none
 }
 
 fn is_off_strips(given: Site, block: Block, house: [Place], spare: F64) -> Bool {
@@ -340,5 +347,6 @@ fn plainly_fits(given: Site, block: Block, ring: [Place], kind: HouseType) -> Bo
       and is_inside(house[0], ring)
       and lines(ring).all(line => keeps(house, line, room))
       and is_off_strips(given, block, house, 1.0)
+      and is_reachable(given, ring, stretch, house)
   })
 }

@@ -37,11 +37,13 @@ pub fn offset(line: Line, along: F64, left: F64) -> Place {
   (x - (line.1.1 - line.0.1) * part, y + (line.1.0 - line.0.0) * part)
 }
 
-pub fn distance(place: Place, line: Line) -> F64 {
+pub fn nearest(place: Place, line: Line) -> Place {
   (from, to) = line
   along = (place.0 - from.0) * (to.0 - from.0) + (place.1 - from.1) * (to.1 - from.1)
-  length((place, between(line, (along / length(line).powi(2)).clamp(0.0, 1.0))))
+  between(line, (along / length(line).powi(2)).clamp(0.0, 1.0))
 }
+
+pub fn distance(place: Place, line: Line) -> F64 { length((place, nearest(place, line))) }
 
 pub fn area(ring: [Place]) -> F64 { lines(ring).sum(((a, b)) => (a.0 - b.0) * (a.1 + b.1)) / 2.0 }
 
@@ -81,10 +83,14 @@ pub fn gap(house: [Place], line: Line) -> F64 {
 
 // Returns true if the line goes through a house, and doesn't just graze it.
 pub fn cuts(house: [Place], line: Line) -> Bool {
-  lines(house).any(wall => straddles(wall, line) and straddles(line, wall))
+  crosses(house, line)
     or [line.0, between(line, 0.5), line.1].any(
       place => is_inside(place, house) and not is_on(place, house)
     )
+}
+
+pub fn crosses(ring: [Place], line: Line) -> Bool {
+  lines(ring).any(side => straddles(side, line) and straddles(line, side))
 }
 
 fn straddles(line: Line, other: Line) -> Bool {

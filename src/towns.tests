@@ -3,7 +3,7 @@ import random { Rng }
 import ./geometry { Point }
 import ./shapes { arc, at, ring, rotated }
 
-pub type Shape = star | notched | rounded | crescent | cul_de_sac | teardrop | loop_road
+pub type Shape = star | notched | rounded | crescent | cul_de_sac | teardrop | loop_road | hourglass
 
 // Near the origin, in survey coordinates, and at the limit of the range.
 const origins: List<Point> = ring([(0, 0), (512_345, 4_198_765), (-99_999_000, 99_999_000)])
@@ -70,6 +70,7 @@ fn block(edit rng: Rng, number: Int, shape: Shape, center: Point) -> Text {
   var outline = rotated(corners(edit rng, shape), rng.below(2) * rng.below(360))
   var not_street = List.filled_by(rng.below(2) * rng.below(4), _ => rng.below(outline.size))
   if shape == :loop_road { not_street.push(outline.size - 1) }
+  if shape == :hourglass { not_street = List.filled_by(outline.size - 1, i => i + 1) }
   if rng.chance(0.5) {
     outline.reverse()
     not_street = not_street.map(edge => (outline.size - 2 - edge).floor_mod(outline.size))
@@ -107,6 +108,19 @@ fn corners(edit rng: Rng, shape: Shape) -> List<Point> {
       [at(-3 * radius, 0)] + arc(at(0, 0), radius, -tangent, tangent)
     }
     :loop_road => [at(-depth, -radius)] + arc(at(0, 0), radius, -90, 90) + [at(-depth, radius)]
+    // The only street is along the bottom, and most of the land is behind a waist.
+    :hourglass => {
+      (left, y) = (1 + rng.below(20), 1 + rng.below(15))
+      right = left + 1 + rng.below(5)
+      ring([
+        (0, 0),
+        (30, 0),
+        (right, y),
+        (width, depth),
+        (-radius, depth),
+        (left, y + rng.below(3)),
+      ])
+    }
   }
 }
 
