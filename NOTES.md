@@ -10,6 +10,7 @@ None.
 4. Every lot holds its whole house, clear of every setback and every drainage strip.
 5. There are never more houses of a type than its cap.
 6. The mix that's reported is the mix of the lots that are listed.
+7. Every house can be reached from its lot's frontage, through no neck narrower than a quarter of the minimum frontage.
 
 ## Other rules
 - A corner is where two street edges meet at 135 degrees or less, with one degree allowed for rounding. A clipped corner, or a curve that's tighter than the shallowest lot is deep, is one corner, halfway around, unless it turns by more than 200 degrees. A turn of 60 degrees at one point is never part of a curve. The edges between two corners are one street.
@@ -22,6 +23,7 @@ None.
 - A lot whose frontage goes all the way around its block has no direction, so all of its street counts as behind it, and its house may face any way.
 - A street's setback holds for every house on the block, even with other land in between.
 - A house faces its street to within 45 degrees, and stands as near to it as the search finds room for. It's never turned sideways to fit.
+- A neck is a straight line across a lot that parts the whole house from the whole frontage, though it may touch either. It may be exactly a quarter of `min_frontage`, which is the figure for corner lots too, and a lot may be narrower behind its house. Land that only holds a house behind a narrower neck is left over as `no_room`.
 - A strip counts toward a lot's area. Lots may cover it, and houses may not.
 - A strip that's given as a line has round ends.
 - The mix is a goal, and only caps are limits, so land that the wanted type doesn't fit gets another type.

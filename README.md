@@ -35,7 +35,7 @@ Use one unit throughout, such as meters or feet. Numbers are rounded to 0.001 of
 
 | Field | Meaning |
 |-|-|
-| `min_frontage` | The least length of street that a lot may have. |
+| `min_frontage` | The least length of street that a lot may have. The way from there to the house is never narrower than a quarter of this. |
 | `min_corner_frontage` | The same for a corner lot, beside `min_frontage`. By default it's more by `street_side` less `side`. |
 | `street_side` | The setback from a street beside the house. By default it's `front`. |
 | `setbacks.drainage` | The setback from a strip's edge. By default it's 0. |
@@ -62,6 +62,7 @@ Two things can cost more homes than you'd expect:
 - Lots and leftovers cover each block, with no gap or overlap. A lot's corner on a slanted edge is rounded, and may be less than 0.001 off that edge.
 - Every lot has its frontage and its area.
 - Every house is its type's size, faces its street, and is inside its lot and clear of setbacks and strips.
+- Every house can be reached from its frontage, through no neck narrower than a quarter of `min_frontage`. Necks are measured to within a billionth of a unit.
 - No type is over its cap.
 
 If a check ever fails, the program stops with exit code 101 and prints no plan.
@@ -72,12 +73,14 @@ If a check ever fails, the program stops with exit code 101 and prints no plan.
 - Its house has its type's walls to within 0.0015 and diagonals to within 0.002, and faces that frontage to within 45 degrees.
 - Every place under the roof is inside the lot, and outside every strip that's given as an outline.
 - No place in the house is nearer than its setback to any place on a lot line, on a street of its block, or on a strip. Which setback applies to which line is as NOTES.md says.
+- It has been through the check for necks, with that frontage and `min_frontage`. That this check finds every neck is only tested.
 - The mix counts the lots that are listed, and those counts are the plan's own, so none is over its cap.
 
 **Where the proofs stop.** They start from the site as it was read, with its corners and streets already found, and take a lot's word for which of its lines are on which street. The coverage check tests that word, and that no outline crosses itself. It looks at one block at a time, so only the reader keeps blocks from overlapping. They don't say that a lawful lot passes, and don't follow the plan's coordinates into the output.
 
 **Only tested:**
 - That the coverage check is right. It's compared with a count of cells on small blocks.
+- That the check for necks, in src/access.stet, is right. On winding lots, it's compared with trying lines between many places on the boundary.
 - Reading the site, which is compared with generated files field by field, and refusing a bad one. Finding overlaps is compared with arithmetic on rectangles.
 - Finding a block's corners and streets, on curves that are drawn coarsely, finely and with extra points.
 - That the search ends with a plan that passes, and how good that plan is.
@@ -85,4 +88,4 @@ If a check ever fails, the program stops with exit code 101 and prints no plan.
 - The printed coordinates, areas and percentages, and the picture.
 - A leftover's reason. `no_street` is tested exactly, and the other two where it's plain whether a house fits, and against the program's own search for a place.
 
-src/survey.tests measures plans again by all of NOTES.md's rules that must always hold, and shares no geometry with the program. Its sites come from src/towns.tests, and have up to three blocks, with curves, cul-de-sacs and loop roads, varied rules and caps, and coordinates up to the limit.
+src/survey.tests measures plans again by all of NOTES.md's rules that must always hold, and shares no geometry with the program. Its sites come from src/towns.tests, and have up to three blocks, with curves, cul-de-sacs, loop roads and narrow waists, varied rules and caps, and coordinates up to the limit.

@@ -10,9 +10,21 @@ pub fn parts(ring: [Place], fence: [Line], house: [Place], across: Line) -> Bool
 
   beyond = [across.0] + fence[first..last].map(line => line.1) + [across.1]
   is_inside(between((house[0], house[2]), 0.5), beyond)
-    and not tape.cuts(house, across)
-    and not tape.crosses(ring, across)
-    and (is_inside(between(across, 0.5), ring) or tape.is_on(between(across, 0.5), ring))
+    and not has_some_on(across, house, :inside)
+    and not has_some_on(across, ring, :outside)
+}
+
+type Side = inside | outside
+
+// A line can get through at a corner without crossing a side, so it's tried between corners too.
+fn has_some_on(line: Line, ring: [Place], side: Side) -> Bool {
+  touched = ring.filter(corner => tape.distance(corner, line) < hair)
+  stops = (touched + [line.0, line.1]).sorted_by(stop => length((line.0, stop)))
+  tape.crosses(ring, line) or lines(stops).any(piece => {
+    middle = between(piece, 0.5)
+    is_inside(middle, ring) == (side == :inside)
+      and lines(ring).all(edge => tape.distance(middle, edge) >= hair)
+  })
 }
 
 // Returns such a line that's shorter than `width`, if there's one between places `spacing` apart.

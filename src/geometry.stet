@@ -1,5 +1,6 @@
 // Exact geometry on a grid of thousandths of the site's unit, which is millimeters for a site in
-// meters. The rules are judged with these functions, so rounding never decides one.
+// meters. The rules, except for necks, are judged with these functions, so rounding never decides
+// one.
 part geometry_proofs
 
 import vectors

@@ -71,6 +71,20 @@ test "a lot that's made of joined pieces absorbs a scrap too" {
   expect drawn.pieces.size == 3 and tidied(given, drawn) == ([360], [])
 }
 
+test "pieces aren't joined into a lot whose house is behind a neck" {
+  neck = each(2, 3)
+  outline = ring([(0, 0), (12, 0), (12, 4), (neck, 4), (neck, 8), (12, 8), (12, 32), (0, 32)])
+  given = site_of(outline, [1, 2, 3, 4, 5, 6, 7])
+  var drawn = Plat(given.blocks[0])
+  cut(edit drawn, given.blocks[0], 0, 0, 6, 0)
+  (lots, leftovers) = tidied(given, drawn)
+  if neck == 3 {
+    expect lots == [348] and leftovers == []
+  } else {
+    expect lots == [] and leftovers == [344]
+  }
+}
+
 test "a sliver beside a side street doesn't make room for a house on a narrow corner" {
   given = site_of(rectangle(11, 25), [1, 2])
   var drawn = Plat(given.blocks[0])

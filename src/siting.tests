@@ -42,3 +42,21 @@ test "a house goes to the wide end of a lot that tapers" {
   given.houses[0].width = 13_000
   expect make_lot(given, given.blocks[0], Parcel.whole(given.blocks[0]), 0, 0) is not none
 }
+
+test "a house stands back from the street if the nearer place is behind a neck" {
+  outline = ring([
+    (0, 0),
+    (10, 0),
+    (5, 20),
+    (15, 20),
+    (15, 40),
+    (-20, 40),
+    (-20, 2),
+    (-1, 2),
+    (-1, 38),
+    (0, 38),
+  ])
+  given = site_of(outline, List.filled_by(9, i => i + 1))
+  expect make_lot(given, given.blocks[0], Parcel.whole(given.blocks[0]), 0, 0) is some(lot)
+    and lot.house.corners.all(corner => corner.x > 0)
+}

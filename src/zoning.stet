@@ -1,6 +1,7 @@
 // The rules for one lot: its frontage, its area, and where its house may stand.
 part zoning_proofs
 
+import ./access
 import ./footprint { Corners, stays_from }
 import ./geometry { Bounds, Distance, Point, Segment }
 import ./parcel { Frontage, Parcel }
@@ -17,6 +18,7 @@ pub table Breach {
   wrong_house
   in_setback
   on_drainage
+  cut_off
 }
 
 // Returns the first rule that the lot breaks.
@@ -57,6 +59,12 @@ pub fn find_breach(given: Site, block: Block, lot: Lot) -> Breach? {
     every strip in given.strips { rulebook.keeps_off(house, given.rules.setbacks, strip) }
   }
 
+  // The house has been checked for a neck between it and that frontage. A corner lot has the same
+  // minimum as any other.
+  claim if result is none and lot.parcel.frontage_on(block, lot.street) is some(on_street) {
+    not access.is_cut_off(house, lot.parcel, on_street, given.rules.min_frontage)
+  }
+
   frontage = lot.parcel.frontage_on(block, lot.street) else return :short_frontage
   if frontage.length() < least_frontage(given.rules, block, lot.parcel) { return :short_frontage }
   if not is_large_enough(given.rules, lot.parcel) { return :too_small }
@@ -74,6 +82,10 @@ pub fn find_breach(given: Site, block: Block, lot: Lot) -> Breach? {
   }
 
   if given.strips.any(strip => intrudes(lot.house.corners, strip, setbacks)) { return :on_drainage }
+  if access.is_cut_off(lot.house.corners, lot.parcel, frontage, given.rules.min_frontage) {
+    return :cut_off
+  }
+
   none
 }
 

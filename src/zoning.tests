@@ -131,3 +131,18 @@ test "half a strip's width is rounded up" {
   strip = Strip { ..ditch([(0, 18), (99, 18)], 4), width }
   expect judge(Site { ..town(), strips: [strip] }, 20, 30, 25, 21, 5) == breach
 }
+
+test "a neck needs a quarter of the minimum frontage, on a corner lot too" {
+  (min_frontage, breach) = each((12_000, none), (12_001, some(Breach.cut_off)))
+  var given = town()
+  given.rules.min_frontage = min_frontage
+  corners = [(0, 0), (20, 0), (20, 4), (3, 4), (3, 6), (20, 6), (20, 30), (0, 30)]
+  lot = Lot {
+    parcel: parcel_in(given.blocks[0], corners),
+    street: 0,
+    house: House { kind: 0, corners: cottage_corners(6, 10) },
+  }
+
+  expect lot.parcel.is_corner(given.blocks[0])
+    and find_breach(given, given.blocks[0], lot) == breach
+}
