@@ -15,7 +15,10 @@ data Line { from: Vector, to: Vector }
 
 // A lot, measured from its house's first corner so that large coordinates cost no precision. The
 // fence is the lot's lines from the end of its frontage around to the start.
-data Yard { frontage: List<Line>, fence: List<Line>, walls: List<Line> }
+data Yard { house: Corners, origin: Vector, frontage: List<Line>, fence: List<Line> }
+
+// A line that's too short, and the outline of the land behind it, measured from `origin`.
+pub type Neck { origin: Vector, line: Line, behind: List<Vector> }
 
 // A line from the fence's line at `first` to its line at `last`, which isn't an earlier one.
 data Crossing { line: Line, first: Int, last: Int }
@@ -24,10 +27,18 @@ fn Crossing.new(from: Vector, first: Int, to: Vector, last: Int) -> Crossing {
   Crossing { line: Line { from, to }, first, last }
 }
 
-// Returns true if a straight line across the lot that's shorter than a quarter of `min_frontage`
+// Returns a straight line across the lot that's shorter than a quarter of `min_frontage`, and
 // parts the whole house from the whole frontage. The house has to be inside the lot.
-pub fn is_cut_off(house: Corners, land: Parcel, frontage: Frontage, min_frontage: Int) -> Bool {
-  Yard(house, land, frontage).find_neck(F64(min_frontage) / 4.0) is not none
+pub fn find_neck(house: Corners, land: Parcel, frontage: Frontage, min_frontage: Int) -> Neck? {
+  Yard(house, land, frontage).find_neck(F64(min_frontage) / 4.0)
+}
+
+// Returns true if all of this house, on the same lot, is behind the neck.
+pub fn Neck.cuts_off(self, house: Corners) -> Bool {
+  walls = measured_from(@origin, geometry.edges(house))
+  enters_house = @line.separates(walls)
+    and walls.all(wall => max(wall.offset_of(@line.from), wall.offset_of(@line.to)) > hair)
+  not enters_house and encloses(@behind, walls[0].from.mix(walls[2].from, 0.5))
 }
 
 fn Yard.new(house: Corners, land: Parcel, frontage: Frontage) -> Yard {
@@ -36,9 +47,10 @@ fn Yard.new(house: Corners, land: Parcel, frontage: Frontage) -> Yard {
   fence = List.filled_by(land.size() - frontage.lines.size, i => land.line(start + i))
   origin = house[0].vector()
   Yard {
+    house,
+    origin,
     frontage: measured_from(origin, frontage.lines),
     fence: measured_from(origin, fence),
-    walls: measured_from(origin, geometry.edges(house)),
   }
 }
 
@@ -47,13 +59,17 @@ fn measured_from(origin: Vector, lines: [geometry.Segment]) -> List<Line> {
 }
 
 // Returns the shortest line that parts the house from the frontage, if it's shorter than `width`.
-fn Yard.find_neck(self, width: F64) -> Line? {
+fn Yard.find_neck(self, width: F64) -> Neck? {
   var crossings = @from_corners(width)
   pivots = @pivots()
   for pivot in pivots { crossings.append(@resting_on(pivot, pivots, width)) }
 
-  crossings.retain(crossing => hair < crossing.line.length() < width - hair and @parts(crossing))
-  crossings.min_by(crossing => crossing.line.length())?.line
+  crossings.retain(crossing => hair < crossing.line.length() < width - hair)
+  for crossing in crossings.sorted_by(crossing => crossing.line.length()) {
+    if @neck_at(crossing) is some(neck) { return neck }
+  }
+
+  none
 }
 
 // Returns the line between the frontage's ends, and those from each of the fence's corners to the
@@ -86,7 +102,7 @@ fn Yard.from_corners(self, width: F64) -> List<Crossing> {
 // Returns the corners that a neck may touch but not cross: the house's, and those where the street
 // bulges into the lot.
 fn Yard.pivots(self) -> List<Vector> {
-  var found = @walls.map(wall => wall.from)
+  var found = @house.map(corner => corner.vector() - @origin)
   for i in 1..@frontage.size {
     if @frontage[i - 1].offset_of(@frontage[i].to) < 0.0 { found.push(@frontage[i].from) }
   }
@@ -144,23 +160,20 @@ fn growth(distance: F64, square: Vector, way: Vector) -> F64 {
   if cosine > 0.0 { distance * square.cross(way).abs() / (cosine * cosine) } else { F64.infinity() }
 }
 
-// Returns true if the line and the fence between its ends close in all of the house and none of the
-// frontage. The line may leave the lot on its way, and then some shorter piece of it is a neck.
-fn Yard.parts(self, crossing: Crossing) -> Bool {
+// Returns the line as a neck, if it and the fence between its ends close in all of the house and
+// none of the frontage. It may leave the lot on its way, and then some shorter piece of it is a
+// neck.
+fn Yard.neck_at(self, crossing: Crossing) -> Neck? {
   Crossing { line, first, last } = crossing
-  pen = [line.from] + @fence[first..last].map(side => side.to) + [line.to]
-  encloses(pen, @walls[0].from.mix(@walls[2].from, 0.5))
-    and not @enters_house(line)
-    and not @frontage.any(side => {
-      middle = side.from.mix(side.to, 0.5)
-      (line.separates([side]) and side.separates([line]))
-        or (encloses(pen, middle) and line.distance_to(middle) > hair)
-    })
-}
+  behind = [line.from] + @fence[first..last].map(side => side.to) + [line.to]
+  for side in @frontage {
+    middle = side.from.mix(side.to, 0.5)
+    if line.separates([side]) and side.separates([line]) { return none }
+    if encloses(behind, middle) and line.distance_to(middle) > hair { return none }
+  }
 
-fn Yard.enters_house(self, line: Line) -> Bool {
-  line.separates(@walls)
-    and @walls.all(wall => max(wall.offset_of(line.from), wall.offset_of(line.to)) > hair)
+  neck = Neck { origin: @origin, line, behind }
+  if neck.cuts_off(@house) { neck } else { none }
 }
 
 fn encloses(ring: [Vector], place: Vector) -> Bool {

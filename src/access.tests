@@ -22,8 +22,8 @@ fn Sketch.frontage(self) -> Frontage {
 
 // Says that this is the greatest minimum frontage that the lot's neck is wide enough for.
 fn Sketch.just_passes(self, min_frontage: Int) -> Bool {
-  not is_cut_off(@house, @land(), @frontage(), min_frontage)
-    and is_cut_off(@house, @land(), @frontage(), min_frontage + 1)
+  find_neck(@house, @land(), @frontage(), min_frontage) is none
+    and find_neck(@house, @land(), @frontage(), min_frontage + 1) is not none
 }
 
 test "a slanted neck may be exactly wide enough, however far it is from the origin" {
@@ -79,7 +79,7 @@ test "a neck may be in line with the lot line that it ends on" {
 
 test "a lot that's all frontage has no neck" {
   sketch = Sketch { outline: shapes.rectangle(9, 9), house: box(3, 3, 6, 6), street_lines: 4 }
-  expect not is_cut_off(sketch.house, sketch.land(), sketch.frontage(), 10_000_000)
+  expect find_neck(sketch.house, sketch.land(), sketch.frontage(), 10_000_000) is none
 }
 
 // The lot winds about on a coarse grid, so that lines often touch corners or run along each other.
@@ -116,9 +116,9 @@ test "the neck that's found is real, and the survey finds none that's narrower" 
   var width = 8.0
   if Yard(sketch.house, sketch.land(), sketch.frontage()).find_neck(width / tape.step)
       is some(neck) {
-    (from, to) = (neck.from * tape.step, neck.to * tape.step)
+    (from, to) = (neck.line.from * tape.step, neck.line.to * tape.step)
     expect gauge.parts(outline, fence, house, ((from.x, from.y), (to.x, to.y)))
-    width = neck.length() * tape.step
+    width = neck.line.length() * tape.step
   }
 
   expect gauge.find_neck(outline, fence, house, width, 0.25) is none

@@ -1,5 +1,6 @@
 // Looks for a place on a lot where a house can stand. `zoning` has the last word on each one.
 import vectors { vec2 }
+import ./access
 import ./geometry { Bounds, Point, Vector }
 import ./parcel { Frontage, Parcel }
 import ./plan { House, Lot }
@@ -46,14 +47,22 @@ pub fn make_lot(given: Site, block: Block, land: Parcel, street: Int, kind: Int)
     + zoning.street_limits(setbacks, block, frontage, bounds)
     + given.strips.flat_map(strip => zoning.strip_limits(strip, setbacks, bounds))
   house = given.houses[kind]
+
+  // Finding a neck again for each place behind it would take minutes on a finely drawn lot.
+  var necks = List<access.Neck>()
   for frame in frames(frontage) {
     obstacles = limits.map(limit => to_obstacle(frame, limit))
     for front in front_walls(obstacles, ring.map(point => frame.to_local(point).y), house) {
       for gap in gaps(obstacles, Interval { low: front, high: front + F64(house.depth) }) {
         if gap.high - gap.low < F64(house.width) - hair { continue }
         corners = centered_in(frame, gap, front, house)
+        if necks.any(neck => neck.cuts_off(corners)) { continue }
         lot = Lot { parcel: land, street, house: House { kind, corners } }
-        if zoning.find_breach(given, block, lot) is none { return lot }
+        breach = zoning.find_breach(given, block, lot) else return lot
+        if breach == :cut_off {
+          neck = access.find_neck(corners, land, frontage, given.rules.min_frontage)
+          necks.push(neck else panic("a house is only cut off by a neck"))
+        }
       }
     }
   }

@@ -62,7 +62,7 @@ pub fn find_breach(given: Site, block: Block, lot: Lot) -> Breach? {
   // The house has been checked for a neck between it and that frontage. A corner lot has the same
   // minimum as any other.
   claim if result is none and lot.parcel.frontage_on(block, lot.street) is some(on_street) {
-    not access.is_cut_off(house, lot.parcel, on_street, given.rules.min_frontage)
+    access.find_neck(house, lot.parcel, on_street, given.rules.min_frontage) is none
   }
 
   frontage = lot.parcel.frontage_on(block, lot.street) else return :short_frontage
@@ -82,10 +82,9 @@ pub fn find_breach(given: Site, block: Block, lot: Lot) -> Breach? {
   }
 
   if given.strips.any(strip => intrudes(lot.house.corners, strip, setbacks)) { return :on_drainage }
-  if access.is_cut_off(lot.house.corners, lot.parcel, frontage, given.rules.min_frontage) {
-    return :cut_off
-  }
 
+  neck = access.find_neck(lot.house.corners, lot.parcel, frontage, given.rules.min_frontage)
+  if neck is not none { return :cut_off }
   none
 }
 

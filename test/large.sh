@@ -1,6 +1,6 @@
 #!/bin/sh
 set -eu
-# Lays out a town of 200 slanted blocks, and then one block that's 5 km long.
+# Lays out a town of 200 slanted blocks, a block that's 5 km long, and some that are finely drawn.
 
 head='"rules": {"min_area": 250, "min_frontage": 10, "setbacks": {"front": 5, "side": 1, "rear": 6}},
   "houses": [{"name": "Ash", "width": 8, "depth": 10, "share": 1, "cap": 1000},
@@ -21,3 +21,17 @@ long='{"name": "L", "outline": [[0, 0], [5000, 50], [5000, 110], [0, 60]]}'
 echo "{$head, \"blocks\": [$long]}" | "$PROGRAM" - --format json > long
 [ "$(grep -c '"id":' long)" -ge 820 ]
 grep -qF '"leftovers": []' long
+
+# A round field of 1,000 points, whose only way to the street is a track that's 1 wide.
+field=$(awk 'BEGIN {
+  for (i = 0; i < 1000; i++) {
+    angle = 0.01 + i * 6.263 / 999
+    points = points sprintf(", [%.3f, %.3f]", 50 * sin(angle), -50 * cos(angle))
+    edges = edges ", " i + 3
+  }
+  printf "{\"name\": \"F\", \"outline\": [[-0.5, -60], [15, -60], [0.5, -58]%s],", points
+  printf "\"not_street\": [1, 2%s]}", edges
+}')
+echo "{$head, \"blocks\": [$field]}" | "$PROGRAM" - > behind_neck
+grep -q 'no house fits' behind_neck
+grep -q '^0 homes' behind_neck
