@@ -235,3 +235,21 @@ test "where a row of houses fits between the ditches, the block has that many" (
   given = Site { ..site_of(shapes.rotated(rectangle(107, depth), degrees), [1, 3]), strips }
   expect subdivide(given).lot_count() >= 10
 }
+
+fn surveyed_homes(given: Site) -> Int {
+  printed = Report(given, subdivide(given))
+  survey.inspect(given, printed)
+  printed.homes
+}
+
+test "a loop road gets both its rows, in any number of steps" {
+  expect surveyed_homes(samples.loop_road(120, each(6..=36))) >= 23
+}
+
+test "a round block gets lots all the way around" {
+  expect surveyed_homes(samples.round_block(each(240, 210), 12)) >= 14
+}
+
+test "a teardrop isn't left as one lot" {
+  expect surveyed_homes(samples.teardrop(100, each(6..=36))) >= 6
+}

@@ -56,6 +56,14 @@ pub fn loop_road(radius: Int, steps: Int, length: Int = 600, degrees: Int = 0) -
   suburb(shapes.rotated(outline, degrees), [outline.size - 1])
 }
 
+pub fn round_block(radius: Int, steps: Int, degrees: Int = 0) -> Site {
+  suburb(shapes.stepped_arc(radius, degrees, degrees + 360, steps)[..steps])
+}
+
+pub fn teardrop(radius: Int, steps: Int, degrees: Int = 0) -> Site {
+  suburb(shapes.rotated([at(-700, 0)] + shapes.stepped_arc(radius, -110, 110, steps), degrees))
+}
+
 pub fn ditch(points: [(Int, Int)], width: Int) -> Strip {
   Strip { points: ring(points), is_outline: false, width: width * 1000 }
 }
