@@ -253,3 +253,47 @@ test "a round block gets lots all the way around" {
 test "a teardrop isn't left as one lot" {
   expect surveyed_homes(samples.teardrop(100, each(6..=36))) >= 6
 }
+
+type Radius = Int where 105 <= it <= 260
+type Steps = Int where 6 <= it <= 36
+type LoopLength = Int where 200 <= it <= 900
+
+test "any loop road holds a row along each straight side" (
+  radius: Radius,
+  steps: Steps,
+  length: LoopLength,
+  degrees: u8,
+) {
+  set_time_limit(120s)
+  lot_width = max(50, 6000.ceil_div(radius))
+  expect surveyed_homes(samples.loop_road(radius, steps, length, degrees))
+    >= 2 * (length / lot_width) - 1
+}
+
+// In fewer than 9 steps, each side is a street of its own. README.md says where the search is weak.
+type RoundRadius = Int where 180 <= it <= 420
+type RoundSteps = Int where 9 <= it <= 48
+
+test "any round block holds most of a ring of houses" (
+  radius: RoundRadius,
+  steps: RoundSteps,
+  degrees: u8,
+) {
+  set_time_limit(120s)
+
+  // Back walls are 80 from the street, and each takes 50 with its side setbacks.
+  full_ring = (radius - 80) * 44 / 7 / 50
+  expect surveyed_homes(samples.round_block(radius, steps, degrees)) >= full_ring * 4 / 5
+}
+
+test "a teardrop holds about as many homes however it's drawn" (
+  radius: Radius,
+  steps: Steps,
+  other_steps: Steps,
+  degrees: u8,
+) {
+  set_time_limit(120s)
+  one = surveyed_homes(samples.teardrop(radius, steps))
+  other = surveyed_homes(samples.teardrop(radius, other_steps, degrees))
+  expect (one - other).abs() <= 3
+}
