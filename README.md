@@ -48,9 +48,12 @@ Use one unit throughout, such as meters or feet. Numbers are rounded to 0.001 of
 
 ## How it works
 
-Each street gets a row of lots, reaching back to the middle of the block. Each lot goes to the type that's most behind its share and fits, and is only as wide as that house needs. Spare frontage is then shared along the row, and scraps are added to their neighbors. Several row depths and street orders are tried for each block.
+Each street gets a row of lots, reaching back to the middle of the block. Each lot goes to the type that's most behind its share and fits, and is only as wide as that house needs. Spare frontage is then shared along the row, and scraps are added to their neighbors. Several row depths and street orders are tried for each block. Inside a curved street, such as a loop road, rows of several lengths are tried too, which meet on the lines that halve its bends.
 
-This is a search for a good layout, so a better one may exist. It's weakest on round blocks and inside loop roads, where a long stretch of street sometimes becomes one lot, so look over the areas. It takes under a second for 1,000 homes on straight streets, and longer on finely drawn curves.
+This is a search for a good layout, so a better one may exist. It takes under a second for 1,000 homes on straight streets, and longer on finely drawn curves. Look over the areas where it's weak:
+- On a curve, each row can waste part of a lot. So the same block can get a few homes more or fewer when it's turned, or drawn in other steps.
+- A round block whose radius is under about one and a half lots' depth can get half the homes that would fit. So can one of up to about two and a half, if it's drawn in 8 steps or fewer, which makes each side a street of its own.
+- The tip of a teardrop, or the end of a loop that's too narrow for two rows, may become one large lot or be left over.
 
 Two things can cost more homes than you'd expect:
 - **The mix comes before the count,** however many homes that costs. To see how many one type would get, give the other types a share of 0.

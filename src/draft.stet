@@ -13,13 +13,22 @@ import ./slicing { Row, Span }
 
 // One way to go about a block. The streets that get their rows first also get the corners. A row is
 // tried at each of the depths in turn, until lots take up half of its front.
-pub data Approach { depths: List<Depths>, is_shortest_first: Bool }
+pub data Approach {
+  depths: List<Depths>,
+  is_shortest_first: Bool = false,
+  joint: rows.Joint = :run_on,
+  most_turn: F64 = front.usual_turn,
+}
 
 // How many times its usual depth a row may be, as when a strip along the street pushes houses back.
 const deepenings = [1.0, 1.25, 1.5, 2.0, 3.0]
 
+// How many degrees a mitered row may curve. Which is best depends on where that makes the rows
+// meet. The first gives each straight stretch a row of its own.
+const mitered_turns = [2.0, 50.0, 100.0, 150.0, 200.0]
+
 // Returns an approach for each depth of house, deepest first, in each order of streets.
-pub fn approaches(given: Site) -> List<Approach> {
+pub fn approaches(given: Site, block: Block) -> List<Approach> {
   var all_depths = List<Depths>()
   for design in given.houses.sorted_by(house => -house.depth) {
     all_depths.push_unique(Depths(given.rules, given.houses, design))
@@ -36,6 +45,15 @@ pub fn approaches(given: Site) -> List<Approach> {
     }
   }
 
+  if front.is_inside_a_curve(block) {
+    for most_turn in mitered_turns {
+      for usual in all_depths {
+        depths = deepenings.map(factor => usual.times(factor))
+        found.push(Approach { depths, joint: :mitered, most_turn })
+      }
+    }
+  }
+
   found
 }
 
@@ -47,7 +65,7 @@ pub fn divide(given: Site, block: Block, others: Tally, approach: Approach) -> P
     if tally.wanted(given.houses).is_empty() { break }
     (index, next) = next_front(block, drawn, tried, approach) else break
     tried.add(next.chord())
-    drawn = with_row(drawn, given, block, index, next, approach.depths, tally) else continue
+    drawn = with_row(drawn, given, block, index, next, approach, tally) else continue
   }
 
   // A later cut may have moved a lot's line by a grid step, so each lot is judged once more.
@@ -77,7 +95,7 @@ fn next_front(block: Block, drawn: Plat, tried: Set<Segment>, approach: Approach
   var found = List<(Int, Front)>()
   for index, piece in drawn.pieces {
     if piece.purpose is not none { continue }
-    for each_front in front.fronts_of(block, piece.parcel) {
+    for each_front in front.fronts_of(block, piece.parcel, approach.most_turn) {
       if not tried.has(each_front.chord()) { found.push((index, each_front)) }
     }
   }
@@ -98,13 +116,13 @@ fn with_row(
   block: Block,
   index: Int,
   along: Front,
-  all_depths: [Depths],
+  approach: Approach,
   tally: Tally,
 ) -> Plat? {
   var best: Plat? = none, most_lots = 0, tried = List<Parcel>()
-  for depths in all_depths {
+  for depths in approach.depths {
     var attempt = copy drawn
-    rows.carve(edit attempt, block, index, along, depths, given.rules.min_frontage)
+    rows.carve(edit attempt, block, index, along, depths, given.rules.min_frontage, approach.joint)
     if tried.has(attempt.pieces[index].parcel) { continue }
     tried.push(attempt.pieces[index].parcel)
 

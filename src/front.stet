@@ -4,8 +4,8 @@ import ./geometry { Segment, Vector }
 import ./parcel { Parcel }
 import ./site { Block }
 
-// A street that curves around the block by more degrees than this starts a new front.
-const most_turn = 100.0
+// How many degrees a front usually curves around the block, at most.
+pub const usual_turn = 100.0
 
 // One straight piece of a front, which lies on that edge of the block's outline.
 pub data Leg { line: Segment, edge: Int, station: F64 }
@@ -13,7 +13,8 @@ pub data Leg { line: Segment, edge: Int, station: F64 }
 // A front leaves out rounded corners, since no lot line should start from one.
 pub data Front { street: Int, legs: List<Leg>, length: F64 }
 
-pub fn fronts_of(block: Block, land: Parcel) -> List<Front> {
+// A street that curves around the block by more than `most_turn` degrees starts a new front.
+pub fn fronts_of(block: Block, land: Parcel, most_turn: F64 = usual_turn) -> List<Front> {
   size = land.size()
   edges = land.pins.map(pin => if pin.edge is some(edge) and is_usable(block, edge) {
     edge
@@ -44,6 +45,23 @@ pub fn fronts_of(block: Block, land: Parcel) -> List<Front> {
   }
 
   found
+}
+
+// Returns true if streets bend farther around the block than one front usually does, as a loop road
+// does. The bends of a coarsely drawn curve may be corners, but each rounded corner is a curve of
+// its own.
+pub fn is_inside_a_curve(block: Block) -> Bool {
+  land = Parcel.whole(block)
+  var turned = 0.0
+
+  // The second lap is for a curve that the outline starts in the middle of.
+  for i in 0..2 * land.size() {
+    if land.pin(i - 1).is_rounding(block) != land.pin(i).is_rounding(block) { turned = 0.0 }
+    turned = if land.is_street_bend(block, i) { max(turned + land.turn_at(i), 0.0) } else { 0.0 }
+    if turned > usual_turn { return true }
+  }
+
+  false
 }
 
 fn is_usable(block: Block, edge: Int) -> Bool {

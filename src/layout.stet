@@ -56,7 +56,7 @@ fn propose(given: Site) -> Plan {
 // Tries every approach on a block, and keeps the one that does most for the whole site.
 fn improve(edit drawn: Plat, given: Site, block: Block, edit tally: Tally) {
   others = tally.without(draft.tally_with(Tally(given.houses), drawn))
-  for approach in draft.approaches(given) {
+  for approach in draft.approaches(given, block) {
     var candidate = draft.divide(given, block, others, approach)
     var achieved = draft.tally_with(copy others, candidate)
     scraps.tidy(edit candidate, given, block, edit achieved)

@@ -1,3 +1,4 @@
+import math { pi }
 import ./input
 import ./report { Report }
 import ./site { Strip }
@@ -246,6 +247,14 @@ test "a loop road gets both its rows, in any number of steps" {
   expect surveyed_homes(samples.loop_road(120, each(6..=36))) >= 23
 }
 
+test "a loop road that's exactly two lots deep gets both its rows" {
+  expect surveyed_homes(samples.loop_road(100, each(6, 12, 24))) >= 18
+}
+
+test "a round block whose bends are corners gets a row on every side" {
+  expect surveyed_homes(samples.round_block(400, each(6..=8))) >= 30
+}
+
 test "a round block gets lots all the way around" {
   expect surveyed_homes(samples.round_block(each(240, 210), 12)) >= 14
 }
@@ -274,16 +283,24 @@ test "any loop road holds a row along each straight side" (
 type RoundRadius = Int where 180 <= it <= 420
 type RoundSteps = Int where 9 <= it <= 48
 
+fn expect_most_of_a_ring(radius: Int, steps: Int, degrees: Int) {
+  // Back walls are 80 from the street, and each takes 50 with its side setbacks.
+  to_street = F64(radius) * (pi / F64(steps)).cos()
+  full_ring = (2.0 * pi * (to_street - 80.0) / 50.0).floor().to_int() else panic("it's finite")
+  expect surveyed_homes(samples.round_block(radius, steps, degrees)) >= full_ring * 4 / 5
+}
+
 test "any round block holds most of a ring of houses" (
   radius: RoundRadius,
   steps: RoundSteps,
   degrees: u8,
 ) {
   set_time_limit(120s)
+  expect_most_of_a_ring(radius, steps, degrees)
+}
 
-  // Back walls are 80 from the street, and each takes 50 with its side setbacks.
-  full_ring = (radius - 80) * 44 / 7 / 50
-  expect surveyed_homes(samples.round_block(radius, steps, degrees)) >= full_ring * 4 / 5
+test "a round block whose sides are just too short for a house each holds most of a ring" {
+  expect_most_of_a_ring(200, 15, 250)
 }
 
 test "a teardrop holds about as many homes however it's drawn" (

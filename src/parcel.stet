@@ -35,6 +35,12 @@ pub fn Parcel.turn_at(self, position: Int) -> F64 {
   geometry.turn(@line(position - 1).vector(), @line(position).vector())
 }
 
+// Returns true if both lines at a pin are on streets, and they turn by well under a right angle.
+pub fn Parcel.is_street_bend(self, block: Block, position: Int) -> Bool {
+  [position - 1, position].all(line => @pin(line).street(block) is not none)
+    and @turn_at(position) < 75.0
+}
+
 pub fn Parcel.ring(self) -> List<Point> {
   claim result.size == @pins.size and every i, pin in @pins { result[i] == pin.at }
 

@@ -7,6 +7,10 @@ import ./plat { Plat }
 import ./rear { Depths, RearLine, Sample }
 import ./site { Block }
 
+// How a row ends where the street goes on around a bend. Its rear line may run on until it meets
+// the street, which takes land from the next row, or be mitered, as at a picture frame's corner.
+pub type Joint = run_on | mitered
+
 // Cuts down the piece that has this front, and leaves the row at the same index. A cut that can't
 // be made is left out, and then the row's lots are deeper or wider than they need to be.
 pub fn carve(
@@ -16,9 +20,10 @@ pub fn carve(
   front: Front,
   depths: Depths,
   lot_width: Int,
+  joint: Joint,
 ) {
   for line in rear.trace(block, drawn.pieces[index].parcel, front, depths, lot_width) {
-    cut = rear_cut(block, drawn.pieces[index].parcel, front, line, F64(lot_width) / 50.0)
+    cut = rear_cut(block, drawn.pieces[index].parcel, front, line, joint, F64(lot_width) / 50.0)
       else continue
     _ = drawn.split(index, cut)
   }
@@ -45,16 +50,69 @@ fn End.positions(self, land: Parcel, front: Front) -> (Int, Int)? {
 }
 
 // Extends a rear line to the boundary at both ends. The row is on the cut's right.
-fn rear_cut(block: Block, land: Parcel, front: Front, line: RearLine, tolerance: F64) -> Cut? {
-  points = rear.straighten(line.samples.map(sample => Point.nearest(sample.at)), tolerance)
+fn rear_cut(
+  block: Block,
+  land: Parcel,
+  front: Front,
+  line: RearLine,
+  joint: Joint,
+  tolerance: F64,
+) -> Cut? {
   first = line.samples[0]
   last = line.samples[line.samples.size - 1]
+  var opening: Miter? = none, closing: Miter? = none
+  if joint == :mitered and line.is_at_start {
+    opening = miter_at(block, land, front, :start, first)
+  }
+
+  if joint == :mitered and line.is_at_end { closing = miter_at(block, land, front, :finish, last) }
+
+  var places = line.samples.map(sample => sample.at)
+  if opening is some(miter) { places = miter.trim(places.reversed(), tolerance).reversed() }
+  if closing is some(miter) { places = miter.trim(places, tolerance) }
+  points = rear.straighten(places.map(place => Point.nearest(place)), tolerance)
+
   backward = first.at - points[min(1, points.size - 1)].vector()
   forward = last.at - points[max(points.size - 2, 0)].vector()
-  from = try tie_in(block, land, front, :start, first, backward, line.is_at_start)
-  to = try tie_in(block, land, front, :finish, last, forward, line.is_at_end)
+  from =
+    opening?.corner else try tie_in(block, land, front, :start, first, backward, line.is_at_start)
+  to = closing?.corner else try tie_in(block, land, front, :finish, last, forward, line.is_at_end)
   path = rear.straighten([from.at] + points + [to.at], tolerance)
   Cut { from, via: path[1..path.size - 1], to }
+}
+
+// A lot line that halves the bend at one end of a front, and meets the rear line at `back`.
+data Miter { end: End, corner: Spot, back: Vector }
+
+// `sample` is the rear line's nearest to that end.
+fn miter_at(block: Block, land: Parcel, front: Front, end: End, sample: Sample) -> Miter? {
+  (position, _) = try end.positions(land, front)
+  if not land.is_street_bend(block, position) { return none }
+
+  corner = Spot { position, at: land.pin(position).at }
+  inward = inward_at(land, position)
+  hit = try cutting.cast_inward(land, corner.at.vector(), inward)
+  length = sample.depth / inward.dot(sample.inward)
+  if not (0.0 < length < hit.distance) { return none }
+  Miter { end, corner, back: corner.at.vector() + inward * length }
+}
+
+// Ends a rear line on the miter, without the places that overshoot it. Only those nearby do, since
+// inside a loop the whole rear line may be on the miter's far side.
+fn Miter.trim(self, places: [Vector], tolerance: F64) -> List<Vector> {
+  line = @back - @corner.at.vector()
+  onward = geometry.left_of(line.normalize_or_zero()) * F64(-@end.way)
+  last = places.find_last_where(place => {
+    (place - @back).dot(onward) < -tolerance or (place - @back).length() > line.length()
+  }) else return [@back]
+
+  places[..last + 1] + [@back]
+}
+
+// Returns the direction that halves the land's angle at a pin.
+fn inward_at(land: Parcel, position: Int) -> Vector {
+  along = land.line(position - 1).direction() + land.line(position).direction()
+  geometry.left_of(along.normalize_or_zero())
 }
 
 // Returns where a rear line should meet the boundary, after its last sample toward one end. That's
@@ -104,9 +162,8 @@ fn end_cut(
   (corner, beyond) = try end.positions(land, front)
   if land.turn_at(corner) >= 60.0 { return none }
 
-  along = land.line(corner - 1).direction() + land.line(corner).direction()
   from = Spot { position: corner, at: land.pin(corner).at }
-  across = try cutting.cut_across(block, land, from, geometry.left_of(along.normalize_or_zero()))
+  across = try cutting.cut_across(block, land, from, inward_at(land, corner))
   cut = match end {
     :start => across
     :finish => Cut { from: across.to, to: across.from }

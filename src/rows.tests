@@ -2,7 +2,12 @@ import ./samples { block }
 import ./shapes { arc, at, rectangle, ring }
 
 // Returns the corners of the row that faces the block's first edge.
-fn row_in(outline: [Point], not_street: [Int] = [], needed: F64 = 21_000.0) -> Set<Point> {
+fn row_in(
+  outline: [Point],
+  not_street: [Int] = [],
+  needed: F64 = 21_000.0,
+  joint: Joint = :run_on,
+) -> Set<Point> {
   within = block(outline, not_street)
   var drawn = Plat(within)
   fronts = front.fronts_of(within, drawn.pieces[0].parcel)
@@ -13,6 +18,7 @@ fn row_in(outline: [Point], not_street: [Int] = [], needed: F64 = 21_000.0) -> S
     fronts[0],
     Depths { least: 21_000.0, needed, full: 30_000.0 },
     10_000,
+    joint,
   )
   Set.of(drawn.pieces[0].parcel.ring())
 }
@@ -58,4 +64,9 @@ test "a rear line isn't jagged where the streets behind it meet" {
   row = row_in(curve + [at(0, 0)])
   radii = row.filter(point => not curve.has(point)).map(point => point.vector().length())
   expect (radii.max() else 0.0) - (radii.min() else 0.0) < 5000.0
+}
+
+test "a mitered row ends on the line that halves a bend, and runs on at a sharp corner" {
+  outline = ring([(0, 0), (100, 0), (220, 160), (220, 300), (0, 300)])
+  expect row_in(outline, joint: :mitered) == Set.of(ring([(0, 0), (100, 0), (85, 30), (0, 30)]))
 }
