@@ -207,3 +207,43 @@ test "a neck may be behind the house" with scenarios {
       == CommandResult { stdout: expected }
   })
 }
+
+const capped_rules = """
+  "rules": \{"min_area": 6000, "min_frontage": 50,
+    "setbacks": \{"front": 25, "side": 5, "rear": 20, "street_side": 15}},
+  "houses": [\{"name": "Forty", "width": 40, "depth": 55, "share": 1, "cap": 0}]
+  """
+
+test "a cap is the reason if it keeps just a part of the land empty" with scenarios {
+  outline = "[[0, 0], [300, 0], [500, -150], [700, -400], [710, -390], [300, 110], [0, 110]]"
+  expected = """
+    Leftover in  Reason            Area  Outline
+    A            caps reached  49550.00  0,0 300,0 500,-150 700,-400 710,-390 300,110 0,110
+
+    House  Homes  Cap  Achieved  Wanted
+    Forty      0    0      0.0%  100.0%
+
+    0 homes. Lots cover 0.00, and 49550.00 is left over.
+
+    """
+  with_tool(() => {
+    expect run_on_block(capped_rules, outline, [3, 4, 5, 6]) == CommandResult { stdout: expected }
+  })
+}
+
+test "a cap isn't the reason if no part of the land holds a house" with scenarios {
+  outline = "[[0, 0], [300, 0], [500, -150], [510, -135], [300, 70], [0, 70]]"
+  expected = """
+    Leftover in  Reason             Area  Outline
+    A            no house fits  30600.00  0,0 300,0 500,-150 510,-135 300,70 0,70
+
+    House  Homes  Cap  Achieved  Wanted
+    Forty      0    0      0.0%  100.0%
+
+    0 homes. Lots cover 0.00, and 30600.00 is left over.
+
+    """
+  with_tool(() => {
+    expect run_on_block(capped_rules, outline, [2, 3, 4, 5]) == CommandResult { stdout: expected }
+  })
+}
