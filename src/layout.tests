@@ -186,6 +186,20 @@ test "with one type of house, a later block never costs the first a home" (
   expect subdivide(with_later_block(alone)).blocks[0].lots.size >= subdivide(alone).lot_count()
 }
 
+test "caps are an empty block's reason just when lifting them gives it homes" (
+  shape: towns.Shape,
+  seed: u32,
+) {
+  set_time_limit(120s)
+  var given = input.read_site(towns.random_file(shape, seed))
+  given.blocks.truncate(1)
+  for edit design in given.houses { design.cap = none }
+  has_room = subdivide(given).lot_count() > 0
+
+  for edit design in given.houses { design.cap = 0 }
+  expect reasons(subdivide(given)) is [reason] and (reason == :caps_reached) == has_room
+}
+
 test "the drawn sites have plenty to survey" {
   set_time_limit(120s)
   reports = List.filled_by(3 * towns.Shape.all.size, i => {

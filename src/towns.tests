@@ -3,7 +3,7 @@ import random { Rng }
 import ./geometry { Point }
 import ./shapes { arc, at, ring, rotated }
 
-pub type Shape = star | notched | rounded | crescent | cul_de_sac | teardrop | loop_road | hourglass
+pub type Shape = star | notched | rounded | crescent | cul_de_sac | teardrop | loop_road | hourglass | dogleg
 
 // Near the origin, in survey coordinates, and at the limit of the range.
 const origins: List<Point> = ring([(0, 0), (512_345, 4_198_765), (-99_999_000, 99_999_000)])
@@ -70,6 +70,7 @@ fn block(edit rng: Rng, number: Int, shape: Shape, center: Point) -> Text {
   var outline = rotated(corners(edit rng, shape), rng.below(2) * rng.below(360))
   var not_street = List.filled_by(rng.below(2) * rng.below(4), _ => rng.below(outline.size))
   if shape == :loop_road { not_street.push(outline.size - 1) }
+  if shape == :dogleg { not_street = [3, 4, 5, 6] }
   if shape == :hourglass { not_street = List.filled_by(outline.size - 1, i => i + 1) }
   if rng.chance(0.5) {
     outline.reverse()
@@ -108,6 +109,11 @@ fn corners(edit rng: Rng, shape: Shape) -> List<Point> {
       [at(-3 * radius, 0)] + arc(at(0, 0), radius, -tangent, tangent)
     }
     :loop_road => [at(-depth, -radius)] + arc(at(0, 0), radius, -90, 90) + [at(-depth, radius)]
+    // The street bends away along a tail that's too thin for a house.
+    :dogleg => {
+      back = radius + 8
+      ring([(-width, 0), (0, 0), (40, -30), (80, -80), (82, -78), (0, back), (-width, back)])
+    }
     // The only street is along the bottom, and most of the land is behind a waist.
     :hourglass => {
       (left, y) = (1 + rng.below(20), 1 + rng.below(15))
