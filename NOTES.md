@@ -33,7 +33,7 @@ None.
 - Where lots would take up less than half of a row, as behind a roadside ditch, the row is also tried at up to three times its usual depth.
 - A lot's house is chosen before the lot is given spare land. Only a type with no share is changed afterward.
 - Leftover land that's smaller than two of the smallest lots joins a neighboring lot, if they share a sixth of its boundary and the lot stays lawful.
-- A leftover's reason is `no_street` if it touches none, `caps_reached` if only a type at its cap would fit, and otherwise `no_room`. The piece is tried as one whole lot, with a house square to its frontage, so on a curve a part of a `no_room` piece may still hold a house.
+- A leftover's reason is `no_street` if it touches none. It's `caps_reached` if a type at its cap fits it as one lot, or if the search, run on that piece with the caps lifted, would put such a type on any part of it. Otherwise it's `no_room`. The piece is listed whole, with one reason.
 - Lots are named by block and number, as in A-1, a street at a time. Areas and frontages are printed rounded down.
 - A site is refused if it has an unknown field, a repeated name, an outline that touches itself, blocks that overlap, or a street edge that another block runs along. An overlap of less than 0.003 is taken as rounding, and a wedge that's twice as wide may be.
 - Coordinates go up to 100,000,000 either way, and so does `min_area` from 0. Footprints and frontages are 1 to 10,000, and setbacks, strip widths and shares are 0 to 10,000. These ranges keep the arithmetic exact.

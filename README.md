@@ -86,9 +86,9 @@ If a check ever fails, the program stops with exit code 101 and prints no plan.
 - That the check for necks, in src/access.stet, is right. On winding lots, it's compared with trying lines between many places on the boundary.
 - Reading the site, which is compared with generated files field by field, and refusing a bad one. Finding overlaps is compared with arithmetic on rectangles.
 - Finding a block's corners and streets, on curves that are drawn coarsely, finely and with extra points.
-- That the search ends with a plan that passes, and how good that plan is.
+- That the search ends with a plan that passes, and how good that plan is. Homes are counted on loop roads, round blocks and teardrops of many sizes.
 - That a type with no share is a last resort, and that the first blocks get the capped houses.
 - The printed coordinates, areas and percentages, and the picture.
-- A leftover's reason. `no_street` is tested exactly, and the other two where it's plain whether a house fits, and against the program's own search for a place.
+- A leftover's reason. `no_street` is tested exactly, and the other two where it's plain whether a house fits, against the program's own search for a place, and against the plan that a block gets without caps.
 
 src/survey.tests measures plans again by all of NOTES.md's rules that must always hold, and shares no geometry with the program. Its sites come from src/towns.tests, and have up to three blocks, with curves, cul-de-sacs, loop roads and narrow waists, varied rules and caps, and coordinates up to the limit.

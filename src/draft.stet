@@ -57,9 +57,9 @@ pub fn approaches(given: Site, block: Block) -> List<Approach> {
   found
 }
 
-// `others` counts the houses on the site's other blocks.
-pub fn divide(given: Site, block: Block, others: Tally, approach: Approach) -> Plat {
-  var drawn = Plat(block), tried = Set<Segment>()
+// Divides some or all of the block's land. `others` counts the houses on the rest of the site.
+pub fn divide(given: Site, block: Block, land: Parcel, others: Tally, approach: Approach) -> Plat {
+  var drawn = Plat.of(land), tried = Set<Segment>()
   loop {
     tally = tally_with(copy others, drawn)
     if tally.wanted(given.houses).is_empty() { break }

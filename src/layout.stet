@@ -7,7 +7,7 @@ import ./parcel { Parcel }
 import ./plan { BlockPlan, Leftover, Plan, Reason }
 import ./plat { Plat }
 import ./scraps
-import ./site { Block, Site }
+import ./site { Block, HouseType, Site }
 import ./zoning
 
 pub fn subdivide(given: Site) -> Plan {
@@ -34,7 +34,7 @@ fn propose(given: Site) -> Plan {
   // The second round lets the early blocks make up for what the later ones couldn't fit.
   for _ in 0..min(given.blocks.size, 2) {
     for i, block in given.blocks {
-      improve(edit drawings[i], surroundings[i], block, edit tally)
+      improve(edit drawings[i], surroundings[i], block, Parcel.whole(block), edit tally)
     }
   }
 
@@ -53,11 +53,12 @@ fn propose(given: Site) -> Plan {
   Plan { blocks }
 }
 
-// Tries every approach on a block, and keeps the one that does most for the whole site.
-fn improve(edit drawn: Plat, given: Site, block: Block, edit tally: Tally) {
+// Tries every approach on the land that `drawn` covers, and keeps the one that does most for the
+// whole site.
+fn improve(edit drawn: Plat, given: Site, block: Block, land: Parcel, edit tally: Tally) {
   others = tally.without(draft.tally_with(Tally(given.houses), drawn))
   for approach in draft.approaches(given, block) {
-    var candidate = draft.divide(given, block, others, approach)
+    var candidate = draft.divide(given, block, land, others, approach)
     var achieved = draft.tally_with(copy others, candidate)
     scraps.tidy(edit candidate, given, block, edit achieved)
     if achieved.score(given.houses) > tally.score(given.houses) {
@@ -108,5 +109,18 @@ fn why_left(given: Site, block: Block, land: Parcel, tally: Tally) -> Reason {
 
   wanted = tally.wanted(given.houses)
   capped = List.filled_by(given.houses.size, kind => kind).filter(kind => not wanted.has(kind))
-  if scraps.purpose_for(given, block, land, capped) is none { :no_room } else { :caps_reached }
+  if would_get_any(given, block, land, tally, capped) { :caps_reached } else { :no_room }
+}
+
+// Returns true if the search, with the caps lifted, would put one of these kinds on the land.
+fn would_get_any(given: Site, block: Block, land: Parcel, tally: Tally, kinds: [Int]) -> Bool {
+  if kinds.is_empty() { return false }
+
+  // Most such land holds one as a whole lot, which is much quicker to find.
+  if scraps.purpose_for(given, block, land, kinds) is not none { return true }
+
+  uncapped = Site { ..given, houses: given.houses.map(house => HouseType { ..house, cap: none }) }
+  var drawn = Plat.of(land), achieved = copy tally
+  improve(edit drawn, uncapped, block, land, edit achieved)
+  kinds.any(kind => achieved.counts[kind] > tally.counts[kind])
 }

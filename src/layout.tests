@@ -81,6 +81,18 @@ test "caps count across blocks" {
   expect reasons(proposed).size > 0 and reasons(proposed).all(reason => reason == :caps_reached)
 }
 
+test "land beside a lot is one piece, whose reason is a cap if a part of it holds a capped type" {
+  corners = [(0, 0), (300, 0), (500, -150), (700, -400), (710, -390), (300, 110), (0, 110)]
+  var given = samples.suburb(shapes.ring(corners), [3, 4, 5, 6])
+  (cap, reason) = each((1, Reason.caps_reached), (4, :caps_reached), (5, :no_room))
+  given.houses = [
+    house("Forty", 40, 55, each(1, 0), cap),
+    house("Manor", 40, 200, 1, each(none, some(0))),
+  ]
+  proposed = subdivide(given)
+  expect proposed.lot_count() == cap and reasons(proposed) == [reason]
+}
+
 // Adds a plain block, far from the others, that has room for 20 cottages.
 fn with_later_block(given: Site) -> Site {
   start = given.blocks[0].outline[0]

@@ -1,5 +1,5 @@
-// A block while it's being divided. Its pieces always cover it, since they only change by cuts and
-// joins, and neighbors always have the same pins along the lines that they share.
+// A block, or a part of one, while it's being divided. Its pieces always cover it, since they only
+// change by cuts and joins, and neighbors always have the same pins along the lines they share.
 import ./cutting { Cut }
 import ./geometry { Segment }
 import ./parcel { Parcel, Pin }
@@ -12,14 +12,15 @@ pub data Piece { parcel: Parcel, purpose: Purpose? = none }
 
 pub type Plat { pub readonly pieces: List<Piece> }
 
-pub fn Plat.new(block: Block) -> Plat { Plat { pieces: [Piece { parcel: Parcel.whole(block) }] } }
+pub fn Plat.new(block: Block) -> Plat { Plat.of(Parcel.whole(block)) }
+pub fn Plat.of(land: Parcel) -> Plat { Plat { pieces: [Piece { parcel: land }] } }
 
 pub fn Plat.assign(edit self, index: Int, purpose: Purpose?) { @pieces[index].purpose = purpose }
 
-// Returns the index of the piece that has this line on its boundary, walked the other way.
-fn Plat.across(self, line: Segment) -> Int {
+// Returns the index of the piece that has this line on its boundary, walked the other way. There's
+// none if the line is on the plat's own boundary.
+fn Plat.across(self, line: Segment) -> Int? {
   @pieces.find_last_where(piece => cutting.find_twin(piece.parcel, line) is not none)
-    else panic("every inner line has a piece on each side")
 }
 
 // Returns each neighbor's index and the length that it shares with this piece, longest first.
@@ -28,7 +29,9 @@ pub fn Plat.neighbors(self, index: Int) -> List<(Int, Int)> {
   var shared = Map<Int, Int>()
   for position, pin in land.pins {
     line = land.line(position)
-    if pin.edge is none { shared.get_or_insert(@across(line), 0) += line.length() }
+    if pin.edge is none and @across(line) is some(other) {
+      shared.get_or_insert(other, 0) += line.length()
+    }
   }
 
   shared.map((other, length) => (other, length)).sorted_by(((_, length)) => -length)
@@ -60,7 +63,7 @@ fn Plat.neighbors_after(self, land: Parcel, cut: Cut) -> Map<Int, Parcel> {
   for spot in ends {
     line = land.line(spot.position)
     if land.pin(spot.position).edge is not none or spot.at == line.from { continue }
-    other = @across(line)
+    other = @across(line) else continue
     edit neighbor = changed.get_or_insert(other, @pieces[other].parcel)
     twin = neighbor.pins.find_where(pin => pin.at == line.to) else panic("it shares the line")
     neighbor.pins.insert(twin + 1, Pin { at: spot.at, edge: none })

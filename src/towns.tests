@@ -3,7 +3,16 @@ import random { Rng }
 import ./geometry { Point }
 import ./shapes { arc, at, ring, rotated }
 
-pub type Shape = star | notched | rounded | crescent | cul_de_sac | teardrop | loop_road | hourglass | dogleg
+pub type Shape =
+  | star
+  | notched
+  | rounded
+  | crescent
+  | cul_de_sac
+  | teardrop
+  | loop_road
+  | hourglass
+  | dogleg
 
 // Near the origin, in survey coordinates, and at the limit of the range.
 const origins: List<Point> = ring([(0, 0), (512_345, 4_198_765), (-99_999_000, 99_999_000)])
