@@ -50,7 +50,7 @@ Use one unit throughout, such as meters or feet. Numbers are rounded to 0.001 of
 
 Each street gets a row of lots, reaching back to the middle of the block. Each lot goes to the type that's most behind its share and fits, and is only as wide as that house needs. Spare frontage is then shared along the row, and scraps are added to their neighbors. Several row depths and street orders are tried for each block. Inside a curved street, such as a loop road, rows of several lengths are tried too, which meet on the lines that halve its bends.
 
-This is a search for a good layout, so a better one may exist. It takes under a second for 1,000 homes on straight streets, and longer on finely drawn curves. Look over the areas where it's weak:
+This is a search for a good layout, so a better one may exist. It takes under a second for 1,000 homes on straight streets, about twice that inside a curved street, and longer on finely drawn curves. Look over the areas where it's weak:
 - On a curve, each row can waste part of a lot. So the same block can get a few homes more or fewer when it's turned, or drawn in other steps.
 - A round block whose radius is under about one and a half lots' depth can get half the homes that would fit. So can one of up to about two and a half, if it's drawn in 8 steps or fewer, which makes each side a street of its own.
 - The tip of a teardrop, or the end of a loop that's too narrow for two rows, may become one large lot or be left over.
@@ -76,7 +76,7 @@ If a check ever fails, the program stops with exit code 101 and prints no plan.
 - Its house has its type's walls to within 0.0015 and diagonals to within 0.002, and faces that frontage to within 45 degrees.
 - Every place under the roof is inside the lot, and outside every strip that's given as an outline.
 - No place in the house is nearer than its setback to any place on a lot line, on a street of its block, or on a strip. Which setback applies to which line is as NOTES.md says.
-- It has been through the check for necks, with that frontage and `min_frontage`. That this check finds every neck is only tested.
+- Every lot has been through the check for necks between its house and that frontage. That this check finds every neck is only tested.
 - The mix counts the lots that are listed, and those counts are the plan's own, so none is over its cap.
 
 **Where the proofs stop.** They start from the site as it was read, with its corners and streets already found, and take a lot's word for which of its lines are on which street. The coverage check tests that word, and that no outline crosses itself. It looks at one block at a time, so only the reader keeps blocks from overlapping. They don't say that a lawful lot passes, and don't follow the plan's coordinates into the output.
