@@ -4,13 +4,15 @@
 None.
 
 ## Rules that must always hold
-1. Lots and marked leftover land cover each block, with no gaps and no overlaps.
-2. Every lot touches a street for at least the minimum frontage, and a corner lot for the corner minimum.
+1. Lots, tracts and marked leftover land cover each block, with no gaps and no overlaps.
+2. Every lot, kept or new, touches a street for at least the minimum frontage, and a corner lot for the corner minimum.
 3. No lot is smaller than the minimum area.
 4. Every lot holds its whole house, clear of every setback and every drainage strip.
-5. There are never more houses of a type than its cap.
+5. There are never more houses of a type than its cap, counting kept ones.
 6. The mix that's reported is the mix of the lots that are listed.
 7. Every house can be reached from its lot's frontage, through no neck narrower than a quarter of the minimum frontage.
+8. A kept lot or a tract keeps its name and its land, to within a rounding of less than 0.003, and a kept lot keeps its house.
+9. Keeping any of a printed plan's lots, on the same site, is never refused, and gives them back exactly.
 
 ## Other rules
 - A corner is where two street edges meet at 135 degrees or less, with one degree allowed for rounding. A clipped corner, or a curve that's tighter than the shallowest lot is deep, is one corner, halfway around, unless it turns by more than 200 degrees. A turn of 60 degrees at one point is never part of a curve. The edges between two corners are one street.
@@ -28,12 +30,16 @@ None.
 - A strip that's given as a line has round ends.
 - The mix is a goal, and only caps are limits, so land that the wanted type doesn't fit gets another type.
 - Of two layouts, the better has more homes within their types' shares of the total, and then more homes. So the mix outranks the count, without limit.
-- When caps run out, the blocks that are listed first get the houses. A block only gives up a capped type if that makes the whole site's layout better.
+- Kept houses count toward the caps and the mix before any block gets new ones. When caps run out, the blocks that are listed first get the houses. A block only gives up a capped type if that makes the whole site's layout better.
 - There's no maximum lot size. Rows grow deeper rather than leave a strip that's shallower than a row, and a leftover piece that holds a wanted house becomes one lot.
 - Where lots would take up less than half of a row, as behind a roadside ditch, the row is also tried at up to three times its usual depth.
 - A lot's house is chosen before the lot is given spare land. Only a type with no share is changed afterward.
-- Leftover land that's smaller than two of the smallest lots joins a neighboring lot, if they share a sixth of its boundary and the lot stays lawful.
+- Leftover land that's smaller than two of the smallest lots joins a neighboring new lot, if they share a sixth of its boundary and the lot stays lawful. Kept lots and tracts never gain land.
 - A leftover's reason is `no_street` if it touches none. It's `caps_reached` if a type at its cap fits it as one lot, or if the search, run on that piece with the caps lifted, would put such a type on any part of it. Otherwise it's `no_room`. The piece is listed whole, with one reason.
-- Lots are named by block and number, as in A-1, a street at a time. Areas and frontages are printed rounded down.
+- Each block lists its kept lots first, in the file's order. New lots are named by block and number, as in A-1, a street at a time, with the lowest numbers whose ids no kept lot on the site has. Areas and frontages are printed rounded down.
+- A tract has no house and no minimums, and isn't a street. It has to share a stretch of its block's outline, which needn't be a street.
+- The land around tracts and kept lots is laid out piece by piece, with the streets and corners of the whole block.
+- A corner of a tract or a kept lot that misses the block's outline, a tract or a kept lot by less than 0.003 is taken as rounding, and may move that far to meet it.
+- A repeated lot id or tract name, an unknown block or house type, an outline that touches itself or leaves its block, an overlap, a tract without access, a kept lot that breaks a rule or has no room for its house, and more kept houses than a cap are all reported in one run.
 - A site is refused if it has an unknown field, a repeated name, an outline that touches itself, blocks that overlap, or a street edge that another block runs along. An overlap of less than 0.003 is taken as rounding, and a wedge that's twice as wide may be.
 - Coordinates go up to 100,000,000 either way, and so does `min_area` from 0. Footprints and frontages are 1 to 10,000, and setbacks, strip widths and shares are 0 to 10,000. These ranges keep the arithmetic exact.
