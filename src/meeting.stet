@@ -1,0 +1,98 @@
+// Brings outlines that were drawn by hand to meet their block and each other, where they only miss
+// by rounding.
+import ./borders { tolerance }
+import ./geometry { Bounds, Point, Segment }
+import ./overlaps { lines_near }
+import ./parcel { Parcel, Pin }
+import ./site { Block }
+
+// A block's edges, and the rings in it so far. Those stay put, and a later ring comes to meet them.
+pub type Sketch { edges: List<Segment>, rings: List<(Bounds, List<Segment>)> = [] }
+
+pub fn Sketch.new(block: Block) -> Sketch { Sketch { edges: geometry.edges(block.outline) } }
+
+pub fn Sketch.add(edit self, ring: [Point]) { @rings.push((Bounds.of(ring), geometry.edges(ring))) }
+
+// Returns where each of the ring's corners goes. Two of them may go to the same place.
+pub fn Sketch.meet(self, ring: [Point]) -> List<Point> {
+  bounds = Bounds.of(ring)
+  edges = lines_near(ring, @edges)
+  var lines = List<Segment>()
+  for (other_bounds, other_lines) in @rings {
+    if other_bounds.is_within(tolerance, bounds) { lines.extend(other_lines) }
+  }
+
+  ring.map(corner => meeting_place(corner, edges, lines))
+}
+
+// The block's edges come before the other lines, and a corner before the middle of a line.
+fn meeting_place(corner: Point, edges: [Segment], lines: [Segment]) -> Point {
+  near = [edges, lines].map(all => all.filter(line => not line.keeps_from(corner, tolerance)))
+  var places = List<Point>()
+  for x in corner.x - (tolerance - 1)..corner.x + tolerance {
+    for y in corner.y - (tolerance - 1)..corner.y + tolerance { places.push(Point { x, y }) }
+  }
+
+  places.max_by(place => {
+    distance = Segment { from: corner, to: place }.length_squared()
+    (closeness(place, near[0]), closeness(place, near[1]), -distance)
+  }) else panic("the corner's own place is among them")
+}
+
+fn closeness(place: Point, lines: [Segment]) -> Int {
+  if lines.any(line => line.from == place) { return 2 }
+  if lines.any(line => is_on(line, place)) { 1 } else { 0 }
+}
+
+// A point on a slanted line has to be rounded to the grid, so it may be less than a step away.
+fn is_on(line: Segment, point: Point) -> Bool { not line.keeps_from(point, 1) }
+
+pub fn lies_on(line: Segment, edge: Segment) -> Bool {
+  is_on(edge, line.from) and is_on(edge, line.to) and line.dot(edge) > 0
+}
+
+// Returns the line's ends, and between them the points that are less than `reach` from it, in
+// order.
+pub fn path_through(line: Segment, points: [Point], reach: geometry.Distance) -> List<Point> {
+  bounds = line.bounds()
+  between = points.filter(point => {
+    bounds.is_within(reach, Bounds.of([point]))
+      and Segment { from: point, to: line.from }.dot(Segment { from: point, to: line.to }) < 0
+      and not line.keeps_from(point, reach)
+  })
+
+  // Ties are broken the same way from either end, so that neighbors get the same path.
+  way = if (line.from.x, line.from.y) < (line.to.x, line.to.y) { 1 } else { -1 }
+  in_order = between.sorted_by(point => {
+    (line.dot(Segment { from: line.from, to: point }), way * point.x, way * point.y)
+  })
+
+  [line.from] + in_order + [line.to]
+}
+
+// Returns the ring as a parcel, which knows which of its lines are on the block's outline. A line
+// that's only partly on an edge gains the block's corner there, if that's less than `reach` away.
+pub fn pinned(block: Block, ring: [Point], reach: geometry.Distance) -> Parcel {
+  edges = geometry.edges(block.outline)
+  corners = lines_near(ring, edges).map(edge => edge.from).filter(corner => not ring.has(corner))
+  var pins = List<Pin>()
+  for line in geometry.edges(ring) {
+    is_whole = edges.any(edge => lies_on(line, edge))
+    path = if is_whole { [line.from, line.to] } else { path_through(line, corners, reach) }
+    for i in 0..path.size - 1 {
+      edge = edges.find_where(edge => lies_on(geometry.edge(path, i), edge))
+      if i == 0 or edge is not none or pins[pins.size - 1].edge is not none {
+        pins.push(Pin { at: path[i], edge })
+      }
+    }
+  }
+
+  Parcel { pins }
+}
+
+// Returns how much of the parcel's boundary is on its block's outline.
+pub fn length_on_outline(land: Parcel) -> Int {
+  List
+    .filled_by(land.size(), i => if land.pin(i).edge is none { 0 } else { land.line(i).length() })
+    .sum()
+}
