@@ -1,7 +1,8 @@
 // Judges a finished plan against every rule, whatever made it.
+import ./borders
 import ./geometry { Point, Segment }
 import ./parcel { Parcel }
-import ./plan { BlockPlan, Plan }
+import ./plan { BlockPlan, Plan, Seam }
 import ./site { Block, Site }
 import ./zoning
 
@@ -32,11 +33,17 @@ fn keeps_caps(given: Site, proposed: Plan) -> Bool {
 // Each parcel winds once around its own land and around nothing else. If every line inside the
 // block is walked once each way, those cancel, and the parcels together wind as the lines that
 // remain do. So if those are the block's outline, each spot in it is in exactly one parcel.
-pub fn covers(block: Block, parcels: [Parcel]) -> Bool {
+//
+// The seams are counted too. They may wind either way, but only around spots that are next to a
+// line.
+pub fn covers(block: Block, parcels: [Parcel], seams: [Seam] = []) -> Bool {
+  if not parcels.all(land => geometry.is_outline(land.ring())) or not seams.all(is_thin) {
+    return false
+  }
+
   var inner = Map<Segment, Int>()
   var outer = List.filled(block.outline.size, List<Segment>())
-  for land in parcels {
-    if not geometry.is_outline(land.ring()) { return false }
+  for land in parcels + seams.map(seam => copy seam.land) {
     for i, pin in land.pins {
       match pin.edge {
         none => inner.increment(land.line(i))
@@ -51,6 +58,11 @@ pub fn covers(block: Block, parcels: [Parcel]) -> Bool {
   }
 
   inner.all((line, count) => inner.get(line.reversed()) == count)
+}
+
+// A corner may miss by rounding, and a new corner beside it is then rounded to the grid.
+fn is_thin(seam: Seam) -> Bool {
+  seam.land.pins.all(pin => not seam.along.keeps_from(pin.at, borders.tolerance + 1))
 }
 
 // Returns true if the pieces join up from one end of the edge to the other. A point on a slanted

@@ -58,6 +58,18 @@ test "parcels can't share a line that crosses itself" {
   expect not covers(yard, [left, right])
 }
 
+test "a seam closes a gap or an overlap of rounding, and no wider one" {
+  steps = each(-4..=4)
+  (bottom, top) = (shapes.at(15, 0), shapes.at(15, 25))
+  kink = Point { x: 15_000 + steps, y: 9000 }
+  var left = slice(0, 15)
+  left.pins.insert(2, Pin { at: kink, edge: none })
+  seam = Seam { along: Segment { from: bottom, to: top }, land: Parcel.inland([top, kink, bottom]) }
+  expect covers(yard, [left, slice(15, 40)], [seam]) == (steps.abs() < 4)
+  expect not covers(yard, [left, slice(15, 40)])
+  expect not covers(yard, [left, slice(15, 40)], [seam, seam])
+}
+
 // Some cells of a block that's 3 by 3.
 data Patch { left: Int, bottom: Int, right: Int, top: Int }
 

@@ -26,10 +26,12 @@ pub fn spot_near(block: Block, land: Parcel, position: Int, place: Vector) -> Sp
     }
   }
 
-  // Rounding starts from the block's own edge each time, so that errors can't add up along it.
-  exact = match land.pin(position).edge {
-    some(edge) => geometry.edge(block.outline, edge).closest_to(on_line)
-    none => on_line
+  // Rounding starts from the block's own edge each time, or the fixed land's, so that errors can't
+  // add up along it.
+  exact = match (land.pin(position).edge, land.pin(position).fixed_line) {
+    (some(edge), _) => geometry.edge(block.outline, edge).closest_to(on_line)
+    (none, some(number)) => block.fixed_lines[number].closest_to(on_line)
+    (none, none) => on_line
   }
 
   Spot { position: position.floor_mod(land.size()), at: Point.nearest(exact) }
@@ -77,7 +79,7 @@ fn close(land: Parcel, first: Spot, last: Spot, way_back: [Point]) -> Parcel {
   is_behind = land.line(first.position).dot(geometry.Segment { from: first.at, to: last.at }) < 0
   if passed == 0 and is_behind { passed = land.size() }
 
-  var pins: List<Pin> = [Pin { at: first.at, edge: land.pin(first.position).edge }]
+  var pins: List<Pin> = [Pin { ..land.pin(first.position), at: first.at }]
   for step in 1..=passed { pins.push(land.pin(first.position + step)) }
   if pins[pins.size - 1].at == last.at { pins.truncate(pins.size - 1) }
   pins.push(Pin { at: last.at, edge: none })

@@ -265,3 +265,7 @@ fn edges_clash(ring: [Point], i: Int, j: Int) -> Bool {
 
 // Returns true if the ring is simple and counterclockwise, so that its land is on each edge's left.
 pub fn is_outline(ring: [Point]) -> Bool { is_simple(ring) and double_area(ring) > 0 }
+
+pub fn counterclockwise(ring: [Point]) -> List<Point> {
+  if double_area(ring) < 0 { ring.reversed() } else { ring }
+}

@@ -4,7 +4,8 @@ import ./rulebook
 import ./site { Block }
 
 // A corner of a parcel. If the line to the next pin is on the block's outline, `edge` says where.
-pub data Pin { at: Point, edge: Int? }
+// If it's along a tract or a kept lot, `fixed_line` does.
+pub data Pin { at: Point, edge: Int?, fixed_line: u32? = none }
 
 // The pins go counterclockwise.
 pub data Parcel { pins: List<Pin> }
@@ -14,6 +15,11 @@ pub data Frontage { street: Int, lines: List<Segment> }
 
 pub fn Parcel.whole(block: Block) -> Parcel {
   Parcel { pins: List.filled_by(block.outline.size, i => Pin { at: block.outline[i], edge: i }) }
+}
+
+// None of this parcel's lines is said to be on the block's outline.
+pub fn Parcel.inland(ring: [Point]) -> Parcel {
+  Parcel { pins: ring.map(at => Pin { at, edge: none }) }
 }
 
 pub fn Parcel.size(self) -> Int { @pins.size }

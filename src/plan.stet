@@ -1,5 +1,5 @@
 // What the program proposes for a site.
-import ./geometry { Point }
+import ./geometry { Point, Segment }
 import ./parcel { Parcel }
 
 // `kind` is a position in the site's house types. The corners go counterclockwise, and the front
@@ -16,7 +16,11 @@ pub table Reason | text: Str {
 
 pub data Leftover { parcel: Parcel, reason: Reason }
 
-pub data BlockPlan { lots: List<Lot>, leftovers: List<Leftover> }
+// A gap or an overlap along one line of a tract or a kept lot, which is only rounding. It's never
+// shown, and lets the audit account for every line.
+pub data Seam { along: Segment, land: Parcel }
+
+pub data BlockPlan { lots: List<Lot>, leftovers: List<Leftover>, seams: List<Seam> = [] }
 
 // The blocks are in the site's order.
 pub data Plan { blocks: List<BlockPlan> }

@@ -21,8 +21,17 @@ pub data HouseType { name: Text, width: Length, depth: Length, share: Length, ca
 // Land that can't be built on: a line with a width, or all that's inside an outline.
 pub data Strip { points: List<Point>, is_outline: Bool, width: Length }
 
+// Land that's set aside. Its outline goes either way around, as it was given.
+pub data Tract { name: Text, outline: List<Point> }
+
 // The outline is counterclockwise, and `edges` says what lies along each of its edges.
-pub data Block { name: Text, outline: List<Point>, edges: List<streets.Edge> }
+pub data Block {
+  name: Text,
+  outline: List<Point>,
+  edges: List<streets.Edge>,
+  tracts: List<Tract> = [],
+  fixed_lines: List<Segment> = [],  // what `Pin.fixed_line` refers to, during the layout
+}
 
 pub data Site { rules: Rules, houses: List<HouseType>, blocks: List<Block>, strips: List<Strip> }
 
@@ -63,6 +72,11 @@ pub fn Block.street_length(self, street: Int) -> Int {
   }
 
   length
+}
+
+// Returns the outlines of the land that the layout may not change, each counterclockwise.
+pub fn Block.fixed_rings(self) -> List<List<Point>> {
+  @tracts.map(tract => geometry.counterclockwise(tract.outline))
 }
 
 pub fn Strip.lines(self) -> List<Segment> {

@@ -1,0 +1,206 @@
+// Finds the land that a block's tracts and kept lots leave to be laid out.
+//
+// The block's outline is walked one way, and the fixed land's the other. Wherever two lines run
+// together they cancel, and the lines that remain go around the pieces.
+import ./borders { tolerance }
+import ./geometry { Point, Segment }
+import ./meeting { Sketch, path_through }
+import ./parcel { Parcel, Pin }
+import ./plan { Seam }
+import ./site { Block }
+
+// `fixed_lines` is for `Block.fixed_lines`. The pieces, the seams and the fixed land cover the
+// block.
+pub data Remainder { pieces: List<Parcel>, fixed_lines: List<Segment>, seams: List<Seam> }
+
+// Some fixed land crosses other land near these points.
+pub data Tangle { points: List<Point> }
+
+// A line of a piece, and the block's edge that it's on, if any.
+data Side { line: Segment, edge: Int? }
+
+// How many times each line is walked, after those that are walked both ways have canceled.
+type Walk { counts: Map<Segment, Int> = Map(), seams: List<Seam> = [] }
+
+pub fn of(block: Block) -> Remainder {
+  rings = block.fixed_rings()
+  if rings.is_empty() {
+    return Remainder { pieces: [Parcel.whole(block)], fixed_lines: [], seams: [] }
+  }
+
+  var walk = Walk {}, sketch = Sketch(block), corners = Set<Point>()
+  for ring in rings {
+    met = sketch.meet(ring)
+    sketch.add(met)
+    corners.extend(met)
+    for i, line in geometry.edges(ring) {
+      walk.add(line.reversed())
+      walk.reroute(line.reversed(), [line.to, geometry.edge(met, i).to, met[i], line.from])
+    }
+  }
+
+  outline = outline_through(block, corners.keys())
+  for side in outline { walk.add(side.line) }
+
+  // The closest lines cancel first, so that they aren't bent toward others that are only near.
+  for reach in [1, tolerance, tolerance] { walk.join_up(outline, reach) }
+
+  var pieces = List<Parcel>()
+  for ring in trace(walk.take_sides(outline)) {
+    if geometry.is_outline(ring.ring()) {
+      pieces.push(ring)
+    } else {
+      walk.seams.push(as_seam(ring) else fail Tangle { points: find_knot(ring.ring()) })
+    }
+  }
+
+  fixed_lines = mark_fixed_lines(edit pieces, rings.flat_map(ring => geometry.edges(ring)))
+  Remainder { pieces, fixed_lines, seams: walk.seams }
+}
+
+// Returns the block's outline, with a stop at each of these corners that's on it.
+fn outline_through(block: Block, corners: [Point]) -> List<Side> {
+  var sides = List<Side>()
+  for edge, line in geometry.edges(block.outline) {
+    var path = path_through(line, corners, 1)
+    path.dedup_by(point => line.dot(Segment { from: line.from, to: point }))
+    for i in 0..path.size - 1 { sides.push(Side { line: geometry.edge(path, i), edge }) }
+  }
+
+  sides
+}
+
+fn Walk.add(edit self, line: Segment) {
+  if line.from != line.to and not @remove(line.reversed()) { @counts.increment(line) }
+}
+
+// Returns false if the line isn't walked.
+fn Walk.remove(edit self, line: Segment) -> Bool {
+  count = @counts.get(line) else return false
+  if count > 1 { @counts[line] = count - 1 } else { _ = @counts.swap_remove(line) }
+  true
+}
+
+fn Walk.lines(self) -> List<Segment> {
+  @counts.entry_list().flat_map(entry => List.filled(entry.value, entry.key))
+}
+
+// Walks a path in place of a line that has the same ends, and records the seam between them.
+fn Walk.reroute(edit self, line: Segment, path: [Point]) {
+  if path.all(point => point == line.from or point == line.to) { return }
+  for step in geometry.edges(path) { @add(step) }
+  @seams.push(Seam { along: line, land: Parcel.inland(path.reversed()) })
+}
+
+// Has each of the fixed land's lines stop at the ends of the other lines that run along it.
+fn Walk.join_up(edit self, outline: [Side], reach: geometry.Distance) {
+  lines = @lines()
+  ends = Set.of(lines.map(line => line.from)).keys()
+  on_outline = Set.of(outline.map(side => side.line))
+  for line in lines {
+    if not on_outline.has(line) { @reroute(line, path_through(line, ends, reach)) }
+  }
+}
+
+// Returns the lines that remain. A stretch of the outline that has canceled is fixed land's, and
+// gets a seam with no width, which tells the audit so.
+fn Walk.take_sides(edit self, outline: [Side]) -> List<Side> {
+  var sides = List<Side>()
+  for side in outline {
+    if @remove(side.line) {
+      sides.push(side)
+    } else {
+      pins = [Pin { at: side.line.from, edge: side.edge }, Pin { at: side.line.to, edge: none }]
+      @seams.push(Seam { along: side.line, land: Parcel { pins } })
+    }
+  }
+
+  sides + @lines().map(line => Side { line, edge: none })
+}
+
+// Joins the sides into rings. Where pieces touch at a point, the sharpest left turn parts them.
+fn trace(sides: [Side]) -> List<Parcel> {
+  var ways = Map<Point, List<Side>>()
+  for side in sides { ways.get_or_insert(side.line.from, []).push(side) }
+
+  var rings = List<Parcel>()
+  for start in sides {
+    var path = List<Pin>(), last = start.line
+    var at = start.line.from
+    while edit ways.get(at) is some(onward)
+        and onward.find_max_by(side => geometry.turn(last.vector(), side.line.vector()))
+          is some(best) {
+      next = onward.remove(best)
+      path.push(Pin { at, edge: next.edge })
+      last = next.line
+      at = last.to
+      if path.find_where(pin => pin.at == at) is some(first) {
+        rings.push(Parcel { pins: path.split_off(first) })
+      }
+    }
+  }
+
+  rings
+}
+
+// Lines that should have canceled can leave a ring that's inside out, but no wider than rounding.
+fn as_seam(land: Parcel) -> Seam? {
+  ring = land.ring()
+  from = farthest(ring, ring[0])
+  along = Segment { from, to: farthest(ring, from) }
+  if ring.any(point => along.keeps_from(point, tolerance)) { none } else { Seam { along, land } }
+}
+
+fn farthest(points: [Point], from: Point) -> Point {
+  points.max_by(to => Segment { from, to }.length_squared()) else panic("a ring has points")
+}
+
+// Returns the ends of the ring's lines that cross, or all its points if it's just inside out.
+fn find_knot(ring: [Point]) -> List<Point> {
+  lines = geometry.edges(ring)
+  crossed = lines.filter(line => lines.any(other => line.crosses(other)))
+  if crossed.is_empty() { ring } else { crossed.flat_map(line => [line.from, line.to]) }
+}
+
+// Numbers the pieces' lines that are along fixed land, and returns the line that each one follows.
+fn mark_fixed_lines(edit pieces: [Parcel], drawn: [Segment]) -> List<Segment> {
+  var followed = List<Segment>()
+  for edit land in pieces {
+    for i in 0..land.size() {
+      if land.pins[i].edge is not none { continue }
+      line = land.line(i)
+      land.pins[i].fixed_line = u32(followed.size)
+      original = drawn.first_where(other => {
+        other.dot(line) < 0
+          and [line.from, line.to].all(end => not other.keeps_from(end, tolerance))
+      })
+
+      followed.push(original else line)
+    }
+  }
+
+  followed
+}
+
+// Returns the seams that were made by dividing a piece into these parts. A new corner on slanted
+// fixed land is rounded to the grid, and the fixed land keeps just its own points.
+pub fn seams_around(piece: Parcel, parts: [Parcel]) -> List<Seam> {
+  var stops = Map<u32, List<Point>>()
+  for part in parts {
+    for pin in part.pins {
+      if pin.fixed_line is some(number) { stops.get_or_insert(number, []).push(pin.at) }
+    }
+  }
+
+  var seams = List<Seam>()
+  for i, pin in piece.pins {
+    along = piece.line(i)
+    on_line = stops.get(pin.fixed_line else continue) else panic("the parts cover the piece")
+    path = on_line.sorted_by(to => along.dot(Segment { from: along.from, to })) + [along.to]
+    if path.size > 2 {
+      seams.push(Seam { along, land: Parcel.inland(path.reversed()) })
+    }
+  }
+
+  seams
+}

@@ -1,0 +1,101 @@
+import random
+import ./audit
+import ./cutting
+import ./plat { Plat }
+import ./samples { block }
+import ./shapes { at, rectangle, ring, rotated }
+import ./site { Tract }
+
+fn with_tracts(outline: [Point], rings: [List<Point>]) -> Block {
+  Block { ..block(outline), tracts: rings.map(ring => Tract { name: "Park", outline: ring }) }
+}
+
+fn is_covered(within: Block, pieces: [Parcel], seams: [Seam]) -> Bool {
+  audit.covers(within, within.fixed_rings().map(ring => Parcel.inland(ring)) + pieces, seams)
+}
+
+fn pieces_of(within: Block) -> List<Parcel> {
+  rest = of(within)
+  expect is_covered(within, rest.pieces, rest.seams)
+  rest.pieces
+}
+
+test "a tract leaves a notch, whose other lines are still the block's edges" {
+  park = ring([(30, 0), (60, 0), (60, 20), (30, 20)])
+  [land] = pieces_of(with_tracts(rectangle(90, 50), [each(copy park, park.reversed())]))
+    else panic("it's one piece")
+  expect land.ring()
+    == ring([(0, 0), (30, 0), (30, 20), (60, 20), (60, 0), (90, 0), (90, 50), (0, 50)])
+  expect land.pins.map(pin => pin.edge else -1) == [0, -1, -1, -1, 0, 1, 2, 3]
+}
+
+test "land that only touches at a point is in separate pieces" {
+  wedge = ring([(30, 0), (60, 0), (45, 50)])
+  expect pieces_of(with_tracts(rectangle(90, 50), [wedge])).size == 2
+
+  tips = [ring([(30, 0), (60, 0), (45, 20)]), ring([(60, 50), (30, 50), (45, 20)])]
+  expect pieces_of(with_tracts(rectangle(90, 50), tips)).size == 2
+}
+
+test "a block that's all fixed leaves nothing" {
+  expect pieces_of(with_tracts(rectangle(90, 50), [rectangle(90, 50)])).is_empty()
+}
+
+test "a gap of less than 0.003 is closed, and a wider one is land" {
+  gap = each(-2..=4)
+  second = ring([(30, 0), (90, 0), (90, 50), (30, 50)])
+    .map(point => if point.x == 30_000 { Point { ..point, x: point.x + gap } } else { point })
+  pieces = pieces_of(with_tracts(rectangle(90, 50), [rectangle(30, 50), second]))
+  expect pieces.size == if gap < 3 { 0 } else { 1 }
+}
+
+test "tracts that truly cross are a tangle" {
+  across = ring([(0, 20), (60, 20), (60, 30), (0, 30)])
+  upright = ring([(30, 0), (40, 0), (40, 40), (30, 40)])
+  expect of(with_tracts(rectangle(90, 50), [across, upright])) fails Tangle { .. }
+}
+
+// Each of the two rows is cut at its own places, so corners land in the middle of others' lines.
+test "any plots of a slanted block, drawn a step out, leave just the land of the others" (
+  seed: u32,
+  degrees: u8,
+) {
+  var rng = random.new(seed), plots = List<List<Point>>(), free_area = 0
+  for (bottom, top) in [(0, 20), (20, 40)] {
+    var left = 0
+    while left < 90 {
+      right = min(left + 5 * rng.between(1, 6), 90)
+      corners = rotated(ring([(left, bottom), (right, bottom), (right, top), (left, top)]), degrees)
+      if rng.chance(0.6) {
+        plots.push(corners.map(point => Point { ..point, x: point.x + rng.below(2) }))
+      } else {
+        free_area += (right - left) * 20
+      }
+
+      left = right
+    }
+  }
+
+  pieces = pieces_of(with_tracts(rotated(rectangle(90, 40), degrees), plots))
+  areas = pieces.map(land => F64(land.double_area()) / 2e6)
+  expect (areas.sum() - F64(free_area)).abs() < 1.0 and areas.all(area => area > 99.0)
+}
+
+test "cuts that end on a slanted tract stay within a step of it" (degrees: u8) {
+  park = rotated(ring([(0, 20), (900, 20), (900, 40), (0, 40)]), degrees)
+  given = with_tracts(rotated(rectangle(900, 40), degrees), [park])
+  rest = of(given)
+  within = Block { ..given, fixed_lines: rest.fixed_lines }
+  var drawn = Plat.of(rest.pieces[0])
+  for x in 1..90 {
+    land = copy drawn.pieces[0].parcel
+    position = land.pins.find_where(pin => pin.edge == 0) else panic("it's on the street")
+    from = cutting.spot_near(within, land, position, rotated([at(10 * x, 0)], degrees)[0].vector())
+    cut = cutting.cut_across(within, land, from, geometry.left_of(land.line(position).direction()))
+      else panic("the cut goes inward")
+    expect drawn.split(0, cut) is not none and not geometry.edge(park, 0).keeps_from(cut.to.at, 1)
+  }
+
+  parts = drawn.pieces.map(piece => copy piece.parcel)
+  expect is_covered(within, parts, rest.seams + seams_around(rest.pieces[0], parts))
+}
