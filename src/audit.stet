@@ -16,8 +16,13 @@ pub fn is_sound(given: Site, proposed: Plan) -> Bool {
 }
 
 fn is_block_sound(given: Site, block: Block, proposed: BlockPlan) -> Bool {
-  covers(block, proposed.parcels())
+  covers(block, all_land(block, proposed), proposed.seams)
     and proposed.lots.all(lot => zoning.find_breach(given, block, lot) is none)
+}
+
+// Returns the block's land as it's shown.
+pub fn all_land(block: Block, proposed: BlockPlan) -> List<Parcel> {
+  block.fixed_rings().map(ring => Parcel.inland(ring)) + proposed.parcels()
 }
 
 fn keeps_caps(given: Site, proposed: Plan) -> Bool {

@@ -269,3 +269,8 @@ pub fn is_outline(ring: [Point]) -> Bool { is_simple(ring) and double_area(ring)
 pub fn counterclockwise(ring: [Point]) -> List<Point> {
   if double_area(ring) < 0 { ring.reversed() } else { ring }
 }
+
+// Drops each point that's the same as the next, such as one that closes the ring.
+pub fn without_repeats(ring: [Point]) -> List<Point> {
+  edges(ring).filter(line => line.from != line.to).map(line => line.from)
+}

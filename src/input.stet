@@ -2,7 +2,7 @@
 import json { Json }
 import ./borders
 import ./geometry { Bounds, Point, grid_per_unit }
-import ./site { Block, HouseType, Rules, Setbacks, Site, Strip }
+import ./site { Block, HouseType, Rules, Setbacks, Site, Strip, Tract }
 import ./streets
 
 pub data InvalidSite { message: Text }
@@ -38,9 +38,18 @@ data SetbacksEntry {
 }
 
 data HouseEntry { name: Name, width: Span, depth: Span, share: Amount, cap: Cap? }
-data BlockEntry { name: Name, outline: List<Pair>, not_street: List<Int> = [] }
+
+data BlockEntry {
+  name: Name,
+  outline: List<Pair>,
+  not_street: List<Int> = [],
+  tracts: List<TractEntry> = [],
+}
+
+data TractEntry { name: Name, outline: List<Pair> }
 data StripEntry { line: List<Pair>?, width: Amount?, outline: List<Pair>? }
 
+// The tracts are left as they were drawn, for `fixing` to check.
 pub fn read_site(source: [u8]) -> Site {
   claim if succeeds { result.has_distinct_house_names() }
 
@@ -89,6 +98,8 @@ fn to_grid(units: F64) -> Int {
 fn to_points(pairs: [Pair]) -> List<Point> {
   pairs.map(((x, y)) => Point { x: to_grid(x), y: to_grid(y) })
 }
+
+fn to_ring(pairs: [Pair]) -> List<Point> { geometry.without_repeats(to_points(pairs)) }
 
 fn read_rules(entry: RulesEntry) -> Rules {
   setbacks = Setbacks {
@@ -139,7 +150,8 @@ fn read_block(entry: BlockEntry, corner_radius: Int) -> Block {
   outline = lines.map(((line, _)) => line.from)
   check_outline("block {entry.name}", outline)
   edges = streets.classify(outline, lines.map(((_, is_street)) => is_street), corner_radius)
-  Block { name: entry.name, outline, edges }
+  tracts = entry.tracts.map(tract => Tract { name: tract.name, outline: to_ring(tract.outline) })
+  Block { name: entry.name, outline, edges, tracts }
 }
 
 fn check_outline(owner: Str, outline: [Point]) {
@@ -190,8 +202,7 @@ fn read_strip(index: Int, entry: StripEntry) -> Strip {
       Strip { points, is_outline: false, width: to_grid(width) }
     }
     (none, none, some(outline)) => {
-      lines = geometry.edges(to_points(outline)).filter(line => line.from != line.to)
-      points = lines.map(line => line.from)
+      points = to_ring(outline)
       check_outline(owner, points)
       Strip { points, is_outline: true, width: 0 }
     }

@@ -6,6 +6,7 @@ import ./mix { Tally }
 import ./parcel { Parcel }
 import ./plan { BlockPlan, Leftover, Plan, Reason }
 import ./plat { Plat }
+import ./remainder
 import ./scraps
 import ./site { Block, HouseType, Site }
 import ./zoning
@@ -13,7 +14,10 @@ import ./zoning
 pub fn subdivide(given: Site) -> Plan {
   // The search is free to guess, since nothing gets past the audit below.
   claim result.blocks.size == given.blocks.size
-  claim every i, block in given.blocks { audit.covers(block, result.blocks[i].parcels()) }
+  claim every i, block in given.blocks {
+    audit.covers(block, audit.all_land(block, result.blocks[i]), result.blocks[i].seams)
+  }
+
   claim every i, block in given.blocks {
     every lot in result.blocks[i].lots { zoning.find_breach(given, block, lot) is none }
   }
@@ -27,29 +31,49 @@ pub fn subdivide(given: Site) -> Plan {
   proposed
 }
 
-fn propose(given: Site) -> Plan {
-  surroundings = given.blocks.map(block => around(given, block))
-  var drawings = given.blocks.map(block => Plat(block)), tally = Tally(given.houses)
+// One piece of the land that's not fixed, which is laid out by itself. In most blocks, it's all of
+// it.
+data Field { block: Int, land: Parcel, drawn: Plat }
 
-  // The second round lets the early blocks make up for what the later ones couldn't fit.
-  for _ in 0..min(given.blocks.size, 2) {
-    for i, block in given.blocks {
-      improve(edit drawings[i], surroundings[i], block, Parcel.whole(block), edit tally)
+fn propose(given: Site) -> Plan {
+  var surroundings = List<Site>(), fields = List<Field>(), blocks = List<BlockPlan>()
+  for i, block in given.blocks {
+    rest = remainder.of(block) catch _ { panic("`fixing` has traced this land") }
+    surroundings.push(around(given, Block { ..copy block, fixed_lines: rest.fixed_lines }))
+    for land in rest.pieces { fields.push(Field { block: i, land, drawn: Plat.of(land) }) }
+    blocks.push(BlockPlan { lots: [], leftovers: [], seams: rest.seams })
+  }
+
+  // The second round lets the early fields make up for what the later ones couldn't fit.
+  var tally = Tally(given.houses)
+  for _ in 0..min(fields.size, 2) {
+    for edit field in fields {
+      near = surroundings[field.block]
+      improve(edit field.drawn, near, near.blocks[0], field.land, edit tally)
     }
   }
 
-  // A house that one block has given up may fit on another's land.
+  // A house that one field has given up may fit on another's land.
   loop {
     before = copy tally
-    for i, block in given.blocks {
-      scraps.tidy(edit drawings[i], surroundings[i], block, edit tally)
+    for edit field in fields {
+      near = surroundings[field.block]
+      scraps.tidy(edit field.drawn, near, near.blocks[0], edit tally)
     }
 
     if tally == before { break }
   }
 
-  blocks =
-    List.filled_by(drawings.size, i => finish(surroundings[i], given.blocks[i], drawings[i], tally))
+  for field in fields {
+    near = surroundings[field.block]
+    finish(edit blocks[field.block], near, near.blocks[0], field, tally)
+  }
+
+  // Lots are listed a street at a time, counterclockwise around the block.
+  for i, block in given.blocks {
+    blocks[i].lots.sort_by(lot => (lot.street, position_on_outline(block, lot.parcel, lot.street)))
+  }
+
   Plan { blocks }
 }
 
@@ -78,10 +102,9 @@ fn around(given: Site, block: Block) -> Site {
   Site { rules: given.rules, houses: given.houses, blocks: [block], strips }
 }
 
-// Lots are listed a street at a time, counterclockwise around the block.
-fn finish(given: Site, block: Block, drawn: Plat, tally: Tally) -> BlockPlan {
-  var done = BlockPlan { lots: [], leftovers: [] }
-  for piece in drawn.pieces {
+// Adds a field's lots and leftovers to its block's plan.
+fn finish(edit done: BlockPlan, given: Site, block: Block, field: Field, tally: Tally) {
+  for piece in field.drawn.pieces {
     if piece.purpose is none {
       reason = why_left(given, block, piece.parcel, tally)
       done.leftovers.push(Leftover { parcel: piece.parcel, reason })
@@ -90,8 +113,8 @@ fn finish(given: Site, block: Block, drawn: Plat, tally: Tally) -> BlockPlan {
     }
   }
 
-  done.lots.sort_by(lot => (lot.street, position_on_outline(block, lot.parcel, lot.street)))
-  done
+  parts = field.drawn.pieces.map(piece => copy piece.parcel)
+  done.seams.append(remainder.seams_around(field.land, parts))
 }
 
 fn position_on_outline(block: Block, land: Parcel, street: Int) -> (Int, Int) {

@@ -3,6 +3,7 @@ import cli
 import io
 import system
 import ./drawing
+import ./fixing
 import ./input
 import ./layout
 import ./report { Report }
@@ -28,7 +29,11 @@ fn complain(exit_code: u8, message: Str) -> u8 {
 fn main() -> u8 {
   options = cli.read<Options>("lots") catch e { return cli.report(e) }
   source = io.reader_or_stdin(options.site.path()).read_all() catch e { return complain(2, "{e}") }
-  given = input.read_site(source) catch e { return complain(1, e.message) }
+  drawn = input.read_site(source) catch e { return complain(1, e.message) }
+  given = fixing.fix(drawn) catch faults {
+    for line in faults.lines() { _ = complain(1, line) }
+    return 1
+  }
 
   proposed = layout.subdivide(given)
   output = match options.format {

@@ -3,7 +3,7 @@ import json { Json }
 import unicode
 import ./geometry { Point }
 import ./plan { Lot, Plan, Reason }
-import ./site { Block, Site }
+import ./site { Block, Site, Tract }
 
 // One unit of a Measure is one grid step.
 pub type Measure = Decimal(3)
@@ -13,10 +13,12 @@ pub type Outline = List<(Measure, Measure)>
 
 pub data Report is Json {
   lots: List<LotEntry>,
+  tracts: List<TractEntry> = [],
   leftovers: List<LeftoverEntry>,
   mix: List<MixEntry>,
   homes: Int,
   lot_area: Area,
+  tract_area: Area = 0.0,
   leftover_area: Area,
 }
 
@@ -31,6 +33,7 @@ pub data LotEntry is Json {
   footprint: Outline,
 }
 
+pub data TractEntry is Json { name: Text, block: Text, area: Area, outline: Outline }
 pub data LeftoverEntry is Json { block: Text, reason: Reason, area: Area, outline: Outline }
 
 pub data MixEntry is Json {
@@ -104,10 +107,16 @@ pub fn Report.new(given: Site, proposed: Plan) -> Report {
   homes = lots.size
   Report {
     lots,
+    tracts: given.blocks.flat_map(block => block.tracts.map(tract => tract_entry(block, tract))),
     leftovers,
     mix,
     homes,
     lot_area: to_area(in_lots),
+    tract_area: to_area(
+      given.blocks.sum(
+        block => block.tracts.sum(tract => geometry.double_area(tract.outline).abs())
+      )
+    ),
     leftover_area: to_area(left_over),
   }
 }
@@ -126,6 +135,15 @@ fn lot_entry(given: Site, block: Block, position: Int, lot: Lot) -> LotEntry {
   }
 }
 
+fn tract_entry(block: Block, tract: Tract) -> TractEntry {
+  TractEntry {
+    name: tract.name,
+    block: block.name,
+    area: to_area(geometry.double_area(tract.outline).abs()),
+    outline: to_outline(tract.outline),
+  }
+}
+
 fn to_outline(ring: [Point]) -> Outline {
   ring.map(point => (Measure.units(point.x), Measure.units(point.y)))
 }
@@ -140,16 +158,18 @@ fn to_percent(part: Int, whole: Int) -> Percent {
   Percent.from_ratio(part * 100, whole, :half_up) else panic("a part is at most the whole")
 }
 
-// Each lot, leftover and house type is on a line of its own.
+// Each lot, tract, leftover and house type is on a line of its own.
 pub fn Report.json(self) -> Text {
-  members = [
-    "\"lots\": {json_lines(@lots)}",
+  var members: List<Text> = ["\"lots\": {json_lines(@lots)}"]
+  if not @tracts.is_empty() { members.push("\"tracts\": {json_lines(@tracts)}") }
+  members.append([
     "\"leftovers\": {json_lines(@leftovers)}",
     "\"mix\": {json_lines(@mix)}",
     "\"homes\": {@homes}",
     "\"lot_area\": {@lot_area}",
-    "\"leftover_area\": {@leftover_area}",
-  ]
+  ])
+  if not @tracts.is_empty() { members.push("\"tract_area\": {@tract_area}") }
+  members.push("\"leftover_area\": {@leftover_area}")
   "\{\n  {members.join(",\n  ")}\n}\n"
 }
 
@@ -164,6 +184,11 @@ pub fn Report.text(self) -> Text {
     [:left, :left, :left, :right, :right],
     @lots.map(lot => lot.cells()),
   )
+  tracts = section(
+    ["Tract", "Block", "Area", "Outline"],
+    [:left, :left, :right],
+    @tracts.map(tract => tract.cells()),
+  )
   leftovers = section(
     ["Leftover in", "Reason", "Area", "Outline"],
     [:left, :left, :right],
@@ -174,13 +199,15 @@ pub fn Report.text(self) -> Text {
     [:left, :right, :right, :right, :right],
     @mix.map(entry => entry.cells()),
   )
-  "{lots}{leftovers}{mix}{@summary()}\n"
+  "{lots}{tracts}{leftovers}{mix}{@summary()}\n"
 }
 
 fn LotEntry.cells(self) -> List<Text> {
   corner = if @is_corner { "yes" } else { "" }
   [@id, @house, corner, "{@frontage}", "{@area}", outline_text(@outline)]
 }
+
+fn TractEntry.cells(self) -> List<Text> { [@name, @block, "{@area}", outline_text(@outline)] }
 
 fn LeftoverEntry.cells(self) -> List<Text> {
   [@block, @reason.text, "{@area}", outline_text(@outline)]
@@ -192,7 +219,9 @@ fn MixEntry.cells(self) -> List<Text> {
 }
 
 pub fn Report.summary(self) -> Text {
-  "{@homes.with_noun("home", "homes")}. Lots cover {@lot_area}, and {@leftover_area} is left over."
+  tracts = if @tracts.is_empty() { "" } else { " tracts cover {@tract_area}," }
+  homes = @homes.with_noun("home", "homes")
+  "{homes}. Lots cover {@lot_area},{tracts} and {@leftover_area} is left over."
 }
 
 fn section(headings: List<Text>, alignments: [unicode.Align], rows: List<List<Text>>) -> Text {

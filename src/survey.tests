@@ -8,8 +8,10 @@ import ./tape { step, turn, units }
 
 fn outline_of(block: Block) -> List<Place> { tape.given_places(block.outline[0], block.outline) }
 
+// An outline that was drawn by hand may go either way around.
 fn places(block: Block, outline: report.Outline) -> List<Place> {
-  tape.places(block.outline[0], outline)
+  ring = tape.places(block.outline[0], outline)
+  if area(ring) < 0.0 { ring.reversed() } else { ring }
 }
 
 pub fn inspect(given: Site, printed: Report) {
@@ -18,11 +20,15 @@ pub fn inspect(given: Site, printed: Report) {
     leftovers = printed.leftovers.filter(leftover => leftover.block == block.name)
     parcels = lots.map(lot => places(block, lot.outline))
       + leftovers.map(leftover => places(block, leftover.outline))
+      + printed.tracts
+        .filter(tract => tract.block == block.name)
+        .map(tract => places(block, tract.outline))
     inspect_cover(outline_of(block), parcels)
     inspect_corners(given, block)
     inspect_street_numbers(block)
     for position, lot in lots {
       expect lot.id == "{block.name}-{position + 1}"
+      expect area(tape.places(block.outline[0], lot.outline)) > 0.0
       inspect_land(given, block, lot)
       inspect_house(given, block, lot)
     }
@@ -30,8 +36,18 @@ pub fn inspect(given: Site, printed: Report) {
     for leftover in leftovers { inspect_leftover(given, block, printed, leftover) }
   }
 
+  inspect_tracts(given, printed)
   inspect_totals(given, printed)
   inspect_mix(given, printed)
+}
+
+fn inspect_tracts(given: Site, printed: Report) {
+  names =
+    given.blocks.flat_map(block => block.tracts.map(tract => (copy block.name, copy tract.name)))
+  expect printed.tracts.map(tract => (copy tract.block, copy tract.name)) == names
+  areas = printed.tracts.map(tract => area(places(block_named(given, tract.block), tract.outline)))
+  for i, tract in printed.tracts { expect is_rounded_down(tract.area, areas[i]) }
+  expect is_rounded_down(printed.tract_area, areas.sum())
 }
 
 fn homes_of(printed: Report, kind: HouseType) -> Int {
@@ -243,7 +259,7 @@ fn inspect_land(given: Site, block: Block, lot: LotEntry) {
 
 fn inspect_house(given: Site, block: Block, lot: LotEntry) {
   ring = places(block, lot.outline)
-  house = places(block, lot.footprint)
+  house = tape.places(block.outline[0], lot.footprint)
   kind = given.houses.first_where(kind => kind.name == lot.house) else panic("no such house type")
   (width, depth) = (units(kind.width), units(kind.depth))
   for i, wall in lines(house) {
@@ -308,7 +324,7 @@ fn setback(setbacks: Setbacks, frontage: Stretch, line: Line, street: Int?) -> F
 
 // Whether a house fits is a search, so a reason is only questioned where the answer is plain.
 fn inspect_leftover(given: Site, block: Block, printed: Report, leftover: LeftoverEntry) {
-  ring = places(block, leftover.outline)
+  ring = tape.places(block.outline[0], leftover.outline)
   expect is_rounded_down(leftover.area, area(ring))
   expect (leftover.reason == :no_street) == stretches(block, ring).is_empty()
 
