@@ -1,9 +1,10 @@
 // Draws a plan as an SVG picture, with north up.
 import markup
+import vectors
 import ./geometry { Bounds, Point }
 import ./plan { Lot, Plan }
 import ./report { Report }
-import ./site { Site, Strip }
+import ./site { Site, Strip, Tract }
 
 // Sizes in the picture, in pixels.
 const map_size = 1400.0
@@ -12,6 +13,7 @@ const legend_line = 26.0
 const least_width = 700.0
 
 const leftover_color = "#b5cfa0"
+const tract_color = "#5fae6b"
 
 const colors: List<Text> = [
   "#e69f00", "#009e73", "#cc79a7", "#d55e00", "#7a68c4", "#b8a900", "#8c613c", "#1b5e7a",
@@ -61,6 +63,28 @@ fn View.house(self, lot: Lot, number: Int) -> Html {
     """
 }
 
+// The name goes in the middle of the widest level line across the tract, of those that are tried.
+fn View.tract_name(self, tract: Tract) -> Html {
+  bounds = Bounds.of(tract.outline)
+  var spans = List<(F64, F64, F64)>()
+  for tenths in [5, 3, 7, 1, 9] {
+    y = F64(bounds.bottom) + F64((bounds.top - bounds.bottom) * tenths) / 10.0
+    crossings = geometry.edges(tract.outline)
+      .filter(line => (F64(line.from.y) > y) != (F64(line.to.y) > y))
+      .map(line => F64(line.from.x) + line.vector().x * (y - F64(line.from.y)) / line.vector().y)
+      .sorted_by(x => x)
+    for ends in crossings.chunks(2) { spans.push((ends[0], ends[1], y)) }
+  }
+
+  (left, right, y) = spans.min_by(span => span.0 - span.1) else panic("a tract has some land")
+  middle = Point.nearest(vectors.vec2((left + right) / 2.0, y))
+  """
+    <text x='{@x(middle).to_fixed(2)}' y='{(@y(middle) + 5.0).to_fixed(2)}' font-size='16'
+      text-anchor='middle'>{tract.name}</text>
+
+    """
+}
+
 fn label(x: F64, y: F64, words: Str) -> Html {
   "<text x='{x.to_fixed(2)}' y='{y.to_fixed(2)}' font-size='16'>{words}</text>\n"
 }
@@ -74,6 +98,11 @@ pub fn draw(given: Site, proposed: Plan) -> Text {
   for i, block in given.blocks {
     for leftover in proposed.blocks[i].leftovers {
       land.push(view.polygon(leftover.parcel.ring(), leftover_color, "#555", 0.7))
+    }
+
+    for tract in block.tracts {
+      land.push(view.polygon(tract.outline, tract_color, "#555", 0.7))
+      names.push(view.tract_name(tract))
     }
 
     for position, lot in proposed.blocks[i].lots {
@@ -111,6 +140,7 @@ fn legend(summary: Report, top: F64) -> List<Html> {
     entries.push((color_of(kind), words))
   }
 
+  if not summary.tracts.is_empty() { entries.push((tract_color, "Tracts")) }
   entries.append([
     (leftover_color, "Leftover land"),
     ("#9ccaea", "Drainage"),

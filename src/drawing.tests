@@ -36,3 +36,14 @@ test "a name can't make the picture unreadable as XML" {
   given = Site { ..site_of(rectangle(70, 35)), houses: [house("Ash\u{b}Oak", 8, 10, 1)] }
   expect draw(given, layout.subdivide(given)).contains(">Ash\u{fffd}Oak: ")
 }
+
+test "a tract has its own color, and its name on its own land" {
+  var given = site_of(rectangle(70, 35))
+  bent = shapes.ring([(0, 0), (70, 0), (70, 7), (7, 7), (7, 35), (0, 35)])
+  given.blocks[0].tracts = [Tract { name: "Duck & Dell", outline: bent }]
+  drawn = draw(given, layout.subdivide(given))
+  expect drawn.contains("170.00,30.00 30.00,30.00' fill='{tract_color}'")
+  (_, some(rest)) = drawn.cut_text("<text x='730.00' y='665.00'") else panic("no name")
+  expect rest.cut_text("</text>").0.ends_with(">Duck &amp; Dell")
+  expect drawn.contains(">Tracts<") and not picture().contains(tract_color)
+}
