@@ -12,13 +12,13 @@ import ./site { Block, Rules, Setbacks, Site, Strip }
 // A line that a house has to stay `distance` away from.
 pub data Limit { line: Segment, distance: Distance }
 
-pub table Breach {
-  short_frontage
-  too_small
-  wrong_house
-  in_setback
-  on_drainage
-  cut_off
+pub table Breach | text: Str {
+  short_frontage | "has less than the minimum frontage"
+  too_small      | "has less than the minimum area"
+  wrong_house    | "needs a footprint of its type's size, counterclockwise from a front wall that faces its street"
+  in_setback     | "has its house in a setback, or outside the lot"
+  on_drainage    | "has its house on a drainage strip, or in its setback"
+  cut_off        | "has its house behind a narrow neck"
 }
 
 // Returns the first rule that the lot breaks.
