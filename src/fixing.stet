@@ -1,10 +1,13 @@
 // Checks the land that's fixed by hand, and fits it into its blocks.
 import ./borders { tolerance }
 import ./geometry { Bounds, Point }
+import ./keeping { Request, Verdict }
 import ./meeting { Sketch }
 import ./overlaps
+import ./parcel { Parcel }
 import ./remainder
-import ./site { Block, Site, Tract }
+import ./site { Block, KeptLot, Site, Tract }
+import ./zoning
 
 // What's wrong with each faulty lot or tract, by a label such as "tract Park".
 pub type Faults { by_label: Map<Text, List<Text>> = Map() }
@@ -23,17 +26,49 @@ data Plot { label: Text, ring: List<Point> }
 // A block's fixed land so far.
 type Fitting { sketch: Sketch, plots: List<Plot> = [] }
 
-// Returns the site with its tracts in place, or fails with every fault.
-pub fn fix(given: Site) -> Site {
+// Returns the site with its tracts and these lots in place, or fails with every fault.
+pub fn fix(given: Site, requests: [Request] = []) -> Site {
   var faults = Faults {}
   for name in repeated(given.blocks.flat_map(block => block.tracts.map(tract => copy tract.name))) {
     faults.add("tract {name}", "is listed more than once")
   }
 
+  check_names(given, requests, edit faults)
   var blocks = List<Block>()
-  for block in given.blocks { blocks.push(fix_block(block, edit faults)) }
+  for block in given.blocks {
+    on_block = requests.filter(request => request.block == block.name)
+    blocks.push(fix_block(given, block, on_block, edit faults))
+  }
+
+  check_caps(given, requests, edit faults)
   if not faults.by_label.is_empty() { fail faults }
   Site { ..given, blocks }
+}
+
+fn check_names(given: Site, requests: [Request], edit faults: Faults) {
+  for id in repeated(requests.map(request => copy request.id)) {
+    faults.add("lot {id}", "is listed more than once")
+  }
+
+  for request in requests {
+    if not given.blocks.any(block => block.name == request.block) {
+      faults.add("lot {request.id}", "is in an unknown block, {request.block}")
+    }
+
+    if not given.houses.any(house => house.name == request.house) {
+      faults.add("lot {request.id}", "has an unknown house type, {request.house}")
+    }
+  }
+}
+
+fn check_caps(given: Site, requests: [Request], edit faults: Faults) {
+  for house in given.houses {
+    count = requests.count(request => request.house == house.name)
+    if house.cap is some(cap) and count > cap {
+      lots = count.with_noun("kept lot", "kept lots")
+      faults.add("house type {house.name}", "is on {lots}, and its cap is {cap}")
+    }
+  }
 }
 
 fn repeated(names: [Text]) -> List<Text> {
@@ -42,12 +77,13 @@ fn repeated(names: [Text]) -> List<Text> {
   counts.keys().filter(name => counts[name] > 1)
 }
 
-fn fix_block(block: Block, edit faults: Faults) -> Block {
+fn fix_block(given: Site, block: Block, requests: [Request], edit faults: Faults) -> Block {
   var fitting = Fitting { sketch: Sketch(block) }, fixed = Block { ..block, tracts: [] }
   for tract in block.tracts {
     fixed.tracts.push(fitting.add_tract(block, tract, edit faults) else continue)
   }
 
+  fixed.kept = fitting.add_lots(given, block, requests, edit faults)
   fitting.check_overlaps(edit faults)
   if fitting.plots.all(plot => not faults.by_label.has(plot.label)) {
     fitting.check_remainder(fixed, edit faults)
@@ -59,13 +95,89 @@ fn fix_block(block: Block, edit faults: Faults) -> Block {
 fn Fitting.add_tract(edit self, block: Block, tract: Tract, edit faults: Faults) -> Tract? {
   label = "tract {tract.name}"
   drawn = try @ring_in(block, label, tract.outline, edit faults)
-  ring = @met(drawn)
+  ring = met(@sketch, drawn)
   if meeting.length_on_outline(meeting.pinned(block, ring, tolerance)) <= 2 * tolerance {
     faults.add(label, "has no access, since it shares no stretch of its block's outline")
   }
 
   @add(label, ring)
   Tract { name: tract.name, outline: in_direction_of(tract.outline, ring) }
+}
+
+// One way to take a kept lot's outline. `ring` is its own points, counterclockwise.
+data Reading { ring: List<Point>, verdict: Verdict }
+
+// Returns the lawful lots, in the order given.
+fn Fitting.add_lots(
+  edit self,
+  given: Site,
+  block: Block,
+  requests: [Request],
+  edit faults: Faults,
+) -> List<KeptLot> {
+  var readings = Map<Int, Reading>()
+  for i, request in requests {
+    ring = @ring_in(block, "lot {request.id}", request.outline, edit faults) else continue
+    if given.houses.any(house => house.name == request.house) {
+      readings[i] = read_lot(given, block, ring, request)
+    } else {
+      @add("lot {request.id}", ring)
+    }
+  }
+
+  // A lot that's lawful as it's drawn goes first, so that the others can gain by coming to meet it.
+  for i in readings.keys()
+      .sorted_by(i => (not readings[i].is_lawful(), requests[i].footprint is none)) {
+    readings[i] = @settle(given, block, readings[i], requests[i])
+    @add("lot {requests[i].id}", readings[i].ring)
+  }
+
+  var kept = List<KeptLot>()
+  for i, reading in readings {
+    Request { id, outline, .. } = requests[i]
+    if reading.verdict.fault() is some(fault) { faults.add("lot {id}", fault) }
+    if reading.verdict is :lawful(lot) {
+      kept.push(KeptLot { id, outline: in_direction_of(outline, reading.ring), lot })
+    }
+  }
+
+  kept
+}
+
+fn Reading.is_lawful(self) -> Bool { @verdict is :lawful(_) }
+
+// A lot isn't moved if that would make it unlawful. Nor is a lawful one with a footprint, which may
+// be from a printed plan, and has to come back exactly however near its corners are to other land.
+fn Fitting.settle(self, given: Site, block: Block, drawn: Reading, request: Request) -> Reading {
+  if drawn.is_lawful() and request.footprint is not none { return drawn }
+
+  ring = met(@sketch, drawn.ring)
+  if ring == drawn.ring { return drawn }
+  moved = read_lot(given, block, ring, request)
+  if moved.is_lawful() { moved } else { drawn }
+}
+
+// A line that runs just off the block's outline is always moved onto it, or a lot could dodge the
+// rules for a corner. A printed lot may only graze the outline, for less than this many steps.
+const least_run = 100
+
+fn read_lot(given: Site, block: Block, drawn: [Point], request: Request) -> Reading {
+  var ring = copy drawn, land = meeting.pinned(block, drawn, 1)
+  moved = met(Sketch(block), drawn)
+  moved_land = meeting.pinned(block, moved, tolerance)
+  if meeting.length_on_outline(moved_land) >= meeting.length_on_outline(land) + least_run {
+    (ring, land) = (moved, moved_land)
+  }
+
+  kind = given.houses.find_where(house => house.name == request.house) else panic("it's known")
+  var verdict = keeping.judge(given, block, land, kind, request)
+
+  // The block's points can add a sliver to the parcel that isn't in the printed area.
+  if verdict is :lawful(_) and not zoning.is_large_enough(given.rules, Parcel.inland(ring)) {
+    verdict = :breaks(:too_small)
+  }
+
+  Reading { ring, verdict }
 }
 
 // Returns the outline counterclockwise, unless it can't be any land of this block.
@@ -91,8 +203,8 @@ fn Fitting.ring_in(
 }
 
 // Returns the ring with its corners moved to meet what's there, unless it's too fine for that.
-fn Fitting.met(self, ring: [Point]) -> List<Point> {
-  moved = geometry.without_repeats(@sketch.meet(ring))
+fn met(sketch: Sketch, ring: [Point]) -> List<Point> {
+  moved = geometry.without_repeats(sketch.meet(ring))
   if geometry.is_outline(moved) { moved } else { ring }
 }
 

@@ -21,8 +21,8 @@ fn surveyed(drawn: Site) -> Report {
   printed
 }
 
-fn faults_of(drawn: Site) -> List<Text> {
-  _ = fix(drawn) catch faults { return faults.lines() }
+fn faults_of(drawn: Site, requests: [Request] = []) -> List<Text> {
+  _ = fix(drawn, requests) catch faults { return faults.lines() }
   []
 }
 
@@ -78,5 +78,87 @@ test "every faulty tract gets one line" {
     "tract Stray leaves block A, and overlaps tract Island",
     "tract Island has no access, since it shares no stretch of its block's outline, and overlaps tract Stray",
     "tract Dot needs an outline of 3 or more points that doesn't touch or cross itself",
+  ]
+}
+
+fn request(id: Str, outline: [Point]) -> Request {
+  Request { id, block: "A", house: "Forty", outline }
+}
+
+// A house that's 5 from this left line, and as near the street as it may be.
+fn with_house(take lot: Request, left: Int) -> Request {
+  lot.footprint = [at(left + 5, 25), at(left + 45, 25), at(left + 45, 80), at(left + 5, 80)]
+  lot
+}
+
+// Moves the corners that are at this x.
+fn nudged(outline: [Point], x: Int, steps: Int) -> List<Point> {
+  outline.map(point => if point.x == x * 1000 {
+    Point { ..point, x: point.x + steps }
+  } else {
+    point
+  })
+}
+
+fn kept_outlines(given: Site, requests: [Request]) -> List<List<Point>> {
+  fix(given, requests).blocks[0].kept.map(kept => copy kept.outline)
+}
+
+const row = suburb(rectangle(900, 120), [2])
+
+test "a lot that misses the street or its neighbor by rounding is moved to meet it" {
+  steps = each(-2, -1, 1, 2)
+  (first, second) = (box(100, 0, 150, 120), box(150, 0, 200, 120).reversed())
+  raised = first.map(point => Point { ..point, y: point.y + steps })
+  expect kept_outlines(row, [with_house(request("1", raised), 100)]) == [copy first]
+
+  // Whichever is listed first, it's the lot that would be too narrow that gains.
+  (one, other) = (request("1", first), request("2", nudged(second, 150, steps)))
+  expect kept_outlines(row, [copy one, copy other]) == [copy first, copy second]
+  if steps > 0 { expect kept_outlines(row, [other, one]) == [second, first] }
+}
+
+test "a lot isn't moved if that would break a rule, or if it's lawful with its footprint" {
+  (narrow, wide) = (box(100, 0, 150, 120), box(90, 0, 150, 120))
+  given = with_tracts(row, [("Park", nudged(box(150, 0, 200, 120), 150, -2))])
+  expect kept_outlines(given, [request("1", narrow)]) == [copy narrow]
+  expect kept_outlines(given, [with_house(request("1", wide), 90)]) == [copy wide]
+  expect kept_outlines(given, [request("1", wide)]) == [nudged(wide, 150, -2)]
+}
+
+test "a lot can't dodge the rules for a corner by rounding" {
+  steps = each(0..=3)
+  var lot = with_house(request("1", nudged(box(0, 0, 55, 120), 0, steps)), 5)
+  var given = copy row
+  given.rules.setbacks.street_side = 5000
+  expect faults_of(given, [lot])
+    == if steps < 3 { ["lot 1 has less than the minimum frontage"] } else { [] }
+}
+
+test "one run finds every faulty lot and tract, and no sound one" {
+  var given = with_tracts(row, [("Park", box(0, 0, 60, 120)), ("Pond", box(700, 9, 710, 19))])
+  given.houses[0].cap = 7
+  requests = [
+    request("Over", nudged(box(60, 0, 120, 120), 60, -3)),
+    request("Twin", box(120, 0, 170, 120)),
+    request("Twin", box(170, 0, 220, 120)),
+    Request { ..request("Lost", box(220, 0, 270, 120)), block: "Z" },
+    Request { ..request("Odd", box(270, 0, 320, 120)), house: "Hut" },
+    request("Small", box(310, 0, 370, 99)),
+    request("Sound", box(400, 0, 450, 120)),
+    request("Out", box(450, 0, 500, 121)),
+    request("Flat", ring([(500, 0), (550, 0), (600, 0)])),
+  ]
+  expect faults_of(given, requests).sorted() == [
+    "house type Forty is on 8 kept lots, and its cap is 7",
+    "lot Flat needs an outline of 3 or more points that doesn't touch or cross itself",
+    "lot Lost is in an unknown block, Z",
+    "lot Odd has an unknown house type, Hut, and overlaps lot Small",
+    "lot Out leaves block A",
+    "lot Over overlaps tract Park",
+    "lot Small has less than the minimum area, and overlaps lot Odd",
+    "lot Twin is listed more than once",
+    "tract Park overlaps lot Over",
+    "tract Pond has no access, since it shares no stretch of its block's outline",
   ]
 }

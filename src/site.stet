@@ -1,5 +1,6 @@
 // What the developer gives. Lengths are in grid steps, and areas in square grid steps.
 import ./geometry { Distance, Point, Segment }
+import ./plan { Lot }
 import ./streets
 
 // Up to 10,000 units, so that half a strip's width and a setback add up to a Distance.
@@ -24,12 +25,17 @@ pub data Strip { points: List<Point>, is_outline: Bool, width: Length }
 // Land that's set aside. Its outline goes either way around, as it was given.
 pub data Tract { name: Text, outline: List<Point> }
 
+// `outline` is the lot's own points, as they're printed. Its parcel is counterclockwise, and also
+// has any of the block's points that a line passes over.
+pub data KeptLot { id: Text, outline: List<Point>, lot: Lot }
+
 // The outline is counterclockwise, and `edges` says what lies along each of its edges.
 pub data Block {
   name: Text,
   outline: List<Point>,
   edges: List<streets.Edge>,
   tracts: List<Tract> = [],
+  kept: List<KeptLot> = [],
   fixed_lines: List<Segment> = [],  // what `Pin.fixed_line` refers to, during the layout
 }
 
@@ -77,6 +83,7 @@ pub fn Block.street_length(self, street: Int) -> Int {
 // Returns the outlines of the land that the layout may not change, each counterclockwise.
 pub fn Block.fixed_rings(self) -> List<List<Point>> {
   @tracts.map(tract => geometry.counterclockwise(tract.outline))
+    + @kept.map(kept => geometry.counterclockwise(kept.outline))
 }
 
 pub fn Strip.lines(self) -> List<Segment> {
