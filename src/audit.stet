@@ -16,13 +16,46 @@ pub fn is_sound(given: Site, proposed: Plan) -> Bool {
 }
 
 fn is_block_sound(given: Site, block: Block, proposed: BlockPlan) -> Bool {
-  covers(block, all_land(block, proposed), proposed.seams)
+  has_kept_lots(given, block, proposed)
+    and covers(block, all_land(block, proposed), proposed.seams)
     and proposed.lots.all(lot => zoning.find_breach(given, block, lot) is none)
 }
 
-// Returns the block's land as it's shown.
+fn has_kept_lots(given: Site, block: Block, proposed: BlockPlan) -> Bool {
+  for i, kept in block.kept {
+    ring = geometry.counterclockwise(kept.outline)
+    if proposed.lots.get(i) != kept.lot
+        or not is_pinned_from(block, kept.lot.parcel, ring)
+        or not zoning.is_large_enough(given.rules, Parcel.inland(ring)) {
+      return false
+    }
+  }
+
+  true
+}
+
+// The rules judge a kept lot's parcel, and the plan shows its ring. So the parcel has to be that
+// ring, apart from points along its lines, and to be on the edges that it names.
+fn is_pinned_from(block: Block, land: Parcel, ring: [Point]) -> Bool {
+  var reached = 0
+  for i, pin in land.pins {
+    if ring.get(reached) == pin.at {
+      reached += 1
+    } else if reached == 0
+        or geometry.edge(ring, reached - 1).keeps_from(pin.at, borders.tolerance) {
+      return false
+    }
+
+    edge = geometry.edge(block.outline, pin.edge else continue)
+    if edge.keeps_from(pin.at, 1) or edge.keeps_from(land.line(i).to, 1) { return false }
+  }
+
+  reached == ring.size
+}
+
+// Returns the block's land as it's shown, where a kept lot has just its own points.
 pub fn all_land(block: Block, proposed: BlockPlan) -> List<Parcel> {
-  block.fixed_rings().map(ring => Parcel.inland(ring)) + proposed.parcels()
+  block.fixed_rings().map(ring => Parcel.inland(ring)) + proposed.parcels()[block.kept.size..]
 }
 
 fn keeps_caps(given: Site, proposed: Plan) -> Bool {

@@ -144,6 +144,28 @@ fn two_cottages(second_at: Int) -> Plan {
   Plan { blocks: [BlockPlan { lots, leftovers: [leftover] }] }
 }
 
+test "a kept lot has to be first, as it was, and to have the land that's shown" {
+  var given = site_of(rectangle(40, 25))
+  first = copy two_cottages(16).blocks[0].lots[0]
+  given.blocks[0].kept = [site.KeptLot { id: "K", outline: first.parcel.ring(), lot: first }]
+  is_kept = has_kept_lots(given, given.blocks[0], two_cottages(16).blocks[0])
+  expect is_kept
+
+  var proposed = copy two_cottages(16).blocks[0]
+  match each(0..5) {
+    0 => proposed.lots.reverse()
+    1 => proposed.lots.clear()
+    2 => proposed.lots[0].house.corners = cottage_corners(4, 6)
+    3 => given.blocks[0].kept[0].outline = slice(0, 14).ring()
+    else => {
+      proposed.lots[0].parcel.pins[1].edge = 1
+      given.blocks[0].kept[0].lot = proposed.lots[0]
+    }
+  }
+
+  expect not has_kept_lots(given, given.blocks[0], proposed)
+}
+
 test "a plan needs every block, lawful lots, and counts within the caps" {
   var given = site_of(rectangle(40, 25))
   given.houses[0].cap = 2

@@ -1,7 +1,9 @@
-// Reads a site file, checks it, and puts its numbers on the grid.
-import json { Json }
+// Reads a site file or a file of kept lots, checks it, and puts its numbers on the grid.
+import arrays
+import json { Json, RawJson }
 import ./borders
 import ./geometry { Bounds, Point, grid_per_unit }
+import ./keeping { Request }
 import ./site { Block, HouseType, Rules, Setbacks, Site, Strip, Tract }
 import ./streets
 
@@ -49,6 +51,35 @@ data BlockEntry {
 data TractEntry { name: Name, outline: List<Pair> }
 data StripEntry { line: List<Pair>?, width: Amount?, outline: List<Pair>? }
 
+data KeptEntry is Json {
+  id: Name,
+  block: Text,
+  house: Text,
+  outline: List<Pair>,
+  footprint: [Pair; 4]?,
+  is_corner: RawJson?,
+  frontage: RawJson?,
+  area: RawJson?,
+}
+
+// Reads the lots of a plan, and skips the rest of it. The lots are left for `fixing` to check.
+pub fn read_kept(source: [u8]) -> List<Request> {
+  entries = json.parse(source).at("lots").decode_strict<List<KeptEntry>>() catch e {
+    fail InvalidSite { message: e.public_message() }
+  }
+
+  entries.map(entry => Request {
+    id: entry.id,
+    block: entry.block,
+    house: entry.house,
+    outline: to_ring(entry.outline),
+    footprint: entry.footprint.map(corners => arrays.map(corners, to_point)),
+    frontage: entry.frontage.map(
+      raw => json.try_decode<Ordinate>(raw.text()).map(units => to_grid(units))
+    ) else none,
+  })
+}
+
 // The tracts are left as they were drawn, for `fixing` to check.
 pub fn read_site(source: [u8]) -> Site {
   claim if succeeds { result.has_distinct_house_names() }
@@ -95,9 +126,8 @@ fn to_grid(units: F64) -> Int {
   (units * F64(grid_per_unit)).round().to_int() else panic("the number's range was checked")
 }
 
-fn to_points(pairs: [Pair]) -> List<Point> {
-  pairs.map(((x, y)) => Point { x: to_grid(x), y: to_grid(y) })
-}
+fn to_point(pair: Pair) -> Point { Point { x: to_grid(pair.0), y: to_grid(pair.1) } }
+fn to_points(pairs: [Pair]) -> List<Point> { pairs.map(to_point) }
 
 fn to_ring(pairs: [Pair]) -> List<Point> { geometry.without_repeats(to_points(pairs)) }
 

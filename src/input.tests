@@ -192,3 +192,24 @@ test "a damaged file is read or refused, without a panic" (position: u16, new_by
     return
   }
 }
+
+fn kept_complaint(source: Str) -> Text {
+  _ = read_kept(source) catch e { return e.message }
+  "accepted"
+}
+
+test "only a plan's lots are read, and only their known fields" {
+  lot = `{"id": "K", "block": "A", "house": "Ash", "outline": [[0, 0], [9, 0], [9, 9], [0, 0]]`
+  expect read_kept(
+    `{"note": [1], "lots": [` + lot + `, "is_corner": 7, "area": "?", "frontage": {}}]}`
+  ) == [Request { id: "K", block: "A", house: "Ash", outline: [at(0, 0), at(9, 0), at(9, 9)] }]
+  expect read_kept(`{"lots": []}`).is_empty()
+
+  expect kept_complaint(`{"lots": [` + lot + `, "owner": "me"}]}`).contains("owner")
+  expect kept_complaint(`{"lots": [` + lot + `, "footprint": [[0, 0]]}]}`)
+    .contains("lots[0].footprint")
+  expect kept_complaint(`{"lots": [` + lot.replace(`"K"`, `" "`) + `}]}`).contains("lots[0].id")
+  expect kept_complaint(`{"lots": [{"id": "K"}]}`).contains("lots[0]")
+  expect kept_complaint(each("", "[]", `{}`, `{"lots": null}`, `{"lots": [], "lots": []}`))
+    != "accepted"
+}

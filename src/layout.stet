@@ -22,6 +22,11 @@ pub fn subdivide(given: Site) -> Plan {
     every lot in result.blocks[i].lots { zoning.find_breach(given, block, lot) is none }
   }
 
+  // Each block's kept lots come first, with the same land, street and house.
+  claim every i, block in given.blocks {
+    every k, kept in block.kept { result.blocks[i].lots.get(k) == kept.lot }
+  }
+
   claim every kind, house in given.houses {
     if house.cap is some(cap) { result.count_of(kind) <= cap }
   }
@@ -37,15 +42,17 @@ data Field { block: Int, land: Parcel, drawn: Plat }
 
 fn propose(given: Site) -> Plan {
   var surroundings = List<Site>(), fields = List<Field>(), blocks = List<BlockPlan>()
+  var tally = Tally(given.houses)
   for i, block in given.blocks {
+    for kept in block.kept { tally.add(kept.lot.house.kind) }
     rest = remainder.of(block) catch _ { panic("`fixing` has traced this land") }
     surroundings.push(around(given, Block { ..copy block, fixed_lines: rest.fixed_lines }))
     for land in rest.pieces { fields.push(Field { block: i, land, drawn: Plat.of(land) }) }
-    blocks.push(BlockPlan { lots: [], leftovers: [], seams: rest.seams })
+    lots = block.kept.map(kept => copy kept.lot)
+    blocks.push(BlockPlan { lots, leftovers: [], seams: rest.seams })
   }
 
   // The second round lets the early fields make up for what the later ones couldn't fit.
-  var tally = Tally(given.houses)
   for _ in 0..min(fields.size, 2) {
     for edit field in fields {
       near = surroundings[field.block]
@@ -69,9 +76,11 @@ fn propose(given: Site) -> Plan {
     finish(edit blocks[field.block], near, near.blocks[0], field, tally)
   }
 
-  // Lots are listed a street at a time, counterclockwise around the block.
+  // New lots are listed after the kept ones, a street at a time, counterclockwise around the block.
   for i, block in given.blocks {
-    blocks[i].lots.sort_by(lot => (lot.street, position_on_outline(block, lot.parcel, lot.street)))
+    blocks[i].lots[block.kept.size..].sort_by(
+      lot => (lot.street, position_on_outline(block, lot.parcel, lot.street))
+    )
   }
 
   Plan { blocks }

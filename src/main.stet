@@ -12,11 +12,14 @@ import ./report { Report }
 data Options {
   site: cli.FileOrDash,    // the site, in JSON, or - for standard input
   format: Format = :text,  // how to print the plan
+  keep: cli.File?,         // a plan in JSON, whose lots stay as they are
 }
 
 type Format = text | json | svg
 
-Options is cli.Cli { site as "SITE", format as "-f --format" }
+Options is cli.Cli {
+  site as "SITE", format as "-f --format", keep as "--keep FILE"
+}
 
 // Only a plan that the layout returned for this site, and so has audited, is ever shown.
 claim before Report.new(given, shown) { layout.subdivide(given) returned shown }
@@ -29,8 +32,17 @@ fn complain(exit_code: u8, message: Str) -> u8 {
 fn main() -> u8 {
   options = cli.read<Options>("lots") catch e { return cli.report(e) }
   source = io.reader_or_stdin(options.site.path()).read_all() catch e { return complain(2, "{e}") }
+  var kept_source: List<u8>? = none
+  if options.keep is some(file) {
+    kept_source = io.read(file.path()) catch e { return complain(2, "{e}") }
+  }
+
   drawn = input.read_site(source) catch e { return complain(1, e.message) }
-  given = fixing.fix(drawn) catch faults {
+  requests = kept_source.map(bytes => input.read_kept(bytes)) catch e {
+    return complain(1, "in the kept lots, {e.message}")
+  }
+
+  given = fixing.fix(drawn, requests else []) catch faults {
     for line in faults.lines() { _ = complain(1, line) }
     return 1
   }

@@ -59,6 +59,7 @@ pub fn Report.new(given: Site, proposed: Plan) -> Report {
 
   var lots = List<LotEntry>(), leftovers = List<LeftoverEntry>()
   var in_lots = i128(0), left_over = i128(0)
+  taken = given.kept_ids()
   for i, block in given.blocks {
     invariant if given.has_distinct_house_names() {
       every kind, house in given.houses {
@@ -67,6 +68,7 @@ pub fn Report.new(given: Site, proposed: Plan) -> Report {
       }
     }
 
+    numbers = free_numbers(block, taken, proposed.blocks[i].lots.size - block.kept.size)
     for position, lot in proposed.blocks[i].lots {
       invariant if given.has_distinct_house_names() {
         every kind, house in given.houses {
@@ -76,8 +78,13 @@ pub fn Report.new(given: Site, proposed: Plan) -> Report {
         }
       }
 
-      lots.push(lot_entry(given, block, position, lot))
-      in_lots += lot.parcel.double_area()
+      (id, ring) = match block.kept.get(position) {
+        some(kept) => (copy kept.id, copy kept.outline)
+        none => (lot_id(block, numbers[position - block.kept.size]), lot.parcel.ring())
+      }
+
+      lots.push(lot_entry(given, block, id, ring, lot))
+      in_lots += geometry.double_area(ring).abs()
     }
 
     for leftover in proposed.blocks[i].leftovers {
@@ -121,16 +128,29 @@ pub fn Report.new(given: Site, proposed: Plan) -> Report {
   }
 }
 
-fn lot_entry(given: Site, block: Block, position: Int, lot: Lot) -> LotEntry {
+fn lot_id(block: Block, number: Int) -> Text { "{block.name}-{number}" }
+
+// Returns the numbers for a block's new lots, which are the lowest whose ids aren't taken.
+pub fn free_numbers(block: Block, taken: Set<Text>, count: Int) -> List<Int> {
+  var numbers = List<Int>(), next = 1
+  while numbers.size < count {
+    if not taken.has(lot_id(block, next)) { numbers.push(next) }
+    next += 1
+  }
+
+  numbers
+}
+
+fn lot_entry(given: Site, block: Block, id: Str, ring: [Point], lot: Lot) -> LotEntry {
   frontage = lot.parcel.frontage_on(block, lot.street) else panic("a lot is on its street")
   LotEntry {
-    id: "{block.name}-{position + 1}",
+    id,
     block: block.name,
     house: given.houses[lot.house.kind].name,
     is_corner: lot.parcel.is_corner(block),
     frontage: Measure.units(frontage.length()),
-    area: to_area(lot.parcel.double_area()),
-    outline: to_outline(lot.parcel.ring()),
+    area: to_area(geometry.double_area(ring).abs()),
+    outline: to_outline(ring),
     footprint: to_outline(lot.house.corners),
   }
 }

@@ -71,6 +71,10 @@ pub spec fn Site.has_distinct_house_names(self) -> Bool {
 
 pub fn Site.total_share(self) -> Int { @houses.sum(house => Int(house.share)) }
 
+pub fn Site.kept_ids(self) -> Set<Text> {
+  Set.of(@blocks.flat_map(block => block.kept.map(kept => copy kept.id)))
+}
+
 pub fn Block.street_length(self, street: Int) -> Int {
   var length = 0
   for i, edge in @edges {
