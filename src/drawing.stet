@@ -13,6 +13,7 @@ const legend_line = 26.0
 const least_width = 700.0
 
 const leftover_color = "#b5cfa0"
+const kept_color = "#f6d9a8"
 const tract_color = "#5fae6b"
 
 const colors: List<Text> = [
@@ -49,16 +50,16 @@ fn View.strip(self, strip: Strip) -> Html {
     """
 }
 
-// A house is labeled with its lot's number within the block.
-fn View.house(self, lot: Lot, number: Int) -> Html {
+// `size_part` is the height of the words, as a part of the house's shorter wall.
+fn View.house(self, lot: Lot, words: Str, size_part: F64) -> Html {
   corners = lot.house.corners
-  size =
-    0.45 * @scale * F64(min(geometry.edge(corners, 0).length(), geometry.edge(corners, 1).length()))
+  size = size_part * @scale
+    * F64(min(geometry.edge(corners, 0).length(), geometry.edge(corners, 1).length()))
   x = (@x(corners[0]) + @x(corners[2])) / 2.0
   y = (@y(corners[0]) + @y(corners[2])) / 2.0 + size / 3.0
   """
     {@polygon(corners, color_of(lot.house.kind), "none", 0.0)}<text x='{x.to_fixed(2)}' y='{y.to_fixed(2)}'
-      font-size='{size.to_fixed(2)}' text-anchor='middle' fill='white'>{number}</text>
+      font-size='{size.to_fixed(2)}' text-anchor='middle' fill='white'>{words}</text>
 
     """
 }
@@ -94,6 +95,7 @@ pub fn draw(given: Site, proposed: Plan) -> Text {
   scale = map_size / F64(max(bounds.right - bounds.left, bounds.top - bounds.bottom))
   view = View { bounds, scale }
 
+  taken = given.kept_ids()
   var land = List<Html>(), houses = List<Html>(), names = List<Html>()
   for i, block in given.blocks {
     for leftover in proposed.blocks[i].leftovers {
@@ -105,9 +107,16 @@ pub fn draw(given: Site, proposed: Plan) -> Text {
       names.push(view.tract_name(tract))
     }
 
-    for position, lot in proposed.blocks[i].lots {
-      land.push(view.polygon(lot.parcel.ring(), "#fbf8ee", "#555", 0.7))
-      houses.push(view.house(lot, position + 1))
+    // A kept house is labeled with its lot's whole id, and a new one with its number in the block.
+    for kept in block.kept {
+      land.push(view.polygon(kept.outline, kept_color, "#555", 0.7))
+      houses.push(view.house(kept.lot, kept.id, min(0.45, 1.5 / F64(kept.id.char_count()))))
+    }
+
+    new_lots = proposed.blocks[i].lots[block.kept.size..]
+    for position, number in report.free_numbers(block, taken, new_lots.size) {
+      land.push(view.polygon(new_lots[position].parcel.ring(), "#fbf8ee", "#555", 0.7))
+      houses.push(view.house(new_lots[position], "{number}", 0.45))
     }
 
     land.push(view.polygon(block.outline, "none", "#222", 1.5))
@@ -117,7 +126,7 @@ pub fn draw(given: Site, proposed: Plan) -> Text {
 
   strips = given.strips.map(strip => view.strip(strip))
   map_height = F64(bounds.top - bounds.bottom) * scale + 2.0 * margin
-  key = legend(Report(given, proposed), map_height)
+  key = legend(Report(given, proposed), not taken.is_empty(), map_height)
   width = max(F64(bounds.right - bounds.left) * scale + 2.0 * margin, least_width).ceil()
   height = (map_height + F64(key.size + 1) * legend_line).ceil()
   picture: Html = """
@@ -133,13 +142,14 @@ pub fn draw(given: Site, proposed: Plan) -> Text {
 }
 
 // Returns the legend's lines, which start at `top`.
-fn legend(summary: Report, top: F64) -> List<Html> {
+fn legend(summary: Report, has_kept_lots: Bool, top: F64) -> List<Html> {
   var entries = List<(Text, Text)>()
   for kind, entry in summary.mix {
     words = "{entry.house}: {entry.count} ({entry.percent}%, wanted {entry.wanted_percent}%)"
     entries.push((color_of(kind), words))
   }
 
+  if has_kept_lots { entries.push((kept_color, "Kept lots")) }
   if not summary.tracts.is_empty() { entries.push((tract_color, "Tracts")) }
   entries.append([
     (leftover_color, "Leftover land"),

@@ -1,3 +1,5 @@
+import ./fixing
+import ./keeping
 import ./layout
 import ./samples { cottage, ditch, house, pond, site_of }
 import ./shapes { rectangle }
@@ -46,4 +48,16 @@ test "a tract has its own color, and its name on its own land" {
   (_, some(rest)) = drawn.cut_text("<text x='730.00' y='665.00'") else panic("no name")
   expect rest.cut_text("</text>").0.ends_with(">Duck &amp; Dell")
   expect drawn.contains(">Tracts<") and not picture().contains(tract_color)
+}
+
+test "a kept lot has its own color and its id, and new lots are numbered around it" {
+  outline = shapes.ring([(0, 0), (20, 0), (20, 35), (0, 35)])
+  request = keeping.Request { id: "A-2", block: "A", house: "Cottage", outline }
+  given = fixing.fix(site_of(rectangle(70, 35), [1, 2, 3]), [request])
+  drawn = draw(given, layout.subdivide(given))
+  expect drawn.contains("'30.00,730.00 430.00,730.00 430.00,30.00 30.00,30.00' fill='{kept_color}'")
+  labels = drawn.split_text("fill='white'>").list()[1..].map(rest => copy rest.cut('<').0)
+  expect labels == ["A-2", "1", "3", "4", "5", "6"]
+  expect drawn.count(kept_color) == 2 and drawn.contains(">Kept lots<")
+  expect not picture().contains(kept_color)
 }
