@@ -146,15 +146,17 @@ fn Fitting.add_lots(
 
 fn Reading.is_lawful(self) -> Bool { @verdict is :lawful(_) }
 
-// A lot isn't moved if that would make it unlawful. Nor is a lawful one with a footprint, which may
-// be from a printed plan, and has to come back exactly however near its corners are to other land.
-fn Fitting.settle(self, given: Site, block: Block, drawn: Reading, request: Request) -> Reading {
-  if drawn.is_lawful() and request.footprint is not none { return drawn }
+// A lot isn't moved if that would make it unlawful. Nor is one that's lawful as it stands and has a
+// footprint. That may be from a printed plan, and has to come back exactly, however near its
+// corners are to other land.
+fn Fitting.settle(self, given: Site, block: Block, alone: Reading, request: Request) -> Reading {
+  drawn = geometry.counterclockwise(request.outline)
+  if alone.is_lawful() and alone.ring == drawn and request.footprint is not none { return alone }
 
-  ring = met(@sketch, drawn.ring)
-  if ring == drawn.ring { return drawn }
+  ring = met(@sketch, drawn)
+  if ring == alone.ring { return alone }
   moved = read_lot(given, block, ring, request)
-  if moved.is_lawful() { moved } else { drawn }
+  if moved.is_lawful() { moved } else { alone }
 }
 
 // A line that runs just off the block's outline is always moved onto it, or a lot could dodge the
@@ -232,9 +234,8 @@ fn Fitting.check_overlaps(self, edit faults: Faults) {
 // An overlap that's barely more than rounding may only show when the rest of the land is traced.
 fn Fitting.check_remainder(self, fixed: Block, edit faults: Faults) {
   _ = remainder.of(fixed) catch tangle {
-    labels =
-      @plots.filter(plot => comes_near(plot.ring, tangle.points)).map(plot => copy plot.label)
-    if labels.is_empty() { panic("only fixed land can make a tangle") }
+    near = @plots.filter(plot => comes_near(plot.ring, tangle.points))
+    labels = (if near.is_empty() { @plots[..] } else { near[..] }).map(plot => copy plot.label)
     for label in labels {
       others = labels.filter(other => other != label) + ["the outline of block {fixed.name}"]
       faults.add(label, "overlaps {others.join(" or ")} by a little more than rounding")

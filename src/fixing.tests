@@ -162,3 +162,16 @@ test "one run finds every faulty lot and tract, and no sound one" {
     "tract Pond has no access, since it shares no stretch of its block's outline",
   ]
 }
+
+test "a corner that misses both a slanted street and its neighbor meets both" {
+  [outline, first, second] = [
+    [(0, 0), (-153_622, 10_788), (-156_634, -32_106), (-4413, -62_845)],
+    [(-2262, -32_231), (-22_673, -30_797), (-21_469, -13_619), (-1056, -15_050)],
+    [(-1, 1), (-1058, -15_052), (-21_467, -13_618), (-20_411, 1434)],
+  ].map(pairs => pairs.map(((x, y)) => Point { x, y })) else panic("there are three")
+  var given = samples.site_of(outline, [0])
+  given.houses = [samples.house("Forty", 5, 5, 1)]
+  [one, other] =
+    kept_outlines(given, [request("1", first), request("2", second)]) else panic("both are kept")
+  expect one[2] == other[2] and one[3] == other[1]
+}

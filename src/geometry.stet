@@ -43,6 +43,13 @@ pub fn Segment.closest_to(self, place: Vector) -> Vector {
   @from.vector() + @vector() * along.clamp(0.0, 1.0)
 }
 
+pub fn Segment.place_at(self, part: F64) -> Vector { @from.vector() + @vector() * part }
+
+// Returns what part of the way along this segment another one crosses it.
+pub fn Segment.crossing(self, other: Segment) -> F64 {
+  F64(Segment { from: @from, to: other.from }.cross(other)) / F64(@cross(other))
+}
+
 pub fn Segment.distance_to(self, place: Vector) -> F64 { (@closest_to(place) - place).length() }
 
 pub fn Segment.dot(self, other: Segment) -> i128 {

@@ -3,6 +3,7 @@
 // Unlike `borders`, this only counts land that's truly there. A printed lot may have a spike that's
 // thinner than rounding, and it still has to be accepted beside its neighbors.
 import ./borders { tolerance }
+import ./cutting
 import ./geometry { Bounds, Point, Segment, Vector }
 
 // Both rings are counterclockwise, here and in `leaves`.
@@ -21,10 +22,21 @@ pub fn lines_near(points: [Point], lines: [Segment]) -> List<Segment> {
 }
 
 fn enters(ring: [Point], other: [Point]) -> Bool {
-  other_lines = geometry.edges(other)
-  lines_near(other, geometry.edges(ring)).any(line => {
-    probes(line, other_lines).any(place => is_well_inside(place, other, F64(tolerance)))
+  (lines, other_lines) = (geometry.edges(ring), geometry.edges(other))
+  lines_near(other, lines).any(line => {
+    probes(line, other_lines).any(place => {
+      is_well_inside(place, other, F64(tolerance)) and not is_on_spike(place, line, lines)
+    })
   })
+}
+
+// Returns true if another of the ring's lines comes back within rounding of this place. Every ring
+// is that thin at a corner, so there the place is taken a little way along.
+fn is_on_spike(place: Vector, line: Segment, lines: [Segment]) -> Bool {
+  clear = min(F64(cutting.snap_steps) / line.vector().length(), 0.5)
+  part = (place - line.from.vector()).dot(line.vector()) / line.vector().length_squared()
+  beside = line.place_at(part.clamp(clear, 1.0 - clear))
+  lines.any(other => other.dot(line) < 0 and other.distance_to(beside) < F64(tolerance + 1))
 }
 
 // Returns places on the ring that aren't within rounding of the other ring.
@@ -38,7 +50,7 @@ fn far_places(ring: [Point], other: [Point]) -> List<Vector> {
 // Two rings around the same land never enter each other, so this looks just inside the first.
 fn coincide(a: [Point], b: [Point]) -> Bool {
   lines_near(b, geometry.edges(a)).any(line => {
-    place = along(line, 0.5) + geometry.left_of(line.direction()) * F64(tolerance)
+    place = line.place_at(0.5) + geometry.left_of(line.direction()) * F64(tolerance)
     is_well_inside(place, b, F64(tolerance - 1)) and is_well_inside(place, a, F64(tolerance - 1))
   })
 }
@@ -53,9 +65,7 @@ fn probes(line: Segment, others: [Segment]) -> List<Vector> {
   var stops: List<F64> = [0.0, 1.0]
   for other in others {
     to_other = Segment { from: line.from, to: other.from }
-    if line.crosses(other) {
-      stops.push(F64(to_other.cross(other)) / F64(line.cross(other)))
-    }
+    if line.crosses(other) { stops.push(line.crossing(other)) }
 
     if not line.keeps_from(other.from, tolerance) {
       stops.push((F64(line.dot(to_other)) / F64(line.length_squared())).clamp(0.0, 1.0))
@@ -64,7 +74,5 @@ fn probes(line: Segment, others: [Segment]) -> List<Vector> {
 
   stops.sort_by(stop => stop)
   [line.from.vector()]
-    + List.filled_by(stops.size - 1, i => along(line, (stops[i] + stops[i + 1]) / 2.0))
+    + List.filled_by(stops.size - 1, i => line.place_at((stops[i] + stops[i + 1]) / 2.0))
 }
-
-fn along(line: Segment, part: F64) -> Vector { line.from.vector() + line.vector() * part }

@@ -49,8 +49,9 @@ test "a ring whose corners are all in the block may still leave it" {
   expect not leaves(box(0, 0, 90, 20), notched)
 }
 
-test "a spike that's thinner than rounding doesn't overlap the land that it runs along" {
-  spiked = ring([(0, 0), (10, 0), (10, 40)]) + [Point { x: 9999, y: 20_000 }, at(0, 20)]
+test "a spike only overlaps other land where it's wider than rounding" {
+  width = each(1, 20)
+  spiked = ring([(0, 0), (10, 0), (10, 40)]) + [Point { x: 10_000 - width, y: 20_000 }, at(0, 20)]
   expect not overlap(spiked, box(10, 0, 20, 40))
-  expect overlap(spiked, box(5, 30, 20, 35))
+  expect overlap(spiked, box(5, 30, 20, 35)) == (width == 20)
 }

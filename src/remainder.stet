@@ -20,7 +20,13 @@ pub data Tangle { points: List<Point> }
 data Side { line: Segment, edge: Int? }
 
 // How many times each line is walked, after those that are walked both ways have canceled.
-type Walk { counts: Map<Segment, Int> = Map(), seams: List<Seam> = [] }
+// `owners` says which of the rings a line was first part of.
+type Walk {
+  counts: Map<Segment, Int> = Map(),
+  rings: List<Set<Point>> = [],
+  owners: Map<Segment, Int> = Map(),
+  seams: List<Seam> = [],
+}
 
 pub fn of(block: Block) -> Remainder {
   rings = block.fixed_rings()
@@ -33,10 +39,7 @@ pub fn of(block: Block) -> Remainder {
     met = sketch.meet(ring)
     sketch.add(met)
     corners.extend(met)
-    for i, line in geometry.edges(ring) {
-      walk.add(line.reversed())
-      walk.reroute(line.reversed(), [line.to, geometry.edge(met, i).to, met[i], line.from])
-    }
+    walk.add_ring(ring, met)
   }
 
   outline = outline_through(block, corners.keys())
@@ -45,17 +48,14 @@ pub fn of(block: Block) -> Remainder {
   // The closest lines cancel first, so that they aren't bent toward others that are only near.
   for reach in [1, tolerance, tolerance] { walk.join_up(outline, reach) }
 
-  var pieces = List<Parcel>()
-  for ring in trace(walk.take_sides(outline)) {
-    if geometry.is_outline(ring.ring()) {
-      pieces.push(ring)
-    } else {
-      walk.seams.push(as_seam(ring) else fail Tangle { points: find_knot(ring.ring()) })
-    }
+  var rest = (copy walk).close(outline) catch _ {
+    for _ in 0..3 { walk.untangle(outline) }
+    walk.close(outline)
   }
 
-  fixed_lines = mark_fixed_lines(edit pieces, rings.flat_map(ring => geometry.edges(ring)))
-  Remainder { pieces, fixed_lines, seams: walk.seams }
+  rest.fixed_lines =
+    mark_fixed_lines(edit rest.pieces, rings.flat_map(ring => geometry.edges(ring)))
+  rest
 }
 
 // Returns the block's outline, with a stop at each of these corners that's on it.
@@ -68,6 +68,17 @@ fn outline_through(block: Block, corners: [Point]) -> List<Side> {
   }
 
   sides
+}
+
+// `met` is where each of the ring's corners has gone.
+fn Walk.add_ring(edit self, ring: [Point], met: [Point]) {
+  for i, line in geometry.edges(ring) {
+    @add(line.reversed())
+    @owners[line.reversed()] = @rings.size
+    @reroute(line.reversed(), [line.to, geometry.edge(met, i).to, met[i], line.from])
+  }
+
+  @rings.push(Set.of(met))
 }
 
 fn Walk.add(edit self, line: Segment) {
@@ -88,18 +99,64 @@ fn Walk.lines(self) -> List<Segment> {
 // Walks a path in place of a line that has the same ends, and records the seam between them.
 fn Walk.reroute(edit self, line: Segment, path: [Point]) {
   if path.all(point => point == line.from or point == line.to) { return }
-  for step in geometry.edges(path) { @add(step) }
+  owner = @owners[line]
+  for i, step in geometry.edges(path) {
+    @add(step)
+    if i < path.size - 1 { @owners[step] = owner }
+  }
+
   @seams.push(Seam { along: line, land: Parcel.inland(path.reversed()) })
 }
 
-// Has each of the fixed land's lines stop at the ends of the other lines that run along it.
+// Has each of the fixed land's lines stop at the corners that are along it. A ring's own corners
+// are left out, since one that's across a fine neck would cut off the land beyond it.
 fn Walk.join_up(edit self, outline: [Side], reach: geometry.Distance) {
-  lines = @lines()
-  ends = Set.of(lines.map(line => line.from)).keys()
-  on_outline = Set.of(outline.map(side => side.line))
-  for line in lines {
-    if not on_outline.has(line) { @reroute(line, path_through(line, ends, reach)) }
+  ends = @ends()
+  for line in @fixed_lines(outline) {
+    own = @rings[@owners[line]]
+    stops = path_through(line, ends, reach)
+    path = stops.filter(stop => stop == line.from or stop == line.to or not own.has(stop))
+    @reroute(line, path)
   }
+}
+
+// This is for lines that still cross, as when two corners have moved apart, or a spike that's
+// thinner than rounding has been built over. It reaches a step farther, and adds a stop at each
+// crossing.
+fn Walk.untangle(edit self, outline: [Side]) {
+  lines = @fixed_lines(outline)
+  var stops = Set.of(@ends())
+  for i, line in lines {
+    for other in lines[..i] {
+      if line.crosses(other) {
+        stops.add(Point.nearest(line.place_at(line.crossing(other))))
+      }
+    }
+  }
+
+  points = stops.keys()
+  for line in lines { @reroute(line, path_through(line, points, tolerance + 1)) }
+}
+
+fn Walk.ends(self) -> List<Point> { Set.of(@lines().map(line => line.from)).keys() }
+
+fn Walk.fixed_lines(self, outline: [Side]) -> List<Segment> {
+  on_outline = Set.of(outline.map(side => side.line))
+  @lines().filter(line => not on_outline.has(line))
+}
+
+// Returns the pieces that the lines go around.
+fn Walk.close(take self, outline: [Side]) -> Remainder {
+  var pieces = List<Parcel>()
+  for ring in trace(@take_sides(outline)) {
+    if geometry.is_outline(ring.ring()) {
+      pieces.push(ring)
+    } else {
+      @seams.push(as_seam(ring) else fail Tangle { points: find_knot(ring.ring()) })
+    }
+  }
+
+  Remainder { pieces, fixed_lines: [], seams: @seams }
 }
 
 // Returns the lines that remain. A stretch of the outline that has canceled is fixed land's, and

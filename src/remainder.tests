@@ -99,3 +99,19 @@ test "cuts that end on a slanted tract stay within a step of it" (degrees: u8) {
   parts = drawn.pieces.map(piece => copy piece.parcel)
   expect is_covered(within, parts, rest.seams + seams_around(rest.pieces[0], parts))
 }
+
+fn in_steps(pairs: [(Int, Int)]) -> List<Point> { pairs.map(((x, y)) => Point { x, y }) }
+
+test "land beyond a neck that's finer than rounding stays with its tract" {
+  necked =
+    ring([(0, 0), (30, 0), (30, 20), (40, 20), (40, 30), (20, 30)]) + in_steps([(29_999, 10_000)])
+  expect pieces_of(with_tracts(rectangle(90, 50), [necked])).size == 1
+}
+
+test "a spike that's thinner than rounding may cross other fixed land" {
+  spiked = ring([(0, 0), (10, 0), (10, 40)]) + in_steps([(9999, 20_000), (0, 20_000)])
+  across = ring([(0, 30), (20, 33), (20, 45), (0, 45)])
+
+  // The spike is taken as rounding, so it doesn't part the land on its two sides.
+  expect pieces_of(with_tracts(rectangle(90, 50), [spiked, across])).size == 1
+}
