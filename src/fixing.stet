@@ -21,7 +21,7 @@ pub fn Faults.lines(self) -> List<Text> {
 }
 
 // The land of a tract or a kept lot, counterclockwise.
-data Plot { label: Text, ring: List<Point> }
+data Plot { label: Text, ring: List<Point>, bounds: Bounds }
 
 // A block's fixed land so far.
 type Fitting { sketch: Sketch, plots: List<Plot> = [] }
@@ -95,7 +95,8 @@ fn fix_block(given: Site, block: Block, requests: [Request], edit faults: Faults
 fn Fitting.add_tract(edit self, block: Block, tract: Tract, edit faults: Faults) -> Tract? {
   label = "tract {tract.name}"
   drawn = try @ring_in(block, label, tract.outline, edit faults)
-  ring = met(@sketch, drawn)
+  (alone, moved) = (met(Sketch(block), drawn), met(@sketch, drawn))
+  ring = if @overlaps_any(moved) and not @overlaps_any(alone) { alone } else { moved }
   if meeting.length_on_outline(meeting.pinned(block, ring, tolerance)) <= 2 * tolerance {
     faults.add(label, "has no access, since it shares no stretch of its block's outline")
   }
@@ -146,15 +147,16 @@ fn Fitting.add_lots(
 
 fn Reading.is_lawful(self) -> Bool { @verdict is :lawful(_) }
 
-// A lot isn't moved if that would make it unlawful. Nor is one that's lawful as it stands and has a
-// footprint. That may be from a printed plan, and has to come back exactly, however near its
-// corners are to other land.
+// A lot isn't moved if that would make it unlawful, or swing one of its lines over other land. Nor
+// is one that's lawful as it stands and has a footprint. That may be from a printed plan, and has
+// to come back exactly, however near its corners are to other land.
 fn Fitting.settle(self, given: Site, block: Block, alone: Reading, request: Request) -> Reading {
   drawn = geometry.counterclockwise(request.outline)
   if alone.is_lawful() and alone.ring == drawn and request.footprint is not none { return alone }
 
   ring = met(@sketch, drawn)
   if ring == alone.ring { return alone }
+  if @overlaps_any(ring) and not @overlaps_any(alone.ring) { return alone }
   moved = read_lot(given, block, ring, request)
   if moved.is_lawful() { moved } else { alone }
 }
@@ -163,14 +165,19 @@ fn Fitting.settle(self, given: Site, block: Block, alone: Reading, request: Requ
 // rules for a corner. A printed lot may only graze the outline, for less than this many steps.
 const least_run = 100
 
-fn read_lot(given: Site, block: Block, drawn: [Point], request: Request) -> Reading {
-  var ring = copy drawn, land = meeting.pinned(block, drawn, 1)
-  moved = met(Sketch(block), drawn)
-  moved_land = meeting.pinned(block, moved, tolerance)
-  if meeting.length_on_outline(moved_land) >= meeting.length_on_outline(land) + least_run {
-    (ring, land) = (moved, moved_land)
-  }
+fn gains_a_run(before: Parcel, after: Parcel) -> Bool {
+  meeting.length_on_outline(after) >= meeting.length_on_outline(before) + least_run
+}
 
+fn parcel_of(block: Block, ring: [Point]) -> Parcel {
+  (close, loose) = (meeting.pinned(block, ring, 1), meeting.pinned(block, ring, tolerance))
+  if gains_a_run(close, loose) { loose } else { close }
+}
+
+fn read_lot(given: Site, block: Block, drawn: [Point], request: Request) -> Reading {
+  moved = met(Sketch(block), drawn)
+  ring = if gains_a_run(parcel_of(block, drawn), parcel_of(block, moved)) { moved } else { drawn }
+  land = parcel_of(block, ring)
   kind = given.houses.find_where(house => house.name == request.house) else panic("it's known")
   var verdict = keeping.judge(given, block, land, kind, request)
 
@@ -200,7 +207,7 @@ fn Fitting.ring_in(
 
   // It may overlap others as well.
   faults.add(label, "leaves block {block.name}")
-  @plots.push(Plot { label, ring })
+  @add(label, ring)
   none
 }
 
@@ -212,7 +219,19 @@ fn met(sketch: Sketch, ring: [Point]) -> List<Point> {
 
 fn Fitting.add(edit self, label: Str, ring: [Point]) {
   @sketch.add(ring)
-  @plots.push(Plot { label, ring })
+  @plots.push(Plot { label, ring, bounds: Bounds.of(ring) })
+}
+
+fn Fitting.overlaps_any(self, ring: [Point]) -> Bool {
+  not @overlapped_by(ring, @plots.size).is_empty()
+}
+
+// Returns the labels of the plots that the ring overlaps, among the first so many.
+fn Fitting.overlapped_by(self, ring: [Point], count: Int) -> List<Text> {
+  bounds = Bounds.of(ring)
+  @plots[..count]
+    .filter(plot => bounds.is_within(0, plot.bounds) and overlaps.overlap(ring, plot.ring))
+    .map(plot => copy plot.label)
 }
 
 fn in_direction_of(given: [Point], ring: [Point]) -> List<Point> {
@@ -220,13 +239,10 @@ fn in_direction_of(given: [Point], ring: [Point]) -> List<Point> {
 }
 
 fn Fitting.check_overlaps(self, edit faults: Faults) {
-  bounds = @plots.map(plot => Bounds.of(plot.ring))
   for i, plot in @plots {
-    for j, other in @plots[..i] {
-      if bounds[i].is_within(0, bounds[j]) and overlaps.overlap(plot.ring, other.ring) {
-        faults.add(other.label, "overlaps {plot.label}")
-        faults.add(plot.label, "overlaps {other.label}")
-      }
+    for other in @overlapped_by(plot.ring, i) {
+      faults.add(other, "overlaps {plot.label}")
+      faults.add(plot.label, "overlaps {other}")
     }
   }
 }

@@ -175,3 +175,20 @@ test "a corner that misses both a slanted street and its neighbor meets both" {
     kept_outlines(given, [request("1", first), request("2", second)]) else panic("both are kept")
   expect one[2] == other[2] and one[3] == other[1]
 }
+
+test "a lot isn't moved if that would swing its line over its neighbor" {
+  [first, second] = [
+    [
+      (91_329, 36_002),
+      (91_326, 0),
+      (105_362, 0),
+      (105_364, 29_761),
+      (98_337, 29_757),
+      (98_334, 36_002),
+    ],
+    [(123_000, 29_759), (123_000, 42_240), (98_336, 42_240), (98_336, 36_000), (98_336, 29_759)],
+  ].map(pairs => pairs.map(((x, y)) => Point { x, y })) else panic("there are two")
+  var given = samples.site_of(rectangle(123, 72))
+  given.houses = [samples.house("Forty", 5, 5, 1)]
+  expect kept_outlines(given, [request("1", first), request("2", second)]) == [first, second]
+}
