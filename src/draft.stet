@@ -2,7 +2,7 @@
 import ./front { Front }
 import ./geometry { Segment }
 import ./mix { Tally }
-import ./parcel { Parcel }
+import ./parcel { Frontage, Parcel }
 import ./plan { Lot }
 import ./plat { Piece, Plat, Purpose }
 import ./rear { Depths }
@@ -60,10 +60,11 @@ pub fn approaches(given: Site, block: Block) -> List<Approach> {
 // Divides some or all of the block's land. `others` counts the houses on the rest of the site.
 pub fn divide(given: Site, block: Block, land: Parcel, others: Tally, approach: Approach) -> Plat {
   var drawn = Plat.of(land), tried = Set<Segment>()
+  stretches: List<Frontage> = if block.fixed_lines.is_empty() { [] } else { land.frontages(block) }
   loop {
     tally = tally_with(copy others, drawn)
     if tally.wanted(given.houses).is_empty() { break }
-    (index, next) = next_front(block, drawn, tried, approach) else break
+    (index, next) = next_front(block, stretches, drawn, tried, approach) else break
     tried.add(next.chord())
     drawn = with_row(drawn, given, block, index, next, approach, tally) else continue
   }
@@ -91,7 +92,13 @@ pub fn lot_of(given: Site, block: Block, piece: Piece) -> Lot? {
 }
 
 // Returns the next front that hasn't been tried, with the index of its piece.
-fn next_front(block: Block, drawn: Plat, tried: Set<Segment>, approach: Approach) -> (Int, Front)? {
+fn next_front(
+  block: Block,
+  stretches: [Frontage],
+  drawn: Plat,
+  tried: Set<Segment>,
+  approach: Approach,
+) -> (Int, Front)? {
   var found = List<(Int, Front)>()
   for index, piece in drawn.pieces {
     if piece.purpose is not none { continue }
@@ -102,10 +109,21 @@ fn next_front(block: Block, drawn: Plat, tried: Set<Segment>, approach: Approach
 
   sign = if approach.is_shortest_first { 1 } else { -1 }
   best = try found.find_min_by(((_, candidate)) => {
-    (sign * block.street_length(candidate.street), -candidate.length)
+    (sign * street_length(block, stretches, candidate), -candidate.length)
   })
 
   found[best]
+}
+
+// Where fixed land breaks up a street, each of its stretches counts by itself, as if that land had
+// been cut out of the block.
+fn street_length(block: Block, stretches: [Frontage], along: Front) -> Int {
+  place = along.place(along.length / 2.0)
+  stretch = stretches.first_where(stretch => {
+    stretch.street == along.street and stretch.passes(place)
+  }) else return block.street_length(along.street)
+
+  stretch.length()
 }
 
 // Returns the plat with a row of lots along this front, or none if the row gets no lots, since

@@ -34,6 +34,32 @@ test "a block with a park gets as many homes as one with that notch" {
   expect homes >= 18 and homes >= surveyed(suburb(notched, [1, 2, 3])).homes
 }
 
+test "a scrap of street beyond a tract doesn't cost the block its other rows" {
+  given = with_tracts(suburb(rectangle(430, 200), [2, 3]), [("Verge", box(240, 0, 420, 20))])
+  expect surveyed(given).homes >= 7
+}
+
+type ParkSize = Int where 3 <= it <= 22
+
+test "any block with a park gets about as many homes as one with that notch" (
+  left: ParkSize,
+  width: ParkSize,
+  right: ParkSize,
+  depth: ParkSize,
+  behind: ParkSize,
+  degrees: u8,
+) {
+  set_time_limit(120s)
+  (from, to, end) = (15 * left, 15 * (left + width), 15 * (left + width + right))
+  (back, top) = (10 * depth, 10 * (depth + behind))
+  notched =
+    ring([(0, 0), (from, 0), (from, back), (to, back), (to, 0), (end, 0), (end, top), (0, top)])
+  park = rotated(box(from, 0, to, back), degrees)
+  homes =
+    surveyed(with_tracts(suburb(rotated(rectangle(end, top), degrees)), [("Park", park)])).homes
+  expect homes >= surveyed(suburb(rotated(notched, degrees), [1, 2, 3])).homes - 2
+}
+
 test "the land on each side of a tract is laid out, at any angle" (degrees: u8) {
   green = rotated(box(215, 0, 300, 245), degrees)
   printed = surveyed(with_tracts(suburb(rotated(rectangle(515, 245), degrees)), [("Green", green)]))

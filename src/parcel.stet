@@ -121,6 +121,11 @@ pub fn Frontage.length(self) -> Int {
   @lines.sum(line => line.length())
 }
 
+// Pins are rounded to the grid, so a place on the street may be a step or so from the lines.
+pub fn Frontage.passes(self, place: geometry.Vector) -> Bool {
+  @lines.any(line => line.distance_to(place) < 2.0)
+}
+
 // The straight line from one end of the frontage to the other.
 pub fn Frontage.chord(self) -> Segment {
   Segment { from: @lines[0].from, to: @lines[@lines.size - 1].to }

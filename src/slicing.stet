@@ -107,7 +107,17 @@ fn Row.fits(self, span: Span) -> Bool {
     land = (@cut(land, span.to) else return false).left_part(land)
   }
 
-  land.size() >= 3 and siting.make_lot(@given, @block, land, @front.street, span.kind) is not none
+  land.size() >= 3
+    and @is_frontage(span, land)
+    and siting.make_lot(@given, @block, land, @front.street, span.kind) is not none
+}
+
+// Land that reaches around a tract or a kept lot may have its frontage on the street's far stretch.
+// As one of this row's lots, it would use up the land of that stretch's own row.
+fn Row.is_frontage(self, span: Span, land: Parcel) -> Bool {
+  if @block.fixed_lines.is_empty() { return true }
+  frontage = land.frontage_on(@block, @front.street) else return false
+  frontage.passes(@front.place(F64(span.from + span.to) / 2.0))
 }
 
 fn Row.usual_width(self, kind: Int) -> Int { @given.rules.width_for(@given.houses[kind]) }
