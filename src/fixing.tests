@@ -1,9 +1,12 @@
+import random
+import ./input
 import ./layout
 import ./plan { Reason }
-import ./report { Report }
+import ./report { LotEntry, Report }
 import ./samples { suburb }
 import ./shapes { at, rectangle, ring, rotated }
 import ./survey
+import ./towns
 
 fn box(left: Int, bottom: Int, right: Int, top: Int) -> List<Point> {
   ring([(left, bottom), (right, bottom), (right, top), (left, top)])
@@ -14,8 +17,8 @@ fn with_tracts(take given: Site, tracts: [(Str, List<Point>)]) -> Site {
   given
 }
 
-fn surveyed(drawn: Site) -> Report {
-  given = fix(drawn)
+fn surveyed(drawn: Site, requests: [Request] = []) -> Report {
+  given = fix(drawn, requests)
   printed = Report(given, layout.subdivide(given))
   survey.inspect(given, printed)
   printed
@@ -217,4 +220,108 @@ test "a lot isn't moved if that would swing its line over its neighbor" {
   var given = samples.site_of(rectangle(123, 72))
   given.houses = [samples.house("Forty", 5, 5, 1)]
   expect kept_outlines(given, [request("1", first), request("2", second)]) == [first, second]
+}
+
+// The lots go through the printed JSON, as they do for a user.
+fn requests_for(printed: Report, lots: [LotEntry]) -> List<Request> {
+  input.read_kept(Report { ..copy printed, lots: copy lots }.json())
+}
+
+fn some_lots(edit rng: random.Rng, printed: Report) -> List<LotEntry> {
+  chance = [0.2, 0.5, 0.9, 1.0][rng.below(4)]
+  var lots = printed.lots.filter(_ => rng.chance(chance))
+  rng.shuffle(edit lots)
+  lots
+}
+
+fn expect_given_back(given: Site, kept: [LotEntry], printed: Report) {
+  for block in given.blocks {
+    wanted = kept.filter(lot => lot.block == block.name)
+    expect printed.lots.filter(lot => lot.block == block.name).first_items(wanted.size) == wanted
+  }
+}
+
+// Some lots of the site's own plan become tracts, so that they have every shape that a lot can.
+fn with_random_tracts(edit rng: random.Rng, take given: Site) -> Site {
+  plain = layout.subdivide(given)
+  for i, done in plain.blocks {
+    for j, lot in done.lots {
+      if rng.chance(0.2) {
+        given.blocks[i].tracts.push(Tract { name: "{i}/{j}", outline: lot.parcel.ring() })
+      }
+    }
+  }
+
+  given
+}
+
+test "any of a plan's lots come back exactly, and so do any of the next plan's" (
+  shape: towns.Shape,
+  seed: u32,
+) {
+  set_time_limit(120s)
+  var rng = random.new(seed), given = input.read_site(towns.random_file(shape, seed))
+  given.blocks.truncate(2)
+  if rng.chance(0.5) { given = with_random_tracts(edit rng, given) }
+
+  var printed = surveyed(given)
+  for _ in 0..2 {
+    kept = some_lots(edit rng, printed)
+    next = surveyed(given, requests_for(printed, kept))
+    expect_given_back(given, kept, next)
+    expect next.tracts == printed.tracts
+    printed = next
+  }
+}
+
+test "a printed lot with no footprint, going either way around, keeps its land" (
+  shape: towns.Shape,
+  seed: u32,
+) {
+  set_time_limit(120s)
+  var rng = random.new(seed)
+  given = input.read_site(towns.random_file(shape, seed))
+  printed = Report(given, layout.subdivide(given))
+  var requests = requests_for(printed, some_lots(edit rng, printed))
+  for edit lot in requests {
+    lot.footprint = none
+    if rng.chance(0.5) { lot.outline.reverse() }
+  }
+
+  next = surveyed(given, requests)
+  for lot in requests {
+    entry = next.lots.first_where(entry => entry.id == lot.id) else panic("a lot was lost")
+    expect entry.house == lot.house and entry.outline.size == lot.outline.size
+    for i, (x, y) in entry.outline {
+      expect (x.units - lot.outline[i].x).pow(2) + (y.units - lot.outline[i].y).pow(2) < 9
+    }
+  }
+}
+
+const meadow: [u8] = embed "../examples/meadow.json"
+
+test "one more ditch in the example leaves the lots that are kept alone" {
+  var given = input.read_site(meadow)
+  printed = surveyed(given)
+  kept = printed.lots.filter(lot => lot.block != "B")
+  given.strips.push(samples.ditch([(250, -5), (255, 50)], 4))
+  next = surveyed(given, requests_for(printed, kept))
+  expect_given_back(given, kept, next)
+  expect next.homes >= 140
+}
+
+test "a kept lot may pass over the block's own points, and is printed without them" {
+  given = suburb(ring([(0, 0), (30, 0), (200, 0), (200, 120), (20, 120), (0, 120)]), [2, 3, 4, 5])
+  lot = first_lot(given, request("1", box(0, 0, 60, 120)))
+  expect lot.frontage == 60.0 and lot.outline.size == 4 and lot.area == 7200.0
+}
+
+fn first_lot(drawn: Site, lot: Request) -> LotEntry {
+  given = fix(drawn, [copy lot])
+  Report(given, layout.subdivide(given)).lots[0]
+}
+
+test "a kept lot doesn't gain the scrap beside it" {
+  printed = surveyed(suburb(rectangle(70, 120), [1, 2, 3]), [request("1", box(0, 0, 50, 120))])
+  expect printed.lot_area == 6000.0 and printed.leftover_area == 2400.0
 }

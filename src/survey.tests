@@ -26,9 +26,9 @@ pub fn inspect(given: Site, printed: Report) {
     inspect_cover(outline_of(block), parcels)
     inspect_corners(given, block)
     inspect_street_numbers(block)
+    inspect_ids(given, block, lots)
     for position, lot in lots {
-      expect lot.id == "{block.name}-{position + 1}"
-      expect area(tape.places(block.outline[0], lot.outline)) > 0.0
+      expect position < block.kept.size or area(tape.places(block.outline[0], lot.outline)) > 0.0
       inspect_land(given, block, lot)
       inspect_house(given, block, lot)
     }
@@ -39,6 +39,18 @@ pub fn inspect(given: Site, printed: Report) {
   inspect_tracts(given, printed)
   inspect_totals(given, printed)
   inspect_mix(given, printed)
+}
+
+// Kept lots come first, and the others count up from 1, skipping only the ids of kept lots.
+fn inspect_ids(given: Site, block: Block, lots: [LotEntry]) {
+  var ids = block.kept.map(kept => copy kept.id), number = 0
+  while ids.size < lots.size {
+    number += 1
+    id = "{block.name}-{number}"
+    if given.blocks.all(other => other.kept.all(kept => kept.id != id)) { ids.push(id) }
+  }
+
+  expect lots.map(lot => copy lot.id) == ids
 }
 
 fn inspect_tracts(given: Site, printed: Report) {
