@@ -101,6 +101,12 @@ fn Fitting.add_tract(edit self, block: Block, tract: Tract, edit faults: Faults)
     faults.add(label, "has no access, since it shares no stretch of its block's outline")
   }
 
+  // The lot behind such a tract would be off the street when it's new, and on it when it's kept.
+  if meeting.backward_lines(block, Sketch(block).meet(drawn))
+      .any(line => line.length() >= least_run) {
+    faults.add(label, "touches itself, where it's less than 0.003 wide along its block's outline")
+  }
+
   @add(label, ring)
   Tract { name: tract.name, outline: in_direction_of(tract.outline, ring) }
 }

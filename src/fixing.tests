@@ -91,6 +91,14 @@ test "tracts that miss by rounding are moved to meet" {
   expect surveyed(given).leftovers.is_empty()
 }
 
+test "a tract that rounding would flatten against the street is refused" {
+  steps = each(1..=3)
+  verge = box(0, 0, 100, 1).map(point => Point { ..point, y: point.y.sign() * steps })
+  faults = faults_of(with_tracts(suburb(rectangle(200, 120)), [("Verge", verge)]))
+  expect faults.size == if steps < 3 { 1 } else { 0 }
+  expect faults.all(fault => fault.starts_with("tract Verge touches itself"))
+}
+
 test "every faulty tract gets one line" {
   given = with_tracts(suburb(rectangle(900, 240)), [
     ("Twin", box(0, 0, 50, 50)),

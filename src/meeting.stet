@@ -47,7 +47,7 @@ fn closeness(place: Point, lines: [Segment]) -> Int {
 // A point on a slanted line has to be rounded to the grid, so it may be less than a step away.
 fn is_on(line: Segment, point: Point) -> Bool { not line.keeps_from(point, 1) }
 
-pub fn lies_on(line: Segment, edge: Segment) -> Bool {
+fn lies_on(line: Segment, edge: Segment) -> Bool {
   is_on(edge, line.from) and is_on(edge, line.to) and line.dot(edge) > 0
 }
 
@@ -88,6 +88,15 @@ pub fn pinned(block: Block, ring: [Point], reach: geometry.Distance) -> Parcel {
   }
 
   Parcel { pins }
+}
+
+// Returns the lines that lie on the block's outline with their land outside it. A ring that's in
+// the block only has one where it's thinner than rounding.
+pub fn backward_lines(block: Block, ring: [Point]) -> List<Segment> {
+  edges = lines_near(ring, geometry.edges(block.outline))
+  geometry.edges(ring).filter(line => {
+    edges.any(edge => lies_on(line.reversed(), edge)) and not edges.any(edge => lies_on(line, edge))
+  })
 }
 
 // Returns how much of the parcel's boundary is on its block's outline.

@@ -121,8 +121,7 @@ fn Walk.join_up(edit self, outline: [Side], reach: geometry.Distance) {
 }
 
 // This is for lines that still cross, as when two corners have moved apart, or a spike that's
-// thinner than rounding has been built over. It reaches a step farther, and adds a stop at each
-// crossing.
+// thinner than rounding has been built over. It adds a stop at each crossing.
 fn Walk.untangle(edit self, outline: [Side]) {
   lines = @fixed_lines(outline)
   var stops = Set.of(@ends())
@@ -135,7 +134,7 @@ fn Walk.untangle(edit self, outline: [Side]) {
   }
 
   points = stops.keys()
-  for line in lines { @reroute(line, path_through(line, points, tolerance + 1)) }
+  for line in lines { @reroute(line, path_through(line, points, tolerance)) }
 }
 
 fn Walk.ends(self) -> List<Point> { Set.of(@lines().map(line => line.from)).keys() }
