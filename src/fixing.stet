@@ -1,6 +1,6 @@
 // Checks the land that's fixed by hand, and fits it into its blocks.
 import ./borders { tolerance }
-import ./geometry { Bounds, Point }
+import ./geometry { Bounds, Point, Segment }
 import ./keeping { Request, Verdict }
 import ./meeting { Sketch }
 import ./overlaps
@@ -23,8 +23,8 @@ pub fn Faults.lines(self) -> List<Text> {
 // The land of a tract or a kept lot, counterclockwise.
 data Plot { label: Text, ring: List<Point>, bounds: Bounds }
 
-// A block's fixed land so far.
-type Fitting { sketch: Sketch, plots: List<Plot> = [] }
+// A block's fixed land so far. `taken` is the stretches of its outline that tracts have.
+type Fitting { sketch: Sketch, plots: List<Plot> = [], taken: List<Segment> = [] }
 
 // Returns the site with its tracts and these lots in place, or fails with every fault.
 pub fn fix(given: Site, requests: [Request] = []) -> Site {
@@ -83,6 +83,8 @@ fn fix_block(given: Site, block: Block, requests: [Request], edit faults: Faults
     fixed.tracts.push(fitting.add_tract(block, tract, edit faults) else continue)
   }
 
+  // Tracts that are tangled are reported below.
+  fitting.taken = remainder.of(fixed).taken() catch _ { [] }
   fixed.kept = fitting.add_lots(given, block, requests, edit faults)
   fitting.check_overlaps(edit faults)
   if fitting.plots.all(plot => not faults.by_label.has(plot.label)) {
@@ -126,7 +128,7 @@ fn Fitting.add_lots(
   for i, request in requests {
     ring = @ring_in(block, "lot {request.id}", request.outline, edit faults) else continue
     if given.houses.any(house => house.name == request.house) {
-      readings[i] = read_lot(given, block, ring, request)
+      readings[i] = @read_lot(given, block, ring, request)
     } else {
       @add("lot {request.id}", ring)
     }
@@ -163,8 +165,8 @@ fn Fitting.settle(self, given: Site, block: Block, alone: Reading, request: Requ
   ring = met(@sketch, drawn)
   if ring == alone.ring { return alone }
   if @overlaps_any(ring) and not @overlaps_any(alone.ring) { return alone }
-  moved = read_lot(given, block, ring, request)
-  if moved.is_lawful() { moved } else { alone }
+  moved = @read_lot(given, block, ring, request)
+  if moved.is_lawful() and moved.ring == ring { moved } else { alone }
 }
 
 // A line that runs just off the block's outline is always moved onto it, or a lot could dodge the
@@ -175,15 +177,16 @@ fn gains_a_run(before: Parcel, after: Parcel) -> Bool {
   meeting.length_on_outline(after) >= meeting.length_on_outline(before) + least_run
 }
 
-fn parcel_of(block: Block, ring: [Point]) -> Parcel {
-  (close, loose) = (meeting.pinned(block, ring, 1), meeting.pinned(block, ring, tolerance))
+fn Fitting.parcel_of(self, block: Block, ring: [Point]) -> Parcel {
+  (close, loose) =
+    (meeting.pinned(block, ring, 1, @taken), meeting.pinned(block, ring, tolerance, @taken))
   if gains_a_run(close, loose) { loose } else { close }
 }
 
-fn read_lot(given: Site, block: Block, drawn: [Point], request: Request) -> Reading {
+fn Fitting.read_lot(self, given: Site, block: Block, drawn: [Point], request: Request) -> Reading {
   moved = met(Sketch(block), drawn)
-  ring = if gains_a_run(parcel_of(block, drawn), parcel_of(block, moved)) { moved } else { drawn }
-  land = parcel_of(block, ring)
+  ring = if gains_a_run(@parcel_of(block, drawn), @parcel_of(block, moved)) { moved } else { drawn }
+  land = @parcel_of(block, ring)
   kind = given.houses.find_where(house => house.name == request.house) else panic("it's known")
   var verdict = keeping.judge(given, block, land, kind, request)
 

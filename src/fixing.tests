@@ -306,6 +306,15 @@ test "a printed lot with no footprint, going either way around, keeps its land" 
   }
 }
 
+test "a lot behind the tip of a tapering tract doesn't gain its street" {
+  verge = [at(100, 0), at(300, 0), Point { x: 300_000, y: each(10, 40) }]
+  given = with_tracts(suburb(rectangle(300, 120), [1, 2, 3]), [("Verge", verge)])
+  behind = Point { x: 110_000, y: verge[2].y / 20 }
+  lot = with_house(request("1", [at(50, 0), at(100, 0), behind, at(110, 120), at(50, 120)]), 50)
+  printed = first_lot(given, lot)
+  expect printed.frontage == 50.0 and printed.outline[2].1.units == behind.y
+}
+
 const meadow: [u8] = embed "../examples/meadow.json"
 
 test "one more ditch in the example leaves the lots that are kept alone" {

@@ -33,9 +33,14 @@ fn meeting_place(corner: Point, edges: [Segment], lines: [Segment]) -> Point {
     for y in corner.y - (tolerance - 1)..corner.y + tolerance { places.push(Point { x, y }) }
   }
 
+  // A place that's just short of the block's own corner would move again when it's next kept.
   places.max_by(place => {
     distance = Segment { from: corner, to: place }.length_squared()
-    (closeness(place, near[0]), closeness(place, near[1]), -distance)
+    is_final = near[0].all(edge => [edge.from, edge.to].all(end => {
+      end == place or Segment { from: end, to: place }.length() >= tolerance
+    }))
+
+    (closeness(place, near[0]), is_final, closeness(place, near[1]), -distance)
   }) else panic("the corner's own place is among them")
 }
 
@@ -72,7 +77,15 @@ pub fn path_through(line: Segment, points: [Point], reach: geometry.Distance) ->
 
 // Returns the ring as a parcel, which knows which of its lines are on the block's outline. A line
 // that's only partly on an edge gains the block's corner there, if that's less than `reach` away.
-pub fn pinned(block: Block, ring: [Point], reach: geometry.Distance) -> Parcel {
+//
+// No line is on the stretches of the outline that are `taken`. Where a tract tapers to the street,
+// the line behind its tip is within rounding of that street, and still isn't on it.
+pub fn pinned(
+  block: Block,
+  ring: [Point],
+  reach: geometry.Distance,
+  taken: [Segment] = [],
+) -> Parcel {
   edges = geometry.edges(block.outline)
   corners = lines_near(ring, edges).map(edge => edge.from).filter(corner => not ring.has(corner))
   var pins = List<Pin>()
@@ -80,7 +93,12 @@ pub fn pinned(block: Block, ring: [Point], reach: geometry.Distance) -> Parcel {
     is_whole = edges.any(edge => lies_on(line, edge))
     path = if is_whole { [line.from, line.to] } else { path_through(line, corners, reach) }
     for i in 0..path.size - 1 {
-      edge = edges.find_where(edge => lies_on(geometry.edge(path, i), edge))
+      step = geometry.edge(path, i)
+      var edge = edges.find_where(edge => lies_on(step, edge))
+      if edge is not none and taken.any(stretch => is_beside(stretch, step.place_at(0.5))) {
+        edge = none
+      }
+
       if i == 0 or edge is not none or pins[pins.size - 1].edge is not none {
         pins.push(Pin { at: path[i], edge })
       }
@@ -88,6 +106,11 @@ pub fn pinned(block: Block, ring: [Point], reach: geometry.Distance) -> Parcel {
   }
 
   Parcel { pins }
+}
+
+fn is_beside(line: Segment, place: geometry.Vector) -> Bool {
+  line.distance_to(place) < 2.0
+    and 0.0 < (place - line.from.vector()).dot(line.vector()) < line.vector().length_squared()
 }
 
 // Returns the lines that lie on the block's outline with their land outside it. A ring that's in

@@ -58,6 +58,18 @@ pub fn of(block: Block) -> Remainder {
   rest
 }
 
+// Returns the stretches of the block's outline that none of the pieces has.
+pub fn Remainder.taken(self) -> List<Segment> {
+  var stretches = List<Segment>()
+  for seam in @seams {
+    for i, pin in seam.land.pins {
+      if pin.edge is not none { stretches.push(seam.land.line(i)) }
+    }
+  }
+
+  stretches
+}
+
 // Returns the block's outline, with a stop at each of these corners that's on it.
 fn outline_through(block: Block, corners: [Point]) -> List<Side> {
   var sides = List<Side>()
