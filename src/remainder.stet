@@ -212,11 +212,17 @@ fn trace(sides: [Side]) -> List<Parcel> {
 }
 
 // Lines that should have canceled can leave a ring that's inside out, but no wider than rounding.
+// Two corners may each have moved onto a slanted edge, and so be a step farther apart than was
+// drawn.
 fn as_seam(land: Parcel) -> Seam? {
   ring = land.ring()
   from = farthest(ring, ring[0])
   along = Segment { from, to: farthest(ring, from) }
-  if ring.any(point => along.keeps_from(point, tolerance)) { none } else { Seam { along, land } }
+  if ring.any(point => along.keeps_from(point, tolerance + 1)) {
+    none
+  } else {
+    Seam { along, land }
+  }
 }
 
 fn farthest(points: [Point], from: Point) -> Point {

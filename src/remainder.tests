@@ -115,3 +115,10 @@ test "a spike that's thinner than rounding may cross other fixed land" {
   // The spike is taken as rounding, so it doesn't part the land on its two sides.
   expect pieces_of(with_tracts(rectangle(90, 50), [spiked, across])).size == 1
 }
+
+test "corners that move apart as they meet a slanted edge are still only rounding" {
+  outline = in_steps([(0, 0), (19_875, 77_492), (-38_244, 92_398), (-58_119, 14_906)])
+  first = in_steps([(-38_747, 9939), (-48_433, 12_423), (-38_496, 51_169), (-28_809, 48_683)])
+  second = in_steps([(-48_431, 12_423), (-58_118, 14_906), (-48_180, 53_652), (-38_495, 51_169)])
+  expect pieces_of(with_tracts(outline, [first, second])).size == 1
+}
