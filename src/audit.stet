@@ -7,6 +7,10 @@ import ./site { Block, Site }
 import ./zoning
 
 pub fn is_sound(given: Site, proposed: Plan) -> Bool {
+  claim every kind, house in given.houses {
+    if result and house.cap is some(cap) { proposed.count_of(kind) <= cap }
+  }
+
   if proposed.blocks.size != given.blocks.size { return false }
   for i, block in given.blocks {
     if not is_block_sound(given, block, proposed.blocks[i]) { return false }

@@ -21,6 +21,13 @@ pub data Request {
 pub type Verdict = lawful(Lot) | breaks(Breach) | no_room
 
 pub fn judge(given: Site, block: Block, land: Parcel, kind: Int, request: Request) -> Verdict {
+  // A lot is only accepted with the land and the type that it was given, and any footprint.
+  claim if result is :lawful(lot) {
+    lot.parcel == land
+      and lot.house.kind == kind
+      and (if request.footprint is some(corners) { lot.house.corners == corners })
+  }
+
   // As in a new plan, the longest street has the first claim on a corner lot.
   frontages = land.frontages(block)
     .filter(frontage => land.frontage_on(block, frontage.street) == frontage)
@@ -49,6 +56,8 @@ fn with_house(
   house: House,
   printed_frontage: Int?,
 ) -> Verdict {
+  claim if result is :lawful(lot) { lot.parcel == land and lot.house == house }
+
   wall = geometry.edge(house.corners, 0).vector()
   lots = frontages
     .sorted_by(frontage => geometry.turn(frontage.chord().vector(), wall).abs())

@@ -25,6 +25,9 @@ Options is cli.Cli {
 claim before Report.new(given, shown) { layout.subdivide(given) returned shown }
 claim before drawing.draw(given, shown) { layout.subdivide(given) returned shown }
 
+// No site is laid out unless its tracts and kept lots have been checked.
+claim before layout.subdivide(given) { fixing.fix returned given }
+
 fn complain(exit_code: u8, message: Str) -> u8 {
   io.report(exit_code, "lots: {system.unquoted_line(message)}")
 }

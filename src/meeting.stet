@@ -13,8 +13,15 @@ pub fn Sketch.new(block: Block) -> Sketch { Sketch { edges: geometry.edges(block
 
 pub fn Sketch.add(edit self, ring: [Point]) { @rings.push((Bounds.of(ring), geometry.edges(ring))) }
 
+// Says that two points are less than 0.003 apart.
+spec fn is_rounding(a: Point, b: Point) -> Bool {
+  (a.x - b.x) * (a.x - b.x) + (a.y - b.y) * (a.y - b.y) < 9
+}
+
 // Returns where each of the ring's corners goes. Two of them may go to the same place.
 pub fn Sketch.meet(self, ring: [Point]) -> List<Point> {
+  claim result.size == ring.size and every i, corner in ring { is_rounding(corner, result[i]) }
+
   bounds = Bounds.of(ring)
   edges = lines_near(ring, @edges)
   var lines = List<Segment>()
@@ -27,6 +34,8 @@ pub fn Sketch.meet(self, ring: [Point]) -> List<Point> {
 
 // The block's edges come before the other lines, and a corner before the middle of a line.
 fn meeting_place(corner: Point, edges: [Segment], lines: [Segment]) -> Point {
+  claim is_rounding(corner, result)
+
   near = [edges, lines].map(all => all.filter(line => not line.keeps_from(corner, tolerance)))
   var places = List<Point>()
   for x in corner.x - (tolerance - 1)..corner.x + tolerance {

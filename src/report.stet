@@ -132,6 +132,10 @@ fn lot_id(block: Block, number: Int) -> Text { "{block.name}-{number}" }
 
 // Returns the numbers for a block's new lots, which are the lowest whose ids aren't taken.
 pub fn free_numbers(block: Block, taken: Set<Text>, count: Int) -> List<Int> {
+  claim every i, number in result {
+    not taken.has(lot_id(block, number)) and (i == 0 or result[i - 1] < number)
+  }
+
   var numbers = List<Int>(), next = 1
   while numbers.size < count {
     if not taken.has(lot_id(block, next)) { numbers.push(next) }

@@ -36,6 +36,8 @@ data Interval { low: F64, high: F64 }
 // Returns the land as a lot on that street, with a house of that kind as near the street as it
 // fits.
 pub fn make_lot(given: Site, block: Block, land: Parcel, street: Int, kind: Int) -> Lot? {
+  claim if result is some(lot) { lot.parcel == land and lot.house.kind == kind }
+
   frontage = try land.frontage_on(block, street)
   if frontage.length() < zoning.least_frontage(given.rules, block, land) { return none }
   if not zoning.is_large_enough(given.rules, land) { return none }
