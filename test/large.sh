@@ -22,6 +22,20 @@ echo "{$head, \"blocks\": [$long]}" | "$PROGRAM" - --format json > long
 [ "$(grep -c '"id":' long)" -ge 820 ]
 grep -qF '"leftovers": []' long
 
+# Keeps every lot of each, and then every other one. The JSON has a lot on each line.
+keep() {
+  grep '"id":' "$1" | sed 's/,$//' | awk -v step="$2" 'NR % step == 0' > wanted
+  echo "{\"lots\": [$(paste -sd, wanted)]}" > kept
+  echo "{$head, \"blocks\": [$3]}" | "$PROGRAM" - --keep kept --format json > again
+  [ "$(sed 's/,$//' again | grep -cxFf wanted)" -eq "$(wc -l < wanted)" ]
+  [ "$(grep -c '"id":' again)" -ge $(($(grep -c '"id":' "$1") * 98 / 100)) ]
+}
+
+for step in 1 2; do
+  keep town "$step" "$blocks"
+  keep long "$step" "$long"
+done
+
 # A round field of 1,000 points, whose only way to the street is a track that's 1 wide.
 field=$(awk 'BEGIN {
   for (i = 0; i < 1000; i++) {
