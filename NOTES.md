@@ -1,7 +1,9 @@
 # Notes
 
 ## Open questions
-None.
+1. May a lot with a `footprint` move to meet a neighbor that it misses by less than 0.003? A printed lot has to come back exactly, and can't be told from an edited one. So for now it doesn't, and the hairline between them is neither land nor a fault. A lot without a `footprint` does move.
+2. A kept lot's `frontage` is meant to be ignored, but the plan doesn't name a lot's street. Where a lot has two parallel streets that put its house in the very same place, only that number says which it was printed for. So for now it settles that tie, and nothing else. Should the plan name the street instead?
+3. A tract has no minimums, but one that's less than 0.003 wide along its block's outline is flattened by rounding, and the lots behind it wouldn't come back exactly. So for now it's refused as touching itself, if that goes on for 0.1 or more. Is a reserve strip ever that thin?
 
 ## Rules that must always hold
 1. Lots, tracts and marked leftover land cover each block, with no gaps and no overlaps.
@@ -37,9 +39,12 @@ None.
 - Leftover land that's smaller than two of the smallest lots joins a neighboring new lot, if they share a sixth of its boundary and the lot stays lawful. Kept lots and tracts never gain land.
 - A leftover's reason is `no_street` if it touches none. It's `caps_reached` if a type at its cap fits it as one lot, or if the search, run on that piece with the caps lifted, would put such a type on any part of it. Otherwise it's `no_room`. The piece is listed whole, with one reason.
 - Each block lists its kept lots first, in the file's order. New lots are named by block and number, as in A-1, a street at a time, with the lowest numbers whose ids no kept lot on the site has. Areas and frontages are printed rounded down.
-- A tract has no house and no minimums, and isn't a street. It has to share a stretch of its block's outline, which needn't be a street.
-- The land around tracts and kept lots is laid out piece by piece, with the streets and corners of the whole block.
-- A corner of a tract or a kept lot that misses the block's outline, a tract or a kept lot by less than 0.003 is taken as rounding, and may move that far to meet it.
-- A repeated lot id or tract name, an unknown block or house type, an outline that touches itself or leaves its block, an overlap, a tract without access, a kept lot that breaks a rule or has no room for its house, and more kept houses than a cap are all reported in one run.
+- A tract has no house and no minimums, and isn't a street. It has to share more than 0.006 of its block's outline, which needn't be a street.
+- The land around tracts and kept lots is laid out piece by piece, with the streets and corners of the whole block. Where they break up a street, each stretch gets its own row.
+- A corner of a tract or a kept lot that misses the block's outline, a tract or a kept lot by less than 0.003 is taken as rounding, and may move that far to meet it. Tracts move in the site's order, and never for a lot. A lot's line that runs along the outline for 0.1 or more always moves onto it. Otherwise a lot stays as it's drawn if it's lawful with its `footprint`, or if moving would break a rule.
+- A spike of a tract or a kept lot that's less than 0.004 wide is rounding too, and doesn't count as an overlap.
+- A repeated point in an outline, such as one that closes it, is dropped.
+- A kept lot with a `footprint` is on the street that its house faces. One without is on the longest street that its house fits.
+- A repeated lot id or tract name, an unknown block or house type, an outline that touches itself or leaves its block, an overlap, a tract without access, a kept lot that breaks a rule or has no room for its house, and more kept houses than a cap are all reported in one run. Each faulty lot, tract or house type gets one line, so an overlap gets two. Of the rules for lots, only the first that a lot breaks is named.
 - A site is refused if it has an unknown field, a repeated name, an outline that touches itself, blocks that overlap, or a street edge that another block runs along. An overlap of less than 0.003 is taken as rounding, and a wedge that's twice as wide may be.
 - Coordinates go up to 100,000,000 either way, and so does `min_area` from 0. Footprints and frontages are 1 to 10,000, and setbacks, strip widths and shares are 0 to 10,000. These ranges keep the arithmetic exact.

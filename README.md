@@ -6,8 +6,9 @@ Draws house lot lines along planned streets. Give it block outlines, drainage st
     tmp/main examples/meadow.json                            # tables
     tmp/main examples/meadow.json --format json              # adds each house's corners
     tmp/main examples/meadow.json --format svg > tmp/plan.svg
+    tmp/main examples/meadow.json --keep sold.json           # lays out the rest around these lots
 
-`-` reads the site from standard input. The exit code is 0 for a plan, even one with no homes, 1 for a mistake in the site, 2 for a wrong option or a file that can't be read, 3 if output was lost, and 141 if the pipe that it prints to was closed.
+`-` reads the site from standard input. The exit code is 0 for a plan, even one with no homes, 1 for a mistake in the site or the kept lots, 2 for a wrong option or a file that can't be read, 3 if output was lost, and 141 if the pipe that it prints to was closed.
 
 ## The site file
 
@@ -44,11 +45,28 @@ Use one unit throughout, such as meters or feet. Numbers are rounded to 0.001 of
 | `cap` | The most houses of the type on the whole site. By default there's no cap. |
 | `outline` | A block's corners, in either direction. Give a curve as short edges. |
 | `not_street` | The edges that aren't on a street. Edge 0 goes from the first point to the second. By default every edge is on one. |
+| `tracts` | A block's parks and ponds, if any, each with a `name` and an `outline`. No lot covers one. It has to share a stretch of the block's outline, and isn't a street. |
 | `drainage` | Strips that can't be built on, if any. Each is a `line` with a `width`, or an `outline`. |
+
+## Keeping lots
+
+`--keep FILE` reads a plan as `--format json` prints it, in which you may have deleted, edited or added lots. Only its `lots` count.
+
+```json
+{"lots": [
+  {"id": "Show home", "block": "A", "house": "Cottage", "outline": [[20, 0], [32, 0], [32, 30], [20, 30]]}
+]}
+```
+
+Each lot needs those four fields. With a `footprint`, counterclockwise from the front wall as it's printed, the house stays exactly there. Without one, the program places it. `is_corner`, `frontage` and `area` are worked out afresh, and any other field is refused.
+
+A kept lot has to obey every rule, and its house counts toward the caps and the mix. Kept lots are listed first in their block, and the picture gives them a darker color and their whole id. One run reports every faulty lot and tract, a line each.
+
+The outlines of kept lots and tracts may go either way around. A corner that misses the block's outline or its neighbor by less than 0.003 is taken as rounding, and may move to meet it. Where it stays, the printed areas can miss the block's by that hairline. Avoid drawing land that's only a few thousandths wide: beside such a sliver of a tract, a printed lot may be refused when it's kept, or come back with another frontage.
 
 ## How it works
 
-Each street gets a row of lots, reaching back to the middle of the block. Each lot goes to the type that's most behind its share and fits, and is only as wide as that house needs. Spare frontage is then shared along the row, and scraps are added to their neighbors. Several row depths and street orders are tried for each block. Inside a curved street, such as a loop road, rows of several lengths are tried too, which meet on the lines that halve its bends.
+Each street gets a row of lots, reaching back to the middle of the block. Each lot goes to the type that's most behind its share and fits, and is only as wide as that house needs. Spare frontage is then shared along the row, and scraps are added to their neighbors. Several row depths and street orders are tried for each block. Inside a curved street, such as a loop road, rows of several lengths are tried too, which meet on the lines that halve its bends. Each piece of land that tracts and kept lots leave is laid out by itself in the same way.
 
 This is a search for a good layout, so a better one may exist. It takes under a second for 1,000 homes on straight streets, about twice that inside a curved street, and longer on finely drawn curves. Look over the areas where it's weak:
 - On a curve, each row can waste part of a lot. So the same block can get a few homes more or fewer when it's turned, or drawn in other steps.
@@ -62,7 +80,8 @@ Two things can cost more homes than you'd expect:
 ## What's proved, checked and tested
 
 **Checked on every run,** by src/audit.stet and src/zoning.stet:
-- Lots and leftovers cover each block, with no gap or overlap. A lot's corner on a slanted edge is rounded, and may be less than 0.001 off that edge.
+- Lots, tracts and leftovers cover each block, with no gap or overlap. A lot's corner on a slanted edge is rounded, and may be less than 0.001 off that edge. Along a tract or a kept lot, slivers of rounding are allowed, each within 0.004 of one line.
+- Each kept lot is in the plan as it was accepted, and the land that the rules were checked on is the land that's printed, to within 0.003.
 - Every lot has its frontage and its area.
 - Every house is its type's size, faces its street, and is inside its lot and clear of setbacks and strips.
 - Every house can be reached from its frontage, through no neck narrower than a quarter of `min_frontage`. Necks are measured to within a billionth of a unit.
@@ -77,18 +96,24 @@ If a check ever fails, the program stops with exit code 101 and prints no plan.
 - Every place under the roof is inside the lot, and outside every strip that's given as an outline.
 - No place in the house is nearer than its setback to any place on a lot line, on a street of its block, or on a strip. Which setback applies to which line is as NOTES.md says.
 - Every lot has been through the check for necks between its house and that frontage. That this check finds every neck is only tested.
+- No site is laid out until its tracts and kept lots have been through their checks. Each block's kept lots come first in its plan, as they were accepted, and pass the same checks as new lots.
+- The step that moves a corner to meet its neighbors moves it less than 0.003. The step that judges a kept lot leaves its land, its house type and any footprint as they are. That these add up to what's printed is only tested.
+- The numbers for new lots rise, and none makes an id that's said to be taken. That they're the lowest is only tested.
 - The mix counts the lots that are listed, and those counts are the plan's own, so none is over its cap.
 
-**Where the proofs stop.** They start from the site as it was read, with its corners and streets already found, and take a lot's word for which of its lines are on which street. The coverage check tests that word, and that no outline crosses itself. It looks at one block at a time, so only the reader keeps blocks from overlapping. They don't say that a lawful lot passes, and don't follow the plan's coordinates into the output.
+**Where the proofs stop.** They start from the site as it was read, with its corners and streets already found and its tracts and kept lots in place, and take a lot's word for which of its lines are on which street. The coverage check tests that word, and that no outline crosses itself. It looks at one block at a time, so only the reader keeps blocks from overlapping. They don't say that a lawful lot passes, and don't follow the plan's coordinates into the output.
 
 **Only tested:**
 - That the coverage check is right. It's compared with a count of cells on small blocks.
 - That the check for necks, in src/access.stet, is right. On winding lots, it's compared with trying lines between many places on the boundary.
 - Reading the site, which is compared with generated files field by field, and refusing a bad one. Finding overlaps is compared with arithmetic on rectangles.
+- That any of a plan's lots can be kept and come back exactly, on random sites with and without tracts, and again from the plan that this gives.
+- Reading kept lots, and refusing faulty lots and tracts. Their overlaps are compared with arithmetic on rectangles.
+- That a block with a park gets about as many homes as one with the park cut out of its outline.
 - Finding a block's corners and streets, on curves that are drawn coarsely, finely and with extra points.
 - That the search ends with a plan that passes, and how good that plan is. Homes are counted on loop roads, round blocks and teardrops of many sizes.
 - That a type with no share is a last resort, and that the first blocks get the capped houses.
 - The printed coordinates, areas and percentages, and the picture.
 - A leftover's reason. `no_street` is tested exactly, and the other two where it's plain whether a house fits, against the program's own search for a place, and against the plan that a block gets without caps.
 
-src/survey.tests measures plans again by all of NOTES.md's rules that must always hold, and shares no geometry with the program. Its sites come from src/towns.tests, and have up to three blocks, with curves, cul-de-sacs, loop roads and narrow waists, varied rules and caps, and coordinates up to the limit.
+src/survey.tests measures plans again by the first seven of NOTES.md's rules that must always hold, and shares no geometry with the program. Its sites come from src/towns.tests, and have up to three blocks, with curves, cul-de-sacs, loop roads and narrow waists, varied rules and caps, and coordinates up to the limit.
