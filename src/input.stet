@@ -1,5 +1,4 @@
 // Reads a site file or a file of kept lots, checks it, and puts its numbers on the grid.
-import arrays
 import json { Json, RawJson }
 import ./borders
 import ./geometry { Bounds, Point, grid_per_unit }
@@ -73,7 +72,12 @@ pub fn read_kept(source: [u8]) -> List<Request> {
     block: entry.block,
     house: entry.house,
     outline: to_ring(entry.outline),
-    footprint: entry.footprint.map(corners => arrays.map(corners, to_point)),
+    footprint: entry.footprint.map(corners => [
+      to_point(corners[0]),
+      to_point(corners[1]),
+      to_point(corners[2]),
+      to_point(corners[3]),
+    ]),
     frontage: entry.frontage.map(
       raw => json.try_decode<Ordinate>(raw.text()).map(units => to_grid(units))
     ) else none,
