@@ -40,7 +40,7 @@
 - A leftover's reason is `no_street` if it touches none. It's `caps_reached` if a type at its cap fits it as one lot, or if the search, run on that piece with the caps lifted, would put such a type on any part of it. Otherwise it's `no_room`. The piece is listed whole, with one reason.
 - Each block lists its kept lots first, in the file's order. New lots are named by block and number, as in A-1, a street at a time, with the lowest numbers whose ids no kept lot on the site has. Areas and frontages are printed rounded down.
 - A tract has no house and no minimums, and isn't a street. It has to share more than 0.006 of its block's outline, which needn't be a street.
-- The land around tracts and kept lots is laid out piece by piece, with the streets and corners of the whole block. Where they break up a street, each stretch gets its own row.
+- The land around tracts and kept lots is laid out piece by piece, with the streets and corners of the whole block. Where they break up a street, each stretch gets its own row. A piece is first parted at each waist that's narrower than `min_frontage` and has land for a lot on both sides.
 - A corner of a tract or a kept lot that misses the block's outline, a tract or a kept lot by less than 0.003 is taken as rounding, and may move that far to meet it. Tracts move in the site's order, and never for a lot. A lot's line that runs along the outline for 0.1 or more always moves onto it. Otherwise a lot stays as it's drawn if it's lawful with its `footprint`, or if moving would break a rule.
 - A spike of a tract or a kept lot that's less than 0.004 wide is rounding too, and doesn't count as an overlap.
 - A repeated point in an outline, such as one that closes it, is dropped.

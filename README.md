@@ -73,8 +73,9 @@ This is a search for a good layout, so a better one may exist. It takes under a 
 - A round block whose radius is under about one and a half lots' depth can get half the homes that would fit. So can one of up to about two and a half, if it's drawn in 8 steps or fewer, which makes each side a street of its own.
 - The tip of a teardrop, or the end of a loop that's too narrow for two rows, may become one large lot or be left over.
 
-Two things can cost more homes than you'd expect:
+Three things can cost more homes than you'd expect:
 - **The mix comes before the count,** however many homes that costs. To see how many one type would get, give the other types a share of 0.
+- **A gap between kept lots may not get the type that it had.** If an earlier gap takes the last of a small, capped type, a gap that only fits that type is left over.
 - **A slanted block needs about 0.01 of spare depth for two rows,** because corners are rounded to 0.001. With lots that need a depth of 100, a block of 620 by 200 gets 20 homes when it's square to the axes, and 13 when it's turned 17 degrees.
 
 ## What's proved, checked and tested

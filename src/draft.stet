@@ -10,6 +10,7 @@ import ./rows
 import ./site { Block, Site }
 import ./siting
 import ./slicing { Row, Span }
+import ./waists
 
 // One way to go about a block. The streets that get their rows first also get the corners. A row is
 // tried at each of the depths in turn, until lots take up half of its front.
@@ -59,8 +60,12 @@ pub fn approaches(given: Site, block: Block) -> List<Approach> {
 
 // Divides some or all of the block's land. `others` counts the houses on the rest of the site.
 pub fn divide(given: Site, block: Block, land: Parcel, others: Tally, approach: Approach) -> Plat {
-  var drawn = Plat.of(land), tried = Set<Segment>()
-  stretches: List<Frontage> = if block.fixed_lines.is_empty() { [] } else { land.frontages(block) }
+  var drawn = Plat.of(land), stretches = List<Frontage>(), tried = Set<Segment>()
+  if not block.fixed_lines.is_empty() {
+    drawn = waists.parted(given.rules, block, land)
+    stretches = land.frontages(block)
+  }
+
   loop {
     tally = tally_with(copy others, drawn)
     if tally.wanted(given.houses).is_empty() { break }

@@ -315,6 +315,13 @@ test "a lot behind the tip of a tapering tract doesn't gain its street" {
   expect printed.frontage == 50.0 and printed.outline[2].1.units == behind.y
 }
 
+test "gaps between kept lots that meet at a narrow waist each get a lot" {
+  shift = each(1, 10, 40)
+  requests = [request("1", box(0, 0, 100, 120)), request("2", box(100 + shift, 120, 200, 240))]
+  printed = surveyed(suburb(rectangle(200, 240), [1, 3]), requests)
+  expect printed.homes == 6
+}
+
 const meadow: [u8] = embed "../examples/meadow.json"
 
 test "one more ditch in the example leaves the lots that are kept alone" {

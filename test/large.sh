@@ -28,7 +28,10 @@ keep() {
   echo "{\"lots\": [$(paste -sd, wanted)]}" > kept
   echo "{$head, \"blocks\": [$3]}" | "$PROGRAM" - --keep kept --format json > again
   [ "$(sed 's/,$//' again | grep -cxFf wanted)" -eq "$(wc -l < wanted)" ]
-  [ "$(grep -c '"id":' again)" -ge $(($(grep -c '"id":' "$1") * 98 / 100)) ]
+
+  # The gaps fill up again. In the town's first blocks, Ash reaches its cap before all of them have.
+  refilled='"id":"(B1..|L)-'
+  [ "$(grep -cE "$refilled" again)" -ge $(($(grep -cE "$refilled" "$1") * 98 / 100)) ]
 }
 
 for step in 1 2; do
