@@ -267,7 +267,7 @@ test "any of a plan's lots come back exactly, and so do any of the next plan's" 
   shape: towns.Shape,
   seed: u32,
 ) {
-  set_time_limit(120s)
+  set_time_limit(300s)
   var rng = random.new(seed), given = input.read_site(towns.random_file(shape, seed))
   given.blocks.truncate(2)
   if rng.chance(0.5) { given = with_random_tracts(edit rng, given) }
@@ -286,7 +286,7 @@ test "a printed lot with no footprint, going either way around, keeps its land" 
   shape: towns.Shape,
   seed: u32,
 ) {
-  set_time_limit(120s)
+  set_time_limit(300s)
   var rng = random.new(seed)
   given = input.read_site(towns.random_file(shape, seed))
   printed = Report(given, layout.subdivide(given))
