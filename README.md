@@ -62,7 +62,7 @@ Each lot needs those four fields. With a `footprint`, counterclockwise from the 
 
 A kept lot has to obey every rule, and its house counts toward the caps and the mix. Kept lots are listed first in their block, and the picture gives them a darker color and their whole id. One run reports every faulty lot and tract, a line each.
 
-The outlines of kept lots and tracts may go either way around. A corner that misses the block's outline or its neighbor by less than 0.003 is taken as rounding, and may move to meet it. Where it stays, the printed areas can miss the block's by that hairline. Avoid drawing land that's only a few thousandths wide: beside such a sliver of a tract, a printed lot may be refused when it's kept, or come back with another frontage.
+The outlines of kept lots and tracts may go either way around. A corner that misses the block's outline or its neighbor by less than 0.003 is taken as rounding, and may move to meet it. Where it stays, the printed areas can miss the block's by that hairline. Avoid a tract with a sliver that's only a few thousandths wide, or one that passes an inside corner of its block by just 0.003. In rare cases a printed lot beside it is refused when it's kept, or comes back with another frontage.
 
 ## How it works
 
