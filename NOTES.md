@@ -1,20 +1,20 @@
 # Notes
 
 ## Open questions
-1. May a lot with a `footprint` move to meet a neighbor that it misses by less than 0.003? A printed lot has to come back exactly, and can't be told from an edited one. So for now it doesn't, and the hairline between them is neither land nor a fault. A lot without a `footprint` does move.
-2. A kept lot's `frontage` is meant to be ignored, but the plan doesn't name a lot's street. Where a lot has two parallel streets that put its house in the very same place, only that number says which it was printed for. So for now it settles that tie, and nothing else. Should the plan name the street instead?
-3. A tract has no minimums, but one that's less than 0.003 wide along its block's outline is flattened by rounding, and the lots behind it wouldn't come back exactly. So for now it's refused as touching itself, if that goes on for 0.1 or more. Is a reserve strip ever that thin?
+1. `--upsize` can take a small type back below its cap, after land was left over for want of that type. The site has to be laid out as it is without the option, so for now that land stays empty, and its reason is still `caps_reached`. Keeping the upsized plan's lots and running again fills it. Should it have a reason of its own?
 
 ## Rules that must always hold
-1. Lots, tracts and marked leftover land cover each block, with no gaps and no overlaps.
+1. Lots, tracts and marked leftover land cover each block, with no gaps and no overlaps. Slivers of rounding are only allowed along a tract or a kept lot.
 2. Every lot, kept or new, touches a street for at least the minimum frontage, and a corner lot for the corner minimum.
 3. No lot is smaller than the minimum area.
 4. Every lot holds its whole house, clear of every setback and every drainage strip.
 5. There are never more houses of a type than its cap, counting kept ones.
 6. The mix that's reported is the mix of the lots that are listed.
 7. Every house can be reached from its lot's frontage, through no neck narrower than a quarter of the minimum frontage.
-8. A kept lot or a tract keeps its name and its land, to within a rounding of less than 0.003, and a kept lot keeps its house.
+8. A kept lot or a tract keeps its name and its land, to within a rounding of less than 0.003, and a kept lot keeps its house, even with `--upsize`.
 9. Keeping any of a printed plan's lots, on the same site, is never refused, and gives them back exactly.
+10. `--upsize` moves no lot line, and changes no lot's id, frontage or corner mark.
+11. No lot gets a smaller house with `--upsize` than it has without it.
 
 ## Other rules
 - A corner is where two street edges meet at 135 degrees or less, with one degree allowed for rounding. A clipped corner, or a curve that's tighter than the shallowest lot is deep, is one corner, halfway around, unless it turns by more than 200 degrees. A turn of 60 degrees at one point is never part of a curve. The edges between two corners are one street.
@@ -35,16 +35,19 @@
 - Kept houses count toward the caps and the mix before any block gets new ones. When caps run out, the blocks that are listed first get the houses. A block only gives up a capped type if that makes the whole site's layout better.
 - There's no maximum lot size. Rows grow deeper rather than leave a strip that's shallower than a row, and a leftover piece that holds a wanted house becomes one lot.
 - Where lots would take up less than half of a row, as behind a roadside ditch, the row is also tried at up to three times its usual depth.
-- A lot's house is chosen before the lot is given spare land. Only a type with no share is changed afterward.
+- A lot's house is chosen before the lot is given spare land. Without `--upsize`, only a type with no share is changed afterward.
+- With `--upsize`, each new lot then gets the type with the most width times depth that fits it and is below its cap, whatever the wanted mix. It only changes to a type that's strictly larger and has a share. Of two such types with the same area, the one that's listed first wins.
+- A larger house faces the street that the old one did, and is placed like any other. A house that doesn't change doesn't move.
+- Where more lots could change to a type than its cap allows, those that are listed first do. A house that one lot gives up no longer counts toward its cap, so any other lot may have it.
 - Leftover land that's smaller than two of the smallest lots joins a neighboring new lot, if they share a sixth of its boundary and the lot stays lawful. Kept lots and tracts never gain land.
-- A leftover's reason is `no_street` if it touches none. It's `caps_reached` if a type at its cap fits it as one lot, or if the search, run on that piece with the caps lifted, would put such a type on any part of it. Otherwise it's `no_room`. The piece is listed whole, with one reason.
+- A leftover's reason is `no_street` if it touches none. It's `caps_reached` if a type at its cap fits it as one lot, or if the search, run on that piece with the caps lifted, would put such a type on any part of it. Otherwise it's `no_room`. The piece is listed whole, with one reason, which `--upsize` doesn't change.
 - Each block lists its kept lots first, in the file's order. New lots are named by block and number, as in A-1, a street at a time, with the lowest numbers whose ids no kept lot on the site has. Areas and frontages are printed rounded down.
-- A tract has no house and no minimums, and isn't a street. It has to share more than 0.006 of its block's outline, which needn't be a street.
+- A tract has no house and no minimums, and isn't a street. It has to share more than 0.006 of its block's outline, which needn't be a street. One that's less than 0.003 wide along that outline, for 0.1 or more, is refused as touching itself.
 - The land around tracts and kept lots is laid out piece by piece, with the streets and corners of the whole block. Where they break up a street, each stretch gets its own row. A piece is first parted at each waist that's narrower than `min_frontage` and has land for a lot on both sides.
-- A corner of a tract or a kept lot that misses the block's outline, a tract or a kept lot by less than 0.003 is taken as rounding, and may move that far to meet it. Tracts move in the site's order, and never for a lot. A lot's line that runs along the outline for 0.1 or more always moves onto it. Otherwise a lot stays as it's drawn if it's lawful with its `footprint`, or if moving would break a rule.
+- A corner of a tract or a kept lot that misses the block's outline, a tract or a kept lot by less than 0.003 is taken as rounding, and may move that far to meet it. Tracts move in the site's order, and never for a lot. A lot's line that runs along the outline for 0.1 or more always moves onto it. Otherwise a lot stays as it's drawn if it's lawful with its `footprint`, or if moving would break a rule. The hairline that this leaves beside a neighbor is neither land nor a fault.
 - A spike of a tract or a kept lot that's less than 0.004 wide is rounding too, and doesn't count as an overlap.
 - A repeated point in an outline, such as one that closes it, is dropped.
-- A kept lot with a `footprint` is on the street that its house faces. One without is on the longest street that its house fits.
+- A kept lot with a `footprint` is on the street that its house faces. One without is on the longest street that its house fits. Its `frontage` is ignored, except to settle a tie between two parallel streets that put its house in the very same place.
 - A repeated lot id or tract name, an unknown block or house type, an outline that touches itself or leaves its block, an overlap, a tract without access, a kept lot that breaks a rule or has no room for its house, and more kept houses than a cap are all reported in one run. Each faulty lot, tract or house type gets one line, so an overlap gets two. Of the rules for lots, only the first that a lot breaks is named.
 - A site is refused if it has an unknown field, a repeated name, an outline that touches itself, blocks that overlap, or a street edge that another block runs along. An overlap of less than 0.003 is taken as rounding, and a wedge that's twice as wide may be.
 - Coordinates go up to 100,000,000 either way, and so does `min_area` from 0. Footprints and frontages are 1 to 10,000, and setbacks, strip widths and shares are 0 to 10,000. These ranges keep the arithmetic exact.
