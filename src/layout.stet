@@ -9,9 +9,10 @@ import ./plat { Plat }
 import ./remainder
 import ./scraps
 import ./site { Block, HouseType, Site }
+import ./upsizing
 import ./zoning
 
-pub fn subdivide(given: Site) -> Plan {
+pub fn subdivide(given: Site, should_upsize: Bool = false) -> Plan {
   // The search is free to guess, since nothing gets past the audit below.
   claim result.blocks.size == given.blocks.size
   claim every i, block in given.blocks {
@@ -31,7 +32,8 @@ pub fn subdivide(given: Site) -> Plan {
     if house.cap is some(cap) { result.count_of(kind) <= cap }
   }
 
-  proposed = propose(given)
+  var proposed = propose(given)
+  if should_upsize { upsizing.upsize(given, edit proposed) }
   if not audit.is_sound(given, proposed) { panic("the plan breaks a rule, which is a bug") }
   proposed
 }

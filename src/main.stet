@@ -13,6 +13,7 @@ data Options {
   site: cli.FileOrDash,    // the site, in JSON, or - for standard input
   format: Format = :text,  // how to print the plan
   keep: cli.File?,         // a plan in JSON, whose lots stay as they are
+  upsize: Bool,            // give each new lot the largest house that it can have
 }
 
 type Format = text | json | svg
@@ -22,11 +23,11 @@ Options is cli.Cli {
 }
 
 // Only a plan that the layout returned for this site, and so has audited, is ever shown.
-claim before Report.new(given, shown) { layout.subdivide(given) returned shown }
-claim before drawing.draw(given, shown) { layout.subdivide(given) returned shown }
+claim before Report.new(given, shown) { layout.subdivide(given, _) returned shown }
+claim before drawing.draw(given, shown) { layout.subdivide(given, _) returned shown }
 
 // No site is laid out unless its tracts and kept lots have been checked.
-claim before layout.subdivide(given) { fixing.fix returned given }
+claim before layout.subdivide(given, _) { fixing.fix returned given }
 
 fn complain(exit_code: u8, message: Str) -> u8 {
   io.report(exit_code, "lots: {system.unquoted_line(message)}")
@@ -50,7 +51,7 @@ fn main() -> u8 {
     return 1
   }
 
-  proposed = layout.subdivide(given)
+  proposed = layout.subdivide(given, options.upsize)
   output = match options.format {
     :text => Report(given, proposed).text()
     :json => Report(given, proposed).json()

@@ -41,6 +41,8 @@ pub data Block {
 
 pub data Site { rules: Rules, houses: List<HouseType>, blocks: List<Block>, strips: List<Strip> }
 
+pub fn HouseType.area(self) -> Int { @width * @depth }
+
 // The frontage of the narrowest rectangular lot for this house, away from a corner.
 pub fn Rules.width_for(self, house: HouseType) -> Int {
   max(@min_frontage, house.width + 2 * @setbacks.side)
