@@ -14,7 +14,10 @@ fn places(block: Block, outline: report.Outline) -> List<Place> {
   if area(ring) < 0.0 { ring.reversed() } else { ring }
 }
 
-pub fn inspect(given: Site, printed: Report) {
+pub fn inspect(given: Site, printed: Report) { inspect_upsized(given, printed, printed) }
+
+// A leftover's reason goes by the counts in `plain`, which is the plan before any house changed.
+pub fn inspect_upsized(given: Site, printed: Report, plain: Report) {
   for block in given.blocks {
     lots = printed.lots.filter(lot => lot.block == block.name)
     leftovers = printed.leftovers.filter(leftover => leftover.block == block.name)
@@ -33,7 +36,7 @@ pub fn inspect(given: Site, printed: Report) {
       inspect_house(given, block, lot)
     }
 
-    for leftover in leftovers { inspect_leftover(given, block, printed, leftover) }
+    for leftover in leftovers { inspect_leftover(given, block, plain, leftover) }
   }
 
   inspect_tracts(given, printed)

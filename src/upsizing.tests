@@ -1,12 +1,15 @@
+import random
 import ./fixing
 import ./input
 import ./keeping { Request }
 import ./layout
 import ./plan { Reason }
-import ./report { Report }
+import ./report { LotEntry, Report }
 import ./samples { house }
 import ./shapes { rectangle }
 import ./site { Block }
+import ./survey
+import ./towns
 import ./geometry
 
 // Each block is one lot of this width. Forty needs 50, Fifty needs 60, and Sixty needs 70.
@@ -86,4 +89,130 @@ test "the example's two large lots with a Cottage get a Family" {
     printed = Report(given, layout.subdivide(given, should_upsize))
     expect printed.lots.count(lot => lot.id is "B-6" | "D-17" and lot.house == name) == 2
   }
+}
+
+// Sizes are whole and close together, and caps are small, so that ties and freed houses come up.
+// A type with a tiny share is seldom laid out, and so has room under its cap.
+fn with_more_types(edit rng: random.Rng, file: Str) -> Site {
+  more = List.filled_by(rng.between(1, 4), i => {
+    size = "\"width\": {2 * rng.between(3, 6)}, \"depth\": {2 * rng.between(3, 6)}"
+    share = [0.0, 0.001, 0.001, 2.0][rng.below(4)]
+    cap = if rng.chance(0.3) { "null" } else { "{rng.below(5)}" }
+    "\{\"name\": \"More{i}\", {size}, \"share\": {share}, \"cap\": {cap}}, "
+  })
+
+  // They go in the file, since the shallowest house decides where a block's corners are.
+  var given = input.read_site(file.replace(`"houses": [`, `"houses": [` + more.join("")))
+  given.blocks.truncate(2)
+  given
+}
+
+// The lots go through the printed JSON, as they do for a user.
+fn keeping(drawn: Site, printed: Report, lots: [LotEntry]) -> Site {
+  fixing.fix(drawn, input.read_kept(Report { ..copy printed, lots: copy lots }.json()))
+}
+
+// Half of these sites have kept lots.
+fn random_site(shape: towns.Shape, seed: u32) -> Site {
+  var rng = random.new(seed)
+  drawn = with_more_types(edit rng, towns.random_file(shape, seed))
+  if rng.chance(0.5) { return drawn }
+  printed = Report(drawn, layout.subdivide(drawn))
+  keeping(drawn, printed, printed.lots.filter(_ => rng.chance(0.3)))
+}
+
+// A slow model, from the words of the ticket and NOTES.md. It changes the first lot that could do
+// better, and then starts again from the top.
+fn by_hand(given: Site, plain: Plan) -> Plan {
+  var changed = copy plain
+  while improve_one(given, plain, edit changed) {}
+  changed
+}
+
+fn improve_one(given: Site, plain: Plan, edit changed: Plan) -> Bool {
+  areas = given.houses.map(design => Int(design.width) * design.depth)
+  for i, block in given.blocks {
+    for k in block.kept.size..plain.blocks[i].lots.size {
+      (first, now) = (plain.blocks[i].lots[k], changed.blocks[i].lots[k].house.kind)
+      var best = copy first
+      for kind, design in given.houses {
+        is_free = kind == now or design.cap != changed.count_of(kind)
+        if is_free and design.share > 0 and areas[kind] > areas[best.house.kind] {
+          best = siting.make_lot(given, block, first.parcel, first.street, kind) else continue
+        }
+      }
+
+      if best.house.kind != now {
+        changed.blocks[i].lots[k] = best
+        return true
+      }
+    }
+  }
+
+  false
+}
+
+test "any site gets the houses that trying each lot by hand gives" (shape: towns.Shape, seed: u32) {
+  set_time_limit(300s)
+  given = random_site(shape, seed)
+  plain = layout.subdivide(given)
+  var proposed = copy plain
+  upsize(given, edit proposed)
+  expect proposed == by_hand(given, plain)
+}
+
+fn footprint_area(given: Site, lot: LotEntry) -> Int {
+  design = given.houses.first_where(design => design.name == lot.house) else panic("no such type")
+  design.width * design.depth
+}
+
+test "any upsized plan passes a survey, and only prints larger houses and their mix anew" (
+  shape: towns.Shape,
+  seed: u32,
+) {
+  set_time_limit(300s)
+  given = random_site(shape, seed)
+  plain = Report(given, layout.subdivide(given))
+  printed = Report(given, layout.subdivide(given, true))
+  survey.inspect_upsized(given, printed, plain)
+  expect Report { ..copy printed, lots: plain.lots, mix: plain.mix } == plain
+  for i, lot in printed.lots {
+    before = plain.lots[i]
+    expect LotEntry { ..lot, house: before.house, footprint: before.footprint } == before
+    expect lot == before or footprint_area(given, lot) > footprint_area(given, before)
+  }
+}
+
+test "any of an upsized plan's lots come back exactly, with the option or without" (
+  shape: towns.Shape,
+  seed: u32,
+  should_upsize: Bool,
+) {
+  set_time_limit(300s)
+  var rng = random.new(seed)
+  drawn = with_more_types(edit rng, towns.random_file(shape, seed))
+  printed = Report(drawn, layout.subdivide(drawn, true))
+  kept = printed.lots.filter(_ => rng.chance(0.7))
+  given = keeping(drawn, printed, kept)
+  again = Report(given, layout.subdivide(given, should_upsize))
+  expect kept.all(lot => again.lots.has(lot))
+}
+
+test "the drawn sites have plenty to upsize, and caps that it reaches and frees" {
+  set_time_limit(120s)
+  var changes = 0, reached = 0, freed = 0
+  for i in 0..5 * towns.Shape.all.size {
+    given = random_site(towns.Shape.all[i % towns.Shape.all.size], u32(i))
+    plain = layout.subdivide(given)
+    var proposed = copy plain
+    upsize(given, edit proposed)
+    for kind, design in given.houses {
+      (before, after) = (plain.count_of(kind), proposed.count_of(kind))
+      changes += max(after - before, 0)
+      if before < after and design.cap == after { reached += 1 }
+      if after < before and design.cap == before { freed += 1 }
+    }
+  }
+
+  expect changes >= 20 and reached >= 3 and freed >= 3
 }
