@@ -1,8 +1,9 @@
 // Judges a finished plan against every rule, whatever made it.
 import ./borders
-import ./geometry { Point, Segment }
+import ./geometry { Bounds, Point, Segment }
 import ./parcel { Parcel }
 import ./plan { BlockPlan, Plan, Seam }
+import ./rulebook
 import ./site { Block, Site }
 import ./zoning
 
@@ -26,6 +27,10 @@ fn is_block_sound(given: Site, block: Block, proposed: BlockPlan) -> Bool {
 }
 
 fn has_kept_lots(given: Site, block: Block, proposed: BlockPlan) -> Bool {
+  claim if result {
+    every i, kept in block.kept { proposed.lots.get(i) == kept.lot }
+  }
+
   for i, kept in block.kept {
     ring = geometry.counterclockwise(kept.outline)
     if proposed.lots.get(i) != kept.lot
@@ -77,11 +82,16 @@ fn keeps_caps(given: Site, proposed: Plan) -> Bool {
 // remain do. So if those are the block's outline, each spot in it is in exactly one parcel.
 //
 // The seams are counted too. They may wind either way, but only around spots that are next to a
-// line.
+// tract or a kept lot.
 pub fn covers(block: Block, parcels: [Parcel], seams: [Seam] = []) -> Bool {
-  if not parcels.all(land => geometry.is_outline(land.ring())) or not seams.all(is_thin) {
-    return false
+  claim if result and block.tracts.is_empty() and block.kept.is_empty() { seams.is_empty() }
+  claim every seam in seams {
+    if result { hugs(seam.land, block.fixed_edges()) }
   }
+
+  if not parcels.all(land => geometry.is_outline(land.ring())) { return false }
+  fixed = block.fixed_edges()
+  if not seams.all(seam => is_thin(seam) and is_along(seam.land, fixed)) { return false }
 
   var inner = Map<Segment, Int>()
   var outer = List.filled(block.outline.size, List<Segment>())
@@ -105,6 +115,40 @@ pub fn covers(block: Block, parcels: [Parcel], seams: [Seam] = []) -> Bool {
 // A corner may miss by rounding, and a new corner beside it is then rounded to the grid.
 fn is_thin(seam: Seam) -> Bool {
   seam.land.pins.all(pin => not seam.along.keeps_from(pin.at, borders.tolerance + 1))
+}
+
+// How far seams that lie side by side can reach from fixed land. In `remainder`, a line moves less
+// than `tolerance` as its corners meet others, and in each of five rounds that bend it. One more
+// round, and rounding a new corner to the grid, each add less than a step.
+const seam_reach = 6 * borders.tolerance + 2
+
+// Says that each of a seam's lines inside the block is within 0.02 of one fixed line, end to end.
+spec fn hugs(seam: Parcel, fixed: [Segment]) -> Bool {
+  every i, pin in seam.pins {
+    if pin.edge is none and seam.pins.size > 2 {
+      any line in fixed {
+        not line.keeps_from(pin.at, 20) and not line.keeps_from(rulebook.lot_line(seam, i).to, 20)
+      }
+    }
+  }
+}
+
+// Returns true if the seam reaches fixed land, and each of its lines inside the block follows one
+// line of that land. A seam of two pins only walks a stretch of the outline there and back.
+fn is_along(seam: Parcel, fixed: [Segment]) -> Bool {
+  claim if result { hugs(seam, fixed) and not fixed.is_empty() }
+
+  bounds = Bounds.of(seam.ring())
+  near = fixed.filter(line => line.bounds().is_within(seam_reach, bounds))
+  for i, pin in seam.pins {
+    if pin.edge is none and seam.size() > 2 and not follows_any(seam.line(i), near) { return false }
+  }
+
+  seam.pins.any(pin => near.any(line => not line.keeps_from(pin.at, seam_reach)))
+}
+
+fn follows_any(step: Segment, lines: [Segment]) -> Bool {
+  lines.any(line => [step.from, step.to].all(end => not line.keeps_from(end, seam_reach)))
 }
 
 // Returns true if the pieces join up from one end of the edge to the other. A point on a slanted

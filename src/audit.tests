@@ -58,16 +58,74 @@ test "parcels can't share a line that crosses itself" {
   expect not covers(yard, [left, right])
 }
 
-test "a seam closes a gap or an overlap of rounding, and no wider one" {
-  steps = each(-4..=4)
-  (bottom, top) = (shapes.at(15, 0), shapes.at(15, 25))
-  kink = Point { x: 15_000 + steps, y: 9000 }
+// The yard, with its east side fixed as a tract or as a kept lot.
+fn fixed_from(x: Int, is_kept: Bool = false) -> Block {
+  outline = slice(x, 40).ring()
+  if not is_kept {
+    return Block { ..yard, tracts: [site.Tract { name: "Park", outline }] }
+  }
+
+  house = House { kind: 0, corners: cottage_corners(x + 1, 5) }
+  lot = Lot { parcel: slice(x, 40), street: 0, house }
+  Block { ..yard, kept: [site.KeptLot { id: "K", outline, lot }] }
+}
+
+fn kink(steps: Int) -> Point { Point { x: 15_000 + steps, y: 9000 } }
+
+// The yard in two parts at x = 15, where the west one's line is bent by this many steps.
+fn bent_parts(steps: Int) -> List<Parcel> {
   var left = slice(0, 15)
-  left.pins.insert(2, Pin { at: kink, edge: none })
-  seam = Seam { along: Segment { from: bottom, to: top }, land: Parcel.inland([top, kink, bottom]) }
-  expect covers(yard, [left, slice(15, 40)], [seam]) == (steps.abs() < 4)
-  expect not covers(yard, [left, slice(15, 40)])
-  expect not covers(yard, [left, slice(15, 40)], [seam, seam])
+  left.pins.insert(2, Pin { at: kink(steps), edge: none })
+  [left, slice(15, 40)]
+}
+
+fn seam_of(from: Point, bend: Point, to: Point) -> Seam {
+  Seam { along: Segment { from, to }, land: Parcel.inland([to, bend, from]) }
+}
+
+fn seam_to(steps: Int) -> Seam { seam_of(shapes.at(15, 0), kink(steps), shapes.at(15, 25)) }
+
+test "a seam along fixed land closes a gap or an overlap of rounding, and no wider one" {
+  (within, steps) = (fixed_from(15, each(false, true)), each(-4..=4))
+  expect covers(within, bent_parts(steps), [seam_to(steps)]) == (steps.abs() < 4)
+  expect not covers(within, bent_parts(steps))
+  expect not covers(within, bent_parts(steps), [seam_to(steps), seam_to(steps)])
+}
+
+test "a seam is refused in a block with no fixed land, and away from that land" {
+  (within, steps) = (each(copy yard, fixed_from(16), fixed_from(16, true)), each(-3..=3))
+  expect not covers(within, bent_parts(steps), [seam_to(steps)])
+}
+
+test "a seam that only has its ends on fixed land is refused" {
+  tracts =
+    [0, 20].map(y => site.Tract { name: "{y}", outline: box_in(yard, 15, y, 40, y + 5).ring() })
+  expect not covers(Block { ..yard, tracts }, bent_parts(-2), [seam_to(-2)])
+}
+
+test "a line on the outline can only pass for an inner one beside fixed land" {
+  var right = slice(15, 40)
+  along = right.line(1)
+  seam = Seam { along, land: Parcel { pins: [right.pins[1], Pin { at: along.to, edge: none }] } }
+  right.pins[1].edge = none
+  parcels = [slice(0, 15), right]
+  expect covers(fixed_from(15), parcels, [seam])
+  expect not covers(yard, parcels, [seam])
+
+  far = site.Tract { name: "Park", outline: slice(0, 15).ring() }
+  expect not covers(Block { ..yard, tracts: [far] }, parcels, [seam])
+}
+
+test "seams that lie side by side can't add up to 0.02" {
+  (width, way) = (each(1..=30), each(-1, 1))
+  var seams: List<Seam> = [seam_to(way)]
+  for steps in 1..width {
+    (inner, outer) = (kink(way * steps), kink(way * (steps + 1)))
+    seams.push(seam_of(shapes.at(15, 0), outer, inner))
+    seams.push(seam_of(inner, outer, shapes.at(15, 25)))
+  }
+
+  expect covers(fixed_from(15), bent_parts(way * width), seams) == (width < 20)
 }
 
 // Some cells of a block that's 3 by 3.

@@ -349,3 +349,41 @@ test "a kept lot doesn't gain the scrap beside it" {
   printed = surveyed(suburb(rectangle(70, 120), [1, 2, 3]), [request("1", box(0, 0, 50, 120))])
   expect printed.lot_area == 6000.0 and printed.leftover_area == 2400.0
 }
+
+test "a line that a cluster of corners bends by 0.008 still counts as along its kept lot" {
+  [outline, first, second] = [
+    [
+      (-32_918, 17_815),
+      (-36_919, -6161),
+      (-32_918, -17_815),
+      (-15_035, -34_277),
+      (-3091, -37_302),
+      (9188, -36_284),
+      (35_402, -12_153),
+    ],
+    [
+      (-36_635, -6993),
+      (-32_916, -17_816),
+      (-1058, -572),
+      (-1057, -574),
+      (-1048, -497),
+      (-31_358, -4058),
+    ],
+    [
+      (-1055, -572),
+      (-1059, -572),
+      (-1058, -577),
+      (-1060, -579),
+      (-1059, -575),
+      (-1067, -586),
+      (-11_551, -35_157),
+      (-3093, -37_301),
+      (2213, -36_861),
+    ],
+  ].map(pairs => pairs.map(((x, y)) => Point { x, y })) else panic("there are three")
+  var drawn = samples.site_of(outline)
+  drawn.houses = [samples.house("Forty", 2, 2, 1)]
+  drawn.rules.min_area = 200_000_000
+  given = fix(drawn, [request("1", first), request("2", second)])
+  expect Report(given, layout.subdivide(given)).lots[..2].map(lot => copy lot.id) == ["1", "2"]
+}

@@ -19,6 +19,13 @@ pub fn subdivide(given: Site, should_upsize: Bool = false) -> Plan {
     audit.covers(block, audit.all_land(block, result.blocks[i]), result.blocks[i].seams)
   }
 
+  // A block with no tract and no kept lot is covered by just its lots and leftovers.
+  claim every i, block in given.blocks {
+    if block.tracts.is_empty() and block.kept.is_empty() {
+      audit.covers(block, result.blocks[i].parcels())
+    }
+  }
+
   claim every i, block in given.blocks {
     every lot in result.blocks[i].lots { zoning.find_breach(given, block, lot) is none }
   }

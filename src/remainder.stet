@@ -53,8 +53,7 @@ pub fn of(block: Block) -> Remainder {
     walk.close(outline)
   }
 
-  rest.fixed_lines =
-    mark_fixed_lines(edit rest.pieces, rings.flat_map(ring => geometry.edges(ring)))
+  rest.fixed_lines = mark_fixed_lines(edit rest.pieces, block.fixed_edges())
   rest
 }
 

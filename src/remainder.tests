@@ -122,3 +122,8 @@ test "corners that move apart as they meet a slanted edge are still only roundin
   second = in_steps([(-48_431, 12_423), (-58_118, 14_906), (-48_180, 53_652), (-38_495, 51_169)])
   expect pieces_of(with_tracts(outline, [first, second])).size == 1
 }
+
+test "a tract may stop short of its block's tip, where that's thinner than rounding" {
+  tract = in_steps([(50, 0), (100_000, -1000), (100_000, 1000)])
+  expect pieces_of(with_tracts(ring([(0, 0), (400, -4), (400, 4)]), [tract])).size == 1
+}

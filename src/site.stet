@@ -92,6 +92,12 @@ pub fn Block.fixed_rings(self) -> List<List<Point>> {
     + @kept.map(kept => geometry.counterclockwise(kept.outline))
 }
 
+pub fn Block.fixed_edges(self) -> List<Segment> {
+  claim if @tracts.is_empty() and @kept.is_empty() { result.is_empty() }
+
+  @fixed_rings().flat_map(ring => geometry.edges(ring))
+}
+
 pub fn Strip.lines(self) -> List<Segment> {
   var lines = geometry.edges(@points)
   if not @is_outline { lines.truncate(lines.size - 1) }
