@@ -39,6 +39,10 @@ pub fn subdivide(given: Site, should_upsize: Bool = false) -> Plan {
     if house.cap is some(cap) { result.count_of(kind) <= cap }
   }
 
+  // Either way, the site is laid out the same, and only houses can differ.
+  claim if not should_upsize { result == propose(given) }
+  claim upsizing.only_grows(given, propose(given), result)
+
   var proposed = propose(given)
   if should_upsize { upsizing.upsize(given, edit proposed) }
   if not audit.is_sound(given, proposed) { panic("the plan breaks a rule, which is a bug") }
