@@ -1,5 +1,7 @@
 // Gives each new lot of a finished plan the largest house that it can have.
-import ./plan { BlockPlan, Lot, Plan }
+part upsizing_proofs
+
+import ./plan { House, Lot, Plan }
 import ./site { Block, HouseType, Site }
 import ./siting
 
@@ -8,19 +10,57 @@ import ./siting
 pub fn upsize(given: Site, edit proposed: Plan) {
   claim only_grows(given, old proposed, proposed)
 
-  for kind in largest_first(given.houses) {
-    house = given.houses[kind]
-    var count = proposed.count_of(kind)
-    for i, block in given.blocks {
-      for edit lot in proposed.blocks[i].lots[block.kept.size..] {
-        if house.cap is some(cap) and count >= cap { break }
-        if given.houses[lot.house.kind].area() >= house.area() { continue }
-        larger = siting.make_lot(given, block, lot.parcel, lot.street, kind) else continue
-        lot.house = larger.house
-        count += 1
+  // No new lot is left with room for a larger type that has a share and no cap.
+  claim every kind, house in given.houses {
+    if house.share > 0 and house.cap is none { is_full(given, proposed, kind) }
+  }
+
+  kinds = largest_first(given.houses)
+  for turn, kind in kinds {
+    invariant every earlier in kinds[..turn] {
+      if given.houses[earlier].cap is none { is_full(given, proposed, earlier) }
+    }
+
+    hand_out(given, edit proposed, kind)
+  }
+}
+
+// Gives one type to each new lot that it would be larger for, until it reaches its cap.
+fn hand_out(given: Site, edit proposed: Plan, kind: Int) {
+  require 0 <= kind < given.houses.size
+  claim if given.houses[kind].cap is none { is_full(given, proposed, kind) }
+  claim if given.houses[kind].share > 0 { only_grows(given, old proposed, proposed) }
+
+  var count = proposed.count_of(kind)
+  for i, block in given.blocks {
+    invariant every j, done in given.blocks[..i] {
+      j < proposed.blocks.size and is_block_full(given, done, proposed.blocks[j].lots, kind)
+    }
+
+    for k in block.kept.size..proposed.blocks[i].lots.size {
+      invariant every j, done in given.blocks[..i] {
+        is_block_full(given, done, proposed.blocks[j].lots, kind)
       }
+
+      invariant every j, lot in proposed.blocks[i].lots {
+        if block.kept.size <= j < k { has_no_room(given, block, lot, kind) }
+      }
+
+      if given.houses[kind].cap is some(cap) and count >= cap { return }
+      edit lot = proposed.blocks[i].lots[k]
+      lot.house = larger_house(given, block, lot, kind) else continue
+      count += 1
     }
   }
+}
+
+// Returns a house of this type for the lot, if it's larger than the lot's own, and fits.
+fn larger_house(given: Site, block: Block, lot: Lot, kind: Int) -> House? {
+  claim (result is none) == has_no_room(given, block, lot, kind)
+  claim if result is some(house) { house.kind == kind }
+
+  if given.houses[lot.house.kind].area() >= given.houses[kind].area() { return none }
+  siting.make_lot(given, block, lot.parcel, lot.street, kind)?.house
 }
 
 // Returns the types that have a share. Those of the same area stay in the site's order.
@@ -29,27 +69,4 @@ fn largest_first(houses: [HouseType]) -> List<Int> {
     .filled_by(houses.size, kind => kind)
     .filter(kind => houses[kind].share > 0)
     .sorted_by(kind => -houses[kind].area())
-}
-
-// Says that the plans have the same land in the same order, and that no house is smaller.
-pub spec fn only_grows(given: Site, before: Plan, after: Plan) -> Bool {
-  after.blocks.size == before.blocks.size and every i, was in before.blocks {
-    after.blocks[i].leftovers == was.leftovers
-      and after.blocks[i].lots.size == was.lots.size
-      and every k, lot in was.lots {
-        is_same_or_larger(given.houses, lot, after.blocks[i].lots[k])
-      }
-  }
-}
-
-// A lot keeps its land and its street. Its house stays put, or changes to a type that's strictly
-// larger and has a share.
-spec fn is_same_or_larger(houses: [HouseType], before: Lot, after: Lot) -> Bool {
-  after.parcel == before.parcel
-    and after.street == before.street
-    and (after.house == before.house
-      or (houses.get(before.house.kind) is some(was)
-        and houses.get(after.house.kind) is some(now)
-        and now.width * now.depth > was.width * was.depth
-        and now.share > 0))
 }
