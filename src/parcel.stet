@@ -86,6 +86,7 @@ pub fn Parcel.frontages(self, block: Block) -> List<Frontage> {
   first = begins.find(true) else 0
   var found = List<Frontage>()
   for i in first..first + @size() {
+    // Every frontage so far is unbroken, and the last may still grow.
     invariant every frontage in found { rulebook.is_unbroken(block, self, frontage) }
     invariant if i > first
         and rulebook.street_at(block, @pins[rulebook.around(self, i - 1)].edge) is not none {

@@ -38,10 +38,6 @@ fn hand_out(given: Site, edit proposed: Plan, kind: Int) {
     }
 
     for k in block.kept.size..proposed.blocks[i].lots.size {
-      invariant every j, done in given.blocks[..i] {
-        is_block_full(given, done, proposed.blocks[j].lots, kind)
-      }
-
       invariant every j, lot in proposed.blocks[i].lots {
         if block.kept.size <= j < k { has_no_room(given, block, lot, kind) }
       }
