@@ -39,6 +39,17 @@ for step in 1 2; do
   keep long "$step" "$long"
 done
 
+# Upsizes the town from a hut to Ash, which fits more lots than its cap. Only the houses change.
+with_huts=$(echo "$head" | sed 's/"houses": \[/&{"name": "Hut", "width": 6, "depth": 8, "share": 20},/')
+echo "{$with_huts, \"blocks\": [$blocks]}" > site
+"$PROGRAM" site --format json > plain
+"$PROGRAM" site --format json --upsize > upsized
+[ "$(grep -c '"id":.*"house":"Ash"' plain)" -lt 400 ]
+[ "$(grep -c '"id":.*"house":"Ash"' upsized)" -eq 1000 ]
+land() { grep '"outline":' "$1" | sed 's/"house":"[A-Za-z]*"//; s/"footprint":.*//'; }
+land plain > plain_land
+land upsized | cmp - plain_land
+
 # A round field of 1,000 points, whose only way to the street is a track that's 1 wide.
 field=$(awk 'BEGIN {
   for (i = 0; i < 1000; i++) {
