@@ -7,6 +7,7 @@ Draws house lot lines along planned streets. Give it block outlines, drainage st
     tmp/main examples/meadow.json --format json              # adds each house's corners
     tmp/main examples/meadow.json --format svg > tmp/plan.svg
     tmp/main examples/meadow.json --keep sold.json           # lays out the rest around these lots
+    tmp/main examples/meadow.json --upsize                   # larger houses where there's room
 
 `-` reads the site from standard input. The exit code is 0 for a plan, even one with no homes, 1 for a mistake in the site or the kept lots, 2 for a wrong option or a file that can't be read, 3 if output was lost, and 141 if the pipe that it prints to was closed.
 
@@ -64,6 +65,15 @@ A kept lot has to obey every rule, and its house counts toward the caps and the 
 
 The outlines of kept lots and tracts may go either way around. A corner that misses the block's outline or its neighbor by less than 0.003 is taken as rounding, and may move to meet it. Where it stays, the printed areas can miss the block's by that hairline. Avoid a tract with a sliver that's only a few thousandths wide, or one that passes an inside corner of its block by just 0.003. In rare cases a printed lot beside it is refused when it's kept, or comes back with another frontage.
 
+## Larger houses
+
+A lot's house is chosen before the lot gets its spare land, so a large lot may carry a small house. With `--upsize`, the site is laid out just the same, and then each new lot gets the largest house that fits it, by width times depth. That house faces the same street as the old one.
+
+- The wanted mix holds no lot back, so the mix that results may be far from it. No lot changes to a type with a share of 0, or to one of the same area as its own. Of two larger types with the same area, the one that's listed first wins.
+- Caps still hold. If more lots have room for a type than its cap allows, those that are listed first get it.
+- A kept lot keeps its house.
+- Leftover land stays as it was, and so does its reason. It may say "caps reached" for a type that's now below its cap. To fill it, run again with `--keep` and the upsized plan.
+
 ## How it works
 
 Each street gets a row of lots, reaching back to the middle of the block. Each lot goes to the type that's most behind its share and fits, and is only as wide as that house needs. Spare frontage is then shared along the row, and scraps are added to their neighbors. Several row depths and street orders are tried for each block. Inside a curved street, such as a loop road, rows of several lengths are tried too, which meet on the lines that halve its bends. Each piece of land that tracts and kept lots leave is laid out by itself in the same way.
@@ -81,7 +91,7 @@ Three things can cost more homes than you'd expect:
 ## What's proved, checked and tested
 
 **Checked on every run,** by src/audit.stet and src/zoning.stet:
-- Lots, tracts and leftovers cover each block, with no gap or overlap. A lot's corner on a slanted edge is rounded, and may be less than 0.001 off that edge. Along a tract or a kept lot, slivers of rounding are allowed, each within 0.004 of one line.
+- Lots, tracts and leftovers cover each block, with no gap or overlap. A lot's corner on a slanted edge is rounded, and may be less than 0.001 off that edge. Slivers of rounding are only allowed along a tract or a kept lot. Each is within 0.004 of one line, and however many there are, their lines inside the block stay within 0.02 of that land's. A block with neither has none.
 - Each kept lot is in the plan as it was accepted, and the land that the rules were checked on is the land that's printed, to within 0.003.
 - Every lot has its frontage and its area.
 - Every house is its type's size, faces its street, and is inside its lot and clear of setbacks and strips.
@@ -99,6 +109,9 @@ If a check ever fails, the program stops with exit code 101 and prints no plan.
 - Every lot has been through the check for necks between its house and that frontage. That this check finds every neck is only tested.
 - No site is laid out until its tracts and kept lots have been through their checks. Each block's kept lots come first in its plan, as they were accepted, and pass the same checks as new lots.
 - The step that moves a corner to meet its neighbors moves it less than 0.003. The step that judges a kept lot leaves its land, its house type and any footprint as they are. That these add up to what's printed is only tested.
+- A block with no tract and no kept lot passes the coverage check with just its lots and leftovers. In any other, each line of a sliver that isn't on the block's outline is within 0.02 of one line of a tract or a kept lot.
+- With `--upsize`, the plan has the same lots in the same order, each with the same land and street, and the same leftovers. Each house stays where it was, or changes to a strictly larger type that has a share. That ids, frontages and corner marks are then printed the same is only tested.
+- Upsizing leaves no new lot on which the search for a place finds room for a larger type that has a share and no cap. Which lots get a capped type, and which of two types wins a tie, is only tested.
 - The numbers for new lots rise, and none makes an id that's said to be taken. That they're the lowest is only tested.
 - The mix counts the lots that are listed, and those counts are the plan's own, so none is over its cap.
 
@@ -110,6 +123,7 @@ If a check ever fails, the program stops with exit code 101 and prints no plan.
 - Reading the site, which is compared with generated files field by field, and refusing a bad one. Finding overlaps is compared with arithmetic on rectangles.
 - That any of a plan's lots can be kept and come back exactly, on random sites with and without tracts, and again from the plan that this gives.
 - Reading kept lots, and refusing faulty lots and tracts. Their overlaps are compared with arithmetic on rectangles.
+- That `--upsize` gives each lot the house that a slow model does, which tries each lot in turn, on random sites with caps, ties and kept lots. The lots of an upsized plan also come back exactly when they're kept.
 - That a block with a park gets about as many homes as one with the park cut out of its outline.
 - Finding a block's corners and streets, on curves that are drawn coarsely, finely and with extra points.
 - That the search ends with a plan that passes, and how good that plan is. Homes are counted on loop roads, round blocks and teardrops of many sizes.
