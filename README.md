@@ -102,20 +102,22 @@ If a check ever fails, the program stops with exit code 101 and prints no plan.
 
 **Proved:** the search itself isn't. The proofs say that the checks can't be skipped, and what passing them means. src/rulebook.stet words the rules for them, apart from the code.
 - The tables, the JSON and the picture are only made from a plan that has passed the checks.
-- A lot that passes has at least the minimum area. Its frontage is one unbroken run of its lines on one street, and is at least the minimum, or the corner minimum if the lot wraps around a corner. No line is measured as longer than it is.
+- A lot that passes has at least the minimum area. Its frontage is one unbroken run of its lines on one street, and is at least the minimum, or the corner minimum if the lot wraps around a corner. No line is measured as longer than it is. Only the length along the street counts, so most of a frontage may be a hairline, as in front of a tract that just misses the street.
 - Its house has its type's walls to within 0.0015 and diagonals to within 0.002, and faces that frontage to within 45 degrees.
 - Every place under the roof is inside the lot, and outside every strip that's given as an outline.
 - No place in the house is nearer than its setback to any place on a lot line, on a street of its block, or on a strip. Which setback applies to which line is as NOTES.md says.
 - Every lot has been through the check for necks between its house and that frontage. That this check finds every neck is only tested.
 - No site is laid out until its tracts and kept lots have been through their checks. Each block's kept lots come first in its plan, as they were accepted, and pass the same checks as new lots.
-- The step that moves a corner to meet its neighbors moves it less than 0.003. The step that judges a kept lot leaves its land, its house type and any footprint as they are. That these add up to what's printed is only tested.
-- A block with no tract and no kept lot passes the coverage check with just its lots and leftovers. In any other, each line of a sliver that isn't on the block's outline is within 0.02 of one line of a tract or a kept lot.
+- Moving a corner to meet its neighbors takes it less than 0.003. Judging a kept lot doesn't change its land, its house type or any footprint. That every lot in your file is then printed as you gave it, or refused, is only tested.
+- A block with no tract and no kept lot passes the coverage check with just its lots and leftovers. In any other, each line of a sliver that's inside the block has been measured as within 0.02 of a tract or a kept lot. That this measure never comes out too short is only tested.
 - With `--upsize`, the plan has the same lots in the same order, each with the same land and street, and the same leftovers. Each house stays where it was, or changes to a strictly larger type that has a share. That ids, frontages and corner marks are then printed the same is only tested.
-- Upsizing leaves no new lot on which the search for a place finds room for a larger type that has a share and no cap. Which lots get a capped type, and which of two types wins a tie, is only tested.
-- The numbers for new lots rise, and none makes an id that's said to be taken. That they're the lowest is only tested.
+- After upsizing, the search can't find room on any new lot for a larger type that has a share and no cap. That the option turns upsizing on, which lots get a capped type, and which of two types wins a tie are only tested.
+- A block's new lots get rising numbers, which skip a list of taken ids. That the list has every kept lot's id, and that the numbers are the lowest, is only tested.
 - The mix counts the lots that are listed, and those counts are the plan's own, so none is over its cap.
 
 **Where the proofs stop.** They start from the site as it was read, with its corners and streets already found and its tracts and kept lots in place, and take a lot's word for which of its lines are on which street. The coverage check tests that word, and that no outline crosses itself. It looks at one block at a time, so only the reader keeps blocks from overlapping. They don't say that a lawful lot passes, and don't follow the plan's coordinates into the output.
+
+Nor do they say that the search finds a place for every house that fits. It sometimes misses one, as on a tapering lot or beside a ditch. Then `--upsize` leaves a smaller house, land is left over as "no house fits", or a kept lot is refused for having no room. Giving that kept lot a `footprint` gets around it.
 
 **Only tested:**
 - That the coverage check is right. It's compared with a count of cells on small blocks.
@@ -123,7 +125,7 @@ If a check ever fails, the program stops with exit code 101 and prints no plan.
 - Reading the site, which is compared with generated files field by field, and refusing a bad one. Finding overlaps is compared with arithmetic on rectangles.
 - That any of a plan's lots can be kept and come back exactly, on random sites with and without tracts, and again from the plan that this gives.
 - Reading kept lots, and refusing faulty lots and tracts. Their overlaps are compared with arithmetic on rectangles.
-- That `--upsize` gives each lot the house that a slow model does, which tries each lot in turn, on random sites with caps, ties and kept lots. The lots of an upsized plan also come back exactly when they're kept.
+- That `--upsize` gives each lot the house that a slow model does, on random sites with caps, ties and kept lots. The model tries each lot in turn, with the program's own search for a place. The lots of an upsized plan also come back exactly when they're kept.
 - That a block with a park gets about as many homes as one with the park cut out of its outline.
 - Finding a block's corners and streets, on curves that are drawn coarsely, finely and with extra points.
 - That the search ends with a plan that passes, and how good that plan is. Homes are counted on loop roads, round blocks and teardrops of many sizes.
