@@ -51,3 +51,40 @@ These follow the notes or a convention, and could still hurt.
 - Time: a block of 20 km took 4 s, a round one of 2,000 points 11 s, and 40 house types 9 s.
 
 The picture parses as XML. I didn't look at it.
+
+## 2027-01-09, at ba595b0
+
+One new bug. I didn't try the two above again. Each input below uses the `rules` and the house sizes of examples/meadow.json, and has no drainage unless it says so.
+
+### 1. A corner lot is printed too narrow and unmarked, and `--keep` then refuses it
+
+With only the Cottage, and an L-shaped block that's turned 82 degrees and written to two decimals. It has no tracts.
+
+```json
+{"name": "A", "not_street": [1, 5], "outline":
+ [[0, 0], [9.74, 69.32], [-19.97, 73.49], [-28.32, 14.08], [-38.22, 15.47], [-39.61, 5.57]]}
+```
+
+**Right answer:** the lot at the street corner `[-38.22, 15.47]` is marked as a corner lot and has at least 12.8 of frontage, by NOTES.md's rule 2. The printed plan can be kept, by rule 9. Square to the axes, as `[[0, 0], [70, 0], [70, 30], [10, 30], [10, 40], [0, 40]]`, the block gets a marked corner lot of 14, and its plan can be kept.
+
+**What it did:**
+- It exits 0, and prints A-1 unmarked, with a frontage of 10.000. A-1 runs for 10 along each of the two streets that meet at that corner. One of those stretches is credited to A-2, as a spike that's 10 long and at most 0.0014 wide.
+- Giving that plan back unchanged to `--keep`, or just A-1, exits 1 with "lot A-1 has less than the minimum frontage". So a lot that was sold from this plan can't be kept. README.md only warns of this beside a tract.
+
+It's rare: 7 of 8,000 turned L-shaped blocks in round sizes had a plan that was refused, with two decimals or three. So did 3 of the 32,500 mixed sites below, and in one more a kept lot came back with its corner mark changed.
+
+### For the owner to decide
+These follow the notes or README.md, and could still hurt.
+- **A gap of 0.005 between two blocks counts as a street.** Take two blocks of 100 by 50, one above the other, with only Cottages and no `not_street`. If they touch, the site is refused for the missing `not_street`. If they're 0.005 apart, it gets 32 homes with no warning, and 12 of them only touch that gap.
+- **A narrow strip of other land turns off the corner rule, even without a tract.** In the square L above, change both 10s to 10.02. A-1 is then 10 wide and unmarked, and A-2 gets a tail of 10 by 0.02 along the side street. A kept lot that's drawn 0.005 off a side street escapes the rule too.
+- **A house type that's never built can turn off a corner.** Take a block with a street corner that's rounded to a radius of 18, and only Cottages. It has a corner lot. Add a type of 4 by 5 with a share and a cap of 0, and it has none.
+- **Finely drawn drainage is slow where it's in the houses' way.** On a block of 400 by 100, an oval pond of 300 by 90 took 1.5 s with 200 points, 29 s with 2,000 and 93 s with 4,000, for the same 38 homes. A round pond of 4,000 points on a block of 400 by 60 took 146 s.
+- **Shares are rounded to 0.001,** though they may be "in any scale". Shares of 0.0004 and 0.0006 are wanted as 0% and 100%.
+
+### Tried, and found right
+- 32,500 random sites, with the rules varied too: setbacks of 0, frontages of 4 to 30, and areas of 0 to 2,000. The blocks were stars, steps, waves, rounded and skewed, drawn either way around, some at survey coordinates. I measured areas, frontage, and distances to streets and ditches in a script of my own. Then I kept each plan whole, and in part with `--upsize`. There was no panic, and no fault but the one above.
+- 20,000 turned, stepped blocks. No lot had a hairline for its frontage. Two more plans didn't come back when kept.
+- Counts on rectangles against arithmetic, with lots of up to 20,000, and behind roadside strips up to 80 deep.
+- Repeated JSON keys, a byte order mark, nulls, points with a height, and control characters in names.
+- 1,600 blocks with 24,003 homes took 13 s.
+- I looked at the shapes in 26 pictures, including the example's, through a small renderer of my own. It doesn't draw words, so the labels and the legend are still unseen.
