@@ -1,6 +1,7 @@
 // These tests run the real main on a simulated machine.
 import json
 import server/scenarios { CommandResult, run_command, start_command }
+import ./survey
 
 const lane = """
   \{
@@ -728,5 +729,82 @@ test "a kept lot keeps its house with --upsize, whether or not it has a footprin
   with_tool(() => {
     printed = run_keeping(site_file(three_sizes, block), "{lot}{footprint}}", " --upsize").stdout
     expect printed.contains("\nSold  Forty ") and printed.contains("\nA-1   Sixty ")
+  })
+}
+
+const example_rules = `
+  "rules": {"min_area": 280, "min_frontage": 10,
+    "setbacks": {"front": 5, "side": 1.2, "rear": 6, "street_side": 4, "drainage": 1}}
+  `
+
+const example_cottage = `{"name": "Cottage", "width": 7.5, "depth": 10, "share": 70}`
+
+fn example_site(blocks: Str, houses: Str = example_cottage) -> Text {
+  site_file("{example_rules}, \"houses\": [{houses}]", blocks)
+}
+
+fn short_frontage(id: Str) -> CommandResult {
+  CommandResult { exit_code: 1, stderr: "lots: lot {id} has less than the minimum frontage\n" }
+}
+
+// The park's second corner is 0.005 short of the street.
+const beside_a_park = example_site(
+  `
+    {"name": "A", "outline": [[0, 0], [89.22, 40.54], [72.67, 76.96], [-16.55, 36.42]],
+    "not_street": [1, 2, 3],
+    "tracts": [{"name": "Park", "outline": [[0, 0], [9.1, 4.14], [1.66, 20.52], [-7.45, 16.39]]}]}
+    `,
+  `
+    {"name": "Cottage", "width": 7.5, "depth": 10, "share": 30},
+    {"name": "Family", "width": 10, "depth": 12, "share": 50},
+    {"name": "Villa", "width": 14, "depth": 14, "share": 20, "cap": 25}
+    `,
+)
+
+test "a hairline in front of a park doesn't make room for another lot" with scenarios {
+  with_tool(() => {
+    printed = json.decode_strict<Report>(run_command("- -f json", input: beside_a_park).stdout)
+    expect printed.homes == 7
+    survey.inspect(fixing.fix(input.read_site(beside_a_park)), printed)
+  })
+}
+
+test "a kept lot whose frontage is mostly a hairline is refused" with scenarios {
+  lot = `
+    {"id": "A-1", "block": "A", "house": "Family", "is_corner": false, "frontage": 12.734,
+    "area": 329.52,
+    "outline": [[-4.955, 41.689], [-16.55, 36.42], [-7.449, 16.39], [1.66, 20.52], [9.1, 4.14],
+    [0.0, 0.0], [11.594, 5.268]],
+    "footprint": [[-6.701, 18.05], [2.403, 22.187], [-2.561, 33.112], [-11.665, 28.975]]}
+    `
+  with_tool(() => {
+    expect run_keeping(beside_a_park, lot) == short_frontage("A-1")
+  })
+}
+
+test "the printed frontage leaves out a shallow strip along the street" with scenarios {
+  block = `
+    {"name": "A", "outline": [[0, 0], [30, 0], [30, 30], [0, 30]], "not_street": [1, 2, 3],
+    "tracts": [{"name": "Park", "outline": [[0, 1], [10, 1], [10, 30], [0, 30]]}]}
+    `
+  lot = `
+    {"id": "A-1", "block": "A", "house": "Cottage",
+    "outline": [[0, 0], [30, 0], [30, 30], [10, 30], [10, 1], [0, 1]]}
+    `
+  stdout = """
+    Lot  House    Corner  Frontage    Area  Outline
+    A-1  Cottage            20.000  610.00  0,0 30,0 30,30 10,30 10,1 0,1
+
+    Tract  Block    Area  Outline
+    Park   A      290.00  0,1 10,1 10,30 0,30
+
+    House    Homes  Cap  Achieved  Wanted
+    Cottage      1    -    100.0%  100.0%
+
+    1 home. Lots cover 610.00, tracts cover 290.00, and 0.00 is left over.
+
+    """
+  with_tool(() => {
+    expect run_keeping(example_site(block), lot) == CommandResult { stdout }
   })
 }
