@@ -387,3 +387,38 @@ test "a line that a cluster of corners bends by 0.008 still counts as along its 
   given = fix(drawn, [request("1", first), request("2", second)])
   expect Report(given, layout.subdivide(given)).lots[..2].map(lot => copy lot.id) == ["1", "2"]
 }
+
+// From a hairline to a little more than a quarter of the suburb's minimum frontage.
+fn random_gap(edit rng: random.Rng) -> Int { rng.between(4, [10, 100, 2000, 15_000][rng.below(4)]) }
+
+// The park is on the block's left side, and its front line may miss the street at either end.
+fn beside_a_sloppy_park(edit rng: random.Rng) -> Site {
+  (width, depth) = (rng.between(20, 150), rng.between(40, 130))
+  front = [0, width].map(x => Point { x: x * 1000, y: rng.below(2) * random_gap(edit rng) })
+  (outline, degrees) = (rectangle(width + rng.between(60, 250), 130), rng.below(2) * rng.below(360))
+  given = suburb(rotated(outline, degrees), if rng.chance(0.5) { [1, 2, 3] } else { [2] })
+  with_tracts(given, [("Park", rotated(front + [at(width, depth), at(0, depth)], degrees))])
+}
+
+test "no lot counts the street in front of a tract as frontage, whether it's new or kept" (
+  seed: u32,
+) {
+  var rng = random.new(seed)
+  given = beside_a_sloppy_park(edit rng)
+  printed = surveyed(given)
+  expect_given_back(given, printed.lots, surveyed(given, requests_for(printed, printed.lots)))
+}
+
+test "a kept lot has the frontage that arithmetic says, wherever a notch comes near its street" (
+  seed: u32,
+) {
+  // The notch is in the lot's back line. Its house has room on the right, which is the longer side.
+  var rng = random.new(seed)
+  (left, gap) = (rng.between(1, 40), random_gap(edit rng))
+  (right, end) = (left + rng.between(1, 40), 200)
+  notch = [right, left].map(x => Point { x: x * 1000, y: gap })
+  outline = ring([(0, 0), (end, 0), (end, 120), (right, 120)]) + notch + [at(left, 120), at(0, 120)]
+  printed =
+    surveyed(suburb(rectangle(end, 130), [1, 2, 3]), [with_house(request("1", outline), 90)])
+  expect printed.lots[0].frontage.units == 1000 * if gap < 12_500 { end - right } else { end }
+}

@@ -1,4 +1,5 @@
-// The survey's gauge for necks. It tries lines between many places on a lot's boundary.
+// The survey's gauges for necks and shallow land. They try lines from many places on a lot's
+// boundary.
 import ./tape { Line, Place, between, hair, is_inside, length, lines }
 
 // Says that the line crosses the lot, with all of the house on one side and the frontage on the
@@ -55,4 +56,38 @@ pub fn fence_of(ring: [Place], frontage: [Line]) -> List<Line> {
   around = lines(ring)
   start = around.find(frontage[0]) else panic("the frontage is on the ring")
   (around + around)[start + frontage.size..start + ring.size]
+}
+
+// Says that going straight in from this part of the way along a line, you'd meet another of the
+// ring's lines in less than `depth`, and that it's within 20 degrees of parallel.
+pub fn is_shallow(ring: [Place], line: Line, part: F64, depth: F64) -> Bool {
+  rod = (between(line, part), tape.offset(line, (part - 0.5) * length(line), depth - hair))
+  lines(ring).any(other => {
+    other != line
+      and tape.meeting(rod, other) is not none
+      and not (20.0 < tape.turn(line, other).abs() < 160.0)
+  })
+}
+
+// Returns the places in the middle of a line where shallow land starts or ends, in order. Each is
+// opposite a corner of the ring, or a place where the ring is just `depth` away.
+pub fn shallow_ends(ring: [Place], line: Line, depth: F64) -> List<Place> {
+  size = length(line)
+  behind = (tape.offset(line, -size / 2.0, depth), tape.offset(line, size / 2.0, depth))
+  marks = ring + lines(ring).filter_map(other => tape.meeting(behind, other))
+  var stops: List<F64> = [0.0]
+  for along in marks.map(mark => length((line.0, tape.nearest(mark, line)))).sorted_by(at => at) {
+    if along > stops[stops.size - 1] + hair { stops.push(along) }
+  }
+
+  verdicts = List.filled_by(stops.size - 1, i => {
+    is_shallow(ring, line, (stops[i] + stops[i + 1]) / 2.0 / size, depth)
+  })
+
+  var ends = List<Place>()
+  for i in 1..verdicts.size {
+    if verdicts[i] != verdicts[i - 1] { ends.push(between(line, stops[i] / size)) }
+  }
+
+  ends
 }

@@ -219,9 +219,26 @@ fn Stretch.goes_on_to(self, block: Block, next: Stretch) -> Bool {
   @street == next.street and joint == next.chord().0 and not is_at_corner(block, joint)
 }
 
-fn stretches(block: Block, ring: [Place]) -> List<Stretch> {
+fn stretches(block: Block, ring: [Place]) -> List<Stretch> { stretches_of(block, lines(ring)) }
+
+// Returns only the stretches that count as frontage. The ring has to be `staked`.
+fn deep_stretches(given: Site, block: Block, ring: [Place]) -> List<Stretch> {
+  depth = units(given.rules.min_frontage) / 4.0
+  stretches_of(block, lines(ring).filter(line => not gauge.is_shallow(ring, line, 0.382, depth)))
+}
+
+// Adds a place to the ring wherever a street starts or stops counting as frontage.
+fn staked(given: Site, block: Block, ring: [Place]) -> List<Place> {
+  depth = units(given.rules.min_frontage) / 4.0
+  lines(ring).flat_map(line => {
+    if street_under(block, line) is none { return [line.0] }
+    [line.0] + gauge.shallow_ends(ring, line, depth)
+  })
+}
+
+fn stretches_of(block: Block, sides: [Line]) -> List<Stretch> {
   var found = List<Stretch>()
-  for line in lines(ring) {
+  for line in sides {
     next = Stretch { street: street_under(block, line) else continue, lines: [line] }
     if found.last() is some(last) and last.goes_on_to(block, next) {
       found[found.size - 1].lines.push(line)
@@ -249,8 +266,8 @@ fn wraps_a_corner(block: Block, ring: [Place]) -> Bool {
 
 // The report doesn't name a lot's street, so this returns each stretch that could be its frontage:
 // the longest on its street, of the printed length, with the house facing it.
-fn frontages(block: Block, lot: LotEntry) -> List<Stretch> {
-  found = stretches(block, places(block, lot.outline))
+fn frontages(given: Site, block: Block, lot: LotEntry) -> List<Stretch> {
+  found = deep_stretches(given, block, staked(given, block, places(block, lot.outline)))
   front_wall = lines(places(block, lot.footprint))[0]
   printed = units(lot.frontage.units)
   found.filter(stretch => {
@@ -267,7 +284,7 @@ fn inspect_land(given: Site, block: Block, lot: LotEntry) {
   ring = places(block, lot.outline)
   expect lot.is_corner == wraps_a_corner(block, ring)
   least = if lot.is_corner { given.rules.min_corner_frontage } else { given.rules.min_frontage }
-  expect lot.frontage.units >= least and not frontages(block, lot).is_empty()
+  expect lot.frontage.units >= least and not frontages(given, block, lot).is_empty()
   expect area(ring) >= F64(given.rules.min_area) / 1e6 - hair
   expect is_rounded_down(lot.area, area(ring))
 }
@@ -291,9 +308,9 @@ fn inspect_house(given: Site, block: Block, lot: LotEntry) {
     if block.edges[i].street is not none { limits.push((edge, block.edges[i].street)) }
   }
 
-  expect frontages(block, lot).any(frontage => {
+  expect frontages(given, block, lot).any(frontage => {
     limits.all(((line, street)) => keeps(house, line, setback(setbacks, frontage, line, street)))
-      and is_reachable(given, ring, frontage, house)
+      and is_reachable(given, staked(given, block, ring), frontage, house)
   })
 
   expect is_off_strips(given, block, house, 0.0)
@@ -349,7 +366,7 @@ fn inspect_leftover(given: Site, block: Block, printed: Report, leftover: Leftov
   }
 
   for kind in given.houses {
-    if plainly_fits(given, block, ring, kind) {
+    if plainly_fits(given, block, staked(given, block, ring), kind) {
       expect leftover.reason == :caps_reached and capped.has(kind)
     }
   }
@@ -367,7 +384,7 @@ fn plainly_fits(given: Site, block: Block, ring: [Place], kind: HouseType) -> Bo
   Setbacks { front, side, rear, street_side, .. } = given.rules.setbacks
   room = units(max(max(front, side), max(rear, street_side))) + 1.0
   (half, back) = (units(kind.width) / 2.0, room + units(kind.depth))
-  found = stretches(block, ring)
+  found = deep_stretches(given, block, ring)
   area(ring) > F64(given.rules.min_area) / 1e6 + hair and found.any(stretch => {
     house = [(-half, room), (half, room), (half, back), (-half, back)].map(
       ((along, inward)) => tape.offset(stretch.chord(), along, inward)

@@ -93,6 +93,16 @@ pub fn crosses(ring: [Place], line: Line) -> Bool {
   lines(ring).any(side => straddles(side, line) and straddles(line, side))
 }
 
+// Returns where two lines meet, even if it's at an end.
+pub fn meeting(line: Line, other: Line) -> Place? {
+  [along, along_other] = [(line, other), (other, line)].map(((own, across)) => {
+    start = area([across.0, across.1, own.0])
+    start / (start - area([across.0, across.1, own.1]))
+  }) else panic("there are two")
+
+  if 0.0 <= along <= 1.0 and 0.0 <= along_other <= 1.0 { between(line, along) } else { none }
+}
+
 fn straddles(line: Line, other: Line) -> Bool {
   offsets = [line.0, line.1].map(end => area([other.0, other.1, end]) * 2.0 / length(other))
   min(offsets[0], offsets[1]) < -hair and max(offsets[0], offsets[1]) > hair
