@@ -1,11 +1,11 @@
 # Notes
 
 ## Open questions
-1. `--upsize` can take a small type back below its cap, after land was left over for want of that type. The site has to be laid out as it is without the option, so for now that land stays empty, and its reason is still `caps_reached`. Keeping the upsized plan's lots and running again fills it. Should it have a reason of its own?
+1. Where street that doesn't count as frontage is in the middle of a lot's stretch, the ticket doesn't say whether the two sides add up. Frontage has always been one unbroken stretch, so for now only the longer side counts. Should they add up?
 
 ## Rules that must always hold
 1. Lots, tracts and marked leftover land cover each block, with no gaps and no overlaps. Slivers of rounding are only allowed along a tract or a kept lot.
-2. Every lot, kept or new, touches a street for at least the minimum frontage, and a corner lot for the corner minimum.
+2. Every lot, kept or new, has at least the minimum frontage without counting a spike, and a corner lot has the corner minimum.
 3. No lot is smaller than the minimum area.
 4. Every lot holds its whole house, clear of every setback and every drainage strip.
 5. There are never more houses of a type than its cap, counting kept ones.
@@ -19,7 +19,7 @@
 ## Other rules
 - A corner is where two street edges meet at 135 degrees or less, with one degree allowed for rounding. A clipped corner, or a curve that's tighter than the shallowest lot is deep, is one corner, halfway around, unless it turns by more than 200 degrees. A turn of 60 degrees at one point is never part of a curve. The edges between two corners are one street.
 - Corners are found without the points that are within 0.015 of a straight line, so extra points and rounding don't hide one. A curve whose radius is near the shallowest lot's depth may be a corner or not, by how its points are spaced.
-- Frontage is measured at the street line, in one unbroken stretch of one street.
+- Frontage is measured at the street line, in one unbroken stretch of one street. Street that has too little of the lot behind it, as README.md says, breaks the stretch, and has no part in the frontage's direction or in the way to the house. Less than 0.001 of it at the end of a lot line is rounding, and counts.
 - A corner lot is one that wraps around a corner. Its frontage is counted on the street that its house faces.
 - A lot line is a rear line if it's within 45 degrees of facing the lot's frontage, and otherwise a side line. The frontage's direction is from its one end to its other. A wedge that comes to a point has only side lines, and so no rear setback.
 - A street behind a lot, by the same 45 degrees, has the larger of the front and rear setbacks, even if it's the lot's own street that has looped around. Any other street but the lot's own has the street-side setback.
@@ -40,7 +40,7 @@
 - A larger house faces the street that the old one did, and is placed like any other. A house that doesn't change doesn't move.
 - Where more lots could change to a type than its cap allows, those that are listed first do. A house that one lot gives up no longer counts toward its cap, so any other lot may have it.
 - Leftover land that's smaller than two of the smallest lots joins a neighboring new lot, if they share a sixth of its boundary and the lot stays lawful. Kept lots and tracts never gain land.
-- A leftover's reason is `no_street` if it touches none. It's `caps_reached` if a type at its cap fits it as one lot, or if the search, run on that piece with the caps lifted, would put such a type on any part of it. Otherwise it's `no_room`. The piece is listed whole, with one reason, which `--upsize` doesn't change.
+- A leftover's reason is `no_street` if it touches none. It's `caps_reached` if a type at its cap fits it as one lot, or if the search, run on that piece with the caps lifted, would put such a type on any part of it. Otherwise it's `no_room`. The piece is listed whole, with one reason. That tells why it was left when the site was laid out, so `--upsize` doesn't change it.
 - Each block lists its kept lots first, in the file's order. New lots are named by block and number, as in A-1, a street at a time, with the lowest numbers whose ids no kept lot on the site has. Areas and frontages are printed rounded down.
 - A tract has no house and no minimums, and isn't a street. It has to share more than 0.006 of its block's outline, which needn't be a street. One that's less than 0.003 wide along that outline, for 0.1 or more, is refused as touching itself.
 - The land around tracts and kept lots is laid out piece by piece, with the streets and corners of the whole block. Where they break up a street, each stretch gets its own row. A piece is first parted at each waist that's narrower than `min_frontage` and has land for a lot on both sides.

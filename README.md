@@ -49,6 +49,10 @@ Use one unit throughout, such as meters or feet. Numbers are rounded to 0.001 of
 | `tracts` | A block's parks and ponds, if any, each with a `name` and an `outline`. No lot covers one. It has to share a stretch of the block's outline, and isn't a street. |
 | `drainage` | Strips that can't be built on, if any. Each is a `line` with a `width`, or an `outline`. |
 
+## Frontage and corners
+
+Street doesn't count as a lot's frontage where a line of that lot runs straight behind it, within 20 degrees of parallel, and less than a quarter of `min_frontage` away. So a spike in front of a park adds nothing, for a new lot or a kept one. A lot's frontage is the longest unbroken stretch that's left on its street, and that's the figure that's printed.
+
 ## Keeping lots
 
 `--keep FILE` reads a plan as `--format json` prints it, in which you may have deleted, edited or added lots. Only its `lots` count.

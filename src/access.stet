@@ -4,7 +4,7 @@
 // lot line, or rests on a corner of the house or the frontage that keeps it from being any shorter.
 // So only those lines are tried.
 import ./footprint { Corners }
-import ./geometry { Vector }
+import ./geometry { Segment, Vector }
 import ./parcel { Frontage, Parcel }
 
 // A neck may end between the grid's points, so it's measured in floats. This is room for their
@@ -42,19 +42,22 @@ pub fn Neck.cuts_off(self, house: Corners) -> Bool {
 }
 
 fn Yard.new(house: Corners, land: Parcel, frontage: Frontage) -> Yard {
-  start = land.pins.find_where(pin => pin.at == frontage.chord().to)
-    else panic("the frontage is on this land")
-  fence = List.filled_by(land.size() - frontage.lines.size, i => land.line(start + i))
+  (first, last) = (frontage.lines[0].from, frontage.lines[frontage.lines.size - 1].to)
+  start = land.pins.find_where(pin => pin.at == last) else panic("the frontage is on this land")
+  var fence = [Segment { from: frontage.chord().to, to: last }]
+    + List.filled_by(land.size() - frontage.lines.size, i => land.line(start + i))
+    + [Segment { from: first, to: frontage.chord().from }]
+  fence.retain(line => line.from != line.to)
   origin = house[0].vector()
   Yard {
     house,
     origin,
-    frontage: measured_from(origin, frontage.lines),
+    frontage: measured_from(origin, frontage.path().filter(line => line.from != line.to)),
     fence: measured_from(origin, fence),
   }
 }
 
-fn measured_from(origin: Vector, lines: [geometry.Segment]) -> List<Line> {
+fn measured_from(origin: Vector, lines: [Segment]) -> List<Line> {
   lines.map(line => Line { from: line.from.vector() - origin, to: line.to.vector() - origin })
 }
 

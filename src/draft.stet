@@ -63,7 +63,7 @@ pub fn divide(given: Site, block: Block, land: Parcel, others: Tally, approach: 
   var drawn = Plat.of(land), stretches = List<Frontage>(), tried = Set<Segment>()
   if not block.fixed_lines.is_empty() {
     drawn = waists.parted(given.rules, block, land)
-    stretches = land.frontages(block)
+    stretches = land.stretches(block)
   }
 
   loop {

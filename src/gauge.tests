@@ -86,7 +86,11 @@ pub fn shallow_ends(ring: [Place], line: Line, depth: F64) -> List<Place> {
 
   var ends = List<Place>()
   for i in 1..verdicts.size {
-    if verdicts[i] != verdicts[i - 1] { ends.push(between(line, stops[i] / size)) }
+    // Shallow land that overhangs an end by less than a step is rounding.
+    to_end = if verdicts[i] { size - stops[i] } else { stops[i] }
+    if verdicts[i] != verdicts[i - 1] and to_end >= tape.step - 1e-9 {
+      ends.push(between(line, stops[i] / size))
+    }
   }
 
   ends

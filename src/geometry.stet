@@ -52,6 +52,38 @@ pub fn Segment.crossing(self, other: Segment) -> F64 {
 
 pub fn Segment.distance_to(self, place: Vector) -> F64 { (@closest_to(place) - place).length() }
 
+// A range of numbers, such as distances along a line.
+pub data Interval { low: F64, high: F64 }
+
+// Returns how far along this segment another one runs straight to its left, less than `reach` away.
+// It has to be parallel to within `slope`, which is the tangent of the angle between the two.
+pub fn Segment.alongside(self, other: Segment, reach: F64, slope: F64) -> Interval? {
+  (along, direction) = (@vector(), other.vector())
+  offset = other.from.vector() - @from.vector()
+  (start, run) = (along.dot(offset), along.dot(direction))
+  if max(start, start + run) <= 0.0 or min(start, start + run) >= along.length_squared() {
+    return none
+  }
+
+  (left, rise) = (F64(@side_of(other.from)), F64(@cross(other)))
+  if rise.abs() > slope * run.abs() { return none }
+
+  // These are the parts of the way along the other segment where it's within reach.
+  length = along.length()
+  var first = 0.0, last = 1.0
+  if rise != 0.0 {
+    (near, far) = (-left / rise, (reach * length - left) / rise)
+    first = max(min(near, far), 0.0)
+    last = min(max(near, far), 1.0)
+  } else if not (0.0 <= left < reach * length) {
+    return none
+  }
+
+  (one, another) = ((start + run * first) / length, (start + run * last) / length)
+  (low, high) = (max(min(one, another), 0.0), min(max(one, another), length))
+  if first < last and low < high { Interval { low, high } } else { none }
+}
+
 pub fn Segment.dot(self, other: Segment) -> i128 {
   i128(@to.x - @from.x) * (other.to.x - other.from.x)
     + i128(@to.y - @from.y) * (other.to.y - other.from.y)

@@ -29,8 +29,9 @@ pub fn judge(given: Site, block: Block, land: Parcel, kind: Int, request: Reques
   }
 
   // As in a new plan, the longest street has the first claim on a corner lot.
-  frontages = land.frontages(block)
-    .filter(frontage => land.frontage_on(block, frontage.street) == frontage)
+  min_frontage = given.rules.min_frontage
+  frontages = land.frontages(block, min_frontage)
+    .filter(frontage => land.frontage_on(block, frontage.street, min_frontage) == frontage)
     .sorted_by(frontage => (-block.street_length(frontage.street), frontage.street))
 
   if request.footprint is some(corners) {
@@ -72,8 +73,10 @@ fn with_house(
   // A printed lot has to come back on the street that it was printed for, which is one that the
   // program would put its house just there for.
   placed = lawful.filter(lot => siting.make_lot(given, block, land, lot.street, house.kind) == lot)
-  as_printed =
-    placed.filter(lot => land.frontage_on(block, lot.street)?.length() == printed_frontage)
+  as_printed = placed.filter(
+    lot => land.frontage_on(block, lot.street, given.rules.min_frontage)?.length()
+      == printed_frontage
+  )
   :lawful((as_printed + placed + lawful)[0])
 }
 

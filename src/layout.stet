@@ -150,7 +150,7 @@ fn position_on_outline(block: Block, land: Parcel, street: Int) -> (Int, Int) {
 }
 
 fn why_left(given: Site, block: Block, land: Parcel, tally: Tally) -> Reason {
-  if land.frontages(block).is_empty() { return :no_street }
+  if not land.touches_a_street(block) { return :no_street }
 
   wanted = tally.wanted(given.houses)
   capped = List.filled_by(given.houses.size, kind => kind).filter(kind => not wanted.has(kind))

@@ -1,5 +1,5 @@
 // A piece of a block, and how it meets the streets.
-import ./geometry { Point, Segment }
+import ./geometry { Interval, Point, Segment }
 import ./rulebook
 import ./site { Block }
 
@@ -10,8 +10,18 @@ pub data Pin { at: Point, edge: Int?, fixed_line: u32? = none }
 // The pins go counterclockwise.
 pub data Parcel { pins: List<Pin> }
 
-// An unbroken stretch of a parcel's boundary along one street.
-pub data Frontage { street: Int, lines: List<Segment> }
+// An unbroken stretch of a parcel's boundary along one street. It may `start` part of the way along
+// its first line, and `end` part of the way along its last.
+pub data Frontage { street: Int, lines: List<Segment>, start: Trim? = none, end: Trim? = none }
+
+// Where a frontage stops, to the nearest grid point, and how much of the line that leaves out.
+pub data Trim { at: Point, length: F64 }
+
+// A line runs behind a street if it's within 20 degrees of parallel to it.
+const behind_slope = F64(20).to_radians().tan()
+
+// Room for the errors of floats, in steps.
+const hair = 0.000_001
 
 pub fn Parcel.whole(block: Block) -> Parcel {
   Parcel { pins: List.filled_by(block.outline.size, i => Pin { at: block.outline[i], edge: i }) }
@@ -76,42 +86,90 @@ pub fn Parcel.is_corner(self, block: Block) -> Bool {
   false
 }
 
-pub fn Parcel.frontages(self, block: Block) -> List<Frontage> {
+pub fn Parcel.touches_a_street(self, block: Block) -> Bool {
+  @pins.any(pin => pin.street(block) is not none)
+}
+
+// Returns the parcel's stretches of street, however little land is behind them.
+pub fn Parcel.stretches(self, block: Block) -> List<Frontage> { @frontages(block, 0) }
+
+// Street isn't frontage where one of the parcel's own lines runs behind it, less than a quarter of
+// `min_frontage` away.
+pub fn Parcel.frontages(self, block: Block, min_frontage: Int) -> List<Frontage> {
   claim every frontage in result { rulebook.is_unbroken(block, self, frontage) }
 
-  begins = List.filled_by(@size(), i => {
-    @pin(i).is_block_corner(block) or @pin(i).street(block) != @pin(i - 1).street(block)
+  parts = List.filled_by(@size(), i => @deep_parts(block, i, F64(min_frontage) / 4.0))
+  goes_on = List.filled_by(@size(), i => {
+    not @pin(i).is_block_corner(block)
+      and @pin(i).street(block) == @pin(i - 1).street(block)
+      and parts[(i + @size() - 1) % @size()].last() is some(before)
+      and before.end is none
+      and parts[i].first() is some(after)
+      and after.start is none
   })
 
-  first = begins.find(true) else 0
+  // A street that goes all the way around, and is unbroken at every pin, starts at the first.
+  first = goes_on.find(false) else 0
   var found = List<Frontage>()
   for i in first..first + @size() {
-    // Every frontage so far is unbroken, and the last may still grow.
-    invariant every frontage in found { rulebook.is_unbroken(block, self, frontage) }
-    invariant if i > first
-        and rulebook.street_at(block, @pins[rulebook.around(self, i - 1)].edge) is not none {
-      found.last() is some(last)
-        and last.lines.size <= i - first
-        and rulebook.is_unbroken_from(block, self, last, i - last.lines.size)
+    for k, part in parts[i % @size()] {
+      if k == 0 and i > first and goes_on[i % @size()] {
+        found[found.size - 1].lines.push(@line(i))
+        found[found.size - 1].end = part.end
+      } else {
+        found.push(part)
+      }
     }
-
-    street = @pin(i).street(block) else continue
-    if i == first or begins[i % @size()] { found.push(Frontage { street, lines: [] }) }
-    found[found.size - 1].lines.push(@line(i))
-    spec growing = found[found.size - 1]
-    proof rulebook.unbroken_from(block, self, growing, i + 1 - growing.lines.size)
   }
 
   found
 }
 
+// Returns the parts of one line that are on a street, and have no other line less than `depth`
+// behind them, in order.
+fn Parcel.deep_parts(self, block: Block, position: Int, depth: F64) -> List<Frontage> {
+  street = @pin(position).street(block) else return []
+  line = @line(position)
+  var shallows = List<Interval>()
+  for other in position + 1..position + @size() {
+    shallows.push(line.alongside(@line(other), depth, behind_slope) else continue)
+  }
+
+  if shallows.is_empty() { return [Frontage { street, lines: [line] }] }
+
+  length = line.vector().length()
+  var parts = List<Frontage>(), reached = 0.0
+  for shallow in shallows.sorted_by(each => each.low) + [Interval { low: length, high: length }] {
+    if shallow.low > reached + hair {
+      start = trim(line, reached)
+      parts.push(Frontage {
+        street,
+        lines: [line],
+        start,
+        end: trim(line.reversed(), length - shallow.low),
+      })
+    }
+
+    reached = max(reached, shallow.high)
+  }
+
+  parts
+}
+
+// Takes a length off the start of a line. Less than a step is only rounding, as where a slanted
+// notch has sides that should be square to the street.
+fn trim(line: Segment, length: F64) -> Trim? {
+  if length < 1.0 - hair { return none }
+  Trim { at: Point.nearest(line.from.vector() + line.direction() * length), length }
+}
+
 // Returns the parcel's longest frontage on that street.
-pub fn Parcel.frontage_on(self, block: Block, street: Int) -> Frontage? {
+pub fn Parcel.frontage_on(self, block: Block, street: Int, min_frontage: Int) -> Frontage? {
   claim if result is some(frontage) {
     frontage.street == street and rulebook.is_unbroken(block, self, frontage)
   }
 
-  on_street = @frontages(block).filter(frontage => frontage.street == street)
+  on_street = @frontages(block, min_frontage).filter(frontage => frontage.street == street)
   on_street[try on_street.find_max_by(frontage => frontage.length())]
 }
 
@@ -119,7 +177,11 @@ pub fn Frontage.length(self) -> Int {
   // The claims on `find_breach` measure with this, so it mustn't count more than the lines.
   claim result <= @lines.sum(line => line.length())
 
-  @lines.sum(line => line.length())
+  whole = @lines.sum(line => line.length())
+  if @start is none and @end is none { return whole }
+  trimmed = (@start?.length else 0.0) + (@end?.length else 0.0)
+  rest = @lines.sum(line => line.vector().length()) - trimmed
+  min(whole, (rest + hair).floor().to_int() else panic("a length is finite"))
 }
 
 // Pins are rounded to the grid, so a place on the street may be a step or so from the lines.
@@ -129,5 +191,13 @@ pub fn Frontage.passes(self, place: geometry.Vector) -> Bool {
 
 // The straight line from one end of the frontage to the other.
 pub fn Frontage.chord(self) -> Segment {
-  Segment { from: @lines[0].from, to: @lines[@lines.size - 1].to }
+  Segment { from: @start?.at else @lines[0].from, to: @end?.at else @lines[@lines.size - 1].to }
+}
+
+// Returns the lines without the parts that are trimmed off.
+pub fn Frontage.path(self) -> List<Segment> {
+  var path = copy @lines
+  path[0].from = @chord().from
+  path[path.size - 1].to = @chord().to
+  path
 }

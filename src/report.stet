@@ -146,7 +146,8 @@ pub fn free_numbers(block: Block, taken: Set<Text>, count: Int) -> List<Int> {
 }
 
 fn lot_entry(given: Site, block: Block, id: Str, ring: [Point], lot: Lot) -> LotEntry {
-  frontage = lot.parcel.frontage_on(block, lot.street) else panic("a lot is on its street")
+  frontage = lot.parcel.frontage_on(block, lot.street, given.rules.min_frontage)
+    else panic("a lot is on its street")
   LotEntry {
     id,
     block: block.name,

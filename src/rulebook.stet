@@ -60,7 +60,10 @@ pub spec fn is_within_45_degrees(a: Segment, b: Segment) -> Bool {
 pub spec fn runs_along(line: Segment, frontage: Frontage) -> Bool {
   first = frontage.lines.first() else return false
   last = frontage.lines[frontage.lines.size - 1]
-  is_within_45_degrees(line, Segment { from: first.from, to: last.to })
+  is_within_45_degrees(line, Segment {
+    from: frontage.start?.at else first.from,
+    to: frontage.end?.at else last.to,
+  })
 }
 
 // `street` is the street that the line is on, if any.

@@ -47,7 +47,7 @@ fn replace_last_resorts(edit drawn: Plat, given: Site, block: Block, edit tally:
 
 // Returns the first of these kinds of house that fits on the land, and a street for it to face.
 pub fn purpose_for(given: Site, block: Block, land: Parcel, kinds: [Int]) -> Purpose? {
-  frontages = land.frontages(block)
+  frontages = land.frontages(block, given.rules.min_frontage)
   for kind in kinds {
     for frontage in frontages {
       if siting.make_lot(given, block, land, frontage.street, kind) is not none {
@@ -91,10 +91,10 @@ fn absorb_a_scrap(edit drawn: Plat, given: Site, block: Block) -> Bool {
 fn join_two_leftovers(edit drawn: Plat, block: Block) -> Bool {
   for index in 0..drawn.pieces.size {
     if drawn.pieces[index].purpose is not none { continue }
-    is_landlocked = drawn.pieces[index].parcel.frontages(block).is_empty()
+    is_on_street = drawn.pieces[index].parcel.touches_a_street(block)
     for (other, _) in drawn.neighbors(index) {
       if drawn.pieces[other].purpose is none
-          and drawn.pieces[other].parcel.frontages(block).is_empty() == is_landlocked
+          and drawn.pieces[other].parcel.touches_a_street(block) == is_on_street
           and drawn.absorb(index, other) {
         return true
       }

@@ -1,7 +1,7 @@
 // Looks for a place on a lot where a house can stand. `zoning` has the last word on each one.
 import vectors { vec2 }
 import ./access
-import ./geometry { Bounds, Point, Vector }
+import ./geometry { Bounds, Interval, Point, Vector }
 import ./parcel { Frontage, Parcel }
 import ./plan { House, Lot }
 import ./site { Block, HouseType, Site }
@@ -31,14 +31,12 @@ fn Frame.to_grid(self, x: F64, y: F64) -> Point {
 // A Limit in a Frame.
 data Obstacle { from: Vector, to: Vector, radius: F64 }
 
-data Interval { low: F64, high: F64 }
-
 // Returns the land as a lot on that street, with a house of that kind as near the street as it
 // fits.
 pub fn make_lot(given: Site, block: Block, land: Parcel, street: Int, kind: Int) -> Lot? {
   claim if result is some(lot) { lot.parcel == land and lot.house.kind == kind }
 
-  frontage = try land.frontage_on(block, street)
+  frontage = try land.frontage_on(block, street, given.rules.min_frontage)
   if frontage.length() < zoning.least_frontage(given.rules, block, land) { return none }
   if not zoning.is_large_enough(given.rules, land) { return none }
 
@@ -75,7 +73,7 @@ pub fn make_lot(given: Site, block: Block, land: Parcel, street: Int, kind: Int)
 // A house is square to its frontage as a whole, or to the longest straight piece of it.
 fn frames(frontage: Frontage) -> List<Frame> {
   chord = frontage.chord()
-  longest = frontage.lines.max_by(line => line.length()) else panic("a frontage has a line")
+  longest = frontage.path().max_by(line => line.length()) else panic("a frontage has a line")
   lines = if 2 * longest.length() > frontage.length() { [longest, chord] } else { [chord, longest] }
   var found = lines
     .filter(line => line.from != line.to)

@@ -43,5 +43,6 @@ fn cut_a_waist(edit drawn: Plat, index: Int, rules: Rules, block: Block) -> Bool
 
 fn may_be_a_lot(rules: Rules, block: Block, land: Parcel) -> Bool {
   land.double_area() >= 2 * i128(rules.min_area)
-    and land.frontages(block).any(frontage => frontage.length() >= rules.min_frontage)
+    and land.frontages(block, rules.min_frontage)
+      .any(frontage => frontage.length() >= rules.min_frontage)
 }

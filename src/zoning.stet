@@ -23,10 +23,12 @@ pub table Breach | text: Str {
 
 // Returns the first rule that the lot breaks.
 pub fn find_breach(given: Site, block: Block, lot: Lot) -> Breach? {
+  spec own_frontage = lot.parcel.frontage_on(block, lot.street, given.rules.min_frontage)
+
   // A lot that passes is on its street for the minimum frontage in one stretch, and has the
   // minimum area.
   claim if result is none {
-    lot.parcel.frontage_on(block, lot.street) is some(on_street)
+    own_frontage is some(on_street)
       and on_street.street == lot.street
       and rulebook.is_unbroken(block, lot.parcel, on_street)
       and on_street.length() >= given.rules.min_frontage
@@ -49,7 +51,7 @@ pub fn find_breach(given: Site, block: Block, lot: Lot) -> Breach? {
   claim if result is none { footprint.lies_inside(house, lot.parcel.ring()) }
 
   // The house faces that street, keeps every setback, and is off every strip.
-  claim if result is none and lot.parcel.frontage_on(block, lot.street) is some(on_street) {
+  claim if result is none and own_frontage is some(on_street) {
     rulebook.runs_along(Segment { from: house[0], to: house[1] }, on_street)
       and rulebook.keeps_from_lot_lines(house, given.rules.setbacks, block, lot.parcel, on_street)
       and rulebook.keeps_from_streets(house, given.rules.setbacks, block, on_street)
@@ -61,11 +63,12 @@ pub fn find_breach(given: Site, block: Block, lot: Lot) -> Breach? {
 
   // The house has been checked for a neck between it and that frontage. A corner lot has the same
   // minimum as any other.
-  claim if result is none and lot.parcel.frontage_on(block, lot.street) is some(on_street) {
+  claim if result is none and own_frontage is some(on_street) {
     access.find_neck(house, lot.parcel, on_street, given.rules.min_frontage) is none
   }
 
-  frontage = lot.parcel.frontage_on(block, lot.street) else return :short_frontage
+  frontage =
+    lot.parcel.frontage_on(block, lot.street, given.rules.min_frontage) else return :short_frontage
   if frontage.length() < least_frontage(given.rules, block, lot.parcel) { return :short_frontage }
   if not is_large_enough(given.rules, lot.parcel) { return :too_small }
 
