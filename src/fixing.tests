@@ -422,3 +422,18 @@ test "a kept lot has the frontage that arithmetic says, wherever a notch comes n
     surveyed(suburb(rectangle(end, 130), [1, 2, 3]), [with_house(request("1", outline), 90)])
   expect printed.lots[0].frontage.units == 1000 * if gap < 12_500 { end - right } else { end }
 }
+
+test "every lot near a corner has the corner minimum, whatever lies between" (seed: u32) {
+  // A verge along the side street, or a sign on the corner.
+  var rng = random.new(seed)
+  (gap, degrees) = (random_gap(edit rng) + 10, rng.below(2) * rng.below(360))
+  tract: List<Point> = if rng.chance(0.5) {
+    [at(0, 0), Point { x: gap, y: 0 }, Point { x: gap, y: 130_000 }, at(0, 130)]
+  } else {
+    [at(0, 0), Point { x: gap, y: 0 }, Point { x: 0, y: random_gap(edit rng) + 10 }]
+  }
+
+  var given = suburb(rotated(rectangle(rng.between(50, 250), 130), degrees), [1, 2])
+  given.rules.min_corner_frontage = 1000 * rng.between(60, 100)
+  _ = surveyed(with_tracts(given, [("Between", rotated(tract, degrees))]))
+}

@@ -77,8 +77,6 @@ pub fn Pin.is_block_corner(self, block: Block) -> Bool {
 
 // Returns true if the parcel wraps around a corner where two streets meet.
 pub fn Parcel.is_corner(self, block: Block) -> Bool {
-  claim result == rulebook.wraps_a_corner(block, self)
-
   for i, pin in @pins {
     if pin.is_block_corner(block) and @pin(i - 1).street(block) is not none { return true }
   }

@@ -3,7 +3,7 @@
 import ./footprint { Corners, stays_from }
 import ./geometry { Point, Segment }
 import ./parcel { Frontage, Parcel, Pin }
-import ./site { Block, Setbacks, Strip }
+import ./site { Block, Length, Setbacks, Strip }
 
 // Returns the position that's this far around the lot, for up to two turns.
 pub spec fn around(land: Parcel, position: Int) -> Int {
@@ -16,12 +16,13 @@ pub spec fn starts_at_corner(block: Block, pin: Pin) -> Bool {
   block.edges.get(edge)?.starts_at_corner == true and block.outline.get(edge) == pin.at
 }
 
-// Says that one of the lot's lines comes along a street to a corner, and the next goes on from it.
-pub spec fn wraps_a_corner(block: Block, land: Parcel) -> Bool {
-  any i, pin in land.pins {
-    starts_at_corner(block, pin)
-      and street_at(block, land.pins[if i == 0 { land.pins.size - 1 } else { i - 1 }].edge)
-        is not none
+// Says that the lot comes nearer to a corner's point than a quarter of the minimum frontage, which
+// is rounded up to a step. `keeps_from` has its own claim, that no place on the line is nearer.
+pub spec fn is_near_a_corner(block: Block, land: Parcel, min_frontage: Length) -> Bool {
+  any i, edge in block.edges {
+    edge.starts_at_corner and i < block.outline.size and any k in 0..land.pins.size {
+      not lot_line(land, k).keeps_from(block.outline[i], (min_frontage + 3) / 4)
+    }
   }
 }
 

@@ -14,7 +14,7 @@ pub data Setbacks {
   drainage: Length,
 }
 
-pub data Rules { min_area: Int, min_frontage: Int, min_corner_frontage: Int, setbacks: Setbacks }
+pub data Rules { min_area: Int, min_frontage: Length, min_corner_frontage: Int, setbacks: Setbacks }
   where min_frontage <= min_corner_frontage
 
 pub data HouseType { name: Text, width: Length, depth: Length, share: Length, cap: Int? }

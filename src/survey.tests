@@ -256,11 +256,10 @@ fn stretches_of(block: Block, sides: [Line]) -> List<Stretch> {
   found
 }
 
-fn wraps_a_corner(block: Block, ring: [Place]) -> Bool {
-  found = stretches(block, ring)
-  found.any(before => {
-    joint = before.chord().1
-    is_at_corner(block, joint) and found.any(after => after.chord().0 == joint)
+fn is_near_a_corner(given: Site, block: Block, ring: [Place]) -> Bool {
+  reach = units(given.rules.min_frontage.ceil_div(4))
+  outline_of(block).any(place => {
+    is_at_corner(block, place) and lines(ring).any(line => distance(place, line) < reach - 1e-9)
   })
 }
 
@@ -282,7 +281,7 @@ fn frontages(given: Site, block: Block, lot: LotEntry) -> List<Stretch> {
 
 fn inspect_land(given: Site, block: Block, lot: LotEntry) {
   ring = places(block, lot.outline)
-  expect lot.is_corner == wraps_a_corner(block, ring)
+  expect lot.is_corner == is_near_a_corner(given, block, ring)
   least = if lot.is_corner { given.rules.min_corner_frontage } else { given.rules.min_frontage }
   expect lot.frontage.units >= least and not frontages(given, block, lot).is_empty()
   expect area(ring) >= F64(given.rules.min_area) / 1e6 - hair

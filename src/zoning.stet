@@ -32,7 +32,7 @@ pub fn find_breach(given: Site, block: Block, lot: Lot) -> Breach? {
       and on_street.street == lot.street
       and rulebook.is_unbroken(block, lot.parcel, on_street)
       and on_street.length() >= given.rules.min_frontage
-      and (if rulebook.wraps_a_corner(block, lot.parcel) {
+      and (if rulebook.is_near_a_corner(block, lot.parcel, given.rules.min_frontage) {
         on_street.length() >= given.rules.min_corner_frontage
       })
   }
