@@ -53,6 +53,8 @@ Use one unit throughout, such as meters or feet. Numbers are rounded to 0.001 of
 
 Street doesn't count as a lot's frontage where a line of that lot runs straight behind it, within 20 degrees of parallel, and less than a quarter of `min_frontage` away. So a spike in front of a park adds nothing, for a new lot or a kept one. A lot's frontage is the longest unbroken stretch that's left on its street, and that's the figure that's printed.
 
+A lot is a corner lot if it comes nearer to a corner's point than a quarter of `min_frontage`, whatever lies between. So two lots may share a corner, as the example's G-9 and G-10 do, and both need `min_corner_frontage`.
+
 ## Keeping lots
 
 `--keep FILE` reads a plan as `--format json` prints it, in which you may have deleted, edited or added lots. Only its `lots` count.

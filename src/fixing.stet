@@ -169,8 +169,8 @@ fn Fitting.settle(self, given: Site, block: Block, alone: Reading, request: Requ
   if moved.is_lawful() and moved.ring == ring { moved } else { alone }
 }
 
-// A line that runs just off the block's outline is always moved onto it, or a lot could dodge the
-// rules for a corner. A printed lot may only graze the outline, for less than this many steps.
+// A line that runs just off the block's outline is always moved onto it, or a lot could miss its
+// street by rounding. A printed lot may only graze the outline, for less than this many steps.
 const least_run = 100
 
 fn gains_a_run(before: Parcel, after: Parcel) -> Bool {

@@ -79,7 +79,7 @@ test "a tract isn't a street, and doesn't gain the scrap beside it" {
 test "a street's setback holds across a narrow tract" {
   given = with_tracts(suburb(rectangle(61, 120), [1, 2]), [("Verge", box(0, 0, 1, 120))])
   [lot] = surveyed(given).lots else panic("there's room for one")
-  expect not lot.is_corner and lot.footprint[0].0 >= 15.0
+  expect lot.is_corner and lot.footprint[0].0 >= 15.0
 }
 
 test "tracts that miss by rounding are moved to meet" {
@@ -168,8 +168,7 @@ test "a lot can't dodge the rules for a corner by rounding" {
   var lot = with_house(request("1", nudged(box(0, 0, 55, 120), 0, steps)), 5)
   var given = copy row
   given.rules.setbacks.street_side = 5000
-  expect faults_of(given, [lot])
-    == if steps < 3 { ["lot 1 has less than the minimum frontage"] } else { [] }
+  expect faults_of(given, [lot]) == ["lot 1 has less than the minimum frontage"]
 }
 
 test "one run finds every faulty lot and tract, and no sound one" {

@@ -25,7 +25,8 @@ test "extra points along a rounded corner don't cost a block its corner lots" {
   outline = shapes.in_pieces(shapes.rounded_rectangle(106, 50, 8), 2)
   given = site_of(outline)
   lots = subdivide(given).blocks[0].lots
-  expect lots.count(lot => lot.parcel.is_corner(given.blocks[0])) == 4 and lots.size == 18
+  expect lots.count(lot => lot.parcel.is_corner(given.blocks[0], given.rules.min_frontage)) == 4
+    and lots.size == 18
 }
 
 test "the middle of a large block is left over" {
@@ -339,4 +340,11 @@ test "a teardrop holds about as many homes however it's drawn" (
   one = surveyed_homes(samples.teardrop(radius, steps))
   other = surveyed_homes(samples.teardrop(radius, other_steps, degrees))
   expect (one - other).abs() <= 3
+}
+
+test "two lots may share a corner" {
+  given = input.read_site(meadow)
+  expect Report(given, subdivide(given)).lots
+      .count(lot => lot.id is "G-9" | "G-10" and lot.is_corner)
+    == 2
 }

@@ -1,7 +1,7 @@
 // A piece of a block, and how it meets the streets.
 import ./geometry { Interval, Point, Segment }
 import ./rulebook
-import ./site { Block }
+import ./site { Block, Length }
 
 // A corner of a parcel. If the line to the next pin is on the block's outline, `edge` says where.
 // If it's along a tract or a kept lot, `fixed_line` does.
@@ -75,10 +75,17 @@ pub fn Pin.is_block_corner(self, block: Block) -> Bool {
   @edge is some(edge) and block.edges[edge].starts_at_corner and block.outline[edge] == @at
 }
 
-// Returns true if the parcel wraps around a corner where two streets meet.
-pub fn Parcel.is_corner(self, block: Block) -> Bool {
-  for i, pin in @pins {
-    if pin.is_block_corner(block) and @pin(i - 1).street(block) is not none { return true }
+// Returns true if the parcel comes nearer to a corner of its block than a quarter of
+// `min_frontage`, whatever lies between.
+pub fn Parcel.is_corner(self, block: Block, min_frontage: Length) -> Bool {
+  claim result == rulebook.is_near_a_corner(block, self, min_frontage)
+
+  reach = min_frontage.ceil_div(4)
+  for i, edge in block.edges {
+    if not edge.starts_at_corner { continue }
+    for position in 0..@size() {
+      if not @line(position).keeps_from(block.outline[i], reach) { return true }
+    }
   }
 
   false

@@ -152,7 +152,7 @@ fn lot_entry(given: Site, block: Block, id: Str, ring: [Point], lot: Lot) -> Lot
     id,
     block: block.name,
     house: given.houses[lot.house.kind].name,
-    is_corner: lot.parcel.is_corner(block),
+    is_corner: lot.parcel.is_corner(block, given.rules.min_frontage),
     frontage: Measure.units(frontage.length()),
     area: to_area(geometry.double_area(ring).abs()),
     outline: to_outline(ring),

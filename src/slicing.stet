@@ -36,7 +36,7 @@ pub fn Row.new(given: Site, block: Block, land: Parcel, front: Front) -> Row? {
   start = -rounding_length(block, land, front.street, first - 1, -1)
   end = length + rounding_length(block, land, front.street, last, 1)
 
-  // A sliver left beside a side street would let its neighbor dodge the rules for a corner lot.
+  // A sliver left beside a side street would take the corner from its neighbor.
   margins = [first - 1, last].map(position => {
     if land.pin(position).street(block) is none { least_margin } else { given.rules.min_frontage }
   })

@@ -92,7 +92,11 @@ pub fn find_breach(given: Site, block: Block, lot: Lot) -> Breach? {
 }
 
 pub fn least_frontage(rules: Rules, block: Block, land: Parcel) -> Int {
-  if land.is_corner(block) { rules.min_corner_frontage } else { rules.min_frontage }
+  if land.is_corner(block, rules.min_frontage) {
+    rules.min_corner_frontage
+  } else {
+    rules.min_frontage
+  }
 }
 
 pub fn is_large_enough(rules: Rules, land: Parcel) -> Bool {

@@ -38,8 +38,15 @@ test "a corner lot is wider, and its house is set back from both streets" {
 }
 
 test "a sliver beside a street doesn't excuse a house from that street's setback" {
-  expect judge(town(), 1, 11, 25, 2, 5) == :in_setback
+  expect judge(town(), 1, 14, 25, 2, 5) == :in_setback
   expect judge(town(), 3, 13, 25, 4, 5) is none
+}
+
+test "a lot is a corner lot if it's less than a quarter of the minimum frontage from the corner" {
+  (min_frontage, breach) = each((12_000, none), (12_001, some(Breach.short_frontage)))
+  var given = town()
+  given.rules = Rules { ..given.rules, min_frontage, min_corner_frontage: 20_000 }
+  expect judge(given, 3, 16, 25, 4, 5) == breach
 }
 
 test "a lot that ends at other land isn't a corner lot" {
@@ -143,7 +150,7 @@ test "a neck needs a quarter of the minimum frontage, on a corner lot too" {
     house: House { kind: 0, corners: cottage_corners(6, 10) },
   }
 
-  expect lot.parcel.is_corner(given.blocks[0])
+  expect lot.parcel.is_corner(given.blocks[0], min_frontage)
     and find_breach(given, given.blocks[0], lot) == breach
 }
 
