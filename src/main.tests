@@ -883,3 +883,22 @@ test "a lot behind a tract for a sign is a corner lot" with scenarios {
       == CommandResult { stdout }
   })
 }
+
+test "a second --keep is refused" with scenarios {
+  lot = `
+    {"id": "First", "block": "A", "house": "Cottage",
+    "outline": [[40, 0], [52, 0], [52, 30], [40, 30]]}
+    `
+  other = lot.replace("First", "Second").replace("40", "60").replace("52", "72")
+  with_tool(() => {
+    scenarios.write_file("a.json", "\{\"lots\": [{lot}]}")
+    scenarios.write_file("b.json", "\{\"lots\": [{other}]}")
+    run = run_command(
+      each("- --keep a.json --keep b.json", "--keep=a.json - --keep a.json"),
+      input: side_street,
+    )
+    expect run.exit_code == 2 and run.stdout == ""
+    expect run.stderr.contains("--keep can be given only once")
+    expect run_command("lane -f svg --format json") == run_command("lane -f json")
+  })
+}
