@@ -57,7 +57,7 @@ A lot is a corner lot if it comes nearer to a corner's point than a quarter of `
 
 ## Keeping lots
 
-`--keep FILE` reads a plan as `--format json` prints it, in which you may have deleted, edited or added lots. Only its `lots` count.
+`--keep FILE` reads a plan as `--format json` prints it, in which you may have deleted, edited or added lots. Only its `lots` count. The option can be given only once, so put all the lots in one file.
 
 ```json
 {"lots": [

@@ -33,8 +33,20 @@ fn complain(exit_code: u8, message: Str) -> u8 {
   io.report(exit_code, "lots: {system.unquoted_line(message)}")
 }
 
+// `cli` takes an option's last value, which would drop the lots of an earlier file. Its own check
+// would refuse other repeats too, and with a List, the help would say that this one is allowed.
+fn is_keep_repeated() -> Bool {
+  words = Env.args()
+  options = words[..words.find_where(word => word == "--") else words.size]
+  options.count(word => word == "--keep" or word.starts_with("--keep=")) > 1
+}
+
 fn main() -> u8 {
   options = cli.read<Options>("lots") catch e { return cli.report(e) }
+  if is_keep_repeated() {
+    return cli.report(cli.invalid("lots", "--keep can be given only once"))
+  }
+
   source = io.reader_or_stdin(options.site.path()).read_all() catch e { return complain(2, "{e}") }
   var kept_source: List<u8>? = none
   if options.keep is some(file) {
