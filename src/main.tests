@@ -902,3 +902,55 @@ test "a second --keep is refused" with scenarios {
     expect run_command("lane -f svg --format json") == run_command("lane -f json")
   })
 }
+
+const example_family = `{"name": "Family", "width": 10, "depth": 12, "share": 30}`
+const cottage_and_family = "{example_cottage}, {example_family}"
+
+test "a house that only fits partway back on a tapering lot is found" with scenarios {
+  outline = "\"outline\": [[0, 0], [10, 0], [15, 26], [-4, 39]]"
+  block = "\{\"name\": \"A\", {outline}, \"not_street\": [1, 2, 3]}"
+  lot = "\{\"id\": \"A-1\", \"block\": \"A\", \"house\": \"Family\", {outline}}"
+  stdout = """
+    Lot  House   Corner  Frontage    Area  Outline
+    A-1  Family            10.000  474.50  0,0 10,0 15,26 -4,39
+
+    House    Homes  Cap  Achieved  Wanted
+    Cottage      0    -      0.0%   70.0%
+    Family       1    -    100.0%   30.0%
+
+    1 home. Lots cover 474.50, and 0.00 is left over.
+
+    """
+  with_tool(() => {
+    site = example_site(block, cottage_and_family)
+    expect run_command("- --upsize", input: site) == CommandResult { stdout }
+    expect run_keeping(site, lot) == CommandResult { stdout }
+    alone = run_command("-", input: example_site(block, example_family)).stdout
+    expect alone.contains("\nA-1  Family ")
+    expect alone.ends_with("1 home. Lots cover 474.50, and 0.00 is left over.\n")
+  })
+}
+
+test "a kept lot has room for a house that only fits between two ditches" with scenarios {
+  fields = "{example_rules}, \"houses\": [{cottage_and_family}]" + `
+    , "drainage": [{"line": [[-2, 34], [5, 4]], "width": 1}, {"line": [[0, 20], [11, 27]], "width": 3}]
+    `
+  block = `{"name": "A", "outline": [[0, 0], [17, 0], [17, 39], [0, 39]], "not_street": [1, 2, 3]}`
+  lot = `
+    {"id": "A-1", "block": "A", "house": "Family", "outline": [[0, 0], [17, 0], [17, 39], [0, 39]]}
+    `
+  stdout = """
+    Lot  House   Corner  Frontage    Area  Outline
+    A-1  Family            17.000  663.00  0,0 17,0 17,39 0,39
+
+    House    Homes  Cap  Achieved  Wanted
+    Cottage      0    -      0.0%   70.0%
+    Family       1    -    100.0%   30.0%
+
+    1 home. Lots cover 663.00, and 0.00 is left over.
+
+    """
+  with_tool(() => {
+    expect run_keeping(site_file(fields, block), lot) == CommandResult { stdout }
+  })
+}
