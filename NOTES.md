@@ -15,6 +15,7 @@
 9. Keeping any of a printed plan's lots, on the same site, is never refused, and gives them back exactly.
 10. `--upsize` moves no lot line, and changes no lot's id, frontage or corner mark.
 11. No lot gets a smaller house with `--upsize` than it has without it.
+12. No lot is said to lack room for a house that fits it squarely with 0.1 to spare.
 
 ## Other rules
 - A corner is where two street edges meet at 135 degrees or less, with one degree allowed for rounding. A clipped corner, or a curve that's tighter than the shallowest lot is deep, is one corner, halfway around, unless it turns by more than 200 degrees. A turn of 60 degrees at one point is never part of a curve. The edges between two corners are one street.

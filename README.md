@@ -80,6 +80,12 @@ A lot's house is chosen before the lot gets its spare land, so a large lot may c
 - A kept lot keeps its house.
 - Leftover land stays as it was, and so does its reason. It may say "caps reached" for a type that's now below its cap. To fill it, run again with `--keep` and the upsized plan.
 
+## Finding room for a house
+
+If a house fits square to its lot's frontage, with 0.1 to spare beyond every setback, then `--upsize`, a kept lot and a leftover piece that's taken as one lot all find room for it. A tighter fit may be missed, and so may one that needs the house turned. Then `--upsize` leaves a smaller house, land is left over as "no house fits", or a kept lot is refused for having no room. Giving that kept lot a `footprint` gets around it.
+
+The lots in a row are drawn with a quicker search, so one may be a little wider than its house needs.
+
 ## How it works
 
 Each street gets a row of lots, reaching back to the middle of the block. Each lot goes to the type that's most behind its share and fits, and is only as wide as that house needs. Spare frontage is then shared along the row, and scraps are added to their neighbors. Several row depths and street orders are tried for each block. Inside a curved street, such as a loop road, rows of several lengths are tried too, which meet on the lines that halve its bends. Each piece of land that tracts and kept lots leave is laid out by itself in the same way.

@@ -4,7 +4,7 @@
 // lot line, or rests on a corner of the house or the frontage that keeps it from being any shorter.
 // So only those lines are tried.
 import ./footprint { Corners }
-import ./geometry { Segment, Vector }
+import ./geometry { Point, Segment, Vector }
 import ./parcel { Frontage, Parcel }
 
 // A neck may end between the grid's points, so it's measured in floats. This is room for their
@@ -31,6 +31,11 @@ fn Crossing.new(from: Vector, first: Int, to: Vector, last: Int) -> Crossing {
 // parts the whole house from the whole frontage. The house has to be inside the lot.
 pub fn find_neck(house: Corners, land: Parcel, frontage: Frontage, min_frontage: Int) -> Neck? {
   Yard(house, land, frontage).find_neck(F64(min_frontage) / 4.0)
+}
+
+// Returns the grid points that are nearest to the neck's ends.
+pub fn Neck.ends(self) -> List<Point> {
+  [@line.from, @line.to].map(end => Point.nearest(@origin + end))
 }
 
 // Returns true if all of this house, on the same lot, is behind the neck.

@@ -90,10 +90,10 @@ pub fn tally_with(take tally: Tally, drawn: Plat) -> Tally {
   tally
 }
 
-// Returns the piece as a lot, if it's meant to be one and its house fits.
+// Returns the piece as a lot, if it's meant to be one and a quick search finds room for it.
 pub fn lot_of(given: Site, block: Block, piece: Piece) -> Lot? {
   purpose = try piece.purpose
-  siting.make_lot(given, block, piece.parcel, purpose.street, purpose.kind)
+  siting.make_lot(given, block, piece.parcel, purpose.street, purpose.kind, :quick)
 }
 
 // Returns the next front that hasn't been tried, with the index of its piece.

@@ -9,6 +9,7 @@ import ./plat { Plat }
 import ./remainder
 import ./scraps
 import ./site { Block, HouseType, Site }
+import ./siting
 import ./upsizing
 import ./zoning
 
@@ -106,12 +107,15 @@ fn improve(edit drawn: Plat, given: Site, block: Block, land: Parcel, edit tally
   for approach in draft.approaches(given, block) {
     var candidate = draft.divide(given, block, land, others, approach)
     var achieved = draft.tally_with(copy others, candidate)
-    scraps.tidy(edit candidate, given, block, edit achieved)
+    scraps.tidy(edit candidate, given, block, edit achieved, :quick)
     if achieved.score(given.houses) > tally.score(given.houses) {
       drawn = candidate
       tally = achieved
     }
   }
+
+  // Only the best one gets the full search, and before a later field can use up a cap.
+  scraps.tidy(edit drawn, given, block, edit tally)
 }
 
 // Returns the site with only this block, and the strips that are near enough to matter to it.
@@ -127,11 +131,12 @@ fn around(given: Site, block: Block) -> Site {
 // Adds a field's lots and leftovers to its block's plan.
 fn finish(edit done: BlockPlan, given: Site, block: Block, field: Field, tally: Tally) {
   for piece in field.drawn.pieces {
-    if piece.purpose is none {
+    if piece.purpose is some(purpose) {
+      lot = siting.make_lot(given, block, piece.parcel, purpose.street, purpose.kind)
+      done.lots.push(lot else panic("every lot has been judged"))
+    } else {
       reason = why_left(given, block, piece.parcel, tally)
       done.leftovers.push(Leftover { parcel: piece.parcel, reason })
-    } else {
-      done.lots.push(draft.lot_of(given, block, piece) else panic("every lot has been judged"))
     }
   }
 

@@ -348,3 +348,11 @@ test "two lots may share a corner" {
       .count(lot => lot.id is "G-9" | "G-10" and lot.is_corner)
     == 2
 }
+
+test "a lot that only the full search finds room on comes before a later block's rows" {
+  var given = site_of(shapes.ring([(0, 0), (10, 0), (15, 26), (-4, 39)]), [1, 2, 3])
+  given.rules.setbacks.side = 1200
+  given.houses = [house("Family", 10, 12, 1, 1), house("Hut", 6, 6, 0, each(0, 1))]
+  proposed = subdivide(with_later_block(given))
+  expect proposed.blocks[0].count_of(0) == 1
+}

@@ -6,39 +6,52 @@ import ./mix { Tally }
 import ./parcel { Parcel }
 import ./plat { Piece, Plat, Purpose }
 import ./site { Block, Site }
-import ./siting
+import ./siting { Search }
 
-// `tally` counts the houses on the whole site, and is kept up to date.
-pub fn tidy(edit drawn: Plat, given: Site, block: Block, edit tally: Tally) {
+// `tally` counts the houses on the whole site, and is kept up to date. `search` is for a piece
+// that's taken whole as a lot.
+pub fn tidy(
+  edit drawn: Plat,
+  given: Site,
+  block: Block,
+  edit tally: Tally,
+  search: Search = :full,
+) {
   // Each step can make work for the others.
   loop {
     before = (drawn.pieces.size, copy tally)
-    add_odd_lots(edit drawn, given, block, edit tally)
+    add_odd_lots(edit drawn, given, block, edit tally, search)
     while absorb_a_scrap(edit drawn, given, block) {}
     while join_two_leftovers(edit drawn, block) {}
-    replace_last_resorts(edit drawn, given, block, edit tally)
+    replace_last_resorts(edit drawn, given, block, edit tally, search)
     if (drawn.pieces.size, copy tally) == before { return }
   }
 }
 
 // A piece that's the wrong shape for a row may still hold one house.
-fn add_odd_lots(edit drawn: Plat, given: Site, block: Block, edit tally: Tally) {
+fn add_odd_lots(edit drawn: Plat, given: Site, block: Block, edit tally: Tally, search: Search) {
   for index in 0..drawn.pieces.size {
     if drawn.pieces[index].purpose is not none { continue }
-    purpose = purpose_for(given, block, drawn.pieces[index].parcel, tally.wanted(given.houses))
-      else continue
+    kinds = tally.wanted(given.houses)
+    purpose = purpose_for(given, block, drawn.pieces[index].parcel, kinds, search) else continue
     drawn.assign(index, purpose)
     tally.add(purpose.kind)
   }
 }
 
 // A type with no share gives way if its lot has since grown enough for a type that has one.
-fn replace_last_resorts(edit drawn: Plat, given: Site, block: Block, edit tally: Tally) {
+fn replace_last_resorts(
+  edit drawn: Plat,
+  given: Site,
+  block: Block,
+  edit tally: Tally,
+  search: Search,
+) {
   for index in 0..drawn.pieces.size {
     current = drawn.pieces[index].purpose else continue
     if given.houses[current.kind].share > 0 { continue }
     kinds = tally.wanted(given.houses).filter(kind => given.houses[kind].share > 0)
-    better = purpose_for(given, block, drawn.pieces[index].parcel, kinds) else continue
+    better = purpose_for(given, block, drawn.pieces[index].parcel, kinds, search) else continue
     tally.remove(current.kind)
     tally.add(better.kind)
     drawn.assign(index, better)
@@ -46,11 +59,17 @@ fn replace_last_resorts(edit drawn: Plat, given: Site, block: Block, edit tally:
 }
 
 // Returns the first of these kinds of house that fits on the land, and a street for it to face.
-pub fn purpose_for(given: Site, block: Block, land: Parcel, kinds: [Int]) -> Purpose? {
+pub fn purpose_for(
+  given: Site,
+  block: Block,
+  land: Parcel,
+  kinds: [Int],
+  search: Search = :full,
+) -> Purpose? {
   frontages = land.frontages(block, given.rules.min_frontage)
   for kind in kinds {
     for frontage in frontages {
-      if siting.make_lot(given, block, land, frontage.street, kind) is not none {
+      if siting.make_lot(given, block, land, frontage.street, kind, search) is not none {
         return Purpose { kind, street: frontage.street }
       }
     }

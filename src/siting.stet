@@ -1,6 +1,9 @@
 // Looks for a place on a lot where a house can stand. `zoning` has the last word on each one.
+part sweeping
+
 import vectors { vec2 }
 import ./access
+import ./footprint { Corners }
 import ./geometry { Bounds, Interval, Point, Vector }
 import ./parcel { Frontage, Parcel }
 import ./plan { House, Lot }
@@ -31,43 +34,128 @@ fn Frame.to_grid(self, x: F64, y: F64) -> Point {
 // A Limit in a Frame.
 data Obstacle { from: Vector, to: Vector, radius: F64 }
 
+// A quick search tries a few distances from the street, which suits a row, since its lots can grow
+// until the house fits. A full one then goes on to find any square fit with 0.1 to spare.
+pub type Search = quick | full
+
+// Some land that has the frontage and the area of a lot, and the type of house that it's for.
+type Candidate {
+  given: read Site,
+  block: read Block,
+  land: read Parcel,
+  frontage: read Frontage,
+  kind: Int,
+
+  // Finding a neck again for each place behind it would take minutes on a finely drawn lot.
+  necks: List<access.Neck> = [],
+}
+
 // Returns the land as a lot on that street, with a house of that kind as near the street as it
 // fits.
-pub fn make_lot(given: Site, block: Block, land: Parcel, street: Int, kind: Int) -> Lot? {
+pub fn make_lot(
+  given: Site,
+  block: Block,
+  land: Parcel,
+  street: Int,
+  kind: Int,
+  search: Search = :full,
+) -> Lot? {
   claim if result is some(lot) { lot.parcel == land and lot.house.kind == kind }
 
   frontage = try land.frontage_on(block, street, given.rules.min_frontage)
   if frontage.length() < zoning.least_frontage(given.rules, block, land) { return none }
   if not zoning.is_large_enough(given.rules, land) { return none }
 
-  setbacks = given.rules.setbacks
+  corners = try find_place(Candidate { given, block, land, frontage, kind }, search)
+  Lot { parcel: land, street, house: House { kind, corners } }
+}
+
+fn find_place(take candidate: Candidate, search: Search) -> Corners? {
+  (given, block, land, frontage) =
+    (candidate.given, candidate.block, candidate.land, candidate.frontage)
+  (setbacks, house) = (given.rules.setbacks, given.houses[candidate.kind])
   ring = land.ring()
   bounds = Bounds.of(ring)
   limits = zoning.lot_limits(setbacks, block, land, frontage)
     + zoning.street_limits(setbacks, block, frontage, bounds)
     + given.strips.flat_map(strip => zoning.strip_limits(strip, setbacks, bounds))
-  house = given.houses[kind]
 
-  // Finding a neck again for each place behind it would take minutes on a finely drawn lot.
-  var necks = List<access.Neck>()
   for frame in frames(frontage) {
     obstacles = limits.map(limit => to_obstacle(frame, limit))
-    for front in front_walls(obstacles, ring.map(point => frame.to_local(point).y), house) {
-      for gap in gaps(obstacles, Interval { low: front, high: front + F64(house.depth) }) {
-        if gap.high - gap.low < F64(house.width) - hair { continue }
-        corners = centered_in(frame, gap, front, house)
-        if necks.any(neck => neck.cuts_off(corners)) { continue }
-        lot = Lot { parcel: land, street, house: House { kind, corners } }
-        breach = zoning.find_breach(given, block, lot) else return lot
-        if breach == :cut_off {
-          neck = access.find_neck(corners, land, frontage, given.rules.min_frontage)
-          necks.push(neck else panic("a house is only cut off by a neck"))
-        }
-      }
+    walls = front_walls(obstacles, frame.wall_range(ring, house), house)
+    if candidate.first_place(frame, obstacles, walls, :quick) is some(corners) { return corners }
+  }
+
+  if search == :quick { return none }
+  for frame in frames(frontage) {
+    obstacles = limits.map(limit => to_obstacle(frame, limit).widened())
+
+    // A neck is only known once a house has been tried behind it, and then calls for more tries.
+    loop {
+      necks = candidate.necks.map(neck => frame.range_of(neck.ends()))
+      walls = all_front_walls(obstacles, necks, frame.wall_range(ring, house), house)
+      if candidate.first_place(frame, obstacles, walls, :full) is some(corners) { return corners }
+      if candidate.necks.size == necks.size { break }
     }
   }
 
   none
+}
+
+// Tries each gap, with the front wall at each of these values of y.
+fn Candidate.first_place(
+  edit self,
+  frame: Frame,
+  obstacles: [Obstacle],
+  walls: [F64],
+  search: Search,
+) -> Corners? {
+  house = @given.houses[@kind]
+  for front in walls {
+    for gap in gaps(obstacles, band_at(front, house)) {
+      if gap.high - gap.low < F64(house.width) - hair { continue }
+      if @place_in(frame, gap, front, search) is some(corners) { return corners }
+    }
+  }
+
+  none
+}
+
+// Tries the middle of a gap. If that's behind a neck, a full search goes on to each side of it.
+fn Candidate.place_in(
+  edit self,
+  frame: Frame,
+  gap: Interval,
+  front: F64,
+  search: Search,
+) -> Corners? {
+  house = @given.houses[@kind]
+  corners = centered_in(frame, gap, front, house)
+  breach = @breach_at(corners) else return corners
+  (width, spare) = (F64(house.width), gap.high - gap.low - F64(house.width))
+  if breach != :cut_off or search == :quick or spare <= sweep_step { return none }
+
+  // A neck that cuts off both ends of the gap cuts off all of it.
+  ends = [Interval { ..gap, high: gap.low + width }, Interval { ..gap, low: gap.high - width }].map(
+    end => centered_in(frame, end, front, house)
+  )
+  if @necks.any(neck => ends.all(end => neck.cuts_off(end))) { return none }
+
+  @place_in(frame, Interval { ..gap, high: gap.high - spare / 2.0 }, front, search)
+    else @place_in(frame, Interval { ..gap, low: gap.low + spare / 2.0 }, front, search)
+}
+
+fn Candidate.breach_at(edit self, corners: Corners) -> zoning.Breach? {
+  if @necks.any(neck => neck.cuts_off(corners)) { return :cut_off }
+
+  lot = Lot { parcel: @land, street: @frontage.street, house: House { kind: @kind, corners } }
+  breach = zoning.find_breach(@given, @block, lot)
+  if breach == :cut_off {
+    neck = access.find_neck(corners, @land, @frontage, @given.rules.min_frontage)
+    @necks.push(neck else panic("a house is only cut off by a neck"))
+  }
+
+  breach
 }
 
 // A house is square to its frontage as a whole, or to the longest straight piece of it.
@@ -91,11 +179,29 @@ fn to_obstacle(frame: Frame, limit: Limit) -> Obstacle {
   }
 }
 
-// Returns the values of y to try for the front wall, in order. `extent` has each lot corner's y.
-fn front_walls(obstacles: [Obstacle], extent: [F64], house: HouseType) -> List<F64> {
-  depth = F64(house.depth)
-  first = extent.min() else panic("a lot has corners")
-  last = (extent.max() else panic("a lot has corners")) - depth
+// Returns the values of y that these points span.
+fn Frame.range_of(self, points: [Point]) -> Interval {
+  extent = points.map(point => @to_local(point).y)
+  Interval {
+    low: extent.min() else panic("there are points"),
+    high: extent.max() else panic("there are points"),
+  }
+}
+
+// Returns the values of y that the front wall can have, if the house is to be on this land.
+fn Frame.wall_range(self, ring: [Point], house: HouseType) -> Interval {
+  land = @range_of(ring)
+  Interval { ..land, high: land.high - F64(house.depth) }
+}
+
+// The values of y that a house fills.
+fn band_at(front: F64, house: HouseType) -> Interval {
+  Interval { low: front, high: front + F64(house.depth) }
+}
+
+// Returns the likeliest values of y for the front wall, in order.
+fn front_walls(obstacles: [Obstacle], range: Interval, house: HouseType) -> List<F64> {
+  (first, last, depth) = (range.low, range.high, F64(house.depth))
   var walls = List.filled_by(even_tries, i => first + (last - first) * F64(i) / F64(even_tries))
   for obstacle in obstacles {
     walls.push(max(obstacle.from.y, obstacle.to.y) + obstacle.radius)
@@ -151,7 +257,7 @@ fn Obstacle.shadow(self, band: Interval) -> Interval? {
   if low <= high { Interval { low, high } } else { none }
 }
 
-fn centered_in(frame: Frame, gap: Interval, front: F64, house: HouseType) -> [Point; 4] {
+fn centered_in(frame: Frame, gap: Interval, front: F64, house: HouseType) -> Corners {
   left = ((gap.low + gap.high - F64(house.width)) / 2.0).round()
   right = left + F64(house.width)
   back = front + F64(house.depth)

@@ -151,8 +151,7 @@ fn tight_fit(edit rng: Rng) -> Site {
   }
 }
 
-test "no lot is said to lack room for a house that fits it squarely with 0.1 to spare" (seed: u32) {
-  set_time_limit(120s)
+fn expect_room_found(seed: u32) {
   var rng = random.new(seed), given = tight_fit(edit rng)
   (lone, land) = (copy given.blocks[0], Parcel.whole(given.blocks[0]))
   request = Request { id: "K", block: "A", house: "Cottage", outline: lone.outline }
@@ -164,4 +163,25 @@ test "no lot is said to lack room for a house that fits it squarely with 0.1 to 
   var proposed = Plan { blocks: [BlockPlan { lots: [with_hut], leftovers: [] }] }
   upsizing.upsize(given, edit proposed)
   expect proposed.count_of(0) == 1
+}
+
+test "no lot is said to lack room for a house that fits it squarely with 0.1 to spare" (seed: u32) {
+  set_time_limit(120s)
+  expect_room_found(seed)
+}
+
+test "a house is found that's only lawful where it reaches through a neck" {
+  expect_room_found(each(233_247, 455_303))
+}
+
+test "a very deep lot takes no longer to search" {
+  // The lot is just too narrow for the house, except for a bay near its far end.
+  far = 90_000_000
+  bay = [(9, far - 60), (30, far - 30), (9, far - 3)]
+  outline = rotated(ring([(0, 0), (10, 0), (9, 5)] + bay + [(9, far), (0, far)]), each(0, 37))
+  var given = site_of(outline, List.filled_by(outline.size - 1, i => i + 1))
+  given.rules.min_frontage = 9000
+  given.houses[0].width = each(20_000, 30_000)
+  found = make_lot(given, given.blocks[0], Parcel.whole(given.blocks[0]), 0, 0)
+  expect (found is none) == (given.houses[0].width == 30_000)
 }

@@ -109,7 +109,7 @@ fn Row.fits(self, span: Span) -> Bool {
 
   land.size() >= 3
     and @is_frontage(span, land)
-    and siting.make_lot(@given, @block, land, @front.street, span.kind) is not none
+    and siting.make_lot(@given, @block, land, @front.street, span.kind, :quick) is not none
 }
 
 // Land that reaches around a tract or a kept lot may have its frontage on the street's far stretch.
