@@ -954,3 +954,15 @@ test "a kept lot has room for a house that only fits between two ditches" with s
     expect run_keeping(site_file(fields, block), lot) == CommandResult { stdout }
   })
 }
+
+test "a hairline between two blocks isn't a street" with scenarios {
+  blocks = `
+    {"name": "A", "outline": [[0, 0], [100, 0], [100, 50], [0, 50]]},
+    {"name": "B", "outline": [[0, 50.005], [100, 50.005], [100, 100.005], [0, 100.005]]}
+    `
+  stderr =
+    "lots: block A borders B between [100, 50] and [0, 50], so list that edge in not_street\n"
+  with_tool(() => {
+    expect run_command("-", input: example_site(blocks)) == CommandResult { exit_code: 1, stderr }
+  })
+}
