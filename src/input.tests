@@ -1,4 +1,5 @@
-import ./shapes { at, rectangle }
+import random
+import ./shapes { at, in_pieces, rectangle, rotated }
 import ./towns
 
 const sample = """
@@ -168,6 +169,45 @@ test "blocks may share a border, but it isn't a street" {
   expect complaint_with(beside)
     == "block B borders A between [100, 200] and [100, 40], so list that edge in not_street"
   expect complaint_with("[[100, 60], [200, 60], [200, 200]]") == "accepted"
+}
+
+fn written(points: [Point]) -> Text {
+  "{points.map(point => [F64(point.x) / 1000.0, F64(point.y) / 1000.0])}"
+}
+
+// All of both blocks' edges are said to be on streets.
+fn is_false_street(first: [Point], second: [Point]) -> Bool {
+  message = complaint(outline, written(first) + `}, {"name": "B", "outline": ` + written(second))
+  expect message == "accepted" or message.ends_with("so list that edge in not_street")
+  message != "accepted"
+}
+
+test "a street is refused just where another block runs along it, less than 0.1 away" (seed: u32) {
+  // The second block is above the first, and may be off to one side. The gap may be a wedge.
+  var rng = random.new(seed)
+  (shift, degrees) = (rng.between(-120, 120), rng.below(2) * rng.below(360))
+  narrow = [rng.between(0, 97), rng.between(103, 300)][rng.below(2)]
+  wide = narrow + rng.below(2) * rng.below(5000)
+  corners = [(0, 60_000 + narrow), (100_000, 60_000 + wide), (100_000, 99_000), (0, 99_000)]
+  above = corners.map(((x, y)) => Point { x: x + 1000 * shift, y })
+  [first, second] = [rectangle(100, 60), above].map(ring => {
+    in_pieces(rotated(ring, degrees), [1, 1, 3, 60][rng.below(4)])
+  }) else panic("there are two")
+
+  // A gap that's within rounding of the limit could go either way.
+  least = narrow + (wide - narrow) * max(-shift, 0) / 100
+  if 97 < least < 103 { return }
+  expect is_false_street(first, second) == (shift.abs() < 100 and least < 100)
+}
+
+test "a gap of 0.1 is a street, and so is one that a block only points at" {
+  gap = each(0, 5, 99, 100)
+  raised = shapes.ring([(0, 60), (100, 60), (100, 99), (0, 99)])
+  pointed = shapes.ring([(50, 60), (100, 70), (0, 70)])
+  for (second, is_false) in [(raised, gap < 100), (pointed, false)] {
+    moved = second.map(point => Point { ..point, y: point.y + gap })
+    expect is_false_street(rectangle(100, 60), moved) == is_false
+  }
 }
 
 test "a strip is a line with a width, or an outline" {
