@@ -50,5 +50,5 @@
 - A repeated point in an outline, such as one that closes it, is dropped.
 - A kept lot with a `footprint` is on the street that its house faces. One without is on the longest street that its house fits. Its `frontage` is ignored, except to settle a tie between two parallel streets that put its house in the very same place.
 - A repeated lot id or tract name, an unknown block or house type, an outline that touches itself or leaves its block, an overlap, a tract without access, a kept lot that breaks a rule or has no room for its house, and more kept houses than a cap are all reported in one run. Each faulty lot, tract or house type gets one line, so an overlap gets two. Of the rules for lots, only the first that a lot breaks is named.
-- A site is refused if it has an unknown field, a repeated name, an outline that touches itself, blocks that overlap, or a street edge that another block runs along. An overlap of less than 0.003 is taken as rounding, and a wedge that's twice as wide may be.
+- A site is refused if it has an unknown field, a repeated name, an outline that touches itself, blocks that overlap, or a street edge that another block runs along. Across a gap of less than 0.1, that means within 5 degrees of parallel, for more than 0.006, so a block may still point a corner at a street. An overlap of less than 0.003 is taken as rounding, and a wedge that's twice as wide may be.
 - Coordinates go up to 100,000,000 either way, and so does `min_area` from 0. Footprints and frontages are 1 to 10,000, and setbacks, strip widths and shares are 0 to 10,000. These ranges keep the arithmetic exact.

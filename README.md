@@ -45,7 +45,7 @@ Use one unit throughout, such as meters or feet. Numbers are rounded to 0.001 of
 | `share` | A type's part of the wanted mix, in any scale. A type with 0 only goes on a lot that can't have a wanted one. |
 | `cap` | The most houses of the type on the whole site. By default there's no cap. |
 | `outline` | A block's corners, in either direction. Give a curve as short edges. |
-| `not_street` | The edges that aren't on a street. Edge 0 goes from the first point to the second. By default every edge is on one. |
+| `not_street` | The edges that aren't on a street. Edge 0 goes from the first point to the second. By default every edge is on one. The site is refused if another block runs along any part of a street edge, less than 0.1 away. |
 | `tracts` | A block's parks and ponds, if any, each with a `name` and an `outline`. No lot covers one. It has to share a stretch of the block's outline, and isn't a street. |
 | `drainage` | Strips that can't be built on, if any. Each is a `line` with a `width`, or an `outline`. |
 

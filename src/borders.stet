@@ -5,6 +5,12 @@ import ./site { Block }
 // Blocks may share a border, which rounding to the grid can push this many steps out of line.
 pub const tolerance = 3
 
+// A gap between blocks is no street if it's narrower than this many steps.
+pub const least_street = 100
+
+// A block that draws away from an edge by more than 5 degrees points at it, and isn't along it.
+const along_slope = F64(5).to_radians().tan()
+
 // Returns true if the first block's outline enters the second. Two blocks overlap if either does.
 pub fn enters(block: Block, other: Block) -> Bool {
   other_lines = geometry.edges(other.outline)
@@ -37,7 +43,8 @@ pub fn find_false_street(block: Block, other: Block) -> Segment? {
   other_lines = geometry.edges(other.outline)
   for i, edge in block.edges {
     line = geometry.edge(block.outline, i)
-    if edge.street is not none and other_lines.any(other_line => run_together(line, other_line)) {
+    if edge.street is none { continue }
+    if other_lines.any(each => run_together(line, each) or runs_just_outside(line, each)) {
       return line
     }
   }
@@ -62,4 +69,12 @@ fn run_together(a: Segment, b: Segment) -> Bool {
   shared = [a.from, a.to].filter(end => not b.keeps_from(end, tolerance))
     + [b.from, b.to].filter(end => not a.keeps_from(end, tolerance))
   shared.any(from => shared.any(to => Segment { from, to }.length() > 2 * tolerance))
+}
+
+// Returns true if the other block's line faces this one across a gap that's too narrow for a
+// street. Part of either line is enough.
+fn runs_just_outside(line: Segment, other: Segment) -> Bool {
+  line.dot(other) < 0
+    and line.reversed().alongside(other, F64(least_street), along_slope) is some(stretch)
+    and stretch.high - stretch.low > F64(2 * tolerance)
 }

@@ -200,7 +200,7 @@ fn check_borders(blocks: [Block]) {
   bounds = blocks.map(block => Bounds.of(block.outline))
   for i, block in blocks {
     for j, other in blocks {
-      if i == j or not bounds[i].is_within(borders.tolerance, bounds[j]) { continue }
+      if i == j or not bounds[i].is_within(borders.least_street, bounds[j]) { continue }
       if borders.enters(block, other) or borders.enters(other, block) {
         fail InvalidSite { message: "blocks {block.name} and {other.name} overlap" }
       }
