@@ -436,3 +436,33 @@ test "every lot near a corner has the corner minimum, whatever lies between" (se
   given.rules.min_corner_frontage = 1000 * rng.between(60, 100)
   _ = surveyed(with_tracts(given, [("Between", rotated(tract, degrees))]))
 }
+
+fn in_steps(pairs: [(Int, Int)]) -> List<Point> { pairs.map(((x, y)) => Point { x, y }) }
+
+// The survey can't tell which of two lines is on the street if both are within a step of it.
+fn planned(drawn: Site, requests: [Request]) -> Report {
+  given = fix(drawn, requests)
+  Report(given, layout.subdivide(given))
+}
+
+fn expect_each_to_come_back(given: Site, printed: Report) {
+  for lot in printed.lots {
+    expect planned(given, requests_for(printed, [copy lot])).lots[0] == lot
+  }
+}
+
+test "a new lot doesn't gain a tract's street where a kept lot pinches the tract's tip" {
+  verge = in_steps([(100_000, 0), (300_000, 0), (300_000, 10)])
+  given = with_tracts(suburb(rectangle(400, 120), [1, 2, 3]), [("Verge", verge)])
+  behind = [(120_000, 1), (300_000, 10), (300_000, 0)]
+  outline = in_steps(behind + [(400_000, 0), (400_000, 120_000), (120_000, 120_000)])
+  printed = planned(given, [with_house(request("1", outline), 300)])
+  expect printed.lots[1..].sum(lot => lot.frontage.units) == 100_000
+  expect_each_to_come_back(given, printed)
+}
+
+test "a lot that's printed behind a kept lot's hairline comes back exactly" {
+  given = suburb(rectangle(270, 120), [1, 2, 3])
+  spiked = [(0, 0), (60_000, 0), (60_000, 119_995), (150_000, 120_000), (0, 120_000)]
+  expect_each_to_come_back(given, planned(given, [with_house(request("1", in_steps(spiked)), 0)]))
+}
