@@ -466,3 +466,30 @@ test "a lot that's printed behind a kept lot's hairline comes back exactly" {
   spiked = [(0, 0), (60_000, 0), (60_000, 119_995), (150_000, 120_000), (0, 120_000)]
   expect_each_to_come_back(given, planned(given, [with_house(request("1", in_steps(spiked)), 0)]))
 }
+
+// Returns a site with a verge that tapers along the street, or a kept lot with such a spike along
+// the street behind it.
+fn with_a_hairline(edit rng: random.Rng) -> (Site, List<Request>) {
+  (degrees, width) = (rng.below(2) * rng.below(360), rng.between(5, 12))
+  tip = 1000 * rng.between(100, 300)
+  given = suburb(rotated(rectangle(420, 130), degrees), [1, 3])
+  if rng.chance(0.5) {
+    verge = in_steps([(360_000 - tip, 0), (360_000, 0), (360_000, width)])
+    return (with_tracts(given, [("Verge", rotated(verge, degrees))]), [])
+  }
+
+  spiked = [(0, 0), (60_000, 0), (60_000, 130_000 - width), (tip, 130_000), (0, 130_000)]
+  (given, [request("Spiked", rotated(in_steps(spiked), degrees))])
+}
+
+test "any lot that's printed beside a hairline comes back exactly, plan after plan" (seed: u32) {
+  set_time_limit(120s)
+  var rng = random.new(seed)
+  (given, requests) = with_a_hairline(edit rng)
+  var printed = planned(given, requests)
+  for _ in 0..3 {
+    kept = some_lots(edit rng, printed)
+    printed = planned(given, requests_for(printed, kept))
+    expect_given_back(given, kept, printed)
+  }
+}
