@@ -45,10 +45,10 @@
 - Each block lists its kept lots first, in the file's order. New lots are named by block and number, as in A-1, a street at a time, with the lowest numbers whose ids no kept lot on the site has. Areas and frontages are printed rounded down.
 - A tract has no house and no minimums, and isn't a street. It has to share more than 0.006 of its block's outline, which needn't be a street. One that's less than 0.003 wide along that outline, for 0.1 or more, is refused as touching itself.
 - The land around tracts and kept lots is laid out piece by piece, with the streets and corners of the whole block. Where they break up a street, each stretch gets its own row. A piece is first parted at each waist that's narrower than `min_frontage` and has land for a lot on both sides.
-- A corner of a tract or a kept lot that misses the block's outline, a tract or a kept lot by less than 0.003 is taken as rounding, and may move that far to meet it. Tracts move in the site's order, and never for a lot. A lot's line that runs along the outline for 0.1 or more always moves onto it. Otherwise a lot stays as it's drawn if it's lawful with its `footprint`, or if moving would break a rule. The hairline that this leaves beside a neighbor is neither land nor a fault.
+- A corner of a tract or a kept lot that misses the block's outline, a tract or a kept lot by less than 0.003 is taken as rounding, and may move that far to meet it. Tracts move in the site's order, and never for a lot. A lot's line that runs along the outline for 0.1 or more moves onto it, unless the lot is lawful as it's drawn, with its `footprint`, and has just the `frontage` that it gives, as a printed lot does. Otherwise a lot stays as it's drawn if it's lawful with its `footprint`, or if moving would break a rule. The hairline that this leaves beside a neighbor is neither land nor a fault. A tract's stretch of the outline is never a lot's, however thin the tract is there.
 - A spike of a tract or a kept lot that's less than 0.004 wide is rounding too, and doesn't count as an overlap.
 - A repeated point in an outline, such as one that closes it, is dropped.
-- A kept lot with a `footprint` is on the street that its house faces. One without is on the longest street that its house fits. Its `frontage` is ignored, except to settle a tie between two parallel streets that put its house in the very same place.
+- A kept lot with a `footprint` is on the street that its house faces. One without is on the longest street that its house fits. Its `frontage` is never trusted. Besides showing that a lot is as it was printed, it only settles a tie between two parallel streets that put its house in the very same place.
 - A repeated lot id or tract name, an unknown block or house type, an outline that touches itself or leaves its block, an overlap, a tract without access, a kept lot that breaks a rule or has no room for its house, and more kept houses than a cap are all reported in one run. Each faulty lot, tract or house type gets one line, so an overlap gets two. Of the rules for lots, only the first that a lot breaks is named.
 - A site is refused if it has an unknown field, a repeated name, an outline that touches itself, blocks that overlap, or a street edge that another block runs along. Across a gap of less than 0.1, that means within 5 degrees of parallel, for more than 0.006, so a block may still point a corner at a street. An overlap of less than 0.003 is taken as rounding, and a wedge that's twice as wide may be.
 - Coordinates go up to 100,000,000 either way, and so does `min_area` from 0. Footprints and frontages are 1 to 10,000, and setbacks, strip widths and shares are 0 to 10,000. These ranges keep the arithmetic exact.

@@ -169,8 +169,8 @@ fn Fitting.settle(self, given: Site, block: Block, alone: Reading, request: Requ
   if moved.is_lawful() and moved.ring == ring { moved } else { alone }
 }
 
-// A line that runs just off the block's outline is always moved onto it, or a lot could miss its
-// street by rounding. A printed lot may only graze the outline, for less than this many steps.
+// A line that runs just off the block's outline is moved onto it, or a lot could miss its
+// street by rounding. One that only grazes the outline, for less than this many steps, isn't.
 const least_run = 100
 
 fn gains_a_run(before: Parcel, after: Parcel) -> Bool {
@@ -186,7 +186,27 @@ fn Fitting.parcel_of(self, block: Block, ring: [Point]) -> Parcel {
 fn Fitting.read_lot(self, given: Site, block: Block, drawn: [Point], request: Request) -> Reading {
   moved = met(Sketch(block), drawn)
   ring = if gains_a_run(@parcel_of(block, drawn), @parcel_of(block, moved)) { moved } else { drawn }
-  land = @parcel_of(block, ring)
+  (land, unmoved) = (@parcel_of(block, ring), meeting.pinned(block, drawn, 1, @taken))
+
+  // A lot may have been printed just off the outline, behind a neighbor's hairline.
+  if land != unmoved and request.footprint is not none {
+    reading = Reading(given, block, drawn, unmoved, request)
+    if reading.verdict is :lawful(lot)
+        and keeping.has_frontage(given, block, lot, request.frontage) {
+      return reading
+    }
+  }
+
+  Reading(given, block, ring, land, request)
+}
+
+fn Reading.new(
+  given: Site,
+  block: Block,
+  ring: [Point],
+  land: Parcel,
+  request: Request,
+) -> Reading {
   kind = given.houses.find_where(house => house.name == request.house) else panic("it's known")
   var verdict = keeping.judge(given, block, land, kind, request)
 

@@ -468,17 +468,22 @@ test "a lot that's printed behind a kept lot's hairline comes back exactly" {
 }
 
 // Returns a site with a verge that tapers along the street, or a kept lot with such a spike along
-// the street behind it.
+// its front or its back.
 fn with_a_hairline(edit rng: random.Rng) -> (Site, List<Request>) {
   (degrees, width) = (rng.below(2) * rng.below(360), rng.between(5, 12))
   tip = 1000 * rng.between(100, 300)
-  given = suburb(rotated(rectangle(420, 130), degrees), [1, 3])
-  if rng.chance(0.5) {
+  given = suburb(rotated(rectangle(420, 130), degrees), [1, 3] + [2][..rng.below(2)])
+  if rng.chance(0.3) {
     verge = in_steps([(360_000 - tip, 0), (360_000, 0), (360_000, width)])
     return (with_tracts(given, [("Verge", rotated(verge, degrees))]), [])
   }
 
-  spiked = [(0, 0), (60_000, 0), (60_000, 130_000 - width), (tip, 130_000), (0, 130_000)]
+  spiked = if rng.chance(0.5) {
+    [(0, 0), (60_000, 0), (60_000, 130_000 - width), (tip, 130_000), (0, 130_000)]
+  } else {
+    [(0, 0), (tip, 0), (70_000, width), (70_000, 130_000), (0, 130_000)]
+  }
+
   (given, [request("Spiked", rotated(in_steps(spiked), degrees))])
 }
 

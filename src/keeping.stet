@@ -8,7 +8,8 @@ import ./site { Block, Site }
 import ./siting
 import ./zoning { Breach }
 
-// A lot as it's written in the file. `frontage` is never trusted, and only settles a tie.
+// A lot as it's written in the file. `frontage` is never trusted, and only settles a tie
+// between two lawful ways to read the lot.
 pub data Request {
   id: Text,
   block: Text,
@@ -73,11 +74,12 @@ fn with_house(
   // A printed lot has to come back on the street that it was printed for, which is one that the
   // program would put its house just there for.
   placed = lawful.filter(lot => siting.make_lot(given, block, land, lot.street, house.kind) == lot)
-  as_printed = placed.filter(
-    lot => land.frontage_on(block, lot.street, given.rules.min_frontage)?.length()
-      == printed_frontage
-  )
+  as_printed = placed.filter(lot => has_frontage(given, block, lot, printed_frontage))
   :lawful((as_printed + placed + lawful)[0])
+}
+
+pub fn has_frontage(given: Site, block: Block, lot: Lot, length: Int?) -> Bool {
+  lot.parcel.frontage_on(block, lot.street, given.rules.min_frontage)?.length() == length
 }
 
 pub fn Verdict.fault(self) -> Str? {

@@ -117,7 +117,7 @@ pub fn pinned(
   Parcel { pins }
 }
 
-fn is_beside(line: Segment, place: geometry.Vector) -> Bool {
+pub fn is_beside(line: Segment, place: geometry.Vector) -> Bool {
   line.distance_to(place) < 2.0
     and 0.0 < (place - line.from.vector()).dot(line.vector()) < line.vector().length_squared()
 }

@@ -29,6 +29,14 @@ type Walk {
 }
 
 pub fn of(block: Block) -> Remainder {
+  if block.kept.is_empty() { return find_rest(block, []) }
+
+  // A kept lot can pinch the thin tip of a tract flat, and the street there is still the tract's.
+  find_rest(block, find_rest(Block { ..block, kept: [] }, []).taken())
+}
+
+// No piece gets the stretches of the outline that are `taken`.
+fn find_rest(block: Block, taken: [Segment]) -> Remainder {
   rings = block.fixed_rings()
   if rings.is_empty() {
     return Remainder { pieces: [Parcel.whole(block)], fixed_lines: [], seams: [] }
@@ -48,9 +56,9 @@ pub fn of(block: Block) -> Remainder {
   // The closest lines cancel first, so that they aren't bent toward others that are only near.
   for reach in [1, tolerance, tolerance] { walk.join_up(outline, reach) }
 
-  var rest = (copy walk).close(outline) catch _ {
+  var rest = (copy walk).close(outline, taken) catch _ {
     for _ in 0..3 { walk.untangle(outline) }
-    walk.close(outline)
+    walk.close(outline, taken)
   }
 
   rest.fixed_lines = mark_fixed_lines(edit rest.pieces, block.fixed_edges())
@@ -156,9 +164,9 @@ fn Walk.fixed_lines(self, outline: [Side]) -> List<Segment> {
 }
 
 // Returns the pieces that the lines go around.
-fn Walk.close(take self, outline: [Side]) -> Remainder {
+fn Walk.close(take self, outline: [Side], taken: [Segment]) -> Remainder {
   var pieces = List<Parcel>()
-  for ring in trace(@take_sides(outline)) {
+  for ring in trace(@take_sides(outline, taken)) {
     if geometry.is_outline(ring.ring()) {
       pieces.push(ring)
     } else {
@@ -170,11 +178,13 @@ fn Walk.close(take self, outline: [Side]) -> Remainder {
 }
 
 // Returns the lines that remain. A stretch of the outline that has canceled is fixed land's, and
-// gets a seam with no width, which tells the audit so.
-fn Walk.take_sides(edit self, outline: [Side]) -> List<Side> {
+// gets a seam with no width, which tells the audit so. So does one that's `taken`, whose line then
+// remains as a line inside the block.
+fn Walk.take_sides(edit self, outline: [Side], taken: [Segment]) -> List<Side> {
   var sides = List<Side>()
   for side in outline {
-    if @remove(side.line) {
+    is_taken = taken.any(stretch => meeting.is_beside(stretch, side.line.place_at(0.5)))
+    if not is_taken and @remove(side.line) {
       sides.push(side)
     } else {
       pins = [Pin { at: side.line.from, edge: side.edge }, Pin { at: side.line.to, edge: none }]
