@@ -75,7 +75,7 @@ fn with_house(
   // program would put its house just there for.
   placed = lawful.filter(lot => siting.make_lot(given, block, land, lot.street, house.kind) == lot)
   as_printed = placed.filter(lot => has_frontage(given, block, lot, printed_frontage))
-  :lawful((as_printed + placed + lawful)[0])
+  :lawful(as_printed.first() else placed.first() else lawful[0])
 }
 
 pub fn has_frontage(given: Site, block: Block, lot: Lot, length: Int?) -> Bool {

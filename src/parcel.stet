@@ -117,42 +117,64 @@ pub fn Parcel.frontages(self, block: Block, min_frontage: Int) -> List<Frontage>
   first = goes_on.find(false) else 0
   var found = List<Frontage>()
   for i in first..first + @size() {
+    // Every frontage so far is unbroken, and the last may still grow.
+    invariant every frontage in found { rulebook.is_unbroken(block, self, frontage) }
+    invariant if i > first and not parts[rulebook.around(self, i - 1)].is_empty() {
+      found.last() is some(last)
+        and last.lines.size <= i - first
+        and rulebook.is_unbroken_from(block, self, last, i - last.lines.size)
+    }
+
+    street = @pin(i).street(block) else continue
     for k, part in parts[i % @size()] {
-      if k == 0 and i > first and goes_on[i % @size()] {
-        found[found.size - 1].lines.push(@line(i))
-        found[found.size - 1].end = part.end
-      } else {
-        found.push(part)
+      invariant every frontage in found { rulebook.is_unbroken(block, self, frontage) }
+      invariant if k > 0 {
+        found.last() is some(last)
+          and last.lines.size <= i + 1 - first
+          and rulebook.is_unbroken_from(block, self, last, i + 1 - last.lines.size)
+      } else if i > first and not parts[rulebook.around(self, i - 1)].is_empty() {
+        found.last() is some(last)
+          and last.lines.size <= i - first
+          and rulebook.is_unbroken_from(block, self, last, i - last.lines.size)
       }
+
+      if k > 0 or i == first or not goes_on[i % @size()] {
+        found.push(Frontage { street, lines: [], start: part.start })
+      }
+
+      found[found.size - 1].lines.push(@line(i))
+      found[found.size - 1].end = part.end
+      spec growing = found[found.size - 1]
+      proof rulebook.unbroken_from(block, self, growing, i + 1 - growing.lines.size)
     }
   }
 
   found
 }
 
+// Some or all of one line.
+data Part { start: Trim? = none, end: Trim? = none }
+
 // Returns the parts of one line that are on a street, and have no other line less than `depth`
 // behind them, in order.
-fn Parcel.deep_parts(self, block: Block, position: Int, depth: F64) -> List<Frontage> {
-  street = @pin(position).street(block) else return []
+fn Parcel.deep_parts(self, block: Block, position: Int, depth: F64) -> List<Part> {
+  claim if @pin(position).street(block) is none { result.is_empty() }
+
+  if @pin(position).street(block) is none { return [] }
   line = @line(position)
   var shallows = List<Interval>()
   for other in position + 1..position + @size() {
     shallows.push(line.alongside(@line(other), depth, behind_slope) else continue)
   }
 
-  if shallows.is_empty() { return [Frontage { street, lines: [line] }] }
+  if shallows.is_empty() { return [Part {}] }
 
   length = line.vector().length()
-  var parts = List<Frontage>(), reached = 0.0
+  var parts = List<Part>(), reached = 0.0
   for shallow in shallows.sorted_by(each => each.low) + [Interval { low: length, high: length }] {
     if shallow.low > reached + hair {
-      start = trim(line, reached)
-      parts.push(Frontage {
-        street,
-        lines: [line],
-        start,
-        end: trim(line.reversed(), length - shallow.low),
-      })
+      (start, end) = (trim(line, reached), trim(line.reversed(), length - shallow.low))
+      parts.push(Part { start, end })
     }
 
     reached = max(reached, shallow.high)
@@ -196,7 +218,8 @@ pub fn Frontage.passes(self, place: geometry.Vector) -> Bool {
 
 // The straight line from one end of the frontage to the other.
 pub fn Frontage.chord(self) -> Segment {
-  Segment { from: @start?.at else @lines[0].from, to: @end?.at else @lines[@lines.size - 1].to }
+  (first, last) = (@lines[0], @lines[@lines.size - 1])
+  Segment { from: @start?.at else first.from, to: @end?.at else last.to }
 }
 
 // Returns the lines without the parts that are trimmed off.
