@@ -121,6 +121,14 @@ pub fn Segment.keeps_from(self, point: Point, distance: Distance) -> Bool {
     is_far_everywhere(px, py, dx, dy, distance, part, whole)
   }
 
+  // Most points are nowhere near, which is quick to see.
+  if point.x - distance >= max(@from.x, @to.x)
+      or point.x + distance <= min(@from.x, @to.x)
+      or point.y - distance >= max(@from.y, @to.y)
+      or point.y + distance <= min(@from.y, @to.y) {
+    return true
+  }
+
   limit = i128(distance) * distance
   from_start = Segment { from: @from, to: point }
   along = @dot(from_start)

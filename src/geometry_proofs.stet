@@ -9,6 +9,11 @@ spec fn is_far(px: Int, py: Int, dx: Int, dy: Int, distance: Int, part: Int, who
 
 spec fn norm(x: Int, y: Int) -> Int { x * x + y * y }
 
+// Says that on one axis, p is at least `distance` past both 0 and d.
+spec fn is_past(p: Int, d: Int, distance: Int) -> Bool {
+  distance >= 0 and (p - distance >= max(0, d) or p + distance <= min(0, d))
+}
+
 // A point that's behind the start, beyond the end or beside the line is nearest to just that.
 proof fn is_far_everywhere(
   px: Int,
@@ -23,14 +28,20 @@ proof fn is_far_everywhere(
   spec offset = dx * py - dy * px
   spec limit = distance * distance
   claim if 0 <= part <= whole
-      and ((along <= 0 and norm(px, py) >= limit)
+      and (is_past(px, dx, distance)
+        or is_past(py, dy, distance)
+        or (along <= 0 and norm(px, py) >= limit)
         or (along >= norm(dx, dy) and norm(px - dx, py - dy) >= limit)
         or (norm(dx, dy) > 0 and offset * offset >= limit * norm(dx, dy))) {
     is_far(px, py, dx, dy, distance, part, whole)
   }
 
   if not (0 <= part <= whole) { return }
-  if along <= 0 and norm(px, py) >= limit {
+  if is_past(px, dx, distance) {
+    is_far_on_one_axis(px, dx, distance, part, whole)
+  } else if is_past(py, dy, distance) {
+    is_far_on_one_axis(py, dy, distance, part, whole)
+  } else if along <= 0 and norm(px, py) >= limit {
     // The start is the nearest place.
     is_far_behind(px, py, dx, dy, distance, part, whole)
   } else if along >= norm(dx, dy) and norm(px - dx, py - dy) >= limit {
@@ -39,6 +50,20 @@ proof fn is_far_everywhere(
   } else if norm(dx, dy) > 0 and offset * offset >= limit * norm(dx, dy) {
     is_far_beside(px, py, dx, dy, distance, part, whole)
   }
+}
+
+proof fn is_far_on_one_axis(p: Int, d: Int, distance: Int, part: Int, whole: Int) {
+  require 0 <= part <= whole, is_past(p, d, distance)
+
+  spec gap = p * whole - d * part
+  claim gap * gap >= (distance * distance) * (whole * whole)
+
+  prove gap.abs() >= distance * whole
+  square_grows(distance * whole, gap)
+}
+
+proof fn square_grows(a: Int, b: Int) {
+  claim if 0 <= a <= b.abs() { a * a <= b * b }
 }
 
 proof fn is_far_behind(px: Int, py: Int, dx: Int, dy: Int, distance: Int, part: Int, whole: Int) {

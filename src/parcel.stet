@@ -1,5 +1,5 @@
 // A piece of a block, and how it meets the streets.
-import ./geometry { Interval, Point, Segment }
+import ./geometry { Bounds, Interval, Point, Segment }
 import ./rulebook
 import ./site { Block, Length }
 
@@ -81,8 +81,12 @@ pub fn Parcel.is_corner(self, block: Block, min_frontage: Length) -> Bool {
   claim result == rulebook.is_near_a_corner(block, self, min_frontage)
 
   reach = min_frontage.ceil_div(4)
+  bounds = Bounds.of(@ring())
   for i, edge in block.edges {
-    if not edge.starts_at_corner { continue }
+    if not edge.starts_at_corner or not bounds.is_within(reach, Bounds.of([block.outline[i]])) {
+      continue
+    }
+
     for position in 0..@size() {
       if not @line(position).keeps_from(block.outline[i], reach) { return true }
     }
@@ -100,10 +104,11 @@ pub fn Parcel.stretches(self, block: Block) -> List<Frontage> { @frontages(block
 
 // Street isn't frontage where one of the parcel's own lines runs behind it, less than a quarter of
 // `min_frontage` away.
-pub fn Parcel.frontages(self, block: Block, min_frontage: Int) -> List<Frontage> {
+pub fn Parcel.frontages(self, block: Block, min_frontage: Length) -> List<Frontage> {
   claim every frontage in result { rulebook.is_unbroken(block, self, frontage) }
 
-  parts = List.filled_by(@size(), i => @deep_parts(block, i, F64(min_frontage) / 4.0))
+  runs = @runs()
+  parts = List.filled_by(@size(), i => @deep_parts(block, i, runs, min_frontage))
   goes_on = List.filled_by(@size(), i => {
     not @pin(i).is_block_corner(block)
       and @pin(i).street(block) == @pin(i - 1).street(block)
@@ -155,16 +160,38 @@ pub fn Parcel.frontages(self, block: Block, min_frontage: Int) -> List<Frontage>
 // Some or all of one line.
 data Part { start: Trim? = none, end: Trim? = none }
 
-// Returns the parts of one line that are on a street, and have no other line less than `depth`
-// behind them, in order.
-fn Parcel.deep_parts(self, block: Block, position: Int, depth: F64) -> List<Part> {
+// Some of a parcel's lines in a row. On a finely drawn curve, most runs are too far from a line to
+// be behind it, so it needn't be compared with every other.
+data Run { first: Int, end: Int, bounds: Bounds }
+
+const lines_per_run = 16
+
+fn Parcel.runs(self) -> List<Run> {
+  List.filled_by(@size().ceil_div(lines_per_run), i => {
+    (first, end) = (i * lines_per_run, min((i + 1) * lines_per_run, @size()))
+    Run { first, end, bounds: Bounds.of(List.filled_by(end - first + 1, k => @pin(first + k).at)) }
+  })
+}
+
+// Returns the parts of one line that count as frontage, in order.
+fn Parcel.deep_parts(
+  self,
+  block: Block,
+  position: Int,
+  runs: [Run],
+  min_frontage: Length,
+) -> List<Part> {
   claim if @pin(position).street(block) is none { result.is_empty() }
 
   if @pin(position).street(block) is none { return [] }
-  line = @line(position)
+  (line, depth) = (@line(position), F64(min_frontage) / 4.0)
   var shallows = List<Interval>()
-  for other in position + 1..position + @size() {
-    shallows.push(line.alongside(@line(other), depth, behind_slope) else continue)
+  for run in runs {
+    if not run.bounds.is_within(min_frontage.ceil_div(4), line.bounds()) { continue }
+    for other in run.first..run.end {
+      if other == position { continue }
+      shallows.push(line.alongside(@line(other), depth, behind_slope) else continue)
+    }
   }
 
   if shallows.is_empty() { return [Part {}] }
@@ -191,7 +218,7 @@ fn trim(line: Segment, length: F64) -> Trim? {
 }
 
 // Returns the parcel's longest frontage on that street.
-pub fn Parcel.frontage_on(self, block: Block, street: Int, min_frontage: Int) -> Frontage? {
+pub fn Parcel.frontage_on(self, block: Block, street: Int, min_frontage: Length) -> Frontage? {
   claim if result is some(frontage) {
     frontage.street == street and rulebook.is_unbroken(block, self, frontage)
   }

@@ -62,9 +62,9 @@ pub fn make_lot(
 ) -> Lot? {
   claim if result is some(lot) { lot.parcel == land and lot.house.kind == kind }
 
+  if not zoning.is_large_enough(given.rules, land) { return none }
   frontage = try land.frontage_on(block, street, given.rules.min_frontage)
   if frontage.length() < zoning.least_frontage(given.rules, block, land) { return none }
-  if not zoning.is_large_enough(given.rules, land) { return none }
 
   corners = try find_place(Candidate { given, block, land, frontage, kind }, search)
   Lot { parcel: land, street, house: House { kind, corners } }

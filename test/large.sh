@@ -55,10 +55,10 @@ field=$(awk 'BEGIN {
   for (i = 0; i < 1000; i++) {
     angle = 0.01 + i * 6.263 / 999
     points = points sprintf(", [%.3f, %.3f]", 50 * sin(angle), -50 * cos(angle))
-    edges = edges ", " i + 3
+    edges = edges ", " i + 4
   }
-  printf "{\"name\": \"F\", \"outline\": [[-0.5, -60], [15, -60], [0.5, -58]%s],", points
-  printf "\"not_street\": [1, 2%s]}", edges
+  printf "{\"name\": \"F\", \"outline\": [[-0.5, -63], [15, -63], [15, -60], [0.5, -58]%s],", points
+  printf "\"not_street\": [1, 2, 3%s]}", edges
 }')
 echo "{$head, \"blocks\": [$field]}" | "$PROGRAM" - > behind_neck
 grep -q 'no house fits' behind_neck
