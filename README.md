@@ -69,7 +69,7 @@ Each lot needs those four fields. With a `footprint`, counterclockwise from the 
 
 A kept lot has to obey every rule, and its house counts toward the caps and the mix. Kept lots are listed first in their block, and the picture gives them a darker color and their whole id. One run reports every faulty lot and tract, a line each.
 
-The outlines of kept lots and tracts may go either way around. A corner that misses the block's outline or its neighbor by less than 0.003 is taken as rounding, and may move to meet it. Where it stays, the printed areas can miss the block's by that hairline. Avoid a tract with a sliver that's only a few thousandths wide, or one that passes an inside corner of its block by just 0.003. In rare cases a printed lot beside it is refused when it's kept, or comes back with another frontage.
+The outlines of kept lots and tracts may go either way around. A corner that misses the block's outline or its neighbor by less than 0.003 is taken as rounding, and may move to meet it. Where it stays, the printed areas can miss the block's by that hairline. A lot that's given back as it was printed doesn't move, so leave its `footprint` and `frontage` in.
 
 ## Larger houses
 
@@ -105,7 +105,7 @@ Three things can cost more homes than you'd expect:
 **Checked on every run,** by src/audit.stet and src/zoning.stet:
 - Lots, tracts and leftovers cover each block, with no gap or overlap. A lot's corner on a slanted edge is rounded, and may be less than 0.001 off that edge. Slivers of rounding are only allowed along a tract or a kept lot. Each is within 0.004 of one line, and however many there are, their lines inside the block stay within 0.02 of that land's. A block with neither has none.
 - Each kept lot is in the plan as it was accepted, and the land that the rules were checked on is the land that's printed, to within 0.003.
-- Every lot has its frontage and its area.
+- Every lot has its area, and its frontage without counting a spike. One that's near a corner has the corner minimum.
 - Every house is its type's size, faces its street, and is inside its lot and clear of setbacks and strips.
 - Every house can be reached from its frontage, through no neck narrower than a quarter of `min_frontage`. Necks are measured to within a billionth of a unit.
 - No type is over its cap.
@@ -114,7 +114,7 @@ If a check ever fails, the program stops with exit code 101 and prints no plan.
 
 **Proved:** the search itself isn't. The proofs say that the checks can't be skipped, and what passing them means. src/rulebook.stet words the rules for them, apart from the code.
 - The tables, the JSON and the picture are only made from a plan that has passed the checks.
-- A lot that passes has at least the minimum area. Its frontage is one unbroken run of its lines on one street, and is at least the minimum, or the corner minimum if the lot wraps around a corner. No line is measured as longer than it is. Only the length along the street counts, so most of a frontage may be a hairline, as in front of a tract that just misses the street.
+- A lot that passes has at least the minimum area. Its frontage lies along one unbroken run of its lines on one street, and is at least the minimum, or the corner minimum if any place on the lot's lines is nearer to a corner than a quarter of `min_frontage`. It's never measured as longer than those lines. That spikes are left out of it is only tested, and so is where that leaves its two ends, which give it its direction.
 - Its house has its type's walls to within 0.0015 and diagonals to within 0.002, and faces that frontage to within 45 degrees.
 - Every place under the roof is inside the lot, and outside every strip that's given as an outline.
 - No place in the house is nearer than its setback to any place on a lot line, on a street of its block, or on a strip. Which setback applies to which line is as NOTES.md says.
@@ -127,15 +127,15 @@ If a check ever fails, the program stops with exit code 101 and prints no plan.
 - A block's new lots get rising numbers, which skip a list of taken ids. That the list has every kept lot's id, and that the numbers are the lowest, is only tested.
 - The mix counts the lots that are listed, and those counts are the plan's own, so none is over its cap.
 
-**Where the proofs stop.** They start from the site as it was read, with its corners and streets already found and its tracts and kept lots in place, and take a lot's word for which of its lines are on which street. The coverage check tests that word, and that no outline crosses itself. It looks at one block at a time, so only the reader keeps blocks from overlapping. They don't say that a lawful lot passes, and don't follow the plan's coordinates into the output.
-
-Nor do they say that the search finds a place for every house that fits. It sometimes misses one, as on a tapering lot or beside a ditch. Then `--upsize` leaves a smaller house, land is left over as "no house fits", or a kept lot is refused for having no room. Giving that kept lot a `footprint` gets around it.
+**Where the proofs stop.** They start from the site as it was read, with its corners and streets already found and its tracts and kept lots in place, and take a lot's word for which of its lines are on which street. The coverage check tests that word, and that no outline crosses itself. It looks at one block at a time, so only the reader keeps blocks from overlapping. They don't say that a lawful lot passes or that the search finds room for a house, and don't follow the plan's coordinates into the output.
 
 **Only tested:**
 - That the coverage check is right. It's compared with a count of cells on small blocks.
 - That the check for necks, in src/access.stet, is right. On winding lots, it's compared with trying lines between many places on the boundary.
-- Reading the site, which is compared with generated files field by field, and refusing a bad one. Finding overlaps is compared with arithmetic on rectangles.
-- That any of a plan's lots can be kept and come back exactly, on random sites with and without tracts, and again from the plan that this gives.
+- Which street counts as frontage. It's measured again by the survey, beside tracts that just miss the street, and compared with arithmetic on notched lots.
+- That a house is found if it fits squarely with 0.1 to spare. Houses are grown until they fit that tightly on random lots, with ditches, ponds and necks.
+- Reading the site, which is compared with generated files field by field, and refusing a bad one. Finding overlaps, and gaps that are too narrow for a street, is compared with arithmetic on rectangles.
+- That any of a plan's lots can be kept and come back exactly, on random sites with and without tracts and hairlines, and again from the plan that this gives.
 - Reading kept lots, and refusing faulty lots and tracts. Their overlaps are compared with arithmetic on rectangles.
 - That `--upsize` gives each lot the house that a slow model does, on random sites with caps, ties and kept lots. The model tries each lot in turn, with the program's own search for a place. The lots of an upsized plan also come back exactly when they're kept.
 - That a block with a park gets about as many homes as one with the park cut out of its outline.
