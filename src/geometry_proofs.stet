@@ -58,7 +58,6 @@ proof fn is_far_on_one_axis(p: Int, d: Int, distance: Int, part: Int, whole: Int
   spec gap = p * whole - d * part
   claim gap * gap >= (distance * distance) * (whole * whole)
 
-  prove gap.abs() >= distance * whole
   square_grows(distance * whole, gap)
 }
 
