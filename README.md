@@ -118,7 +118,7 @@ If a check ever fails, the program stops with exit code 101 and prints no plan.
 - Its house has its type's walls to within 0.0015 and diagonals to within 0.002, and faces that frontage to within 45 degrees.
 - Every place under the roof is inside the lot, and outside every strip that's given as an outline.
 - No place in the house is nearer than its setback to any place on a lot line, on a street of its block, or on a strip. Which setback applies to which line is as NOTES.md says.
-- Every lot has been through the check for necks between its house and that frontage. That this check finds every neck is only tested.
+- Every lot has been through the check for necks between its house and that frontage, or another stretch of its street that has the minimum. That this check finds every neck is only tested.
 - No site is laid out until its tracts and kept lots have been through their checks. Each block's kept lots come first in its plan, as they were accepted, and pass the same checks as new lots.
 - Moving a corner to meet its neighbors takes it less than 0.003. Judging a kept lot doesn't change its land, its house type or any footprint. That every lot in your file is then printed as you gave it, or refused, is only tested.
 - A block with no tract and no kept lot passes the coverage check with just its lots and leftovers. In any other, each line of a sliver that's inside the block has been measured as within 0.02 of a tract or a kept lot. That this measure never comes out too short is only tested.

@@ -422,6 +422,14 @@ test "a kept lot has the frontage that arithmetic says, wherever a notch comes n
   expect printed.lots[0].frontage.units == 1000 * if gap < 12_500 { end - right } else { end }
 }
 
+test "a house may be on the shorter side of a notch, if that side has the minimum frontage" {
+  // The longer side is too shallow for a house.
+  corners = [(0, 0), (200, 0), (200, 30), (70, 30), (70, 1), (60, 1), (60, 120), (0, 120)]
+  lot = request("1", ring(corners))
+  given = suburb(rectangle(200, 120), [1, 2, 3])
+  expect surveyed(given, [each(with_house(copy lot, 0), lot)]).lots[0].frontage == 130.0
+}
+
 test "every lot near a corner has the corner minimum, whatever lies between" (seed: u32) {
   // A verge along the side street, or a sign on the corner.
   var rng = random.new(seed)

@@ -38,6 +38,11 @@ data Obstacle { from: Vector, to: Vector, radius: F64 }
 // until the house fits. A full one then goes on to find any square fit with 0.1 to spare.
 pub type Search = quick | full
 
+// A neck on each way in to a lot.
+data Barrier { necks: List<access.Neck> }
+
+fn Barrier.cuts_off(self, house: Corners) -> Bool { @necks.all(neck => neck.cuts_off(house)) }
+
 // Some land that has the frontage and the area of a lot, and the type of house that it's for.
 type Candidate {
   given: read Site,
@@ -47,7 +52,7 @@ type Candidate {
   kind: Int,
 
   // Finding a neck again for each place behind it would take minutes on a finely drawn lot.
-  necks: List<access.Neck> = [],
+  barriers: List<Barrier> = [],
 }
 
 // Returns the land as a lot on that street, with a house of that kind as near the street as it
@@ -92,10 +97,13 @@ fn find_place(take candidate: Candidate, search: Search) -> Corners? {
 
     // A neck is only known once a house has been tried behind it, and then calls for more tries.
     loop {
-      necks = candidate.necks.map(neck => frame.range_of(neck.ends()))
+      known = candidate.barriers.size
+      necks = candidate.barriers.flat_map(
+        barrier => barrier.necks.map(neck => frame.range_of(neck.ends()))
+      )
       walls = all_front_walls(obstacles, necks, frame.wall_range(ring, house), house)
       if candidate.first_place(frame, obstacles, walls, :full) is some(corners) { return corners }
-      if candidate.necks.size == necks.size { break }
+      if candidate.barriers.size == known { break }
     }
   }
 
@@ -139,20 +147,21 @@ fn Candidate.place_in(
   ends = [Interval { ..gap, high: gap.low + width }, Interval { ..gap, low: gap.high - width }].map(
     end => centered_in(frame, end, front, house)
   )
-  if @necks.any(neck => ends.all(end => neck.cuts_off(end))) { return none }
+  if @barriers.any(barrier => ends.all(end => barrier.cuts_off(end))) { return none }
 
   @place_in(frame, Interval { ..gap, high: gap.high - spare / 2.0 }, front, search)
     else @place_in(frame, Interval { ..gap, low: gap.low + spare / 2.0 }, front, search)
 }
 
 fn Candidate.breach_at(edit self, corners: Corners) -> zoning.Breach? {
-  if @necks.any(neck => neck.cuts_off(corners)) { return :cut_off }
+  if @barriers.any(barrier => barrier.cuts_off(corners)) { return :cut_off }
 
   lot = Lot { parcel: @land, street: @frontage.street, house: House { kind: @kind, corners } }
   breach = zoning.find_breach(@given, @block, lot)
   if breach == :cut_off {
-    neck = access.find_neck(corners, @land, @frontage, @given.rules.min_frontage)
-    @necks.push(neck else panic("a house is only cut off by a neck"))
+    necks = zoning.find_necks(@given.rules, @block, @land, @frontage, corners)
+      else panic("a house is only cut off by a neck")
+    @barriers.push(Barrier { necks })
   }
 
   breach

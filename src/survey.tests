@@ -309,10 +309,23 @@ fn inspect_house(given: Site, block: Block, lot: LotEntry) {
 
   expect frontages(given, block, lot).any(frontage => {
     limits.all(((line, street)) => keeps(house, line, setback(setbacks, frontage, line, street)))
-      and is_reachable(given, staked(given, block, ring), frontage, house)
+      and ways_in(given, block, lot, frontage)
+        .any(way => is_reachable(given, staked(given, block, ring), way, house))
   })
 
   expect is_off_strips(given, block, house, 0.0)
+}
+
+// Returns each stretch that has the lot's minimum frontage, and is only parted from this one by
+// shallow land.
+fn ways_in(given: Site, block: Block, lot: LotEntry, frontage: Stretch) -> List<Stretch> {
+  ring = staked(given, block, places(block, lot.outline))
+  least = if lot.is_corner { given.rules.min_corner_frontage } else { given.rules.min_frontage }
+  deep_stretches(given, block, ring).filter(way => {
+    way.length() >= units(least) - hair and stretches(block, ring).any(whole => {
+      whole.lines.has(way.lines[0]) and whole.lines.has(frontage.lines[0])
+    })
+  })
 }
 
 fn is_reachable(given: Site, ring: [Place], frontage: Stretch, house: [Place]) -> Bool {

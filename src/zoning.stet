@@ -61,10 +61,13 @@ pub fn find_breach(given: Site, block: Block, lot: Lot) -> Breach? {
     every strip in given.strips { rulebook.keeps_off(house, given.rules.setbacks, strip) }
   }
 
-  // The house has been checked for a neck between it and that frontage. A corner lot has the same
-  // minimum as any other.
+  // The house has been checked for a neck between it and that frontage, or another side of it. A
+  // corner lot's necks have the same minimum as any other's.
   claim if result is none and own_frontage is some(on_street) {
     access.find_neck(house, lot.parcel, on_street, given.rules.min_frontage) is none
+      or any side in other_sides(given.rules, block, lot.parcel, on_street) {
+        access.find_neck(house, lot.parcel, side, given.rules.min_frontage) is none
+      }
   }
 
   frontage =
@@ -86,9 +89,46 @@ pub fn find_breach(given: Site, block: Block, lot: Lot) -> Breach? {
 
   if given.strips.any(strip => intrudes(lot.house.corners, strip, setbacks)) { return :on_drainage }
 
-  neck = access.find_neck(lot.house.corners, lot.parcel, frontage, given.rules.min_frontage)
-  if neck is not none { return :cut_off }
+  necks = find_necks(given.rules, block, lot.parcel, frontage, lot.house.corners)
+  if necks is not none { return :cut_off }
   none
+}
+
+// Returns a neck for each way in to the house, or none if any way is open.
+pub fn find_necks(
+  rules: Rules,
+  block: Block,
+  land: Parcel,
+  frontage: Frontage,
+  house: Corners,
+) -> List<access.Neck>? {
+  var necks: List<access.Neck> = [try access.find_neck(house, land, frontage, rules.min_frontage)]
+  for side in other_sides(rules, block, land, frontage) {
+    necks.push(try access.find_neck(house, land, side, rules.min_frontage))
+  }
+
+  necks
+}
+
+// Where shallow land breaks up a lot's stretch of street, each side that has the minimum frontage
+// is a way in. This returns those besides the lot's frontage, which is the longest.
+fn other_sides(rules: Rules, block: Block, land: Parcel, frontage: Frontage) -> List<Frontage> {
+  claim every side in result {
+    rulebook.is_unbroken(block, land, side)
+      and side.street == frontage.street
+      and side.length() >= rules.min_frontage
+  }
+
+  stretches = land.stretches(block)
+  whole = stretches.first_where(stretch => stretch.lines.has(frontage.lines[0]))
+    else panic("the frontage is on this land")
+  least = least_frontage(rules, block, land)
+  land.frontages(block, rules.min_frontage).filter(side => {
+    side != frontage
+      and side.street == frontage.street
+      and side.length() >= least
+      and whole.lines.has(side.lines[0])
+  })
 }
 
 pub fn least_frontage(rules: Rules, block: Block, land: Parcel) -> Int {

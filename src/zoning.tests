@@ -185,9 +185,9 @@ test "a wedge of up to 20 degrees isn't frontage until it's deep enough" {
 }
 
 test "a house has to be reached from the street that counts as its frontage" {
-  // The right side has 9 of street, and only a shallow strip joins it to the 12 on the left.
-  (depth, breach) = each((2, some(Breach.cut_off)), (3, none))
-  corners = [(0, 0), (26, 0), (35, 30), (17, 30), (17, depth), (12, depth), (12, 4), (0, 4)]
+  // The house's side has 9 or 10 of street, and only a shallow strip joins it to the other's 12.
+  (end, depth, breach) = each((26, 2, some(Breach.cut_off)), (26, 3, none), (27, 2, none))
+  corners = [(0, 0), (end, 0), (35, 30), (17, 30), (17, depth), (12, depth), (12, 4), (0, 4)]
   given = site_of(shapes.ring(corners), [1, 2, 3, 4, 5, 6, 7])
   house = House { kind: 0, corners: cottage_corners(20, 14) }
   lot = Lot { parcel: Parcel.whole(given.blocks[0]), street: 0, house }
