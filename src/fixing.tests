@@ -408,6 +408,11 @@ test "no lot counts the street in front of a tract as frontage, whether it's new
   expect_given_back(given, printed.lots, surveyed(given, requests_for(printed, printed.lots)))
 }
 
+test "a hairline in front of a tract may be left over, with a corner rounded along that tract" {
+  var rng = random.new(3343)
+  expect surveyed(beside_a_sloppy_park(edit rng)).leftovers.size == 1
+}
+
 test "a kept lot has the frontage that arithmetic says, wherever a notch comes near its street" (
   seed: u32,
 ) {

@@ -26,7 +26,8 @@ pub fn inspect_upsized(given: Site, printed: Report, plain: Report) {
       + printed.tracts
         .filter(tract => tract.block == block.name)
         .map(tract => places(block, tract.outline))
-    inspect_cover(outline_of(block), parcels)
+    tracts = block.tracts.map(tract => tape.given_places(block.outline[0], tract.outline))
+    inspect_cover(outline_of(block), parcels, tracts)
     inspect_corners(given, block)
     inspect_street_numbers(block)
     inspect_ids(given, block, lots)
@@ -106,7 +107,8 @@ fn block_named(given: Site, name: Str) -> read Block {
 }
 
 // The areas add up, and spots just inside each parcel's lines are in the block and in no other.
-fn inspect_cover(block: [Place], parcels: [List<Place>]) {
+// A spot that's within a step of a tract's line may be in a sliver of rounding.
+fn inspect_cover(block: [Place], parcels: [List<Place>], tracts: [List<Place>]) {
   expect (parcels.sum(ring => area(ring)) - area(block)).abs() <= step * lines(block).sum(length)
   for ring in parcels {
     expect area(ring) > 0.0
@@ -114,7 +116,7 @@ fn inspect_cover(block: [Place], parcels: [List<Place>]) {
       (x, y) = between(line, 0.382)
       nudge = 0.01 / length(line)
       spot = (x - (line.1.1 - line.0.1) * nudge, y + (line.1.0 - line.0.0) * nudge)
-      if is_on(spot, block) { continue }
+      if is_on(spot, block) or tracts.any(tract => is_on(spot, tract)) { continue }
       expect parcels.count(other => is_inside(spot, other))
         == if is_inside(spot, block) { 1 } else { 0 }
     }
