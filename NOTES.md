@@ -1,8 +1,5 @@
 # Notes
 
-## Open questions
-1. Where street that doesn't count as frontage is in the middle of a lot's stretch, the ticket doesn't say whether the two sides add up. Frontage has always been one unbroken stretch, so for now only the longer side counts. Should they add up?
-
 ## Rules that must always hold
 1. Lots, tracts and marked leftover land cover each block, with no gaps and no overlaps. Slivers of rounding are only allowed along a tract or a kept lot.
 2. Every lot, kept or new, has at least the minimum frontage without counting a spike, and a corner lot has the corner minimum.
@@ -20,7 +17,7 @@
 ## Other rules
 - A corner is where two street edges meet at 135 degrees or less, with one degree allowed for rounding. A clipped corner, or a curve that's tighter than the shallowest lot is deep, is one corner, halfway around, unless it turns by more than 200 degrees. A turn of 60 degrees at one point is never part of a curve. The edges between two corners are one street.
 - Corners are found without the points that are within 0.015 of a straight line, so extra points and rounding don't hide one. A curve whose radius is near the shallowest lot's depth may be a corner or not, by how its points are spaced.
-- Frontage is measured at the street line, in one unbroken stretch of one street. Street that has too little of the lot behind it, as README.md says, breaks the stretch, and has no part in the frontage's direction. The way to the house may start from any side of the break that has the lot's minimum frontage. Less than 0.001 of it at the end of a lot line is rounding, and counts.
+- Frontage is measured at the street line, in one unbroken stretch of one street. Street that has too little of the lot behind it, as README.md says, breaks the stretch, and has no part in the frontage's direction. The two sides of a break don't add up, and only the longer counts. The way to the house may start from any side of the break that has the lot's minimum frontage. Less than 0.001 of it at the end of a lot line is rounding, and counts.
 - Only the corners of a lot's own block make it a corner lot, and the quarter of `min_frontage` that it has to keep from them is rounded up to 0.001. A corner lot's frontage is counted on the street that its house faces.
 - A lot line is a rear line if it's within 45 degrees of facing the lot's frontage, and otherwise a side line. The frontage's direction is from its one end to its other. A wedge that comes to a point has only side lines, and so no rear setback.
 - A street behind a lot, by the same 45 degrees, has the larger of the front and rear setbacks, even if it's the lot's own street that has looped around. Any other street but the lot's own has the street-side setback.
