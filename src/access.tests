@@ -1,20 +1,13 @@
 import random { Rng }
-import ./geometry { Point }
 import ./gauge
-import ./parcel { Pin }
-import ./shapes { at, ring }
+import ./geometry { Point }
+import ./shapes { as_corners, at, box, ring, shifted }
 import ./tape
 
 // The frontage is the outline's first lines.
-data Sketch { outline: List<Point>, house: Corners, street_lines: Int = 1 }
+data Sketch { outline: List<Point>, house: List<Point>, street_lines: Int = 1 }
 
-fn box(left: Int, front: Int, right: Int, back: Int) -> Corners {
-  [at(left, front), at(right, front), at(right, back), at(left, back)]
-}
-
-fn Sketch.land(self) -> Parcel {
-  Parcel { pins: @outline.map(point => Pin { at: point, edge: none }) }
-}
+fn Sketch.land(self) -> Parcel { Parcel.inland(@outline) }
 
 fn Sketch.frontage(self) -> Frontage {
   Frontage { street: 0, lines: geometry.edges(@outline)[..@street_lines] }
@@ -22,8 +15,8 @@ fn Sketch.frontage(self) -> Frontage {
 
 // Says that this is the greatest minimum frontage that the lot's neck is wide enough for.
 fn Sketch.just_passes(self, min_frontage: Int) -> Bool {
-  find_neck(@house, @land(), @frontage(), min_frontage) is none
-    and find_neck(@house, @land(), @frontage(), min_frontage + 1) is not none
+  find_neck(as_corners(@house), @land(), @frontage(), min_frontage) is none
+    and find_neck(as_corners(@house), @land(), @frontage(), min_frontage + 1) is not none
 }
 
 test "a slanted neck may be exactly wide enough, however far it is from the origin" {
@@ -56,7 +49,7 @@ test "a house that reaches through a neck isn't behind it" {
 }
 
 test "a neck may rest on one corner of a house, or of the street" {
-  diamond = [at(20, 20), at(22, 22), at(20, 24), at(18, 22)]
+  diamond = ring([(20, 20), (22, 22), (20, 24), (18, 22)])
   wedge = ring([(0, 0), (40, 0), (20, 40)])
   expect Sketch { outline: wedge, house: diamond }.just_passes(4 * 20_000)
 
@@ -79,7 +72,7 @@ test "a neck may be in line with the lot line that it ends on" {
 
 test "a lot that's all frontage has no neck" {
   sketch = Sketch { outline: shapes.rectangle(9, 9), house: box(3, 3, 6, 6), street_lines: 4 }
-  expect find_neck(sketch.house, sketch.land(), sketch.frontage(), 10_000_000) is none
+  expect find_neck(as_corners(sketch.house), sketch.land(), sketch.frontage(), 10_000_000) is none
 }
 
 // The lot winds about on a coarse grid, so that lines often touch corners or run along each other.
@@ -97,8 +90,8 @@ fn random_sketch(edit rng: Rng) -> Sketch {
     turned = shapes.rotated(
       shapes.rectangle(rng.between(1, 3), rng.between(1, 3)),
       rng.below(2) * rng.below(90),
-    ).map(point => Point { x: point.x + corner.x, y: point.y + corner.y })
-    house = [turned[0], turned[1], turned[2], turned[3]]
+    )
+    house = as_corners(shifted(turned, corner.x, corner.y))
     if footprint.is_centered_in(house, outline)
         and geometry.edges(outline).all(line => footprint.is_clear(house, line, 0)) {
       return Sketch { outline, house, street_lines: rng.between(1, min(3, outline.size - 2)) }
@@ -114,7 +107,7 @@ test "the neck that's found is real, and the survey finds none that's narrower" 
   fence = gauge.fence_of(outline, tape.lines(outline)[..sketch.street_lines])
 
   var width = 8.0
-  if Yard(sketch.house, sketch.land(), sketch.frontage()).find_neck(width / tape.step)
+  if Yard(as_corners(sketch.house), sketch.land(), sketch.frontage()).find_neck(width / tape.step)
       is some(neck) {
     (from, to) = (neck.line.from * tape.step, neck.line.to * tape.step)
     expect gauge.parts(outline, fence, house, ((from.x, from.y), (to.x, to.y)))

@@ -1,17 +1,6 @@
 import ./geometry { Bounds }
 import ./samples { block }
-import ./shapes { at, rotated }
-
-// The lines of a small grid, whose middle cell is far from the middle of most edges.
-const stops = [0, 40, 50, 90]
-
-// Returns every rectangle on the grid, as positions in `stops`.
-fn boxes() -> List<Bounds> {
-  ranges = [(0, 1), (0, 2), (0, 3), (1, 2), (1, 3), (2, 3)]
-  ranges.flat_map(((left, right)) => {
-    ranges.map(((bottom, top)) => Bounds { left, bottom, right, top })
-  })
-}
+import ./shapes { at, grid_boxes, grid_stops, rotated }
 
 // Besides its corners, the outline has each grid point along it whose bit is set in `extra`.
 fn drawn(box: Bounds, extra: u16, degrees: Int) -> Block {
@@ -24,7 +13,7 @@ fn drawn(box: Bounds, extra: u16, degrees: Int) -> Block {
     ([left, right].has(x) and [bottom, top].has(y)) or (extra >> (4 * y + x)) & 1 == 1
   })
 
-  block(rotated(kept.map(((x, y)) => at(stops[x], stops[y])), degrees))
+  block(rotated(kept.map(((x, y)) => at(grid_stops[x], grid_stops[y])), degrees))
 }
 
 test "rectangles overlap just when they share land, whatever points they're drawn with" (
@@ -32,7 +21,7 @@ test "rectangles overlap just when they share land, whatever points they're draw
   degrees: u8,
 ) {
   // Each grid point is in the one outline or the other.
-  all_boxes = boxes()
+  all_boxes = grid_boxes()
   seconds = all_boxes.map(box => drawn(box, ~extra, degrees))
   for a in all_boxes {
     first = drawn(a, extra, degrees)

@@ -4,13 +4,9 @@ import ./layout
 import ./plan { Reason }
 import ./report { LotEntry, Report }
 import ./samples { suburb }
-import ./shapes { at, rectangle, ring, rotated }
+import ./shapes { as_corners, at, box, in_steps, nudged, rectangle, ring, rotated, shifted }
 import ./survey
 import ./towns
-
-fn box(left: Int, bottom: Int, right: Int, top: Int) -> List<Point> {
-  ring([(left, bottom), (right, bottom), (right, top), (left, top)])
-}
 
 fn with_tracts(take given: Site, tracts: [(Str, List<Point>)]) -> Site {
   given.blocks[0].tracts = tracts.map(((name, outline)) => Tract { name, outline })
@@ -84,8 +80,7 @@ test "a street's setback holds across a narrow tract" {
 
 test "tracts that miss by rounding are moved to meet" {
   steps = each(-2, -1, 1, 2)
-  second =
-    box(100, 0, 200, 120).map(point => Point { x: point.x + steps, y: point.y - steps }).reversed()
+  second = shifted(box(100, 0, 200, 120), steps, -steps).reversed()
   given = with_tracts(suburb(rectangle(200, 120)), [("One", box(0, 0, 100, 120)), ("Two", second)])
   expect fix(given).blocks[0].tracts[1].outline == box(100, 0, 200, 120).reversed()
   expect surveyed(given).leftovers.is_empty()
@@ -124,17 +119,8 @@ fn request(id: Str, outline: [Point]) -> Request {
 
 // A house that's 5 from this left line, and as near the street as it may be.
 fn with_house(take lot: Request, left: Int) -> Request {
-  lot.footprint = [at(left + 5, 25), at(left + 45, 25), at(left + 45, 80), at(left + 5, 80)]
+  lot.footprint = as_corners(box(left + 5, 25, left + 45, 80))
   lot
-}
-
-// Moves the corners that are at this x.
-fn nudged(outline: [Point], x: Int, steps: Int) -> List<Point> {
-  outline.map(point => if point.x == x * 1000 {
-    Point { ..point, x: point.x + steps }
-  } else {
-    point
-  })
 }
 
 fn kept_outlines(given: Site, requests: [Request]) -> List<List<Point>> {
@@ -146,7 +132,7 @@ const row = suburb(rectangle(900, 120), [2])
 test "a lot that misses the street or its neighbor by rounding is moved to meet it" {
   steps = each(-2, -1, 1, 2)
   (first, second) = (box(100, 0, 150, 120), box(150, 0, 200, 120).reversed())
-  raised = first.map(point => Point { ..point, y: point.y + steps })
+  raised = shifted(first, 0, steps)
   expect kept_outlines(row, [with_house(request("1", raised), 100)]) == [copy first]
 
   // Whichever is listed first, it's the lot that would be too narrow that gains.
@@ -204,7 +190,7 @@ test "a corner that misses both a slanted street and its neighbor meets both" {
     [(0, 0), (-153_622, 10_788), (-156_634, -32_106), (-4413, -62_845)],
     [(-2262, -32_231), (-22_673, -30_797), (-21_469, -13_619), (-1056, -15_050)],
     [(-1, 1), (-1058, -15_052), (-21_467, -13_618), (-20_411, 1434)],
-  ].map(pairs => pairs.map(((x, y)) => Point { x, y })) else panic("there are three")
+  ].map(in_steps) else panic("there are three")
   var given = samples.site_of(outline, [0])
   given.houses = [samples.house("Forty", 5, 5, 1)]
   [one, other] =
@@ -223,7 +209,7 @@ test "a lot isn't moved if that would swing its line over its neighbor" {
       (98_334, 36_002),
     ],
     [(123_000, 29_759), (123_000, 42_240), (98_336, 42_240), (98_336, 36_000), (98_336, 29_759)],
-  ].map(pairs => pairs.map(((x, y)) => Point { x, y })) else panic("there are two")
+  ].map(in_steps) else panic("there are two")
   var given = samples.site_of(rectangle(123, 72))
   given.houses = [samples.house("Forty", 5, 5, 1)]
   expect kept_outlines(given, [request("1", first), request("2", second)]) == [first, second]
@@ -379,7 +365,7 @@ test "a line that a cluster of corners bends by 0.008 still counts as along its 
       (-3093, -37_301),
       (2213, -36_861),
     ],
-  ].map(pairs => pairs.map(((x, y)) => Point { x, y })) else panic("there are three")
+  ].map(in_steps) else panic("there are three")
   var drawn = samples.site_of(outline)
   drawn.houses = [samples.house("Forty", 2, 2, 1)]
   drawn.rules.min_area = 200_000_000
@@ -449,8 +435,6 @@ test "every lot near a corner has the corner minimum, whatever lies between" (se
   given.rules.min_corner_frontage = 1000 * rng.between(60, 100)
   _ = surveyed(with_tracts(given, [("Between", rotated(tract, degrees))]))
 }
-
-fn in_steps(pairs: [(Int, Int)]) -> List<Point> { pairs.map(((x, y)) => Point { x, y }) }
 
 // The survey can't tell which of two lines is on the street if both are within a step of it.
 fn planned(drawn: Site, requests: [Request]) -> Report {

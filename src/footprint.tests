@@ -1,24 +1,23 @@
-fn segment(x1: Int, y1: Int, x2: Int, y2: Int) -> Segment {
-  Segment { from: Point { x: x1, y: y1 }, to: Point { x: x2, y: y2 } }
-}
+import ./shapes { as_corners, in_steps, line_in_steps }
 
-fn shape(pairs: [(Int, Int); 4]) -> Corners {
-  points = pairs.map(((x, y)) => Point { x, y })
-  [points[0], points[1], points[2], points[3]]
-}
+fn shape(pairs: [(Int, Int)]) -> Corners { as_corners(in_steps(pairs)) }
 
 const square: Corners = shape([(0, 0), (10, 0), (10, 10), (0, 10)])
 
 test "a clearance is met exactly, beside an edge and off a corner" {
-  for line in [segment(15, -20, 15, 20), segment(13, 14, 30, 30), segment(5, 30, 5, 15)] {
+  for line in [
+    line_in_steps(15, -20, 15, 20),
+    line_in_steps(13, 14, 30, 30),
+    line_in_steps(5, 30, 5, 15),
+  ] {
     expect is_clear(square, line, 5) and not is_clear(square, line, 6)
   }
 }
 
 test "with no clearance a line may touch a shape, but not enter it" {
-  expect is_clear(square, segment(10, -5, 10, 20), 0)
-  expect not is_clear(square, segment(-5, -5, 20, 20), 0)
-  expect not is_clear(square, segment(4, 4, 5, 6), 0)
+  expect is_clear(square, line_in_steps(10, -5, 10, 20), 0)
+  expect not is_clear(square, line_in_steps(-5, -5, 20, 20), 0)
+  expect not is_clear(square, line_in_steps(4, 4, 5, 6), 0)
 }
 
 // Measures from each corner to the line, and from each of its ends to each wall.
@@ -48,7 +47,7 @@ test "a line is clear just when measuring says so" {
 
 test "the longest lines and the largest clearance don't overflow" {
   far = 200_000_000_000
-  diagonal = segment(-far, -far, far, far)
+  diagonal = line_in_steps(-far, -far, far, far)
   for (x, is_far) in [(far - 10, true), (21_300_000, true), (21_200_000, false)] {
     corners = shape([(x, 0), (x + 10, 0), (x + 10, 10), (x, 10)])
     expect is_clear(corners, diagonal, 15_000_000) == is_far

@@ -1,10 +1,6 @@
-fn ring(pairs: [(Int, Int)]) -> List<Point> { pairs.map(((x, y)) => Point { x, y }) }
+import ./shapes { in_steps, line_in_steps }
 
-fn segment(x1: Int, y1: Int, x2: Int, y2: Int) -> Segment {
-  Segment { from: Point { x: x1, y: y1 }, to: Point { x: x2, y: y2 } }
-}
-
-const square: List<Point> = ring([(0, 0), (10, 0), (10, 10), (0, 10)])
+const square: List<Point> = in_steps([(0, 0), (10, 0), (10, 10), (0, 10)])
 
 type Small = Int where 0 <= it <= 5
 
@@ -14,21 +10,21 @@ test "an area has the sign of its ring's direction" {
 }
 
 test "a length is rounded down" {
-  expect segment(0, 0, 3, 4).length() == 5
-  expect segment(0, 0, 7, 7).length() == 9
+  expect line_in_steps(0, 0, 3, 4).length() == 5
+  expect line_in_steps(0, 0, 7, 7).length() == 9
 }
 
 test "a ring that crosses, touches or doubles back on itself isn't simple" {
-  expect not is_simple(ring([(0, 0), (10, 10), (10, 0), (0, 10)]))
-  expect not is_simple(ring([(0, 0), (10, 0), (10, 10), (5, 0), (0, 10)]))
-  expect not is_simple(ring([(0, 0), (10, 0), (5, 0)]))
-  expect not is_simple(ring([(0, 0), (0, 0), (10, 0), (5, 5)]))
-  expect not is_simple(ring([(5, 5), (5, 5), (5, 5)]))
-  expect is_simple(ring([(0, 0), (5, 0), (10, 0), (5, 5)]))
+  expect not is_simple(in_steps([(0, 0), (10, 10), (10, 0), (0, 10)]))
+  expect not is_simple(in_steps([(0, 0), (10, 0), (10, 10), (5, 0), (0, 10)]))
+  expect not is_simple(in_steps([(0, 0), (10, 0), (5, 0)]))
+  expect not is_simple(in_steps([(0, 0), (0, 0), (10, 0), (5, 5)]))
+  expect not is_simple(in_steps([(5, 5), (5, 5), (5, 5)]))
+  expect is_simple(in_steps([(0, 0), (5, 0), (10, 0), (5, 5)]))
 }
 
 test "the sweep finds what comparing every pair of edges finds" (pairs: List<(Small, Small)>) {
-  points = ring(pairs.first_items(6).map(((x, y)) => (Int(x), Int(y))))
+  points = in_steps(pairs.first_items(6).map(((x, y)) => (Int(x), Int(y))))
   var has_clash = points.size < 3
   for i in 0..points.size {
     for j in 0..i {
@@ -40,7 +36,7 @@ test "the sweep finds what comparing every pair of edges finds" (pairs: List<(Sm
 }
 
 test "a notch is outside its ring" {
-  notched = ring([(0, 0), (10, 0), (10, 10), (5, 4), (0, 10)])
+  notched = in_steps([(0, 0), (10, 0), (10, 10), (5, 4), (0, 10)])
   expect encloses(notched, Point { x: 2, y: 4 })
   expect not encloses(notched, Point { x: 5, y: 8 })
   expect not encloses(notched, Point { x: -1, y: 4 })
@@ -48,7 +44,7 @@ test "a notch is outside its ring" {
 
 test "the farthest points don't overflow" {
   far = 200_000_000_000
-  diagonal = segment(-far, -far, far, far)
+  diagonal = line_in_steps(-far, -far, far, far)
   expect diagonal.keeps_from(Point { x: far, y: -far }, 15_000_000)
   expect not diagonal.keeps_from(Point { x: 20_000_000, y: 0 }, 15_000_000)
 }

@@ -1,5 +1,5 @@
 import random
-import ./shapes { at, in_pieces, rectangle, rotated }
+import ./shapes { at, in_pieces, in_steps, rectangle, rotated, shifted, written }
 import ./towns
 
 const sample = """
@@ -171,10 +171,6 @@ test "blocks may share a border, but it isn't a street" {
   expect complaint_with("[[100, 60], [200, 60], [200, 200]]") == "accepted"
 }
 
-fn written(points: [Point]) -> Text {
-  "{points.map(point => [F64(point.x) / 1000.0, F64(point.y) / 1000.0])}"
-}
-
 // All of both blocks' edges are said to be on streets.
 fn is_false_street(first: [Point], second: [Point]) -> Bool {
   message = complaint(outline, written(first) + `}, {"name": "B", "outline": ` + written(second))
@@ -189,7 +185,7 @@ test "a street is refused just where another block runs along it, less than 0.1 
   narrow = [rng.between(0, 97), rng.between(103, 300)][rng.below(2)]
   wide = narrow + rng.below(2) * rng.below(5000)
   corners = [(0, 60_000 + narrow), (100_000, 60_000 + wide), (100_000, 99_000), (0, 99_000)]
-  above = corners.map(((x, y)) => Point { x: x + 1000 * shift, y })
+  above = shifted(in_steps(corners), 1000 * shift, 0)
   [first, second] = [rectangle(100, 60), above].map(ring => {
     in_pieces(rotated(ring, degrees), [1, 1, 3, 60][rng.below(4)])
   }) else panic("there are two")
@@ -205,7 +201,7 @@ test "a gap of 0.1 is a street, and so is one that a block only points at" {
   raised = shapes.ring([(0, 60), (100, 60), (100, 99), (0, 99)])
   pointed = shapes.ring([(50, 60), (100, 70), (0, 70)])
   for (second, is_false) in [(raised, gap < 100), (pointed, false)] {
-    moved = second.map(point => Point { ..point, y: point.y + gap })
+    moved = shifted(second, 0, gap)
     expect is_false_street(rectangle(100, 60), moved) == is_false
   }
 }

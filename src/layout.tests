@@ -1,11 +1,11 @@
 import math { pi }
 import ./input
 import ./report { Report }
+import ./samples { block, cottage, ditch, house, pond, site_of }
+import ./shapes { at, box, rectangle, shifted }
 import ./site { Strip }
 import ./survey
 import ./towns
-import ./samples { block, cottage, ditch, house, pond, site_of }
-import ./shapes { at, rectangle }
 
 const meadow: [u8] = embed "../examples/meadow.json"
 
@@ -72,7 +72,7 @@ test "a slanted block that's too tight for two rows gets one" {
 }
 
 test "caps count across blocks" {
-  second = block(rectangle(106, 50).map(point => geometry.Point { ..point, y: point.y + 70_000 }))
+  second = block(box(0, 70, 106, 120))
   var given = site_of(rectangle(106, 50))
   given.blocks.push(second)
   given.houses = [house("Cottage", 8, 10, 1, 23), house("Villa", 12, 10, 1, 0)]
@@ -97,10 +97,7 @@ test "land beside a lot is one piece, whose reason is a cap if a part of it hold
 // Adds a plain block, far from the others, that has room for 20 cottages.
 fn with_later_block(given: Site) -> Site {
   start = given.blocks[0].outline[0]
-  outline = rectangle(106, 50).map(point => {
-    geometry.Point { x: start.x + point.x, y: start.y + point.y - 500_000 }
-  })
-
+  outline = shifted(rectangle(106, 50), start.x, start.y - 500_000)
   Site { ..given, blocks: given.blocks + [Block { ..block(outline), name: "Later" }] }
 }
 
@@ -125,7 +122,7 @@ test "a rare deep house doesn't cost a block its second row" {
 }
 
 test "an early block makes up for a type that a later one can't hold" {
-  shallow = rectangle(100, 25).map(point => geometry.Point { ..point, y: point.y + 70_000 })
+  shallow = box(0, 70, 100, 95)
   given = Site {
     rules: samples.rules,
     houses: [cottage(), house("Manor", 8, 25, 1)],

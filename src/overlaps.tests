@@ -1,28 +1,14 @@
-import ./shapes { at, in_pieces, rectangle, ring, rotated }
-
-fn box(left: Int, bottom: Int, right: Int, top: Int) -> List<Point> {
-  ring([(left, bottom), (right, bottom), (right, top), (left, top)])
-}
-
-fn shifted(points: [Point], steps: Int) -> List<Point> {
-  points.map(point => Point { ..point, x: point.x + steps })
-}
-
-// Every rectangle on a small, uneven grid.
-fn boxes() -> List<Bounds> {
-  ranges = [(0, 40), (0, 50), (0, 90), (40, 50), (40, 90), (50, 90)]
-  ranges.flat_map(((left, right)) => {
-    ranges.map(((bottom, top)) => Bounds { left, bottom, right, top })
-  })
-}
+import ./shapes { at, box, grid_boxes, grid_stops, in_pieces, rectangle, ring, rotated, shifted }
 
 fn drawn(bounds: Bounds, pieces: Int, degrees: Int) -> List<Point> {
-  in_pieces(rotated(box(bounds.left, bounds.bottom, bounds.right, bounds.top), degrees), pieces)
+  Bounds { left, bottom, right, top } = bounds
+  corners = box(grid_stops[left], grid_stops[bottom], grid_stops[right], grid_stops[top])
+  in_pieces(rotated(corners, degrees), pieces)
 }
 
 test "rectangles overlap or leave each other just when arithmetic says so" (degrees: u8) {
-  for a in boxes() {
-    for b in boxes() {
+  for a in grid_boxes() {
+    for b in grid_boxes() {
       (first, second) = (drawn(a, 1, degrees), drawn(b, 1 + degrees % 3, degrees))
       expect overlap(first, second)
         == (a.left < b.right and b.left < a.right and a.bottom < b.top and b.bottom < a.top)
@@ -34,8 +20,8 @@ test "rectangles overlap or leave each other just when arithmetic says so" (degr
 
 test "less than 0.003 is rounding, and 0.003 isn't" {
   steps = each(0..=5)
-  expect overlap(shifted(box(0, 0, 10, 20), steps), box(10, 0, 20, 20)) == (steps >= 3)
-  expect leaves(shifted(box(10, 0, 20, 20), steps), rectangle(20, 20)) == (steps >= 3)
+  expect overlap(shifted(box(0, 0, 10, 20), steps, 0), box(10, 0, 20, 20)) == (steps >= 3)
+  expect leaves(shifted(box(10, 0, 20, 20), steps, 0), rectangle(20, 20)) == (steps >= 3)
 
   wedge = [at(0, 0), Point { x: 10_000 + steps, y: 7000 }, at(0, 20)]
   expect overlap(wedge, box(10, 0, 20, 20)) == (steps >= 3)

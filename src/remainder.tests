@@ -3,7 +3,7 @@ import ./audit
 import ./cutting
 import ./plat { Plat }
 import ./samples { block }
-import ./shapes { at, rectangle, ring, rotated }
+import ./shapes { at, box, in_steps, nudged, rectangle, ring, rotated }
 import ./site { Tract }
 
 fn with_tracts(outline: [Point], rings: [List<Point>]) -> Block {
@@ -43,8 +43,7 @@ test "a block that's all fixed leaves nothing" {
 
 test "a gap of less than 0.003 is closed, and a wider one is land" {
   gap = each(-2..=4)
-  second = ring([(30, 0), (90, 0), (90, 50), (30, 50)])
-    .map(point => if point.x == 30_000 { Point { ..point, x: point.x + gap } } else { point })
+  second = nudged(box(30, 0, 90, 50), 30, gap)
   pieces = pieces_of(with_tracts(rectangle(90, 50), [rectangle(30, 50), second]))
   expect pieces.size == if gap < 3 { 0 } else { 1 }
 }
@@ -65,7 +64,7 @@ test "any plots of a slanted block, drawn a step out, leave just the land of the
     var left = 0
     while left < 90 {
       right = min(left + 5 * rng.between(1, 6), 90)
-      corners = rotated(ring([(left, bottom), (right, bottom), (right, top), (left, top)]), degrees)
+      corners = rotated(box(left, bottom, right, top), degrees)
       if rng.chance(0.6) {
         plots.push(corners.map(point => Point { ..point, x: point.x + rng.below(2) }))
       } else {
@@ -99,8 +98,6 @@ test "cuts that end on a slanted tract stay within a step of it" (degrees: u8) {
   parts = drawn.pieces.map(piece => copy piece.parcel)
   expect is_covered(within, parts, rest.seams + seams_around(rest.pieces[0], parts))
 }
-
-fn in_steps(pairs: [(Int, Int)]) -> List<Point> { pairs.map(((x, y)) => Point { x, y }) }
 
 test "land beyond a neck that's finer than rounding stays with its tract" {
   necked =

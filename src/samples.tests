@@ -88,5 +88,5 @@ pub fn box_in(within: Block, left: Int, bottom: Int, right: Int, top: Int) -> Pa
 }
 
 pub fn cottage_corners(left: Int, front: Int) -> [Point; 4] {
-  [at(left, front), at(left + 8, front), at(left + 8, front + 10), at(left, front + 10)]
+  shapes.as_corners(shapes.box(left, front, left + 8, front + 10))
 }

@@ -1,13 +1,39 @@
-// Shapes for the tests, in whole units.
+// Shapes for the tests, in whole units unless they say otherwise.
 import vectors
-import ./geometry { Point, grid_per_unit }
+import ./geometry { Bounds, Point, Segment, grid_per_unit }
 
 pub fn at(x: Int, y: Int) -> Point { Point { x: x * grid_per_unit, y: y * grid_per_unit } }
 
 pub fn ring(pairs: [(Int, Int)]) -> List<Point> { pairs.map(((x, y)) => at(x, y)) }
 
-pub fn rectangle(width: Int, depth: Int) -> List<Point> {
-  ring([(0, 0), (width, 0), (width, depth), (0, depth)])
+pub fn in_steps(pairs: [(Int, Int)]) -> List<Point> { pairs.map(((x, y)) => Point { x, y }) }
+
+pub fn line_in_steps(x1: Int, y1: Int, x2: Int, y2: Int) -> Segment {
+  Segment { from: Point { x: x1, y: y1 }, to: Point { x: x2, y: y2 } }
+}
+
+pub fn box(left: Int, bottom: Int, right: Int, top: Int) -> List<Point> {
+  ring([(left, bottom), (right, bottom), (right, top), (left, top)])
+}
+
+pub fn rectangle(width: Int, depth: Int) -> List<Point> { box(0, 0, width, depth) }
+
+// Returns four points as a house's corners.
+pub fn as_corners(points: [Point]) -> [Point; 4] {
+  require points.size == 4
+
+  [points[0], points[1], points[2], points[3]]
+}
+
+// The lines of a small grid, whose middle cell is far from the middle of most edges.
+pub const grid_stops = [0, 40, 50, 90]
+
+// Returns every rectangle on that grid, as positions in `grid_stops`.
+pub fn grid_boxes() -> List<Bounds> {
+  ranges = [(0, 1), (0, 2), (0, 3), (1, 2), (1, 3), (2, 3)]
+  ranges.flat_map(((left, right)) => {
+    ranges.map(((bottom, top)) => Bounds { left, bottom, right, top })
+  })
 }
 
 // Returns a point for every 10 degrees, from one angle to another.
@@ -48,4 +74,19 @@ pub fn rotated(points: [Point], degrees: Int) -> List<Point> {
   points.map(point => {
     Point.nearest(along * F64(point.x) + vectors.vec2(-along.y, along.x) * F64(point.y))
   })
+}
+
+// Moves every point by this many steps.
+pub fn shifted(points: [Point], x: Int, y: Int) -> List<Point> {
+  points.map(point => Point { x: point.x + x, y: point.y + y })
+}
+
+// Moves just the corners that are at this x, by this many steps.
+pub fn nudged(points: [Point], x: Int, steps: Int) -> List<Point> {
+  points.map(point => Point { ..point, x: point.x + if point.x == at(x, 0).x { steps } else { 0 } })
+}
+
+// Returns the points as they're written in a site's file.
+pub fn written(points: [Point]) -> Text {
+  "{points.map(point => [F64(point.x) / 1000.0, F64(point.y) / 1000.0])}"
 }

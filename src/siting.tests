@@ -3,7 +3,7 @@ import ./keeping { Request }
 import ./layout
 import ./plan { BlockPlan, Plan }
 import ./samples { block, box_in, cottage_corners, ditch, pond, site_of }
-import ./shapes { rectangle, ring, rotated }
+import ./shapes { as_corners, rectangle, ring, rotated }
 import ./site { Rules, Setbacks, Strip }
 import ./upsizing
 
@@ -122,8 +122,7 @@ fn has_room_to_spare(given: Site, walls: [Int; 4], degrees: Int) -> Bool {
   }
 
   at = [(0, 1), (2, 1), (2, 3), (0, 3)].map(((x, y)) => Point { x: walls[x], y: walls[y] })
-  turned = rotated(at, degrees)
-  house = House { kind: 0, corners: [turned[0], turned[1], turned[2], turned[3]] }
+  house = House { kind: 0, corners: as_corners(rotated(at, degrees)) }
   lot = Lot { parcel: Parcel.whole(given.blocks[0]), street: 0, house }
   zoning.find_breach(strict, given.blocks[0], lot) is none
 }

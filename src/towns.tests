@@ -152,5 +152,5 @@ fn strip(edit rng: Rng, center: Point) -> Text {
 }
 
 fn pairs(points: [Point], center: Point) -> Text {
-  "{points.map(point => [F64(center.x + point.x) / 1000.0, F64(center.y + point.y) / 1000.0])}"
+  shapes.written(shapes.shifted(points, center.x, center.y))
 }

@@ -10,12 +10,11 @@ import ./shapes { rectangle }
 import ./site { Block }
 import ./survey
 import ./towns
-import ./geometry
 
 // Each block is one lot of this width. Forty needs 50, Fifty needs 60, and Sixty needs 70.
 fn lots_of(widths: [Int], fifties: Int? = none, sixties: Int? = none) -> Site {
   blocks = List.filled_by(widths.size, i => {
-    outline = rectangle(widths[i], 120).map(at => geometry.Point { ..at, x: at.x + i * 200_000 })
+    outline = shapes.shifted(rectangle(widths[i], 120), i * 200_000, 0)
     Block { ..samples.block(outline, [1, 2, 3]), name: "{i}" }
   })
 

@@ -1,5 +1,5 @@
 import ./samples { box_in, cottage_corners, ditch, parcel_in, pond, site_of }
-import ./shapes { arc, at, rectangle, rotated }
+import ./shapes { arc, as_corners, at, in_steps, rectangle, rotated, shifted }
 
 fn town() -> Site { site_of(rectangle(100, 50)) }
 
@@ -108,8 +108,7 @@ test "a lot line is a rear line up to 45 degrees from facing the frontage" {
 test "a house faces its street to within 45 degrees" {
   (degrees, breach) = each((44, none), (46, some(Breach.wrong_house)))
   turned = rotated(cottage_corners(-4, -5), each(degrees, -degrees))
-  moved = turned.map(corner => Point { x: corner.x + 35_000, y: corner.y + 15_000 })
-  corners = [moved[0], moved[1], moved[2], moved[3]]
+  corners = as_corners(shifted(turned, 35_000, 15_000))
   expect judge_house(House { kind: 0, corners }) == breach
 }
 
@@ -156,7 +155,7 @@ test "a neck needs a quarter of the minimum frontage, on a corner lot too" {
 
 // The lot is all of a block, whose first edges are on a street. Its corners are in grid steps.
 fn site_in_steps(corners: [(Int, Int)], street_edges: Int = 1) -> Site {
-  outline = corners.map(((x, y)) => Point { x, y })
+  outline = in_steps(corners)
   site_of(outline, List.filled_by(outline.size - street_edges, i => street_edges + i))
 }
 
