@@ -2,28 +2,11 @@ import random
 import ./input
 import ./layout
 import ./plan { Reason }
-import ./report { LotEntry, Report }
-import ./samples { suburb }
+import ./plans { expect_given_back, faults_of, planned, requests_for, some_lots, surveyed }
+import ./report { Report }
+import ./samples { request, suburb, with_house, with_tracts }
 import ./shapes { as_corners, at, box, in_steps, nudged, rectangle, ring, rotated, shifted }
-import ./survey
 import ./towns
-
-fn with_tracts(take given: Site, tracts: [(Str, List<Point>)]) -> Site {
-  given.blocks[0].tracts = tracts.map(((name, outline)) => Tract { name, outline })
-  given
-}
-
-fn surveyed(drawn: Site, requests: [Request] = []) -> Report {
-  given = fix(drawn, requests)
-  printed = Report(given, layout.subdivide(given))
-  survey.inspect(given, printed)
-  printed
-}
-
-fn faults_of(drawn: Site, requests: [Request] = []) -> List<Text> {
-  _ = fix(drawn, requests) catch faults { return faults.lines() }
-  []
-}
 
 test "a block with a park gets as many homes as one with that notch" {
   notched =
@@ -111,16 +94,6 @@ test "every faulty tract gets one line" {
     "tract Island has no access, since it shares no stretch of its block's outline, and overlaps tract Stray",
     "tract Dot needs an outline of 3 or more points that doesn't touch or cross itself",
   ]
-}
-
-fn request(id: Str, outline: [Point]) -> Request {
-  Request { id, block: "A", house: "Forty", outline }
-}
-
-// A house that's 5 from this left line, and as near the street as it may be.
-fn with_house(take lot: Request, left: Int) -> Request {
-  lot.footprint = as_corners(box(left + 5, 25, left + 45, 80))
-  lot
 }
 
 fn kept_outlines(given: Site, requests: [Request]) -> List<List<Point>> {
@@ -215,25 +188,6 @@ test "a lot isn't moved if that would swing its line over its neighbor" {
   expect kept_outlines(given, [request("1", first), request("2", second)]) == [first, second]
 }
 
-// The lots go through the printed JSON, as they do for a user.
-fn requests_for(printed: Report, lots: [LotEntry]) -> List<Request> {
-  input.read_kept(Report { ..copy printed, lots: copy lots }.json())
-}
-
-fn some_lots(edit rng: random.Rng, printed: Report) -> List<LotEntry> {
-  chance = [0.2, 0.5, 0.9, 1.0][rng.below(4)]
-  var lots = printed.lots.filter(_ => rng.chance(chance))
-  rng.shuffle(edit lots)
-  lots
-}
-
-fn expect_given_back(given: Site, kept: [LotEntry], printed: Report) {
-  for block in given.blocks {
-    wanted = kept.filter(lot => lot.block == block.name)
-    expect printed.lots.filter(lot => lot.block == block.name).first_items(wanted.size) == wanted
-  }
-}
-
 // Some lots of the site's own plan become tracts, so that they have every shape that a lot can.
 fn with_random_tracts(edit rng: random.Rng, take given: Site) -> Site {
   plain = layout.subdivide(given)
@@ -274,7 +228,7 @@ test "a printed lot with no footprint, going either way around, keeps its land" 
   set_time_limit(300s)
   var rng = random.new(seed)
   given = input.read_site(towns.random_file(shape, seed))
-  printed = Report(given, layout.subdivide(given))
+  printed = planned(given)
   var requests = requests_for(printed, some_lots(edit rng, printed))
   for edit lot in requests {
     lot.footprint = none
@@ -296,7 +250,7 @@ test "a lot behind the tip of a tapering tract doesn't gain its street" {
   given = with_tracts(suburb(rectangle(300, 120), [1, 2, 3]), [("Verge", verge)])
   behind = Point { x: 110_000, y: verge[2].y / 20 }
   lot = with_house(request("1", [at(50, 0), at(100, 0), behind, at(110, 120), at(50, 120)]), 50)
-  printed = first_lot(given, lot)
+  printed = planned(given, [lot]).lots[0]
   expect printed.frontage == 50.0 and printed.outline[2].1.units == behind.y
 }
 
@@ -307,10 +261,8 @@ test "gaps between kept lots that meet at a narrow waist each get a lot" {
   expect printed.homes == 6
 }
 
-const meadow: [u8] = embed "../examples/meadow.json"
-
 test "one more ditch in the example leaves the lots that are kept alone" {
-  var given = input.read_site(meadow)
+  var given = samples.meadow()
   printed = surveyed(given)
   kept = printed.lots.filter(lot => lot.block != "B")
   given.strips.push(samples.ditch([(250, -5), (255, 50)], 4))
@@ -321,13 +273,8 @@ test "one more ditch in the example leaves the lots that are kept alone" {
 
 test "a kept lot may pass over the block's own points, and is printed without them" {
   given = suburb(ring([(0, 0), (30, 0), (200, 0), (200, 120), (20, 120), (0, 120)]), [2, 3, 4, 5])
-  lot = first_lot(given, request("1", box(0, 0, 60, 120)))
+  lot = planned(given, [request("1", box(0, 0, 60, 120))]).lots[0]
   expect lot.frontage == 60.0 and lot.outline.size == 4 and lot.area == 7200.0
-}
-
-fn first_lot(drawn: Site, lot: Request) -> LotEntry {
-  given = fix(drawn, [copy lot])
-  Report(given, layout.subdivide(given)).lots[0]
 }
 
 test "a kept lot doesn't gain the scrap beside it" {
@@ -369,8 +316,8 @@ test "a line that a cluster of corners bends by 0.008 still counts as along its 
   var drawn = samples.site_of(outline)
   drawn.houses = [samples.house("Forty", 2, 2, 1)]
   drawn.rules.min_area = 200_000_000
-  given = fix(drawn, [request("1", first), request("2", second)])
-  expect Report(given, layout.subdivide(given)).lots[..2].map(lot => copy lot.id) == ["1", "2"]
+  printed = planned(drawn, [request("1", first), request("2", second)])
+  expect printed.lots[..2].map(lot => copy lot.id) == ["1", "2"]
 }
 
 // From a hairline to a little more than a quarter of the suburb's minimum frontage.
@@ -434,12 +381,6 @@ test "every lot near a corner has the corner minimum, whatever lies between" (se
   var given = suburb(rotated(rectangle(rng.between(50, 250), 130), degrees), [1, 2])
   given.rules.min_corner_frontage = 1000 * rng.between(60, 100)
   _ = surveyed(with_tracts(given, [("Between", rotated(tract, degrees))]))
-}
-
-// The survey can't tell which of two lines is on the street if both are within a step of it.
-fn planned(drawn: Site, requests: [Request]) -> Report {
-  given = fix(drawn, requests)
-  Report(given, layout.subdivide(given))
 }
 
 fn expect_each_to_come_back(given: Site, printed: Report) {

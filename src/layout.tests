@@ -1,13 +1,10 @@
 import math { pi }
 import ./input
-import ./report { Report }
+import ./plans { planned, surveyed }
 import ./samples { block, cottage, ditch, house, pond, site_of }
 import ./shapes { at, box, rectangle, shifted }
 import ./site { Strip }
-import ./survey
 import ./towns
-
-const meadow: [u8] = embed "../examples/meadow.json"
 
 fn reasons(proposed: Plan) -> List<Reason> {
   proposed.blocks.flat_map(done => done.leftovers.map(leftover => leftover.reason))
@@ -145,22 +142,18 @@ test "a type with no share isn't put on a lot that holds a wanted one" {
 }
 
 test "the example site passes a survey, and comes close to its mix" {
-  given = input.read_site(meadow)
-  printed = Report(given, subdivide(given))
-  survey.inspect(given, printed)
+  printed = surveyed(samples.meadow())
   expect printed.homes >= 143
   expect printed.mix.all(entry => (entry.percent - entry.wanted_percent).abs() <= 3.0)
 }
 
 test "every house inside a loop road can be reached from its frontage" {
-  given = samples.loop_road(120, 18)
-  survey.inspect(given, Report(given, subdivide(given)))
+  _ = surveyed(samples.loop_road(120, 18))
 }
 
 test "any site's plan passes a survey" (shape: towns.Shape, seed: u32) {
   set_time_limit(120s)
-  given = input.read_site(towns.random_file(shape, seed))
-  survey.inspect(given, Report(given, subdivide(given)))
+  _ = surveyed(input.read_site(towns.random_file(shape, seed)))
 }
 
 test "no land is left to a last resort if it holds a house that's more wanted" (
@@ -214,7 +207,7 @@ test "the drawn sites have plenty to survey" {
   set_time_limit(120s)
   reports = List.filled_by(3 * towns.Shape.all.size, i => {
     given = input.read_site(towns.random_file(towns.Shape.all[i % towns.Shape.all.size], u32(i)))
-    Report(given, subdivide(given))
+    planned(given)
   })
 
   expect reports.sum(printed => printed.homes) >= 150
@@ -261,30 +254,24 @@ test "where a row of houses fits between the ditches, the block has that many" (
   expect subdivide(given).lot_count() >= 10
 }
 
-fn surveyed_homes(given: Site) -> Int {
-  printed = Report(given, subdivide(given))
-  survey.inspect(given, printed)
-  printed.homes
-}
-
 test "a loop road gets both its rows, in any number of steps" {
-  expect surveyed_homes(samples.loop_road(120, each(6..=36))) >= 23
+  expect surveyed(samples.loop_road(120, each(6..=36))).homes >= 23
 }
 
 test "a loop road that's exactly two lots deep gets both its rows" {
-  expect surveyed_homes(samples.loop_road(100, each(6, 12, 24))) >= 18
+  expect surveyed(samples.loop_road(100, each(6, 12, 24))).homes >= 18
 }
 
 test "a round block whose bends are corners gets a row on every side" {
-  expect surveyed_homes(samples.round_block(400, each(6..=8))) >= 30
+  expect surveyed(samples.round_block(400, each(6..=8))).homes >= 30
 }
 
 test "a round block gets lots all the way around" {
-  expect surveyed_homes(samples.round_block(each(240, 210), 12)) >= 14
+  expect surveyed(samples.round_block(each(240, 210), 12)).homes >= 14
 }
 
 test "a teardrop isn't left as one lot" {
-  expect surveyed_homes(samples.teardrop(100, each(6..=36))) >= 6
+  expect surveyed(samples.teardrop(100, each(6..=36))).homes >= 6
 }
 
 type Radius = Int where 105 <= it <= 260
@@ -299,7 +286,7 @@ test "any loop road holds a row along each straight side" (
 ) {
   set_time_limit(120s)
   lot_width = max(50, 6000.ceil_div(radius))
-  expect surveyed_homes(samples.loop_road(radius, steps, length, degrees))
+  expect surveyed(samples.loop_road(radius, steps, length, degrees)).homes
     >= 2 * (length / lot_width) - 1
 }
 
@@ -311,7 +298,7 @@ fn expect_most_of_a_ring(radius: Int, steps: Int, degrees: Int) {
   // Back walls are 80 from the street, and each takes 50 with its side setbacks.
   to_street = F64(radius) * (pi / F64(steps)).cos()
   full_ring = (2.0 * pi * (to_street - 80.0) / 50.0).floor().to_int() else panic("it's finite")
-  expect surveyed_homes(samples.round_block(radius, steps, degrees)) >= full_ring * 4 / 5
+  expect surveyed(samples.round_block(radius, steps, degrees)).homes >= full_ring * 4 / 5
 }
 
 test "any round block holds most of a ring of houses" (
@@ -334,15 +321,13 @@ test "a teardrop holds about as many homes however it's drawn" (
   degrees: u8,
 ) {
   set_time_limit(120s)
-  one = surveyed_homes(samples.teardrop(radius, steps))
-  other = surveyed_homes(samples.teardrop(radius, other_steps, degrees))
+  one = surveyed(samples.teardrop(radius, steps)).homes
+  other = surveyed(samples.teardrop(radius, other_steps, degrees)).homes
   expect (one - other).abs() <= 3
 }
 
 test "two lots may share a corner" {
-  given = input.read_site(meadow)
-  expect Report(given, subdivide(given)).lots
-      .count(lot => lot.id is "G-9" | "G-10" and lot.is_corner)
+  expect planned(samples.meadow()).lots.count(lot => lot.id is "G-9" | "G-10" and lot.is_corner)
     == 2
 }
 

@@ -1,7 +1,7 @@
 import vectors { vec2 }
 import ./audit
 import ./cutting { Spot }
-import ./samples { block }
+import ./samples { block, square_cut }
 import ./shapes { at, rectangle, ring, rotated }
 
 fn is_covered(within: Block, drawn: Plat) -> Bool {
@@ -9,9 +9,7 @@ fn is_covered(within: Block, drawn: Plat) -> Bool {
 }
 
 fn cut_from(within: Block, land: Parcel, position: Int, x: Int, y: Int) -> Cut {
-  from = cutting.spot_near(within, land, position, at(x, y).vector())
-  cutting.cut_across(within, land, from, geometry.left_of(land.line(position).direction()))
-    else panic("the cut goes inward")
+  square_cut(within, land, position, at(x, y).vector()) else panic("the cut goes inward")
 }
 
 test "a cut pins the neighbor that it ends on, and its parts join up again" {

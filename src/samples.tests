@@ -1,8 +1,11 @@
 // Sites for the tests, in meters unless they say otherwise.
+import ./cutting { Cut }
 import ./geometry { Point }
+import ./input
+import ./keeping { Request }
 import ./parcel { Parcel, Pin }
-import ./shapes { at, ring }
-import ./site { Block, HouseType, Rules, Setbacks, Site, Strip }
+import ./shapes { as_corners, at, box, ring }
+import ./site { Block, HouseType, Rules, Setbacks, Site, Strip, Tract }
 import ./streets
 
 pub const rules = Rules {
@@ -64,6 +67,26 @@ pub fn teardrop(radius: Int, steps: Int, degrees: Int = 0) -> Site {
   suburb(shapes.rotated([at(-700, 0)] + shapes.stepped_arc(radius, -110, 110, steps), degrees))
 }
 
+const meadow_file: [u8] = embed "../examples/meadow.json"
+
+pub fn meadow() -> Site { input.read_site(meadow_file) }
+
+pub fn with_tracts(take given: Site, tracts: [(Str, List<Point>)]) -> Site {
+  given.blocks[0].tracts = tracts.map(((name, outline)) => Tract { name, outline })
+  given
+}
+
+// A kept lot for the suburb's block.
+pub fn request(id: Str, outline: [Point]) -> Request {
+  Request { id, block: "A", house: "Forty", outline }
+}
+
+// A house that's 5 from this left line, and as near the street as it may be.
+pub fn with_house(take lot: Request, left: Int) -> Request {
+  lot.footprint = as_corners(box(left + 5, 25, left + 45, 80))
+  lot
+}
+
 pub fn ditch(points: [(Int, Int)], width: Int) -> Strip {
   Strip { points: ring(points), is_outline: false, width: width * 1000 }
 }
@@ -88,5 +111,11 @@ pub fn box_in(within: Block, left: Int, bottom: Int, right: Int, top: Int) -> Pa
 }
 
 pub fn cottage_corners(left: Int, front: Int) -> [Point; 4] {
-  shapes.as_corners(shapes.box(left, front, left + 8, front + 10))
+  as_corners(box(left, front, left + 8, front + 10))
+}
+
+// Returns the cut that's square to the land's line at `position`, and starts nearest to the place.
+pub fn square_cut(within: Block, land: Parcel, position: Int, place: geometry.Vector) -> Cut? {
+  from = cutting.spot_near(within, land, position, place)
+  cutting.cut_across(within, land, from, geometry.left_of(land.line(position).direction()))
 }

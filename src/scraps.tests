@@ -1,13 +1,11 @@
 import random
-import ./samples { site_of }
+import ./samples { site_of, square_cut }
 import ./shapes { at, rectangle, ring }
 
 // Cuts a piece from a place on one of its lines, square to that line.
 fn cut(edit drawn: Plat, block: Block, index: Int, position: Int, x: Int, y: Int) {
   land = copy drawn.pieces[index].parcel
-  from = cutting.spot_near(block, land, position, at(x, y).vector())
-  inward = geometry.left_of(land.line(position).direction())
-  line = cutting.cut_across(block, land, from, inward) else panic("the cut goes inward")
+  line = square_cut(block, land, position, at(x, y).vector()) else panic("the cut goes inward")
   expect drawn.split(index, line) is not none
 }
 
@@ -99,10 +97,8 @@ fn shattered(block: Block, edit rng: random.Rng) -> Plat {
     index = rng.below(drawn.pieces.size)
     land = copy drawn.pieces[index].parcel
     position = rng.below(land.size())
-    line = land.line(position)
-    from =
-      cutting.spot_near(block, land, position, line.from.vector() + line.vector() * rng.float())
-    across = cutting.cut_across(block, land, from, geometry.left_of(line.direction())) else continue
+    place = land.line(position).place_at(rng.float())
+    across = square_cut(block, land, position, place) else continue
     _ = drawn.split(index, across)
   }
 

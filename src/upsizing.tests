@@ -4,6 +4,7 @@ import ./input
 import ./keeping { Request }
 import ./layout
 import ./plan { Reason }
+import ./plans { planned, requests_for }
 import ./report { LotEntry, Report }
 import ./samples { house }
 import ./shapes { rectangle }
@@ -80,12 +81,9 @@ test "a house doesn't turn to the other street to make room for a larger one" {
   expect siting.make_lot(given, given.blocks[0], lot.parcel, 1, 1) is not none
 }
 
-const meadow: [u8] = embed "../examples/meadow.json"
-
 test "the example's two large lots with a Cottage get a Family" {
-  given = input.read_site(meadow)
   for (should_upsize, name) in [(false, "Cottage"), (true, "Family")] {
-    printed = Report(given, layout.subdivide(given, should_upsize))
+    printed = planned(samples.meadow(), [], should_upsize)
     expect printed.lots.count(lot => lot.id is "B-6" | "D-17" and lot.house == name) == 2
   }
 }
@@ -106,21 +104,16 @@ fn with_more_types(edit rng: random.Rng, file: Str) -> Site {
   given
 }
 
-// The lots go through the printed JSON, as they do for a user.
-fn keeping(drawn: Site, printed: Report, lots: [LotEntry]) -> Site {
-  fixing.fix(drawn, input.read_kept(Report { ..copy printed, lots: copy lots }.json()))
-}
-
 // Half of these sites have kept lots.
 fn random_site(shape: towns.Shape, seed: u32) -> Site {
   var rng = random.new(seed)
   drawn = with_more_types(edit rng, towns.random_file(shape, seed))
   if rng.chance(0.5) { return drawn }
-  printed = Report(drawn, layout.subdivide(drawn))
-  keeping(drawn, printed, printed.lots.filter(_ => rng.chance(0.3)))
+  printed = planned(drawn)
+  fixing.fix(drawn, requests_for(printed, printed.lots.filter(_ => rng.chance(0.3))))
 }
 
-// A slow model, from the words of the ticket and NOTES.md. It changes the first lot that could do
+// A slow model, from the words of README.md. It changes the first lot that could do
 // better, and then starts again from the top.
 fn by_hand(given: Site, plain: Plan) -> Plan {
   var changed = copy plain
@@ -190,10 +183,9 @@ test "any of an upsized plan's lots come back exactly, with the option or withou
   set_time_limit(300s)
   var rng = random.new(seed)
   drawn = with_more_types(edit rng, towns.random_file(shape, seed))
-  printed = Report(drawn, layout.subdivide(drawn, true))
+  printed = planned(drawn, should_upsize: true)
   kept = printed.lots.filter(_ => rng.chance(0.7))
-  given = keeping(drawn, printed, kept)
-  again = Report(given, layout.subdivide(given, should_upsize))
+  again = planned(drawn, requests_for(printed, kept), should_upsize)
   expect kept.all(lot => again.lots.has(lot))
 }
 
