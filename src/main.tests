@@ -1,21 +1,20 @@
 // These tests run the real main on a simulated machine.
 import json
 import server/scenarios { CommandResult, run_command, start_command }
+import ./command/files {
+  Rules, Setbacks, block_a, cottage, family, fifty, forty, house, meadow_rules, plain_house,
+  plain_rules, run_keeping, short_frontage, site_file, sixty, suburb_rules, villa,
+}
 import ./survey
 
-const lane = """
-  \{
-    "rules": \{"min_area": 250, "min_frontage": 10, "setbacks": \{"front": 5, "side": 1, "rear": 6}},
-    "houses": [
-      \{"name": "Ash", "width": 8, "depth": 10, "share": 3, "cap": 2},
-      \{"name": "Oak", "width": 12, "depth": 10, "share": 1, "cap": 1}
-    ],
-    "blocks": [\{"name": "A", "outline": [[0, 0], [80, 0], [80, 25], [0, 25]], "not_street": [1, 2]}]
-  }
-  """
+fn lane(depth: Int = 25, not_street: [Int] = [1, 2], second_house: Str = "Oak") -> Text {
+  houses = [house("Ash", 8.0, 10, 3, cap: 2), house(second_house, 12.0, 10, 1, cap: 1)]
+  block = block_a("[[0, 0], [80, 0], [80, {depth}], [0, {depth}]]", not_street)
+  site_file(Rules { ..plain_rules, min_area: 250 }, houses, block)
+}
 
 fn with_tool(scene: fn()) {
-  scenarios.run(main, autostart: false, files: [("lane", lane)], scene)
+  scenarios.run(main, autostart: false, files: [("lane", lane())], scene)
 }
 
 test "the plan is printed as tables" with scenarios {
@@ -37,12 +36,12 @@ test "the plan is printed as tables" with scenarios {
     """
   with_tool(() => {
     expect run_command("lane") == CommandResult { stdout: expected }
-    expect run_command("-", input: lane) == CommandResult { stdout: expected }
+    expect run_command("-", input: lane()) == CommandResult { stdout: expected }
   })
 }
 
 test "the JSON reads back as the report" with scenarios {
-  given = input.read_site(lane)
+  given = input.read_site(lane())
   with_tool(() => {
     printed = run_command("lane --format json").stdout
     expect json.decode_strict<Report>(printed) == Report(given, layout.subdivide(given))
@@ -54,7 +53,7 @@ test "the JSON reads back as the report" with scenarios {
 
 test "the picture has each parcel and house, and escapes names" with scenarios {
   with_tool(() => {
-    picture = run_command("- -f svg", input: lane.replace("Oak", "<Oak>")).stdout
+    picture = run_command("- -f svg", input: lane(second_house: "<Oak>")).stdout
     expect picture.starts_with("<svg ") and picture.ends_with("</svg>\n")
     expect picture.count("<polygon") == 3 + 3 + 1 + 1  // lots, houses, the leftover and the block
     expect picture.contains("&lt;Oak&gt;: 1 (33.3%, wanted 25.0%)")
@@ -63,7 +62,7 @@ test "the picture has each parcel and house, and escapes names" with scenarios {
 
 test "a site where nothing fits is an answer, and not an error" with scenarios {
   with_tool(() => {
-    run = run_command("-", input: lane.replace("25]", "12]"))
+    run = run_command("-", input: lane(depth: 12))
     expect run.exit_code == 0 and run.stdout.contains("no house fits")
     expect run.stdout.ends_with("0 homes. Lots cover 0.00, and 960.00 is left over.\n")
   })
@@ -71,7 +70,7 @@ test "a site where nothing fits is an answer, and not an error" with scenarios {
 
 test "each mistake has its exit code" with scenarios {
   with_tool(() => {
-    expect run_command("-", input: lane.replace("[1, 2]", "[7]"))
+    expect run_command("-", input: lane(not_street: [7]))
       == CommandResult { exit_code: 1, stderr: "lots: block A has no edge 7\n" }
     expect run_command("x")
       == CommandResult { exit_code: 2, stderr: "lots: \"x\": no such file or folder\n" }
@@ -88,21 +87,11 @@ test "a reader that goes away ends the tool with 141" with scenarios {
   })
 }
 
-const cottage_rules = """
-  "rules": \{"min_area": 280, "min_frontage": 10, "setbacks": \{"front": 5, "side": 1, "rear": 6}},
-  "houses": [\{"name": "Cottage", "width": 8, "depth": 10, "share": 1}]
-  """
-
-// `fields` is all of the site's file but its one block.
-fn run_on_block(fields: Str, outline: Str, not_street: [Int]) -> CommandResult {
-  block = "\{\"name\": \"A\", \"outline\": {outline}, \"not_street\": {not_street}}"
-  run_command("-", input: "\{{fields}, \"blocks\": [{block}]}")
-}
-
 test "a strip counts toward a lot's area" with scenarios {
-  fields = cottage_rules + `, "drainage": [{"outline": [[0, 20], [10, 20], [10, 28], [0, 28]]}]`
+  strip = `{"outline": [[0, 20], [10, 20], [10, 28], [0, 28]]}`
   outline = "[[0, 0], [10, 0], [10, 28], [0, 28]]"
-  expected = """
+  site = site_file(plain_rules, [plain_house], block_a(outline, [1, 2, 3]), strip)
+  stdout = """
     Lot  House    Corner  Frontage    Area  Outline
     A-1  Cottage            10.000  280.00  0,0 10,0 10,28 0,28
 
@@ -113,13 +102,14 @@ test "a strip counts toward a lot's area" with scenarios {
 
     """
   with_tool(() => {
-    expect run_on_block(fields, outline, [1, 2, 3]) == CommandResult { stdout: expected }
+    expect run_command("-", input: site) == CommandResult { stdout }
   })
 }
 
 test "frontage is measured at the street line" with scenarios {
   outline = "[[0, 0], [9, 0], [19, 30], [-10, 30]]"
-  expected = """
+  site = site_file(plain_rules, [plain_house], block_a(outline, [1, 2, 3]))
+  stdout = """
     Leftover in  Reason           Area  Outline
     A            no house fits  570.00  0,0 9,0 19,30 -10,30
 
@@ -130,17 +120,15 @@ test "frontage is measured at the street line" with scenarios {
 
     """
   with_tool(() => {
-    expect run_on_block(cottage_rules, outline, [1, 2, 3]) == CommandResult { stdout: expected }
+    expect run_command("-", input: site) == CommandResult { stdout }
   })
 }
 
 test "a wedge has no rear setback" with scenarios {
-  fields = """
-    "rules": \{"min_area": 0, "min_frontage": 10, "setbacks": \{"front": 2, "side": 1, "rear": 20}},
-    "houses": [\{"name": "Cottage", "width": 8, "depth": 10, "share": 1}]
-    """
+  rules = Rules { ..plain_rules, min_area: 0, setbacks: Setbacks { front: 2, side: 1.0, rear: 20 } }
   outline = "[[0, 0], [20, 0], [10, 26]]"
-  expected = """
+  site = site_file(rules, [plain_house], block_a(outline, [1, 2]))
+  stdout = """
     Lot  House    Corner  Frontage    Area  Outline
     A-1  Cottage            20.000  260.00  0,0 20,0 10,26
 
@@ -151,13 +139,14 @@ test "a wedge has no rear setback" with scenarios {
 
     """
   with_tool(() => {
-    expect run_on_block(fields, outline, [1, 2]) == CommandResult { stdout: expected }
+    expect run_command("-", input: site) == CommandResult { stdout }
   })
 }
 
 test "land that only holds a house behind a neck is left over" with scenarios {
   outline = "[[0, 0], [12, 0], [12, 4], [2.499, 4], [2.499, 8], [12, 8], [12, 32], [0, 32]]"
-  expected = """
+  site = site_file(plain_rules, [plain_house], block_a(outline, [1, 2, 3, 4, 5, 6, 7]))
+  stdout = """
     Leftover in  Reason           Area  Outline
     A            no house fits  345.99  0,0 12,0 12,4 2.499,4 2.499,8 12,8 12,32 0,32
 
@@ -168,14 +157,14 @@ test "land that only holds a house behind a neck is left over" with scenarios {
 
     """
   with_tool(() => {
-    expect run_on_block(cottage_rules, outline, [1, 2, 3, 4, 5, 6, 7])
-      == CommandResult { stdout: expected }
+    expect run_command("-", input: site) == CommandResult { stdout }
   })
 }
 
 test "a neck may be exactly a quarter of the minimum frontage" with scenarios {
   outline = "[[0, 0], [12, 0], [12, 4], [2.5, 4], [2.5, 8], [12, 8], [12, 32], [0, 32]]"
-  expected = """
+  site = site_file(plain_rules, [plain_house], block_a(outline, [1, 2, 3, 4, 5, 6, 7]))
+  stdout = """
     Lot  House    Corner  Frontage    Area  Outline
     A-1  Cottage            12.000  346.00  0,0 12,0 12,4 2.5,4 2.5,8 12,8 12,32 0,32
 
@@ -186,14 +175,14 @@ test "a neck may be exactly a quarter of the minimum frontage" with scenarios {
 
     """
   with_tool(() => {
-    expect run_on_block(cottage_rules, outline, [1, 2, 3, 4, 5, 6, 7])
-      == CommandResult { stdout: expected }
+    expect run_command("-", input: site) == CommandResult { stdout }
   })
 }
 
 test "a neck may be behind the house" with scenarios {
   outline = "[[0, 0], [12, 0], [12, 22], [1, 22], [1, 24], [12, 24], [12, 27], [0, 27]]"
-  expected = """
+  site = site_file(plain_rules, [plain_house], block_a(outline, [1, 2, 3, 4, 5, 6, 7]))
+  stdout = """
     Lot  House    Corner  Frontage    Area  Outline
     A-1  Cottage            12.000  302.00  0,0 12,0 12,22 1,22 1,24 12,24 12,27 0,27
 
@@ -204,20 +193,14 @@ test "a neck may be behind the house" with scenarios {
 
     """
   with_tool(() => {
-    expect run_on_block(cottage_rules, outline, [1, 2, 3, 4, 5, 6, 7])
-      == CommandResult { stdout: expected }
+    expect run_command("-", input: site) == CommandResult { stdout }
   })
 }
 
-const capped_rules = """
-  "rules": \{"min_area": 6000, "min_frontage": 50,
-    "setbacks": \{"front": 25, "side": 5, "rear": 20, "street_side": 15}},
-  "houses": [\{"name": "Forty", "width": 40, "depth": 55, "share": 1, "cap": 0}]
-  """
-
 test "a cap is the reason if it keeps just a part of the land empty" with scenarios {
   outline = "[[0, 0], [300, 0], [500, -150], [700, -400], [710, -390], [300, 110], [0, 110]]"
-  expected = """
+  site = site_file(suburb_rules, [forty(cap: 0)], block_a(outline, [3, 4, 5, 6]))
+  stdout = """
     Leftover in  Reason            Area  Outline
     A            caps reached  49550.00  0,0 300,0 500,-150 700,-400 710,-390 300,110 0,110
 
@@ -228,13 +211,14 @@ test "a cap is the reason if it keeps just a part of the land empty" with scenar
 
     """
   with_tool(() => {
-    expect run_on_block(capped_rules, outline, [3, 4, 5, 6]) == CommandResult { stdout: expected }
+    expect run_command("-", input: site) == CommandResult { stdout }
   })
 }
 
 test "a cap isn't the reason if no part of the land holds a house" with scenarios {
   outline = "[[0, 0], [300, 0], [500, -150], [510, -135], [300, 70], [0, 70]]"
-  expected = """
+  site = site_file(suburb_rules, [forty(cap: 0)], block_a(outline, [2, 3, 4, 5]))
+  stdout = """
     Leftover in  Reason             Area  Outline
     A            no house fits  30600.00  0,0 300,0 500,-150 510,-135 300,70 0,70
 
@@ -245,18 +229,9 @@ test "a cap isn't the reason if no part of the land holds a house" with scenario
 
     """
   with_tool(() => {
-    expect run_on_block(capped_rules, outline, [2, 3, 4, 5]) == CommandResult { stdout: expected }
+    expect run_command("-", input: site) == CommandResult { stdout }
   })
 }
-
-// The rules and the house of the ticket's cases for tracts and kept lots.
-const forty = """
-  "rules": \{"min_area": 6000, "min_frontage": 50,
-    "setbacks": \{"front": 25, "side": 5, "rear": 20, "street_side": 15}},
-  "houses": [\{"name": "Forty", "width": 40, "depth": 55, "share": 1}]
-  """
-
-fn site_file(fields: Str, blocks: Str) -> Text { "\{{fields}, \"blocks\": [{blocks}]}" }
 
 test "a tract is listed as it was given, and isn't leftover land" with scenarios {
   block = `
@@ -277,7 +252,8 @@ test "a tract is listed as it was given, and isn't leftover land" with scenarios
 
     """
   with_tool(() => {
-    expect run_command("-", input: site_file(forty, block)) == CommandResult { stdout: expected }
+    expect run_command("-", input: site_file(suburb_rules, [forty()], block))
+      == CommandResult { stdout: expected }
   })
 }
 
@@ -288,21 +264,9 @@ test "a tract that only touches the outline at a point is refused" with scenario
     `
   stderr = "lots: tract Pond has no access, since it shares no stretch of its block's outline\n"
   with_tool(() => {
-    expect run_command("-", input: site_file(forty, block))
+    expect run_command("-", input: site_file(suburb_rules, [forty()], block))
       == CommandResult { exit_code: 1, stderr }
   })
-}
-
-fn capped(fields: Str) -> Text { fields.replace(`"share": 1`, `"share": 1, "cap": 1`) }
-
-fn with_fifty(fields: Str) -> Text {
-  fields.replace("}]", `}, {"name": "Fifty", "width": 50, "depth": 60, "share": 1}]`)
-}
-
-// `rest` is what the plan has besides its lots.
-fn run_keeping(site: Str, lots: Str, options: Str = "", rest: Str = "") -> CommandResult {
-  scenarios.write_file("kept.json", "\{\"lots\": [{lots}]{rest}}")
-  run_command("- --keep kept.json{options}", input: site)
 }
 
 test "kept lots are listed first, with their own ids and points, in the order given"
@@ -334,7 +298,7 @@ test "kept lots are listed first, with their own ids and points, in the order gi
 
     """
   with_tool(() => {
-    expect run_keeping(site_file(forty, blocks), lots) == CommandResult { stdout }
+    expect run_keeping(site_file(suburb_rules, [forty()], blocks), lots) == CommandResult { stdout }
   })
 }
 
@@ -352,7 +316,7 @@ test "a kept house stays where it's drawn, and the rest of a printed plan is ign
     "is_corner": true, "frontage": 50, "area": 6000,
     "footprint": [[12, 40], [52, 40], [52, 95], [12, 95]]}
     `
-  fields = forty + `, "drainage": [{"outline": [[10, 130], [70, 130], [70, 190], [10, 190]]}]`
+  strip = `{"outline": [[10, 130], [70, 130], [70, 190], [10, 190]]}`
   rest = `, "leftovers": [], "mix": [], "homes": 9, "lot_area": 1, "leftover_area": 2`
   stdout = `
     {
@@ -374,8 +338,12 @@ test "a kept house stays where it's drawn, and the rest of a printed plan is ign
 
     `
   with_tool(() => {
-    expect run_keeping(site_file(fields, blocks), lots, " --format json", rest)
-      == CommandResult { stdout }
+    expect run_keeping(
+      site_file(suburb_rules, [forty()], blocks, strip),
+      lots,
+      " --format json",
+      rest,
+    ) == CommandResult { stdout }
   })
 }
 
@@ -403,7 +371,8 @@ test "a kept house counts toward its cap before an earlier block gets any" with 
 
     """
   with_tool(() => {
-    expect run_keeping(site_file(capped(forty), blocks), lots) == CommandResult { stdout }
+    expect run_keeping(site_file(suburb_rules, [forty(cap: 1)], blocks), lots)
+      == CommandResult { stdout }
   })
 }
 
@@ -430,7 +399,8 @@ test "a kept house counts toward the mix, and its id is taken on the whole site"
 
     """
   with_tool(() => {
-    expect run_keeping(site_file(with_fifty(forty), blocks), lots) == CommandResult { stdout }
+    expect run_keeping(site_file(suburb_rules, [forty(), fifty], blocks), lots)
+      == CommandResult { stdout }
   })
 }
 
@@ -450,7 +420,8 @@ test "every kept lot that breaks a rule is reported" with scenarios {
 
     """
   with_tool(() => {
-    expect run_keeping(site_file(forty, blocks), lots) == CommandResult { exit_code: 1, stderr }
+    expect run_keeping(site_file(suburb_rules, [forty()], blocks), lots)
+      == CommandResult { exit_code: 1, stderr }
   })
 }
 
@@ -471,7 +442,8 @@ test "an overlap names both" with scenarios {
 
     """
   with_tool(() => {
-    expect run_keeping(site_file(forty, blocks), lots) == CommandResult { exit_code: 1, stderr }
+    expect run_keeping(site_file(suburb_rules, [forty()], blocks), lots)
+      == CommandResult { exit_code: 1, stderr }
   })
 }
 
@@ -490,7 +462,7 @@ test "a broken cap names the type" with scenarios {
 
     """
   with_tool(() => {
-    expect run_keeping(site_file(with_fifty(capped(forty)), blocks), lots)
+    expect run_keeping(site_file(suburb_rules, [forty(cap: 1), fifty], blocks), lots)
       == CommandResult { exit_code: 1, stderr }
   })
 }
@@ -499,23 +471,16 @@ test "a file of kept lots may be missing, malformed or empty" with scenarios {
   with_tool(() => {
     expect run_command("- --keep x", input: "no site")
       == CommandResult { exit_code: 2, stderr: "lots: \"x\": no such file or folder\n" }
-    malformed = run_keeping(lane, "7")
+    malformed = run_keeping(lane(), "7")
     expect malformed.exit_code == 1 and malformed.stdout == ""
     expect malformed.stderr.starts_with(`lots: in the kept lots, "lots[0]"`)
-    expect run_keeping(lane, "") == run_command("lane")
+    expect run_keeping(lane(), "") == run_command("lane")
   })
 }
 
-// The ticket's cases for --upsize have Forty's rules, and these houses.
-fn with_houses(houses: [(Str, Int, Int, Int)]) -> Text {
-  listed = houses.map(((name, width, depth, share)) => {
-    "\{\"name\": \"{name}\", \"width\": {width}, \"depth\": {depth}, \"share\": {share}}"
-  })
-
-  "{forty.cut_text(`"houses"`).0}\"houses\": [{listed.join(", ")}]"
+fn with_three_sizes(blocks: Str, drainage: Str = "") -> Text {
+  site_file(suburb_rules, [forty(8), fifty, sixty], blocks, drainage)
 }
-
-const three_sizes = with_houses([("Forty", 40, 55, 8), ("Fifty", 50, 60, 1), ("Sixty", 60, 65, 1)])
 
 test "each lot gets the largest house that fits, but only with --upsize" with scenarios {
   blocks = `
@@ -554,15 +519,13 @@ test "each lot gets the largest house that fits, but only with --upsize" with sc
 
     """
   with_tool(() => {
-    expect run_command("- --upsize", input: site_file(three_sizes, blocks))
-      == CommandResult { stdout }
-    expect run_command("-", input: site_file(three_sizes, blocks))
-      == CommandResult { stdout: without }
+    expect run_command("- --upsize", input: with_three_sizes(blocks)) == CommandResult { stdout }
+    expect run_command("-", input: with_three_sizes(blocks)) == CommandResult { stdout: without }
   })
 }
 
 test "the largest house is the one with the most area" with scenarios {
-  fields = with_houses([("Forty", 40, 55, 8), ("Wide", 60, 45, 1), ("Long", 45, 70, 1)])
+  houses = [forty(8), house("Wide", 60.0, 45, 1), house("Long", 45.0, 70, 1)]
   blocks = `
     {"name": "A", "outline": [[0, 0], [70, 0], [70, 120], [0, 120]], "not_street": [1, 2, 3]},
     {"name": "B",
@@ -582,18 +545,19 @@ test "the largest house is the one with the most area" with scenarios {
 
     """
   with_tool(() => {
-    expect run_command("- --upsize", input: site_file(fields, blocks)) == CommandResult { stdout }
+    expect run_command("- --upsize", input: site_file(suburb_rules, houses, blocks))
+      == CommandResult { stdout }
   })
 }
 
 test "of two larger types the first listed wins, and a type with no share never does"
     with scenarios {
-  fields = with_houses([
-    ("Forty", 40, 55, 8),
-    ("Square", 54, 50, 1),
-    ("Wide", 60, 45, 1),
-    ("Spare", 60, 65, 0),
-  ])
+  houses = [
+    forty(8),
+    house("Square", 54.0, 50, 1),
+    house("Wide", 60.0, 45, 1),
+    house("Spare", 60.0, 65, 0),
+  ]
   blocks = `
     {"name": "A", "outline": [[0, 0], [70, 0], [70, 120], [0, 120]], "not_street": [1, 2, 3]}
     `
@@ -611,12 +575,13 @@ test "of two larger types the first listed wins, and a type with no share never 
 
     """
   with_tool(() => {
-    expect run_command("- --upsize", input: site_file(fields, blocks)) == CommandResult { stdout }
+    expect run_command("- --upsize", input: site_file(suburb_rules, houses, blocks))
+      == CommandResult { stdout }
   })
 }
 
 test "a lot doesn't change to a type of the same area" with scenarios {
-  fields = with_houses([("Wide", 55, 40, 1), ("Forty", 40, 55, 9)])
+  houses = [house("Wide", 55.0, 40, 1), forty(9)]
   blocks = `
     {"name": "A", "outline": [[0, 0], [70, 0], [70, 120], [0, 120]], "not_street": [1, 2, 3]}
     `
@@ -632,7 +597,8 @@ test "a lot doesn't change to a type of the same area" with scenarios {
 
     """
   with_tool(() => {
-    expect run_command("- --upsize", input: site_file(fields, blocks)) == CommandResult { stdout }
+    expect run_command("- --upsize", input: site_file(suburb_rules, houses, blocks))
+      == CommandResult { stdout }
   })
 }
 
@@ -654,13 +620,12 @@ test "a larger house keeps a corner lot's setbacks" with scenarios {
 
     """
   with_tool(() => {
-    expect run_command("- --upsize", input: site_file(three_sizes, blocks))
-      == CommandResult { stdout }
+    expect run_command("- --upsize", input: with_three_sizes(blocks)) == CommandResult { stdout }
   })
 }
 
 test "a larger house keeps off a strip" with scenarios {
-  fields = three_sizes + `, "drainage": [{"outline": [[64, 0], [80, 0], [80, 120], [64, 120]]}]`
+  strip = `{"outline": [[64, 0], [80, 0], [80, 120], [64, 120]]}`
   blocks = `
     {"name": "A", "outline": [[0, 0], [80, 0], [80, 120], [0, 120]], "not_street": [1, 2, 3]}
     `
@@ -677,12 +642,13 @@ test "a larger house keeps off a strip" with scenarios {
 
     """
   with_tool(() => {
-    expect run_command("- --upsize", input: site_file(fields, blocks)) == CommandResult { stdout }
+    expect run_command("- --upsize", input: with_three_sizes(blocks, strip))
+      == CommandResult { stdout }
   })
 }
 
 test "the JSON has the larger house's corners, and the mix that results" with scenarios {
-  fields = with_houses([("Forty", 40, 55, 9), ("Sixty", 60, 65, 1)])
+  houses = [forty(9), sixty]
   blocks = `
     {"name": "A", "outline": [[0, 0], [70, 0], [70, 110], [0, 110]], "not_street": [1, 2, 3]}
     `
@@ -703,7 +669,7 @@ test "the JSON has the larger house's corners, and the mix that results" with sc
 
     `
   with_tool(() => {
-    expect run_command("- --upsize --format json", input: site_file(fields, blocks))
+    expect run_command("- --upsize --format json", input: site_file(suburb_rules, houses, blocks))
       == CommandResult { stdout }
   })
 }
@@ -712,7 +678,7 @@ test "the picture shows the larger house, and the mix that results" with scenari
   block =
     `{"name": "A", "outline": [[0, 0], [70, 0], [70, 140], [0, 140]], "not_street": [1, 2, 3]}`
   with_tool(() => {
-    picture = run_command("- --upsize -f svg", input: site_file(three_sizes, block)).stdout
+    picture = run_command("- --upsize -f svg", input: with_three_sizes(block)).stdout
 
     // A unit is 10 pixels, and the street is at y = 1430.
     expect picture.contains("'80.00,1180.00 680.00,1180.00 680.00,530.00 80.00,530.00'")
@@ -727,39 +693,17 @@ test "a kept lot keeps its house with --upsize, whether or not it has a footprin
   footprint = each("", `, "footprint": [[15, 25], [55, 25], [55, 80], [15, 80]]`)
   lot = `{"id": "Sold", "block": "A", "house": "Forty", "outline": [[0, 0], [70, 0], [70, 120], [0, 120]]`
   with_tool(() => {
-    printed = run_keeping(site_file(three_sizes, block), "{lot}{footprint}}", " --upsize").stdout
+    printed = run_keeping(with_three_sizes(block), "{lot}{footprint}}", " --upsize").stdout
     expect printed.contains("\nSold  Forty ") and printed.contains("\nA-1   Sixty ")
   })
 }
 
-const example_rules = `
-  "rules": {"min_area": 280, "min_frontage": 10,
-    "setbacks": {"front": 5, "side": 1.2, "rear": 6, "street_side": 4, "drainage": 1}}
-  `
-
-const example_cottage = `{"name": "Cottage", "width": 7.5, "depth": 10, "share": 70}`
-
-fn example_site(blocks: Str, houses: Str = example_cottage) -> Text {
-  site_file("{example_rules}, \"houses\": [{houses}]", blocks)
-}
-
-fn short_frontage(id: Str) -> CommandResult {
-  CommandResult { exit_code: 1, stderr: "lots: lot {id} has less than the minimum frontage\n" }
-}
-
 // The park's second corner is 0.005 short of the street.
-const beside_a_park = example_site(
-  `
-    {"name": "A", "outline": [[0, 0], [89.22, 40.54], [72.67, 76.96], [-16.55, 36.42]],
-    "not_street": [1, 2, 3],
-    "tracts": [{"name": "Park", "outline": [[0, 0], [9.1, 4.14], [1.66, 20.52], [-7.45, 16.39]]}]}
-    `,
-  `
-    {"name": "Cottage", "width": 7.5, "depth": 10, "share": 30},
-    {"name": "Family", "width": 10, "depth": 12, "share": 50},
-    {"name": "Villa", "width": 14, "depth": 14, "share": 20, "cap": 25}
-    `,
-)
+const beside_a_park = site_file(meadow_rules, [cottage(30), family(50), villa(20, cap: 25)], `
+  {"name": "A", "outline": [[0, 0], [89.22, 40.54], [72.67, 76.96], [-16.55, 36.42]],
+  "not_street": [1, 2, 3],
+  "tracts": [{"name": "Park", "outline": [[0, 0], [9.1, 4.14], [1.66, 20.52], [-7.45, 16.39]]}]}
+  `)
 
 test "a hairline in front of a park doesn't make room for another lot" with scenarios {
   with_tool(() => {
@@ -805,13 +749,13 @@ test "the printed frontage leaves out a shallow strip along the street" with sce
 
     """
   with_tool(() => {
-    expect run_keeping(example_site(block), lot) == CommandResult { stdout }
+    expect run_keeping(site_file(meadow_rules, [cottage()], block), lot) == CommandResult { stdout }
   })
 }
 
 test "a corner lot behind a neighbor's hairline is marked, wide enough, and can be kept"
     with scenarios {
-  site = example_site(`
+  site = site_file(meadow_rules, [cottage()], `
     {"name": "A", "not_street": [1, 5], "outline":
     [[0, 0], [9.74, 69.32], [-19.97, 73.49], [-28.32, 14.08], [-38.22, 15.47], [-39.61, 5.57]]}
     `)
@@ -829,15 +773,10 @@ test "a corner lot behind a neighbor's hairline is marked, wide enough, and can 
   })
 }
 
-fn with_wide_corners(site: Str) -> Text {
-  site.replace(`"min_frontage": 10`, `"min_frontage": 10, "min_corner_frontage": 20`)
-}
+const wide_corners = Rules { ..meadow_rules, min_corner_frontage: 20 }
 
-const side_street = with_wide_corners(
-  example_site(
-    `{"name": "A", "outline": [[0, 0], [100, 0], [100, 30], [0, 30]], "not_street": [1, 2]}`
-  )
-)
+const side_street =
+  site_file(wide_corners, [cottage()], block_a("[[0, 0], [100, 0], [100, 30], [0, 30]]", [1, 2]))
 
 test "a lot that's kept just off the side street needs the corner minimum" with scenarios {
   lot = `
@@ -879,7 +818,7 @@ test "a lot behind a tract for a sign is a corner lot" with scenarios {
 
     `
   with_tool(() => {
-    expect run_keeping(with_wide_corners(example_site(block)), lot, " --format json")
+    expect run_keeping(site_file(wide_corners, [cottage()], block), lot, " --format json")
       == CommandResult { stdout }
   })
 }
@@ -889,7 +828,10 @@ test "a second --keep is refused" with scenarios {
     {"id": "First", "block": "A", "house": "Cottage",
     "outline": [[40, 0], [52, 0], [52, 30], [40, 30]]}
     `
-  other = lot.replace("First", "Second").replace("40", "60").replace("52", "72")
+  other = `
+    {"id": "Second", "block": "A", "house": "Cottage",
+    "outline": [[60, 0], [72, 0], [72, 30], [60, 30]]}
+    `
   with_tool(() => {
     scenarios.write_file("a.json", "\{\"lots\": [{lot}]}")
     scenarios.write_file("b.json", "\{\"lots\": [{other}]}")
@@ -902,9 +844,6 @@ test "a second --keep is refused" with scenarios {
     expect run_command("lane -f svg --format json") == run_command("lane -f json")
   })
 }
-
-const example_family = `{"name": "Family", "width": 10, "depth": 12, "share": 30}`
-const cottage_and_family = "{example_cottage}, {example_family}"
 
 test "a house that only fits partway back on a tapering lot is found" with scenarios {
   outline = "\"outline\": [[0, 0], [10, 0], [15, 26], [-4, 39]]"
@@ -922,19 +861,17 @@ test "a house that only fits partway back on a tapering lot is found" with scena
 
     """
   with_tool(() => {
-    site = example_site(block, cottage_and_family)
+    site = site_file(meadow_rules, [cottage(), family()], block)
     expect run_command("- --upsize", input: site) == CommandResult { stdout }
     expect run_keeping(site, lot) == CommandResult { stdout }
-    alone = run_command("-", input: example_site(block, example_family)).stdout
+    alone = run_command("-", input: site_file(meadow_rules, [family()], block)).stdout
     expect alone.contains("\nA-1  Family ")
     expect alone.ends_with("1 home. Lots cover 474.50, and 0.00 is left over.\n")
   })
 }
 
 test "a kept lot has room for a house that only fits between two ditches" with scenarios {
-  fields = "{example_rules}, \"houses\": [{cottage_and_family}]" + `
-    , "drainage": [{"line": [[-2, 34], [5, 4]], "width": 1}, {"line": [[0, 20], [11, 27]], "width": 3}]
-    `
+  ditches = `{"line": [[-2, 34], [5, 4]], "width": 1}, {"line": [[0, 20], [11, 27]], "width": 3}`
   block = `{"name": "A", "outline": [[0, 0], [17, 0], [17, 39], [0, 39]], "not_street": [1, 2, 3]}`
   lot = `
     {"id": "A-1", "block": "A", "house": "Family", "outline": [[0, 0], [17, 0], [17, 39], [0, 39]]}
@@ -951,7 +888,8 @@ test "a kept lot has room for a house that only fits between two ditches" with s
 
     """
   with_tool(() => {
-    expect run_keeping(site_file(fields, block), lot) == CommandResult { stdout }
+    site = site_file(meadow_rules, [cottage(), family()], block, ditches)
+    expect run_keeping(site, lot) == CommandResult { stdout }
   })
 }
 
@@ -963,6 +901,7 @@ test "a hairline between two blocks isn't a street" with scenarios {
   stderr =
     "lots: block A borders B between [100, 50] and [0, 50], so list that edge in not_street\n"
   with_tool(() => {
-    expect run_command("-", input: example_site(blocks)) == CommandResult { exit_code: 1, stderr }
+    expect run_command("-", input: site_file(meadow_rules, [cottage()], blocks))
+      == CommandResult { exit_code: 1, stderr }
   })
 }
