@@ -1,11 +1,11 @@
-// These tests run the real main on a simulated machine.
+// These tests run the real main on a simulated machine, for its options, formats and exit codes.
+// Those in command/ run it in the same way, with a file for each subject of the rules.
 import json
 import server/scenarios { CommandResult, run_command, start_command }
 import ./command/files {
   Rules, Setbacks, block_a, cottage, family, fifty, forty, house, meadow_rules, plain_house,
-  plain_rules, run_keeping, short_frontage, site_file, sixty, suburb_rules, villa,
+  plain_rules, run_keeping, site_file, sixty, suburb_rules,
 }
-import ./survey
 
 fn lane(depth: Int = 25, not_street: [Int] = [1, 2], second_house: Str = "Oak") -> Text {
   houses = [house("Ash", 8.0, 10, 3, cap: 2), house(second_house, 12.0, 10, 1, cap: 1)]
@@ -13,7 +13,7 @@ fn lane(depth: Int = 25, not_street: [Int] = [1, 2], second_house: Str = "Oak") 
   site_file(Rules { ..plain_rules, min_area: 250 }, houses, block)
 }
 
-fn with_tool(scene: fn()) {
+pub fn with_tool(scene: fn()) {
   scenarios.run(main, autostart: false, files: [("lane", lane())], scene)
 }
 
@@ -106,24 +106,6 @@ test "a strip counts toward a lot's area" with scenarios {
   })
 }
 
-test "frontage is measured at the street line" with scenarios {
-  outline = "[[0, 0], [9, 0], [19, 30], [-10, 30]]"
-  site = site_file(plain_rules, [plain_house], block_a(outline, [1, 2, 3]))
-  stdout = """
-    Leftover in  Reason           Area  Outline
-    A            no house fits  570.00  0,0 9,0 19,30 -10,30
-
-    House    Homes  Cap  Achieved  Wanted
-    Cottage      0    -      0.0%  100.0%
-
-    0 homes. Lots cover 0.00, and 570.00 is left over.
-
-    """
-  with_tool(() => {
-    expect run_command("-", input: site) == CommandResult { stdout }
-  })
-}
-
 test "a wedge has no rear setback" with scenarios {
   rules = Rules { ..plain_rules, min_area: 0, setbacks: Setbacks { front: 2, side: 1.0, rear: 20 } }
   outline = "[[0, 0], [20, 0], [10, 26]]"
@@ -136,60 +118,6 @@ test "a wedge has no rear setback" with scenarios {
     Cottage      1    -    100.0%  100.0%
 
     1 home. Lots cover 260.00, and 0.00 is left over.
-
-    """
-  with_tool(() => {
-    expect run_command("-", input: site) == CommandResult { stdout }
-  })
-}
-
-test "land that only holds a house behind a neck is left over" with scenarios {
-  outline = "[[0, 0], [12, 0], [12, 4], [2.499, 4], [2.499, 8], [12, 8], [12, 32], [0, 32]]"
-  site = site_file(plain_rules, [plain_house], block_a(outline, [1, 2, 3, 4, 5, 6, 7]))
-  stdout = """
-    Leftover in  Reason           Area  Outline
-    A            no house fits  345.99  0,0 12,0 12,4 2.499,4 2.499,8 12,8 12,32 0,32
-
-    House    Homes  Cap  Achieved  Wanted
-    Cottage      0    -      0.0%  100.0%
-
-    0 homes. Lots cover 0.00, and 345.99 is left over.
-
-    """
-  with_tool(() => {
-    expect run_command("-", input: site) == CommandResult { stdout }
-  })
-}
-
-test "a neck may be exactly a quarter of the minimum frontage" with scenarios {
-  outline = "[[0, 0], [12, 0], [12, 4], [2.5, 4], [2.5, 8], [12, 8], [12, 32], [0, 32]]"
-  site = site_file(plain_rules, [plain_house], block_a(outline, [1, 2, 3, 4, 5, 6, 7]))
-  stdout = """
-    Lot  House    Corner  Frontage    Area  Outline
-    A-1  Cottage            12.000  346.00  0,0 12,0 12,4 2.5,4 2.5,8 12,8 12,32 0,32
-
-    House    Homes  Cap  Achieved  Wanted
-    Cottage      1    -    100.0%  100.0%
-
-    1 home. Lots cover 346.00, and 0.00 is left over.
-
-    """
-  with_tool(() => {
-    expect run_command("-", input: site) == CommandResult { stdout }
-  })
-}
-
-test "a neck may be behind the house" with scenarios {
-  outline = "[[0, 0], [12, 0], [12, 22], [1, 22], [1, 24], [12, 24], [12, 27], [0, 27]]"
-  site = site_file(plain_rules, [plain_house], block_a(outline, [1, 2, 3, 4, 5, 6, 7]))
-  stdout = """
-    Lot  House    Corner  Frontage    Area  Outline
-    A-1  Cottage            12.000  302.00  0,0 12,0 12,22 1,22 1,24 12,24 12,27 0,27
-
-    House    Homes  Cap  Achieved  Wanted
-    Cottage      1    -    100.0%  100.0%
-
-    1 home. Lots cover 302.00, and 0.00 is left over.
 
     """
   with_tool(() => {
@@ -698,131 +626,6 @@ test "a kept lot keeps its house with --upsize, whether or not it has a footprin
   })
 }
 
-// The park's second corner is 0.005 short of the street.
-const beside_a_park = site_file(meadow_rules, [cottage(30), family(50), villa(20, cap: 25)], `
-  {"name": "A", "outline": [[0, 0], [89.22, 40.54], [72.67, 76.96], [-16.55, 36.42]],
-  "not_street": [1, 2, 3],
-  "tracts": [{"name": "Park", "outline": [[0, 0], [9.1, 4.14], [1.66, 20.52], [-7.45, 16.39]]}]}
-  `)
-
-test "a hairline in front of a park doesn't make room for another lot" with scenarios {
-  with_tool(() => {
-    printed = json.decode_strict<Report>(run_command("- -f json", input: beside_a_park).stdout)
-    expect printed.homes == 7
-    survey.inspect(fixing.fix(input.read_site(beside_a_park)), printed)
-  })
-}
-
-test "a kept lot whose frontage is mostly a hairline is refused" with scenarios {
-  lot = `
-    {"id": "A-1", "block": "A", "house": "Family", "is_corner": false, "frontage": 12.734,
-    "area": 329.52,
-    "outline": [[-4.955, 41.689], [-16.55, 36.42], [-7.449, 16.39], [1.66, 20.52], [9.1, 4.14],
-    [0.0, 0.0], [11.594, 5.268]],
-    "footprint": [[-6.701, 18.05], [2.403, 22.187], [-2.561, 33.112], [-11.665, 28.975]]}
-    `
-  with_tool(() => {
-    expect run_keeping(beside_a_park, lot) == short_frontage("A-1")
-  })
-}
-
-test "the printed frontage leaves out a shallow strip along the street" with scenarios {
-  block = `
-    {"name": "A", "outline": [[0, 0], [30, 0], [30, 30], [0, 30]], "not_street": [1, 2, 3],
-    "tracts": [{"name": "Park", "outline": [[0, 1], [10, 1], [10, 30], [0, 30]]}]}
-    `
-  lot = `
-    {"id": "A-1", "block": "A", "house": "Cottage",
-    "outline": [[0, 0], [30, 0], [30, 30], [10, 30], [10, 1], [0, 1]]}
-    `
-  stdout = """
-    Lot  House    Corner  Frontage    Area  Outline
-    A-1  Cottage            20.000  610.00  0,0 30,0 30,30 10,30 10,1 0,1
-
-    Tract  Block    Area  Outline
-    Park   A      290.00  0,1 10,1 10,30 0,30
-
-    House    Homes  Cap  Achieved  Wanted
-    Cottage      1    -    100.0%  100.0%
-
-    1 home. Lots cover 610.00, tracts cover 290.00, and 0.00 is left over.
-
-    """
-  with_tool(() => {
-    expect run_keeping(site_file(meadow_rules, [cottage()], block), lot) == CommandResult { stdout }
-  })
-}
-
-test "a corner lot behind a neighbor's hairline is marked, wide enough, and can be kept"
-    with scenarios {
-  site = site_file(meadow_rules, [cottage()], `
-    {"name": "A", "not_street": [1, 5], "outline":
-    [[0, 0], [9.74, 69.32], [-19.97, 73.49], [-28.32, 14.08], [-38.22, 15.47], [-39.61, 5.57]]}
-    `)
-  with_tool(() => {
-    plan = run_command("- -f json", input: site).stdout
-    printed = json.decode_strict<Report>(plan)
-    expect printed.homes == 6
-    for lot in printed.lots {
-      if lot.outline.has((-38.22, 15.47)) { expect lot.is_corner and lot.frontage >= 12.8 }
-    }
-
-    survey.inspect(input.read_site(site), printed)
-    scenarios.write_file("plan.json", plan)
-    expect run_command("- -f json --keep plan.json", input: site) == CommandResult { stdout: plan }
-  })
-}
-
-const wide_corners = Rules { ..meadow_rules, min_corner_frontage: 20 }
-
-const side_street =
-  site_file(wide_corners, [cottage()], block_a("[[0, 0], [100, 0], [100, 30], [0, 30]]", [1, 2]))
-
-test "a lot that's kept just off the side street needs the corner minimum" with scenarios {
-  lot = `
-    {"id": "Sold", "block": "A", "house": "Cottage",
-    "outline": [[0.005, 0], [13.005, 0], [13.005, 30], [0.005, 30]]}
-    `
-  with_tool(() => {
-    expect run_keeping(side_street, lot) == short_frontage("Sold")
-  })
-}
-
-test "a lot behind a tract for a sign is a corner lot" with scenarios {
-  block = `
-    {"name": "A", "outline": [[0, 0], [21, 0], [21, 30], [0, 30]], "not_street": [1, 2],
-    "tracts": [{"name": "Sign", "outline": [[0, 0], [1, 0], [0, 1]]}]}
-    `
-  lot = `
-    {"id": "A-1", "block": "A", "house": "Cottage",
-    "outline": [[1, 0], [21, 0], [21, 30], [0, 30], [0, 1]],
-    "footprint": [[6, 5], [13.5, 5], [13.5, 15], [6, 15]]}
-    `
-  stdout = `
-    {
-      "lots": [
-        {"id":"A-1","block":"A","house":"Cottage","is_corner":true,"frontage":20.000,"area":629.50,"outline":[[1.000,0.000],[21.000,0.000],[21.000,30.000],[0.000,30.000],[0.000,1.000]],"footprint":[[6.000,5.000],[13.500,5.000],[13.500,15.000],[6.000,15.000]]}
-      ],
-      "tracts": [
-        {"name":"Sign","block":"A","area":0.50,"outline":[[0.000,0.000],[1.000,0.000],[0.000,1.000]]}
-      ],
-      "leftovers": [],
-      "mix": [
-        {"house":"Cottage","count":1,"wanted_percent":100.0,"percent":100.0}
-      ],
-      "homes": 1,
-      "lot_area": 629.50,
-      "tract_area": 0.50,
-      "leftover_area": 0.00
-    }
-
-    `
-  with_tool(() => {
-    expect run_keeping(site_file(wide_corners, [cottage()], block), lot, " --format json")
-      == CommandResult { stdout }
-  })
-}
-
 test "a second --keep is refused" with scenarios {
   lot = `
     {"id": "First", "block": "A", "house": "Cottage",
@@ -832,12 +635,17 @@ test "a second --keep is refused" with scenarios {
     {"id": "Second", "block": "A", "house": "Cottage",
     "outline": [[60, 0], [72, 0], [72, 30], [60, 30]]}
     `
+  site = site_file(
+    Rules { ..meadow_rules, min_corner_frontage: 20 },
+    [cottage()],
+    block_a("[[0, 0], [100, 0], [100, 30], [0, 30]]", [1, 2]),
+  )
   with_tool(() => {
     scenarios.write_file("a.json", "\{\"lots\": [{lot}]}")
     scenarios.write_file("b.json", "\{\"lots\": [{other}]}")
     run = run_command(
       each("- --keep a.json --keep b.json", "--keep=a.json - --keep a.json"),
-      input: side_street,
+      input: site,
     )
     expect run.exit_code == 2 and run.stdout == ""
     expect run.stderr.contains("--keep can be given only once")
@@ -890,18 +698,5 @@ test "a kept lot has room for a house that only fits between two ditches" with s
   with_tool(() => {
     site = site_file(meadow_rules, [cottage(), family()], block, ditches)
     expect run_keeping(site, lot) == CommandResult { stdout }
-  })
-}
-
-test "a hairline between two blocks isn't a street" with scenarios {
-  blocks = `
-    {"name": "A", "outline": [[0, 0], [100, 0], [100, 50], [0, 50]]},
-    {"name": "B", "outline": [[0, 50.005], [100, 50.005], [100, 100.005], [0, 100.005]]}
-    `
-  stderr =
-    "lots: block A borders B between [100, 50] and [0, 50], so list that edge in not_street\n"
-  with_tool(() => {
-    expect run_command("-", input: site_file(meadow_rules, [cottage()], blocks))
-      == CommandResult { exit_code: 1, stderr }
   })
 }
