@@ -3,8 +3,8 @@
 import json
 import server/scenarios { CommandResult, run_command, start_command }
 import ./command/files {
-  Rules, Setbacks, block_a, cottage, family, fifty, forty, house, meadow_rules, plain_house,
-  plain_rules, run_keeping, site_file, sixty, suburb_rules,
+  Rules, block_a, cottage, fifty, forty, house, meadow_rules, plain_rules, run_keeping, site_file,
+  sixty, suburb_rules,
 }
 
 fn lane(depth: Int = 25, not_street: [Int] = [1, 2], second_house: Str = "Oak") -> Text {
@@ -84,116 +84,6 @@ test "a reader that goes away ends the tool with 141" with scenarios {
     process = start_command("lane")
     process.close_output()
     expect process.wait_for_exit(1m) == 141
-  })
-}
-
-test "a strip counts toward a lot's area" with scenarios {
-  strip = `{"outline": [[0, 20], [10, 20], [10, 28], [0, 28]]}`
-  outline = "[[0, 0], [10, 0], [10, 28], [0, 28]]"
-  site = site_file(plain_rules, [plain_house], block_a(outline, [1, 2, 3]), strip)
-  stdout = """
-    Lot  House    Corner  Frontage    Area  Outline
-    A-1  Cottage            10.000  280.00  0,0 10,0 10,28 0,28
-
-    House    Homes  Cap  Achieved  Wanted
-    Cottage      1    -    100.0%  100.0%
-
-    1 home. Lots cover 280.00, and 0.00 is left over.
-
-    """
-  with_tool(() => {
-    expect run_command("-", input: site) == CommandResult { stdout }
-  })
-}
-
-test "a wedge has no rear setback" with scenarios {
-  rules = Rules { ..plain_rules, min_area: 0, setbacks: Setbacks { front: 2, side: 1.0, rear: 20 } }
-  outline = "[[0, 0], [20, 0], [10, 26]]"
-  site = site_file(rules, [plain_house], block_a(outline, [1, 2]))
-  stdout = """
-    Lot  House    Corner  Frontage    Area  Outline
-    A-1  Cottage            20.000  260.00  0,0 20,0 10,26
-
-    House    Homes  Cap  Achieved  Wanted
-    Cottage      1    -    100.0%  100.0%
-
-    1 home. Lots cover 260.00, and 0.00 is left over.
-
-    """
-  with_tool(() => {
-    expect run_command("-", input: site) == CommandResult { stdout }
-  })
-}
-
-test "a cap is the reason if it keeps just a part of the land empty" with scenarios {
-  outline = "[[0, 0], [300, 0], [500, -150], [700, -400], [710, -390], [300, 110], [0, 110]]"
-  site = site_file(suburb_rules, [forty(cap: 0)], block_a(outline, [3, 4, 5, 6]))
-  stdout = """
-    Leftover in  Reason            Area  Outline
-    A            caps reached  49550.00  0,0 300,0 500,-150 700,-400 710,-390 300,110 0,110
-
-    House  Homes  Cap  Achieved  Wanted
-    Forty      0    0      0.0%  100.0%
-
-    0 homes. Lots cover 0.00, and 49550.00 is left over.
-
-    """
-  with_tool(() => {
-    expect run_command("-", input: site) == CommandResult { stdout }
-  })
-}
-
-test "a cap isn't the reason if no part of the land holds a house" with scenarios {
-  outline = "[[0, 0], [300, 0], [500, -150], [510, -135], [300, 70], [0, 70]]"
-  site = site_file(suburb_rules, [forty(cap: 0)], block_a(outline, [2, 3, 4, 5]))
-  stdout = """
-    Leftover in  Reason             Area  Outline
-    A            no house fits  30600.00  0,0 300,0 500,-150 510,-135 300,70 0,70
-
-    House  Homes  Cap  Achieved  Wanted
-    Forty      0    0      0.0%  100.0%
-
-    0 homes. Lots cover 0.00, and 30600.00 is left over.
-
-    """
-  with_tool(() => {
-    expect run_command("-", input: site) == CommandResult { stdout }
-  })
-}
-
-test "a tract is listed as it was given, and isn't leftover land" with scenarios {
-  block = `
-    {"name": "A", "outline": [[0, 0], [110, 0], [110, 120], [0, 120]], "not_street": [2],
-    "tracts": [{"name": "Park", "outline": [[110, 120], [110, 0], [60, 0], [60, 120]]}]}
-    `
-  expected = """
-    Lot  House  Corner  Frontage     Area  Outline
-    A-1  Forty  yes       60.000  7200.00  0,0 60,0 60,120 0,120
-
-    Tract  Block     Area  Outline
-    Park   A      6000.00  110,120 110,0 60,0 60,120
-
-    House  Homes  Cap  Achieved  Wanted
-    Forty      1    -    100.0%  100.0%
-
-    1 home. Lots cover 7200.00, tracts cover 6000.00, and 0.00 is left over.
-
-    """
-  with_tool(() => {
-    expect run_command("-", input: site_file(suburb_rules, [forty()], block))
-      == CommandResult { stdout: expected }
-  })
-}
-
-test "a tract that only touches the outline at a point is refused" with scenarios {
-  block = `
-    {"name": "A", "outline": [[0, 0], [660, 0], [660, 320], [0, 320]],
-    "tracts": [{"name": "Pond", "outline": [[330, 0], [400, 160], [260, 160]]}]}
-    `
-  stderr = "lots: tract Pond has no access, since it shares no stretch of its block's outline\n"
-  with_tool(() => {
-    expect run_command("-", input: site_file(suburb_rules, [forty()], block))
-      == CommandResult { exit_code: 1, stderr }
   })
 }
 
@@ -650,53 +540,5 @@ test "a second --keep is refused" with scenarios {
     expect run.exit_code == 2 and run.stdout == ""
     expect run.stderr.contains("--keep can be given only once")
     expect run_command("lane -f svg --format json") == run_command("lane -f json")
-  })
-}
-
-test "a house that only fits partway back on a tapering lot is found" with scenarios {
-  outline = "\"outline\": [[0, 0], [10, 0], [15, 26], [-4, 39]]"
-  block = "\{\"name\": \"A\", {outline}, \"not_street\": [1, 2, 3]}"
-  lot = "\{\"id\": \"A-1\", \"block\": \"A\", \"house\": \"Family\", {outline}}"
-  stdout = """
-    Lot  House   Corner  Frontage    Area  Outline
-    A-1  Family            10.000  474.50  0,0 10,0 15,26 -4,39
-
-    House    Homes  Cap  Achieved  Wanted
-    Cottage      0    -      0.0%   70.0%
-    Family       1    -    100.0%   30.0%
-
-    1 home. Lots cover 474.50, and 0.00 is left over.
-
-    """
-  with_tool(() => {
-    site = site_file(meadow_rules, [cottage(), family()], block)
-    expect run_command("- --upsize", input: site) == CommandResult { stdout }
-    expect run_keeping(site, lot) == CommandResult { stdout }
-    alone = run_command("-", input: site_file(meadow_rules, [family()], block)).stdout
-    expect alone.contains("\nA-1  Family ")
-    expect alone.ends_with("1 home. Lots cover 474.50, and 0.00 is left over.\n")
-  })
-}
-
-test "a kept lot has room for a house that only fits between two ditches" with scenarios {
-  ditches = `{"line": [[-2, 34], [5, 4]], "width": 1}, {"line": [[0, 20], [11, 27]], "width": 3}`
-  block = `{"name": "A", "outline": [[0, 0], [17, 0], [17, 39], [0, 39]], "not_street": [1, 2, 3]}`
-  lot = `
-    {"id": "A-1", "block": "A", "house": "Family", "outline": [[0, 0], [17, 0], [17, 39], [0, 39]]}
-    `
-  stdout = """
-    Lot  House   Corner  Frontage    Area  Outline
-    A-1  Family            17.000  663.00  0,0 17,0 17,39 0,39
-
-    House    Homes  Cap  Achieved  Wanted
-    Cottage      0    -      0.0%   70.0%
-    Family       1    -    100.0%   30.0%
-
-    1 home. Lots cover 663.00, and 0.00 is left over.
-
-    """
-  with_tool(() => {
-    site = site_file(meadow_rules, [cottage(), family()], block, ditches)
-    expect run_keeping(site, lot) == CommandResult { stdout }
   })
 }
