@@ -78,6 +78,16 @@ test "each mistake has its exit code" with scenarios {
   })
 }
 
+test "a misspelled field is refused, and named" with scenarios {
+  block = `
+    {"name": "A", "outline": [[0, 0], [12, 0], [12, 30], [0, 30]], "not_streets": [1, 2, 3]}
+    `
+  with_tool(() => {
+    run = run_command("-", input: site_file(meadow_rules, [cottage(100)], block))
+    expect run.exit_code == 1 and run.stdout == "" and run.stderr.contains("not_streets")
+  })
+}
+
 test "a reader that goes away ends the tool with 141" with scenarios {
   with_tool(() => {
     process = start_command("lane")

@@ -74,3 +74,53 @@ test "a lot behind a tract for a sign is a corner lot" with scenarios {
       == CommandResult { stdout }
   })
 }
+
+test "two kept lots may share a corner's point" with scenarios {
+  block = `
+    {"name": "A", "outline": [[0, 0], [40, 0], [40, 40], [0, 40]], "not_street": [1, 2]}
+    `
+  lots = `
+    {"id": "South", "block": "A", "house": "Cottage", "outline": [[0, 0], [40, 0], [40, 40]]},
+    {"id": "West", "block": "A", "house": "Cottage", "outline": [[0, 0], [40, 40], [0, 40]]}
+    `
+  site = site_file(meadow_rules, [cottage(100)], block)
+  stdout = """
+    Lot    House    Corner  Frontage    Area  Outline
+    South  Cottage  yes       40.000  800.00  0,0 40,0 40,40
+    West   Cottage  yes       40.000  800.00  0,0 40,40 0,40
+
+    House    Homes  Cap  Achieved  Wanted
+    Cottage      2    -    100.0%  100.0%
+
+    2 homes. Lots cover 1600.00, and 0.00 is left over.
+
+    """
+  with_tool(() => { expect run_keeping(site, lots) == CommandResult { stdout } })
+}
+
+test "a lot that's just a quarter of the minimum frontage from a corner isn't a corner lot"
+    with scenarios {
+  block = `
+    {"name": "A", "outline": [[0, 0], [13.5, 0], [13.5, 30], [0, 30]], "not_street": [1, 2],
+    "tracts": [{"name": "Verge", "outline": [[0, 0], [2.5, 0], [2.5, 30], [0, 30]]}]}
+    `
+  lot = `
+    {"id": "Sold", "block": "A", "house": "Cottage",
+    "outline": [[2.5, 0], [13.5, 0], [13.5, 30], [2.5, 30]]}
+    `
+  site = site_file(meadow_rules, [cottage(100)], block)
+  stdout = """
+    Lot   House    Corner  Frontage    Area  Outline
+    Sold  Cottage            11.000  330.00  2.5,0 13.5,0 13.5,30 2.5,30
+
+    Tract  Block   Area  Outline
+    Verge  A      75.00  0,0 2.5,0 2.5,30 0,30
+
+    House    Homes  Cap  Achieved  Wanted
+    Cottage      1    -    100.0%  100.0%
+
+    1 home. Lots cover 330.00, tracts cover 75.00, and 0.00 is left over.
+
+    """
+  with_tool(() => { expect run_keeping(site, lot) == CommandResult { stdout } })
+}

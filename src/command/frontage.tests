@@ -96,3 +96,52 @@ test "a hairline between two blocks isn't a street" with scenarios {
       == CommandResult { exit_code: 1, stderr }
   })
 }
+
+test "the two sides of a break don't add up, and only the longer counts" with scenarios {
+  block = `
+    {"name": "A", "outline": [[0, 0], [40, 0], [40, 30], [0, 30]], "not_street": [1, 2, 3],
+    "tracts": [{"name": "Path", "outline": [[12, 1], [16, 1], [16, 30], [12, 30]]}]}
+    `
+  lot = `
+    {"id": "Sold", "block": "A", "house": "Cottage",
+    "outline": [[0, 0], [40, 0], [40, 30], [16, 30], [16, 1], [12, 1], [12, 30], [0, 30]]}
+    `
+  site = site_file(meadow_rules, [cottage(100)], block)
+  stdout = """
+    Lot   House    Corner  Frontage     Area  Outline
+    Sold  Cottage            24.000  1084.00  0,0 40,0 40,30 16,30 16,1 12,1 12,30 0,30
+
+    Tract  Block    Area  Outline
+    Path   A      116.00  12,1 16,1 16,30 12,30
+
+    House    Homes  Cap  Achieved  Wanted
+    Cottage      1    -    100.0%  100.0%
+
+    1 home. Lots cover 1084.00, tracts cover 116.00, and 0.00 is left over.
+
+    """
+  with_tool(() => { expect run_keeping(site, lot) == CommandResult { stdout } })
+}
+
+test "a gap of 0.1 between two blocks is a street" with scenarios {
+  blocks = `
+    {"name": "A", "outline": [[0, 0], [12, 0], [12, 30], [0, 30]], "not_street": [1, 2, 3]},
+    {"name": "B",
+    "outline": [[0, -30.1], [12, -30.1], [12, -0.1], [0, -0.1]], "not_street": [0, 1, 3]}
+    `
+  site = site_file(meadow_rules, [cottage(100)], blocks)
+  stdout = """
+    Lot  House    Corner  Frontage    Area  Outline
+    A-1  Cottage            12.000  360.00  0,0 12,0 12,30 0,30
+    B-1  Cottage            12.000  360.00  0,-30.1 12,-30.1 12,-0.1 0,-0.1
+
+    House    Homes  Cap  Achieved  Wanted
+    Cottage      2    -    100.0%  100.0%
+
+    2 homes. Lots cover 720.00, and 0.00 is left over.
+
+    """
+  with_tool(() => {
+    expect run_command("-", input: site) == CommandResult { stdout }
+  })
+}

@@ -3,7 +3,7 @@ import server/scenarios { CommandResult, run_command }
 import ../main { with_tool }
 import ./files {
   Rules, Setbacks, block_a, cottage, family, meadow_rules, plain_house, plain_rules, run_keeping,
-  site_file,
+  site_file, villa,
 }
 
 test "a strip counts toward a lot's area" with scenarios {
@@ -89,5 +89,33 @@ test "a kept lot has room for a house that only fits between two ditches" with s
   with_tool(() => {
     site = site_file(meadow_rules, [cottage(), family()], block, ditches)
     expect run_keeping(site, lot) == CommandResult { stdout }
+  })
+}
+
+test "a type with no share only goes where a wanted one doesn't fit" with scenarios {
+  blocks = `
+    {"name": "A", "outline": [[0, 0], [18, 0], [18, 30], [0, 30]], "not_street": [1, 2, 3]},
+    {"name": "B", "outline": [[50, 0], [62, 0], [62, 30], [50, 30]], "not_street": [1, 2, 3]},
+    {"name": "C",
+    "outline": [[100, 0], [118, 0], [118, 30], [100, 30]], "not_street": [0, 1, 2, 3]}
+    `
+  site = site_file(meadow_rules, [cottage(0), villa(1)], blocks)
+  stdout = """
+    Lot  House    Corner  Frontage    Area  Outline
+    A-1  Villa              18.000  540.00  0,0 18,0 18,30 0,30
+    B-1  Cottage            12.000  360.00  50,0 62,0 62,30 50,30
+
+    Leftover in  Reason       Area  Outline
+    C            no street  540.00  100,0 118,0 118,30 100,30
+
+    House    Homes  Cap  Achieved  Wanted
+    Cottage      1    -     50.0%    0.0%
+    Villa        1    -     50.0%  100.0%
+
+    2 homes. Lots cover 900.00, and 540.00 is left over.
+
+    """
+  with_tool(() => {
+    expect run_command("-", input: site) == CommandResult { stdout }
   })
 }

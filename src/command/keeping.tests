@@ -1,7 +1,7 @@
 // What --keep prints, and what it refuses.
 import server/scenarios { CommandResult }
 import ../main { with_tool }
-import ./files { fifty, forty, run_keeping, site_file, suburb_rules }
+import ./files { cottage, fifty, forty, meadow_rules, run_keeping, site_file, suburb_rules }
 
 test "kept lots are listed first, with their own ids and points, in the order given"
     with scenarios {
@@ -199,4 +199,26 @@ test "a broken cap names the type" with scenarios {
     expect run_keeping(site_file(suburb_rules, [forty(cap: 1), fifty], blocks), lots)
       == CommandResult { exit_code: 1, stderr }
   })
+}
+
+test "a clockwise lot that misses its street by rounding is moved onto it" with scenarios {
+  block = `
+    {"name": "A", "outline": [[0, 0], [12, 0], [12, 30], [0, 30]], "not_street": [1, 2, 3]}
+    `
+  lot = `
+    {"id": "Sold", "block": "A", "house": "Cottage",
+    "outline": [[0, 0.002], [0, 30], [12, 30], [12, 0.002]]}
+    `
+  site = site_file(meadow_rules, [cottage(100)], block)
+  stdout = """
+    Lot   House    Corner  Frontage    Area  Outline
+    Sold  Cottage            12.000  360.00  0,0 0,30 12,30 12,0
+
+    House    Homes  Cap  Achieved  Wanted
+    Cottage      1    -    100.0%  100.0%
+
+    1 home. Lots cover 360.00, and 0.00 is left over.
+
+    """
+  with_tool(() => { expect run_keeping(site, lot) == CommandResult { stdout } })
 }

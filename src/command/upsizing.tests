@@ -1,7 +1,10 @@
 // Which house --upsize gives each lot.
 import server/scenarios { CommandResult, run_command }
 import ../main { with_tool }
-import ./files { fifty, forty, house, run_keeping, site_file, sixty, suburb_rules }
+import ./files {
+  cottage, family, fifty, forty, house, meadow_rules, run_keeping, site_file, sixty, suburb_rules,
+  villa,
+}
 
 fn with_three_sizes(blocks: Str, drainage: Str = "") -> Text {
   site_file(suburb_rules, [forty(8), fifty, sixty], blocks, drainage)
@@ -220,5 +223,36 @@ test "a kept lot keeps its house with --upsize, whether or not it has a footprin
   with_tool(() => {
     printed = run_keeping(with_three_sizes(block), "{lot}{footprint}}", " --upsize").stdout
     expect printed.contains("\nSold  Forty ") and printed.contains("\nA-1   Sixty ")
+  })
+}
+
+test "the first new lot gets a capped type, and the next one the next largest" with scenarios {
+  blocks = `
+    {"name": "A", "outline": [[0, 0], [18, 0], [18, 30], [0, 30]], "not_street": [1, 2, 3]},
+    {"name": "B", "outline": [[50, 0], [68, 0], [68, 30], [50, 30]], "not_street": [1, 2, 3]},
+    {"name": "C",
+    "outline": [[100, 0], [118, 0], [118, 30], [100, 30]], "not_street": [1, 2, 3]}
+    `
+  lot = `
+    {"id": "Sold", "block": "A", "house": "Cottage",
+    "outline": [[0, 0], [18, 0], [18, 30], [0, 30]]}
+    `
+  site = site_file(meadow_rules, [cottage(98), family(1), villa(1, cap: 1)], blocks)
+  stdout = """
+    Lot   House    Corner  Frontage    Area  Outline
+    Sold  Cottage            18.000  540.00  0,0 18,0 18,30 0,30
+    B-1   Villa              18.000  540.00  50,0 68,0 68,30 50,30
+    C-1   Family             18.000  540.00  100,0 118,0 118,30 100,30
+
+    House    Homes  Cap  Achieved  Wanted
+    Cottage      1    -     33.3%   98.0%
+    Family       1    -     33.3%    1.0%
+    Villa        1    1     33.3%    1.0%
+
+    3 homes. Lots cover 1620.00, and 0.00 is left over.
+
+    """
+  with_tool(() => {
+    expect run_keeping(site, lot, " --upsize") == CommandResult { stdout }
   })
 }
