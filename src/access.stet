@@ -3,9 +3,11 @@
 // The shortest line that parts them either goes from a corner of the lot to the nearest place on a
 // lot line, or rests on a corner of the house or the frontage that keeps it from being any shorter.
 // So only those lines are tried.
+import ./figures
 import ./footprint { Corners }
 import ./geometry { Point, Segment, Vector }
 import ./parcel { Frontage, Parcel }
+import ./site { Length }
 
 // A neck may end between the grid's points, so it's measured in floats. This is room for their
 // errors, in steps, so that a neck that's exactly wide enough passes.
@@ -29,8 +31,8 @@ fn Crossing.new(from: Vector, first: Int, to: Vector, last: Int) -> Crossing {
 
 // Returns a straight line across the lot that's shorter than a quarter of `min_frontage`, and
 // parts the whole house from the whole frontage. The house has to be inside the lot.
-pub fn find_neck(house: Corners, land: Parcel, frontage: Frontage, min_frontage: Int) -> Neck? {
-  Yard(house, land, frontage).find_neck(F64(min_frontage) / 4.0)
+pub fn find_neck(house: Corners, land: Parcel, frontage: Frontage, min_frontage: Length) -> Neck? {
+  Yard(house, land, frontage).find_neck(figures.least_breadth(min_frontage))
 }
 
 // Returns the grid points that are nearest to the neck's ends.

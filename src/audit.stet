@@ -1,5 +1,5 @@
 // Judges a finished plan against every rule, whatever made it.
-import ./borders
+import ./figures { sliver_width, tolerance }
 import ./geometry { Bounds, Point, Segment }
 import ./parcel { Parcel }
 import ./plan { BlockPlan, Plan, Seam }
@@ -50,8 +50,7 @@ fn is_pinned_from(block: Block, land: Parcel, ring: [Point]) -> Bool {
   for i, pin in land.pins {
     if ring.get(reached) == pin.at {
       reached += 1
-    } else if reached == 0
-        or geometry.edge(ring, reached - 1).keeps_from(pin.at, borders.tolerance) {
+    } else if reached == 0 or geometry.edge(ring, reached - 1).keeps_from(pin.at, tolerance) {
       return false
     }
 
@@ -112,15 +111,14 @@ pub fn covers(block: Block, parcels: [Parcel], seams: [Seam] = []) -> Bool {
   inner.all((line, count) => inner.get(line.reversed()) == count)
 }
 
-// A corner may miss by rounding, and a new corner beside it is then rounded to the grid.
 fn is_thin(seam: Seam) -> Bool {
-  seam.land.pins.all(pin => not seam.along.keeps_from(pin.at, borders.tolerance + 1))
+  seam.land.pins.all(pin => not seam.along.keeps_from(pin.at, sliver_width))
 }
 
 // How far seams that lie side by side can reach from fixed land. In `remainder`, a line moves less
 // than `tolerance` as its corners meet others, and in each of five rounds that bend it. One more
 // round, and rounding a new corner to the grid, each add less than a step.
-const seam_reach = 6 * borders.tolerance + 2
+const seam_reach = 6 * tolerance + 2
 
 // Says that each of a seam's lines inside the block is within 0.02 of one fixed line, end to end.
 spec fn hugs(seam: Parcel, fixed: [Segment]) -> Bool {

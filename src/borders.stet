@@ -1,9 +1,7 @@
 // Finds mistakes in how two blocks lie beside each other.
+import ./figures { tolerance }
 import ./geometry { Point, Segment }
 import ./site { Block }
-
-// Blocks may share a border, which rounding to the grid can push this many steps out of line.
-pub const tolerance = 3
 
 // A gap between blocks is no street if it's narrower than this many steps.
 pub const least_street = 100

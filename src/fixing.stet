@@ -1,5 +1,5 @@
 // Checks the land that's fixed by hand, and fits it into its blocks.
-import ./borders { tolerance }
+import ./figures { tolerance }
 import ./geometry { Bounds, Point, Segment }
 import ./keeping { Request, Verdict }
 import ./meeting { Sketch }

@@ -95,8 +95,7 @@ pub fn Front.cut(self, block: Block, land: Parcel, station: F64, reach: Int) -> 
   edge = @leg_at(station).edge
   place = @place(station)
   for position, pin in land.pins {
-    // Pins are rounded to the grid, so the land's line may be a step or so from the leg.
-    if pin.edge == edge and land.line(position).distance_to(place) < 2.0 {
+    if pin.edge == edge and land.line(position).passes(place) {
       from = cutting.spot_near(block, land, position, place)
       return cutting.cut_across(block, land, from, @inward(station, reach))
     }

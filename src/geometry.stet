@@ -52,6 +52,11 @@ pub fn Segment.crossing(self, other: Segment) -> F64 {
 
 pub fn Segment.distance_to(self, place: Vector) -> F64 { (@closest_to(place) - place).length() }
 
+// A line's ends are rounded to the grid, so a place that should be on it may be a step or so away.
+const on_line_reach = 2.0
+
+pub fn Segment.passes(self, place: Vector) -> Bool { @distance_to(place) < on_line_reach }
+
 // A range of numbers, such as distances along a line.
 pub data Interval { low: F64, high: F64 }
 

@@ -1,6 +1,6 @@
 // Brings outlines that were drawn by hand to meet their block and each other, where they only miss
 // by rounding.
-import ./borders { tolerance }
+import ./figures { tolerance }
 import ./geometry { Bounds, Point, Segment }
 import ./overlaps { lines_near }
 import ./parcel { Parcel, Pin }
@@ -118,7 +118,7 @@ pub fn pinned(
 }
 
 pub fn is_beside(line: Segment, place: geometry.Vector) -> Bool {
-  line.distance_to(place) < 2.0
+  line.passes(place)
     and 0.0 < (place - line.from.vector()).dot(line.vector()) < line.vector().length_squared()
 }
 

@@ -2,8 +2,8 @@
 //
 // Unlike `borders`, this only counts land that's truly there. A printed lot may have a spike that's
 // thinner than rounding, and it still has to be accepted beside its neighbors.
-import ./borders { tolerance }
 import ./cutting
+import ./figures { sliver_width, tolerance }
 import ./geometry { Bounds, Point, Segment, Vector }
 
 // Both rings are counterclockwise, here and in `leaves`.
@@ -36,7 +36,7 @@ fn is_on_spike(place: Vector, line: Segment, lines: [Segment]) -> Bool {
   clear = min(F64(cutting.snap_steps) / line.vector().length(), 0.5)
   part = (place - line.from.vector()).dot(line.vector()) / line.vector().length_squared()
   beside = line.place_at(part.clamp(clear, 1.0 - clear))
-  lines.any(other => other.dot(line) < 0 and other.distance_to(beside) < F64(tolerance + 1))
+  lines.any(other => other.dot(line) < 0 and other.distance_to(beside) < F64(sliver_width))
 }
 
 // Returns places on the ring that aren't within rounding of the other ring.

@@ -1,4 +1,5 @@
 // A piece of a block, and how it meets the streets.
+import ./figures
 import ./geometry { Bounds, Interval, Point, Segment }
 import ./rulebook
 import ./site { Block, Length }
@@ -80,7 +81,7 @@ pub fn Pin.is_block_corner(self, block: Block) -> Bool {
 pub fn Parcel.is_corner(self, block: Block, min_frontage: Length) -> Bool {
   claim result == rulebook.is_near_a_corner(block, self, min_frontage)
 
-  reach = min_frontage.ceil_div(4)
+  reach = figures.least_breadth_rounded_up(min_frontage)
   bounds = Bounds.of(@ring())
   for i, edge in block.edges {
     if not edge.starts_at_corner or not bounds.is_within(reach, Bounds.of([block.outline[i]])) {
@@ -184,10 +185,11 @@ fn Parcel.deep_parts(
   claim if @pin(position).street(block) is none { result.is_empty() }
 
   if @pin(position).street(block) is none { return [] }
-  (line, depth) = (@line(position), F64(min_frontage) / 4.0)
+  (line, depth) = (@line(position), figures.least_breadth(min_frontage))
+  reach = figures.least_breadth_rounded_up(min_frontage)
   var shallows = List<Interval>()
   for run in runs {
-    if not run.bounds.is_within(min_frontage.ceil_div(4), line.bounds()) { continue }
+    if not run.bounds.is_within(reach, line.bounds()) { continue }
     for other in run.first..run.end {
       if other == position { continue }
       shallows.push(line.alongside(@line(other), depth, behind_slope) else continue)
@@ -238,9 +240,8 @@ pub fn Frontage.length(self) -> Int {
   min(whole, (rest + hair).floor().to_int() else panic("a length is finite"))
 }
 
-// Pins are rounded to the grid, so a place on the street may be a step or so from the lines.
 pub fn Frontage.passes(self, place: geometry.Vector) -> Bool {
-  @lines.any(line => line.distance_to(place) < 2.0)
+  @lines.any(line => line.passes(place))
 }
 
 // The straight line from one end of the frontage to the other.

@@ -2,7 +2,7 @@
 //
 // The block's outline is walked one way, and the fixed land's the other. Wherever two lines run
 // together they cancel, and the lines that remain go around the pieces.
-import ./borders { tolerance }
+import ./figures { sliver_width, tolerance }
 import ./geometry { Point, Segment }
 import ./meeting { Sketch, path_through }
 import ./parcel { Parcel, Pin }
@@ -221,17 +221,12 @@ fn trace(sides: [Side]) -> List<Parcel> {
 }
 
 // Lines that should have canceled can leave a ring that's inside out, but no wider than rounding.
-// Two corners may each have moved onto a slanted edge, and so be a step farther apart than was
-// drawn.
 fn as_seam(land: Parcel) -> Seam? {
   ring = land.ring()
   from = farthest(ring, ring[0])
   along = Segment { from, to: farthest(ring, from) }
-  if ring.any(point => along.keeps_from(point, tolerance + 1)) {
-    none
-  } else {
-    Seam { along, land }
-  }
+  if ring.any(point => along.keeps_from(point, sliver_width)) { return none }
+  Seam { along, land }
 }
 
 fn farthest(points: [Point], from: Point) -> Point {
