@@ -34,9 +34,16 @@ fn Frame.to_grid(self, x: F64, y: F64) -> Point {
 // A Limit in a Frame.
 data Obstacle { from: Vector, to: Vector, radius: F64 }
 
-// A quick search tries a few distances from the street, which suits a row, since its lots can grow
-// until the house fits. A full one then goes on to find any square fit with 0.1 to spare.
+// How hard to try. A quick search only guesses, which suits a row, since its lots can grow until
+// the house fits. A full one goes on to sweep.
 pub type Search = quick | full
+
+// The passes of a search, in order. A guess tries a few likely distances from the street, and a
+// sweep finds any square fit with 0.1 to spare. `margin` is added to every setback.
+table Pass | margin: F64  | goes_around_necks: Bool {
+  guess    | 0.0          | false
+  sweep    | sweep_margin | true
+}
 
 // A neck on each way in to a lot.
 data Barrier { necks: List<access.Neck> }
@@ -71,43 +78,56 @@ pub fn make_lot(
   frontage = try land.frontage_on(block, street, given.rules.min_frontage)
   if frontage.length() < zoning.least_frontage(given.rules, block, land) { return none }
 
-  corners = try find_place(Candidate { given, block, land, frontage, kind }, search)
+  corners = try Candidate { given, block, land, frontage, kind }.find_place(search)
   Lot { parcel: land, street, house: House { kind, corners } }
 }
 
-fn find_place(take candidate: Candidate, search: Search) -> Corners? {
-  (given, block, land, frontage) =
-    (candidate.given, candidate.block, candidate.land, candidate.frontage)
-  (setbacks, house) = (given.rules.setbacks, given.houses[candidate.kind])
-  ring = land.ring()
+fn Candidate.find_place(take self, search: Search) -> Corners? {
+  (setbacks, ring) = (@given.rules.setbacks, @land.ring())
   bounds = Bounds.of(ring)
-  limits = zoning.lot_limits(setbacks, block, land, frontage)
-    + zoning.street_limits(setbacks, block, frontage, bounds)
-    + given.strips.flat_map(strip => zoning.strip_limits(strip, setbacks, bounds))
+  limits = zoning.lot_limits(setbacks, @block, @land, @frontage)
+    + zoning.street_limits(setbacks, @block, @frontage, bounds)
+    + @given.strips.flat_map(strip => zoning.strip_limits(strip, setbacks, bounds))
 
-  for frame in frames(frontage) {
-    obstacles = limits.map(limit => to_obstacle(frame, limit))
-    walls = front_walls(obstacles, frame.wall_range(ring, house), house)
-    if candidate.first_place(frame, obstacles, walls, :quick) is some(corners) { return corners }
-  }
-
-  if search == :quick { return none }
-  for frame in frames(frontage) {
-    obstacles = limits.map(limit => to_obstacle(frame, limit).widened())
-
-    // A neck is only known once a house has been tried behind it, and then calls for more tries.
-    loop {
-      known = candidate.barriers.size
-      necks = candidate.barriers.flat_map(
-        barrier => barrier.necks.map(neck => frame.range_of(neck.ends()))
-      )
-      walls = all_front_walls(obstacles, necks, frame.wall_range(ring, house), house)
-      if candidate.first_place(frame, obstacles, walls, :full) is some(corners) { return corners }
-      if candidate.barriers.size == known { break }
+  all_frames = frames(@frontage)
+  for pass in Pass.all {
+    if pass == :sweep and search == :quick { break }
+    for frame in all_frames {
+      if @place_in_frame(frame, ring, limits, pass) is some(corners) { return corners }
     }
   }
 
   none
+}
+
+// `ring` is the land's corners.
+fn Candidate.place_in_frame(
+  edit self,
+  frame: Frame,
+  ring: [Point],
+  limits: [Limit],
+  pass: Pass,
+) -> Corners? {
+  house = @given.houses[@kind]
+  obstacles = limits.map(limit => to_obstacle(frame, limit, pass.margin))
+  range = frame.wall_range(ring, house)
+  loop {
+    known = @barriers.size
+    walls = match pass {
+      :guess => guessed_walls(obstacles, range, house)
+      :sweep => swept_walls(obstacles, @neck_ranges(frame), range, house)
+    }
+
+    if @first_place(frame, obstacles, walls, pass) is some(corners) { return corners }
+
+    // A neck is only known once a house has been tried behind it, and then calls for more tries.
+    if not pass.goes_around_necks or @barriers.size == known { return none }
+  }
+}
+
+// Returns the values of y that each known neck spans.
+fn Candidate.neck_ranges(self, frame: Frame) -> List<Interval> {
+  @barriers.flat_map(barrier => barrier.necks.map(neck => frame.range_of(neck.ends())))
 }
 
 // Tries each gap, with the front wall at each of these values of y.
@@ -116,32 +136,32 @@ fn Candidate.first_place(
   frame: Frame,
   obstacles: [Obstacle],
   walls: [F64],
-  search: Search,
+  pass: Pass,
 ) -> Corners? {
   house = @given.houses[@kind]
   for front in walls {
     for gap in gaps(obstacles, band_at(front, house)) {
       if gap.high - gap.low < F64(house.width) - hair { continue }
-      if @place_in(frame, gap, front, search) is some(corners) { return corners }
+      if @place_in_gap(frame, gap, front, pass) is some(corners) { return corners }
     }
   }
 
   none
 }
 
-// Tries the middle of a gap. If that's behind a neck, a full search goes on to each side of it.
-fn Candidate.place_in(
+// Tries the middle of a gap. If that's behind a neck, a sweep goes on to each side of it.
+fn Candidate.place_in_gap(
   edit self,
   frame: Frame,
   gap: Interval,
   front: F64,
-  search: Search,
+  pass: Pass,
 ) -> Corners? {
   house = @given.houses[@kind]
   corners = centered_in(frame, gap, front, house)
   breach = @breach_at(corners) else return corners
   (width, spare) = (F64(house.width), gap.high - gap.low - F64(house.width))
-  if breach != :cut_off or search == :quick or spare <= sweep_step { return none }
+  if breach != :cut_off or not pass.goes_around_necks or spare <= sweep_step { return none }
 
   // A neck that cuts off both ends of the gap cuts off all of it.
   ends = [Interval { ..gap, high: gap.low + width }, Interval { ..gap, low: gap.high - width }].map(
@@ -149,8 +169,8 @@ fn Candidate.place_in(
   )
   if @barriers.any(barrier => ends.all(end => barrier.cuts_off(end))) { return none }
 
-  @place_in(frame, Interval { ..gap, high: gap.high - spare / 2.0 }, front, search)
-    else @place_in(frame, Interval { ..gap, low: gap.low + spare / 2.0 }, front, search)
+  @place_in_gap(frame, Interval { ..gap, high: gap.high - spare / 2.0 }, front, pass)
+    else @place_in_gap(frame, Interval { ..gap, low: gap.low + spare / 2.0 }, front, pass)
 }
 
 fn Candidate.breach_at(edit self, corners: Corners) -> zoning.Breach? {
@@ -179,12 +199,12 @@ fn frames(frontage: Frontage) -> List<Frame> {
   found
 }
 
-fn to_obstacle(frame: Frame, limit: Limit) -> Obstacle {
+fn to_obstacle(frame: Frame, limit: Limit, margin: F64) -> Obstacle {
   is_square = [frame.along, limit.line.vector()].all(line => line.x == 0.0 or line.y == 0.0)
   Obstacle {
     from: frame.to_local(limit.line.from),
     to: frame.to_local(limit.line.to),
-    radius: F64(limit.distance) + if is_square { 0.0 } else { slant_margin },
+    radius: F64(limit.distance) + margin + if is_square { 0.0 } else { slant_margin },
   }
 }
 
@@ -209,7 +229,7 @@ fn band_at(front: F64, house: HouseType) -> Interval {
 }
 
 // Returns the likeliest values of y for the front wall, in order.
-fn front_walls(obstacles: [Obstacle], range: Interval, house: HouseType) -> List<F64> {
+fn guessed_walls(obstacles: [Obstacle], range: Interval, house: HouseType) -> List<F64> {
   (first, last, depth) = (range.low, range.high, F64(house.depth))
   var walls = List.filled_by(even_tries, i => first + (last - first) * F64(i) / F64(even_tries))
   for obstacle in obstacles {

@@ -6,16 +6,14 @@
 part of siting
 
 // How far past its opening a gap may be tried, and how much room is left for rounding, in steps.
-// With `slant_margin`, they have to add up to less than the 0.1 that a house has to spare.
+// A gap is only tried once, so a house that's in it mustn't be lost to rounding. With
+// `slant_margin`, the two have to add up to less than the 0.1 that a house has to spare.
 const sweep_step = 80.0
 const sweep_margin = 10.0
 
-// A gap is only tried once, so a house that's in it mustn't be lost to rounding.
-fn Obstacle.widened(self) -> Obstacle { Obstacle { ..self, radius: @radius + sweep_margin } }
-
 // Returns a value of y for the front wall in every gap that's wide enough for the house, in order.
 // `necks` has the values of y that each known neck spans.
-fn all_front_walls(
+fn swept_walls(
   obstacles: [Obstacle],
   necks: [Interval],
   range: Interval,
