@@ -5,8 +5,9 @@
 // So only those lines are tried.
 import ./figures
 import ./footprint { Corners }
+import ./frontage { Frontage }
 import ./geometry { Point, Segment, Vector }
-import ./parcel { Frontage, Parcel }
+import ./parcel { Parcel }
 import ./site { Length }
 
 // A neck may end between the grid's points, so it's measured in floats. This is room for their

@@ -1,8 +1,9 @@
 // Divides one block, a row at a time.
 import ./front { Front }
+import ./frontage { Frontage, stretches_of }
 import ./geometry { Segment }
 import ./mix { Tally }
-import ./parcel { Frontage, Parcel }
+import ./parcel { Parcel }
 import ./plan { Lot }
 import ./plat { Piece, Plat, Purpose }
 import ./rear { Depths }
@@ -63,7 +64,7 @@ pub fn divide(given: Site, block: Block, land: Parcel, others: Tally, approach: 
   var drawn = Plat.of(land), stretches = List<Frontage>(), tried = Set<Segment>()
   if not block.fixed_lines.is_empty() {
     drawn = waists.parted(given.rules, block, land)
-    stretches = land.stretches(block)
+    stretches = stretches_of(block, land)
   }
 
   loop {

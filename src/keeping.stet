@@ -1,8 +1,9 @@
 // Judges one kept lot by the rules for lots, and finds what its file doesn't say: the street that
 // it faces, and perhaps where its house stands.
 import ./footprint { Corners }
+import ./frontage { Frontage, frontage_on, frontages_of }
 import ./geometry { Point }
-import ./parcel { Frontage, Parcel }
+import ./parcel { Parcel }
 import ./plan { House, Lot }
 import ./site { Block, Site }
 import ./siting
@@ -31,8 +32,8 @@ pub fn judge(given: Site, block: Block, land: Parcel, kind: Int, request: Reques
 
   // As in a new plan, the longest street has the first claim on a corner lot.
   min_frontage = given.rules.min_frontage
-  frontages = land.frontages(block, min_frontage)
-    .filter(frontage => land.frontage_on(block, frontage.street, min_frontage) == frontage)
+  frontages = frontages_of(block, land, min_frontage)
+    .filter(frontage => frontage_on(block, land, frontage.street, min_frontage) == frontage)
     .sorted_by(frontage => (-block.street_length(frontage.street), frontage.street))
 
   if request.footprint is some(corners) {
@@ -79,7 +80,7 @@ fn with_house(
 }
 
 pub fn has_frontage(given: Site, block: Block, lot: Lot, length: Int?) -> Bool {
-  lot.parcel.frontage_on(block, lot.street, given.rules.min_frontage)?.length() == length
+  frontage_on(block, lot.parcel, lot.street, given.rules.min_frontage)?.length() == length
 }
 
 pub fn Verdict.fault(self) -> Str? {

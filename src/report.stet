@@ -1,6 +1,7 @@
 // Turns a plan into what the user reads: names, and numbers in the site's own unit.
 import json { Json }
 import unicode
+import ./frontage { frontage_on }
 import ./geometry { Point }
 import ./plan { Lot, Plan, Reason }
 import ./site { Block, Site, Tract }
@@ -146,7 +147,7 @@ pub fn free_numbers(block: Block, taken: Set<Text>, count: Int) -> List<Int> {
 }
 
 fn lot_entry(given: Site, block: Block, id: Str, ring: [Point], lot: Lot) -> LotEntry {
-  frontage = lot.parcel.frontage_on(block, lot.street, given.rules.min_frontage)
+  frontage = frontage_on(block, lot.parcel, lot.street, given.rules.min_frontage)
     else panic("a lot is on its street")
   LotEntry {
     id,

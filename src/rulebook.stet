@@ -1,8 +1,9 @@
 // The rules for a lot and its house, as NOTES.md words them, for claims to use. They don't call
 // the code that they judge, so that one slip can't change both.
 import ./footprint { Corners, stays_from }
+import ./frontage { Frontage }
 import ./geometry { Point, Segment }
-import ./parcel { Frontage, Parcel, Pin }
+import ./parcel { Parcel, Pin }
 import ./site { Block, Length, Setbacks, Strip }
 
 // Returns the position that's this far around the lot, for up to two turns.

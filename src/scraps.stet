@@ -1,6 +1,7 @@
 // Makes the best of the land that's left once a block's rows have their lots.
 import ./cutting
 import ./draft
+import ./frontage { frontages_of }
 import ./geometry
 import ./mix { Tally }
 import ./parcel { Parcel }
@@ -66,7 +67,7 @@ pub fn purpose_for(
   kinds: [Int],
   search: Search = :full,
 ) -> Purpose? {
-  frontages = land.frontages(block, given.rules.min_frontage)
+  frontages = frontages_of(block, land, given.rules.min_frontage)
   for kind in kinds {
     for frontage in frontages {
       if siting.make_lot(given, block, land, frontage.street, kind, search) is not none {

@@ -4,8 +4,9 @@ part sweeping
 import vectors { vec2 }
 import ./access
 import ./footprint { Corners }
+import ./frontage { Frontage, frontage_on }
 import ./geometry { Bounds, Interval, Point, Vector }
-import ./parcel { Frontage, Parcel }
+import ./parcel { Parcel }
 import ./plan { House, Lot }
 import ./site { Block, HouseType, Site }
 import ./zoning { Limit }
@@ -75,7 +76,7 @@ pub fn make_lot(
   claim if result is some(lot) { lot.parcel == land and lot.house.kind == kind }
 
   if not zoning.is_large_enough(given.rules, land) { return none }
-  frontage = try land.frontage_on(block, street, given.rules.min_frontage)
+  frontage = try frontage_on(block, land, street, given.rules.min_frontage)
   if frontage.length() < zoning.least_frontage(given.rules, block, land) { return none }
 
   corners = try Candidate { given, block, land, frontage, kind }.find_place(search)

@@ -3,6 +3,7 @@ part spreading
 
 import ./cutting { Cut }
 import ./front { Front }
+import ./frontage { frontage_on }
 import ./mix { Tally }
 import ./parcel { Parcel }
 import ./site { Block, Site }
@@ -116,7 +117,7 @@ fn Row.fits(self, span: Span) -> Bool {
 // As one of this row's lots, it would use up the land of that stretch's own row.
 fn Row.is_frontage(self, span: Span, land: Parcel) -> Bool {
   if @block.fixed_lines.is_empty() { return true }
-  frontage = land.frontage_on(@block, @front.street, @given.rules.min_frontage) else return false
+  frontage = frontage_on(@block, land, @front.street, @given.rules.min_frontage) else return false
   frontage.passes(@front.place(F64(span.from + span.to) / 2.0))
 }
 

@@ -1,6 +1,7 @@
 // Parts land at the narrow waists that fixed land leaves, as where two gaps between kept lots meet
 // corner to corner. A row can't see through one, and would make one lot of the land on both sides.
 import ./cutting { Cut, Spot }
+import ./frontage { frontages_of }
 import ./parcel { Parcel }
 import ./plat { Plat }
 import ./site { Block, Rules }
@@ -43,6 +44,6 @@ fn cut_a_waist(edit drawn: Plat, index: Int, rules: Rules, block: Block) -> Bool
 
 fn may_be_a_lot(rules: Rules, block: Block, land: Parcel) -> Bool {
   land.double_area() >= 2 * i128(rules.min_area)
-    and land.frontages(block, rules.min_frontage)
+    and frontages_of(block, land, rules.min_frontage)
       .any(frontage => frontage.length() >= rules.min_frontage)
 }

@@ -3,8 +3,9 @@ part zoning_proofs
 
 import ./access
 import ./footprint { Corners, stays_from }
+import ./frontage { Frontage, frontage_on, frontages_of, stretches_of }
 import ./geometry { Bounds, Distance, Point, Segment }
-import ./parcel { Frontage, Parcel }
+import ./parcel { Parcel }
 import ./plan { House, Lot }
 import ./rulebook { line_of, street_setback }
 import ./site { Block, Rules, Setbacks, Site, Strip }
@@ -23,7 +24,7 @@ pub table Breach | text: Str {
 
 // Returns the first rule that the lot breaks.
 pub fn find_breach(given: Site, block: Block, lot: Lot) -> Breach? {
-  spec own_frontage = lot.parcel.frontage_on(block, lot.street, given.rules.min_frontage)
+  spec own_frontage = frontage_on(block, lot.parcel, lot.street, given.rules.min_frontage)
 
   // A lot that passes is on its street for the minimum frontage in one stretch, and has the
   // minimum area.
@@ -71,7 +72,7 @@ pub fn find_breach(given: Site, block: Block, lot: Lot) -> Breach? {
   }
 
   frontage =
-    lot.parcel.frontage_on(block, lot.street, given.rules.min_frontage) else return :short_frontage
+    frontage_on(block, lot.parcel, lot.street, given.rules.min_frontage) else return :short_frontage
   if frontage.length() < least_frontage(given.rules, block, lot.parcel) { return :short_frontage }
   if not is_large_enough(given.rules, lot.parcel) { return :too_small }
 
@@ -119,11 +120,11 @@ fn other_sides(rules: Rules, block: Block, land: Parcel, frontage: Frontage) -> 
       and side.length() >= rules.min_frontage
   }
 
-  stretches = land.stretches(block)
+  stretches = stretches_of(block, land)
   whole = stretches.first_where(stretch => stretch.lines.has(frontage.lines[0]))
     else panic("the frontage is on this land")
   least = least_frontage(rules, block, land)
-  land.frontages(block, rules.min_frontage).filter(side => {
+  frontages_of(block, land, rules.min_frontage).filter(side => {
     side != frontage
       and side.street == frontage.street
       and side.length() >= least
