@@ -1,144 +1,76 @@
 // Where a parcel meets its streets, and how much of that counts as frontage.
-import ./figures
-import ./geometry { Bounds, Interval, Point, Segment }
+import ./geometry { Segment }
 import ./parcel { Parcel }
 import ./rulebook
+import ./shallows { DeepParts, Trim, hair }
 import ./site { Block, Length }
 
 // An unbroken stretch of a parcel's boundary along one street. It may `start` part of the way along
 // its first line, and `end` part of the way along its last.
 pub data Frontage { street: Int, lines: List<Segment>, start: Trim? = none, end: Trim? = none }
 
-// Where a frontage stops, to the nearest grid point, and how much of the line that leaves out.
-pub data Trim { at: Point, length: F64 }
-
-// A line runs behind a street if it's within 20 degrees of parallel to it.
-const behind_slope = F64(20).to_radians().tan()
-
-// Room for the errors of floats, in steps.
-const hair = 0.000_001
-
 // Returns the parcel's stretches of street, however little land is behind them.
 pub fn stretches_of(block: Block, land: Parcel) -> List<Frontage> { frontages_of(block, land, 0) }
 
-// Street isn't frontage where one of the parcel's own lines runs behind it, less than a quarter of
-// `min_frontage` away.
 pub fn frontages_of(block: Block, land: Parcel, min_frontage: Length) -> List<Frontage> {
   claim every frontage in result { rulebook.is_unbroken(block, land, frontage) }
 
-  runs = runs_of(land)
-  parts = List.filled_by(land.size(), i => deep_parts(block, land, i, runs, min_frontage))
-  goes_on = List.filled_by(land.size(), i => {
-    not land.pin(i).is_block_corner(block)
-      and land.pin(i).street(block) == land.pin(i - 1).street(block)
-      and parts[(i + land.size() - 1) % land.size()].last() is some(before)
-      and before.end is none
-      and parts[i].first() is some(after)
-      and after.start is none
-  })
-
-  // A street that goes all the way around, and is unbroken at every pin, starts at the first.
-  first = goes_on.find(false) else 0
+  parts = DeepParts(block, land, min_frontage)
+  is_joined = List.filled_by(land.size(), i => street_goes_on(block, land, i) and parts.meet_at(i))
   var found = List<Frontage>()
-  for i in first..first + land.size() {
-    // Every frontage so far is unbroken, and the last may still grow.
-    invariant every frontage in found { rulebook.is_unbroken(block, land, frontage) }
-    invariant if i > first and not parts[rulebook.around(land, i - 1)].is_empty() {
-      found.last() is some(last)
-        and last.lines.size <= i - first
-        and rulebook.is_unbroken_from(block, land, last, i - last.lines.size)
-    }
+  for chain in chains(block, land, is_joined) { chain.add_frontages(edit found, land, parts) }
+  found
+}
 
-    street = land.pin(i).street(block) else continue
-    for k, part in parts[i % land.size()] {
-      invariant every frontage in found { rulebook.is_unbroken(block, land, frontage) }
-      invariant if k > 0 {
-        found.last() is some(last)
-          and last.lines.size <= i + 1 - first
-          and rulebook.is_unbroken_from(block, land, last, i + 1 - last.lines.size)
-      } else if i > first and not parts[rulebook.around(land, i - 1)].is_empty() {
-        found.last() is some(last)
-          and last.lines.size <= i - first
-          and rulebook.is_unbroken_from(block, land, last, i - last.lines.size)
-      }
+// Returns true if the lines on both sides of a pin are on one street, with no corner between them.
+fn street_goes_on(block: Block, land: Parcel, position: Int) -> Bool {
+  street = land.pin(position).street(block) else return false
+  land.pin(position - 1).street(block) == street and not land.pin(position).is_block_corner(block)
+}
 
-      if k > 0 or i == first or not goes_on[i % land.size()] {
-        found.push(Frontage { street, lines: [], start: part.start })
-      }
+// The positions of some lines that are joined along one street. They wrap around, as in a parcel.
+data Chain { street: Int, first: Int, last: Int }
 
-      found[found.size - 1].lines.push(land.line(i))
-      found[found.size - 1].end = part.end
-      spec growing = found[found.size - 1]
-      proof rulebook.unbroken_from(block, land, growing, i + 1 - growing.lines.size)
+// Groups the lines that are on streets. `is_joined` says whether each goes with the one before it.
+fn chains(block: Block, land: Parcel, is_joined: [Bool]) -> List<Chain> {
+  // A street that goes all the way around, and is joined at every pin, starts at the first.
+  start = is_joined.find(false) else 0
+  var found = List<Chain>()
+  for position in start..start + land.size() {
+    street = land.pin(position).street(block) else continue
+    if position > start and is_joined[position % land.size()] {
+      found[found.size - 1].last = position
+    } else {
+      found.push(Chain { street, first: position, last: position })
     }
   }
 
   found
 }
 
-// Some or all of one line.
-data Part { start: Trim? = none, end: Trim? = none }
-
-// Some of a parcel's lines in a row. On a finely drawn curve, most runs are too far from a line to
-// be behind it, so it needn't be compared with every other.
-data Run { first: Int, end: Int, bounds: Bounds }
-
-const lines_per_run = 16
-
-fn runs_of(land: Parcel) -> List<Run> {
-  List.filled_by(land.size().ceil_div(lines_per_run), i => {
-    (first, end) = (i * lines_per_run, min((i + 1) * lines_per_run, land.size()))
-    Run {
-      first,
-      end,
-      bounds: Bounds.of(List.filled_by(end - first + 1, k => land.pin(first + k).at)),
-    }
-  })
+fn Chain.lines(self, land: Parcel) -> List<Segment> {
+  List.filled_by(@last - @first + 1, i => land.line(@first + i))
 }
 
-// Returns the parts of one line that count as frontage, in order.
-fn deep_parts(
-  block: Block,
-  land: Parcel,
-  position: Int,
-  runs: [Run],
-  min_frontage: Length,
-) -> List<Part> {
-  claim if land.pin(position).street(block) is none { result.is_empty() }
+// A chain is one frontage, unless shallow land in the middle of a line parts it into several.
+fn Chain.add_frontages(self, edit found: List<Frontage>, land: Parcel, parts: DeepParts) {
+  var first = @first, start: Trim? = none
+  for position in @first..=@last {
+    on_line = parts.of_line(position)
+    for i, part in on_line {
+      is_opening = position == @first or i > 0
+      if is_opening {
+        first = position
+        start = part.start
+      }
 
-  if land.pin(position).street(block) is none { return [] }
-  (line, depth) = (land.line(position), figures.least_breadth(min_frontage))
-  reach = figures.least_breadth_rounded_up(min_frontage)
-  var shallows = List<Interval>()
-  for run in runs {
-    if not run.bounds.is_within(reach, line.bounds()) { continue }
-    for other in run.first..run.end {
-      if other == position { continue }
-      shallows.push(line.alongside(land.line(other), depth, behind_slope) else continue)
+      is_closing = position == @last or i < on_line.size - 1
+      if is_closing {
+        lines = Chain { street: @street, first, last: position }.lines(land)
+        found.push(Frontage { street: @street, lines, start, end: part.end })
+      }
     }
   }
-
-  if shallows.is_empty() { return [Part {}] }
-
-  length = line.vector().length()
-  var parts = List<Part>(), reached = 0.0
-  for shallow in shallows.sorted_by(each => each.low) + [Interval { low: length, high: length }] {
-    if shallow.low > reached + hair {
-      (start, end) = (trim(line, reached), trim(line.reversed(), length - shallow.low))
-      parts.push(Part { start, end })
-    }
-
-    reached = max(reached, shallow.high)
-  }
-
-  parts
-}
-
-// Takes a length off the start of a line. Less than a step is only rounding, as where a slanted
-// notch has sides that should be square to the street.
-fn trim(line: Segment, length: F64) -> Trim? {
-  if length < 1.0 - hair { return none }
-  Trim { at: Point.nearest(line.from.vector() + line.direction() * length), length }
 }
 
 // Returns the parcel's longest frontage on that street.
