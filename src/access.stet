@@ -50,18 +50,12 @@ pub fn Neck.cuts_off(self, house: Corners) -> Bool {
 }
 
 fn Yard.new(house: Corners, land: Parcel, frontage: Frontage) -> Yard {
-  (first, last) = (frontage.lines[0].from, frontage.lines[frontage.lines.size - 1].to)
-  start = land.pins.find_where(pin => pin.at == last) else panic("the frontage is on this land")
-  var fence = [Segment { from: frontage.chord().to, to: last }]
-    + List.filled_by(land.size() - frontage.lines.size, i => land.line(start + i))
-    + [Segment { from: first, to: frontage.chord().from }]
-  fence.retain(line => line.from != line.to)
   origin = house[0].vector()
   Yard {
     house,
     origin,
     frontage: measured_from(origin, frontage.path().filter(line => line.from != line.to)),
-    fence: measured_from(origin, fence),
+    fence: measured_from(origin, frontage.fence(land)),
   }
 }
 

@@ -1,4 +1,5 @@
 import random { Rng }
+import ./frontage { Stretch }
 import ./gauge
 import ./geometry { Point }
 import ./shapes { as_corners, at, box, ring, shifted }
@@ -10,7 +11,7 @@ data Sketch { outline: List<Point>, house: List<Point>, street_lines: Int = 1 }
 fn Sketch.land(self) -> Parcel { Parcel.inland(@outline) }
 
 fn Sketch.frontage(self) -> Frontage {
-  Frontage { street: 0, lines: geometry.edges(@outline)[..@street_lines] }
+  Frontage { stretch: Stretch { street: 0, lines: geometry.edges(@outline)[..@street_lines] } }
 }
 
 // Says that this is the greatest minimum frontage that the lot's neck is wide enough for.

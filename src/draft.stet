@@ -1,6 +1,6 @@
 // Divides one block, a row at a time.
 import ./front { Front }
-import ./frontage { Frontage, stretches_of }
+import ./frontage { Stretch, stretches_of }
 import ./geometry { Segment }
 import ./mix { Tally }
 import ./parcel { Parcel }
@@ -61,7 +61,7 @@ pub fn approaches(given: Site, block: Block) -> List<Approach> {
 
 // Divides some or all of the block's land. `others` counts the houses on the rest of the site.
 pub fn divide(given: Site, block: Block, land: Parcel, others: Tally, approach: Approach) -> Plat {
-  var drawn = Plat.of(land), stretches = List<Frontage>(), tried = Set<Segment>()
+  var drawn = Plat.of(land), stretches = List<Stretch>(), tried = Set<Segment>()
   if not block.fixed_lines.is_empty() {
     drawn = waists.parted(given.rules, block, land)
     stretches = stretches_of(block, land)
@@ -100,7 +100,7 @@ pub fn lot_of(given: Site, block: Block, piece: Piece) -> Lot? {
 // Returns the next front that hasn't been tried, with the index of its piece.
 fn next_front(
   block: Block,
-  stretches: [Frontage],
+  stretches: [Stretch],
   drawn: Plat,
   tried: Set<Segment>,
   approach: Approach,
@@ -123,7 +123,7 @@ fn next_front(
 
 // Where fixed land breaks up a street, each of its stretches counts by itself, as if that land had
 // been cut out of the block.
-fn street_length(block: Block, stretches: [Frontage], along: Front) -> Int {
+fn street_length(block: Block, stretches: [Stretch], along: Front) -> Int {
   place = along.place(along.length / 2.0)
   stretch = stretches.first_where(stretch => {
     stretch.street == along.street and stretch.passes(place)

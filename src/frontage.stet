@@ -5,15 +5,22 @@ import ./rulebook
 import ./shallows { DeepParts, Trim, hair }
 import ./site { Block, Length }
 
-// An unbroken stretch of a parcel's boundary along one street. It may `start` part of the way along
-// its first line, and `end` part of the way along its last.
-pub data Frontage { street: Int, lines: List<Segment>, start: Trim? = none, end: Trim? = none }
+// Some of a parcel's whole lines in a row, on one street and with no corner between them. It may
+// have any amount of land behind it.
+pub data Stretch { street: Int, lines: List<Segment> }
 
-// Returns the parcel's stretches of street, however little land is behind them.
-pub fn stretches_of(block: Block, land: Parcel) -> List<Frontage> { frontages_of(block, land, 0) }
+// Street that has enough land behind it all the way. It may `start` part of the way along its
+// stretch's first line, and `end` part of the way along the last. Its methods allow for that.
+pub data Frontage { stretch: Stretch, start: Trim? = none, end: Trim? = none }
+
+// Returns the parcel's stretches of street, each as long as it can be.
+pub fn stretches_of(block: Block, land: Parcel) -> List<Stretch> {
+  is_joined = List.filled_by(land.size(), i => street_goes_on(block, land, i))
+  chains(block, land, is_joined).map(chain => chain.stretch(land))
+}
 
 pub fn frontages_of(block: Block, land: Parcel, min_frontage: Length) -> List<Frontage> {
-  claim every frontage in result { rulebook.is_unbroken(block, land, frontage) }
+  claim every frontage in result { rulebook.is_unbroken(block, land, frontage.stretch) }
 
   parts = DeepParts(block, land, min_frontage)
   is_joined = List.filled_by(land.size(), i => street_goes_on(block, land, i) and parts.meet_at(i))
@@ -48,8 +55,8 @@ fn chains(block: Block, land: Parcel, is_joined: [Bool]) -> List<Chain> {
   found
 }
 
-fn Chain.lines(self, land: Parcel) -> List<Segment> {
-  List.filled_by(@last - @first + 1, i => land.line(@first + i))
+fn Chain.stretch(self, land: Parcel) -> Stretch {
+  Stretch { street: @street, lines: List.filled_by(@last - @first + 1, i => land.line(@first + i)) }
 }
 
 // A chain is one frontage, unless shallow land in the middle of a line parts it into several.
@@ -66,8 +73,8 @@ fn Chain.add_frontages(self, edit found: List<Frontage>, land: Parcel, parts: De
 
       is_closing = position == @last or i < on_line.size - 1
       if is_closing {
-        lines = Chain { street: @street, first, last: position }.lines(land)
-        found.push(Frontage { street: @street, lines, start, end: part.end })
+        stretch = Chain { street: @street, first, last: position }.stretch(land)
+        found.push(Frontage { stretch, start, end: part.end })
       }
     }
   }
@@ -76,38 +83,61 @@ fn Chain.add_frontages(self, edit found: List<Frontage>, land: Parcel, parts: De
 // Returns the parcel's longest frontage on that street.
 pub fn frontage_on(block: Block, land: Parcel, street: Int, min_frontage: Length) -> Frontage? {
   claim if result is some(frontage) {
-    frontage.street == street and rulebook.is_unbroken(block, land, frontage)
+    frontage.stretch.street == street and rulebook.is_unbroken(block, land, frontage.stretch)
   }
 
-  on_street = frontages_of(block, land, min_frontage).filter(frontage => frontage.street == street)
+  on_street =
+    frontages_of(block, land, min_frontage).filter(frontage => frontage.street() == street)
   on_street[try on_street.find_max_by(frontage => frontage.length())]
 }
 
-pub fn Frontage.length(self) -> Int {
-  // The claims on `find_breach` measure with this, so it mustn't count more than the lines.
-  claim result <= @lines.sum(line => line.length())
+pub fn Stretch.length(self) -> Int { @lines.sum(line => line.length()) }
 
-  whole = @lines.sum(line => line.length())
-  if @start is none and @end is none { return whole }
-  trimmed = (@start?.length else 0.0) + (@end?.length else 0.0)
-  rest = @lines.sum(line => line.vector().length()) - trimmed
-  min(whole, (rest + hair).floor().to_int() else panic("a length is finite"))
+pub fn Stretch.passes(self, place: geometry.Vector) -> Bool {
+  @lines.any(line => line.passes(place))
 }
 
-pub fn Frontage.passes(self, place: geometry.Vector) -> Bool {
-  @lines.any(line => line.passes(place))
+// Returns true if this frontage, on the same parcel, starts along the stretch.
+pub fn Stretch.has(self, frontage: Frontage) -> Bool { @lines.has(frontage.stretch.lines[0]) }
+
+fn Stretch.chord(self) -> Segment {
+  Segment { from: @lines[0].from, to: @lines[@lines.size - 1].to }
+}
+
+pub fn Frontage.street(self) -> Int { @stretch.street }
+
+pub fn Frontage.length(self) -> Int {
+  // The claims on `find_breach` measure with this, so it mustn't count more than the lines.
+  claim result <= @stretch.lines.sum(line => line.length())
+
+  whole = @stretch.length()
+  if @start is none and @end is none { return whole }
+  trimmed = (@start?.length else 0.0) + (@end?.length else 0.0)
+  rest = @stretch.lines.sum(line => line.vector().length()) - trimmed
+  min(whole, (rest + hair).floor().to_int() else panic("a length is finite"))
 }
 
 // The straight line from one end of the frontage to the other.
 pub fn Frontage.chord(self) -> Segment {
-  (first, last) = (@lines[0], @lines[@lines.size - 1])
-  Segment { from: @start?.at else first.from, to: @end?.at else last.to }
+  whole = @stretch.chord()
+  Segment { from: @start?.at else whole.from, to: @end?.at else whole.to }
 }
 
-// Returns the lines without the parts that are trimmed off.
+// Returns the lines from one end of the frontage to the other.
 pub fn Frontage.path(self) -> List<Segment> {
-  var path = copy @lines
+  var path = copy @stretch.lines
   path[0].from = @chord().from
   path[path.size - 1].to = @chord().to
   path
+}
+
+// Returns the rest of the land's boundary, from the frontage's end around to its start.
+pub fn Frontage.fence(self, land: Parcel) -> List<Segment> {
+  (own, whole) = (@chord(), @stretch.chord())
+  next = land.pins.find_where(pin => pin.at == whole.to) else panic("the frontage is on this land")
+  var fence = [Segment { from: own.to, to: whole.to }]
+    + List.filled_by(land.size() - @stretch.lines.size, i => land.line(next + i))
+    + [Segment { from: whole.from, to: own.from }]
+  fence.retain(line => line.from != line.to)
+  fence
 }

@@ -33,15 +33,15 @@ pub fn judge(given: Site, block: Block, land: Parcel, kind: Int, request: Reques
   // As in a new plan, the longest street has the first claim on a corner lot.
   min_frontage = given.rules.min_frontage
   frontages = frontages_of(block, land, min_frontage)
-    .filter(frontage => frontage_on(block, land, frontage.street, min_frontage) == frontage)
-    .sorted_by(frontage => (-block.street_length(frontage.street), frontage.street))
+    .filter(frontage => frontage_on(block, land, frontage.street(), min_frontage) == frontage)
+    .sorted_by(frontage => (-block.street_length(frontage.street()), frontage.street()))
 
   if request.footprint is some(corners) {
     return with_house(given, block, land, frontages, House { kind, corners }, request.frontage)
   }
 
   for frontage in frontages {
-    if siting.make_lot(given, block, land, frontage.street, kind) is some(lot) {
+    if siting.make_lot(given, block, land, frontage.street(), kind) is some(lot) {
       return :lawful(lot)
     }
   }
@@ -64,7 +64,7 @@ fn with_house(
   wall = geometry.edge(house.corners, 0).vector()
   lots = frontages
     .sorted_by(frontage => geometry.turn(frontage.chord().vector(), wall).abs())
-    .map(frontage => Lot { parcel: copy land, street: frontage.street, house })
+    .map(frontage => Lot { parcel: copy land, street: frontage.street(), house })
 
   lawful = lots.filter(lot => zoning.find_breach(given, block, lot) is none)
   if lawful.is_empty() {

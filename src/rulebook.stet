@@ -1,7 +1,7 @@
 // The rules for a lot and its house, as NOTES.md words them, for claims to use. They don't call
 // the code that they judge, so that one slip can't change both.
 import ./footprint { Corners, stays_from }
-import ./frontage { Frontage }
+import ./frontage { Frontage, Stretch }
 import ./geometry { Point, Segment }
 import ./parcel { Parcel, Pin }
 import ./site { Block, Length, Setbacks, Strip }
@@ -27,26 +27,26 @@ pub spec fn is_near_a_corner(block: Block, land: Parcel, min_frontage: Length) -
   }
 }
 
-// Says that the frontage is some of the lot's lines in a row, each once, all on its one street and
+// Says that the stretch is some of the lot's lines in a row, each once, all on its one street and
 // with no corner between them.
-pub spec fn is_unbroken(block: Block, land: Parcel, frontage: Frontage) -> Bool {
+pub spec fn is_unbroken(block: Block, land: Parcel, stretch: Stretch) -> Bool {
   opaque
-  any start in 0..2 * land.pins.size { is_unbroken_from(block, land, frontage, start) }
+  any start in 0..2 * land.pins.size { is_unbroken_from(block, land, stretch, start) }
 }
 
-pub spec fn is_unbroken_from(block: Block, land: Parcel, frontage: Frontage, start: Int) -> Bool {
-  1 <= frontage.lines.size <= land.pins.size
-    and 0 <= start <= 2 * land.pins.size - frontage.lines.size
-    and every k, line in frontage.lines {
+pub spec fn is_unbroken_from(block: Block, land: Parcel, stretch: Stretch, start: Int) -> Bool {
+  1 <= stretch.lines.size <= land.pins.size
+    and 0 <= start <= 2 * land.pins.size - stretch.lines.size
+    and every k, line in stretch.lines {
       line == lot_line(land, around(land, start + k))
-        and street_at(block, land.pins[around(land, start + k)].edge) == frontage.street
+        and street_at(block, land.pins[around(land, start + k)].edge) == stretch.street
         and (k == 0 or not starts_at_corner(block, land.pins[around(land, start + k)]))
     }
 }
 
-pub proof fn unbroken_from(block: Block, land: Parcel, frontage: Frontage, start: Int) {
-  require is_unbroken_from(block, land, frontage, start)
-  claim is_unbroken(block, land, frontage)
+pub proof fn unbroken_from(block: Block, land: Parcel, stretch: Stretch, start: Int) {
+  require is_unbroken_from(block, land, stretch, start)
+  claim is_unbroken(block, land, stretch)
 }
 
 // The cosine of the angle between the two is at least the square root of a half.
@@ -60,8 +60,8 @@ pub spec fn is_within_45_degrees(a: Segment, b: Segment) -> Bool {
 
 // A frontage's direction is from its one end to its other.
 pub spec fn runs_along(line: Segment, frontage: Frontage) -> Bool {
-  first = frontage.lines.first() else return false
-  last = frontage.lines[frontage.lines.size - 1]
+  first = frontage.stretch.lines.first() else return false
+  last = frontage.stretch.lines[frontage.stretch.lines.size - 1]
   is_within_45_degrees(line, Segment {
     from: frontage.start?.at else first.from,
     to: frontage.end?.at else last.to,
@@ -76,7 +76,7 @@ pub spec fn setback(setbacks: Setbacks, frontage: Frontage, line: Segment, stree
     if is_behind { setbacks.rear } else { setbacks.side }
   } else if is_behind {
     max(setbacks.front, setbacks.rear)
-  } else if street == frontage.street {
+  } else if street == frontage.stretch.street {
     if is_ahead { setbacks.front } else { max(setbacks.front, setbacks.street_side) }
   } else {
     setbacks.street_side

@@ -70,8 +70,8 @@ pub fn purpose_for(
   frontages = frontages_of(block, land, given.rules.min_frontage)
   for kind in kinds {
     for frontage in frontages {
-      if siting.make_lot(given, block, land, frontage.street, kind, search) is not none {
-        return Purpose { kind, street: frontage.street }
+      if siting.make_lot(given, block, land, frontage.street(), kind, search) is not none {
+        return Purpose { kind, street: frontage.street() }
       }
     }
   }

@@ -177,7 +177,7 @@ fn Candidate.place_in_gap(
 fn Candidate.breach_at(edit self, corners: Corners) -> zoning.Breach? {
   if @barriers.any(barrier => barrier.cuts_off(corners)) { return :cut_off }
 
-  lot = Lot { parcel: @land, street: @frontage.street, house: House { kind: @kind, corners } }
+  lot = Lot { parcel: @land, street: @frontage.street(), house: House { kind: @kind, corners } }
   breach = zoning.find_breach(@given, @block, lot)
   if breach == :cut_off {
     necks = zoning.find_necks(@given.rules, @block, @land, @frontage, corners)

@@ -118,7 +118,7 @@ fn Row.fits(self, span: Span) -> Bool {
 fn Row.is_frontage(self, span: Span, land: Parcel) -> Bool {
   if @block.fixed_lines.is_empty() { return true }
   frontage = frontage_on(@block, land, @front.street, @given.rules.min_frontage) else return false
-  frontage.passes(@front.place(F64(span.from + span.to) / 2.0))
+  frontage.stretch.passes(@front.place(F64(span.from + span.to) / 2.0))
 }
 
 fn Row.usual_width(self, kind: Int) -> Int { @given.rules.width_for(@given.houses[kind]) }

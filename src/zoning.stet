@@ -30,8 +30,8 @@ pub fn find_breach(given: Site, block: Block, lot: Lot) -> Breach? {
   // minimum area.
   claim if result is none {
     own_frontage is some(on_street)
-      and on_street.street == lot.street
-      and rulebook.is_unbroken(block, lot.parcel, on_street)
+      and on_street.stretch.street == lot.street
+      and rulebook.is_unbroken(block, lot.parcel, on_street.stretch)
       and on_street.length() >= given.rules.min_frontage
       and (if rulebook.is_near_a_corner(block, lot.parcel, given.rules.min_frontage) {
         on_street.length() >= given.rules.min_corner_frontage
@@ -115,20 +115,20 @@ pub fn find_necks(
 // is a way in. This returns those besides the lot's frontage, which is the longest.
 fn other_sides(rules: Rules, block: Block, land: Parcel, frontage: Frontage) -> List<Frontage> {
   claim every side in result {
-    rulebook.is_unbroken(block, land, side)
-      and side.street == frontage.street
+    rulebook.is_unbroken(block, land, side.stretch)
+      and side.stretch.street == frontage.stretch.street
       and side.length() >= rules.min_frontage
   }
 
   stretches = stretches_of(block, land)
-  whole = stretches.first_where(stretch => stretch.lines.has(frontage.lines[0]))
+  whole = stretches.first_where(stretch => stretch.has(frontage))
     else panic("the frontage is on this land")
   least = least_frontage(rules, block, land)
   frontages_of(block, land, rules.min_frontage).filter(side => {
     side != frontage
-      and side.street == frontage.street
+      and side.street() == frontage.street()
       and side.length() >= least
-      and whole.lines.has(side.lines[0])
+      and whole.has(side)
   })
 }
 
@@ -196,7 +196,7 @@ fn limit_for(setbacks: Setbacks, frontage: Frontage, line: Segment, street: Int?
   distance = match street {
     none => if is_behind { setbacks.rear } else { setbacks.side }
     some(_) if is_behind => max(setbacks.front, setbacks.rear)
-    some(other) if other != frontage.street => setbacks.street_side
+    some(other) if other != frontage.street() => setbacks.street_side
     some(_) if is_aligned(line, frontage.chord()) => setbacks.front
     // The lot's own street has curved around to run beside it.
     some(_) => max(setbacks.front, setbacks.street_side)
