@@ -2,7 +2,7 @@
 import ./figures { sliver_width, tolerance }
 import ./geometry { Bounds, Point, Segment }
 import ./parcel { Parcel }
-import ./plan { BlockPlan, Plan, Seam }
+import ./plan { BlockPlan, EdgePart, Plan, Seam }
 import ./rulebook
 import ./site { Block, Site }
 import ./zoning
@@ -22,7 +22,7 @@ pub fn is_sound(given: Site, proposed: Plan) -> Bool {
 
 fn is_block_sound(given: Site, block: Block, proposed: BlockPlan) -> Bool {
   has_kept_lots(given, block, proposed)
-    and covers(block, all_land(block, proposed), proposed.seams)
+    and covers(block, all_land(block, proposed), proposed.seams, proposed.held)
     and proposed.lots.all(lot => zoning.find_breach(given, block, lot) is none)
 }
 
@@ -81,9 +81,13 @@ fn keeps_caps(given: Site, proposed: Plan) -> Bool {
 // remain do. So if those are the block's outline, each spot in it is in exactly one parcel.
 //
 // The seams are counted too. They may wind either way, but only around spots that are next to a
-// tract or a kept lot.
-pub fn covers(block: Block, parcels: [Parcel], seams: [Seam] = []) -> Bool {
-  claim if result and block.tracts.is_empty() and block.kept.is_empty() { seams.is_empty() }
+// tract or a kept lot. That land's own lines all count as inner ones, so each part of the outline
+// that's `held` is walked there and back, which winds around nothing.
+pub fn covers(block: Block, parcels: [Parcel], seams: [Seam] = [], held: [EdgePart] = []) -> Bool {
+  claim if result and block.tracts.is_empty() and block.kept.is_empty() {
+    seams.is_empty() and held.is_empty()
+  }
+
   claim every seam in seams {
     if result { hugs(seam.land, block.fixed_edges()) }
   }
@@ -91,6 +95,7 @@ pub fn covers(block: Block, parcels: [Parcel], seams: [Seam] = []) -> Bool {
   if not parcels.all(land => geometry.is_outline(land.ring())) { return false }
   fixed = block.fixed_edges()
   if not seams.all(seam => is_thin(seam) and is_along(seam.land, fixed)) { return false }
+  if not held.all(part => reaches([part.line.from, part.line.to], fixed)) { return false }
 
   var inner = Map<Segment, Int>()
   var outer = List.filled(block.outline.size, List<Segment>())
@@ -102,6 +107,12 @@ pub fn covers(block: Block, parcels: [Parcel], seams: [Seam] = []) -> Bool {
         some(_) => return false
       }
     }
+  }
+
+  for part in held {
+    if not (0 <= part.edge < outer.size) { return false }
+    outer[part.edge].push(part.line)
+    inner.increment(part.line.reversed())
   }
 
   for edge, pieces in outer {
@@ -123,7 +134,7 @@ const seam_reach = 6 * tolerance + 2
 // Says that each of a seam's lines inside the block is within 0.02 of one fixed line, end to end.
 spec fn hugs(seam: Parcel, fixed: [Segment]) -> Bool {
   every i, pin in seam.pins {
-    if pin.edge is none and seam.pins.size > 2 {
+    if pin.edge is none {
       any line in fixed {
         not line.keeps_from(pin.at, 20) and not line.keeps_from(rulebook.lot_line(seam, i).to, 20)
       }
@@ -132,17 +143,22 @@ spec fn hugs(seam: Parcel, fixed: [Segment]) -> Bool {
 }
 
 // Returns true if the seam reaches fixed land, and each of its lines inside the block follows one
-// line of that land. A seam of two pins only walks a stretch of the outline there and back.
+// line of that land.
 fn is_along(seam: Parcel, fixed: [Segment]) -> Bool {
   claim if result { hugs(seam, fixed) and not fixed.is_empty() }
 
-  bounds = Bounds.of(seam.ring())
+  ring = seam.ring()
+  bounds = Bounds.of(ring)
   near = fixed.filter(line => line.bounds().is_within(seam_reach, bounds))
   for i, pin in seam.pins {
-    if pin.edge is none and seam.size() > 2 and not follows_any(seam.line(i), near) { return false }
+    if pin.edge is none and not follows_any(seam.line(i), near) { return false }
   }
 
-  seam.pins.any(pin => near.any(line => not line.keeps_from(pin.at, seam_reach)))
+  reaches(ring, near)
+}
+
+fn reaches(points: [Point], lines: [Segment]) -> Bool {
+  points.any(point => lines.any(line => not line.keeps_from(point, seam_reach)))
 }
 
 fn follows_any(step: Segment, lines: [Segment]) -> Bool {

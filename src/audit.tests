@@ -105,15 +105,17 @@ test "a seam that only has its ends on fixed land is refused" {
 
 test "a line on the outline can only pass for an inner one beside fixed land" {
   var right = slice(15, 40)
-  along = right.line(1)
-  seam = Seam { along, land: Parcel { pins: [right.pins[1], Pin { at: along.to, edge: none }] } }
+  held = [EdgePart { line: right.line(1), edge: 1 }]
   right.pins[1].edge = none
   parcels = [slice(0, 15), right]
-  expect covers(fixed_from(15), parcels, [seam])
-  expect not covers(yard, parcels, [seam])
+  expect covers(fixed_from(15), parcels, [], held)
+  expect not covers(yard, parcels, [], held)
 
   far = site.Tract { name: "Park", outline: slice(0, 15).ring() }
-  expect not covers(Block { ..yard, tracts: [far] }, parcels, [seam])
+  expect not covers(Block { ..yard, tracts: [far] }, parcels, [], held)
+
+  misnamed = EdgePart { ..held[0], edge: each(-1, 0, 4) }
+  expect not covers(fixed_from(15), parcels, [], [misnamed])
 }
 
 test "seams that lie side by side can't add up to 0.02" {

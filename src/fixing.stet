@@ -84,7 +84,7 @@ fn fix_block(given: Site, block: Block, requests: [Request], edit faults: Faults
   }
 
   // Tracts that are tangled are reported below.
-  fitting.taken = remainder.of(fixed).taken() catch _ { [] }
+  fitting.taken = remainder.taken_by_tracts(fixed) catch _ { [] }
   fixed.kept = fitting.add_lots(given, block, requests, edit faults)
   fitting.check_overlaps(edit faults)
   if fitting.plots.all(plot => not faults.by_label.has(plot.label)) {

@@ -17,7 +17,12 @@ pub fn subdivide(given: Site, should_upsize: Bool = false) -> Plan {
   // The search is free to guess, since nothing gets past the audit below.
   claim result.blocks.size == given.blocks.size
   claim every i, block in given.blocks {
-    audit.covers(block, audit.all_land(block, result.blocks[i]), result.blocks[i].seams)
+    audit.covers(
+      block,
+      audit.all_land(block, result.blocks[i]),
+      result.blocks[i].seams,
+      result.blocks[i].held,
+    )
   }
 
   // A block with no tract and no kept lot is covered by just its lots and leftovers.
@@ -63,7 +68,7 @@ fn propose(given: Site) -> Plan {
     surroundings.push(around(given, Block { ..copy block, fixed_lines: rest.fixed_lines }))
     for land in rest.pieces { fields.push(Field { block: i, land, drawn: Plat.of(land) }) }
     lots = block.kept.map(kept => copy kept.lot)
-    blocks.push(BlockPlan { lots, leftovers: [], seams: rest.seams })
+    blocks.push(BlockPlan { lots, leftovers: [], seams: rest.seams, held: rest.held })
   }
 
   // The second round lets the early fields make up for what the later ones couldn't fit.

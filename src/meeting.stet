@@ -87,7 +87,7 @@ pub fn path_through(line: Segment, points: [Point], reach: geometry.Distance) ->
 // Returns the ring as a parcel, which knows which of its lines are on the block's outline. A line
 // that's only partly on an edge gains the block's corner there, if that's less than `reach` away.
 //
-// No line is on the stretches of the outline that are `taken`. Where a tract tapers to the street,
+// No line is on the parts of the outline that are `taken`. Where a tract tapers to the street,
 // the line behind its tip is within rounding of that street, and still isn't on it.
 pub fn pinned(
   block: Block,
@@ -104,10 +104,7 @@ pub fn pinned(
     for i in 0..path.size - 1 {
       step = geometry.edge(path, i)
       var edge = edges.find_where(edge => lies_on(step, edge))
-      if edge is not none and taken.any(stretch => is_beside(stretch, step.place_at(0.5))) {
-        edge = none
-      }
-
+      if edge is not none and is_taken(step, taken) { edge = none }
       if i == 0 or edge is not none or pins[pins.size - 1].edge is not none {
         pins.push(Pin { at: path[i], edge })
       }
@@ -117,9 +114,13 @@ pub fn pinned(
   Parcel { pins }
 }
 
-pub fn is_beside(line: Segment, place: geometry.Vector) -> Bool {
-  line.passes(place)
-    and 0.0 < (place - line.from.vector()).dot(line.vector()) < line.vector().length_squared()
+// Returns true if the middle of the line is on one of the outline's parts that are `taken`.
+pub fn is_taken(line: Segment, taken: [Segment]) -> Bool {
+  middle = line.place_at(0.5)
+  taken.any(part => {
+    part.passes(middle)
+      and 0.0 < (middle - part.from.vector()).dot(part.vector()) < part.vector().length_squared()
+  })
 }
 
 // Returns the lines that lie on the block's outline with their land outside it. A ring that's in
@@ -132,8 +133,4 @@ pub fn backward_lines(block: Block, ring: [Point]) -> List<Segment> {
 }
 
 // Returns how much of the parcel's boundary is on its block's outline.
-pub fn length_on_outline(land: Parcel) -> Int {
-  List
-    .filled_by(land.size(), i => if land.pin(i).edge is none { 0 } else { land.line(i).length() })
-    .sum()
-}
+pub fn length_on_outline(land: Parcel) -> Int { land.lines_on_outline().sum(line => line.length()) }

@@ -51,6 +51,15 @@ pub fn Parcel.ring(self) -> List<Point> {
   @pins.map(pin => pin.at)
 }
 
+pub fn Parcel.lines_on_outline(self) -> List<Segment> {
+  var lines = List<Segment>()
+  for i, pin in @pins {
+    if pin.edge is not none { lines.push(@line(i)) }
+  }
+
+  lines
+}
+
 pub fn Parcel.double_area(self) -> i128 { geometry.double_area(@ring()) }
 
 pub fn Pin.street(self, block: Block) -> Int? { block.edges[try @edge].street }

@@ -20,7 +20,16 @@ pub data Leftover { parcel: Parcel, reason: Reason }
 // shown, and lets the audit account for every line.
 pub data Seam { along: Segment, land: Parcel }
 
-pub data BlockPlan { lots: List<Lot>, leftovers: List<Leftover>, seams: List<Seam> = [] }
+// Some or all of one edge of a block's outline.
+pub data EdgePart { line: Segment, edge: Int }
+
+// `held` is the parts of the block's outline that belong to its tracts and kept lots.
+pub data BlockPlan {
+  lots: List<Lot>,
+  leftovers: List<Leftover>,
+  seams: List<Seam> = [],
+  held: List<EdgePart> = [],
+}
 
 // The blocks are in the site's order.
 pub data Plan { blocks: List<BlockPlan> }

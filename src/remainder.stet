@@ -6,12 +6,17 @@ import ./figures { sliver_width, tolerance }
 import ./geometry { Point, Segment }
 import ./meeting { Sketch, path_through }
 import ./parcel { Parcel, Pin }
-import ./plan { Seam }
+import ./plan { EdgePart, Seam }
 import ./site { Block }
 
 // `fixed_lines` is for `Block.fixed_lines`. The pieces, the seams and the fixed land cover the
-// block.
-pub data Remainder { pieces: List<Parcel>, fixed_lines: List<Segment>, seams: List<Seam> }
+// block. `held` is the parts of its outline that belong to the fixed land.
+pub data Remainder {
+  pieces: List<Parcel>,
+  fixed_lines: List<Segment> = [],
+  seams: List<Seam> = [],
+  held: List<EdgePart> = [],
+}
 
 // Some fixed land crosses other land near these points.
 pub data Tangle { points: List<Point> }
@@ -26,21 +31,27 @@ type Walk {
   rings: List<Set<Point>> = [],
   owners: Map<Segment, Int> = Map(),
   seams: List<Seam> = [],
+  held: List<EdgePart> = [],
 }
 
 pub fn of(block: Block) -> Remainder {
   if block.kept.is_empty() { return find_rest(block, []) }
 
   // A kept lot can pinch the thin tip of a tract flat, and the street there is still the tract's.
-  find_rest(block, find_rest(Block { ..block, kept: [] }, []).taken())
+  find_rest(block, taken_by_tracts(block))
 }
 
-// No piece gets the stretches of the outline that are `taken`.
+// Returns the parts of the block's outline that no lot can have. A tract takes what it holds, and
+// any that's across a seam from it.
+pub fn taken_by_tracts(block: Block) -> List<Segment> {
+  rest = find_rest(Block { ..block, kept: [] }, [])
+  rest.held.map(part => part.line) + rest.seams.flat_map(seam => seam.land.lines_on_outline())
+}
+
+// No piece gets the parts of the outline that are `taken`.
 fn find_rest(block: Block, taken: [Segment]) -> Remainder {
   rings = block.fixed_rings()
-  if rings.is_empty() {
-    return Remainder { pieces: [Parcel.whole(block)], fixed_lines: [], seams: [] }
-  }
+  if rings.is_empty() { return Remainder { pieces: [Parcel.whole(block)] } }
 
   var walk = Walk {}, sketch = Sketch(block), corners = Set<Point>()
   for ring in rings {
@@ -51,7 +62,7 @@ fn find_rest(block: Block, taken: [Segment]) -> Remainder {
   }
 
   outline = outline_through(block, corners.keys())
-  for side in outline { walk.add(side.line) }
+  for part in outline { walk.add(part.line) }
 
   // The closest lines cancel first, so that they aren't bent toward others that are only near.
   for reach in [1, tolerance, tolerance] { walk.join_up(outline, reach) }
@@ -65,28 +76,16 @@ fn find_rest(block: Block, taken: [Segment]) -> Remainder {
   rest
 }
 
-// Returns the stretches of the block's outline that none of the pieces has.
-pub fn Remainder.taken(self) -> List<Segment> {
-  var stretches = List<Segment>()
-  for seam in @seams {
-    for i, pin in seam.land.pins {
-      if pin.edge is not none { stretches.push(seam.land.line(i)) }
-    }
-  }
-
-  stretches
-}
-
 // Returns the block's outline, with a stop at each of these corners that's on it.
-fn outline_through(block: Block, corners: [Point]) -> List<Side> {
-  var sides = List<Side>()
+fn outline_through(block: Block, corners: [Point]) -> List<EdgePart> {
+  var parts = List<EdgePart>()
   for edge, line in geometry.edges(block.outline) {
     var path = path_through(line, corners, 1)
     path.dedup_by(point => line.dot(Segment { from: line.from, to: point }))
-    for i in 0..path.size - 1 { sides.push(Side { line: geometry.edge(path, i), edge }) }
+    for i in 0..path.size - 1 { parts.push(EdgePart { line: geometry.edge(path, i), edge }) }
   }
 
-  sides
+  parts
 }
 
 // `met` is where each of the ring's corners has gone.
@@ -129,7 +128,7 @@ fn Walk.reroute(edit self, line: Segment, path: [Point]) {
 
 // Has each of the fixed land's lines stop at the corners that are along it. A ring's own corners
 // are left out, since one that's across a fine neck would cut off the land beyond it.
-fn Walk.join_up(edit self, outline: [Side], reach: geometry.Distance) {
+fn Walk.join_up(edit self, outline: [EdgePart], reach: geometry.Distance) {
   ends = @ends()
   for line in @fixed_lines(outline) {
     own = @rings[@owners[line]]
@@ -141,7 +140,7 @@ fn Walk.join_up(edit self, outline: [Side], reach: geometry.Distance) {
 
 // This is for lines that still cross, as when two corners have moved apart, or a spike that's
 // thinner than rounding has been built over. It adds a stop at each crossing.
-fn Walk.untangle(edit self, outline: [Side]) {
+fn Walk.untangle(edit self, outline: [EdgePart]) {
   lines = @fixed_lines(outline)
   var stops = Set.of(@ends())
   for i, line in lines {
@@ -158,13 +157,13 @@ fn Walk.untangle(edit self, outline: [Side]) {
 
 fn Walk.ends(self) -> List<Point> { Set.of(@lines().map(line => line.from)).keys() }
 
-fn Walk.fixed_lines(self, outline: [Side]) -> List<Segment> {
-  on_outline = Set.of(outline.map(side => side.line))
+fn Walk.fixed_lines(self, outline: [EdgePart]) -> List<Segment> {
+  on_outline = Set.of(outline.map(part => part.line))
   @lines().filter(line => not on_outline.has(line))
 }
 
 // Returns the pieces that the lines go around.
-fn Walk.close(take self, outline: [Side], taken: [Segment]) -> Remainder {
+fn Walk.close(take self, outline: [EdgePart], taken: [Segment]) -> Remainder {
   var pieces = List<Parcel>()
   for ring in trace(@take_sides(outline, taken)) {
     if geometry.is_outline(ring.ring()) {
@@ -174,21 +173,18 @@ fn Walk.close(take self, outline: [Side], taken: [Segment]) -> Remainder {
     }
   }
 
-  Remainder { pieces, fixed_lines: [], seams: @seams }
+  Remainder { pieces, seams: @seams, held: @held }
 }
 
-// Returns the lines that remain. A stretch of the outline that has canceled is fixed land's, and
-// gets a seam with no width, which tells the audit so. So does one that's `taken`, whose line then
-// remains as a line inside the block.
-fn Walk.take_sides(edit self, outline: [Side], taken: [Segment]) -> List<Side> {
+// Returns the lines that remain. The fixed land holds each part of the outline that has canceled,
+// and each that's `taken`, whose line then remains as a line inside the block.
+fn Walk.take_sides(edit self, outline: [EdgePart], taken: [Segment]) -> List<Side> {
   var sides = List<Side>()
-  for side in outline {
-    is_taken = taken.any(stretch => meeting.is_beside(stretch, side.line.place_at(0.5)))
-    if not is_taken and @remove(side.line) {
-      sides.push(side)
+  for part in outline {
+    if not meeting.is_taken(part.line, taken) and @remove(part.line) {
+      sides.push(Side { line: part.line, edge: part.edge })
     } else {
-      pins = [Pin { at: side.line.from, edge: side.edge }, Pin { at: side.line.to, edge: none }]
-      @seams.push(Seam { along: side.line, land: Parcel { pins } })
+      @held.push(part)
     }
   }
 

@@ -9,13 +9,14 @@ fn with_parks(outline: [Point], rings: [List<Point>]) -> Block {
   Block { ..block(outline), tracts: rings.map(ring => Tract { name: "Park", outline: ring }) }
 }
 
-fn is_covered(within: Block, pieces: [Parcel], seams: [Seam]) -> Bool {
-  audit.covers(within, within.fixed_rings().map(ring => Parcel.inland(ring)) + pieces, seams)
+fn is_covered(within: Block, rest: Remainder) -> Bool {
+  land = within.fixed_rings().map(ring => Parcel.inland(ring)) + rest.pieces
+  audit.covers(within, land, rest.seams, rest.held)
 }
 
 fn pieces_of(within: Block) -> List<Parcel> {
   rest = of(within)
-  expect is_covered(within, rest.pieces, rest.seams)
+  expect is_covered(within, rest)
   rest.pieces
 }
 
@@ -94,7 +95,8 @@ test "cuts that end on a slanted tract stay within a step of it" (degrees: u8) {
   }
 
   parts = drawn.pieces.map(piece => copy piece.parcel)
-  expect is_covered(within, parts, rest.seams + seams_around(rest.pieces[0], parts))
+  seams = rest.seams + seams_around(rest.pieces[0], parts)
+  expect is_covered(within, Remainder { ..rest, pieces: parts, seams })
 }
 
 test "land beyond a neck that's finer than rounding stays with its tract" {
