@@ -1,7 +1,7 @@
 // Cuts one parcel in two, and joins two into one.
 import ./geometry { Point, Vector }
+import ./ground { Ground }
 import ./parcel { Parcel, Pin }
-import ./site { Block }
 
 // A cut that ends this many grid steps from a pin goes to the pin, so that no line is tiny.
 pub const snap_steps = 10
@@ -17,7 +17,7 @@ pub data Cut { from: Spot, via: List<Point> = [], to: Spot }
 pub data Hit { position: Int, distance: F64 }
 
 // Returns the spot on one of the parcel's lines that's closest to a place.
-pub fn spot_near(block: Block, land: Parcel, position: Int, place: Vector) -> Spot {
+pub fn spot_near(ground: Ground, land: Parcel, position: Int, place: Vector) -> Spot {
   on_line = land.line(position).closest_to(place)
   for end in [position, position + 1] {
     at = land.pin(end).at
@@ -28,9 +28,9 @@ pub fn spot_near(block: Block, land: Parcel, position: Int, place: Vector) -> Sp
 
   // Rounding starts from the block's own edge each time, or the fixed land's, so that errors can't
   // add up along it.
-  exact = match (land.pin(position).edge, land.pin(position).fixed_line) {
-    (some(edge), _) => geometry.edge(block.outline, edge).closest_to(on_line)
-    (none, some(number)) => block.fixed_lines[number].closest_to(on_line)
+  exact = match (land.pin(position).edge, land.pin(position).guide) {
+    (some(edge), _) => geometry.edge(ground.block.outline, edge).closest_to(on_line)
+    (none, some(number)) => ground.guides[number].closest_to(on_line)
     (none, none) => on_line
   }
 
@@ -62,10 +62,10 @@ pub fn cast_inward(land: Parcel, origin: Vector, direction: Vector) -> Hit? {
 }
 
 // Returns the straight cut from a spot to the far side of the parcel.
-pub fn cut_across(block: Block, land: Parcel, from: Spot, direction: Vector) -> Cut? {
+pub fn cut_across(ground: Ground, land: Parcel, from: Spot, direction: Vector) -> Cut? {
   origin = from.at.vector()
   hit = try cast_inward(land, origin, direction)
-  Cut { from, to: spot_near(block, land, hit.position, origin + direction * hit.distance) }
+  Cut { from, to: spot_near(ground, land, hit.position, origin + direction * hit.distance) }
 }
 
 // Returns the parcel on the cut's left. It's only a true outline if the cut stays inside the land.

@@ -2,6 +2,7 @@
 import ./front { Front }
 import ./frontage { Stretch, stretches_of }
 import ./geometry { Segment }
+import ./ground { Ground }
 import ./mix { Tally }
 import ./parcel { Parcel }
 import ./plan { Lot }
@@ -60,10 +61,17 @@ pub fn approaches(given: Site, block: Block) -> List<Approach> {
 }
 
 // Divides some or all of the block's land. `others` counts the houses on the rest of the site.
-pub fn divide(given: Site, block: Block, land: Parcel, others: Tally, approach: Approach) -> Plat {
+pub fn divide(
+  given: Site,
+  ground: Ground,
+  land: Parcel,
+  others: Tally,
+  approach: Approach,
+) -> Plat {
+  block = ground.block
   var drawn = Plat.of(land), stretches = List<Stretch>(), tried = Set<Segment>()
-  if not block.fixed_lines.is_empty() {
-    drawn = waists.parted(given.rules, block, land)
+  if ground.meets_fixed_land() {
+    drawn = waists.parted(given.rules, ground, land)
     stretches = stretches_of(block, land)
   }
 
@@ -72,7 +80,7 @@ pub fn divide(given: Site, block: Block, land: Parcel, others: Tally, approach: 
     if tally.wanted(given.houses).is_empty() { break }
     (index, next) = next_front(block, stretches, drawn, tried, approach) else break
     tried.add(next.chord())
-    drawn = with_row(drawn, given, block, index, next, approach, tally) else continue
+    drawn = with_row(drawn, given, ground, index, next, approach, tally) else continue
   }
 
   // A later cut may have moved a lot's line by a grid step, so each lot is judged once more.
@@ -137,7 +145,7 @@ fn street_length(block: Block, stretches: [Stretch], along: Front) -> Int {
 fn with_row(
   drawn: Plat,
   given: Site,
-  block: Block,
+  ground: Ground,
   index: Int,
   along: Front,
   approach: Approach,
@@ -146,11 +154,11 @@ fn with_row(
   var best: Plat? = none, most_lots = 0, tried = List<Parcel>()
   for depths in approach.depths {
     var attempt = copy drawn
-    rows.carve(edit attempt, block, index, along, depths, given.rules.min_frontage, approach.joint)
+    rows.carve(edit attempt, ground, index, along, depths, given.rules.min_frontage, approach.joint)
     if tried.has(attempt.pieces[index].parcel) { continue }
     tried.push(attempt.pieces[index].parcel)
 
-    lots = add_lots(edit attempt, given, block, index, along, tally)
+    lots = add_lots(edit attempt, given, ground, index, along, tally)
     if lots.size > most_lots {
       best = attempt
       most_lots = lots.size
@@ -166,13 +174,13 @@ fn with_row(
 fn add_lots(
   edit drawn: Plat,
   given: Site,
-  block: Block,
+  ground: Ground,
   index: Int,
   along: Front,
   tally: Tally,
 ) -> List<Span> {
   land = copy drawn.pieces[index].parcel
-  row = Row(given, block, land, along) else return []
+  row = Row(given, ground, land, along) else return []
   var added = List<Span>(), reached: Int? = none
   for span in row.slice(tally) {
     if reached != span.from and not row.is_end(span.from) {
@@ -188,7 +196,8 @@ fn add_lots(
     reached = span.to
 
     purpose = Purpose { kind: span.kind, street: along.street }
-    if lot_of(given, block, Piece { parcel: drawn.pieces[lot].parcel, purpose }) is not none {
+    if lot_of(given, ground.block, Piece { parcel: drawn.pieces[lot].parcel, purpose })
+        is not none {
       drawn.assign(lot, purpose)
       added.push(span)
     }

@@ -1,6 +1,7 @@
 // A front is a stretch of street that one row of lots faces. A station is a distance along it.
 import ./cutting { Cut }
 import ./geometry { Segment, Vector }
+import ./ground { Ground }
 import ./parcel { Parcel }
 import ./site { Block }
 
@@ -91,13 +92,13 @@ pub fn Front.inward(self, station: F64, reach: Int) -> Vector {
 }
 
 // Returns the lot line at this station, or none if the land doesn't reach the street there.
-pub fn Front.cut(self, block: Block, land: Parcel, station: F64, reach: Int) -> Cut? {
+pub fn Front.cut(self, ground: Ground, land: Parcel, station: F64, reach: Int) -> Cut? {
   edge = @leg_at(station).edge
   place = @place(station)
   for position, pin in land.pins {
     if pin.edge == edge and land.line(position).passes(place) {
-      from = cutting.spot_near(block, land, position, place)
-      return cutting.cut_across(block, land, from, @inward(station, reach))
+      from = cutting.spot_near(ground, land, position, place)
+      return cutting.cut_across(ground, land, from, @inward(station, reach))
     }
   }
 

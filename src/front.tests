@@ -18,9 +18,9 @@ test "a street that goes all the way around has several fronts" {
 
 test "a lot line is square to a straight street, and splits a bend evenly" {
   elbow = block(ring([(0, 0), (100, 0), (100, 50), (50, 50), (50, 100), (0, 100)]))
-  land = Parcel.whole(elbow)
+  (ground, land) = (Ground { block: elbow }, Parcel.whole(elbow))
   inner = fronts_of(elbow, land)[2]
   expect inner.length == 100_000.0
-  expect inner.cut(elbow, land, 20_000.0, 10_000)?.to.at == at(80, 0)
-  expect inner.cut(elbow, land, 50_000.0, 10_000)?.to.at == at(0, 0)
+  expect inner.cut(ground, land, 20_000.0, 10_000)?.to.at == at(80, 0)
+  expect inner.cut(ground, land, 50_000.0, 10_000)?.to.at == at(0, 0)
 }

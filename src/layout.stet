@@ -2,6 +2,7 @@
 import ./audit
 import ./draft
 import ./geometry { Bounds }
+import ./ground { Ground }
 import ./mix { Tally }
 import ./parcel { Parcel }
 import ./plan { BlockPlan, Leftover, Plan, Reason }
@@ -60,12 +61,14 @@ pub fn subdivide(given: Site, should_upsize: Bool = false) -> Plan {
 data Field { block: Int, land: Parcel, drawn: Plat }
 
 fn propose(given: Site) -> Plan {
-  var surroundings = List<Site>(), fields = List<Field>(), blocks = List<BlockPlan>()
+  var surroundings = List<Site>(), grounds = List<Ground>()
+  var fields = List<Field>(), blocks = List<BlockPlan>()
   var tally = Tally(given.houses)
   for i, block in given.blocks {
     for kept in block.kept { tally.add(kept.lot.house.kind) }
     rest = remainder.of(block) catch _ { panic("`fixing` has traced this land") }
-    surroundings.push(around(given, Block { ..copy block, fixed_lines: rest.fixed_lines }))
+    surroundings.push(around(given, block))
+    grounds.push(Ground { block, guides: rest.guides })
     for land in rest.pieces { fields.push(Field { block: i, land, drawn: Plat.of(land) }) }
     lots = block.kept.map(kept => copy kept.lot)
     blocks.push(BlockPlan { lots, leftovers: [], seams: rest.seams, held: rest.held })
@@ -74,8 +77,8 @@ fn propose(given: Site) -> Plan {
   // The second round lets the early fields make up for what the later ones couldn't fit.
   for _ in 0..min(fields.size, 2) {
     for edit field in fields {
-      near = surroundings[field.block]
-      improve(edit field.drawn, near, near.blocks[0], field.land, edit tally)
+      (near, ground) = (surroundings[field.block], grounds[field.block])
+      improve(edit field.drawn, near, ground, field.land, edit tally)
     }
   }
 
@@ -83,16 +86,16 @@ fn propose(given: Site) -> Plan {
   loop {
     before = copy tally
     for edit field in fields {
-      near = surroundings[field.block]
-      scraps.tidy(edit field.drawn, near, near.blocks[0], edit tally)
+      (near, ground) = (surroundings[field.block], grounds[field.block])
+      scraps.tidy(edit field.drawn, near, ground.block, edit tally)
     }
 
     if tally == before { break }
   }
 
   for field in fields {
-    near = surroundings[field.block]
-    finish(edit blocks[field.block], near, near.blocks[0], field, tally)
+    (near, ground) = (surroundings[field.block], grounds[field.block])
+    finish(edit blocks[field.block], near, ground, field, tally)
   }
 
   // New lots are listed after the kept ones, a street at a time, counterclockwise around the block.
@@ -107,12 +110,12 @@ fn propose(given: Site) -> Plan {
 
 // Tries every approach on the land that `drawn` covers, and keeps the one that does most for the
 // whole site.
-fn improve(edit drawn: Plat, given: Site, block: Block, land: Parcel, edit tally: Tally) {
+fn improve(edit drawn: Plat, given: Site, ground: Ground, land: Parcel, edit tally: Tally) {
   others = tally.without(draft.tally_with(Tally(given.houses), drawn))
-  for approach in draft.approaches(given, block) {
-    var candidate = draft.divide(given, block, land, others, approach)
+  for approach in draft.approaches(given, ground.block) {
+    var candidate = draft.divide(given, ground, land, others, approach)
     var achieved = draft.tally_with(copy others, candidate)
-    scraps.tidy(edit candidate, given, block, edit achieved, :quick)
+    scraps.tidy(edit candidate, given, ground.block, edit achieved, :quick)
     if achieved.score(given.houses) > tally.score(given.houses) {
       drawn = candidate
       tally = achieved
@@ -120,7 +123,7 @@ fn improve(edit drawn: Plat, given: Site, block: Block, land: Parcel, edit tally
   }
 
   // Only the best one gets the full search, and before a later field can use up a cap.
-  scraps.tidy(edit drawn, given, block, edit tally)
+  scraps.tidy(edit drawn, given, ground.block, edit tally)
 }
 
 // Returns the site with only this block, and the strips that are near enough to matter to it.
@@ -134,13 +137,13 @@ fn around(given: Site, block: Block) -> Site {
 }
 
 // Adds a field's lots and leftovers to its block's plan.
-fn finish(edit done: BlockPlan, given: Site, block: Block, field: Field, tally: Tally) {
+fn finish(edit done: BlockPlan, given: Site, ground: Ground, field: Field, tally: Tally) {
   for piece in field.drawn.pieces {
     if piece.purpose is some(purpose) {
-      lot = siting.make_lot(given, block, piece.parcel, purpose.street, purpose.kind)
+      lot = siting.make_lot(given, ground.block, piece.parcel, purpose.street, purpose.kind)
       done.lots.push(lot else panic("every lot has been judged"))
     } else {
-      reason = why_left(given, block, piece.parcel, tally)
+      reason = why_left(given, ground, piece.parcel, tally)
       done.leftovers.push(Leftover { parcel: piece.parcel, reason })
     }
   }
@@ -159,23 +162,23 @@ fn position_on_outline(block: Block, land: Parcel, street: Int) -> (Int, Int) {
   positions.min() else panic("a lot is on its street")
 }
 
-fn why_left(given: Site, block: Block, land: Parcel, tally: Tally) -> Reason {
-  if not land.touches_a_street(block) { return :no_street }
+fn why_left(given: Site, ground: Ground, land: Parcel, tally: Tally) -> Reason {
+  if not land.touches_a_street(ground.block) { return :no_street }
 
   wanted = tally.wanted(given.houses)
   capped = List.filled_by(given.houses.size, kind => kind).filter(kind => not wanted.has(kind))
-  if would_get_any(given, block, land, tally, capped) { :caps_reached } else { :no_room }
+  if would_get_any(given, ground, land, tally, capped) { :caps_reached } else { :no_room }
 }
 
 // Returns true if the search, with the caps lifted, would put one of these kinds on the land.
-fn would_get_any(given: Site, block: Block, land: Parcel, tally: Tally, kinds: [Int]) -> Bool {
+fn would_get_any(given: Site, ground: Ground, land: Parcel, tally: Tally, kinds: [Int]) -> Bool {
   if kinds.is_empty() { return false }
 
   // Most such land holds one as a whole lot, which is much quicker to find.
-  if scraps.purpose_for(given, block, land, kinds) is not none { return true }
+  if scraps.purpose_for(given, ground.block, land, kinds) is not none { return true }
 
   uncapped = Site { ..given, houses: given.houses.map(house => HouseType { ..house, cap: none }) }
   var drawn = Plat.of(land), achieved = copy tally
-  improve(edit drawn, uncapped, block, land, edit achieved)
+  improve(edit drawn, uncapped, ground, land, edit achieved)
   kinds.any(kind => achieved.counts[kind] > tally.counts[kind])
 }

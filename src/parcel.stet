@@ -5,8 +5,8 @@ import ./rulebook
 import ./site { Block, Length }
 
 // A corner of a parcel. If the line to the next pin is on the block's outline, `edge` says where.
-// If it's along a tract or a kept lot, `fixed_line` does.
-pub data Pin { at: Point, edge: Int?, fixed_line: u32? = none }
+// If it's along a tract or a kept lot, `guide` is a position in `Ground.guides`.
+pub data Pin { at: Point, edge: Int?, guide: u32? = none }
 
 // The pins go counterclockwise.
 pub data Parcel { pins: List<Pin> }

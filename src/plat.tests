@@ -1,6 +1,7 @@
 import vectors { vec2 }
 import ./audit
 import ./cutting { Spot }
+import ./ground { Ground }
 import ./samples { block, square_cut }
 import ./shapes { at, rectangle, ring, rotated }
 
@@ -9,7 +10,8 @@ fn is_covered(within: Block, drawn: Plat) -> Bool {
 }
 
 fn cut_from(within: Block, land: Parcel, position: Int, x: Int, y: Int) -> Cut {
-  square_cut(within, land, position, at(x, y).vector()) else panic("the cut goes inward")
+  square_cut(Ground { block: within }, land, position, at(x, y).vector())
+    else panic("the cut goes inward")
 }
 
 test "a cut pins the neighbor that it ends on, and its parts join up again" {
@@ -54,6 +56,7 @@ type Step = cut(piece: u8, line: u8, part: u8, angle: u8) | join(keeper: u8, abs
 
 test "any cuts and joins leave the block covered" (steps: List<Step>, degrees: u8) {
   yard = block(rotated(ring([(0, 0), (9, 0), (9, 4), (4, 3), (5, 9), (0, 8)]), degrees))
+  ground = Ground { block: yard }
   var drawn = Plat(yard)
   for step in steps {
     count = drawn.pieces.size
@@ -62,11 +65,11 @@ test "any cuts and joins leave the block covered" (steps: List<Step>, degrees: u
         land = copy drawn.pieces[piece % count].parcel
         line = land.line(position)
         place = line.from.vector() + line.vector() * (F64(part) / 255.0)
-        from = cutting.spot_near(yard, land, position, place)
+        from = cutting.spot_near(ground, land, position, place)
         direction = vec2(F64(angle).cos(), F64(angle).sin())
         _ = drawn.split(
           piece % count,
-          cutting.cut_across(yard, land, from, direction) else continue,
+          cutting.cut_across(ground, land, from, direction) else continue,
         )
       }
       :join(keeper, absorbed) => if keeper % count != absorbed % count {

@@ -9,11 +9,11 @@ import ./parcel { Parcel, Pin }
 import ./plan { EdgePart, Seam }
 import ./site { Block }
 
-// `fixed_lines` is for `Block.fixed_lines`. The pieces, the seams and the fixed land cover the
-// block. `held` is the parts of its outline that belong to the fixed land.
+// The pieces, the seams and the fixed land cover the block. `held` is the parts of its outline that
+// belong to the fixed land, and `guides` is for the block's Ground.
 pub data Remainder {
   pieces: List<Parcel>,
-  fixed_lines: List<Segment> = [],
+  guides: List<Segment> = [],
   seams: List<Seam> = [],
   held: List<EdgePart> = [],
 }
@@ -72,7 +72,7 @@ fn find_rest(block: Block, taken: [Segment]) -> Remainder {
     walk.close(outline, taken)
   }
 
-  rest.fixed_lines = mark_fixed_lines(edit rest.pieces, block.fixed_edges())
+  rest.guides = assign_guides(edit rest.pieces, block.fixed_edges())
   rest
 }
 
@@ -130,7 +130,7 @@ fn Walk.reroute(edit self, line: Segment, path: [Point]) {
 // are left out, since one that's across a fine neck would cut off the land beyond it.
 fn Walk.join_up(edit self, outline: [EdgePart], reach: geometry.Distance) {
   ends = @ends()
-  for line in @fixed_lines(outline) {
+  for line in @inner_lines(outline) {
     own = @rings[@owners[line]]
     stops = path_through(line, ends, reach)
     path = stops.filter(stop => stop == line.from or stop == line.to or not own.has(stop))
@@ -141,7 +141,7 @@ fn Walk.join_up(edit self, outline: [EdgePart], reach: geometry.Distance) {
 // This is for lines that still cross, as when two corners have moved apart, or a spike that's
 // thinner than rounding has been built over. It adds a stop at each crossing.
 fn Walk.untangle(edit self, outline: [EdgePart]) {
-  lines = @fixed_lines(outline)
+  lines = @inner_lines(outline)
   var stops = Set.of(@ends())
   for i, line in lines {
     for other in lines[..i] {
@@ -157,7 +157,7 @@ fn Walk.untangle(edit self, outline: [EdgePart]) {
 
 fn Walk.ends(self) -> List<Point> { Set.of(@lines().map(line => line.from)).keys() }
 
-fn Walk.fixed_lines(self, outline: [EdgePart]) -> List<Segment> {
+fn Walk.inner_lines(self, outline: [EdgePart]) -> List<Segment> {
   on_outline = Set.of(outline.map(part => part.line))
   @lines().filter(line => not on_outline.has(line))
 }
@@ -236,24 +236,24 @@ fn find_knot(ring: [Point]) -> List<Point> {
   if crossed.is_empty() { ring } else { crossed.flat_map(line => [line.from, line.to]) }
 }
 
-// Numbers the pieces' lines that are along fixed land, and returns the line that each one follows.
-fn mark_fixed_lines(edit pieces: [Parcel], drawn: [Segment]) -> List<Segment> {
-  var followed = List<Segment>()
+// Numbers the pieces' lines that are along fixed land, and returns the guide for each one.
+fn assign_guides(edit pieces: [Parcel], drawn: [Segment]) -> List<Segment> {
+  var guides = List<Segment>()
   for edit land in pieces {
     for i in 0..land.size() {
       if land.pins[i].edge is not none { continue }
       line = land.line(i)
-      land.pins[i].fixed_line = u32(followed.size)
+      land.pins[i].guide = u32(guides.size)
       original = drawn.first_where(other => {
         other.dot(line) < 0
           and [line.from, line.to].all(end => not other.keeps_from(end, tolerance))
       })
 
-      followed.push(original else line)
+      guides.push(original else line)
     }
   }
 
-  followed
+  guides
 }
 
 // Returns the seams that were made by dividing a piece into these parts. A new corner on slanted
@@ -262,14 +262,14 @@ pub fn seams_around(piece: Parcel, parts: [Parcel]) -> List<Seam> {
   var stops = Map<u32, List<Point>>()
   for part in parts {
     for pin in part.pins {
-      if pin.fixed_line is some(number) { stops.get_or_insert(number, []).push(pin.at) }
+      if pin.guide is some(number) { stops.get_or_insert(number, []).push(pin.at) }
     }
   }
 
   var seams = List<Seam>()
   for i, pin in piece.pins {
     along = piece.line(i)
-    on_line = stops.get(pin.fixed_line else continue) else panic("the parts cover the piece")
+    on_line = stops.get(pin.guide else continue) else panic("the parts cover the piece")
     path = on_line.sorted_by(to => along.dot(Segment { from: along.from, to })) + [along.to]
     if path.size > 2 {
       seams.push(Seam { along, land: Parcel.inland(path.reversed()) })

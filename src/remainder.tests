@@ -1,5 +1,6 @@
 import random
 import ./audit
+import ./ground { Ground }
 import ./plat { Plat }
 import ./samples { block, square_cut }
 import ./shapes { at, box, in_steps, nudged, rectangle, ring, rotated }
@@ -84,7 +85,7 @@ test "cuts that end on a slanted tract stay within a step of it" (degrees: u8) {
   park = rotated(ring([(0, 20), (900, 20), (900, 40), (0, 40)]), degrees)
   given = with_parks(rotated(rectangle(900, 40), degrees), [park])
   rest = of(given)
-  within = Block { ..given, fixed_lines: rest.fixed_lines }
+  within = Ground { block: given, guides: rest.guides }
   var drawn = Plat.of(rest.pieces[0])
   for x in 1..90 {
     land = copy drawn.pieces[0].parcel
@@ -96,7 +97,7 @@ test "cuts that end on a slanted tract stay within a step of it" (degrees: u8) {
 
   parts = drawn.pieces.map(piece => copy piece.parcel)
   seams = rest.seams + seams_around(rest.pieces[0], parts)
-  expect is_covered(within, Remainder { ..rest, pieces: parts, seams })
+  expect is_covered(given, Remainder { ..rest, pieces: parts, seams })
 }
 
 test "land beyond a neck that's finer than rounding stays with its tract" {

@@ -2,6 +2,7 @@
 import ./cutting { Cut, Spot }
 import ./front { Front }
 import ./geometry { Point, Vector }
+import ./ground { Ground }
 import ./parcel { Parcel }
 import ./plat { Plat }
 import ./rear { Depths, RearLine, Sample }
@@ -15,21 +16,21 @@ pub type Joint = run_on | mitered
 // be made is left out, and then the row's lots are deeper or wider than they need to be.
 pub fn carve(
   edit drawn: Plat,
-  block: Block,
+  ground: Ground,
   index: Int,
   front: Front,
   depths: Depths,
   lot_width: Int,
   joint: Joint,
 ) {
-  for line in rear.trace(block, drawn.pieces[index].parcel, front, depths, lot_width) {
-    cut = rear_cut(block, drawn.pieces[index].parcel, front, line, joint, F64(lot_width) / 50.0)
+  for line in rear.trace(ground.block, drawn.pieces[index].parcel, front, depths, lot_width) {
+    cut = rear_cut(ground, drawn.pieces[index].parcel, front, line, joint, F64(lot_width) / 50.0)
       else continue
     _ = drawn.split(index, cut)
   }
 
   for end in End.all {
-    cut = end_cut(block, drawn.pieces[index].parcel, front, end, depths, lot_width) else continue
+    cut = end_cut(ground, drawn.pieces[index].parcel, front, end, depths, lot_width) else continue
     _ = drawn.split(index, cut)
   }
 }
@@ -51,7 +52,7 @@ fn End.positions(self, land: Parcel, front: Front) -> (Int, Int)? {
 
 // Extends a rear line to the boundary at both ends. The row is on the cut's right.
 fn rear_cut(
-  block: Block,
+  ground: Ground,
   land: Parcel,
   front: Front,
   line: RearLine,
@@ -62,10 +63,12 @@ fn rear_cut(
   last = line.samples[line.samples.size - 1]
   var opening: Miter? = none, closing: Miter? = none
   if joint == :mitered and line.is_at_start {
-    opening = miter_at(block, land, front, :start, first)
+    opening = miter_at(ground.block, land, front, :start, first)
   }
 
-  if joint == :mitered and line.is_at_end { closing = miter_at(block, land, front, :finish, last) }
+  if joint == :mitered and line.is_at_end {
+    closing = miter_at(ground.block, land, front, :finish, last)
+  }
 
   var places = line.samples.map(sample => sample.at)
   if opening is some(miter) { places = miter.trim(places.reversed(), tolerance).reversed() }
@@ -75,8 +78,8 @@ fn rear_cut(
   backward = first.at - points[min(1, points.size - 1)].vector()
   forward = last.at - points[max(points.size - 2, 0)].vector()
   from =
-    opening?.corner else try tie_in(block, land, front, :start, first, backward, line.is_at_start)
-  to = closing?.corner else try tie_in(block, land, front, :finish, last, forward, line.is_at_end)
+    opening?.corner else try tie_in(ground, land, front, :start, first, backward, line.is_at_start)
+  to = closing?.corner else try tie_in(ground, land, front, :finish, last, forward, line.is_at_end)
   path = rear.straighten([from.at] + points + [to.at], tolerance)
   Cut { from, via: path[1..path.size - 1], to }
 }
@@ -118,7 +121,7 @@ fn inward_at(land: Parcel, position: Int) -> Vector {
 // Returns where a rear line should meet the boundary, after its last sample toward one end. That's
 // straight ahead, unless some other part of the boundary on that side is much nearer.
 fn tie_in(
-  block: Block,
+  ground: Ground,
   land: Parcel,
   front: Front,
   end: End,
@@ -144,15 +147,15 @@ fn tie_in(
       and cutting.cast(land, sample.at, direction) is some(ahead)
       and candidates.has(ahead.position)
       and ahead.distance < 1.5 * land.line(nearest).distance_to(sample.at) {
-    return cutting.spot_near(block, land, ahead.position, sample.at + direction * ahead.distance)
+    return cutting.spot_near(ground, land, ahead.position, sample.at + direction * ahead.distance)
   }
 
-  cutting.spot_near(block, land, nearest, sample.at)
+  cutting.spot_near(ground, land, nearest, sample.at)
 }
 
 // Returns a cut that closes off a row whose land goes on past its front. The row is on its right.
 fn end_cut(
-  block: Block,
+  ground: Ground,
   land: Parcel,
   front: Front,
   end: End,
@@ -163,14 +166,15 @@ fn end_cut(
   if land.turn_at(corner) >= 60.0 { return none }
 
   from = Spot { position: corner, at: land.pin(corner).at }
-  across = try cutting.cut_across(block, land, from, inward_at(land, corner))
+  across = try cutting.cut_across(ground, land, from, inward_at(land, corner))
   cut = match end {
     :start => across
     :finish => Cut { from: across.to, to: across.from }
   }
 
   // A corner lot keeps the land that's around its corner.
-  is_corner = land.pin(corner).is_block_corner(block) or land.pin(beyond).is_rounding(block)
+  is_corner =
+    land.pin(corner).is_block_corner(ground.block) or land.pin(beyond).is_rounding(ground.block)
   worth_keeping = depths.full * if is_corner { 2.0 * depths.full } else { F64(lot_width) }
   if F64(cut.left_part(land).double_area()) / 2.0 > worth_keeping { cut } else { none }
 }

@@ -13,7 +13,7 @@ fn row_in(
   fronts = front.fronts_of(within, drawn.pieces[0].parcel)
   carve(
     edit drawn,
-    within,
+    Ground { block: within },
     0,
     fronts[0],
     Depths { least: 21_000.0, needed, full: 30_000.0 },

@@ -1,6 +1,7 @@
 // Sites for the tests, in meters unless they say otherwise.
 import ./cutting { Cut }
 import ./geometry { Point }
+import ./ground { Ground }
 import ./input
 import ./keeping { Request }
 import ./parcel { Parcel, Pin }
@@ -115,7 +116,7 @@ pub fn cottage_corners(left: Int, front: Int) -> [Point; 4] {
 }
 
 // Returns the cut that's square to the land's line at `position`, and starts nearest to the place.
-pub fn square_cut(within: Block, land: Parcel, position: Int, place: geometry.Vector) -> Cut? {
+pub fn square_cut(within: Ground, land: Parcel, position: Int, place: geometry.Vector) -> Cut? {
   from = cutting.spot_near(within, land, position, place)
   cutting.cut_across(within, land, from, geometry.left_of(land.line(position).direction()))
 }

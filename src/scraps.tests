@@ -1,11 +1,13 @@
 import random
+import ./ground { Ground }
 import ./samples { site_of, square_cut }
 import ./shapes { at, rectangle, ring }
 
 // Cuts a piece from a place on one of its lines, square to that line.
 fn cut(edit drawn: Plat, block: Block, index: Int, position: Int, x: Int, y: Int) {
   land = copy drawn.pieces[index].parcel
-  line = square_cut(block, land, position, at(x, y).vector()) else panic("the cut goes inward")
+  line = square_cut(Ground { block }, land, position, at(x, y).vector())
+    else panic("the cut goes inward")
   expect drawn.split(index, line) is not none
 }
 
@@ -98,7 +100,7 @@ fn shattered(block: Block, edit rng: random.Rng) -> Plat {
     land = copy drawn.pieces[index].parcel
     position = rng.below(land.size())
     place = land.line(position).place_at(rng.float())
-    across = square_cut(block, land, position, place) else continue
+    across = square_cut(Ground { block }, land, position, place) else continue
     _ = drawn.split(index, across)
   }
 

@@ -36,7 +36,6 @@ pub data Block {
   edges: List<streets.Edge>,
   tracts: List<Tract> = [],
   kept: List<KeptLot> = [],
-  fixed_lines: List<Segment> = [],  // what `Pin.fixed_line` refers to, during the layout
 }
 
 pub data Site { rules: Rules, houses: List<HouseType>, blocks: List<Block>, strips: List<Strip> }

@@ -4,6 +4,7 @@ part spreading
 import ./cutting { Cut }
 import ./front { Front }
 import ./frontage { frontage_on }
+import ./ground { Ground }
 import ./mix { Tally }
 import ./parcel { Parcel }
 import ./site { Block, Site }
@@ -22,7 +23,7 @@ pub data Span { kind: Int, from: Int, to: Int }
 // lot line may only be from `first_cut` to `last_cut`.
 pub type Row {
   given: read Site,
-  block: read Block,
+  ground: read Ground,
   land: read Parcel,
   front: read Front,
   start: Int,
@@ -31,7 +32,8 @@ pub type Row {
   last_cut: Int,
 }
 
-pub fn Row.new(given: Site, block: Block, land: Parcel, front: Front) -> Row? {
+pub fn Row.new(given: Site, ground: Ground, land: Parcel, front: Front) -> Row? {
+  block = ground.block
   (first, last) = try front.ends_in(land)
   length = front.length.round().to_int() else panic("a front's length is finite")
   start = -rounding_length(block, land, front.street, first - 1, -1)
@@ -44,7 +46,7 @@ pub fn Row.new(given: Site, block: Block, land: Parcel, front: Front) -> Row? {
 
   first_cut = max(start + margins[0], 0)
   last_cut = min(end - margins[1], length)
-  Row { given, block, land, front, start, end, first_cut, last_cut }
+  Row { given, ground, land, front, start, end, first_cut, last_cut }
 }
 
 // Measures the street's part of a rounded corner, going one way from a line of the parcel.
@@ -84,7 +86,7 @@ pub fn Row.slice(self, take tally: Tally) -> List<Span> {
 
 // Returns the lot line at a station, through what's still undivided of the row.
 pub fn Row.cut(self, rest: Parcel, station: Int) -> Cut? {
-  @front.cut(@block, rest, F64(station), @given.rules.min_frontage)
+  @front.cut(@ground, rest, F64(station), @given.rules.min_frontage)
 }
 
 pub fn Row.is_end(self, station: Int) -> Bool { station == @start or station == @end }
@@ -110,14 +112,15 @@ fn Row.fits(self, span: Span) -> Bool {
 
   land.size() >= 3
     and @is_frontage(span, land)
-    and siting.make_lot(@given, @block, land, @front.street, span.kind, :quick) is not none
+    and siting.make_lot(@given, @ground.block, land, @front.street, span.kind, :quick) is not none
 }
 
 // Land that reaches around a tract or a kept lot may have its frontage on the street's far stretch.
 // As one of this row's lots, it would use up the land of that stretch's own row.
 fn Row.is_frontage(self, span: Span, land: Parcel) -> Bool {
-  if @block.fixed_lines.is_empty() { return true }
-  frontage = frontage_on(@block, land, @front.street, @given.rules.min_frontage) else return false
+  if not @ground.meets_fixed_land() { return true }
+  frontage =
+    frontage_on(@ground.block, land, @front.street, @given.rules.min_frontage) else return false
   frontage.stretch.passes(@front.place(F64(span.from + span.to) / 2.0))
 }
 

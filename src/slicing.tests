@@ -6,7 +6,8 @@ import ./shapes { rectangle, ring }
 fn sliced(given: Site) -> List<(Int, Int, Int)> {
   land = Parcel.whole(given.blocks[0])
   fronts = front.fronts_of(given.blocks[0], land)
-  row = Row(given, given.blocks[0], land, fronts[0]) else panic("the front is on this land")
+  ground = Ground { block: given.blocks[0] }
+  row = Row(given, ground, land, fronts[0]) else panic("the front is on this land")
   row.slice(Tally(given.houses)).map(span => (span.kind, span.from, span.to))
 }
 

@@ -2,21 +2,22 @@
 // corner to corner. A row can't see through one, and would make one lot of the land on both sides.
 import ./cutting { Cut, Spot }
 import ./frontage { frontages_of }
+import ./ground { Ground }
 import ./parcel { Parcel }
 import ./plat { Plat }
 import ./site { Block, Rules }
 
-pub fn parted(rules: Rules, block: Block, land: Parcel) -> Plat {
+pub fn parted(rules: Rules, ground: Ground, land: Parcel) -> Plat {
   var drawn = Plat.of(land), index = 0
   while index < drawn.pieces.size {
-    if not cut_a_waist(edit drawn, index, rules, block) { index += 1 }
+    if not cut_a_waist(edit drawn, index, rules, ground) { index += 1 }
   }
 
   drawn
 }
 
 // A waist is narrower than the minimum frontage, and has land for a lot on each side.
-fn cut_a_waist(edit drawn: Plat, index: Int, rules: Rules, block: Block) -> Bool {
+fn cut_a_waist(edit drawn: Plat, index: Int, rules: Rules, ground: Ground) -> Bool {
   land = copy drawn.pieces[index].parcel
   for corner, pin in land.pins {
     if land.turn_at(corner) >= 0.0 { continue }
@@ -29,10 +30,11 @@ fn cut_a_waist(edit drawn: Plat, index: Int, rules: Rules, block: Block) -> Bool
     for position in across {
       cut = Cut {
         from: Spot { position: corner, at: pin.at },
-        to: cutting.spot_near(block, land, position, place),
+        to: cutting.spot_near(ground, land, position, place),
       }
 
-      if [cut.left_part(land), cut.right_part(land)].all(part => may_be_a_lot(rules, block, part))
+      parts = [cut.left_part(land), cut.right_part(land)]
+      if parts.all(part => may_be_a_lot(rules, ground.block, part))
           and drawn.split(index, cut) is not none {
         return true
       }
