@@ -11,6 +11,10 @@ pub const tolerance = 3
 // land if it's this thin, `remainder` makes a seam of such land, and `audit` accepts no wider seam.
 pub const sliver_width = tolerance + 1
 
+// A line runs along a block's outline if it's within rounding of it for at least this far. For any
+// less, it only grazes the outline.
+pub const least_run = 100
+
 // Land that's narrower than a quarter of `min_frontage` is too little to count. It doesn't give
 // frontage to the street in front of it, make a way to a house, or keep a lot from a corner.
 pub fn least_breadth(min_frontage: Length) -> F64 { F64(min_frontage) / 4.0 }

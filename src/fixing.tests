@@ -6,6 +6,7 @@ import ./plans { expect_given_back, faults_of, planned, requests_for, some_lots,
 import ./report { Report }
 import ./samples { request, suburb, with_house, with_tracts }
 import ./shapes { as_corners, at, box, in_steps, nudged, rectangle, ring, rotated, shifted }
+import ./site { Tract }
 import ./towns
 
 test "a block with a park gets as many homes as one with that notch" {

@@ -322,6 +322,11 @@ pub fn counterclockwise(ring: [Point]) -> List<Point> {
   if double_area(ring) < 0 { ring.reversed() } else { ring }
 }
 
+// Returns a counterclockwise ring, going the same way around as the other one.
+pub fn in_direction_of(other: [Point], ring: [Point]) -> List<Point> {
+  if double_area(other) < 0 { ring.reversed() } else { ring }
+}
+
 // Drops each point that's the same as the next, such as one that closes the ring.
 pub fn without_repeats(ring: [Point]) -> List<Point> {
   edges(ring).filter(line => line.from != line.to).map(line => line.from)

@@ -32,6 +32,12 @@ pub fn Sketch.meet(self, ring: [Point]) -> List<Point> {
   ring.map(corner => meeting_place(corner, edges, lines))
 }
 
+// Returns the ring with its corners moved to meet what's here, unless it's too fine for that.
+pub fn Sketch.moved_to_meet(self, ring: [Point]) -> List<Point> {
+  moved = geometry.without_repeats(@meet(ring))
+  if geometry.is_outline(moved) { moved } else { ring }
+}
+
 // The block's edges come before the other lines, and a corner before the middle of a line.
 fn meeting_place(corner: Point, edges: [Segment], lines: [Segment]) -> Point {
   claim is_rounding(corner, result)
