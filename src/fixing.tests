@@ -1,4 +1,5 @@
 import random
+import ./geometry { Point }
 import ./input
 import ./layout
 import ./plan { Reason }

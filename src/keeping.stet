@@ -20,6 +20,8 @@ pub data Request {
   frontage: Int? = none,
 }
 
+pub fn Request.label(self) -> Text { "lot {@id}" }
+
 pub type Verdict = lawful(Lot) | breaks(Breach) | no_room
 
 pub fn judge(given: Site, block: Block, land: Parcel, kind: Int, request: Request) -> Verdict {

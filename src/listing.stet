@@ -14,11 +14,11 @@ pub fn check_names(given: Site, requests: [Request], edit faults: Faults) {
 
   for request in requests {
     if not given.blocks.any(block => block.name == request.block) {
-      faults.add("lot {request.id}", "is in an unknown block, {request.block}")
+      faults.add(request.label(), "is in an unknown block, {request.block}")
     }
 
     if not given.houses.any(house => house.name == request.house) {
-      faults.add("lot {request.id}", "has an unknown house type, {request.house}")
+      faults.add(request.label(), "has an unknown house type, {request.house}")
     }
   }
 }
