@@ -32,8 +32,8 @@ fn Frame.to_grid(self, x: F64, y: F64) -> Point {
   Point.nearest(@origin + @along * x + geometry.left_of(@along) * y)
 }
 
-// A Limit in a Frame.
-data Obstacle { from: Vector, to: Vector, radius: F64 }
+// A Limit in a Frame. `offset` goes from its line straight out to its left side.
+data Obstacle { from: Vector, to: Vector, radius: F64, offset: Vector }
 
 // How hard to try. A quick search only guesses, which suits a row, since its lots can grow until
 // the house fits. A full one goes on to sweep.
@@ -202,11 +202,9 @@ fn frames(frontage: Frontage) -> List<Frame> {
 
 fn to_obstacle(frame: Frame, limit: Limit, margin: F64) -> Obstacle {
   is_square = [frame.along, limit.line.vector()].all(line => line.x == 0.0 or line.y == 0.0)
-  Obstacle {
-    from: frame.to_local(limit.line.from),
-    to: frame.to_local(limit.line.to),
-    radius: F64(limit.distance) + margin + if is_square { 0.0 } else { slant_margin },
-  }
+  (from, to) = (frame.to_local(limit.line.from), frame.to_local(limit.line.to))
+  radius = F64(limit.distance) + margin + if is_square { 0.0 } else { slant_margin }
+  Obstacle { from, to, radius, offset: geometry.left_of((to - from).normalize_or_zero()) * radius }
 }
 
 // Returns the values of y that these points span.
@@ -273,8 +271,7 @@ fn Obstacle.shadow(self, band: Interval) -> Interval? {
   }
 
   along = @to - @from
-  offset = geometry.left_of(along.normalize_or_zero()) * @radius
-  for start in [@from + offset, @from - offset] {
+  for start in [@from + @offset, @from - @offset] {
     for y in [band.low, band.high] {
       // This is infinite or NaN for a side that's level, which the round ends have covered.
       part = (y - start.y) / along.y
