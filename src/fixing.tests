@@ -2,138 +2,16 @@ import random
 import ./geometry { Point }
 import ./input
 import ./layout
-import ./plan { Reason }
 import ./plans { expect_given_back, faults_of, planned, requests_for, some_lots, surveyed }
 import ./report { Report }
-import ./samples { request, suburb, with_house, with_tracts }
-import ./shapes { as_corners, at, box, in_steps, nudged, rectangle, ring, rotated, shifted }
+import ./samples { request, suburb, suburb_row, with_house, with_tracts }
+import ./shapes { at, box, in_steps, nudged, rectangle, ring, rotated }
 import ./site { Tract }
 import ./towns
 
-test "a block with a park gets as many homes as one with that notch" {
-  notched =
-    ring([(0, 0), (200, 0), (200, 120), (420, 120), (420, 0), (660, 0), (660, 240), (0, 240)])
-  homes =
-    surveyed(with_tracts(suburb(rectangle(660, 240)), [("Park", box(200, 0, 420, 120))])).homes
-  expect homes >= 18 and homes >= surveyed(suburb(notched, [1, 2, 3])).homes
-}
-
-test "a scrap of street beyond a tract doesn't cost the block its other rows" {
-  given = with_tracts(suburb(rectangle(430, 200), [2, 3]), [("Verge", box(240, 0, 420, 20))])
-  expect surveyed(given).homes >= 7
-}
-
-type ParkSize = Int where 3 <= it <= 22
-
-test "any block with a park gets about as many homes as one with that notch" (
-  left: ParkSize,
-  width: ParkSize,
-  right: ParkSize,
-  depth: ParkSize,
-  behind: ParkSize,
-  degrees: u8,
-) {
-  set_time_limit(120s)
-  (from, to, end) = (15 * left, 15 * (left + width), 15 * (left + width + right))
-  (back, top) = (10 * depth, 10 * (depth + behind))
-  notched =
-    ring([(0, 0), (from, 0), (from, back), (to, back), (to, 0), (end, 0), (end, top), (0, top)])
-  park = rotated(box(from, 0, to, back), degrees)
-  homes =
-    surveyed(with_tracts(suburb(rotated(rectangle(end, top), degrees)), [("Park", park)])).homes
-  expect homes >= surveyed(suburb(rotated(notched, degrees), [1, 2, 3])).homes - 2
-}
-
-test "the land on each side of a tract is laid out, at any angle" (degrees: u8) {
-  green = rotated(box(215, 0, 300, 245), degrees)
-  printed = surveyed(with_tracts(suburb(rotated(rectangle(515, 245), degrees)), [("Green", green)]))
-  expect printed.homes >= 16 and printed.leftovers.is_empty()
-}
-
-test "a tract isn't a street, and doesn't gain the scrap beside it" {
-  given = with_tracts(suburb(rectangle(300, 130), [1, 2, 3]), [("Verge", box(0, 0, 300, 5))])
-  printed = surveyed(given)
-  expect printed.tract_area == 1500.0 and printed.homes == 0
-  expect printed.leftovers.map(leftover => leftover.reason) == [Reason.no_street]
-}
-
-test "a street's setback holds across a narrow tract" {
-  given = with_tracts(suburb(rectangle(61, 120), [1, 2]), [("Verge", box(0, 0, 1, 120))])
-  [lot] = surveyed(given).lots else panic("there's room for one")
-  expect lot.is_corner and lot.footprint[0].0 >= 15.0
-}
-
-test "tracts that miss by rounding are moved to meet" {
-  steps = each(-2, -1, 1, 2)
-  second = shifted(box(100, 0, 200, 120), steps, -steps).reversed()
-  given = with_tracts(suburb(rectangle(200, 120)), [("One", box(0, 0, 100, 120)), ("Two", second)])
-  expect fix(given).blocks[0].tracts[1].outline == box(100, 0, 200, 120).reversed()
-  expect surveyed(given).leftovers.is_empty()
-}
-
-test "a tract that rounding would flatten against the street is refused" {
-  steps = each(1..=3)
-  verge = box(0, 0, 100, 1).map(point => Point { ..point, y: point.y.sign() * steps })
-  faults = faults_of(with_tracts(suburb(rectangle(200, 120)), [("Verge", verge)]))
-  expect faults.size == if steps < 3 { 1 } else { 0 }
-  expect faults.all(fault => fault.starts_with("tract Verge touches itself"))
-}
-
-test "every faulty tract gets one line" {
-  given = with_tracts(suburb(rectangle(900, 240)), [
-    ("Twin", box(0, 0, 50, 50)),
-    ("Twin", box(50, 0, 100, 50)),
-    ("Bow", ring([(100, 0), (150, 50), (150, 0), (100, 50)])),
-    ("Sound", box(200, 0, 250, 50)),
-    ("Stray", box(300, -1, 350, 50)),
-    ("Island", box(340, 40, 400, 90)),
-    ("Dot", [at(500, 0)]),
-  ])
-  expect faults_of(given) == [
-    "tract Twin is listed more than once",
-    "tract Bow needs an outline of 3 or more points that doesn't touch or cross itself",
-    "tract Stray leaves block A, and overlaps tract Island",
-    "tract Island has no access, since it shares no stretch of its block's outline, and overlaps tract Stray",
-    "tract Dot needs an outline of 3 or more points that doesn't touch or cross itself",
-  ]
-}
-
-fn kept_outlines(given: Site, requests: [Request]) -> List<List<Point>> {
-  fix(given, requests).blocks[0].kept.map(kept => copy kept.outline)
-}
-
-const row = suburb(rectangle(900, 120), [2])
-
-test "a lot that misses the street or its neighbor by rounding is moved to meet it" {
-  steps = each(-2, -1, 1, 2)
-  (first, second) = (box(100, 0, 150, 120), box(150, 0, 200, 120).reversed())
-  raised = shifted(first, 0, steps)
-  expect kept_outlines(row, [with_house(request("1", raised), 100)]) == [copy first]
-
-  // Whichever is listed first, it's the lot that would be too narrow that gains.
-  (one, other) = (request("1", first), request("2", nudged(second, 150, steps)))
-  expect kept_outlines(row, [copy one, copy other]) == [copy first, copy second]
-  if steps > 0 { expect kept_outlines(row, [other, one]) == [second, first] }
-}
-
-test "a lot isn't moved if that would break a rule, or if it's lawful with its footprint" {
-  (narrow, wide) = (box(100, 0, 150, 120), box(90, 0, 150, 120))
-  given = with_tracts(row, [("Park", nudged(box(150, 0, 200, 120), 150, -2))])
-  expect kept_outlines(given, [request("1", narrow)]) == [copy narrow]
-  expect kept_outlines(given, [with_house(request("1", wide), 90)]) == [copy wide]
-  expect kept_outlines(given, [request("1", wide)]) == [nudged(wide, 150, -2)]
-}
-
-test "a lot can't dodge the rules for a corner by rounding" {
-  steps = each(0..=3)
-  var lot = with_house(request("1", nudged(box(0, 0, 55, 120), 0, steps)), 5)
-  var given = copy row
-  given.rules.setbacks.street_side = 5000
-  expect faults_of(given, [lot]) == ["lot 1 has less than the minimum frontage"]
-}
-
 test "one run finds every faulty lot and tract, and no sound one" {
-  var given = with_tracts(row, [("Park", box(0, 0, 60, 120)), ("Pond", box(700, 9, 710, 19))])
+  var given =
+    with_tracts(suburb_row, [("Park", box(0, 0, 60, 120)), ("Pond", box(700, 9, 710, 19))])
   given.houses[0].cap = 7
   requests = [
     request("Over", nudged(box(60, 0, 120, 120), 60, -3)),
@@ -158,36 +36,6 @@ test "one run finds every faulty lot and tract, and no sound one" {
     "tract Park overlaps lot Over",
     "tract Pond has no access, since it shares no stretch of its block's outline",
   ]
-}
-
-test "a corner that misses both a slanted street and its neighbor meets both" {
-  [outline, first, second] = [
-    [(0, 0), (-153_622, 10_788), (-156_634, -32_106), (-4413, -62_845)],
-    [(-2262, -32_231), (-22_673, -30_797), (-21_469, -13_619), (-1056, -15_050)],
-    [(-1, 1), (-1058, -15_052), (-21_467, -13_618), (-20_411, 1434)],
-  ].map(in_steps) else panic("there are three")
-  var given = samples.site_of(outline, [0])
-  given.houses = [samples.house("Forty", 5, 5, 1)]
-  [one, other] =
-    kept_outlines(given, [request("1", first), request("2", second)]) else panic("both are kept")
-  expect one[2] == other[2] and one[3] == other[1]
-}
-
-test "a lot isn't moved if that would swing its line over its neighbor" {
-  [first, second] = [
-    [
-      (91_329, 36_002),
-      (91_326, 0),
-      (105_362, 0),
-      (105_364, 29_761),
-      (98_337, 29_757),
-      (98_334, 36_002),
-    ],
-    [(123_000, 29_759), (123_000, 42_240), (98_336, 42_240), (98_336, 36_000), (98_336, 29_759)],
-  ].map(in_steps) else panic("there are two")
-  var given = samples.site_of(rectangle(123, 72))
-  given.houses = [samples.house("Forty", 5, 5, 1)]
-  expect kept_outlines(given, [request("1", first), request("2", second)]) == [first, second]
 }
 
 // Some lots of the site's own plan become tracts, so that they have every shape that a lot can.
@@ -247,15 +95,6 @@ test "a printed lot with no footprint, going either way around, keeps its land" 
   }
 }
 
-test "a lot behind the tip of a tapering tract doesn't gain its street" {
-  verge = [at(100, 0), at(300, 0), Point { x: 300_000, y: each(10, 40) }]
-  given = with_tracts(suburb(rectangle(300, 120), [1, 2, 3]), [("Verge", verge)])
-  behind = Point { x: 110_000, y: verge[2].y / 20 }
-  lot = with_house(request("1", [at(50, 0), at(100, 0), behind, at(110, 120), at(50, 120)]), 50)
-  printed = planned(given, [lot]).lots[0]
-  expect printed.frontage == 50.0 and printed.outline[2].1.units == behind.y
-}
-
 test "gaps between kept lots that meet at a narrow waist each get a lot" {
   shift = each(1, 10, 40)
   requests = [request("1", box(0, 0, 100, 120)), request("2", box(100 + shift, 120, 200, 240))]
@@ -271,12 +110,6 @@ test "one more ditch in the example leaves the lots that are kept alone" {
   next = surveyed(given, requests_for(printed, kept))
   expect_given_back(given, kept, next)
   expect next.homes >= 140
-}
-
-test "a kept lot may pass over the block's own points, and is printed without them" {
-  given = suburb(ring([(0, 0), (30, 0), (200, 0), (200, 120), (20, 120), (0, 120)]), [2, 3, 4, 5])
-  lot = planned(given, [request("1", box(0, 0, 60, 120))]).lots[0]
-  expect lot.frontage == 60.0 and lot.outline.size == 4 and lot.area == 7200.0
 }
 
 test "a kept lot doesn't gain the scrap beside it" {

@@ -53,6 +53,9 @@ pub fn suburb(outline: [Point], not_street: [Int] = []) -> Site {
   }
 }
 
+// A block of the suburb that's one lot deep, with streets in front and at both ends.
+pub const suburb_row = suburb(shapes.rectangle(900, 120), [2])
+
 // The suburb inside a loop road, whose closing edge isn't a street.
 pub fn loop_road(radius: Int, steps: Int, length: Int = 600, degrees: Int = 0) -> Site {
   outline =
