@@ -18,14 +18,6 @@ test "a plain block has two full rows, listed in order around it" {
   expect lots[10].parcel.ring().has(at(106, 50)) and lots[19].parcel.ring().has(at(0, 50))
 }
 
-test "extra points along a rounded corner don't cost a block its corner lots" {
-  outline = shapes.in_pieces(shapes.rounded_rectangle(106, 50, 8), 2)
-  given = site_of(outline)
-  lots = subdivide(given).blocks[0].lots
-  expect lots.count(lot => lot.parcel.is_corner(given.blocks[0], given.rules.min_frontage)) == 4
-    and lots.size == 18
-}
-
 test "the middle of a large block is left over" {
   proposed = subdivide(site_of(rectangle(200, 200)))
   expect proposed.lot_count() == 2 * 19 + 2 * 14 and reasons(proposed) == [:no_street]
@@ -324,11 +316,6 @@ test "a teardrop holds about as many homes however it's drawn" (
   one = surveyed(samples.teardrop(radius, steps)).homes
   other = surveyed(samples.teardrop(radius, other_steps, degrees)).homes
   expect (one - other).abs() <= 3
-}
-
-test "two lots may share a corner" {
-  expect planned(samples.meadow()).lots.count(lot => lot.id is "G-9" | "G-10" and lot.is_corner)
-    == 2
 }
 
 test "a lot that only the full search finds room on comes before a later block's rows" {

@@ -1,4 +1,5 @@
 // Sites for the tests, in meters unless they say otherwise.
+import random
 import ./cutting { Cut }
 import ./geometry { Point }
 import ./ground { Ground }
@@ -122,4 +123,9 @@ pub fn cottage_corners(left: Int, front: Int) -> [Point; 4] {
 pub fn square_cut(within: Ground, land: Parcel, position: Int, place: geometry.Vector) -> Cut? {
   from = cutting.spot_near(within, land, position, place)
   cutting.cut_across(within, land, from, geometry.left_of(land.line(position).direction()))
+}
+
+// From a hairline to a little more than a quarter of the suburb's minimum frontage.
+pub fn random_gap(edit rng: random.Rng) -> Int {
+  rng.between(4, [10, 100, 2000, 15_000][rng.below(4)])
 }
