@@ -15,18 +15,15 @@ pub data Frontage { stretch: Stretch, start: Trim? = none, end: Trim? = none }
 
 // Returns the parcel's stretches of street, each as long as it can be.
 pub fn stretches_of(block: Block, land: Parcel) -> List<Stretch> {
-  is_joined = List.filled_by(land.size(), i => street_goes_on(block, land, i))
-  chains(block, land, is_joined).map(chain => chain.stretch(land))
+  chains(block, land, _ => true).map(chain => chain.stretch(block, land))
 }
 
 pub fn frontages_of(block: Block, land: Parcel, min_frontage: Length) -> List<Frontage> {
   claim every frontage in result { rulebook.is_unbroken(block, land, frontage.stretch) }
 
   parts = DeepParts(block, land, min_frontage)
-  is_joined = List.filled_by(land.size(), i => street_goes_on(block, land, i) and parts.meet_at(i))
-  var found = List<Frontage>()
-  for chain in chains(block, land, is_joined) { chain.add_frontages(edit found, land, parts) }
-  found
+  chains(block, land, position => parts.meet_at(position))
+    .flat_map(chain => chain.frontages(block, land, parts))
 }
 
 // Returns true if the lines on both sides of a pin are on one street, with no corner between them.
@@ -38,12 +35,32 @@ fn street_goes_on(block: Block, land: Parcel, position: Int) -> Bool {
 // The positions of some lines that are joined along one street. They wrap around, as in a parcel.
 data Chain { street: Int, first: Int, last: Int }
 
-// Groups the lines that are on streets. `is_joined` says whether each goes with the one before it.
-fn chains(block: Block, land: Parcel, is_joined: [Bool]) -> List<Chain> {
+spec fn Chain.is_unbroken(self, block: Block, land: Parcel) -> Bool {
+  0 <= @first <= @last < 2 * land.pins.size
+    and @last - @first < land.pins.size
+    and every position in @first..@last + 1 {
+      pin = land.pins[rulebook.around(land, position)]
+      rulebook.street_at(block, pin.edge) == @street
+        and (position == @first or not rulebook.starts_at_corner(block, pin))
+    }
+}
+
+// Groups the lines that are on streets. Two are joined at a pin if the street goes on there, and
+// `may_join` allows it.
+fn chains(block: Block, land: Parcel, may_join: fn(Int) -> Bool) -> List<Chain> {
+  claim every chain in result { chain.is_unbroken(block, land) }
+
+  is_joined = List.filled_by(land.size(), i => street_goes_on(block, land, i) and may_join(i))
+
   // A street that goes all the way around, and is joined at every pin, starts at the first.
   start = is_joined.find(false) else 0
   var found = List<Chain>()
   for position in start..start + land.size() {
+    invariant every chain in found { chain.is_unbroken(block, land) and chain.first >= start }
+    invariant if position > start and land.pin(position - 1).street(block) is not none {
+      found.last()?.last == position - 1
+    }
+
     street = land.pin(position).street(block) else continue
     if position > start and is_joined[position % land.size()] {
       found[found.size - 1].last = position
@@ -55,16 +72,27 @@ fn chains(block: Block, land: Parcel, is_joined: [Bool]) -> List<Chain> {
   found
 }
 
-fn Chain.stretch(self, land: Parcel) -> Stretch {
+fn Chain.stretch(self, block: Block, land: Parcel) -> Stretch {
+  claim if @is_unbroken(block, land) { rulebook.is_unbroken(block, land, result) } by {
+    rulebook.unbroken_from(block, land, result, @first)
+  }
+
   Stretch { street: @street, lines: List.filled_by(@last - @first + 1, i => land.line(@first + i)) }
 }
 
 // A chain is one frontage, unless shallow land in the middle of a line parts it into several.
-fn Chain.add_frontages(self, edit found: List<Frontage>, land: Parcel, parts: DeepParts) {
-  var first = @first, start: Trim? = none
+fn Chain.frontages(self, block: Block, land: Parcel, parts: DeepParts) -> List<Frontage> {
+  proved require @is_unbroken(block, land)
+  claim every frontage in result { rulebook.is_unbroken(block, land, frontage.stretch) }
+
+  var found = List<Frontage>(), first = @first, start: Trim? = none
   for position in @first..=@last {
+    invariant @first <= first <= position
+
     on_line = parts.of_line(position)
     for i, part in on_line {
+      invariant @first <= first <= position
+
       is_opening = position == @first or i > 0
       if is_opening {
         first = position
@@ -73,11 +101,13 @@ fn Chain.add_frontages(self, edit found: List<Frontage>, land: Parcel, parts: De
 
       is_closing = position == @last or i < on_line.size - 1
       if is_closing {
-        stretch = Chain { street: @street, first, last: position }.stretch(land)
+        stretch = Chain { street: @street, first, last: position }.stretch(block, land)
         found.push(Frontage { stretch, start, end: part.end })
       }
     }
   }
+
+  found
 }
 
 // Returns the parcel's longest frontage on that street.
