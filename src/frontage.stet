@@ -87,8 +87,6 @@ fn Chain.frontages(self, block: Block, land: Parcel, parts: DeepParts) -> List<F
 
   var found = List<Frontage>(), first = @first, start: Trim? = none
   for position in @first..=@last {
-    invariant @first <= first <= position
-
     on_line = parts.of_line(position)
     for i, part in on_line {
       invariant @first <= first <= position
