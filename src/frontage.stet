@@ -114,8 +114,8 @@ pub fn frontage_on(block: Block, land: Parcel, street: Int, min_frontage: Length
     frontage.stretch.street == street and rulebook.is_unbroken(block, land, frontage.stretch)
   }
 
-  on_street =
-    frontages_of(block, land, min_frontage).filter(frontage => frontage.street() == street)
+  var on_street = frontages_of(block, land, min_frontage)
+  on_street.retain(frontage => frontage.street() == street)
   on_street[try on_street.find_max_by(frontage => frontage.length())]
 }
 
