@@ -1,19 +1,13 @@
 # lots
 
-Draws house lot lines along planned streets. Give it block outlines, drainage strips, house types and the local minimums. It prints each lot's coordinates, a house for each lot, the land that's left over, and the mix achieved.
+`lots` divides land into house lots. It's for a developer who has drawn the streets, and needs to know how many homes fit between them. You give it the blocks' outlines, any drainage strips, your house types and the local minimums. It prints each lot's corners, a house for each lot, the land that's left over, and the mix of houses that results.
 
-    stet build                                               # writes tmp/main
-    tmp/main examples/meadow.json                            # tables
-    tmp/main examples/meadow.json --format json              # adds each house's corners
-    tmp/main examples/meadow.json --format svg > tmp/plan.svg
-    tmp/main examples/meadow.json --keep sold.json           # lays out the rest around these lots
-    tmp/main examples/meadow.json --upsize                   # larger houses where there's room
+## A first plan
 
-`-` reads the site from standard input. The exit code is 0 for a plan, even one with no homes, 1 for a mistake in the site or the kept lots, 2 for a wrong option or a file that can't be read, 3 if output was lost, and 141 if the pipe that it prints to was closed.
+Run `stet build` in this folder, which writes the program to tmp/main. Then give it a site file. This one has a single block of 56 by 28, with streets along its bottom and its left side, and a ditch along its right side.
 
-## The site file
-
-```json
+```console
+$ cat examples/lane.json
 {
   "rules": {
     "min_area": 280,
@@ -25,20 +19,50 @@ Draws house lot lines along planned streets. Give it block outlines, drainage st
     {"name": "Villa", "width": 14, "depth": 14, "share": 30, "cap": 2}
   ],
   "blocks": [
-    {"name": "A", "outline": [[0, 0], [90, 0], [90, 30], [0, 30]], "not_street": [2]}
+    {"name": "A", "outline": [[0, 0], [56, 0], [56, 28], [0, 28]], "not_street": [1, 2]}
   ],
   "drainage": [
-    {"line": [[40, -5], [44, 35]], "width": 3}
+    {"line": [[56, -5], [56, 35]], "width": 3}
   ]
 }
 ```
+
+```console
+$ tmp/main examples/lane.json
+Lot  House    Corner  Frontage    Area  Outline
+A-1  Cottage  yes       14.200  397.60  14.2,28 0,28 0,0 14.2,0
+A-2  Villa              17.800  498.40  32,28 14.2,28 14.2,0 32,0
+A-3  Cottage            11.400  319.20  43.4,28 32,28 32,0 43.4,0
+A-4  Cottage            12.600  352.80  43.4,0 56,0 56,28 43.4,28
+
+House    Homes  Cap  Achieved  Wanted
+Cottage      3    -     75.0%   70.0%
+Villa        1    2     25.0%   30.0%
+
+4 homes. Lots cover 1568.00, and 0.00 is left over.
+```
+
+The block holds four homes. A-1 is wider than the other Cottages' lots because it's on the corner, and A-4 because its house has to stay clear of the ditch. Land that gets no lot is listed in a table of its own, with the reason.
+
+`--format json` also gives each house's corners, and `--format svg` draws the plan. examples/meadow.json is a larger site, with curved streets and 143 homes.
+
+```console
+$ tmp/main examples/meadow.json --format json > tmp/plan.json
+$ tmp/main examples/meadow.json --format svg > tmp/plan.svg
+```
+
+A site named `-` is read from standard input. The exit code is 0 for a plan, even one with no homes. It's 1 for a mistake in the site or the kept lots, 2 for a wrong option or a file that can't be read, 3 if output was lost, and 141 if the pipe that it prints to was closed.
+
+## The site file
 
 Use one unit throughout, such as meters or feet. Numbers are rounded to 0.001 of it.
 
 | Field | Meaning |
 |-|-|
+| `min_area` | The least area that a lot may have. |
 | `min_frontage` | The least length of street that a lot may have. The way from there to the house is never narrower than a quarter of this. |
 | `min_corner_frontage` | The same for a corner lot, beside `min_frontage`. By default it's more by `street_side` less `side`. |
+| `front`, `side`, `rear` | The setbacks: how far a house has to stay from its street, and from its lot's side and rear lines. |
 | `street_side` | The setback from a street beside the house. By default it's `front`. |
 | `setbacks.drainage` | The setback from a strip's edge. By default it's 0. |
 | `width`, `depth` | A house's footprint. Its width faces the street. |
@@ -51,21 +75,39 @@ Use one unit throughout, such as meters or feet. Numbers are rounded to 0.001 of
 
 ## Frontage and corners
 
-Street doesn't count as a lot's frontage where a line of that lot runs straight behind it, within 20 degrees of parallel, and less than a quarter of `min_frontage` away. So a spike in front of a park adds nothing, for a new lot or a kept one. A lot's frontage is the longest unbroken stretch that's left on its street, and that's the figure that's printed.
+A lot's frontage is the length of street that it has. Street doesn't count where a line of that lot runs straight behind it, within 20 degrees of parallel, and less than a quarter of `min_frontage` away. So a spike in front of a park adds nothing, for a new lot or a kept one. Where that breaks a stretch of street, the two sides don't add up. Only the longest unbroken stretch on the lot's street counts, and that's the figure that's printed.
 
-A lot is a corner lot if it comes nearer to a corner's point than a quarter of `min_frontage`, whatever lies between. So two lots may share a corner, as the example's G-9 and G-10 do, and both need `min_corner_frontage`.
+A lot is a corner lot if it comes nearer to a corner's point than a quarter of `min_frontage`, whatever lies between. So two lots may share a corner, as G-9 and G-10 do in examples/meadow.json, and both need `min_corner_frontage`.
 
 ## Keeping lots
 
-`--keep FILE` reads a plan as `--format json` prints it, in which you may have deleted, edited or added lots. Only its `lots` count. The option can be given only once, so put all the lots in one file.
+Once some lots are sold, `--keep FILE` holds them in place, and lays out the rest of the site around them.
 
-```json
+```console
+$ cat examples/sold.json
 {"lots": [
-  {"id": "Show home", "block": "A", "house": "Cottage", "outline": [[20, 0], [32, 0], [32, 30], [20, 30]]}
+  {"id": "Show home", "block": "A", "house": "Cottage", "outline": [[20, 0], [32, 0], [32, 28], [20, 28]]}
 ]}
 ```
 
-Each lot needs those four fields. With a `footprint`, counterclockwise from the front wall as it's printed, the house stays exactly there. Without one, the program places it. `is_corner`, `frontage` and `area` are worked out afresh, and any other field is refused.
+```console
+$ tmp/main examples/lane.json --keep examples/sold.json
+Lot        House    Corner  Frontage    Area  Outline
+Show home  Cottage            12.000  336.00  20,0 32,0 32,28 20,28
+A-1        Villa    yes       20.000  560.00  0,0 20,0 20,28 0,28
+A-2        Cottage            11.400  319.20  43.4,28 32,28 32,0 43.4,0
+A-3        Cottage            12.600  352.80  43.4,0 56,0 56,28 43.4,28
+
+House    Homes  Cap  Achieved  Wanted
+Cottage      3    -     75.0%   70.0%
+Villa        1    2     25.0%   30.0%
+
+4 homes. Lots cover 1568.00, and 0.00 is left over.
+```
+
+The file may also be a plan as `--format json` prints it, in which you may have deleted, edited or added lots. Only its `lots` count. The option can be given only once, so put all the lots in one file.
+
+Each lot needs the four fields above. With a `footprint`, counterclockwise from the front wall as it's printed, the house stays exactly there. Without one, the program places it. `is_corner`, `frontage` and `area` are worked out afresh, and any other field is refused.
 
 A kept lot has to obey every rule, and its house counts toward the caps and the mix. Kept lots are listed first in their block, and the picture gives them a darker color and their whole id. One run reports every faulty lot and tract, a line each.
 
@@ -73,7 +115,24 @@ The outlines of kept lots and tracts may go either way around. A corner that mis
 
 ## Larger houses
 
-A lot's house is chosen before the lot gets its spare land, so a large lot may carry a small house. With `--upsize`, the site is laid out just the same, and then each new lot gets the largest house that fits it, by width times depth. That house faces the same street as the old one.
+A lot's house is chosen before the lot gets its spare land, so a large lot may carry a small house. With `--upsize`, the site is laid out just the same, and then each new lot gets the largest house that fits it, by width times depth. That house faces the same street as the old one. In examples/meadow.json, that turns three Cottages into Families.
+
+```console
+$ tmp/main examples/meadow.json | tail -n 6
+House    Homes  Cap  Achieved  Wanted
+Cottage     44    -     30.8%   30.0%
+Family      74    -     51.7%   50.0%
+Villa       25   25     17.5%   20.0%
+
+143 homes. Lots cover 61384.40, and 0.00 is left over.
+$ tmp/main examples/meadow.json --upsize | tail -n 6
+House    Homes  Cap  Achieved  Wanted
+Cottage     41    -     28.7%   30.0%
+Family      77    -     53.8%   50.0%
+Villa       25   25     17.5%   20.0%
+
+143 homes. Lots cover 61384.40, and 0.00 is left over.
+```
 
 - The wanted mix holds no lot back, so the mix that results may be far from it. No lot changes to a type with a share of 0, or to one of the same area as its own. Of two larger types with the same area, the one that's listed first wins.
 - Caps still hold. If more lots have room for a type than its cap allows, those that are listed first get it.
@@ -90,7 +149,13 @@ The lots in a row are drawn with a quicker search, so one may be a little wider 
 
 Each street gets a row of lots, reaching back to the middle of the block. Each lot goes to the type that's most behind its share and fits, and is only as wide as that house needs. Spare frontage is then shared along the row, and scraps are added to their neighbors. Several row depths and street orders are tried for each block. Inside a curved street, such as a loop road, rows of several lengths are tried too, which meet on the lines that halve its bends. Each piece of land that tracts and kept lots leave is laid out by itself in the same way.
 
-This is a search for a good layout, so a better one may exist. It takes under a second for 1,000 homes on straight streets, about twice that inside a curved street, and longer on finely drawn curves. Look over the areas where it's weak:
+A run takes under a second for 1,000 homes on straight streets, about twice that inside a curved street, and longer on finely drawn curves.
+
+## Limits
+
+A hairline slit within one block counts as street, unless its edges are listed in `not_street`. Only a narrow gap between two blocks is refused.
+
+The program searches for a good layout, so a better one may exist. Look over the areas where it's weak:
 - On a curve, each row can waste part of a lot. So the same block can get a few homes more or fewer when it's turned, or drawn in other steps.
 - A round block whose radius is under about one and a half lots' depth can get half the homes that would fit. So can one of up to about two and a half, if it's drawn in 8 steps or fewer, which makes each side a street of its own.
 - The tip of a teardrop, or the end of a loop that's too narrow for two rows, may become one large lot or be left over.
