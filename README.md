@@ -165,49 +165,54 @@ Three things can cost more homes than you'd expect:
 - **A gap between kept lots may not get the type that it had.** If an earlier gap takes the last of a small, capped type, a gap that only fits that type is left over.
 - **A slanted block needs about 0.01 of spare depth for two rows,** because corners are rounded to 0.001. With lots that need a depth of 100, a block of 620 by 200 gets 20 homes when it's square to the axes, and 13 when it's turned 17 degrees.
 
-## What's proved, checked and tested
+## What's proved, and what's only tested
 
-**Checked on every run,** by src/audit.stet and src/zoning.stet:
-- Lots, tracts and leftovers cover each block, with no gap or overlap. A lot's corner on a slanted edge is rounded, and may be less than 0.001 off that edge. Slivers of rounding are only allowed along a tract or a kept lot. Each is within 0.004 of one line, and however many there are, their lines inside the block stay within 0.02 of that land's. A block with neither has none.
-- Each kept lot is in the plan as it was accepted, and the land that the rules were checked on is the land that's printed, to within 0.003.
-- Every lot has its area, and its frontage without counting a spike. One that's near a corner has the corner minimum.
-- Every house is its type's size, faces its street, and is inside its lot and clear of setbacks and strips.
-- Every house can be reached from its frontage, through no neck narrower than a quarter of `min_frontage`. Necks are measured to within a billionth of a unit.
-- No type is over its cap.
+The search for a layout isn't proved. Instead, the program checks each finished plan before it prints it. If a check ever fails, it stops with exit code 101 and prints no plan. So there are three ways that we know a rule holds:
 
-If a check ever fails, the program stops with exit code 101 and prints no plan.
+- **Checked** means that the rule is checked on every run, by src/audit.stet and src/zoning.stet. It's proved that no table, JSON or picture is made from a plan that hasn't passed, and that no site is laid out before its tracts and kept lots have been through their own checks.
+- **Proved** means that `stet prove` shows it for every input. Most of the proofs say what passing a check means. src/rulebook.stet words the rules for them, apart from the code.
+- **Tested** means that `stet test` tries it on chosen and random sites. The main test is the *survey*, in src/survey.tests, which measures a printed plan again and shares no geometry with the program. Its random sites have up to three blocks, with curves, cul-de-sacs, loop roads, narrow waists, varied rules and caps, and coordinates up to the limit.
 
-**Proved:** the search itself isn't. The proofs say that the checks can't be skipped, and what passing them means. src/rulebook.stet words the rules for them, apart from the code.
-- The tables, the JSON and the picture are only made from a plan that has passed the checks.
-- A lot that passes has at least the minimum area. Its frontage lies along one unbroken run of its lines on one street, and is at least the minimum, or the corner minimum if any place on the lot's lines is nearer to a corner than a quarter of `min_frontage`. It's never measured as longer than those lines. That spikes are left out of it is only tested, and so is where that leaves its two ends, which give it its direction.
-- Its house has its type's walls to within 0.0015 and diagonals to within 0.002, and faces that frontage to within 45 degrees.
-- Every place under the roof is inside the lot, and outside every strip that's given as an outline.
-- No place in the house is nearer than its setback to any place on a lot line, on a street of its block, or on a strip. Which setback applies to which line is as NOTES.md says.
-- Every lot has been through the check for necks between its house and that frontage, or another stretch of its street that has the minimum. That this check finds every neck is only tested.
-- No site is laid out until its tracts and kept lots have been through their checks. Each block's kept lots come first in its plan, as they were accepted, and pass the same checks as new lots.
-- Moving a corner to meet its neighbors takes it less than 0.003. Judging a kept lot doesn't change its land, its house type or any footprint. That every lot in your file is then printed as you gave it, or refused, is only tested.
-- A block with no tract and no kept lot passes the coverage check with just its lots and leftovers. In any other, each line of a sliver that's inside the block has been measured as within 0.02 of a tract or a kept lot. That this measure never comes out too short is only tested.
-- With `--upsize`, the plan has the same lots in the same order, each with the same land and street, and the same leftovers. Each house stays where it was, or changes to a strictly larger type that has a share. That ids, frontages and corner marks are then printed the same is only tested.
-- After upsizing, the search can't find room on any new lot for a larger type that has a share and no cap. That the option turns upsizing on, which lots get a capped type, and which of two types wins a tie are only tested.
-- A block's new lots get rising numbers, which skip a list of taken ids. That the list has every kept lot's id, and that the numbers are the lowest, is only tested.
-- The mix counts the lots that are listed, and those counts are the plan's own, so none is over its cap.
+### The rules that must always hold
 
-**Where the proofs stop.** They start from the site as it was read, with its corners and streets already found and its tracts and kept lots in place, and take a lot's word for which of its lines are on which street. The coverage check tests that word, and that no outline crosses itself. It looks at one block at a time, so only the reader keeps blocks from overlapping. They don't say that a lawful lot passes or that the search finds room for a house, and don't follow the plan's coordinates into the output.
+These have the same numbers as in NOTES.md. The survey tests the first seven, besides what's said here.
 
-**Only tested:**
-- That the coverage check is right. It's compared with a count of cells on small blocks.
-- That the check for necks, in src/access.stet, is right. On winding lots, it's compared with trying lines between many places on the boundary.
-- Which street counts as frontage. It's measured again by the survey, beside tracts that just miss the street, and compared with arithmetic on notched lots.
-- That a house is found if it fits squarely with 0.1 to spare. Houses are grown until they fit that tightly on random lots, with ditches, ponds and necks.
-- Reading the site, which is compared with generated files field by field, and refusing a bad one. Finding overlaps, and gaps that are too narrow for a street, is compared with arithmetic on rectangles.
-- That any of a plan's lots can be kept and come back exactly, on random sites with and without tracts and hairlines, and again from the plan that this gives.
-- Reading kept lots, and refusing faulty lots and tracts. Their overlaps are compared with arithmetic on rectangles.
-- That `--upsize` gives each lot the house that a slow model does, on random sites with caps, ties and kept lots. The model tries each lot in turn, with the program's own search for a place. The lots of an upsized plan also come back exactly when they're kept.
-- That a block with a park gets about as many homes as one with the park cut out of its outline.
-- Finding a block's corners and streets, on curves that are drawn coarsely, finely and with extra points.
-- That the search ends with a plan that passes, and how good that plan is. Homes are counted on loop roads, round blocks and teardrops of many sizes.
-- That a type with no share is a last resort, and that the first blocks get the capped houses.
-- The printed coordinates, areas and percentages, and the picture.
-- A leftover's reason. `no_street` is tested exactly, and the other two where it's plain whether a house fits, against the program's own search for a place, and against the plan that a block gets without caps.
+1. **The land is covered with no gap or overlap.** This is checked, with some room for rounding. A lot's corner on a slanted edge may be less than 0.001 off that edge. A sliver along a tract or a kept lot stays within 0.004 of one line. It's proved that a block with neither has no slivers, and that in any other, each of a sliver's lines inside the block was measured as within 0.02 of that land. That this measure never comes out too short is only tested. So is the check itself, which is compared with a count of cells on small blocks.
 
-src/survey.tests measures plans again by the first seven of NOTES.md's rules that must always hold, and shares no geometry with the program. Its sites come from src/towns.tests, and have up to three blocks, with curves, cul-de-sacs, loop roads and narrow waists, varied rules and caps, and coordinates up to the limit.
+2. **Every lot has its frontage.** This is checked. It's proved that a lot that passes has the minimum, or the corner minimum if it's near a corner, along one unbroken run of its lines on one street. It's also proved that a frontage is never measured as longer than those lines. That spikes are left out of it is only tested, and so is where that leaves its two ends, which give it its direction.
+
+3. **Every lot has the minimum area.** This is checked, and it's proved that a lot that passes has it.
+
+4. **Every house is on its lot, clear of setbacks and strips.** This is checked. It's proved that all of a house that passes is inside its lot, outside every strip's outline, and no nearer than its setback to any lot line, street of its block, or strip. It's also proved that the house faces its frontage to within 45 degrees, and has its type's walls to within 0.0015 and its diagonals to within 0.002.
+
+5. **No type is over its cap.** This is checked, and it's proved that the printed counts of a plan that passes are within the caps.
+
+6. **The mix is that of the listed lots.** The counts are proved. The percentages are only tested.
+
+7. **No house is behind a narrow neck.** This is checked, to within a billionth of a unit, and it's proved that no lot skips the check. That the check finds every neck is only tested, by trying lines between many places on winding lots.
+
+8. **Kept lots and tracts stay as they were given.** It's proved that moving a corner to meet its neighbors takes it less than 0.003, and that judging a kept lot doesn't change its land, its house type or its footprint. It's checked that each accepted lot comes first in its block's plan, unchanged, and that the land that was judged is the land that's printed, to within 0.003. That every lot and tract in your files is printed as you gave it, or else refused, is only tested.
+
+9. **A printed lot can be kept, and comes back exactly.** This is only tested. Lots are kept from random plans, with and without tracts, hairlines and `--upsize`, and then again from the plan that this gives.
+
+10. **`--upsize` changes only houses.** It's proved that the plan has the same lots in the same order, each with the same land and street, and the same leftovers. That their ids, frontages and corner marks are then printed the same is only tested.
+
+11. **`--upsize` makes no house smaller.** It's proved that each house stays where it was, or changes to a strictly larger type that has a share.
+
+12. **A house that fits squarely with 0.1 to spare is found.** This is only tested. Houses are grown until they fit that tightly on random lots, with ditches, ponds and necks.
+
+### Everything else
+
+Two more things are proved. After `--upsize`, the search can't find room on any new lot for a larger type that has a share and no cap. And a block's new lots get rising numbers that skip a list of taken ids, though it's only tested that the list is complete and the numbers are the lowest.
+
+The proofs start from the site as it was read, with its corners and streets already found and its tracts and kept lots in place. They take a lot's word for which of its lines are on which street. The check for rule 1 tests that word, and that no outline crosses itself, but it looks at one block at a time, so only the reader keeps blocks from overlapping. The proofs don't say that a lawful lot passes, and don't follow the plan's coordinates into the output.
+
+The rest is only tested:
+- The reader is compared with generated files, field by field. Its refusals of overlaps, and of gaps that are too narrow for a street, are compared with arithmetic on rectangles. Faulty tracts and kept lots are tested too.
+- A block's corners and streets are found on curves that are drawn coarsely, finely and with extra points.
+- The search ends with a plan that passes on every site that's tried. Its homes are counted on loop roads, round blocks, teardrops and blocks with parks. The tests also see that a type with no share is a last resort, and that the first blocks get the capped houses.
+- `--upsize` gives each lot the same house as a slow model, on sites with caps, ties and kept lots. The model uses the program's own search for a place.
+- A leftover's reason is tested exactly for "no street". The other two are tested where it's plain whether a house fits, against the program's own search, and against the plan without caps.
+- The printed coordinates and areas are measured by the survey, and the picture is tested on small sites.
+
+`stet prove --thorough` runs the proofs, and `stet test --thorough --scripts` runs the tests. Each module's tests are beside it in src/, and src/command/ has those that run the whole command, by subject. test/readme.sh runs the examples on this page.
