@@ -115,7 +115,7 @@ The outlines of kept lots and tracts may go either way around. A corner that mis
 
 ## Larger houses
 
-A lot's house is chosen before the lot gets its spare land, so a large lot may carry a small house. With `--upsize`, the site is laid out just the same, and then each new lot gets the largest house that fits it, by width times depth. That house faces the same street as the old one. In examples/meadow.json, that turns three Cottages into Families.
+A lot's house is chosen before the lot gets its spare land, so a large lot may carry a small house. With `--upsize`, the site is laid out just the same, and then each new lot gets the largest house that fits it, by width times depth. That house faces the same street as the old one, and a house that doesn't change doesn't move. In examples/meadow.json, that turns three Cottages into Families.
 
 ```console
 $ tmp/main examples/meadow.json | tail -n 6

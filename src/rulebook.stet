@@ -1,5 +1,5 @@
-// The rules for a lot and its house, as NOTES.md words them, for claims to use. They don't call
-// the code that they judge, so that one slip can't change both.
+// The rules for a lot and its house, as README.md and NOTES.md word them, for claims to use. They
+// don't call the code that they judge, so that one slip can't change both.
 import ./footprint { Corners, stays_from }
 import ./frontage { Frontage, Stretch }
 import ./geometry { Point, Segment }

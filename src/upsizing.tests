@@ -113,7 +113,7 @@ fn random_site(shape: towns.Shape, seed: u32) -> Site {
   fixing.fix(drawn, requests_for(printed, printed.lots.filter(_ => rng.chance(0.3))))
 }
 
-// A slow model, from the words of README.md. It changes the first lot that could do
+// A slow model, from the words of README.md and NOTES.md. It changes the first lot that could do
 // better, and then starts again from the top.
 fn by_hand(given: Site, plain: Plan) -> Plan {
   var changed = copy plain
