@@ -21,6 +21,10 @@ const behind_slope = F64(20).to_radians().tan()
 pub const hair = 0.000_001
 
 pub fn DeepParts.new(block: Block, land: Parcel, min_frontage: Length) -> DeepParts {
+  claim every i, parts in result.by_line {
+    if land.pin(i).street(block) is none { parts.is_empty() }
+  }
+
   runs = runs_of(land)
   by_line = List.filled_by(land.size(), position => {
     if land.pin(position).street(block) is none { return [] }
